@@ -1,0 +1,136 @@
+// Decides which letters survive an edit, by finding a longest common subsequence.
+
+// The letter that was at `from` is kept, and is now at `to`.
+pub data Kept { from: Int, to: Int }
+
+// Each pair joins two equal symbols, and the pairs are in order on both sides.
+pub spec fn is_matching(pairs: [Kept], before: [Text], after: [Text]) -> Bool {
+  (every pair in pairs {
+    0 <= pair.from < before.size
+      and 0 <= pair.to < after.size
+      and before[pair.from] == after[pair.to]
+  })
+    and (every k in 1..pairs.size {
+      pairs[k - 1].from < pairs[k].from and pairs[k - 1].to < pairs[k].to
+    })
+}
+
+// Several matchings may be equally long, as when either s goes from "dessert". The caret settles
+// it: `tail` is how many symbols follow the caret, and those are the ones that weren't touched.
+pub fn longest_matching(before: [Text], after: [Text], tail: Int) -> List<Kept> {
+  claim is_matching(result, before, after)
+  claim every other: List<Kept> {
+    if is_matching(other, before, after) { other.size <= result.size }
+  }
+
+  lengths = common_lengths(before, after)
+  var pairs = List<Kept>(), from = 0, to = 0
+  while from < before.size and to < after.size {
+    invariant 0 <= from <= before.size and 0 <= to <= after.size
+    invariant is_matching(pairs, before, after)
+    invariant every pair in pairs { pair.from < from and pair.to < to }
+    invariant pairs.size + longest(before, after, from, to) == longest(before, after, 0, 0)
+
+    (old_left, new_left) = (before.size - from, after.size - to)
+    can_drop = lengths[from + 1][to] == lengths[from][to]
+    can_add = lengths[from][to + 1] == lengths[from][to]
+    if can_drop and new_left <= tail < old_left {
+      from += 1
+    } else if can_add and old_left <= tail < new_left {
+      to += 1
+    } else if before[from] == after[to] {
+      pairs.push(Kept { from, to })
+      from += 1
+      to += 1
+    } else if can_drop {
+      from += 1
+    } else {
+      to += 1
+    }
+  }
+
+  prove every other: List<Kept> {
+    if is_matching(other, before, after) { other.size <= pairs.size }
+  } by {
+    none_is_longer(other, before, after, 0, 0, 0)
+  }
+
+  pairs
+}
+
+// How many symbols `before[from..]` and `after[to..]` can have in common.
+spec fn longest(before: [Text], after: [Text], from: Int, to: Int) -> Int {
+  require 0 <= from <= before.size, 0 <= to <= after.size
+  claim 0 <= result <= before.size - from
+  decreases before.size - from + after.size - to
+
+  if from == before.size or to == after.size { return 0 }
+  if before[from] == after[to] { return 1 + longest(before, after, from + 1, to + 1) }
+  max(longest(before, after, from + 1, to), longest(before, after, from, to + 1))
+}
+
+fn common_lengths(before: [Text], after: [Text]) -> List<List<Int>> {
+  claim result.size == before.size + 1
+  claim every from in 0..=before.size { is_row(result[from], before, after, from) }
+
+  var lengths = List.filled(before.size + 1, List.filled(after.size + 1, 0))
+  for from in reverse 0..before.size {
+    invariant lengths.size == before.size + 1
+    invariant every done in from + 1..=before.size { is_row(lengths[done], before, after, done) }
+
+    lengths[from] = row_above(lengths[from + 1], before, after, from)
+  }
+
+  lengths
+}
+
+spec fn is_row(row: [Int], before: [Text], after: [Text], from: Int) -> Bool {
+  require 0 <= from <= before.size
+
+  row.size == after.size + 1
+    and (every to in 0..=after.size { row[to] == longest(before, after, from, to) })
+}
+
+fn row_above(below: [Int], before: [Text], after: [Text], from: Int) -> List<Int> {
+  proved require 0 <= from < before.size and is_row(below, before, after, from + 1)
+  claim is_row(result, before, after, from)
+
+  var row = List.filled(after.size + 1, 0)
+  for to in reverse 0..after.size {
+    invariant row.size == after.size + 1
+    invariant every done in to + 1..=after.size { row[done] == longest(before, after, from, done) }
+
+    row[to] = if before[from] == after[to] {
+      below[to + 1] + 1
+    } else {
+      max(below[to], row[to + 1])
+    }
+  }
+
+  row
+}
+
+// The pairs from the `first` on, which lie at or past `from` and `to`, number at most `longest`.
+proof fn none_is_longer(
+  pairs: [Kept],
+  before: [Text],
+  after: [Text],
+  first: Int,
+  from: Int,
+  to: Int,
+) {
+  require is_matching(pairs, before, after)
+  require 0 <= first <= pairs.size, 0 <= from <= before.size, 0 <= to <= after.size
+  require first == pairs.size or (from <= pairs[first].from and to <= pairs[first].to)
+  claim pairs.size - first <= longest(before, after, from, to)
+  decreases before.size - from + after.size - to
+
+  if first == pairs.size { return }
+  if before[from] == after[to] {
+    none_is_longer(pairs, before, after, first + 1, from + 1, to + 1)
+  } else if from < pairs[first].from {
+    none_is_longer(pairs, before, after, first, from + 1, to)
+  } else {
+    none_is_longer(pairs, before, after, first, from, to + 1)
+  }
+}

@@ -1,0 +1,25 @@
+fn symbols(text: Str) -> List<Text> {
+  var found = List<Text>()
+  for char in text.chars { found.push("{char}") }
+  found
+}
+
+fn kept(before: Str, after: Str, tail: Int = 0) -> List<(Int, Int)> {
+  longest_matching(symbols(before), symbols(after), tail).map(pair => (pair.from, pair.to))
+}
+
+expect kept("", "jam").is_empty() and kept("jam", "").is_empty() and kept("jam", "JAM").is_empty()
+
+test "an early match is passed over if a longer run follows" {
+  expect kept("stop", "tops") == [(1, 0), (2, 1), (3, 2)]
+}
+
+test "the caret says which of two equal letters was deleted" {
+  expect kept("esse", "ese", tail: 2) == [(0, 0), (2, 1), (3, 2)]
+  expect kept("esse", "ese", tail: 1) == [(0, 0), (1, 1), (3, 2)]
+}
+
+test "the caret says which of two equal letters was typed" {
+  expect kept("ese", "esse", tail: 2) == [(0, 0), (1, 2), (2, 3)]
+  expect kept("ese", "esse", tail: 1) == [(0, 0), (1, 1), (2, 3)]
+}
