@@ -1,0 +1,48 @@
+pub const every_symbol =
+  "abcdefghijklmnopqrstuvwxyzABCDEFGHIJKLMNOPQRSTUVWXYZ0123456789.,…:;!?'\"-+=()/<>&♥àéîñÜåčç"
+
+fn is_in_one_piece(glyph: Glyph) -> Bool {
+  var reached = Set.of([0])
+  for _ in glyph.beads {
+    for link in glyph.links {
+      if reached.has(link.from) { reached.add(link.to) }
+      if reached.has(link.to) { reached.add(link.from) }
+    }
+  }
+
+  reached.size == glyph.beads.size
+}
+
+test "every symbol of the typeface has strokes that hold together" {
+  for symbol in symbols_of(every_symbol) {
+    glyph = Glyph(symbol)
+    expect not glyph.is_dollop and is_in_one_piece(glyph)
+  }
+}
+
+test "a T is a bar that shares a bead with its stem" {
+  glyph = Glyph("T")
+  expect glyph.strokes == [[0, 1, 2, 3, 4, 5], [6, 7, 0, 8, 9]]
+  expect (glyph.half_width(), glyph.top(), glyph.bottom()) == (42.0, -120.0, 0.0)
+}
+
+test "an accent sits above its letter, however it was typed" {
+  expect Glyph("é") == Glyph("e\u{301}")
+  expect Glyph("é").top() == Glyph("e").top() - 48.0
+  expect Glyph("í").strokes.map(stroke => stroke.size) == [4, 2]
+}
+
+test "a symbol that the typeface lacks is a dollop" {
+  expect Glyph(each("🎂", "ж", "字", "a\u{301}\u{301}\u{301}")).is_dollop
+}
+
+expect Glyph(" ").beads.is_empty() and Glyph("\u{a0}").beads.is_empty()
+expect Glyph("❤\u{fe0f}") == Glyph("♥")
+expect symbols_of("e\u{301}👍🏽!") == ["e\u{301}", "👍🏽", "!"]
+
+test "any text is split without loss, and all but its spaces can be seen" (text: Text) {
+  expect symbols_of(text).join("") == text
+  for symbol in symbols_of(text) {
+    expect Glyph(symbol).beads.is_empty() == unicode.trim(symbol).is_empty()
+  }
+}
