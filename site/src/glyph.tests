@@ -1,5 +1,4 @@
-pub const every_symbol =
-  "abcdefghijklmnopqrstuvwxyzABCDEFGHIJKLMNOPQRSTUVWXYZ0123456789.,…:;!?'\"-+=()/<>&♥àéîñÜåčç"
+import ./samples { every_symbol }
 
 fn is_in_one_piece(glyph: Glyph) -> Bool {
   var reached = Set.of([0])

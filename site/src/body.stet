@@ -1,0 +1,119 @@
+// One soft letter: where it is, how it's bent and how it's moving.
+import ./glyph { Glyph, thickness }
+import ./springs { Bead, Feel, step_seconds, steps_per_second }
+import ./vector { Vector, no_turn }
+
+// Where a letter belongs on the plate, and how much it leans. A positive lean is to the right.
+pub data Seat { x: F64, lean: F64 = 0.0 }
+
+// A hand has this bead, and is pulling it to `target`.
+pub data Grip { bead: Int, target: Vector }
+
+const recovery_steps = 2 * steps_per_second
+const top_sliding_speed = 520.0
+const top_jumping_speed = 600.0
+
+// The springs are what bring a letter back, but springs can be mistuned. So each bead is also on a
+// leash, which is long while the letter is pulled and is then drawn in.
+pub type Body {
+  pub readonly glyph: Frozen<Glyph>,
+  pub readonly origin: Vector,
+  pub readonly beads: List<Bead>,
+  feel: Feel,
+  steps_left_alone: Int,
+}
+  claim 0 <= @steps_left_alone <= recovery_steps
+  // After two seconds, no bead is out of shape by more than a stroke's thickness either way.
+  claim if @steps_left_alone >= 2 * steps_per_second {
+    every bead in @beads { is_within(bead.bend, thickness) }
+  }
+
+spec fn is_within(bend: Vector, limit: F64) -> Bool {
+  -limit <= bend.x <= limit and -limit <= bend.y <= limit
+}
+
+pub fn Body.new(take mold: Glyph, origin: Vector) -> Body {
+  beads = mold.beads.map(place => Bead { mold: place })
+  Body { glyph: Frozen.of(mold), origin, beads, feel: springs.pudding, steps_left_alone: 0 }
+}
+
+pub fn Body.position(self, bead: Int) -> Vector { @origin + @beads[bead].place() }
+pub fn Body.positions(self) -> List<Vector> { @beads.map(bead => @origin + bead.place()) }
+pub fn Body.is_still(self) -> Bool { @beads.all(bead => bead.velocity.length() < 1.0) }
+
+// Changes one bead's velocity.
+pub fn Body.nudge(edit self, bead: Int, impulse: Vector) { @beads[bead].velocity += impulse }
+
+// Throws the letter. `spin` tips it clockwise about its feet, in radians a second.
+pub fn Body.toss(edit self, velocity: Vector, spin: F64) {
+  for edit bead in @beads {
+    bead.velocity += velocity + bead.mold.turned(Vector { y: spin })
+  }
+}
+
+// A letter that has no seat is off the plate, and tumbles freely.
+pub fn Body.step(edit self, seat: Seat?, grip: Grip?) {
+  // Every step on the plate, and out of the hand, counts toward the two seconds.
+  claim if seat is not none and grip is none {
+    @steps_left_alone == min(old @steps_left_alone + 1, 2 * steps_per_second)
+  }
+
+  stance = if seat is none { springs.overall_turn(@beads) } else { no_turn }
+  springs.pull_into_shape(edit @beads, @glyph.links, @feel, stance)
+  springs.damp(edit @beads, @feel, is_flying: seat is none or @origin.y < -60.0)
+  for edit bead in @beads { bead.velocity.y += @feel.gravity * step_seconds }
+  if seat is some(place) { stand(edit @beads, @origin, place, @feel, grip) }
+  if grip is some(hand) {
+    edit held = @beads[hand.bead]
+    held.velocity = ((hand.target - @origin - held.place()) * 45.0).limited_to(3000.0)
+  }
+
+  // The origin follows the beads, so that their bends measure shape and not travel.
+  for edit bead in @beads { bead.bend += bead.velocity * step_seconds }
+  travel = springs.mean(@beads, bead => bead.bend)
+  @origin += travel
+
+  is_left_alone = seat is not none and grip is none
+  @steps_left_alone = if is_left_alone { min(@steps_left_alone + 1, recovery_steps) } else { 0 }
+  leash = thickness + F64(recovery_steps - @steps_left_alone)
+  for edit bead in @beads { bead.bend = leashed(bead.bend - travel, leash) }
+}
+
+fn leashed(bend: Vector, leash: F64) -> Vector {
+  claim if leash >= 0.0 { is_within(result, leash) }
+
+  Vector { x: limited(bend.x, leash), y: limited(bend.y, leash) }
+}
+
+// Unlike `clamp`, this gives a number even for a NaN.
+fn limited(value: F64, limit: F64) -> F64 {
+  if value > limit { limit } else if value >= -limit { value } else { -limit }
+}
+
+// The plate holds the letter up, and slides its feet to their seat. The rest of it lags behind
+// them, which is what makes a word shudder as it closes.
+fn stand(edit beads: [Bead], origin: Vector, seat: Seat, feel: Feel, grip: Grip?) {
+  // An apostrophe stands above the baseline, and a g's tail lies on the plate in front of it.
+  sole = min(beads.max_by(bead => bead.mold.y)?.mold.y else 0.0, 0.0)
+  pinch = grip.map(hand => beads[hand.bead].mold)
+  for edit bead in beads {
+    bead.velocity.x += seat.lean * feel.gravity * step_seconds
+    if bead.mold.y > sole - 7.0 {
+      to_seat = Vector { x: seat.x } - origin - bead.bend
+      slide = limited(to_seat.x * 14.0, top_sliding_speed)
+      bead.velocity.x += (slide - bead.velocity.x) * feel.traction
+
+      // While the letter is pulled its feet stick, apart from those under the fingers.
+      is_stuck = pinch is some(fingers) and (bead.mold - fingers).length() > thickness
+      if is_stuck {
+        bead.velocity = (to_seat * 14.0).limited_to(top_sliding_speed)
+      }
+    }
+
+    clearance = max(bead.mold.y, sole) - origin.y - bead.place().y
+    bead.velocity.y = min(bead.velocity.y, max(clearance / step_seconds, -top_sliding_speed))
+
+    // Without this, a letter that's squashed and let go would fire itself out of sight.
+    if grip is none { bead.velocity.y = max(bead.velocity.y, -top_jumping_speed) }
+  }
+}

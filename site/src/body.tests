@@ -1,0 +1,96 @@
+import ./glyph { symbols_of }
+import ./samples { every_symbol }
+
+const seat = Seat { x: 0.0 }
+
+fn run(edit body: Body, seconds: F64, grip: Grip? = none) {
+  for _ in 0..(seconds / step_seconds).to_int_clamped() { body.step(seat, grip) }
+}
+
+fn settled(symbol: Str) -> Body {
+  var body = Body(Glyph(symbol), Vector { y: -300.0 })
+  run(edit body, 5.0)
+  body
+}
+
+fn worst_bend(body: Body) -> F64 { body.beads.map(bead => bead.bend.length()).max() else 0.0 }
+
+// How far the bead that the typeface puts at this place has sunk.
+fn sag(body: Body, x: F64, height: F64) -> F64 {
+  bead = body.glyph.beads.find(Vector { x, y: -height }) else panic("there's no such bead")
+  body.position(bead).y + height
+}
+
+test "a dropped letter lands in its seat, and comes to rest on the plate" {
+  var body = Body(Glyph("H"), Vector { x: 80.0, y: -300.0 })
+  run(edit body, 6.0)
+  expect body.is_still() and body.origin.x.abs() < 0.5
+  expect body.positions().map(position => position.y.round()).max() == 0.0
+}
+
+test "letters sag according to their shapes" {
+  (f, h, s) = (settled("F"), settled("H"), settled("S"))
+
+  // An F's arm droops below its stem, and a coiled S sinks further than an H on its two legs.
+  expect sag(f, 30.0, 120.0) > sag(f, -30.0, 120.0) + 3.0
+  expect sag(s, 6.5, 120.0) > 3.0 * sag(h, 35.0, 120.0)
+}
+
+// How far any bead is from where it would be if the letter had never been touched.
+fn distance_from_settled(body: Body, symbol: Str) -> F64 {
+  var worst = 0.0
+  for bead, position in settled(symbol).positions() {
+    worst = max(worst, (body.position(bead) - position).length())
+  }
+
+  worst
+}
+
+test "every letter returns to its own shape after a hard pull in any direction" {
+  set_time_limit(120s)
+  for symbol in symbols_of(every_symbol) {
+    for (x, y) in [(0.0, -400.0), (300.0, -20.0), (-300.0, -150.0), (10.0, 200.0)] {
+      var body = Body(Glyph(symbol), Vector {})
+      top = body.glyph.beads.find_where(bead => bead.y == body.glyph.top()) else panic("no top")
+      run(edit body, 0.5, grip: Grip { bead: top, target: Vector { x, y } })
+      if body.beads.size > 3 { expect worst_bend(body) > thickness }
+      run(edit body, 5.0)
+      expect distance_from_settled(body, symbol) < 2.0
+      expect worst_bend(body) < 20.0
+    }
+  }
+}
+
+test "a letter that's yanked about by any of its beads untangles itself" (
+  choice: u8,
+  pulls: [(u8, i8, i8); 4],
+) {
+  set_time_limit(120s)
+  symbols = symbols_of(every_symbol)
+  symbol = symbols[Int(choice) % symbols.size]
+  var body = Body(Glyph(symbol), Vector {})
+  for (bead, x, y) in pulls {
+    target = Vector { x: F64(x), y: F64(y) } * 4.0
+    run(edit body, 0.2, grip: Grip { bead: Int(bead) % body.beads.size, target })
+  }
+
+  run(edit body, 5.0)
+  expect distance_from_settled(body, symbol) < 2.0
+}
+
+test "a letter that's put down upside down rights itself" {
+  for symbol in symbols_of(every_symbol) {
+    var body = Body(Glyph(symbol), Vector { y: -150.0 })
+    for edit bead in body.beads { bead.bend = bead.mold * -2.0 }
+    run(edit body, 5.0)
+    expect distance_from_settled(body, symbol) < 2.0
+  }
+}
+
+test "a comma that's pulled through itself doesn't stay inside out" {
+  var body = Body(Glyph(","), Vector {})
+  run(edit body, 0.2, grip: Grip { bead: 2, target: Vector { x: 172.0 } })
+  run(edit body, 0.2, grip: Grip { bead: 0, target: Vector { x: 12.0 } })
+  run(edit body, 5.0)
+  expect distance_from_settled(body, ",") < 2.0
+}
