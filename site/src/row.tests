@@ -1,0 +1,42 @@
+import ./glyph { symbols_of }
+
+// Each letter is moving at its own speed, so that one can't pass for another.
+fn moving_row(text: Str) -> Row {
+  var row = Row()
+  _ = row.retype(symbols_of(text), 0)
+  for at in 0..row.letters.size {
+    row.move_body(at, (edit body) => body.toss(Vector { x: F64(at + 1) }, 1.0))
+  }
+
+  row
+}
+
+test "dessert becomes desert, and only the deleted s is touched" {
+  before = moving_row("dessert")
+  var after = copy before
+  _ = after.retype(symbols_of("desert"), after_caret: 4)
+  expect after.text() == "desert"
+  expect after.letters == before.letters[..2] + before.letters[3..]
+}
+
+test "a plucked letter can go back in somewhere else" {
+  var row = moving_row("stop")
+  letter = row.pluck(0)
+  expect row.text() == "top"
+  row.insert(3, letter)
+  expect row.text() == "tops" and row.letters[3] == letter
+}
+
+type Symbol = a | b | c
+
+test "a new letter never has the id of an earlier one" (texts: List<List<Symbol>>) {
+  var row = Row(), seen = Set<Int>()
+  for text in texts {
+    symbols = text[..min(text.size, max_letters)].map(symbol => "{symbol.name}")
+    kept = row.retype(symbols, 0)
+    for at, letter in row.letters {
+      expect seen.has(letter.id) == kept.any(pair => pair.to == at)
+      seen.add(letter.id)
+    }
+  }
+}
