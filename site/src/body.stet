@@ -41,6 +41,8 @@ pub fn Body.position(self, bead: Int) -> Vector { @origin + @beads[bead].place()
 pub fn Body.positions(self) -> List<Vector> { @beads.map(bead => @origin + bead.place()) }
 pub fn Body.is_still(self) -> Bool { @beads.all(bead => bead.velocity.length() < 1.0) }
 
+pub fn Body.move_to(edit self, origin: Vector) { @origin = origin }
+
 // Changes one bead's velocity.
 pub fn Body.nudge(edit self, bead: Int, impulse: Vector) { @beads[bead].velocity += impulse }
 

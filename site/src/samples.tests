@@ -1,4 +1,16 @@
 // What several files of tests share.
+import ./plate { Plate }
+import ./springs { step_seconds }
 
 pub const every_symbol =
   "abcdefghijklmnopqrstuvwxyzABCDEFGHIJKLMNOPQRSTUVWXYZ0123456789.,…:;!?'\"-+=()/<>&♥àéîñÜåčç"
+
+pub fn run(edit plate: Plate, seconds: F64) {
+  for _ in 0..(seconds / step_seconds).to_int_clamped() { plate.step() }
+}
+
+pub fn settled(text: Str) -> Plate {
+  var plate = Plate(text)
+  run(edit plate, 8.0)
+  plate
+}

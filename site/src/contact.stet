@@ -1,0 +1,48 @@
+// How neighbors press on each other.
+import ./glyph { thickness }
+import ./row { Row }
+import ./springs { step_seconds }
+import ./vector { Vector }
+
+const firmness = 2200.0
+const deepest_dent = 14.0
+
+// Two beads that overlap, and the speed at which each is pushed away.
+data Touch { left: Int, right: Int, push: Vector }
+
+pub fn press_neighbors(edit letters: Row) {
+  var previous: (Int, List<Vector>)? = none
+  for at in 0..letters.letters.size {
+    beads = letters.letters[at].body.positions()
+    if beads.is_empty() { continue }
+    if previous is some((before, beads_before)) {
+      for touch in touches(beads_before, beads) {
+        letters.move_body(before, (edit body) => body.nudge(touch.left, -touch.push))
+        letters.move_body(at, (edit body) => body.nudge(touch.right, touch.push))
+      }
+    }
+
+    previous = (at, beads)
+  }
+}
+
+// The left letter is only ever pushed left, and the right one right. So however far one is dragged
+// through the other, they can't hook together or swap places.
+fn touches(left: [Vector], right: [Vector]) -> List<Touch> {
+  var found = List<Touch>()
+  edge = right.min_by(bead => bead.x)?.x else return found
+  for i, a in left {
+    if a.x + thickness < edge { continue }
+    for j, b in right {
+      rise = (b.y - a.y) / thickness
+      squareness = 1.0 - rise * rise
+      if squareness <= 0.0 { continue }
+      dent = min(a.x + thickness * squareness.sqrt() - b.x, deepest_dent)
+      if dent <= 0.0 { continue }
+      push = Vector { x: dent * squareness * firmness * step_seconds }
+      found.push(Touch { left: i, right: j, push })
+    }
+  }
+
+  found
+}

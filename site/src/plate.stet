@@ -1,0 +1,79 @@
+// Everything that's on the plate or falling off it.
+import ./contact
+import ./glyph { symbols_of }
+import ./row { Letter, Row, max_letters }
+import ./seating { Seating }
+import ./vector { Vector }
+
+const drop_height = 240.0
+const out_of_sight = 700.0
+
+pub type Plate {
+  pub readonly row: Row,
+  pub readonly seating: Seating,
+  // These have left the row, and are on their way out of the picture.
+  pub readonly leftovers: List<Letter> = [],
+}
+
+pub fn Plate.new(text: Str) -> Plate {
+  var plate = Plate { row: Row(), seating: Seating() }
+  plate.retype(text)
+  plate
+}
+
+// `after_caret` is how many symbols follow the caret, which says which of two equal letters
+// changed.
+pub fn Plate.retype(edit self, text: Str, after_caret: Int = 0) {
+  var symbols = symbols_of(text)
+  symbols.truncate(max_letters)
+  before = copy @row.letters
+  kept = @row.retype(symbols, after_caret)
+  @seating.rearrange(@row.letters)
+  for at, letter in before {
+    if not kept.any(pair => pair.from == at) { @flick_away(letter) }
+  }
+
+  // Each new letter starts higher than the last, so that a phrase lands in reading order.
+  var height = drop_height
+  for at in 0..@row.letters.size {
+    if kept.any(pair => pair.to == at) { continue }
+    start = Vector { x: @seating.seat_of(@row.letters[at]).x, y: -height }
+    @row.move_body(at, (edit body) => body.move_to(start))
+    height += 60.0
+  }
+}
+
+fn Plate.flick_away(edit self, take letter: Letter) {
+  if letter.body.beads.is_empty() { return }
+  side = (F64(letter.id) * 1.7).cos()
+  letter.body.toss(Vector { x: 120.0 * side, y: -760.0 }, spin: 5.0 * side)
+  @leftovers.push(letter)
+}
+
+// Gives the plate a sharp knock from below.
+pub fn Plate.jiggle(edit self) {
+  for at in 0..@row.letters.size {
+    wave = (F64(at) * 0.9).cos()
+    @row.move_body(
+      at,
+      (edit body) => body.toss(Vector { y: 90.0 * wave - 380.0 }, spin: 4.0 * wave),
+    )
+  }
+}
+
+pub fn Plate.step(edit self) {
+  claim @row.symbols() == old @row.symbols()
+
+  contact.press_neighbors(edit @row)
+  for at in 0..@row.letters.size {
+    seat = @seating.seat_of(@row.letters[at])
+    @row.move_body(at, (edit body) => body.step(seat, none))
+  }
+
+  for edit letter in @leftovers { letter.body.step(none, none) }
+  @leftovers.retain(letter => letter.body.origin.y < out_of_sight)
+}
+
+pub fn Plate.is_still(self) -> Bool {
+  @leftovers.is_empty() and @row.letters.all(letter => letter.body.is_still())
+}

@@ -1,0 +1,57 @@
+// Works out where each letter of a row belongs on the plate.
+import ./body { Seat }
+import ./glyph { Glyph, thickness }
+import ./row { Letter }
+
+// Neighbors' center lines are this far apart, so a slight lean brings them into contact.
+const spacing = thickness + 4.0
+const space_width = 42.0
+
+// The seats are found by a letter's id, and the row reaches from `left` to `right`.
+pub type Seating { seats: Map<Int, Seat>, pub readonly left: F64, pub readonly right: F64 }
+
+pub fn Seating.new() -> Seating { Seating { seats: Map(), left: 0.0, right: 0.0 } }
+pub fn Seating.middle(self) -> F64 { (@left + @right) / 2.0 }
+
+pub fn Seating.seat_of(self, letter: Letter) -> Seat {
+  @seats.get(letter.id) else panic("a letter in the row has no seat")
+}
+
+// Seats the letters so that those which had seats already move as little as they can. Typing at
+// either end moves none of them.
+pub fn Seating.rearrange(edit self, letters: [Letter]) {
+  var seats = Map<Int, Seat>(), shifts = List<F64>(), x = 0.0, right = 0.0
+  for at, letter in letters {
+    mold = letter.body.glyph
+    x += if at == 0 { mold.half_width() } else { advance(letters[at - 1].body.glyph, mold) }
+    right = x + mold.half_width()
+    seats[letter.id] = Seat { x, lean: lean_of(letter) }
+    if @seats.get(letter.id) is some(before) { shifts.push(before.x - x) }
+  }
+
+  shift = if shifts.is_empty() { @middle() - right / 2.0 } else { shifts.sum() / F64(shifts.size) }
+  for _, edit seat in seats { seat.x += shift }
+  self = Seating { seats, left: shift, right: shift + right }
+}
+
+// Each letter has a lean of its own for life, and neighbors mostly lean opposite ways.
+fn lean_of(letter: Letter) -> F64 { 0.3 * (F64(letter.id) * 2.4).cos() }
+
+// The distance between two neighbors' origins. They tuck in until their strokes nearly meet, as an
+// o does under the arm of a T.
+fn advance(left: Glyph, right: Glyph) -> F64 {
+  side_by_side = left.half_width() + right.half_width()
+  if left.beads.is_empty() { return side_by_side + space_width }
+  if right.beads.is_empty() { return side_by_side + spacing }
+
+  var distance = side_by_side + spacing / 2.0
+  for a in left.beads {
+    for b in right.beads {
+      rise = a.y - b.y
+      if rise.abs() >= spacing { continue }
+      distance = max(distance, a.x - b.x + (spacing * spacing - rise * rise).sqrt())
+    }
+  }
+
+  distance
+}
