@@ -3,6 +3,7 @@ import ./contact
 import ./glyph { symbols_of }
 import ./row { Letter, Row, max_letters }
 import ./seating { Seating }
+import ./springs { steps_per_second }
 import ./vector { Vector }
 
 const drop_height = 240.0
@@ -13,6 +14,7 @@ pub type Plate {
   pub readonly seating: Seating,
   // These have left the row, and are on their way out of the picture.
   pub readonly leftovers: List<Letter> = [],
+  quiet_steps: Int = 0,
 }
 
 pub fn Plate.new(text: Str) -> Plate {
@@ -28,7 +30,7 @@ pub fn Plate.retype(edit self, text: Str, after_caret: Int = 0) {
   symbols.truncate(max_letters)
   before = copy @row.letters
   kept = @row.retype(symbols, after_caret)
-  @seating.rearrange(@row.letters)
+  @reseat()
   for at, letter in before {
     if not kept.any(pair => pair.from == at) { @flick_away(letter) }
   }
@@ -43,6 +45,11 @@ pub fn Plate.retype(edit self, text: Str, after_caret: Int = 0) {
   }
 }
 
+fn Plate.reseat(edit self) {
+  @seating.rearrange(@row.letters)
+  @quiet_steps = 0
+}
+
 fn Plate.flick_away(edit self, take letter: Letter) {
   if letter.body.beads.is_empty() { return }
   side = (F64(letter.id) * 1.7).cos()
@@ -52,6 +59,7 @@ fn Plate.flick_away(edit self, take letter: Letter) {
 
 // Gives the plate a sharp knock from below.
 pub fn Plate.jiggle(edit self) {
+  @quiet_steps = 0
   for at in 0..@row.letters.size {
     wave = (F64(at) * 0.9).cos()
     @row.move_body(
@@ -61,9 +69,17 @@ pub fn Plate.jiggle(edit self) {
   }
 }
 
-pub fn Plate.step(edit self) {
+pub fn Plate.advance(edit self, steps: Int) {
   claim @row.symbols() == old @row.symbols()
 
+  for _ in 0..steps {
+    @step()
+    is_quiet = @leftovers.is_empty() and @row.letters.all(letter => letter.body.is_still())
+    @quiet_steps = if is_quiet { @quiet_steps + 1 } else { 0 }
+  }
+}
+
+fn Plate.step(edit self) {
   contact.press_neighbors(edit @row)
   for at in 0..@row.letters.size {
     seat = @seating.seat_of(@row.letters[at])
@@ -74,6 +90,5 @@ pub fn Plate.step(edit self) {
   @leftovers.retain(letter => letter.body.origin.y < out_of_sight)
 }
 
-pub fn Plate.is_still(self) -> Bool {
-  @leftovers.is_empty() and @row.letters.all(letter => letter.body.is_still())
-}
+// A wobbling letter stops for a moment at the end of each swing, so one quiet step isn't enough.
+pub fn Plate.is_still(self) -> Bool { @quiet_steps >= steps_per_second / 4 }

@@ -6,7 +6,7 @@ pub const every_symbol =
   "abcdefghijklmnopqrstuvwxyzABCDEFGHIJKLMNOPQRSTUVWXYZ0123456789.,…:;!?'\"-+=()/<>&♥àéîñÜåčç"
 
 pub fn run(edit plate: Plate, seconds: F64) {
-  for _ in 0..(seconds / step_seconds).to_int_clamped() { plate.step() }
+  plate.advance((seconds / step_seconds).to_int_clamped())
 }
 
 pub fn settled(text: Str) -> Plate {

@@ -5,7 +5,7 @@ import ./row { Letter }
 
 // Neighbors' center lines are this far apart, so a slight lean brings them into contact.
 const spacing = thickness + 4.0
-const space_width = 42.0
+const space_width = 50.0
 
 // The seats are found by a letter's id, and the row reaches from `left` to `right`.
 pub type Seating { seats: Map<Int, Seat>, pub readonly left: F64, pub readonly right: F64 }

@@ -8,7 +8,7 @@ pub table strokes(char: Char) -> Str? {
   'b'                => "0,120 0,56 0,20 0,0|0,56 14,72 34,76 53,63 60,38 53,13 34,0 14,4 0,20"
   'c'                => "52,67 31,76 9,65 0,38 9,11 31,0 52,9"
   'd'                => "60,120 60,56 60,20 61,0|60,56 46,72 26,76 7,63 0,38 7,13 26,0 46,4 60,20"
-  'e'                => "0,39 29,38 58,41|58,41 52,66 30,77 8,66 0,39 9,11 32,0 54,6"
+  'e'                => "0,41 29,42 58,46|58,46 51,71 30,81 8,69 0,41 8,12 29,0 49,2"
   'f'                => "50,117 31,119 19,103 18,74 18,0|-2,74 18,74 44,74"
   'g'                => "60,76 60,56 60,22 60,-10 51,-33 30,-42 8,-36|60,56 46,72 26,76 7,63 0,39 7,15 26,2 46,6 60,22"
   'h'                => "0,120 0,50 0,0|0,50 14,70 34,76 51,67 56,44 56,0"
@@ -22,7 +22,7 @@ pub table strokes(char: Char) -> Str? {
   'p'                => "0,76 0,56 0,20 0,-42|0,56 14,72 34,76 53,63 60,38 53,13 34,0 14,4 0,20"
   'q'                => "60,76 60,56 60,20 60,-42|60,56 46,72 26,76 7,63 0,38 7,13 26,0 46,4 60,20"
   'r'                => "0,76 0,46 0,0|0,46 11,66 27,76 44,73"
-  's'                => "47,70 27,77 7,71 3,54 24,39 46,25 43,6 22,0 0,8"
+  's'                => "46,79 27,84 7,78 3,60 24,44 46,28 43,7 22,0 1,5"
   't'                => "18,106 18,74 18,26 25,5 45,2|-2,74 18,74 44,74"
   'u'                => "0,76 0,32 5,9 22,0 42,6 56,26|56,76 56,26 57,0"
   'v'                => "0,76 30,0|30,0 60,76"

@@ -1,0 +1,27 @@
+// Keeps the row in the middle of the picture. The camera moves so that the letters needn't.
+import ./seating { Seating }
+
+const shortest_row = 330.0
+const rim_width = 95.0
+const margin = 18.0
+const top = -310.0
+const height = 470.0
+
+// The dish is always drawn under the camera, and `reach` is half its width.
+pub data Camera { middle: F64, reach: F64 }
+
+pub fn Camera.framing(seating: Seating) -> Camera {
+  reach = max(seating.right - seating.left, shortest_row) * 0.54 + rim_width
+  Camera { middle: seating.middle(), reach }
+}
+
+pub fn Camera.glide_toward(edit self, goal: Camera, seconds: F64) {
+  share = 1.0 - (-6.0 * seconds).exp()
+  @middle += (goal.middle - @middle) * share
+  @reach += (goal.reach - @reach) * share
+  if @middle.is_near(goal.middle, 0.05) and @reach.is_near(goal.reach, 0.05) { self = goal }
+}
+
+fn Camera.width(self) -> F64 { 2.0 * (@reach + margin) }
+
+pub fn Camera.view_box(self) -> Text { "{@middle - @width() / 2.0} {top} {@width()} {height}" }

@@ -1,0 +1,54 @@
+// Draws one letter. It looks round because the same path is stroked several times, each time
+// narrower, paler and nearer the light. That's far cheaper than an SVG filter.
+import ./body { Body }
+import ./outline { Outline, point }
+import ./row { Letter }
+import ./springs { overall_turn }
+import ./vector { Vector }
+
+pub view Pudding(letter: Letter) {
+  live shape = Outline(letter.body)
+
+  <g class="letter" data-symbol={letter.symbol} class.dollop={letter.body.glyph.is_dollop}>
+    <path class="rim" d={@shape.whole} stroke-width={@shape.width + 2.0}/>
+    <path class="flesh" d={@shape.whole} stroke-width={@shape.width - 3.5}/>
+    <path class="glow" d={@shape.whole} stroke-width={@shape.width * 0.5}/>
+    <path class="sauce" d={@shape.sauce} stroke-width={@shape.width * 0.58}/>
+    <path class="drips" d={@shape.drips} stroke-width={@shape.width * 0.3}/>
+    <path class="shine" d={@shape.shine} stroke-width={@shape.width * 0.15}/>
+    if letter.symbol is "i" | "j" {
+      <Cherry at={letter.body.position(letter.body.beads.size - 1)}/>
+    }
+    if letter.body.glyph.is_dollop {
+      <text transform={label_placement(letter.body)}>{letter.symbol}</text>
+    }
+  </g>
+}
+
+view Cherry(at: Vector) {
+  <g class="cherry" transform="translate({point(at)})">
+    <circle r="15.5"/>
+    <path class="stalk" d="M1,-12q1,-13 11,-18"/>
+    <path class="gleam" d="M-9,-2q1,-5 5,-7"/>
+  </g>
+}
+
+fn label_placement(body: Body) -> Text {
+  center = body.origin + springs.mean(body.beads, bead => bead.mold)
+  turn = overall_turn(body.beads)
+  "translate({point(center)}) rotate({turn.y.atan2(turn.x).to_degrees().to_fixed(1)})"
+}
+
+// A shadow shrinks as its letter leaves the plate.
+pub view Shadow(body: Body) {
+  live size = (1.0 + body.origin.y / 300.0).clamp(0.0, 1.0)
+
+  if not body.beads.is_empty() {
+    <ellipse
+      cx={body.origin.x + 4.0}
+      cy="13"
+      rx={(body.glyph.half_width() + 22.0) * @size}
+      ry={10.0 * @size}
+    />
+  }
+}

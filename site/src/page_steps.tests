@@ -1,0 +1,43 @@
+// How the page's tests read its picture.
+import test_tabs { BrowserTab, css }
+import ./vector { Vector }
+
+fn letter_at(at: Int) -> Text { ".served > .letter:nth-child({at + 1})" }
+
+// The points of the path that's drawn for a letter.
+pub fn drawn_points(tab: BrowserTab, at: Int) -> List<Vector> {
+  path = tab.attribute(css("{letter_at(at)} .rim"), "d") else panic("the letter has no path")
+  path.replace("M", " ").replace("C", " ").words().list().map(point => {
+    [some(x), some(y)] = point.split(',').list().map(number => number.to_float())
+      else panic("the path has something that isn't a point")
+    Vector { x, y }
+  })
+}
+
+pub data Extent { left: F64, right: F64, top: F64, bottom: F64 }
+
+pub fn drawn_extent(tab: BrowserTab, at: Int) -> Extent {
+  points = drawn_points(tab, at)
+  (xs, ys) = (points.map(point => point.x).sorted(), points.map(point => point.y).sorted())
+  Extent { left: xs[0], right: xs[xs.size - 1], top: ys[0], bottom: ys[ys.size - 1] }
+}
+
+pub fn spelled(tab: BrowserTab) -> Text {
+  List
+    .filled_by(tab.count(css(".served > .letter")), at => {
+      tab.attribute(css(letter_at(at)), "data-symbol") else panic("the letter has no symbol")
+    })
+    .join("")
+}
+
+// Both the box and the plate have this text.
+pub fn expect_words(tab: BrowserTab, text: Str) {
+  expect tab.value("Your words") == text
+  expect spelled(tab) == text
+}
+
+// Makes one edit. `type` would empty the box first, and then press a key for each letter.
+pub fn replace_words(tab: BrowserTab, text: Str) {
+  tab.press_in("Your words", "ctrl+a")
+  tab.paste("Your words", text)
+}

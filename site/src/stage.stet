@@ -1,0 +1,40 @@
+// The picture: a table, a dish and the letters on it. Its colors are in style.css.
+import ./camera { Camera }
+import ./kitchen
+import ./letter_view { Pudding, Shadow }
+
+pub view Stage() {
+  live letters = kitchen.serving.row.letters
+  live description = if kitchen.text.is_blank() {
+    "An empty plate"
+  } else {
+    "“{kitchen.text}” in pudding, on a plate"
+  }
+
+  <svg class="stage" viewBox={kitchen.lens.view_box()} role="img" aria-label={@description}>
+    <Table lens={kitchen.lens}/>
+    <g class="shadows">
+      for letter in @letters { <Shadow body={letter.body}/> }
+    </g>
+    <g class="served">
+      for letter in @letters { <Pudding letter={letter}/> }
+    </g>
+    <g class="leftovers">
+      for letter in kitchen.serving.leftovers { <Pudding letter={letter}/> }
+    </g>
+  </svg>
+}
+
+view Table(lens: Camera) {
+  live depth = 56.0 + lens.reach * 0.035
+
+  <g transform="translate({lens.middle} 18)">
+    <rect class="tablecloth" x="-20000" y={-@depth - 14.0} width="40000" height="20000"/>
+    <ellipse class="dish-shadow" cy="26" rx={lens.reach * 0.99} ry={@depth}/>
+    <ellipse class="dish-edge" cy="9" rx={lens.reach} ry={@depth}/>
+    <ellipse class="dish" rx={lens.reach} ry={@depth}/>
+    <ellipse class="dish-trim" rx={lens.reach - 15.0} ry={@depth - 7.0}/>
+    <ellipse class="dish-slope" rx={lens.reach - 42.0} ry={@depth - 19.0}/>
+    <ellipse class="dish-well" cy="3" rx={lens.reach - 46.0} ry={@depth - 22.0}/>
+  </g>
+}
