@@ -22,6 +22,7 @@ main {
   display: grid;
   grid-template: auto minmax(17rem, 1fr) auto / minmax(0, 1fr);
   min-height: 100dvh;
+  overflow: clip;
   color: var(--ink);
   background: repeating-linear-gradient(90deg, transparent 0 3rem, var(--stripe) 3rem 6rem) center;
   background-color: var(--wall);
@@ -37,7 +38,6 @@ header p { margin: 0.4rem 0 0; font-size: 1.05rem; text-wrap: balance }
   justify-content: center;
   gap: 1rem;
   padding: 0.25rem 1rem 1.75rem;
-  background: var(--cloth);
 }
 
 .order { display: flex; flex-wrap: wrap; justify-content: center; gap: 0.5rem }
@@ -48,8 +48,11 @@ header p { margin: 0.4rem 0 0; font-size: 1.05rem; text-wrap: balance }
 
 /* The table */
 
-/* With no height of its own, the picture takes whatever room the rest of the page leaves. */
-.stage { width: 100%; height: 0; min-height: 100%; user-select: none }
+/* With no height of its own, the picture takes whatever room the rest of the page leaves. It
+   overflows, so that the tablecloth runs under the controls and letters can be carried anywhere. */
+.stage { width: 100%; height: 0; min-height: 100%; overflow: visible; user-select: none; -webkit-user-select: none; touch-action: none }
+.served { cursor: grab }
+.holding, .holding .served { cursor: grabbing }
 .tablecloth { fill: var(--cloth) }
 .dish-shadow { fill: #0a3b3a30 }
 .dish-edge { fill: #d5dce6 }

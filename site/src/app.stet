@@ -8,7 +8,7 @@ view Page() {
   <main>
     <header>
       <h1>"Words made of pudding"</h1>
-      <p>"Type something sweet."</p>
+      <p>"Type a few words, then pull a letter until it pops out."</p>
     </header>
     <Stage/>
     <div class="counter">

@@ -65,10 +65,7 @@ pub fn Body.step(edit self, seat: Seat?, grip: Grip?) {
   springs.damp(edit @beads, @feel, is_flying: seat is none or @origin.y < -60.0)
   for edit bead in @beads { bead.velocity.y += @feel.gravity * step_seconds }
   if seat is some(place) { stand(edit @beads, @origin, place, @feel, grip) }
-  if grip is some(hand) {
-    edit held = @beads[hand.bead]
-    held.velocity = ((hand.target - @origin - held.place()) * 45.0).limited_to(3000.0)
-  }
+  if grip is some(hand) { follow(edit @beads, @origin, hand) }
 
   // The origin follows the beads, so that their bends measure shape and not travel.
   for edit bead in @beads { bead.bend += bead.velocity * step_seconds }
@@ -118,4 +115,11 @@ fn stand(edit beads: [Bead], origin: Vector, seat: Seat, feel: Feel, grip: Grip?
     // Without this, a letter that's squashed and let go would fire itself out of sight.
     if grip is none { bead.velocity.y = max(bead.velocity.y, -top_jumping_speed) }
   }
+}
+
+// A hand also steadies the letter, which would otherwise whip round it as it came unstuck.
+fn follow(edit beads: [Bead], origin: Vector, grip: Grip) {
+  for edit bead in beads { bead.velocity *= 1.0 - 11.0 * step_seconds }
+  edit held = beads[grip.bead]
+  held.velocity = ((grip.target - origin - held.place()) * 45.0).limited_to(6000.0)
 }

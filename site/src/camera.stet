@@ -1,5 +1,6 @@
 // Keeps the row in the middle of the picture. The camera moves so that the letters needn't.
 import ./seating { Seating }
+import ./vector { Vector }
 
 const shortest_row = 330.0
 const rim_width = 95.0
@@ -25,3 +26,13 @@ pub fn Camera.glide_toward(edit self, goal: Camera, seconds: F64) {
 fn Camera.width(self) -> F64 { 2.0 * (@reach + margin) }
 
 pub fn Camera.view_box(self) -> Text { "{@middle - @width() / 2.0} {top} {@width()} {height}" }
+
+// The browser centers the view box in a picture of this size, as large as it will fit.
+pub fn Camera.units_per_pixel(self, picture: Vector) -> F64 {
+  max(@width() / max(picture.x, 1.0), height / max(picture.y, 1.0))
+}
+
+pub fn Camera.point_under(self, pixel: Vector, picture: Vector) -> Vector {
+  center = Vector { x: @middle, y: top + height / 2.0 }
+  center + (pixel - picture / 2.0) * @units_per_pixel(picture)
+}

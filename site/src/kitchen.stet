@@ -1,16 +1,23 @@
 // The page's state, and the loop that keeps it moving.
 import ./camera { Camera }
 import ./glyph { symbols_of }
+import ./hand { Hand }
 import ./plate { Plate }
 import ./springs { step_seconds }
+import ./vector { Vector }
 
 pub var serving = Plate("dessert")
 pub var lens = Camera.framing(@serving.seating)
+pub var fingers = Hand.empty
+
+// The pointer that the hand follows. Any other is ignored until it lets go.
+var pointer_id = 0
 
 pub live text = @serving.row.text()
 
 // The loop stops once nothing moves, so that a page that's left open costs nothing.
-var is_moving = true
+live is_moving =
+  @fingers is not :empty or not @serving.is_still() or @lens != Camera.framing(@serving.seating)
 
 // `caret` is a byte offset into `typed`.
 pub fn retype(typed: Str, caret: Int) {
@@ -18,12 +25,41 @@ pub fn retype(typed: Str, caret: Int) {
     typed,
     after_caret: symbols_of(typed).size - symbols_of(typed.first_bytes(caret)).size,
   )
-  @is_moving = true
 }
 
-pub fn jiggle() {
-  @serving.jiggle()
-  @is_moving = true
+pub fn jiggle() { @serving.jiggle() }
+
+fn size_of_picture(event: PointerEvent) -> Vector { Vector { x: event.width, y: event.height } }
+
+fn point_of(event: PointerEvent) -> Vector {
+  @lens.point_under(Vector { x: event.x, y: event.y }, size_of_picture(event))
+}
+
+pub fn press(event: PointerEvent) {
+  if event.button != 0 or @fingers is not :empty { return }
+  @pointer_id = event.id
+
+  // The reach takes in the hole of an O, or a fingertip's width when the letters are small.
+  reach = max(50.0, 24.0 * @lens.units_per_pixel(size_of_picture(event)))
+  @fingers.grab(@serving, point_of(event), reach)
+}
+
+pub fn drag(event: PointerEvent) {
+  if is_holding(event) { @fingers.move_to(edit @serving, point_of(event)) }
+}
+
+pub fn release(event: PointerEvent) {
+  if is_holding(event) { @fingers.let_go(edit @serving) }
+}
+
+fn is_holding(event: PointerEvent) -> Bool { @fingers is not :empty and event.id == @pointer_id }
+
+// A button that's let go in another window may never be reported.
+task let_go_on_leaving {
+  loop {
+    await Window.wait_for(["blur"])
+    @fingers.let_go(edit @serving)
+  }
 }
 
 task animate {
@@ -38,9 +74,15 @@ task animate {
     last_frame = now
     steps = (owed / step_seconds).floor().to_int_clamped()
     owed -= F64(steps) * step_seconds
-    @serving.advance(steps)
-    goal = Camera.framing(@serving.seating)
-    @lens.glide_toward(goal, F64(steps) * step_seconds)
-    if @serving.is_still() and @lens == goal { @is_moving = false }
+    advance(steps)
+  }
+}
+
+fn advance(steps: Int) {
+  @fingers.advance(edit @serving, steps)
+
+  // The camera waits for the hand, or the plate would slide about under the pointer.
+  if @fingers is :empty {
+    @lens.glide_toward(Camera.framing(@serving.seating), F64(steps) * step_seconds)
   }
 }

@@ -1,5 +1,5 @@
-// How the page's tests read its picture.
-import test_tabs { BrowserTab, css }
+// How the page's tests read its picture, and handle its letters.
+import test_tabs { BrowserTab, css, open_tab, wait }
 import ./vector { Vector }
 
 fn letter_at(at: Int) -> Text { ".served > .letter:nth-child({at + 1})" }
@@ -40,4 +40,25 @@ pub fn expect_words(tab: BrowserTab, text: Str) {
 pub fn replace_words(tab: BrowserTab, text: Str) {
   tab.press_in("Your words", "ctrl+a")
   tab.paste("Your words", text)
+}
+
+pub fn stage() -> Text { css(".stage") }
+
+pub fn drawn_top(tab: BrowserTab, at: Int) -> Vector {
+  drawn_points(tab, at).min_by(point => point.y) else panic("that's a space")
+}
+
+pub fn open_settled(address: Str) -> BrowserTab {
+  tab = open_tab(address)
+  tab.set_frame_rate(20)
+  wait(4s)
+  tab
+}
+
+// Takes a letter by its top and lifts that, without letting go.
+pub fn pull_up(tab: BrowserTab, at: Int, distance: F64) {
+  top = drawn_top(tab, at)
+  tab.point_at(stage(), top.x, top.y)
+  tab.pointer_down()
+  tab.point_at(stage(), top.x, top.y - distance)
 }

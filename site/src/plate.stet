@@ -1,4 +1,5 @@
 // Everything that's on the plate or falling off it.
+import ./body { Grip }
 import ./contact
 import ./glyph { symbols_of }
 import ./row { Letter, Row, max_letters }
@@ -7,7 +8,10 @@ import ./springs { steps_per_second }
 import ./vector { Vector }
 
 const drop_height = 240.0
-const out_of_sight = 700.0
+pub const out_of_sight = 700.0
+
+// What a hand is doing to the row.
+pub type Handling = untouched | pulled(id: Int, grip: Grip)
 
 pub type Plate {
   pub readonly row: Row,
@@ -54,7 +58,23 @@ fn Plate.flick_away(edit self, take letter: Letter) {
   if letter.body.beads.is_empty() { return }
   side = (F64(letter.id) * 1.7).cos()
   letter.body.toss(Vector { x: 120.0 * side, y: -760.0 }, spin: 5.0 * side)
+  @discard(letter)
+}
+
+pub fn Plate.pluck(edit self, at: Int) -> Letter {
+  letter = @row.pluck(at)
+  @reseat()
+  letter
+}
+
+pub fn Plate.discard(edit self, take letter: Letter) {
+  @quiet_steps = 0
   @leftovers.push(letter)
+}
+
+pub fn Plate.poke(edit self, at: Int) {
+  @quiet_steps = 0
+  @row.move_body(at, (edit body) => body.toss(Vector { y: 700.0 }, spin: 5.0))
 }
 
 // Gives the plate a sharp knock from below.
@@ -69,21 +89,29 @@ pub fn Plate.jiggle(edit self) {
   }
 }
 
-pub fn Plate.advance(edit self, steps: Int) {
+pub fn Plate.advance(edit self, steps: Int, handling: Handling = :untouched) {
   claim @row.symbols() == old @row.symbols()
 
   for _ in 0..steps {
-    @step()
-    is_quiet = @leftovers.is_empty() and @row.letters.all(letter => letter.body.is_still())
+    @step(handling)
+    is_quiet = handling is :untouched
+      and @leftovers.is_empty()
+      and @row.letters.all(letter => letter.body.is_still())
     @quiet_steps = if is_quiet { @quiet_steps + 1 } else { 0 }
   }
 }
 
-fn Plate.step(edit self) {
+fn Plate.step(edit self, handling: Handling) {
   contact.press_neighbors(edit @row)
   for at in 0..@row.letters.size {
     seat = @seating.seat_of(@row.letters[at])
-    @row.move_body(at, (edit body) => body.step(seat, none))
+    grip = if handling is :pulled(id, held) and id == @row.letters[at].id {
+      some(held)
+    } else {
+      none
+    }
+
+    @row.move_body(at, (edit body) => body.step(seat, grip))
   }
 
   for edit letter in @leftovers { letter.body.step(none, none) }

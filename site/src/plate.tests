@@ -73,7 +73,7 @@ test "the row spells whatever is typed, up to the limit" (texts: List<Text>) {
   var plate = Plate("")
   for text in texts {
     plate.retype(text)
-    plate.step()
+    plate.advance(1)
     expect plate.row.text() == unicode.first_graphemes(text, 30)
   }
 }

@@ -17,6 +17,7 @@ pub fn Row.new() -> Row { Row { letters: [], next_id: 0 } }
 
 pub fn Row.symbols(self) -> List<Text> { @letters.map(letter => letter.symbol) }
 pub fn Row.text(self) -> Text { @symbols().join("") }
+pub fn Row.index_of(self, id: Int) -> Int? { @letters.find_where(letter => letter.id == id) }
 
 // Makes the row spell `symbols`, and returns which letters it kept.
 pub fn Row.retype(edit self, symbols: [Text], after_caret: Int) -> List<Kept> {

@@ -2,6 +2,7 @@
 import ./camera { Camera }
 import ./kitchen
 import ./letter_view { Pudding, Shadow }
+import ./plate { out_of_sight }
 
 pub view Stage() {
   live letters = kitchen.serving.row.letters
@@ -11,7 +12,17 @@ pub view Stage() {
     "“{kitchen.text}” in pudding, on a plate"
   }
 
-  <svg class="stage" viewBox={kitchen.lens.view_box()} role="img" aria-label={@description}>
+  <svg
+    class="stage"
+    viewBox={kitchen.lens.view_box()}
+    role="img"
+    aria-label={@description}
+    class.holding={kitchen.fingers is not :empty}
+    on.pointerdown={kitchen.press(event)}
+    on.pointermove={kitchen.drag(event)}
+    on.pointerup={kitchen.release(event)}
+    on.pointercancel={kitchen.release(event)}
+  >
     <Table lens={kitchen.lens}/>
     <g class="shadows">
       for letter in @letters { <Shadow body={letter.body}/> }
@@ -20,8 +31,13 @@ pub view Stage() {
       for letter in @letters { <Pudding letter={letter}/> }
     </g>
     <g class="leftovers">
-      for letter in kitchen.serving.leftovers { <Pudding letter={letter}/> }
+      for letter in kitchen.serving.leftovers {
+        <g opacity={(2.0 - 2.0 * letter.body.origin.y / out_of_sight).clamp(0.0, 1.0)}>
+          <Pudding letter={letter}/>
+        </g>
+      }
     </g>
+    if kitchen.fingers is :carrying(letter, _) { <g class="carried"><Pudding letter={letter}/></g> }
   </svg>
 }
 

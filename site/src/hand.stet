@@ -1,0 +1,64 @@
+// What a pointer does to the plate: it pokes a letter, stretches it, and plucks it out.
+import ./body { Grip }
+import ./plate { Handling, Plate }
+import ./row { Letter }
+import ./vector { Vector }
+
+const snap_distance = 150.0
+const poke_distance = 8.0
+
+// The letter is named by its id, since the text may be edited while it's held.
+data Pull { id: Int, grip: Grip, start: Vector, has_moved: Bool = false }
+
+pub type Hand = empty | pulling(Pull) | carrying(letter: Letter, grip: Grip)
+
+// Takes hold of the nearest bead, if there's one within reach.
+pub fn Hand.grab(edit self, plate: Plate, point: Vector, reach: F64) {
+  if self is not :empty { return }
+  var nearest = reach
+  for letter in plate.row.letters {
+    for bead, position in letter.body.positions() {
+      distance = (position - point).length()
+      if distance >= nearest { continue }
+      nearest = distance
+      self = :pulling(Pull { id: letter.id, grip: Grip { bead, target: position }, start: point })
+    }
+  }
+}
+
+pub fn Hand.move_to(edit self, edit plate: Plate, point: Vector) {
+  match edit self {
+    :empty => {}
+    :carrying(_, grip) => grip.target = point
+    :pulling(pull) => {
+      pull.grip.target = point
+      if (point - pull.start).length() > poke_distance { pull.has_moved = true }
+    }
+  }
+
+  :pulling(pull) = copy self else return
+  at = plate.row.index_of(pull.id) else return
+  if (point - pull.start).length() > snap_distance { self = :carrying(plate.pluck(at), pull.grip) }
+}
+
+pub fn Hand.let_go(edit self, edit plate: Plate) {
+  match replace(edit self, :empty) {
+    :empty => {}
+    :carrying(letter, _) => plate.discard(letter)
+    :pulling(pull) => if not pull.has_moved and plate.row.index_of(pull.id) is some(at) {
+      plate.poke(at)
+    }
+  }
+}
+
+// Moves time on, for the plate and for whatever's in the hand.
+pub fn Hand.advance(edit self, edit plate: Plate, steps: Int) {
+  plate.advance(steps, handling: @handling())
+  if edit self is :carrying(letter, grip) {
+    for _ in 0..steps { letter.body.step(none, grip) }
+  }
+}
+
+fn Hand.handling(self) -> Handling {
+  if self is :pulling(pull) { :pulled(pull.id, pull.grip) } else { :untouched }
+}

@@ -1,0 +1,71 @@
+import test_tabs { css, open_tab, wait }
+import ./page_steps { drawn_extent, drawn_top, expect_words, open_settled, pull_up, stage }
+
+with test_tabs
+
+test "pulling an s out of dessert leaves desert, which closes up" {
+  tab = open_settled("/")
+  pull_up(tab, 2, 200.0)
+  expect_words(tab, "desert")
+  expect tab.attribute(css(".carried .letter"), "data-symbol") == "s"
+  expect drawn_extent(tab, 2).left - drawn_extent(tab, 1).right > 80.0
+  tab.pointer_up()
+  wait(3s)
+  expect drawn_extent(tab, 2).left - drawn_extent(tab, 1).right < 40.0
+  expect tab.count(css(".letter")) == 6
+}
+
+test "a letter that's stretched and let go stays in the word, and recovers" {
+  tab = open_settled("/")
+  before = drawn_top(tab, 0)
+  pull_up(tab, 0, 100.0)
+  wait(500ms)
+  expect drawn_top(tab, 0).y.is_near(before.y - 100.0, 3.0)
+  tab.pointer_up()
+  wait(3s)
+  expect (drawn_top(tab, 0) - before).length() < 3.0
+  expect_words(tab, "dessert")
+}
+
+test "a tap squashes a letter" {
+  tab = open_settled("/")
+  top = drawn_top(tab, 1)
+  tab.point_at(stage(), top.x, top.y)
+  tab.pointer_down()
+  tab.pointer_up()
+  expect test_tabs.becomes_true(200ms, () => drawn_top(tab, 1).y > top.y + 8.0)
+}
+
+test "an interrupted touch lets go" {
+  tab = open_settled("/")
+  top = drawn_top(tab, 0)
+  tab.finger_down(stage(), top.x, top.y)
+  tab.finger_move(stage(), top.x, top.y - 100.0)
+  wait(300ms)
+  expect drawn_top(tab, 0).y < top.y - 90.0
+  tab.cancel_touch()
+  wait(3s)
+  expect (drawn_top(tab, 0) - top).length() < 3.0
+}
+
+test "a second finger can't move or drop what the first is holding" {
+  tab = open_settled("/")
+  (d, t) = (drawn_top(tab, 0), drawn_top(tab, 6))
+  tab.finger_down(stage(), d.x, d.y)
+  tab.finger_down(stage(), t.x, t.y, finger: 2)
+  tab.finger_move(stage(), t.x, -300.0, finger: 2)
+  tab.finger_up(finger: 2)
+  expect_words(tab, "dessert")
+  tab.finger_move(stage(), d.x, -300.0)
+  expect_words(tab, "essert")
+}
+
+test "a letter can be plucked in a tall window or a wide one" {
+  set_time_limit(120s)
+  tab = open_tab("/")
+  (width, height) = each((390, 900), (1900, 600))
+  tab.resize(width, height)
+  wait(2s)
+  pull_up(tab, 6, 170.0)
+  expect_words(tab, "desser")
+}
