@@ -1,5 +1,7 @@
-// What a pointer does to the plate: it pokes a letter, stretches it, and plucks it out.
+// What a pointer does to the plate: it pokes a letter, stretches it, plucks it out and puts it
+// back.
 import ./body { Grip }
+import ./glyph { thickness }
 import ./plate { Handling, Plate }
 import ./row { Letter }
 import ./vector { Vector }
@@ -44,7 +46,10 @@ pub fn Hand.move_to(edit self, edit plate: Plate, point: Vector) {
 pub fn Hand.let_go(edit self, edit plate: Plate) {
   match replace(edit self, :empty) {
     :empty => {}
-    :carrying(letter, _) => plate.discard(letter)
+    :carrying(letter, grip) => match plate.opening_at(grip.target) {
+      some(at) => plate.insert(at, letter)
+      none => plate.discard(letter)
+    }
     :pulling(pull) => if not pull.has_moved and plate.row.index_of(pull.id) is some(at) {
       plate.poke(at)
     }
@@ -53,12 +58,19 @@ pub fn Hand.let_go(edit self, edit plate: Plate) {
 
 // Moves time on, for the plate and for whatever's in the hand.
 pub fn Hand.advance(edit self, edit plate: Plate, steps: Int) {
-  plate.advance(steps, handling: @handling())
+  plate.advance(steps, handling: @handling(plate))
   if edit self is :carrying(letter, grip) {
     for _ in 0..steps { letter.body.step(none, grip) }
   }
 }
 
-fn Hand.handling(self) -> Handling {
-  if self is :pulling(pull) { :pulled(pull.id, pull.grip) } else { :untouched }
+fn Hand.handling(self, plate: Plate) -> Handling {
+  match self {
+    :empty => :untouched
+    :pulling(pull) => :pulled(pull.id, pull.grip)
+    :carrying(letter, grip) => {
+      at = plate.opening_at(grip.target) else return :untouched
+      :parted(at, 2.0 * letter.body.glyph.half_width() + thickness)
+    }
+  }
 }

@@ -56,3 +56,66 @@ test "a pull follows its letter through an edit, and takes no other if that's de
   hand.let_go(edit plate)
   expect plate.row.text() == left
 }
+
+test "the row parts under a carried letter, which goes in where it's let go" {
+  var plate = settled("bread"), hand = holding(plate, 1)
+  hand.move_to(edit plate, Vector { y: -300.0 })
+  hand.advance(edit plate, 3 * steps_per_second)
+  (a, d) = (plate.row.letters[2].body.origin.x, plate.row.letters[3].body.origin.x)
+  hand.move_to(edit plate, Vector { x: (a + d) / 2.0, y: -80.0 })
+  hand.advance(edit plate, 3 * steps_per_second)
+
+  // An r is 44 wide, and its stroke adds 27.
+  gap = plate.row.letters[3].body.origin.x - plate.row.letters[2].body.origin.x - (d - a)
+  expect gap.is_near(71.0, 5.0) and plate.row.text() == "bead"
+  hand.let_go(edit plate)
+  expect plate.row.text() == "beard" and plate.leftovers.is_empty()
+}
+
+test "a letter can't go back onto a plate that has filled up meanwhile" {
+  var plate = settled("jam"), hand = holding(plate, 0)
+  hand.move_to(edit plate, Vector { y: -300.0 })
+  plate.retype("o".repeat(30))
+  hand.move_to(edit plate, Vector { y: -40.0 })
+  hand.let_go(edit plate)
+  expect plate.row.text() == "o".repeat(30)
+}
+
+table Phrase | text: Str {
+  blank      | ""
+  sweet      | "dessert"
+  mixed      | "Hi, jo?"
+  spaced     | "s e  t"
+}
+
+type Move = typing(Phrase) | grab(u8) | drag(i8, i8) | let_go | jiggle
+
+test "whatever is done to them, the letters come to rest in order and in shape" (
+  moves: [Move; 12],
+) {
+  set_time_limit(120s)
+  var plate = Plate("dessert"), hand = Hand.empty
+  for move in moves {
+    match move {
+      :typing(phrase) => plate.retype(phrase.text)
+      :grab(choice) => if plate.row.letters.get(Int(choice) % 7) is some(letter) {
+        hand.grab(plate, letter.body.origin + Vector { y: -F64(choice) / 2.0 }, reach: 200.0)
+      }
+      :drag(x, y) => hand.move_to(edit plate, Vector { x: F64(x), y: F64(y) } * 4.0)
+      :let_go => hand.let_go(edit plate)
+      :jiggle => plate.jiggle()
+    }
+
+    hand.advance(edit plate, 30)
+  }
+
+  hand.let_go(edit plate)
+  for _ in 0..15 {
+    if not plate.is_still() { hand.advance(edit plate, steps_per_second) }
+  }
+
+  expect plate.is_still()
+  bodies = plate.row.letters.map(letter => letter.body).filter(body => not body.beads.is_empty())
+  for at in 1..bodies.size { expect bodies[at - 1].origin.x < bodies[at].origin.x }
+  for body in bodies { expect body.beads.all(bead => bead.bend.length() < 22.0) }
+}

@@ -10,8 +10,8 @@ import ./vector { Vector }
 const drop_height = 240.0
 pub const out_of_sight = 700.0
 
-// What a hand is doing to the row.
-pub type Handling = untouched | pulled(id: Int, grip: Grip)
+// What a hand is doing to the row. A row is parted to make room for a letter at that position.
+pub type Handling = untouched | pulled(id: Int, grip: Grip) | parted(at: Int, width: F64)
 
 pub type Plate {
   pub readonly row: Row,
@@ -67,6 +67,18 @@ pub fn Plate.pluck(edit self, at: Int) -> Letter {
   letter
 }
 
+// Where in the row a letter would go if it were let go here, or none if it would miss or not fit.
+pub fn Plate.opening_at(self, point: Vector) -> Int? {
+  is_over_row = @seating.left - 150.0 < point.x < @seating.right + 150.0 and -140.0 < point.y < 70.0
+  if not is_over_row or @row.letters.size == max_letters { return none }
+  @row.letters.count(letter => @seating.seat_of(letter).x < point.x)
+}
+
+pub fn Plate.insert(edit self, at: Int, take letter: Letter) {
+  @row.insert(at, letter)
+  @reseat()
+}
+
 pub fn Plate.discard(edit self, take letter: Letter) {
   @quiet_steps = 0
   @leftovers.push(letter)
@@ -104,7 +116,11 @@ pub fn Plate.advance(edit self, steps: Int, handling: Handling = :untouched) {
 fn Plate.step(edit self, handling: Handling) {
   contact.press_neighbors(edit @row)
   for at in 0..@row.letters.size {
-    seat = @seating.seat_of(@row.letters[at])
+    var seat = @seating.seat_of(@row.letters[at])
+    if handling is :parted(gap, width) {
+      seat.x += if at < gap { -width / 2.0 } else { width / 2.0 }
+    }
+
     grip = if handling is :pulled(id, held) and id == @row.letters[at].id {
       some(held)
     } else {

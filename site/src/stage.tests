@@ -69,3 +69,16 @@ test "a letter can be plucked in a tall window or a wide one" {
   pull_up(tab, 6, 170.0)
   expect_words(tab, "desser")
 }
+
+test "a plucked letter can be set down at the other end" {
+  tab = open_settled("/")
+  pull_up(tab, 2, 200.0)
+  wait(500ms)
+  tab.point_at(stage(), drawn_extent(tab, 5).right + 40.0, -70.0)
+  wait(500ms)
+  tab.pointer_up()
+  expect_words(tab, "deserts")
+  wait(2s)
+  expect drawn_extent(tab, 6).left > drawn_extent(tab, 5).right
+  expect drawn_extent(tab, 6).bottom.is_near(0.0, 3.0)
+}
