@@ -10,10 +10,11 @@
   --wall: #ffe3dc;
   --stripe: #fff5;
   --cloth: #a9dcd0;
+  --daylight: 90%;
 }
 
 @media (prefers-color-scheme: dark) {
-  :root { --ink: #ffeeda; --wall: #3b2335; --stripe: #ffffff08; --cloth: #1d4447 }
+  :root { --ink: #ffeeda; --wall: #3b2335; --stripe: #ffffff08; --cloth: #1d4447; --daylight: 16% }
 }
 
 /* The page */
@@ -25,8 +26,14 @@ main {
   overflow: clip;
   color: var(--ink);
   background: repeating-linear-gradient(90deg, transparent 0 3rem, var(--stripe) 3rem 6rem) center;
-  background-color: var(--wall);
+  background-color: color-mix(in oklab, var(--wall), var(--weather, var(--wall)) var(--daylight));
+  transition: background-color 1.5s;
 }
+
+main[data-weather="sand"] { --weather: #ffdf9e }
+main[data-weather="ice"] { --weather: #dfe3ff }
+main[data-weather="honey"] { --weather: #fff3bd }
+main[data-weather="cloud"] { --weather: #a5d4ff }
 
 main > header { padding: 1.75rem 1rem 0; text-align: center }
 h1 { margin: 0; color: inherit; font-size: clamp(1.6rem, 4vw, 2.5rem); font-style: italic; font-weight: 700 }
@@ -66,7 +73,7 @@ header p { margin: 0.4rem 0 0; font-size: 1.05rem; text-wrap: balance }
 
 main { --rim: #d98c22; --flesh: #fbc94f; --glow: #ffe08a; --sauce: #b4550f }
 
-.letter path { fill: none; stroke-linecap: round; stroke-linejoin: round }
+.letter path { fill: none; stroke-linecap: round; stroke-linejoin: round; transition: stroke 1s, opacity 1s }
 .letter .rim { stroke: var(--rim) }
 .letter .flesh { stroke: var(--flesh); translate: -0.6px -1.2px }
 .letter .glow { stroke: var(--glow); stroke-opacity: 0.7; translate: -2px -2.6px }
@@ -78,3 +85,27 @@ main { --rim: #d98c22; --flesh: #fbc94f; --glow: #ffe08a; --sauce: #b4550f }
 .cherry circle { fill: #e02443; stroke: #a3102c; stroke-width: 2 }
 .cherry .stalk { stroke: #5d7a24; stroke-width: 3 }
 .cherry .gleam { stroke: #fffc; stroke-width: 3.5 }
+
+/* The materials */
+
+[data-material="sand"] { --rim: #a87840; --flesh: #dfb97f; --glow: #e6c591; --sauce: transparent }
+[data-material="sand"] .rim { stroke-width: 24; stroke-dasharray: 1 12; stroke-linecap: square }
+[data-material="sand"] .flesh { stroke-width: 19.5; stroke-dasharray: 1 12; stroke-linecap: square }
+[data-material="sand"] .shine { opacity: 0 }
+.letter .cracks { stroke: #96683a; stroke-width: 12; stroke-dasharray: 0 23 1.4 41 1 17; stroke-linecap: butt; translate: 4px 4px }
+.letter .grains { stroke: #a87840; stroke-width: 2.6; stroke-dasharray: 0 13 0 24 0 8 0 31; translate: -4px 3px }
+.letter .grains.pale { stroke: #fbeccd; stroke-dasharray: 0 19 0 9 0 27; stroke-dashoffset: 5; translate: 3px -5px }
+.crumbs { fill: #d9ae70; stroke: #a87840; stroke-width: 0.8 }
+
+[data-material="ice"] { --rim: #4f9fd6; --flesh: #a6dcf7; --glow: #e0f6ff; --sauce: #fff }
+[data-material="ice"] :is(.rim, .flesh, .glow) { stroke-linecap: square }
+
+[data-material="honey"] { --rim: #b45f06; --flesh: #f09a0c; --glow: #ffc933; --sauce: transparent }
+.shadows [data-material="honey"] { fill: #f6b02c; stroke: #f6b02c; stroke-width: 14; transition: 2s; transition-property: fill, stroke-width }
+
+[data-material="cloud"] { --rim: #8ba6d6; --flesh: #eef4ff; --glow: #fff; --sauce: transparent }
+[data-material="cloud"] :is(.rim, .flesh, .glow) { stroke-dasharray: 0 17 0 14 0 20 }
+[data-material="cloud"] .rim { stroke-width: 33 }
+[data-material="cloud"] .flesh { stroke-width: 28.5 }
+[data-material="cloud"] .glow { stroke-width: 21; stroke-opacity: 1 }
+[data-material="cloud"] .shine { opacity: 0 }

@@ -5,10 +5,10 @@ import ./row { max_letters }
 import ./stage { Stage }
 
 view Page() {
-  <main>
+  <main data-weather={kitchen.specials.last()?.material.name}>
     <header>
       <h1>"Words made of pudding"</h1>
-      <p>"Type a few words, then pull a letter until it pops out."</p>
+      <p role="status"><Caption/></p>
     </header>
     <Stage/>
     <div class="counter">
@@ -18,6 +18,14 @@ view Page() {
       </div>
     </div>
   </main>
+}
+
+view Caption() {
+  if kitchen.specials.last() is some(word) {
+    "“{word.text}” {word.material.remark}."
+  } else {
+    "Type a few words, then pull a letter until it pops out."
+  }
 }
 
 view Words() {

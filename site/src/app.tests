@@ -70,3 +70,15 @@ test "Backspace takes the s that's before the caret, and not its twin" {
   expect_words(tab, "desert")
   expect drawn_points(tab, 2) == survivor
 }
+
+test "a special word changes its own letters and the caption, until it's spoiled" {
+  tab = open_tab("/")
+  replace_words(tab, "my Desert!")
+  wait(200ms)
+  expect tab.count(css(".served [data-material=sand]")) == 6
+  expect tab.count(css(".crumbs circle")) > 0
+  expect tab.texts(css("header p")) == ["“Desert” has gone dry, stiff and crumbly."]
+  replace_words(tab, "my Deserts!")
+  wait(100ms)
+  expect tab.count(css(".served [data-material=sand]")) == 0
+}

@@ -1,15 +1,17 @@
 // One soft letter: where it is, how it's bent and how it's moving.
 import ./glyph { Glyph, thickness }
+import ./material { Material, feel_of }
 import ./springs { Bead, Feel, step_seconds, steps_per_second }
 import ./vector { Vector, no_turn }
 
-// Where a letter belongs on the plate, and how much it leans. A positive lean is to the right.
-pub data Seat { x: F64, lean: F64 = 0.0 }
+// Where a letter belongs on the plate, how much it leans to the right, and what its word makes it.
+pub data Seat { x: F64, lean: F64 = 0.0, material: Material = :pudding }
 
 // A hand has this bead, and is pulling it to `target`.
 pub data Grip { bead: Int, target: Vector }
 
 const recovery_steps = 2 * steps_per_second
+const air_cushion = 70.0
 const top_sliding_speed = 520.0
 const top_jumping_speed = 600.0
 
@@ -19,8 +21,9 @@ pub type Body {
   pub readonly glyph: Frozen<Glyph>,
   pub readonly origin: Vector,
   pub readonly beads: List<Bead>,
-  feel: Feel,
-  steps_left_alone: Int,
+  pub readonly material: Material = :pudding,
+  feel: Feel = Feel {},
+  steps_left_alone: Int = 0,
 }
   claim 0 <= @steps_left_alone <= recovery_steps
   // After two seconds, no bead is out of shape by more than a stroke's thickness either way.
@@ -34,7 +37,7 @@ spec fn is_within(bend: Vector, limit: F64) -> Bool {
 
 pub fn Body.new(take mold: Glyph, origin: Vector) -> Body {
   beads = mold.beads.map(place => Bead { mold: place })
-  Body { glyph: Frozen.of(mold), origin, beads, feel: springs.pudding, steps_left_alone: 0 }
+  Body { glyph: Frozen.of(mold), origin, beads }
 }
 
 pub fn Body.position(self, bead: Int) -> Vector { @origin + @beads[bead].place() }
@@ -60,6 +63,8 @@ pub fn Body.step(edit self, seat: Seat?, grip: Grip?) {
     @steps_left_alone == min(old @steps_left_alone + 1, 2 * steps_per_second)
   }
 
+  if seat is some(place) { @material = place.material }
+  @feel = changing(@feel, feel_of(@material))
   stance = if seat is none { springs.overall_turn(@beads) } else { no_turn }
   springs.pull_into_shape(edit @beads, @glyph.links, @feel, stance)
   springs.damp(edit @beads, @feel, is_flying: seat is none or @origin.y < -60.0)
@@ -78,6 +83,12 @@ pub fn Body.step(edit self, seat: Seat?, grip: Grip?) {
   for edit bead in @beads { bead.bend = leashed(bead.bend - travel, leash) }
 }
 
+// A material sets over a second or two, so that desert can still shudder as it dries. Stiffness
+// shows early, so it grows by a share of what it is, and not of what it will be.
+fn changing(feel: Feel, goal: Feel) -> Feel {
+  feel + (goal - feel) * (3.5 * step_seconds * min(feel.memory / goal.memory, 1.0))
+}
+
 fn leashed(bend: Vector, leash: F64) -> Vector {
   claim if leash >= 0.0 { is_within(result, leash) }
 
@@ -94,13 +105,18 @@ fn limited(value: F64, limit: F64) -> F64 {
 fn stand(edit beads: [Bead], origin: Vector, seat: Seat, feel: Feel, grip: Grip?) {
   // An apostrophe stands above the baseline, and a g's tail lies on the plate in front of it.
   sole = min(beads.max_by(bead => bead.mold.y)?.mold.y else 0.0, 0.0)
+
+  // A letter on one foot has to slide home as briskly as one on many.
+  feet = beads.count(bead => is_foot(bead, sole))
+  traction = min(feel.traction * F64(beads.size) / F64(max(feet, 1)), 1.0)
   pinch = grip.map(hand => beads[hand.bead].mold)
+  push = Vector { x: seat.lean * feel.gravity, y: -feel.lift * max(origin.y + air_cushion, 0.0) }
   for edit bead in beads {
-    bead.velocity.x += seat.lean * feel.gravity * step_seconds
-    if bead.mold.y > sole - 7.0 {
+    bead.velocity += push * step_seconds
+    if is_foot(bead, sole) {
       to_seat = Vector { x: seat.x } - origin - bead.bend
       slide = limited(to_seat.x * 14.0, top_sliding_speed)
-      bead.velocity.x += (slide - bead.velocity.x) * feel.traction
+      bead.velocity.x += (slide - bead.velocity.x) * traction
 
       // While the letter is pulled its feet stick, apart from those under the fingers.
       is_stuck = pinch is some(fingers) and (bead.mold - fingers).length() > thickness
@@ -116,6 +132,8 @@ fn stand(edit beads: [Bead], origin: Vector, seat: Seat, feel: Feel, grip: Grip?
     if grip is none { bead.velocity.y = max(bead.velocity.y, -top_jumping_speed) }
   }
 }
+
+fn is_foot(bead: Bead, sole: F64) -> Bool { bead.mold.y > sole - 7.0 }
 
 // A hand also steadies the letter, which would otherwise whip round it as it came unstuck.
 fn follow(edit beads: [Bead], origin: Vector, grip: Grip) {

@@ -1,14 +1,17 @@
 import ./glyph { symbols_of }
 import ./samples { every_symbol }
 
-const seat = Seat { x: 0.0 }
+fn molded(symbol: Str, material: Material) -> Body {
+  Body { ..Body(Glyph(symbol), Vector {}), material, feel: feel_of(material) }
+}
 
 fn run(edit body: Body, seconds: F64, grip: Grip? = none) {
+  seat = Seat { x: 0.0, material: body.material }
   for _ in 0..(seconds / step_seconds).to_int_clamped() { body.step(seat, grip) }
 }
 
-fn settled(symbol: Str) -> Body {
-  var body = Body(Glyph(symbol), Vector { y: -300.0 })
+fn settled(symbol: Str, material: Material = :pudding) -> Body {
+  var body = molded(symbol, material)
   run(edit body, 5.0)
   body
 }
@@ -39,7 +42,7 @@ test "letters sag according to their shapes" {
 // How far any bead is from where it would be if the letter had never been touched.
 fn distance_from_settled(body: Body, symbol: Str) -> F64 {
   var worst = 0.0
-  for bead, position in settled(symbol).positions() {
+  for bead, position in settled(symbol, body.material).positions() {
     worst = max(worst, (body.position(bead) - position).length())
   }
 
@@ -48,9 +51,10 @@ fn distance_from_settled(body: Body, symbol: Str) -> F64 {
 
 test "every letter returns to its own shape after a hard pull in any direction" {
   set_time_limit(120s)
+  material = Material.all[each(0..Material.all.size)]
   for symbol in symbols_of(every_symbol) {
     for (x, y) in [(0.0, -400.0), (300.0, -20.0), (-300.0, -150.0), (10.0, 200.0)] {
-      var body = Body(Glyph(symbol), Vector {})
+      var body = molded(symbol, material)
       top = body.glyph.beads.find_where(bead => bead.y == body.glyph.top()) else panic("no top")
       run(edit body, 0.5, grip: Grip { bead: top, target: Vector { x, y } })
       if body.beads.size > 3 { expect worst_bend(body) > thickness }
@@ -63,12 +67,13 @@ test "every letter returns to its own shape after a hard pull in any direction" 
 
 test "a letter that's yanked about by any of its beads untangles itself" (
   choice: u8,
+  material: Material,
   pulls: [(u8, i8, i8); 4],
 ) {
   set_time_limit(120s)
   symbols = symbols_of(every_symbol)
   symbol = symbols[Int(choice) % symbols.size]
-  var body = Body(Glyph(symbol), Vector {})
+  var body = molded(symbol, material)
   for (bead, x, y) in pulls {
     target = Vector { x: F64(x), y: F64(y) } * 4.0
     run(edit body, 0.2, grip: Grip { bead: Int(bead) % body.beads.size, target })
@@ -93,4 +98,11 @@ test "a comma that's pulled through itself doesn't stay inside out" {
   run(edit body, 0.2, grip: Grip { bead: 0, target: Vector { x: 12.0 } })
   run(edit body, 5.0)
   expect distance_from_settled(body, ",") < 2.0
+}
+
+test "an ice letter that's flung aside slides home, even on one foot" {
+  var body = molded("0", :ice)
+  run(edit body, 0.2, grip: Grip { bead: 5, target: Vector { x: 600.0 } })
+  run(edit body, 4.0)
+  expect distance_from_settled(body, "0") < 2.0
 }

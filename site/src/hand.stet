@@ -6,7 +6,6 @@ import ./plate { Handling, Plate }
 import ./row { Letter }
 import ./vector { Vector }
 
-const snap_distance = 150.0
 const poke_distance = 8.0
 
 // The letter is named by its id, since the text may be edited while it's held.
@@ -29,18 +28,26 @@ pub fn Hand.grab(edit self, plate: Plate, point: Vector, reach: F64) {
 }
 
 pub fn Hand.move_to(edit self, edit plate: Plate, point: Vector) {
-  match edit self {
-    :empty => {}
-    :carrying(_, grip) => grip.target = point
-    :pulling(pull) => {
-      pull.grip.target = point
-      if (point - pull.start).length() > poke_distance { pull.has_moved = true }
-    }
+  self = match replace(edit self, :empty) {
+    :empty => :empty
+    :pulling(pull) => pull_to(edit plate, pull, point)
+    :carrying(letter, grip) => :carrying(letter, Grip { ..grip, target: point })
+  }
+}
+
+fn pull_to(edit plate: Plate, take pull: Pull, point: Vector) -> Hand {
+  at = plate.row.index_of(pull.id) else return :empty
+  letter = plate.row.letters[at]
+  seat = plate.seating.seat_of(letter)
+  home = Vector { x: seat.x } + letter.body.beads[pull.grip.bead].mold
+  distance = (point - pull.start).length()
+  if distance > seat.material.snap {
+    return :carrying(plate.pluck(at), Grip { ..pull.grip, target: point })
   }
 
-  :pulling(pull) = copy self else return
-  at = plate.row.index_of(pull.id) else return
-  if (point - pull.start).length() > snap_distance { self = :carrying(plate.pluck(at), pull.grip) }
+  if distance > poke_distance { pull.has_moved = true }
+  pull.grip.target = home + (point - home) * seat.material.stretch
+  :pulling(pull)
 }
 
 pub fn Hand.let_go(edit self, edit plate: Plate) {

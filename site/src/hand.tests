@@ -85,6 +85,7 @@ table Phrase | text: Str {
   blank      | ""
   sweet      | "dessert"
   mixed      | "Hi, jo?"
+  special    | "desert ice honey air"
   spaced     | "s e  t"
 }
 
@@ -118,4 +119,14 @@ test "whatever is done to them, the letters come to rest in order and in shape" 
   bodies = plate.row.letters.map(letter => letter.body).filter(body => not body.beads.is_empty())
   for at in 1..bodies.size { expect bodies[at - 1].origin.x < bodies[at].origin.x }
   for body in bodies { expect body.beads.all(bead => bead.bend.length() < 22.0) }
+}
+
+test "sand hardly stretches, and honey stretches further than pudding can" {
+  (text, pull, rise) =
+    each(("desert", 100.0, 14.0), ("dessert", 100.0, 100.0), ("honey", 210.0, 210.0))
+  var plate = settled(text), hand = holding(plate, 0)
+  top = top_of(plate, 0)
+  hand.move_to(edit plate, top + Vector { y: -pull })
+  hand.advance(edit plate, steps_per_second)
+  expect plate.row.text() == text and (top.y - top_of(plate, 0).y).is_near(rise, 2.0)
 }

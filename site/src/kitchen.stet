@@ -2,6 +2,7 @@
 import ./camera { Camera }
 import ./glyph { symbols_of }
 import ./hand { Hand }
+import ./material { special_words }
 import ./plate { Plate }
 import ./springs { step_seconds }
 import ./vector { Vector }
@@ -14,6 +15,7 @@ pub var fingers = Hand.empty
 var pointer_id = 0
 
 pub live text = @serving.row.text()
+pub live specials = special_words(symbols_of(@text))
 
 // The loop stops once nothing moves, so that a page that's left open costs nothing.
 live is_moving =

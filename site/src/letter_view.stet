@@ -9,20 +9,33 @@ import ./vector { Vector }
 pub view Pudding(letter: Letter) {
   live shape = Outline(letter.body)
 
-  <g class="letter" data-symbol={letter.symbol} class.dollop={letter.body.glyph.is_dollop}>
+  <g
+    class="letter"
+    data-material={letter.body.material.name}
+    data-symbol={letter.symbol}
+    class.dollop={letter.body.glyph.is_dollop}
+  >
     <path class="rim" d={@shape.whole} stroke-width={@shape.width + 2.0}/>
     <path class="flesh" d={@shape.whole} stroke-width={@shape.width - 3.5}/>
     <path class="glow" d={@shape.whole} stroke-width={@shape.width * 0.5}/>
+    if letter.body.material == :sand { <Grit path={@shape.whole}/> }
     <path class="sauce" d={@shape.sauce} stroke-width={@shape.width * 0.58}/>
     <path class="drips" d={@shape.drips} stroke-width={@shape.width * 0.3}/>
     <path class="shine" d={@shape.shine} stroke-width={@shape.width * 0.15}/>
-    if letter.symbol is "i" | "j" {
+    if letter.body.material == :pudding and letter.symbol is "i" | "j" {
       <Cherry at={letter.body.position(letter.body.beads.size - 1)}/>
     }
     if letter.body.glyph.is_dollop {
       <text transform={label_placement(letter.body)}>{letter.symbol}</text>
     }
   </g>
+}
+
+// These are dashes along the letter's own path, so they move with it.
+view Grit(path: Str) {
+  <path class="cracks" d={path}/>
+  <path class="grains" d={path}/>
+  <path class="grains pale" d={path}/>
 }
 
 view Cherry(at: Vector) {
@@ -45,6 +58,7 @@ pub view Shadow(body: Body) {
 
   if not body.beads.is_empty() {
     <ellipse
+      data-material={body.material.name}
       cx={body.origin.x + 4.0}
       cy="13"
       rx={(body.glyph.half_width() + 22.0) * @size}

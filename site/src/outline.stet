@@ -25,7 +25,10 @@ pub fn Outline.new(body: Body) -> Outline {
 fn curves_of(stroke: [Int], mold: Glyph, positions: [Vector]) -> List<Curve> {
   List.filled_by(max(stroke.size - 1, 1), at => {
     (from, to) = (bead_at(stroke, at), bead_at(stroke, at + 1))
-    (start, end) = (positions[from], positions[to])
+    start = positions[from]
+
+    // A dot needs some length, or a dashed stroke would leave it out.
+    end = if from == to { start + Vector { x: 0.5 } } else { positions[to] }
     leaving = start + handle(end - positions[bead_at(stroke, at - 1)], end - start)
     arriving = end - handle(positions[bead_at(stroke, at + 2)] - start, end - start)
     Curve {

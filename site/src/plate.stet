@@ -1,6 +1,7 @@
 // Everything that's on the plate or falling off it.
 import ./body { Grip }
 import ./contact
+import ./crumbs { Crumbs }
 import ./glyph { symbols_of }
 import ./row { Letter, Row, max_letters }
 import ./seating { Seating }
@@ -18,6 +19,7 @@ pub type Plate {
   pub readonly seating: Seating,
   // These have left the row, and are on their way out of the picture.
   pub readonly leftovers: List<Letter> = [],
+  pub readonly crumbs: Crumbs = Crumbs(),
   quiet_steps: Int = 0,
 }
 
@@ -81,7 +83,7 @@ pub fn Plate.insert(edit self, at: Int, take letter: Letter) {
 
 pub fn Plate.discard(edit self, take letter: Letter) {
   @quiet_steps = 0
-  @leftovers.push(letter)
+  if letter.body.material == :sand { @crumbs.crumble(letter.body) } else { @leftovers.push(letter) }
 }
 
 pub fn Plate.poke(edit self, at: Int) {
@@ -108,6 +110,7 @@ pub fn Plate.advance(edit self, steps: Int, handling: Handling = :untouched) {
     @step(handling)
     is_quiet = handling is :untouched
       and @leftovers.is_empty()
+      and @crumbs.is_still
       and @row.letters.all(letter => letter.body.is_still())
     @quiet_steps = if is_quiet { @quiet_steps + 1 } else { 0 }
   }
@@ -132,6 +135,19 @@ fn Plate.step(edit self, handling: Handling) {
 
   for edit letter in @leftovers { letter.body.step(none, none) }
   @leftovers.retain(letter => letter.body.origin.y < out_of_sight)
+  @scatter_crumbs()
+}
+
+// Crumbs pile up near sand, and the rest of the plate stays clean.
+fn Plate.scatter_crumbs(edit self) {
+  var sandy = List<F64>()
+  for letter in @row.letters {
+    if letter.body.material != :sand { continue }
+    @crumbs.shed_from(letter.body)
+    sandy.push(letter.body.origin.x)
+  }
+
+  @crumbs.step(x => sandy.any(middle => middle.is_near(x, 70.0)))
 }
 
 // A wobbling letter stops for a moment at the end of each swing, so one quiet step isn't enough.

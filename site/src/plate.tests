@@ -77,3 +77,53 @@ test "the row spells whatever is typed, up to the limit" (texts: List<Text>) {
     expect plate.row.text() == unicode.first_graphemes(text, 30)
   }
 }
+
+fn bend_of_s(plate: Plate) -> F64 {
+  plate.row.letters[2].body.beads.map(bead => bead.bend.length()).max() else 0.0
+}
+
+test "desert shudders shut and then sets stiff, and softens when its s comes back" {
+  var plate = settled("dessert")
+  plate.retype("desert")
+  run(edit plate, 0.1)
+  expect bend_of_s(plate) > 12.0
+  run(edit plate, 3.0)
+  expect bend_of_s(plate) < 3.0
+  plate.retype("dessert")
+  run(edit plate, 4.0)
+  expect bend_of_s(plate) > 6.0
+}
+
+test "a cloud hovers while the word beside it stays down" {
+  plate = settled("hot air")
+  expect plate.row.letters[..3].all(letter => letter.body.origin.y >= 0.0)
+  expect plate.row.letters[4..].all(letter => -60.0 < letter.body.origin.y < -30.0)
+}
+
+test "desert sheds crumbs, which lie on the plate until it's pudding again" {
+  var plate = settled("dessert")
+  expect plate.crumbs.all.is_empty()
+  plate.retype("desert")
+  run(edit plate, 6.0)
+  expect plate.is_still() and plate.crumbs.all.size > 20
+  expect plate.crumbs.all.all(crumb => 10.0 < crumb.position.y < 50.0)
+  plate.retype("dessert")
+  run(edit plate, 2.0)
+  expect plate.crumbs.all.is_empty()
+}
+
+test "a sand letter that's deleted falls to pieces" {
+  var plate = settled("sand")
+  before = plate.crumbs.all.size
+  plate.retype("and")
+  expect plate.leftovers.is_empty() and plate.crumbs.all.size > before + 30
+}
+
+test "crumbs don't pile up without limit" {
+  var plate = settled("desert sand")
+  for _ in 0..20 {
+    plate.jiggle()
+    run(edit plate, 0.5)
+    expect plate.crumbs.all.size <= 220
+  }
+}

@@ -1,6 +1,7 @@
 // Works out where each letter of a row belongs on the plate.
 import ./body { Seat }
 import ./glyph { Glyph, thickness }
+import ./material { materials_of }
 import ./row { Letter }
 
 // Neighbors' center lines are this far apart, so a slight lean brings them into contact.
@@ -20,12 +21,13 @@ pub fn Seating.seat_of(self, letter: Letter) -> Seat {
 // Seats the letters so that those which had seats already move as little as they can. Typing at
 // either end moves none of them.
 pub fn Seating.rearrange(edit self, letters: [Letter]) {
+  materials = materials_of(letters.map(letter => letter.symbol))
   var seats = Map<Int, Seat>(), shifts = List<F64>(), x = 0.0, right = 0.0
   for at, letter in letters {
     mold = letter.body.glyph
     x += if at == 0 { mold.half_width() } else { advance(letters[at - 1].body.glyph, mold) }
     right = x + mold.half_width()
-    seats[letter.id] = Seat { x, lean: lean_of(letter) }
+    seats[letter.id] = Seat { x, lean: lean_of(letter), material: materials[at] }
     if @seats.get(letter.id) is some(before) { shifts.push(before.x - x) }
   }
 

@@ -12,29 +12,23 @@ pub data Bead { mold: Vector, bend: Vector = Vector {}, velocity: Vector = Vecto
 
 pub fn Bead.place(self) -> Vector { @mold + @bend }
 
-// How a material moves. It's a vector so that one material can turn gradually into another.
+// How a material moves, with pudding as the default. It's a vector so that one material can turn
+// gradually into another.
 pub data Feel {
   // How hard each link pulls, and how hard each bead pulls toward its place in the mold.
-  stiffness: F64,
-  memory: F64,
+  stiffness: F64 = 6000.0,
+  memory: F64 = 110.0,
   // How freely a stroke curls, from 0 to 1.
-  give: F64,
-  damping: F64,
-  gravity: F64,
+  give: F64 = 0.9,
+  damping: F64 = 2.6,
+  gravity: F64 = 1900.0,
   // How firmly the feet hold the plate, from 0 to 1.
-  traction: F64,
+  traction: F64 = 1.0,
+  // How springy a cushion of air the letter rests on.
+  lift: F64 = 0.0,
 }
 
 pub Feel is vector
-
-pub const pudding = Feel {
-  stiffness: 6000.0,
-  memory: 110.0,
-  give: 0.9,
-  damping: 2.6,
-  gravity: 1900.0,
-  traction: 1.0,
-}
 
 const link_damping = 9.0
 

@@ -30,6 +30,11 @@ pub view Stage() {
     <g class="served">
       for letter in @letters { <Pudding letter={letter}/> }
     </g>
+    <g class="crumbs">
+      for crumb in kitchen.serving.crumbs.all {
+        <circle cx={crumb.position.x} cy={crumb.position.y} r={crumb.radius}/>
+      }
+    </g>
     <g class="leftovers">
       for letter in kitchen.serving.leftovers {
         <g opacity={(2.0 - 2.0 * letter.body.origin.y / out_of_sight).clamp(0.0, 1.0)}>
