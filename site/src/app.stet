@@ -28,17 +28,27 @@ view Caption() {
   }
 }
 
+fn edit_words(typed: Str, caret: Int) {
+  kitchen.retype(typed, caret)
+
+  // If that didn't all fit, the box is rewritten, which would send its caret to the end.
+  rest = typed[typed.first_bytes(caret).size..]
+  if kitchen.text != typed and kitchen.text.strip_suffix(rest) is some(before) {
+    Window.place_caret("words", before)
+  }
+}
+
 view Words() {
   <div class="words">
     <input
+      id="words"
       aria-label="Your words"
       placeholder="Type something sweet"
-      maxlength={max_letters}
       autocomplete="off"
       autocapitalize="off"
       spellcheck="false"
       value={kitchen.text}
-      on.input={kitchen.retype(value, caret: event.selection?.1 else value.size)}
+      on.input={edit_words(value, caret: event.selection?.1 else value.size)}
     />
     <small class="count">"{kitchen.serving.row.letters.size}/{max_letters}"</small>
   </div>

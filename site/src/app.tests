@@ -82,3 +82,14 @@ test "a special word changes its own letters and the caption, until it's spoiled
   wait(100ms)
   expect tab.count(css(".served [data-material=sand]")) == 0
 }
+
+test "a full box refuses one more letter, and keeps its own and its caret" {
+  tab = open_tab("/")
+  replace_words(tab, "Happy birthday, dear Grandma🎂! and so on")
+  expect_words(tab, "Happy birthday, dear Grandma🎂!")
+  tab.press("home")
+  tab.press("x")
+  expect_words(tab, "Happy birthday, dear Grandma🎂!")
+  tab.press("delete")
+  expect_words(tab, "appy birthday, dear Grandma🎂!")
+}

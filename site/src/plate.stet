@@ -32,8 +32,7 @@ pub fn Plate.new(text: Str) -> Plate {
 // `after_caret` is how many symbols follow the caret, which says which of two equal letters
 // changed.
 pub fn Plate.retype(edit self, text: Str, after_caret: Int = 0) {
-  var symbols = symbols_of(text)
-  symbols.truncate(max_letters)
+  symbols = fitted(symbols_of(text), after_caret)
   before = copy @row.letters
   kept = @row.retype(symbols, after_caret)
   @reseat()
@@ -49,6 +48,16 @@ pub fn Plate.retype(edit self, text: Str, after_caret: Int = 0) {
     @row.move_body(at, (edit body) => body.move_to(start))
     height += 60.0
   }
+}
+
+// What doesn't fit is cut from before the caret, so that it's the new text that gives way.
+fn fitted(symbols: [Text], after_caret: Int) -> List<Text> {
+  claim result.size <= max_letters
+  claim if symbols.size <= max_letters { result == symbols }
+
+  if symbols.size <= max_letters { return symbols }
+  tail = after_caret.clamp(0, max_letters)
+  symbols[..max_letters - tail] + symbols[symbols.size - tail..]
 }
 
 fn Plate.reseat(edit self) {
