@@ -49,9 +49,28 @@ header p { margin: 0.4rem 0 0; font-size: 1.05rem; text-wrap: balance }
 
 .order { display: flex; flex-wrap: wrap; justify-content: center; gap: 0.5rem }
 .order button { height: 3.25rem }
-.words { position: relative; flex: 1 1 20rem }
+.words { position: relative; flex: 1 1 12rem }
 .words input { width: 100%; max-width: none; height: 3.25rem; padding: 0 3.75rem 0 1rem; font-size: 1.35rem; background: var(--card) }
 .count { position: absolute; top: 50%; right: 1rem; translate: 0 -50%; color: var(--muted-foreground); pointer-events: none }
+
+.tools { display: flex; flex-wrap: wrap; align-items: center; gap: 0.5rem }
+.counter button:not(.primary) { color: inherit; background: color-mix(in srgb, var(--card) 60%, transparent) }
+.counter button:not(.primary):enabled:hover { background: var(--card) }
+
+.flavors { display: flex; gap: 0.5rem; margin-right: auto; padding-left: 4px }
+.flavors input {
+  appearance: none;
+  width: 1.9rem;
+  height: 1.9rem;
+  margin: 0;
+  border: 2px solid var(--rim);
+  border-radius: 50%;
+  background: linear-gradient(var(--sauce) 36%, var(--flesh) 38%);
+  cursor: pointer;
+}
+.flavors input::before, .flavors input::after { content: none }
+.flavors input:checked { box-shadow: 0 0 0 2px var(--cloth), 0 0 0 4px var(--ink) }
+.flavors input:focus-visible { outline-offset: 5px }
 
 /* The table */
 
@@ -71,7 +90,10 @@ header p { margin: 0.4rem 0 0; font-size: 1.05rem; text-wrap: balance }
 
 /* The letters */
 
-main { --rim: #d98c22; --flesh: #fbc94f; --glow: #ffe08a; --sauce: #b4550f }
+[data-flavor="caramel"] { --rim: #d98c22; --flesh: #fbc94f; --glow: #ffe08a; --sauce: #b4550f }
+[data-flavor="berry"] { --rim: #d9577f; --flesh: #ff9db8; --glow: #ffc4d4; --sauce: #cf1f4b }
+[data-flavor="cocoa"] { --rim: #43200f; --flesh: #7b4326; --glow: #9c5d38; --sauce: #fbe6c4 }
+[data-flavor="matcha"] { --rim: #5c8a2c; --flesh: #a3cc5e; --glow: #c5e38c; --sauce: #fffaea }
 
 .letter path { fill: none; stroke-linecap: round; stroke-linejoin: round; transition: stroke 1s, opacity 1s }
 .letter .rim { stroke: var(--rim) }

@@ -1,11 +1,17 @@
 // Words Made of Pudding: the page round the picture.
 import icons { Icon }
+import site
+import widgets/toasts
+import ./greeting { Flavor }
 import ./kitchen
 import ./row { max_letters }
+import ./sharing { CopyLink }
 import ./stage { Stage }
 
+const config = site.Config { base: "./" }
+
 view Page() {
-  <main data-weather={kitchen.specials.last()?.material.name}>
+  <main data-flavor={kitchen.flavor.name} data-weather={kitchen.specials.last()?.material.name}>
     <header>
       <h1>"Words made of pudding"</h1>
       <p role="status"><Caption/></p>
@@ -14,9 +20,14 @@ view Page() {
     <div class="counter">
       <div class="order">
         <Words/>
+        <CopyLink/>
+      </div>
+      <div class="tools">
+        <Flavors/>
         <button on.click={kitchen.jiggle()}><Icon name={icons.waves}/>"Jiggle"</button>
       </div>
     </div>
+    <toasts.ToastList/>
   </main>
 }
 
@@ -51,5 +62,21 @@ view Words() {
       on.input={edit_words(value, caret: event.selection?.1 else value.size)}
     />
     <small class="count">"{kitchen.serving.row.letters.size}/{max_letters}"</small>
+  </div>
+}
+
+view Flavors() {
+  <div class="flavors" role="radiogroup" aria-label="Flavor">
+    for flavor in Flavor.all {
+      <input
+        type="radio"
+        name="flavor"
+        data-flavor={flavor.name}
+        aria-label={flavor.label}
+        title={flavor.label}
+        checked={kitchen.flavor == flavor}
+        on.change={kitchen.set_flavor(flavor)}
+      />
+    }
   </div>
 }

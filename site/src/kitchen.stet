@@ -1,13 +1,16 @@
 // The page's state, and the loop that keeps it moving.
+import router
 import ./camera { Camera }
 import ./glyph { symbols_of }
+import ./greeting { Flavor, Greeting }
 import ./hand { Hand }
 import ./material { special_words }
 import ./plate { Plate }
 import ./springs { step_seconds }
 import ./vector { Vector }
 
-pub var serving = Plate("dessert")
+pub var flavor = Greeting.from_fragment(router.fragment()).flavor
+pub var serving = Plate(Greeting.from_fragment(router.fragment()).text)
 pub var lens = Camera.framing(@serving.seating)
 pub var fingers = Hand.empty
 
@@ -15,6 +18,7 @@ pub var fingers = Hand.empty
 var pointer_id = 0
 
 pub live text = @serving.row.text()
+pub live current = Greeting { flavor: @flavor, text: @text }
 pub live specials = special_words(symbols_of(@text))
 
 // The loop stops once nothing moves, so that a page that's left open costs nothing.
@@ -28,6 +32,13 @@ pub fn retype(typed: Str, caret: Int) {
     after_caret: symbols_of(typed).size - symbols_of(typed.first_bytes(caret)).size,
   )
 }
+
+pub fn serve(order: Greeting) {
+  @flavor = order.flavor
+  @serving.retype(order.text)
+}
+
+pub fn set_flavor(choice: Flavor) { @flavor = choice }
 
 pub fn jiggle() { @serving.jiggle() }
 

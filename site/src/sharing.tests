@@ -1,0 +1,41 @@
+import test_tabs { css, open_tab, wait }
+import ./page_steps { expect_words, replace_words }
+
+with test_tabs
+
+test "a friend who opens the copied link gets the same words and flavor" {
+  tab = open_tab("/")
+  replace_words(tab, "100% #1 a/b + Zoë?! 🎂.")
+  tab.click("Strawberry")
+  tab.click("Copy link")
+  expect tab.is_visible("Link copied. Send it to a friend!")
+  (start, some(fragment)) = (tab.copied() else "").cut('#') else panic("the link has no #")
+  expect start.starts_with("http")
+
+  friend = open_tab("/#{fragment}", browser: "friend")
+  expect_words(friend, "100% #1 a/b + Zoë?! 🎂.")
+  expect friend.is_checked("Strawberry") and friend.attribute(css("main"), "data-flavor") == "berry"
+}
+
+test "a reload serves the same greeting" {
+  tab = open_tab("/")
+  replace_words(tab, "hi")
+  wait(500ms)
+  expect tab.address() == "/#caramel/hi"
+  tab.reload()
+  expect_words(tab, "hi")
+}
+
+test "another link in the same tab replaces the greeting, and Back restores it" {
+  tab = open_tab("/#berry/one")
+  tab.visit("/#matcha/two")
+  expect_words(tab, "two")
+  expect tab.is_checked("Matcha")
+  tab.back()
+  expect_words(tab, "one")
+}
+
+test "a link with too much in it still leaves the box and the plate agreeing" {
+  tab = open_tab("/#cocoa/a%0Ab{"c".repeat(500)}")
+  expect_words(tab, "a b{"c".repeat(27)}")
+}
