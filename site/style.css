@@ -57,6 +57,10 @@ header p { margin: 0.4rem 0 0; font-size: 1.05rem; text-wrap: balance }
 .counter button:not(.primary) { color: inherit; background: color-mix(in srgb, var(--card) 60%, transparent) }
 .counter button:not(.primary):enabled:hover { background: var(--card) }
 
+.menu { display: flex; flex-wrap: wrap; align-items: center; justify-content: center; gap: 0.4rem }
+.menu span { margin-right: 0.35rem; font: italic 700 1.1rem var(--font-heading) }
+.menu button { padding-inline: 0.85rem; border-radius: 2rem }
+
 .flavors { display: flex; gap: 0.5rem; margin-right: auto; padding-left: 4px }
 .flavors input {
   appearance: none;

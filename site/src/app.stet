@@ -2,8 +2,9 @@
 import icons { Icon }
 import site
 import widgets/toasts
-import ./greeting { Flavor }
+import ./greeting { Flavor, Greeting }
 import ./kitchen
+import ./menu { Dish, caption_for }
 import ./row { max_letters }
 import ./sharing { CopyLink }
 import ./stage { Stage }
@@ -14,7 +15,7 @@ view Page() {
   <main data-flavor={kitchen.flavor.name} data-weather={kitchen.specials.last()?.material.name}>
     <header>
       <h1>"Words made of pudding"</h1>
-      <p role="status"><Caption/></p>
+      <p role="status">{caption_for(kitchen.text)}</p>
     </header>
     <Stage/>
     <div class="counter">
@@ -26,17 +27,24 @@ view Page() {
         <Flavors/>
         <button on.click={kitchen.jiggle()}><Icon name={icons.waves}/>"Jiggle"</button>
       </div>
+      <Menu/>
     </div>
     <toasts.ToastList/>
   </main>
 }
 
-view Caption() {
-  if kitchen.specials.last() is some(word) {
-    "“{word.text}” {word.material.remark}."
-  } else {
-    "Type a few words, then pull a letter until it pops out."
-  }
+view Menu() {
+  <div class="menu" role="group" aria-label="On the menu">
+    <span aria-hidden="true">"On the menu"</span>
+    for dish in Dish.all {
+      <button
+        class="small"
+        on.click={kitchen.serve(Greeting { flavor: kitchen.flavor, text: dish.phrase })}
+      >
+        {dish.phrase}
+      </button>
+    }
+  </div>
 }
 
 fn edit_words(typed: Str, caret: Int) {

@@ -31,6 +31,7 @@ test "deleted letters fly off, and leave an empty plate" {
   tab = open_tab("/")
   tab.type("Your words", "")
   expect tab.is_visible(role(:img, "An empty plate"))
+  expect tab.is_visible("A clean plate! Type something to fill it.")
   expect tab.count(css(".leftovers .letter")) == 7
   wait(3s)
   expect tab.count(css(".letter")) == 0
@@ -92,4 +93,14 @@ test "a full box refuses one more letter, and keeps its own and its caret" {
   expect_words(tab, "Happy birthday, dear Grandma🎂!")
   tab.press("delete")
   expect_words(tab, "appy birthday, dear Grandma🎂!")
+}
+
+test "a dish from the menu comes with its tip, which goes when the words change" {
+  tab = open_tab("/#berry/hello")
+  tab.click("best friend")
+  expect_words(tab, "best friend")
+  expect tab.is_checked("Strawberry")
+  expect tab.texts(css("header p")) == ["What would they be without the r?"]
+  replace_words(tab, "best fiend")
+  expect tab.texts(css("header p")) == ["Poke a letter, stretch it, or pull until it pops out."]
 }

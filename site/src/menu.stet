@@ -1,0 +1,30 @@
+// Phrases that turn into something else when one letter is plucked, and what the page says of them.
+import ./glyph { symbols_of }
+import ./material { special_words }
+
+pub table Dish | phrase: Str   | tip: Str {
+  dessert      | "dessert"     | "Pull an s out of dessert, or type a greeting of your own."
+  nice         | "nice"        | "Pull the n until it pops out."
+  phoney       | "phoney"      | "Pluck the p for something sweeter."
+  flight       | "flight"      | "That f is weighing it down."
+  friend       | "best friend" | "What would they be without the r?"
+  bread        | "bread"       | "Pluck the r, and set it down before the d."
+}
+
+pub fn caption_for(text: Str) -> Text {
+  if Dish.all.first_where(dish => dish.phrase == text) is some(dish) { return dish.tip }
+  if special_words(symbols_of(text)).last() is some(word) {
+    return "“{word.text}” {word.material.remark}."
+  }
+
+  if text.is_blank() { return "A clean plate! Type something to fill it." }
+  "Poke a letter, stretch it, or pull until it pops out."
+}
+
+test "each tip that promises a new material leads to one" {
+  (dish, plucked) = each((Dish.dessert, 2), (Dish.nice, 0), (Dish.phoney, 0), (Dish.flight, 0))
+  var symbols = symbols_of(dish.phrase)
+  expect special_words(symbols).is_empty()
+  _ = symbols.remove(plucked)
+  expect special_words(symbols).size == 1
+}
