@@ -26,6 +26,9 @@ view Page() {
       <div class="tools">
         <Flavors/>
         <button on.click={kitchen.jiggle()}><Icon name={icons.waves}/>"Jiggle"</button>
+        <button disabled={not kitchen.can_undo} on.click={kitchen.take_back()}>
+          <Icon name={icons.undo_2}/>"Undo"
+        </button>
       </div>
       <Menu/>
     </div>

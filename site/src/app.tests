@@ -104,3 +104,26 @@ test "a dish from the menu comes with its tip, which goes when the words change"
   replace_words(tab, "best fiend")
   expect tab.texts(css("header p")) == ["Poke a letter, stretch it, or pull until it pops out."]
 }
+
+test "Undo takes back a dish, and then a whole run of typing" {
+  tab = open_tab("/")
+  expect tab.is_disabled("Undo")
+  tab.type("Your words", "hi Mom")
+  tab.click("nice")
+  tab.click("nice")
+  tab.click("Undo")
+  expect_words(tab, "hi Mom")
+  tab.click("Undo")
+  expect_words(tab, "dessert")
+  expect tab.is_disabled("Undo")
+}
+
+test "the plate spells the box after random use" {
+  set_time_limit(120s)
+  tab = open_tab("/")
+  tab.set_frame_rate(4)
+  for _ in 0..6 {
+    tab.run_random_steps(6)
+    expect_words(tab, tab.value("Your words"))
+  }
+}

@@ -1,5 +1,6 @@
 // The page's state, and the loop that keeps it moving.
 import router
+import extra/undo { History }
 import ./camera { Camera }
 import ./glyph { symbols_of }
 import ./greeting { Flavor, Greeting }
@@ -16,7 +17,13 @@ pub var fingers = Hand.empty
 
 // The pointer that the hand follows. Any other is ignored until it lets go.
 var pointer_id = 0
+var text_when_grabbed = ""
 
+// A step to undo is one gesture, one dish from the menu or one run of typing.
+var history = History<Text>.new()
+var is_typing = false
+
+pub live can_undo = @history.can_undo()
 pub live text = @serving.row.text()
 pub live current = Greeting { flavor: @flavor, text: @text }
 pub live specials = special_words(symbols_of(@text))
@@ -27,15 +34,31 @@ live is_moving =
 
 // `caret` is a byte offset into `typed`.
 pub fn retype(typed: Str, caret: Int) {
-  @serving.retype(
-    typed,
-    after_caret: symbols_of(typed).size - symbols_of(typed.first_bytes(caret)).size,
-  )
+  before = copy @text
+  @serving.retype(typed, symbols_of(typed).size - symbols_of(typed.first_bytes(caret)).size)
+  if @is_typing or @text == before { return }
+  remember(before)
+  @is_typing = true
 }
 
 pub fn serve(order: Greeting) {
   @flavor = order.flavor
+  before = copy @text
   @serving.retype(order.text)
+  remember(before)
+}
+
+fn remember(before: Str) {
+  if @text != before { @history.record(before) }
+  @is_typing = false
+}
+
+pub fn take_back() {
+  let_go()
+  var earlier = copy @text
+  @history.undo(edit earlier)
+  @serving.retype(earlier)
+  @is_typing = false
 }
 
 pub fn set_flavor(choice: Flavor) { @flavor = choice }
@@ -51,6 +74,7 @@ fn point_of(event: PointerEvent) -> Vector {
 pub fn press(event: PointerEvent) {
   if event.button != 0 or @fingers is not :empty { return }
   @pointer_id = event.id
+  @text_when_grabbed = @text
 
   // The reach takes in the hole of an O, or a fingertip's width when the letters are small.
   reach = max(50.0, 24.0 * @lens.units_per_pixel(size_of_picture(event)))
@@ -62,7 +86,13 @@ pub fn drag(event: PointerEvent) {
 }
 
 pub fn release(event: PointerEvent) {
-  if is_holding(event) { @fingers.let_go(edit @serving) }
+  if is_holding(event) { let_go() }
+}
+
+fn let_go() {
+  if @fingers is :empty { return }
+  @fingers.let_go(edit @serving)
+  remember(@text_when_grabbed)
 }
 
 fn is_holding(event: PointerEvent) -> Bool { @fingers is not :empty and event.id == @pointer_id }
@@ -71,7 +101,7 @@ fn is_holding(event: PointerEvent) -> Bool { @fingers is not :empty and event.id
 task let_go_on_leaving {
   loop {
     await Window.wait_for(["blur"])
-    @fingers.let_go(edit @serving)
+    let_go()
   }
 }
 

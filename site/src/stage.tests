@@ -25,6 +25,7 @@ test "a letter that's stretched and let go stays in the word, and recovers" {
   wait(3s)
   expect (drawn_top(tab, 0) - before).length() < 3.0
   expect_words(tab, "dessert")
+  expect tab.is_disabled("Undo")
 }
 
 test "a tap squashes a letter" {
@@ -70,7 +71,7 @@ test "a letter can be plucked in a tall window or a wide one" {
   expect_words(tab, "desser")
 }
 
-test "a plucked letter can be set down at the other end" {
+test "a plucked letter can be set down at the other end, and one Undo takes that back" {
   tab = open_settled("/")
   pull_up(tab, 2, 200.0)
   wait(500ms)
@@ -81,4 +82,6 @@ test "a plucked letter can be set down at the other end" {
   wait(2s)
   expect drawn_extent(tab, 6).left > drawn_extent(tab, 5).right
   expect drawn_extent(tab, 6).bottom.is_near(0.0, 3.0)
+  tab.click("Undo")
+  expect_words(tab, "dessert")
 }
