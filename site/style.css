@@ -21,7 +21,7 @@
 
 main {
   display: grid;
-  grid-template: auto minmax(17rem, 1fr) auto / minmax(0, 1fr);
+  grid-template: auto minmax(14rem, 1fr) auto / minmax(0, 1fr);
   min-height: 100dvh;
   overflow: clip;
   color: var(--ink);
@@ -37,7 +37,9 @@ main[data-weather="cloud"] { --weather: #a5d4ff }
 
 main > header { padding: 1.75rem 1rem 0; text-align: center }
 h1 { margin: 0; color: inherit; font-size: clamp(1.6rem, 4vw, 2.5rem); font-style: italic; font-weight: 700 }
-header p { margin: 0.4rem 0 0; font-size: 1.05rem; text-wrap: balance }
+
+/* A second line hangs over the picture, or the plate would jump whenever the caption changed. */
+header p { height: 1.5em; margin: 0.4rem 0 0; font-size: 1.05rem; text-wrap: balance }
 
 .counter {
   display: grid;
@@ -48,8 +50,8 @@ header p { margin: 0.4rem 0 0; font-size: 1.05rem; text-wrap: balance }
 }
 
 .order { display: flex; flex-wrap: wrap; justify-content: center; gap: 0.5rem }
-.order button { height: 3.25rem }
-.words { position: relative; flex: 1 1 12rem }
+.order button { flex-grow: 1; height: 3.25rem }
+.words { position: relative; flex: 100 1 18rem }
 .words input { width: 100%; max-width: none; height: 3.25rem; padding: 0 3.75rem 0 1rem; font-size: 1.35rem; background: var(--card) }
 .count { position: absolute; top: 50%; right: 1rem; translate: 0 -50%; color: var(--muted-foreground); pointer-events: none }
 
@@ -95,8 +97,8 @@ header p { margin: 0.4rem 0 0; font-size: 1.05rem; text-wrap: balance }
 /* The letters */
 
 [data-flavor="caramel"] { --rim: #d98c22; --flesh: #fbc94f; --glow: #ffe08a; --sauce: #b4550f }
-[data-flavor="berry"] { --rim: #d9577f; --flesh: #ff9db8; --glow: #ffc4d4; --sauce: #cf1f4b }
-[data-flavor="cocoa"] { --rim: #43200f; --flesh: #7b4326; --glow: #9c5d38; --sauce: #fbe6c4 }
+[data-flavor="berry"] { --rim: #cf436f; --flesh: #ff8fae; --glow: #ffb9cc; --sauce: #cf1f4b }
+[data-flavor="plum"] { --rim: #7546b3; --flesh: #b48cec; --glow: #d2b8f8; --sauce: #56208a }
 [data-flavor="matcha"] { --rim: #5c8a2c; --flesh: #a3cc5e; --glow: #c5e38c; --sauce: #fffaea }
 
 .letter path { fill: none; stroke-linecap: round; stroke-linejoin: round; transition: stroke 1s, opacity 1s }
@@ -115,9 +117,9 @@ header p { margin: 0.4rem 0 0; font-size: 1.05rem; text-wrap: balance }
 /* The materials */
 
 [data-material="sand"] { --rim: #a87840; --flesh: #dfb97f; --glow: #e6c591; --sauce: transparent }
-[data-material="sand"] .rim { stroke-width: 24; stroke-dasharray: 1 12; stroke-linecap: square }
-[data-material="sand"] .flesh { stroke-width: 19.5; stroke-dasharray: 1 12; stroke-linecap: square }
-[data-material="sand"] .shine { opacity: 0 }
+[data-material="sand"] .rim { stroke-width: 24; stroke-dasharray: 7 6; stroke-linecap: square }
+[data-material="sand"] .flesh { stroke-width: 19.5; stroke-dasharray: 7 6; stroke-linecap: square }
+[data-material="sand"] :is(.glow, .shine) { opacity: 0 }
 .letter .cracks { stroke: #96683a; stroke-width: 12; stroke-dasharray: 0 23 1.4 41 1 17; stroke-linecap: butt; translate: 4px 4px }
 .letter .grains { stroke: #a87840; stroke-width: 2.6; stroke-dasharray: 0 13 0 24 0 8 0 31; translate: -4px 3px }
 .letter .grains.pale { stroke: #fbeccd; stroke-dasharray: 0 19 0 9 0 27; stroke-dashoffset: 5; translate: 3px -5px }

@@ -5,8 +5,8 @@ import ./vector { Vector }
 const shortest_row = 330.0
 const rim_width = 95.0
 const margin = 18.0
-const top = -310.0
-const height = 470.0
+const top = -265.0
+const height = 400.0
 
 // The dish is always drawn under the camera, and `reach` is half its width.
 pub data Camera { middle: F64, reach: F64 }

@@ -4,7 +4,7 @@
 pub table Flavor | label: Str {
   caramel        | "Caramel"
   berry          | "Strawberry"
-  cocoa          | "Chocolate"
+  plum           | "Plum"
   matcha         | "Matcha"
 }
 
@@ -30,5 +30,5 @@ fn on_one_line(text: Str) -> Text {
 
 expect Greeting.from_fragment("") == Greeting { flavor: :caramel, text: "dessert" }
 expect Greeting.from_fragment("berry/1/2") == Greeting { flavor: :berry, text: "1/2" }
-expect Greeting.from_fragment("cocoa/") == Greeting { flavor: :cocoa, text: "" }
+expect Greeting.from_fragment("plum/") == Greeting { flavor: :plum, text: "" }
 expect Greeting.from_fragment("tuna/a\nb") == Greeting { flavor: :caramel, text: "a b" }

@@ -85,3 +85,14 @@ test "a plucked letter can be set down at the other end, and one Undo takes that
   tab.click("Undo")
   expect_words(tab, "dessert")
 }
+
+test "the page fits a phone, and a longer caption doesn't move the picture" {
+  tab = open_tab("/#caramel/")
+  tab.resize(340, 700)
+  tab.click("nice")
+  before = tab.bounding_box(stage())
+  tab.click("dessert")
+  expect tab.bounding_box(stage()) == before
+  expect not tab.overflows_horizontally(css("html"))
+    and not tab.overflows_horizontally(css(".counter"))
+}
