@@ -137,3 +137,21 @@ header p { height: 1.5em; margin: 0.4rem 0 0; font-size: 1.05rem; text-wrap: bal
 [data-material="cloud"] .flesh { stroke-width: 28.5 }
 [data-material="cloud"] .glow { stroke-width: 21; stroke-opacity: 1 }
 [data-material="cloud"] .shine { opacity: 0 }
+
+/* The scenery, which waits out of sight behind the tablecloth */
+
+.scenery { translate: 0 220px; transition: translate 1.2s cubic-bezier(0.2, 0.8, 0.3, 1); stroke-linecap: round; stroke-linejoin: round }
+.scenery.raised { translate: 0 1px }
+.sun { fill: #ff9a4d }
+.cactus { fill: none; stroke: #5fa06a; stroke-width: 21 }
+.dunes .far { fill: #f7c27d }
+.dunes .near { fill: #eba765 }
+.drifts .far { fill: #c5cdf5 }
+.drifts .near { fill: #fff }
+.fir { fill: #7aa9b8; stroke: #7aa9b8; stroke-width: 6 }
+.meadow .far { fill: #d3e69a }
+.meadow .near { fill: #a9d17e }
+.bee { fill: #ffc933; stroke: #7a4a1c; stroke-width: 4 }
+.bee .wing { fill: #fff; stroke-width: 2 }
+.bee .trail { fill: none; stroke: #c79a4e; stroke-width: 2.5; stroke-dasharray: 4 9 }
+.sky { fill: #fffb }

@@ -12,7 +12,7 @@ import ./stage { Stage }
 const config = site.Config { base: "./" }
 
 view Page() {
-  <main data-flavor={kitchen.flavor.name} data-weather={kitchen.specials.last()?.material.name}>
+  <main data-flavor={kitchen.flavor.name} data-weather={kitchen.weather.name}>
     <header>
       <h1>"Words made of pudding"</h1>
       <p role="status">{caption_for(kitchen.text)}</p>

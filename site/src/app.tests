@@ -78,10 +78,11 @@ test "a special word changes its own letters and the caption, until it's spoiled
   wait(200ms)
   expect tab.count(css(".served [data-material=sand]")) == 6
   expect tab.count(css(".crumbs circle")) > 0
+  expect tab.count(css(".raised")) == 1 and tab.count(css(".raised.dunes")) == 1
   expect tab.texts(css("header p")) == ["“Desert” has gone dry, stiff and crumbly."]
   replace_words(tab, "my Deserts!")
   wait(100ms)
-  expect tab.count(css(".served [data-material=sand]")) == 0
+  expect tab.count(css(".served [data-material=sand]")) == 0 and tab.count(css(".raised")) == 0
 }
 
 test "a full box refuses one more letter, and keeps its own and its caret" {

@@ -5,7 +5,7 @@ import ./camera { Camera }
 import ./glyph { symbols_of }
 import ./greeting { Flavor, Greeting }
 import ./hand { Hand }
-import ./material { special_words }
+import ./material { Material, special_words }
 import ./plate { Plate }
 import ./springs { step_seconds }
 import ./vector { Vector }
@@ -26,7 +26,7 @@ var is_typing = false
 pub live can_undo = @history.can_undo()
 pub live text = @serving.row.text()
 pub live current = Greeting { flavor: @flavor, text: @text }
-pub live specials = special_words(symbols_of(@text))
+pub live weather = special_words(symbols_of(@text)).last()?.material else Material.pudding
 
 // The loop stops once nothing moves, so that a page that's left open costs nothing.
 live is_moving =

@@ -3,6 +3,7 @@ import ./camera { Camera }
 import ./kitchen
 import ./letter_view { Pudding, Shadow }
 import ./plate { out_of_sight }
+import ./scenery { Scenery }
 
 pub view Stage() {
   live letters = kitchen.serving.row.letters
@@ -50,7 +51,10 @@ view Table(lens: Camera) {
   live depth = 56.0 + lens.reach * 0.035
 
   <g transform="translate({lens.middle} 18)">
-    <rect class="tablecloth" x="-20000" y={-@depth - 14.0} width="40000" height="20000"/>
+    <g transform="translate(0 {-@depth - 14.0})">
+      <g transform="scale({(lens.reach / 400.0).sqrt()})"><Scenery showing={kitchen.weather}/></g>
+      <rect class="tablecloth" x="-20000" width="40000" height="20000"/>
+    </g>
     <ellipse class="dish-shadow" cy="26" rx={lens.reach * 0.99} ry={@depth}/>
     <ellipse class="dish-edge" cy="9" rx={lens.reach} ry={@depth}/>
     <ellipse class="dish" rx={lens.reach} ry={@depth}/>
