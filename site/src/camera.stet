@@ -1,9 +1,10 @@
 // Keeps the row in the middle of the picture. The camera moves so that the letters needn't.
-import ./seating { Seating }
+import ./plate { Plate }
 import ./vector { Vector }
 
 const shortest_row = 330.0
 const rim_width = 95.0
+const wobble_room = 30.0
 const margin = 18.0
 const top = -265.0
 const height = 400.0
@@ -11,9 +12,16 @@ const height = 400.0
 // The dish is always drawn under the camera, and `reach` is half its width.
 pub data Camera { middle: F64, reach: F64 }
 
-pub fn Camera.framing(seating: Seating) -> Camera {
-  reach = max(seating.right - seating.left, shortest_row) * 0.54 + rim_width
-  Camera { middle: seating.middle(), reach }
+// The dish also has to hold any letter that's still sliding in from far away.
+pub fn Camera.framing(plate: Plate) -> Camera {
+  var left = plate.seating.left, right = plate.seating.right
+  for letter in plate.row.letters {
+    if letter.body.beads.is_empty() { continue }
+    left = min(left, letter.body.origin.x + wobble_room)
+    right = max(right, letter.body.origin.x - wobble_room)
+  }
+
+  Camera { middle: (left + right) / 2.0, reach: max(right - left, shortest_row) * 0.54 + rim_width }
 }
 
 pub fn Camera.glide_toward(edit self, goal: Camera, seconds: F64) {

@@ -12,7 +12,7 @@ import ./vector { Vector }
 
 pub var flavor = Greeting.from_fragment(router.fragment()).flavor
 pub var serving = Plate(Greeting.from_fragment(router.fragment()).text)
-pub var lens = Camera.framing(@serving.seating)
+pub var lens = Camera.framing(@serving)
 pub var fingers = Hand.empty
 
 // The pointer that the hand follows. Any other is ignored until it lets go.
@@ -30,7 +30,7 @@ pub live weather = special_words(symbols_of(@text)).last()?.material else Materi
 
 // The loop stops once nothing moves, so that a page that's left open costs nothing.
 live is_moving =
-  @fingers is not :empty or not @serving.is_still() or @lens != Camera.framing(@serving.seating)
+  @fingers is not :empty or not @serving.is_still() or @lens != Camera.framing(@serving)
 
 // `caret` is a byte offset into `typed`.
 pub fn retype(typed: Str, caret: Int) {
@@ -126,6 +126,6 @@ fn advance(steps: Int) {
 
   // The camera waits for the hand, or the plate would slide about under the pointer.
   if @fingers is :empty {
-    @lens.glide_toward(Camera.framing(@serving.seating), F64(steps) * step_seconds)
+    @lens.glide_toward(Camera.framing(@serving), F64(steps) * step_seconds)
   }
 }

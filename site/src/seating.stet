@@ -12,7 +12,7 @@ const space_width = 50.0
 pub type Seating { seats: Map<Int, Seat>, pub readonly left: F64, pub readonly right: F64 }
 
 pub fn Seating.new() -> Seating { Seating { seats: Map(), left: 0.0, right: 0.0 } }
-pub fn Seating.middle(self) -> F64 { (@left + @right) / 2.0 }
+fn Seating.middle(self) -> F64 { (@left + @right) / 2.0 }
 
 pub fn Seating.seat_of(self, letter: Letter) -> Seat {
   @seats.get(letter.id) else panic("a letter in the row has no seat")
