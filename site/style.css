@@ -155,3 +155,7 @@ header p { height: 1.5em; margin: 0.4rem 0 0; font-size: 1.05rem; text-wrap: bal
 .bee .wing { fill: #fff; stroke-width: 2 }
 .bee .trail { fill: none; stroke: #c79a4e; stroke-width: 2.5; stroke-dasharray: 4 9 }
 .sky { fill: #fffb }
+
+@media (prefers-reduced-motion: reduce) {
+  .scenery { transition: none }
+}

@@ -128,3 +128,14 @@ test "the plate spells the box after random use" {
     expect_words(tab, tab.value("Your words"))
   }
 }
+
+test "with reduced motion, new letters skip their fall, but Jiggle still shows" {
+  tab = open_tab("/#caramel/")
+  tab.set_reduced_motion(true)
+  replace_words(tab, "Hi")
+  wait(50ms)
+  expect drawn_extent(tab, 0).bottom.is_near(0.0, 2.0)
+  tab.click("Jiggle")
+  wait(150ms)
+  expect drawn_extent(tab, 1).bottom < -5.0
+}

@@ -7,7 +7,7 @@ import ./greeting { Flavor, Greeting }
 import ./hand { Hand }
 import ./material { Material, special_words }
 import ./plate { Plate }
-import ./springs { step_seconds }
+import ./springs { step_seconds, steps_per_second }
 import ./vector { Vector }
 
 pub var flavor = Greeting.from_fragment(router.fragment()).flavor
@@ -23,6 +23,9 @@ var text_when_grabbed = ""
 var history = History<Text>.new()
 var is_typing = false
 
+// Someone who prefers less motion only sees the wobbles that they start by hand or by Jiggle.
+var is_playing = false
+
 pub live can_undo = @history.can_undo()
 pub live text = @serving.row.text()
 pub live current = Greeting { flavor: @flavor, text: @text }
@@ -35,7 +38,7 @@ live is_moving =
 // `caret` is a byte offset into `typed`.
 pub fn retype(typed: Str, caret: Int) {
   before = copy @text
-  @serving.retype(typed, symbols_of(typed).size - symbols_of(typed.first_bytes(caret)).size)
+  spell(typed, symbols_of(typed).size - symbols_of(typed.first_bytes(caret)).size)
   if @is_typing or @text == before { return }
   remember(before)
   @is_typing = true
@@ -44,8 +47,13 @@ pub fn retype(typed: Str, caret: Int) {
 pub fn serve(order: Greeting) {
   @flavor = order.flavor
   before = copy @text
-  @serving.retype(order.text)
+  spell(order.text)
   remember(before)
+}
+
+fn spell(words: Str, after_caret: Int = 0) {
+  @serving.retype(words, after_caret)
+  @is_playing = @fingers is not :empty
 }
 
 fn remember(before: Str) {
@@ -57,13 +65,16 @@ pub fn take_back() {
   let_go()
   var earlier = copy @text
   @history.undo(edit earlier)
-  @serving.retype(earlier)
+  spell(earlier)
   @is_typing = false
 }
 
 pub fn set_flavor(choice: Flavor) { @flavor = choice }
 
-pub fn jiggle() { @serving.jiggle() }
+pub fn jiggle() {
+  @serving.jiggle()
+  @is_playing = true
+}
 
 fn size_of_picture(event: PointerEvent) -> Vector { Vector { x: event.width, y: event.height } }
 
@@ -75,6 +86,7 @@ pub fn press(event: PointerEvent) {
   if event.button != 0 or @fingers is not :empty { return }
   @pointer_id = event.id
   @text_when_grabbed = @text
+  @is_playing = true
 
   // The reach takes in the hole of an O, or a fingertip's width when the letters are small.
   reach = max(50.0, 24.0 * @lens.units_per_pixel(size_of_picture(event)))
@@ -117,7 +129,8 @@ task animate {
     last_frame = now
     steps = (owed / step_seconds).floor().to_int_clamped()
     owed -= F64(steps) * step_seconds
-    advance(steps)
+    is_hurried = not @is_playing and Window.matches_media("(prefers-reduced-motion: reduce)")
+    advance(if is_hurried { 2 * steps_per_second } else { steps })
   }
 }
 
