@@ -23,7 +23,7 @@ pub type Body {
   pub readonly beads: List<Bead>,
   pub readonly material: Material = :pudding,
   feel: Feel = Feel {},
-  steps_left_alone: Int = 0,
+  pub readonly steps_left_alone: Int = 0,
 }
   claim 0 <= @steps_left_alone <= recovery_steps
   // After two seconds, no bead is out of shape by more than a stroke's thickness either way.
@@ -31,7 +31,7 @@ pub type Body {
     every bead in @beads { is_within(bead.bend, thickness) }
   }
 
-spec fn is_within(bend: Vector, limit: F64) -> Bool {
+pub spec fn is_within(bend: Vector, limit: F64) -> Bool {
   -limit <= bend.x <= limit and -limit <= bend.y <= limit
 }
 

@@ -10,15 +10,22 @@ const deepest_dent = 14.0
 // Two beads that overlap, and the speed at which each is pushed away.
 data Touch { left: Int, right: Int, push: Vector }
 
-pub fn press_neighbors(edit letters: Row) {
+pub fn press_neighbors(edit served: Row) {
+  claim served.symbols() == old served.symbols()
+
+  // Being leaned on doesn't set back a letter's recovery.
+  claim every at in 0..served.letters.size {
+    served.letters[at].body.steps_left_alone == (old served).letters[at].body.steps_left_alone
+  }
+
   var previous: (Int, List<Vector>)? = none
-  for at in 0..letters.letters.size {
-    beads = letters.letters[at].body.positions()
+  for at in 0..served.letters.size {
+    beads = served.letters[at].body.positions()
     if beads.is_empty() { continue }
     if previous is some((before, beads_before)) {
       for touch in touches(beads_before, beads) {
-        letters.move_body(before, (edit body) => body.nudge(touch.left, -touch.push))
-        letters.move_body(at, (edit body) => body.nudge(touch.right, touch.push))
+        served.move_body(before, (edit body) => body.nudge(touch.left, -touch.push))
+        served.move_body(at, (edit body) => body.nudge(touch.right, touch.push))
       }
     }
 

@@ -1,8 +1,9 @@
 // Everything that's on the plate or falling off it.
-import ./body { Grip }
+import ./body { Grip, is_within }
 import ./contact
 import ./crumbs { Crumbs }
-import ./glyph { symbols_of }
+import ./glyph { symbols_of, thickness }
+import ./matching { Kept, is_matching }
 import ./row { Letter, Row, max_letters }
 import ./seating { Seating }
 import ./springs { steps_per_second }
@@ -31,7 +32,19 @@ pub fn Plate.new(text: Str) -> Plate {
 
 // `after_caret` is how many symbols follow the caret, which says which of two equal letters
 // changed.
-pub fn Plate.retype(edit self, text: Str, after_caret: Int = 0) {
+pub fn Plate.retype(edit self, text: Str, after_caret: Int = 0) -> ignorable List<Kept> {
+  claim if symbols_of(text).size <= max_letters { @row.symbols() == symbols_of(text) }
+
+  // Dropping the new letters and flicking away the old ones leaves the row's promises standing.
+  claim is_matching(result, old @row.symbols(), @row.symbols())
+  claim every pair in result {
+    identical(@row.letters[pair.to], (old @row.letters)[pair.from])
+  }
+
+  claim every other: List<Kept> {
+    if is_matching(other, old @row.symbols(), @row.symbols()) { other.size <= result.size }
+  }
+
   symbols = fitted(symbols_of(text), after_caret)
   before = copy @row.letters
   kept = @row.retype(symbols, after_caret)
@@ -40,7 +53,12 @@ pub fn Plate.retype(edit self, text: Str, after_caret: Int = 0) {
     if not kept.any(pair => pair.from == at) { @flick_away(letter) }
   }
 
-  // Each new letter starts higher than the last, so that a phrase lands in reading order.
+  @lift_new_letters(kept)
+  kept
+}
+
+// Each new letter starts higher than the last, so that a phrase lands in reading order.
+fn Plate.lift_new_letters(edit self, kept: [Kept]) {
   var height = drop_height
   for at in 0..@row.letters.size {
     if kept.any(pair => pair.to == at) { continue }
@@ -73,6 +91,9 @@ fn Plate.flick_away(edit self, take letter: Letter) {
 }
 
 pub fn Plate.pluck(edit self, at: Int) -> Letter {
+  require 0 <= at < @row.letters.size
+  claim identical(@row.letters, old @row.letters[..at] + old @row.letters[at + 1..])
+
   letter = @row.pluck(at)
   @reseat()
   letter
@@ -86,6 +107,9 @@ pub fn Plate.opening_at(self, point: Vector) -> Int? {
 }
 
 pub fn Plate.insert(edit self, at: Int, take letter: Letter) {
+  require 0 <= at <= @row.letters.size < max_letters
+  claim identical(@row.letters, old @row.letters[..at] + [letter] + old @row.letters[at..])
+
   @row.insert(at, letter)
   @reseat()
 }
@@ -115,7 +139,20 @@ pub fn Plate.jiggle(edit self) {
 pub fn Plate.advance(edit self, steps: Int, handling: Handling = :untouched) {
   claim @row.symbols() == old @row.symbols()
 
-  for _ in 0..steps {
+  // Two seconds after it's let go, every letter is within a stroke's thickness of its shape.
+  claim if handling is not :pulled(_, _) and steps >= 2 * steps_per_second {
+    every letter in @row.letters {
+      every bead in letter.body.beads { is_within(bead.bend, thickness) }
+    }
+  }
+
+  for done in 0..steps {
+    invariant if handling is not :pulled(_, _) {
+      every letter in @row.letters {
+        letter.body.steps_left_alone >= min(done, 2 * steps_per_second)
+      }
+    }
+
     @step(handling)
     is_quiet = handling is :untouched
       and @leftovers.is_empty()
@@ -126,25 +163,45 @@ pub fn Plate.advance(edit self, steps: Int, handling: Handling = :untouched) {
 }
 
 fn Plate.step(edit self, handling: Handling) {
+  claim @row.symbols() == old @row.symbols()
+  claim if handling is not :pulled(_, _) { have_rested(old @row, @row, @row.letters.size) }
+
   contact.press_neighbors(edit @row)
-  for at in 0..@row.letters.size {
-    var seat = @seating.seat_of(@row.letters[at])
+  step_letters(edit @row, @seating, handling)
+  for edit letter in @leftovers { letter.body.step(none, none) }
+  @leftovers.retain(letter => letter.body.origin.y < out_of_sight)
+  @scatter_crumbs()
+}
+
+fn step_letters(edit served: Row, seats: Seating, handling: Handling) {
+  claim served.symbols() == old served.symbols()
+  claim if handling is not :pulled(_, _) { have_rested(old served, served, served.letters.size) }
+
+  for at in 0..served.letters.size {
+    invariant if handling is not :pulled(_, _) { have_rested(old served, served, at) }
+
+    var seat = seats.seat_of(served.letters[at])
     if handling is :parted(gap, width) {
       seat.x += if at < gap { -width / 2.0 } else { width / 2.0 }
     }
 
-    grip = if handling is :pulled(id, held) and id == @row.letters[at].id {
-      some(held)
-    } else {
-      none
-    }
-
-    @row.move_body(at, (edit body) => body.step(seat, grip))
+    grip = handling.grip_on(served.letters[at])
+    served.move_body(at, (edit body) => body.step(seat, grip))
   }
+}
 
-  for edit letter in @leftovers { letter.body.step(none, none) }
-  @leftovers.retain(letter => letter.body.origin.y < out_of_sight)
-  @scatter_crumbs()
+fn Handling.grip_on(self, letter: Letter) -> Grip? {
+  if self is :pulled(id, grip) and id == letter.id { grip } else { none }
+}
+
+// The first `count` letters are each a step further on with their recovery.
+spec fn have_rested(before: Row, after: Row, count: Int) -> Bool {
+  0 <= count <= before.letters.size
+    and before.letters.size == after.letters.size
+    and (every at in 0..count {
+      after.letters[at].body.steps_left_alone
+        == min(before.letters[at].body.steps_left_alone + 1, 2 * steps_per_second)
+    })
 }
 
 // Crumbs pile up near sand, and the rest of the plate stays clean.
