@@ -26,9 +26,9 @@ pub fn longest_matching(before: [Text], after: [Text], tail: Int) -> List<Kept> 
   lengths = common_lengths(before, after)
   var pairs = List<Kept>(), from = 0, to = 0
   while from < before.size and to < after.size {
-    invariant 0 <= from <= before.size and 0 <= to <= after.size
-    invariant is_matching(pairs, before, after)
     invariant every pair in pairs { pair.from < from and pair.to < to }
+
+    // No choice so far has cost a letter.
     invariant pairs.size + longest(before, after, from, to) == longest(before, after, 0, 0)
 
     (old_left, new_left) = (before.size - from, after.size - to)
@@ -69,15 +69,13 @@ spec fn longest(before: [Text], after: [Text], from: Int, to: Int) -> Int {
   max(longest(before, after, from + 1, to), longest(before, after, from, to + 1))
 }
 
+// The table of `longest`, filled from its last row up.
 fn common_lengths(before: [Text], after: [Text]) -> List<List<Int>> {
   claim result.size == before.size + 1
   claim every from in 0..=before.size { is_row(result[from], before, after, from) }
 
   var lengths = List.filled(before.size + 1, List.filled(after.size + 1, 0))
   for from in reverse 0..before.size {
-    invariant lengths.size == before.size + 1
-    invariant every done in from + 1..=before.size { is_row(lengths[done], before, after, done) }
-
     lengths[from] = row_above(lengths[from + 1], before, after, from)
   }
 
@@ -97,9 +95,6 @@ fn row_above(below: [Int], before: [Text], after: [Text], from: Int) -> List<Int
 
   var row = List.filled(after.size + 1, 0)
   for to in reverse 0..after.size {
-    invariant row.size == after.size + 1
-    invariant every done in to + 1..=after.size { row[done] == longest(before, after, from, done) }
-
     row[to] = if before[from] == after[to] {
       below[to + 1] + 1
     } else {

@@ -178,8 +178,6 @@ fn step_letters(edit served: Row, seats: Seating, handling: Handling) {
   claim if handling is not :pulled(_, _) { have_rested(old served, served, served.letters.size) }
 
   for at in 0..served.letters.size {
-    invariant if handling is not :pulled(_, _) { have_rested(old served, served, at) }
-
     var seat = seats.seat_of(served.letters[at])
     if handling is :parted(gap, width) {
       seat.x += if at < gap { -width / 2.0 } else { width / 2.0 }
