@@ -130,6 +130,7 @@ test "the plate spells the box after random use" {
 }
 
 test "with reduced motion, new letters skip their fall, but Jiggle still shows" {
+  set_time_limit(120s)
   tab = open_tab("/#caramel/")
   tab.set_reduced_motion(true)
   replace_words(tab, "Hi")

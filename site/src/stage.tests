@@ -1,9 +1,11 @@
-import test_tabs { css, open_tab, wait }
+// These need layout, so they run in Chromium, which can be slow to start.
+import test_tabs { BrowserTab, becomes_true, css, open_tab, wait }
 import ./page_steps { drawn_extent, drawn_top, expect_words, open_settled, pull_up, stage }
 
 with test_tabs
 
 test "pulling an s out of dessert leaves desert, which closes up" {
+  set_time_limit(120s)
   tab = open_settled("/")
   pull_up(tab, 2, 200.0)
   expect_words(tab, "desert")
@@ -16,6 +18,7 @@ test "pulling an s out of dessert leaves desert, which closes up" {
 }
 
 test "a letter that's stretched and let go stays in the word, and recovers" {
+  set_time_limit(120s)
   tab = open_settled("/")
   before = drawn_top(tab, 0)
   pull_up(tab, 0, 100.0)
@@ -29,15 +32,17 @@ test "a letter that's stretched and let go stays in the word, and recovers" {
 }
 
 test "a tap squashes a letter" {
+  set_time_limit(120s)
   tab = open_settled("/")
   top = drawn_top(tab, 1)
   tab.point_at(stage(), top.x, top.y)
   tab.pointer_down()
   tab.pointer_up()
-  expect test_tabs.becomes_true(200ms, () => drawn_top(tab, 1).y > top.y + 8.0)
+  expect becomes_true(200ms, () => drawn_top(tab, 1).y > top.y + 8.0)
 }
 
 test "an interrupted touch lets go" {
+  set_time_limit(120s)
   tab = open_settled("/")
   top = drawn_top(tab, 0)
   tab.finger_down(stage(), top.x, top.y)
@@ -50,6 +55,7 @@ test "an interrupted touch lets go" {
 }
 
 test "a second finger can't move or drop what the first is holding" {
+  set_time_limit(120s)
   tab = open_settled("/")
   (d, t) = (drawn_top(tab, 0), drawn_top(tab, 6))
   tab.finger_down(stage(), d.x, d.y)
@@ -72,6 +78,7 @@ test "a letter can be plucked in a tall window or a wide one" {
 }
 
 test "a plucked letter can be set down at the other end, and one Undo takes that back" {
+  set_time_limit(120s)
   tab = open_settled("/")
   pull_up(tab, 2, 200.0)
   wait(500ms)
@@ -87,6 +94,7 @@ test "a plucked letter can be set down at the other end, and one Undo takes that
 }
 
 test "the page fits a phone, and a longer caption doesn't move the picture" {
+  set_time_limit(120s)
   tab = open_tab("/#caramel/")
   tab.resize(340, 700)
   tab.click("nice")
@@ -95,4 +103,45 @@ test "the page fits a phone, and a longer caption doesn't move the picture" {
   expect tab.bounding_box(stage()) == before
   expect not tab.overflows_horizontally(css("html"))
     and not tab.overflows_horizontally(css(".counter"))
+}
+
+fn stroke_width(tab: BrowserTab) -> F64 {
+  width = tab.attribute(css(".served > :first-child .rim"), "stroke-width") else ""
+  width.to_float() else panic("the letter has no stroke width")
+}
+
+test "a stretched letter gets thinner, and leaving the window lets go of it" {
+  set_time_limit(120s)
+  tab = open_settled("/#caramel/d")
+  plump = stroke_width(tab)
+  pull_up(tab, 0, 140.0)
+  wait(500ms)
+  expect stroke_width(tab) < plump - 3.0
+  tab.hide()
+  tab.show()
+  wait(3s)
+  expect stroke_width(tab).is_near(plump, 0.3)
+}
+
+test "a right click leaves a letter alone" {
+  set_time_limit(120s)
+  tab = open_settled("/#caramel/x")
+  top = drawn_top(tab, 0)
+  tab.right_click(css(".served .letter"))
+  expect not becomes_true(300ms, () => (drawn_top(tab, 0).y - top.y).abs() > 1.0)
+  tab.click(css(".served .letter"))
+  expect becomes_true(300ms, () => (drawn_top(tab, 0).y - top.y).abs() > 1.0)
+}
+
+test "Undo while a letter is carried takes back that pluck, and nothing earlier" {
+  set_time_limit(120s)
+  tab = open_settled("/#caramel/")
+  tab.click("nice")
+  wait(2s)
+  pull_up(tab, 0, 160.0)
+  expect_words(tab, "ice")
+  tab.press_in("Undo", "enter")
+  tab.point_at(stage(), 0.0, -50.0)
+  tab.pointer_up()
+  expect_words(tab, "nice")
 }
