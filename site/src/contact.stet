@@ -1,4 +1,5 @@
 // How neighbors press on each other.
+import ./body { Body }
 import ./glyph { thickness }
 import ./row { Row }
 import ./springs { step_seconds }
@@ -6,9 +7,19 @@ import ./vector { Vector }
 
 const firmness = 2200.0
 const deepest_dent = 14.0
+const stickiness = 0.4
+const most_friction = 0.2
 
 // Two beads that overlap, and the speed at which each is pushed away.
 data Touch { left: Int, right: Int, push: Vector }
+
+// The push is sideways but depends on the beads' heights, so by itself it can feed a wobble for
+// ever. Friction drains that, and grows with the push so that beads which barely touch don't
+// chatter.
+fn Touch.with_friction(self, left: Body, right: Body) -> Vector {
+  slip = left.beads[@left].velocity - right.beads[@right].velocity
+  @push + slip * min(@push.x * stickiness, most_friction)
+}
 
 pub fn press_neighbors(edit served: Row) {
   claim served.symbols() == old served.symbols()
@@ -24,8 +35,9 @@ pub fn press_neighbors(edit served: Row) {
     if beads.is_empty() { continue }
     if previous is some((before, beads_before)) {
       for touch in touches(beads_before, beads) {
-        served.move_body(before, (edit body) => body.nudge(touch.left, -touch.push))
-        served.move_body(at, (edit body) => body.nudge(touch.right, touch.push))
+        push = touch.with_friction(served.letters[before].body, served.letters[at].body)
+        served.move_body(before, (edit body) => body.nudge(touch.left, -push))
+        served.move_body(at, (edit body) => body.nudge(touch.right, push))
       }
     }
 

@@ -58,6 +58,11 @@ test "a letter leans on its neighbor, and leans further without it" {
   expect origins(alone)[0] - alone.seating.left > origins(propped)[0] - propped.seating.left + 3.0
 }
 
+test "neighbors that graze each other don't flutter for ever" {
+  set_time_limit(120s)
+  expect settled(each("yč39", "Oå🎂 G6?=9Iå", "ZEL ñvVHT", "ñsfrozen!V34…z1 air")).is_still()
+}
+
 test "a jiggle moves every letter, and dies away" {
   var plate = settled("jam")
   plate.jiggle()
