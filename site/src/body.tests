@@ -1,5 +1,6 @@
 import ./glyph { symbols_of }
-import ./samples { every_symbol }
+import ./samples { every_shape }
+import ./typeface
 
 fn molded(symbol: Str, material: Material) -> Body {
   Body { ..Body(Glyph(symbol), Vector {}), material, feel: feel_of(material) }
@@ -52,7 +53,7 @@ fn distance_from_settled(body: Body, symbol: Str) -> F64 {
 test "every letter returns to its own shape after a hard pull in any direction" {
   set_time_limit(120s)
   material = Material.all[each(0..Material.all.size)]
-  for symbol in symbols_of(every_symbol) {
+  for symbol in symbols_of(every_shape) {
     for (x, y) in [(0.0, -400.0), (300.0, -20.0), (-300.0, -150.0), (10.0, 200.0)] {
       var body = molded(symbol, material)
       top = body.glyph.beads.find_where(bead => bead.y == body.glyph.top()) else panic("no top")
@@ -65,13 +66,38 @@ test "every letter returns to its own shape after a hard pull in any direction" 
   }
 }
 
+// The character with each accent, and each pair of them, that the typeface will put on it.
+fn accented(base: Str) -> List<Text> {
+  marks = List
+    .filled_by(0x70, at => Char(0x300 + at))
+    .filter(mark => typeface.accent_strokes(mark) is not none)
+  once = marks.map(mark => "{base}{mark}")
+  twice = once.flat_map(symbol => marks.map(mark => "{symbol}{mark}"))
+  (once + twice).filter(symbol => not Glyph(symbol).is_dollop)
+}
+
+// Pudding is the only material, since no special word has an accent.
+test "every accented letter stands up again when it's pulled over by its accent" {
+  set_time_limit(120s)
+  bases = symbols_of(every_shape).chunks(20).list().map(chunk => chunk.join(""))
+  for symbol in symbols_of(each(bases)).flat_map(base => accented(base)) {
+    var body = molded(symbol, :pudding)
+    run(edit body, 0.5, grip: Grip { bead: body.beads.size - 1, target: Vector { x: 300.0 } })
+    run(edit body, 5.0)
+    expect distance_from_settled(body, symbol) < 2.0
+
+    // It's the springs that hold it up, and not the leash.
+    expect worst_bend(body) < thickness
+  }
+}
+
 test "a letter that's yanked about by any of its beads untangles itself" (
   choice: u8,
   material: Material,
   pulls: [(u8, i8, i8); 4],
 ) {
   set_time_limit(120s)
-  symbols = symbols_of(every_symbol)
+  symbols = symbols_of(every_shape)
   symbol = symbols[Int(choice) % symbols.size]
   var body = molded(symbol, material)
   for (bead, x, y) in pulls {
@@ -84,7 +110,7 @@ test "a letter that's yanked about by any of its beads untangles itself" (
 }
 
 test "a letter that's put down upside down rights itself" {
-  for symbol in symbols_of(every_symbol) {
+  for symbol in symbols_of(every_shape) {
     var body = Body(Glyph(symbol), Vector { y: -150.0 })
     for edit bead in body.beads { bead.bend = bead.mold * -2.0 }
     run(edit body, 5.0)

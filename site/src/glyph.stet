@@ -8,6 +8,9 @@ pub const thickness = 27.0
 
 const bead_spacing = 25.0
 
+// This follows a heart to make it an emoji.
+const emoji_selector = '\u{fe0f}'
+
 // A spring between two beads.
 pub data Link { from: Int, to: Int }
 
@@ -51,7 +54,10 @@ fn dollop() -> Glyph {
 
 fn from_typeface(symbol: Str) -> Glyph? {
   var chars = List<Char>(), glyph = Glyph {}
-  for char in unicode.nfd(symbol).chars { chars.push(char) }
+  for char in unicode.nfd(symbol).chars {
+    if char != emoji_selector { chars.push(char) }
+  }
+
   base = try chars.first()
   strokes = try typeface.strokes(base)
 
@@ -61,8 +67,7 @@ fn from_typeface(symbol: Str) -> Glyph? {
     Vector {},
   )
 
-  // A symbol can have any number of accents, and a tower of them would never stand.
-  if chars.size > 3 { return none }
+  if chars.size - 1 > typeface.most_accents(base) { return none }
   for mark in chars[1..] {
     accent = try typeface.accent_strokes(mark)
     y = if accent.starts_with("0,0 ") { 0.0 } else { glyph.top() }

@@ -35,6 +35,11 @@ test "a symbol that the typeface lacks is a dollop" {
   expect Glyph(each("🎂", "ж", "字", "a\u{301}\u{301}\u{301}")).is_dollop
 }
 
+test "a vowel carries two accents, a consonant one, and a digit none" {
+  expect not Glyph(each("ễ", "Ấ", "š", "Ž")).is_dollop
+  expect Glyph(each("S\u{303}\u{303}", "7\u{303}")).is_dollop
+}
+
 expect Glyph(" ").beads.is_empty() and Glyph("\u{a0}").beads.is_empty()
 expect Glyph("❤\u{fe0f}") == Glyph("♥")
 expect symbols_of("e\u{301}👍🏽!") == ["e\u{301}", "👍🏽", "!"]

@@ -63,6 +63,10 @@ test "neighbors that graze each other don't flutter for ever" {
   expect settled(each("yč39", "Oå🎂 G6?=9Iå", "ZEL ñvVHT", "ñsfrozen!V34…z1 air")).is_still()
 }
 
+test "a symbol with more accents than it can carry comes to rest" {
+  expect settled(each("7\u{303}", "S\u{303}\u{303}")).is_still()
+}
+
 test "a jiggle moves every letter, and dies away" {
   var plate = settled("jam")
   plate.jiggle()

@@ -5,6 +5,9 @@ import ./springs { step_seconds }
 pub const every_symbol =
   "abcdefghijklmnopqrstuvwxyzABCDEFGHIJKLMNOPQRSTUVWXYZ0123456789.,…:;!?'\"-+=()/<>&♥àéîñÜåčç"
 
+// The cake is printed on a dollop.
+pub const every_shape: Text = every_symbol + "🎂"
+
 pub fn run(edit plate: Plate, seconds: F64) {
   plate.advance((seconds / step_seconds).to_int_clamped())
 }

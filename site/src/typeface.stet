@@ -91,16 +91,23 @@ pub table strokes(char: Char) -> Str? {
 // An accent's points are measured from the middle of its letter's top, or of its foot if the accent
 // starts at 0,0.
 pub table accent_strokes(mark: Char) -> Str? {
-  '\u{300}'              => "8,34 -10,48"  // à
-  '\u{301}'              => "-8,34 10,48"  // á
-  '\u{302}'              => "-18,34 0,50|0,50 18,34"  // â
+  '\u{300}'              => "8,34 -10,48"                // à
+  '\u{301}'              => "-8,34 10,48"                // á
+  '\u{302}'              => "-18,34 0,50|0,50 18,34"     // â
   '\u{303}'              => "-26,35 -11,44 11,35 26,44"  // ã
-  '\u{308}'              => "-17,36|17,36"  // ä
-  '\u{30a}' or '\u{307}' => "0,36"  // å and ż
-  '\u{30c}'              => "-18,50 0,34|0,34 18,50"  // č
-  '\u{327}'              => "0,0 10,-22 -6,-36"  // ç
-  '\u{fe0f}'             => ""  // This follows a heart to make it an emoji.
+  '\u{308}'              => "-17,36|17,36"               // ä
+  '\u{30a}' or '\u{307}' => "0,36"                       // å and ż
+  '\u{30c}'              => "-18,50 0,34|0,34 18,50"     // č
+  '\u{327}'              => "0,0 10,-22 -6,-36"          // ç
   else                   => none
+}
+
+// With more than this, some characters are too top-heavy to stand up again.
+pub table most_accents(char: Char) -> Int {
+  'a' or 'e' or 'i' or 'o' or 'u' => 2
+  'A' or 'E' or 'I' or 'O' or 'U' => 2
+  'a'..='z' or 'A'..='Z'          => 1
+  else                            => 0
 }
 
 // Any other symbol is printed on a round dollop.
