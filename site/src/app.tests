@@ -96,6 +96,16 @@ test "a full box refuses one more letter, and keeps its own and its caret" {
   expect_words(tab, "appy birthday, dear Grandma🎂!")
 }
 
+test "a paste that's too long is cut short, and the letters on both sides of it stay put" {
+  tab = open_tab("/")
+  replace_words(tab, "Zoë: é🎂")
+  (first, last) = (drawn_points(tab, 0), drawn_points(tab, 6))
+  for _ in 0..2 { tab.press("left") }
+  tab.paste("Your words", "abcdefghijklmnopqrstuvwxyz")
+  expect_words(tab, "Zoë: abcdefghijklmnopqrstuvwé🎂")
+  expect drawn_points(tab, 0) == first and drawn_points(tab, 29) == last
+}
+
 test "a dish from the menu comes with its tip, which goes when the words change" {
   tab = open_tab("/#berry/hello")
   tab.click("best friend")

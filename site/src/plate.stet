@@ -25,6 +25,8 @@ pub type Plate {
 }
 
 pub fn Plate.new(text: Str) -> Plate {
+  claim result.row.symbols() == symbols_of(text)[..min(symbols_of(text).size, max_letters)]
+
   var plate = Plate { row: Row(), seating: Seating() }
   plate.retype(text)
   plate
@@ -34,6 +36,9 @@ pub fn Plate.new(text: Str) -> Plate {
 // changed.
 pub fn Plate.retype(edit self, text: Str, after_caret: Int = 0) -> ignorable List<Kept> {
   claim if symbols_of(text).size <= max_letters { @row.symbols() == symbols_of(text) }
+  claim if symbols_of(text).size > max_letters {
+    is_cut_to_fit(@row.symbols(), symbols_of(text), after_caret)
+  }
 
   // Dropping the new letters and flicking away the old ones leaves the row's promises standing.
   claim is_matching(result, old @row.symbols(), @row.symbols())
@@ -72,10 +77,35 @@ fn Plate.lift_new_letters(edit self, kept: [Kept]) {
 fn fitted(symbols: [Text], after_caret: Int) -> List<Text> {
   claim result.size <= max_letters
   claim if symbols.size <= max_letters { result == symbols }
+  claim if symbols.size > max_letters { is_cut_to_fit(result, symbols, after_caret) }
 
   if symbols.size <= max_letters { return symbols }
   tail = after_caret.clamp(0, max_letters)
   symbols[..max_letters - tail] + symbols[symbols.size - tail..]
+}
+
+// The row is full. It ends with all that fits of what follows the caret, and begins as the text
+// does.
+pub spec fn is_cut_to_fit(shown: [Text], typed: [Text], after_caret: Int) -> Bool {
+  require typed.size > max_letters
+
+  shown.size == max_letters
+    and (every at, symbol in shown {
+      from_end = max_letters - at
+      symbol == typed[if from_end <= after_caret { typed.size - from_end } else { at }]
+    })
+}
+
+// However much is typed or pasted at the caret, it pushes out none of the text that was there.
+pub proof fn overflow_costs_only_new_text(
+  shown: [Text],
+  head: [Text],
+  added: [Text],
+  tail: [Text],
+) {
+  require head.size + tail.size <= max_letters < head.size + added.size + tail.size
+  require is_cut_to_fit(shown, head + added + tail, tail.size)
+  claim shown == head + added[..max_letters - head.size - tail.size] + tail
 }
 
 fn Plate.reseat(edit self) {
