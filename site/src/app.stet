@@ -72,7 +72,7 @@ view Words() {
       value={kitchen.text}
       on.input={edit_words(value, caret: event.selection?.1 else value.size)}
     />
-    <small class="count">"{kitchen.serving.row.letters.size}/{max_letters}"</small>
+    <small class="count">"{kitchen.serving.plate.row.letters.size}/{max_letters}"</small>
   </div>
 }
 

@@ -4,16 +4,14 @@ import extra/undo { History }
 import ./camera { Camera }
 import ./glyph { symbols_of }
 import ./greeting { Flavor, Greeting }
-import ./hand { Hand }
 import ./material { Material, special_words }
-import ./plate { Plate }
 import ./springs { step_seconds, steps_per_second }
+import ./tabletop { Tabletop }
 import ./vector { Vector }
 
 pub var flavor = Greeting.from_fragment(router.fragment()).flavor
-pub var serving = Plate(Greeting.from_fragment(router.fragment()).text)
-pub var lens = Camera.framing(@serving)
-pub var fingers = Hand.empty
+pub var serving = Tabletop(Greeting.from_fragment(router.fragment()).text)
+pub var lens = Camera.framing(@serving.plate)
 
 // The pointer that the hand follows. Any other is ignored until it lets go.
 var pointer_id = 0
@@ -27,13 +25,14 @@ var is_typing = false
 var is_playing = false
 
 pub live can_undo = @history.can_undo()
-pub live text = @serving.row.text()
+pub live text = @serving.plate.row.text()
 pub live current = Greeting { flavor: @flavor, text: @text }
 pub live weather = special_words(symbols_of(@text)).last()?.material else Material.pudding
 
 // The loop stops once nothing moves, so that a page that's left open costs nothing.
-live is_moving =
-  @fingers is not :empty or not @serving.is_still() or @lens != Camera.framing(@serving)
+live is_moving = @serving.hand is not :empty
+  or not @serving.plate.is_still()
+  or @lens != Camera.framing(@serving.plate)
 
 // `caret` is a byte offset into `typed`.
 pub fn retype(typed: Str, caret: Int) {
@@ -53,7 +52,7 @@ pub fn serve(order: Greeting) {
 
 fn spell(words: Str, after_caret: Int = 0) {
   @serving.retype(words, after_caret)
-  @is_playing = @fingers is not :empty
+  @is_playing = @serving.hand is not :empty
 }
 
 fn remember(before: Str) {
@@ -83,18 +82,18 @@ fn point_of(event: PointerEvent) -> Vector {
 }
 
 pub fn press(event: PointerEvent) {
-  if event.button != 0 or @fingers is not :empty { return }
+  if event.button != 0 or @serving.hand is not :empty { return }
   @pointer_id = event.id
   @text_when_grabbed = @text
   @is_playing = true
 
   // The reach takes in the hole of an O, or a fingertip's width when the letters are small.
   reach = max(50.0, 24.0 * @lens.units_per_pixel(size_of_picture(event)))
-  @fingers.grab(@serving, point_of(event), reach)
+  @serving.grab(point_of(event), reach)
 }
 
 pub fn drag(event: PointerEvent) {
-  if is_holding(event) { @fingers.move_to(edit @serving, point_of(event)) }
+  if is_holding(event) { @serving.drag_to(point_of(event)) }
 }
 
 pub fn release(event: PointerEvent) {
@@ -102,12 +101,14 @@ pub fn release(event: PointerEvent) {
 }
 
 fn let_go() {
-  if @fingers is :empty { return }
-  @fingers.let_go(edit @serving)
+  if @serving.hand is :empty { return }
+  @serving.let_go()
   remember(@text_when_grabbed)
 }
 
-fn is_holding(event: PointerEvent) -> Bool { @fingers is not :empty and event.id == @pointer_id }
+fn is_holding(event: PointerEvent) -> Bool {
+  @serving.hand is not :empty and event.id == @pointer_id
+}
 
 // A button that's let go in another window may never be reported.
 task let_go_on_leaving {
@@ -135,10 +136,10 @@ task animate {
 }
 
 fn advance(steps: Int) {
-  @fingers.advance(edit @serving, steps)
+  @serving.advance(steps)
 
   // The camera waits for the hand, or the plate would slide about under the pointer.
-  if @fingers is :empty {
-    @lens.glide_toward(Camera.framing(@serving), F64(steps) * step_seconds)
+  if @serving.hand is :empty {
+    @lens.glide_toward(Camera.framing(@serving.plate), F64(steps) * step_seconds)
   }
 }

@@ -6,7 +6,7 @@ import ./plate { out_of_sight }
 import ./scenery { Scenery }
 
 pub view Stage() {
-  live letters = kitchen.serving.row.letters
+  live letters = kitchen.serving.plate.row.letters
   live description = if kitchen.text.is_blank() {
     "An empty plate"
   } else {
@@ -18,7 +18,7 @@ pub view Stage() {
     viewBox={kitchen.lens.view_box()}
     role="img"
     aria-label={@description}
-    class.holding={kitchen.fingers is not :empty}
+    class.holding={kitchen.serving.hand is not :empty}
     on.pointerdown={kitchen.press(event)}
     on.pointermove={kitchen.drag(event)}
     on.pointerup={kitchen.release(event)}
@@ -32,18 +32,20 @@ pub view Stage() {
       for letter in @letters { <Pudding letter={letter}/> }
     </g>
     <g class="crumbs">
-      for crumb in kitchen.serving.crumbs.all {
+      for crumb in kitchen.serving.plate.crumbs.all {
         <circle cx={crumb.position.x} cy={crumb.position.y} r={crumb.radius}/>
       }
     </g>
     <g class="leftovers">
-      for letter in kitchen.serving.leftovers {
+      for letter in kitchen.serving.plate.leftovers {
         <g opacity={(2.0 - 2.0 * letter.body.origin.y / out_of_sight).clamp(0.0, 1.0)}>
           <Pudding letter={letter}/>
         </g>
       }
     </g>
-    if kitchen.fingers is :carrying(letter, _) { <g class="carried"><Pudding letter={letter}/></g> }
+    if kitchen.serving.hand is :carrying(letter, _) {
+      <g class="carried"><Pudding letter={letter}/></g>
+    }
   </svg>
 }
 
