@@ -23,6 +23,7 @@ fn Touch.with_friction(self, left: Body, right: Body) -> Vector {
 
 pub fn press_neighbors(edit served: Row) {
   claim served.symbols() == old served.symbols()
+  claim served.has_same_letters(old served)
 
   // Being leaned on doesn't set back a letter's recovery.
   claim every at in 0..served.letters.size {

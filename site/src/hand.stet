@@ -13,6 +13,11 @@ data Pull { id: Int, grip: Grip, start: Vector, has_moved: Bool = false }
 
 pub type Hand = empty | pulling(Pull) | carrying(letter: Letter, grip: Grip)
 
+// A carried letter can be set down on this plate without its id clashing.
+pub spec fn Hand.goes_with(self, plate: Plate) -> Bool {
+  if self is :carrying(letter, _) { plate.row.is_spare(letter.id) } else { true }
+}
+
 // Takes hold of the nearest bead, if there's one within reach.
 pub fn Hand.grab(edit self, plate: Plate, point: Vector, reach: F64) {
   if self is not :empty { return }
@@ -51,6 +56,8 @@ fn pull_to(edit plate: Plate, take pull: Pull, point: Vector) -> Hand {
 }
 
 pub fn Hand.let_go(edit self, edit plate: Plate) {
+  proved require @goes_with(plate)
+
   match replace(edit self, :empty) {
     :empty => {}
     :carrying(letter, grip) => match plate.opening_at(grip.target) {

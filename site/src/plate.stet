@@ -23,6 +23,7 @@ pub type Plate {
   pub readonly crumbs: Crumbs = Crumbs(),
   quiet_steps: Int = 0,
 }
+  claim every letter in @row.letters { @seating.has_seat(letter.id) }
 
 pub fn Plate.new(text: Str) -> Plate {
   claim result.row.symbols() == symbols_of(text)[..min(symbols_of(text).size, max_letters)]
@@ -53,7 +54,8 @@ pub fn Plate.retype(edit self, text: Str, after_caret: Int = 0) -> ignorable Lis
   symbols = fitted(symbols_of(text), after_caret)
   before = copy @row.letters
   kept = @row.retype(symbols, after_caret)
-  @reseat()
+  @seating.rearrange(@row.letters)
+  @quiet_steps = 0
   for at, letter in before {
     if not kept.any(pair => pair.from == at) { @flick_away(letter) }
   }
@@ -108,11 +110,6 @@ pub proof fn overflow_costs_only_new_text(
   claim shown == head + added[..max_letters - head.size - tail.size] + tail
 }
 
-fn Plate.reseat(edit self) {
-  @seating.rearrange(@row.letters)
-  @quiet_steps = 0
-}
-
 fn Plate.flick_away(edit self, take letter: Letter) {
   if letter.body.beads.is_empty() { return }
   side = (F64(letter.id) * 1.7).cos()
@@ -125,7 +122,8 @@ pub fn Plate.pluck(edit self, at: Int) -> Letter {
   claim identical(@row.letters, old @row.letters[..at] + old @row.letters[at + 1..])
 
   letter = @row.pluck(at)
-  @reseat()
+  @seating.rearrange(@row.letters)
+  @quiet_steps = 0
   letter
 }
 
@@ -138,10 +136,12 @@ pub fn Plate.opening_at(self, point: Vector) -> Int? {
 
 pub fn Plate.insert(edit self, at: Int, take letter: Letter) {
   require 0 <= at <= @row.letters.size < max_letters
+  proved require @row.is_spare(letter.id)
   claim identical(@row.letters, old @row.letters[..at] + [letter] + old @row.letters[at..])
 
   @row.insert(at, letter)
-  @reseat()
+  @seating.rearrange(@row.letters)
+  @quiet_steps = 0
 }
 
 pub fn Plate.discard(edit self, take letter: Letter) {
@@ -150,12 +150,16 @@ pub fn Plate.discard(edit self, take letter: Letter) {
 }
 
 pub fn Plate.poke(edit self, at: Int) {
+  claim @row.has_same_letters(old @row)
+
   @quiet_steps = 0
   @row.move_body(at, (edit body) => body.toss(Vector { y: 700.0 }, spin: 5.0))
 }
 
 // Gives the plate a sharp knock from below.
 pub fn Plate.jiggle(edit self) {
+  claim @row.has_same_letters(old @row)
+
   @quiet_steps = 0
   for at in 0..@row.letters.size {
     wave = (F64(at) * 0.9).cos()
@@ -168,6 +172,7 @@ pub fn Plate.jiggle(edit self) {
 
 pub fn Plate.advance(edit self, steps: Int, handling: Handling = :untouched) {
   claim @row.symbols() == old @row.symbols()
+  claim @row.has_same_letters(old @row)
 
   // Two seconds after it's let go, every letter is within a stroke's thickness of its shape.
   claim if handling is not :pulled(_, _) and steps >= 2 * steps_per_second {
@@ -194,6 +199,7 @@ pub fn Plate.advance(edit self, steps: Int, handling: Handling = :untouched) {
 
 fn Plate.step(edit self, handling: Handling) {
   claim @row.symbols() == old @row.symbols()
+  claim @row.has_same_letters(old @row)
   claim if handling is not :pulled(_, _) { have_rested(old @row, @row, @row.letters.size) }
 
   contact.press_neighbors(edit @row)
@@ -204,7 +210,9 @@ fn Plate.step(edit self, handling: Handling) {
 }
 
 fn step_letters(edit served: Row, seats: Seating, handling: Handling) {
+  proved require every letter in served.letters { seats.has_seat(letter.id) }
   claim served.symbols() == old served.symbols()
+  claim served.has_same_letters(old served)
   claim if handling is not :pulled(_, _) { have_rested(old served, served, served.letters.size) }
 
   for at in 0..served.letters.size {

@@ -10,14 +10,33 @@ pub const max_letters = 30
 // The body holds all of a letter's motion.
 pub data Letter { key id: Int, symbol: Text, body: Body }
 
-pub type Row { pub readonly letters: List<Letter>, next_id: Int }
+pub type Row { pub readonly letters: List<Letter>, pub readonly next_id: Int }
   claim @letters.size <= max_letters
+  // Seats, pulls and views find a letter by its id, so no two may share one.
+  claim every i, a in @letters {
+    every j, b in @letters { i == j or a.id != b.id }
+  }
+  claim every letter in @letters { letter.id < @next_id }
 
 pub fn Row.new() -> Row { Row { letters: [], next_id: 0 } }
 
 pub fn Row.symbols(self) -> List<Text> { @letters.map(letter => letter.symbol) }
 pub fn Row.text(self) -> Text { @symbols().join("") }
 pub fn Row.index_of(self, id: Int) -> Int? { @letters.find_where(letter => letter.id == id) }
+
+// No letter in the row has this id, and no new one will be given it.
+pub spec fn Row.is_spare(self, id: Int) -> Bool {
+  id < @next_id and (every letter in @letters { letter.id != id })
+}
+
+// The same letters are in the same order, however they've moved.
+pub spec fn Row.has_same_letters(self, before: Row) -> Bool {
+  @next_id == before.next_id
+    and @letters.size == before.letters.size
+    and (every at, letter in @letters {
+      letter.id == before.letters[at].id and letter.symbol == before.letters[at].symbol
+    })
+}
 
 // Makes the row spell `symbols`, and returns which letters it kept.
 pub fn Row.retype(edit self, symbols: [Text], after_caret: Int) -> List<Kept> {
@@ -31,6 +50,12 @@ pub fn Row.retype(edit self, symbols: [Text], after_caret: Int) -> List<Kept> {
     if is_matching(other, old @symbols(), symbols) { other.size <= result.size }
   }
 
+  // Every other letter has an id that has never been used.
+  claim @next_id >= old @next_id
+  claim every at, letter in @letters {
+    letter.id >= old @next_id or (any pair in result { pair.to == at })
+  }
+
   kept = longest_matching(@symbols(), symbols, after_caret)
   var letters = List<Letter>(), used = 0
   for at, symbol in symbols {
@@ -39,6 +64,16 @@ pub fn Row.retype(edit self, symbols: [Text], after_caret: Int) -> List<Kept> {
     invariant every k in 0..used {
       kept[k].to < at and identical(letters[kept[k].to], @letters[kept[k].from])
     }
+
+    invariant every done, letter in letters {
+      letter.id == @next_id + done or (any k in 0..used { kept[k].to == done })
+    }
+
+    invariant every i, a in letters {
+      every j, b in letters { i == j or a.id != b.id }
+    }
+
+    invariant used == kept.size or (every k in 0..used { kept[k].from < kept[used].from })
 
     if used < kept.size and kept[used].to == at {
       letters.push(@letters[kept[used].from])
@@ -63,6 +98,7 @@ pub fn Row.pluck(edit self, at: Int) -> Letter {
 
 pub fn Row.insert(edit self, at: Int, take letter: Letter) {
   require 0 <= at <= @letters.size < max_letters
+  proved require @is_spare(letter.id)
   claim identical(@letters, old @letters[..at] + [letter] + old @letters[at..])
 
   @letters.insert(at, letter)
@@ -71,6 +107,7 @@ pub fn Row.insert(edit self, at: Int, take letter: Letter) {
 // The simulation reaches a letter only through this, so it can't change the spelling.
 pub fn Row.move_body(edit self, at: Int, move: fn(edit Body)) {
   claim @symbols() == old @symbols()
+  claim @has_same_letters(old self)
 
   move(edit @letters[at].body)
 }

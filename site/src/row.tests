@@ -40,3 +40,25 @@ test "a new letter never has the id of an earlier one" (texts: List<List<Symbol>
     }
   }
 }
+
+type Change = typing(List<Symbol>) | pluck(u8) | set_down(u8)
+
+test "a letter that's out of the row during an edit comes back with an id of its own" (
+  changes: List<Change>,
+) {
+  var row = moving_row("abc"), plucked = List<Letter>()
+  for change in changes {
+    size = row.letters.size
+    match change {
+      :typing(text) =>
+        _ = row.retype(text[..min(text.size, max_letters)].map(symbol => "{symbol.name}"), 0)
+      :pluck(at) => if size > 0 { plucked.push(row.pluck(Int(at) % size)) }
+      :set_down(at) => if size < max_letters and plucked.pop() is some(letter) {
+        row.insert(Int(at) % (size + 1), letter)
+      }
+    }
+
+    ids = (row.letters + plucked).map(letter => letter.id)
+    expect Set.of(ids).size == ids.size
+  }
+}

@@ -14,13 +14,19 @@ pub type Seating { seats: Map<Int, Seat>, pub readonly left: F64, pub readonly r
 pub fn Seating.new() -> Seating { Seating { seats: Map(), left: 0.0, right: 0.0 } }
 fn Seating.middle(self) -> F64 { (@left + @right) / 2.0 }
 
+pub spec fn Seating.has_seat(self, id: Int) -> Bool { @seats.has(id) }
+
 pub fn Seating.seat_of(self, letter: Letter) -> Seat {
+  proved require @has_seat(letter.id)
+
   @seats.get(letter.id) else panic("a letter in the row has no seat")
 }
 
 // Seats the letters so that those which had seats already move as little as they can. Typing at
 // either end moves none of them.
 pub fn Seating.rearrange(edit self, letters: [Letter]) {
+  claim every letter in letters { @has_seat(letter.id) }
+
   materials = materials_of(letters.map(letter => letter.symbol))
   var seats = Map<Int, Seat>(), shifts = List<F64>(), x = 0.0, right = 0.0
   for at, letter in letters {

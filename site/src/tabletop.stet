@@ -5,6 +5,7 @@ import ./plate { Plate }
 import ./vector { Vector }
 
 pub type Tabletop { pub readonly plate: Plate, pub readonly hand: Hand }
+  claim @hand.goes_with(@plate)
 
 pub fn Tabletop.new(text: Str) -> Tabletop { Tabletop { plate: Plate(text), hand: :empty } }
 
