@@ -20,6 +20,18 @@ pub spec fn Hand.goes_with(self, plate: Plate) -> Bool {
 
 // Takes hold of the nearest bead, if there's one within reach.
 pub fn Hand.grab(edit self, plate: Plate, point: Vector, reach: F64) {
+  claim if old self is not :empty {
+    identical(self, old self)
+  } else {
+    match self {
+      :empty => true
+      :pulling(pull) => any letter in plate.row.letters {
+        letter.id == pull.id and 0 <= pull.grip.bead < letter.body.beads.size
+      }
+      :carrying(_, _) => false
+    }
+  }
+
   if self is not :empty { return }
   var nearest = reach
   for letter in plate.row.letters {
@@ -32,7 +44,48 @@ pub fn Hand.grab(edit self, plate: Plate, point: Vector, reach: F64) {
   }
 }
 
+pub spec fn Hand.is_pulling(self, id: Int) -> Bool { self is :pulling(pull) and pull.id == id }
+
+pub spec fn Hand.is_carrying(self, letter: Letter) -> Bool {
+  self is :carrying(held, _) and identical(held, letter)
+}
+
+// A move to this point would pull the letter further than its material can stand.
+spec fn Hand.would_pop(self, plate: Plate, at: Int, point: Vector) -> Bool {
+  require 0 <= at < plate.row.letters.size
+
+  letter = plate.row.letters[at]
+  self is :pulling(pull)
+    and pull.id == letter.id
+    and (point - pull.start).length() > plate.seating.seat_of(letter).material.snap
+}
+
 pub fn Hand.move_to(edit self, edit plate: Plate, point: Vector) {
+  // A long pull moves the held letter from the row to the hand, and leaves the rest as they were.
+  claim every at, letter in old plate.row.letters {
+    if (old self).would_pop(old plate, at, point) {
+      @is_carrying(letter)
+        and identical(
+          plate.row.letters,
+          (old plate).row.letters[..at] + (old plate).row.letters[at + 1..],
+        )
+    }
+  }
+
+  // Any other move leaves the plate alone, and neither picks up a letter nor drops one.
+  claim if not (any at in 0..old plate.row.letters.size {
+    (old self).would_pop(old plate, at, point)
+  }) {
+    identical(plate, old plate)
+      and if old self is :carrying(letter, _) {
+        @is_carrying(letter)
+      } else {
+        self is not :carrying(_, _)
+      }
+  }
+
+  claim if self is :pulling(pull) { (old self).is_pulling(pull.id) }
+
   self = match replace(edit self, :empty) {
     :empty => :empty
     :pulling(pull) => pull_to(edit plate, pull, point)
@@ -57,6 +110,19 @@ fn pull_to(edit plate: Plate, take pull: Pull, point: Vector) -> Hand {
 
 pub fn Hand.let_go(edit self, edit plate: Plate) {
   proved require @goes_with(plate)
+  claim self is :empty
+
+  // A carried letter goes into the opening that it's over, if there's one. Nothing else is added,
+  // and the end of a stretch or a poke keeps the spelling.
+  claim if old self is :carrying(letter, grip) {
+    before = old plate.row.letters
+    match (old plate).opening_at(grip.target) {
+      some(at) => identical(plate.row.letters, before[..at] + [letter] + before[at..])
+      none => identical(plate.row.letters, before)
+    }
+  } else {
+    plate.row.has_same_letters(old plate.row)
+  }
 
   match replace(edit self, :empty) {
     :empty => {}
@@ -72,6 +138,13 @@ pub fn Hand.let_go(edit self, edit plate: Plate) {
 
 // Moves time on, for the plate and for whatever's in the hand.
 pub fn Hand.advance(edit self, edit plate: Plate, steps: Int) {
+  claim plate.row.has_same_letters(old plate.row)
+  claim if old self is :carrying(before, _) {
+    self is :carrying(after, _) and after.id == before.id and after.symbol == before.symbol
+  } else {
+    identical(self, old self)
+  }
+
   plate.advance(steps, handling: @handling(plate))
   if edit self is :carrying(letter, grip) {
     for _ in 0..steps { letter.body.step(none, grip) }

@@ -119,6 +119,7 @@ fn Plate.flick_away(edit self, take letter: Letter) {
 
 pub fn Plate.pluck(edit self, at: Int) -> Letter {
   require 0 <= at < @row.letters.size
+  claim identical(result, old @row.letters[at])
   claim identical(@row.letters, old @row.letters[..at] + old @row.letters[at + 1..])
 
   letter = @row.pluck(at)
@@ -129,6 +130,8 @@ pub fn Plate.pluck(edit self, at: Int) -> Letter {
 
 // Where in the row a letter would go if it were let go here, or none if it would miss or not fit.
 pub fn Plate.opening_at(self, point: Vector) -> Int? {
+  claim if result is some(at) { 0 <= at <= @row.letters.size < max_letters }
+
   is_over_row = @seating.left - 150.0 < point.x < @seating.right + 150.0 and -140.0 < point.y < 70.0
   if not is_over_row or @row.letters.size == max_letters { return none }
   @row.letters.count(letter => @seating.seat_of(letter).x < point.x)
