@@ -35,6 +35,15 @@ pub spec fn is_within(bend: Vector, limit: F64) -> Bool {
   -limit <= bend.x <= limit and -limit <= bend.y <= limit
 }
 
+pub spec fn Body.is_in_shape(self) -> Bool {
+  every bead in @beads { is_within(bead.bend, thickness) }
+}
+
+// It's this many steps further on with its recovery than it was.
+pub spec fn Body.has_rested(self, before: Body, steps: Int) -> Bool {
+  @steps_left_alone == min(before.steps_left_alone + steps, 2 * steps_per_second)
+}
+
 pub fn Body.new(take mold: Glyph, origin: Vector) -> Body {
   beads = mold.beads.map(place => Bead { mold: place })
   Body { glyph: Frozen.of(mold), origin, beads }
@@ -43,6 +52,7 @@ pub fn Body.new(take mold: Glyph, origin: Vector) -> Body {
 pub fn Body.position(self, bead: Int) -> Vector { @origin + @beads[bead].place() }
 pub fn Body.positions(self) -> List<Vector> { @beads.map(bead => @origin + bead.place()) }
 pub fn Body.is_still(self) -> Bool { @beads.all(bead => bead.velocity.length() < 1.0) }
+pub fn Body.has_recovered(self) -> Bool { @steps_left_alone == recovery_steps }
 
 pub fn Body.move_to(edit self, origin: Vector) { @origin = origin }
 

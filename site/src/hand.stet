@@ -44,7 +44,7 @@ pub fn Hand.grab(edit self, plate: Plate, point: Vector, reach: F64) {
   }
 }
 
-pub spec fn Hand.is_pulling(self, id: Int) -> Bool { self is :pulling(pull) and pull.id == id }
+pub fn Hand.is_pulling(self, id: Int) -> Bool { self is :pulling(pull) and pull.id == id }
 
 pub spec fn Hand.is_carrying(self, letter: Letter) -> Bool {
   self is :carrying(held, _) and identical(held, letter)
@@ -137,12 +137,17 @@ pub fn Hand.let_go(edit self, edit plate: Plate) {
 }
 
 // Moves time on, for the plate and for whatever's in the hand.
-pub fn Hand.advance(edit self, edit plate: Plate, steps: Int) {
+pub fn Hand.advance(edit self, edit plate: Plate, steps: Size) {
   claim plate.row.has_same_letters(old plate.row)
   claim if old self is :carrying(before, _) {
     self is :carrying(after, _) and after.id == before.id and after.symbol == before.symbol
   } else {
     identical(self, old self)
+  }
+
+  // Each frame counts toward the recovery of every letter but the one that's pulled.
+  claim every at, letter in plate.row.letters {
+    @is_pulling(letter.id) or letter.body.has_rested((old plate).row.letters[at].body, steps)
   }
 
   plate.advance(steps, handling: @handling(plate))

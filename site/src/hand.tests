@@ -23,6 +23,23 @@ test "a gentle pull stretches a letter while its feet stick, and it springs back
   expect plate.row.text() == "jam" and top_of(plate, 1).y.is_near(top.y, 1.0)
 }
 
+test "a released letter recovers frame by frame, while another is being pulled" {
+  var plate = settled("🎂 to you"), hand = holding(plate, 0)
+  before = plate.row.letters[0].body.positions()
+  hand.move_to(edit plate, top_of(plate, 0) + Vector { y: -140.0 })
+  hand.advance(edit plate, steps_per_second)
+  expect top_of(plate, 0).y < -200.0
+  hand.let_go(edit plate)
+  hand = holding(plate, 7)
+  hand.move_to(edit plate, top_of(plate, 7) + Vector { y: -140.0 })
+  steps = each(1, 4, 12)
+  for _ in 0..2 * steps_per_second / steps { hand.advance(edit plate, steps) }
+  expect top_of(plate, 7).y < -200.0
+  for bead, position in plate.row.letters[0].body.positions() {
+    expect (position - before[bead]).length() < 2.0
+  }
+}
+
 test "a long pull plucks the very letter that's held, and not its twin" {
   at = each(2, 3)
   var plate = settled("dessert"), hand = holding(plate, at)

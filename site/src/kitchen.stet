@@ -51,7 +51,7 @@ pub fn serve(order: Greeting) {
 }
 
 fn spell(words: Str, after_caret: Int = 0) {
-  @serving.retype(words, after_caret)
+  @serving.apply(:typing(words, after_caret))
   @is_playing = @serving.hand is not :empty
 }
 
@@ -71,7 +71,7 @@ pub fn take_back() {
 pub fn set_flavor(choice: Flavor) { @flavor = choice }
 
 pub fn jiggle() {
-  @serving.jiggle()
+  @serving.apply(:jiggle)
   @is_playing = true
 }
 
@@ -89,11 +89,11 @@ pub fn press(event: PointerEvent) {
 
   // The reach takes in the hole of an O, or a fingertip's width when the letters are small.
   reach = max(50.0, 24.0 * @lens.units_per_pixel(size_of_picture(event)))
-  @serving.grab(point_of(event), reach)
+  @serving.apply(:grab(point_of(event), reach))
 }
 
 pub fn drag(event: PointerEvent) {
-  if is_holding(event) { @serving.drag_to(point_of(event)) }
+  if is_holding(event) { @serving.apply(:drag(point_of(event))) }
 }
 
 pub fn release(event: PointerEvent) {
@@ -102,7 +102,7 @@ pub fn release(event: PointerEvent) {
 
 fn let_go() {
   if @serving.hand is :empty { return }
-  @serving.let_go()
+  @serving.apply(:let_go)
   remember(@text_when_grabbed)
 }
 
@@ -136,7 +136,7 @@ task animate {
 }
 
 fn advance(steps: Int) {
-  @serving.advance(steps)
+  @serving.apply(:frame(steps))
 
   // The camera waits for the hand, or the plate would slide about under the pointer.
   if @serving.hand is :empty {

@@ -173,9 +173,10 @@ pub fn Plate.jiggle(edit self) {
   }
 }
 
-pub fn Plate.advance(edit self, steps: Int, handling: Handling = :untouched) {
+pub fn Plate.advance(edit self, steps: Size, handling: Handling = :untouched) {
   claim @row.symbols() == old @row.symbols()
   claim @row.has_same_letters(old @row)
+  claim have_rested(old @row, @row, handling, steps)
 
   // Two seconds after it's let go, every letter is within a stroke's thickness of its shape.
   claim if handling is not :pulled(_, _) and steps >= 2 * steps_per_second {
@@ -185,11 +186,7 @@ pub fn Plate.advance(edit self, steps: Int, handling: Handling = :untouched) {
   }
 
   for done in 0..steps {
-    invariant if handling is not :pulled(_, _) {
-      every letter in @row.letters {
-        letter.body.steps_left_alone >= min(done, 2 * steps_per_second)
-      }
-    }
+    invariant @row.has_same_letters(old @row) and have_rested(old @row, @row, handling, done)
 
     @step(handling)
     is_quiet = handling is :untouched
@@ -203,7 +200,7 @@ pub fn Plate.advance(edit self, steps: Int, handling: Handling = :untouched) {
 fn Plate.step(edit self, handling: Handling) {
   claim @row.symbols() == old @row.symbols()
   claim @row.has_same_letters(old @row)
-  claim if handling is not :pulled(_, _) { have_rested(old @row, @row, @row.letters.size) }
+  claim have_rested(old @row, @row, handling, 1)
 
   contact.press_neighbors(edit @row)
   step_letters(edit @row, @seating, handling)
@@ -216,7 +213,7 @@ fn step_letters(edit served: Row, seats: Seating, handling: Handling) {
   proved require every letter in served.letters { seats.has_seat(letter.id) }
   claim served.symbols() == old served.symbols()
   claim served.has_same_letters(old served)
-  claim if handling is not :pulled(_, _) { have_rested(old served, served, served.letters.size) }
+  claim have_rested(old served, served, handling, 1)
 
   for at in 0..served.letters.size {
     var seat = seats.seat_of(served.letters[at])
@@ -233,13 +230,12 @@ fn Handling.grip_on(self, letter: Letter) -> Grip? {
   if self is :pulled(id, grip) and id == letter.id { grip } else { none }
 }
 
-// The first `count` letters are each a step further on with their recovery.
-spec fn have_rested(before: Row, after: Row, count: Int) -> Bool {
-  0 <= count <= before.letters.size
-    and before.letters.size == after.letters.size
-    and (every at in 0..count {
-      after.letters[at].body.steps_left_alone
-        == min(before.letters[at].body.steps_left_alone + 1, 2 * steps_per_second)
+// Each letter that isn't pulled is this many steps further on with its recovery.
+spec fn have_rested(before: Row, after: Row, handling: Handling, steps: Int) -> Bool {
+  before.letters.size == after.letters.size
+    and (every at, letter in after.letters {
+      (handling is :pulled(id, _) and id == letter.id)
+        or letter.body.has_rested(before.letters[at].body, steps)
     })
 }
 
@@ -256,4 +252,11 @@ fn Plate.scatter_crumbs(edit self) {
 }
 
 // A wobbling letter stops for a moment at the end of each swing, so one quiet step isn't enough.
-pub fn Plate.is_still(self) -> Bool { @quiet_steps >= steps_per_second / 4 }
+pub fn Plate.is_still(self) -> Bool {
+  // The page stops its frames when this is true, which mustn't freeze a letter out of shape.
+  claim if result {
+    every letter in @row.letters { letter.body.is_in_shape() }
+  }
+
+  @quiet_steps >= steps_per_second / 4 and @row.letters.all(letter => letter.body.has_recovered())
+}

@@ -2,16 +2,64 @@
 // that ties the two together holds in whatever order its events come.
 import ./hand { Hand }
 import ./plate { Plate }
+import ./springs { steps_per_second }
 import ./vector { Vector }
 
 pub type Tabletop { pub readonly plate: Plate, pub readonly hand: Hand }
   claim @hand.goes_with(@plate)
 
+pub type Happening =
+  | typing(text: Text, after_caret: Int)
+  | jiggle
+  | grab(point: Vector, reach: F64)
+  | drag(point: Vector)
+  | let_go
+  | frame(steps: Size)
+
 pub fn Tabletop.new(text: Str) -> Tabletop { Tabletop { plate: Plate(text), hand: :empty } }
 
-pub fn Tabletop.retype(edit self, text: Str, after_caret: Int) { @plate.retype(text, after_caret) }
-pub fn Tabletop.jiggle(edit self) { @plate.jiggle() }
-pub fn Tabletop.grab(edit self, point: Vector, reach: F64) { @hand.grab(@plate, point, reach) }
-pub fn Tabletop.drag_to(edit self, point: Vector) { @hand.move_to(edit @plate, point) }
-pub fn Tabletop.let_go(edit self) { @hand.let_go(edit @plate) }
-pub fn Tabletop.advance(edit self, steps: Int) { @hand.advance(edit @plate, steps) }
+pub fn Tabletop.apply(edit self, happening: Happening) {
+  match happening {
+    :typing(text, after_caret) => @plate.retype(text, after_caret)
+    :jiggle => @plate.jiggle()
+    :grab(point, reach) => @hand.grab(@plate, point, reach)
+    :drag(point) => @hand.move_to(edit @plate, point)
+    :let_go => @hand.let_go(edit @plate)
+    :frame(steps) => @hand.advance(edit @plate, steps)
+  }
+}
+
+// The letter is in the row, and isn't being pulled.
+fn Tabletop.is_leaving_alone(self, id: Int) -> Bool {
+  @plate.row.letters.any(letter => letter.id == id) and not @hand.is_pulling(id)
+}
+
+// A letter has recovered once it's been left alone for two seconds, however those are cut into
+// frames, and whatever else happens meanwhile. This is only here to be proved.
+pub fn released_letter_recovers(
+  take scene: Tabletop,
+  happenings: [Happening],
+  id: Int,
+) -> ProofOnly<Bool> {
+  claim result
+
+  var steps_alone = 0
+  for happening in happenings {
+    invariant steps_alone == 0 or scene.is_leaving_alone(id)
+    invariant every letter in scene.plate.row.letters {
+      if letter.id == id {
+        letter.body.steps_left_alone >= min(steps_alone, 2 * steps_per_second)
+      }
+    }
+
+    scene.apply(happening)
+    if happening is :frame(steps) { steps_alone += steps }
+    if not scene.is_leaving_alone(id) { steps_alone = 0 }
+  }
+
+  proof_only(
+    every letter in scene.plate.row.letters {
+      if letter.id == id and steps_alone >= 2 * steps_per_second { letter.body.is_in_shape() }
+    }
+  )
+}
