@@ -1,7 +1,7 @@
 // One soft letter: where it is, how it's bent and how it's moving.
 import ./glyph { Glyph, thickness }
 import ./material { Material, feel_of }
-import ./springs { Bead, Feel, step_seconds, steps_per_second }
+import ./springs { Bead, Feel, have_same_molds, step_seconds, steps_per_second }
 import ./vector { Vector, no_turn }
 
 // Where a letter belongs on the plate, how much it leans to the right, and what its word makes it.
@@ -25,6 +25,9 @@ pub type Body {
   feel: Feel = Feel {},
   pub readonly steps_left_alone: Int = 0,
 }
+  // A bend is measured from where the glyph has that bead.
+  claim @beads.size == @glyph.beads.size
+    and (every at, bead in @beads { identical(bead.mold, @glyph.beads[at]) })
   claim 0 <= @steps_left_alone <= recovery_steps
   // After two seconds, no bead is out of shape by more than a stroke's thickness either way.
   claim if @steps_left_alone >= 2 * steps_per_second {
@@ -68,6 +71,8 @@ pub fn Body.toss(edit self, velocity: Vector, spin: F64) {
 
 // A letter that has no seat is off the plate, and tumbles freely.
 pub fn Body.step(edit self, seat: Seat?, grip: Grip?) {
+  claim identical(@glyph, old @glyph)
+
   // Every step on the plate, and out of the hand, counts toward the two seconds.
   claim if seat is not none and grip is none {
     @steps_left_alone == min(old @steps_left_alone + 1, 2 * steps_per_second)
@@ -113,6 +118,8 @@ fn limited(value: F64, limit: F64) -> F64 {
 // The plate holds the letter up, and slides its feet to their seat. The rest of it lags behind
 // them, which is what makes a word shudder as it closes.
 fn stand(edit beads: [Bead], origin: Vector, seat: Seat, feel: Feel, grip: Grip?) {
+  claim have_same_molds(beads, old beads)
+
   // An apostrophe stands above the baseline, and a g's tail lies on the plate in front of it.
   sole = min(beads.max_by(bead => bead.mold.y)?.mold.y else 0.0, 0.0)
 
@@ -147,6 +154,8 @@ fn is_foot(bead: Bead, sole: F64) -> Bool { bead.mold.y > sole - 7.0 }
 
 // A hand also steadies the letter, which would otherwise whip round it as it came unstuck.
 fn follow(edit beads: [Bead], origin: Vector, grip: Grip) {
+  claim have_same_molds(beads, old beads)
+
   for edit bead in beads { bead.velocity *= 1.0 - 11.0 * step_seconds }
   edit held = beads[grip.bead]
   held.velocity = ((grip.target - origin - held.place()) * 45.0).limited_to(6000.0)

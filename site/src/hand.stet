@@ -152,7 +152,7 @@ pub fn Hand.advance(edit self, edit plate: Plate, steps: Size) {
 
   plate.advance(steps, handling: @handling(plate))
   if edit self is :carrying(letter, grip) {
-    for _ in 0..steps { letter.body.step(none, grip) }
+    for _ in 0..steps { letter.move_body((edit body) => body.step(none, grip)) }
   }
 }
 

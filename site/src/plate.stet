@@ -113,7 +113,8 @@ pub proof fn overflow_costs_only_new_text(
 fn Plate.flick_away(edit self, take letter: Letter) {
   if letter.body.beads.is_empty() { return }
   side = (F64(letter.id) * 1.7).cos()
-  letter.body.toss(Vector { x: 120.0 * side, y: -760.0 }, spin: 5.0 * side)
+  velocity = Vector { x: 120.0 * side, y: -760.0 }
+  letter.move_body((edit body) => body.toss(velocity, spin: 5.0 * side))
   @discard(letter)
 }
 
@@ -204,7 +205,7 @@ fn Plate.step(edit self, handling: Handling) {
 
   contact.press_neighbors(edit @row)
   step_letters(edit @row, @seating, handling)
-  for edit letter in @leftovers { letter.body.step(none, none) }
+  for edit letter in @leftovers { letter.move_body((edit body) => body.step(none, none)) }
   @leftovers.retain(letter => letter.body.origin.y < out_of_sight)
   @scatter_crumbs()
 }

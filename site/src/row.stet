@@ -8,7 +8,11 @@ import ./vector { Vector }
 pub const max_letters = 30
 
 // The body holds all of a letter's motion.
-pub data Letter { key id: Int, symbol: Text, body: Body }
+pub type Letter { pub readonly key id: Int, pub readonly symbol: Text, pub readonly body: Body }
+  // The box shows the symbol and the plate shows the body, so they have to be the same character.
+  claim identical(@body.glyph, Frozen.of(Glyph(@symbol)))
+
+pub fn Letter.move_body(edit self, move: fn(edit Body)) { move(edit @body) }
 
 pub type Row { pub readonly letters: List<Letter>, pub readonly next_id: Int }
   claim @letters.size <= max_letters
@@ -109,5 +113,5 @@ pub fn Row.move_body(edit self, at: Int, move: fn(edit Body)) {
   claim @symbols() == old @symbols()
   claim @has_same_letters(old self)
 
-  move(edit @letters[at].body)
+  @letters[at].move_body(move)
 }

@@ -12,6 +12,11 @@ pub data Bead { mold: Vector, bend: Vector = Vector {}, velocity: Vector = Vecto
 
 pub fn Bead.place(self) -> Vector { @mold + @bend }
 
+// Forces bend beads away from their mold, and never change the mold itself.
+pub spec fn have_same_molds(after: [Bead], before: [Bead]) -> Bool {
+  after.size == before.size and (every at, bead in after { identical(bead.mold, before[at].mold) })
+}
+
 // How a material moves, with pudding as the default. It's a vector so that one material can turn
 // gradually into another.
 pub data Feel {
@@ -34,6 +39,8 @@ const link_damping = 9.0
 
 // `stance` is the turn at which the letter as a whole wants to stand.
 pub fn pull_into_shape(edit beads: [Bead], links: [Link], feel: Feel, stance: Vector) {
+  claim have_same_molds(beads, old beads)
+
   pull_links(edit beads, links, feel, stance)
   center = mean(beads, bead => bead.mold)
   for edit bead in beads {
@@ -44,6 +51,8 @@ pub fn pull_into_shape(edit beads: [Bead], links: [Link], feel: Feel, stance: Ve
 
 // A letter in flight loses its wobble, but keeps its speed.
 pub fn damp(edit beads: [Bead], feel: Feel, is_flying: Bool) {
+  claim have_same_molds(beads, old beads)
+
   drift = if is_flying { mean(beads, bead => bead.velocity) } else { Vector {} }
   for edit bead in beads {
     bead.velocity += (drift - bead.velocity) * (feel.damping * step_seconds)
@@ -53,6 +62,8 @@ pub fn damp(edit beads: [Bead], feel: Feel, is_flying: Bool) {
 // A link remembers its direction as well as its length. With lengths alone, a letter that was
 // pulled inside out would be content to stay so.
 fn pull_links(edit beads: [Bead], links: [Link], feel: Feel, stance: Vector) {
+  claim have_same_molds(beads, old beads)
+
   curls = local_turns(beads, links)
   for link in links {
     curl = (curls[link.from] + curls[link.to]) / 2.0
