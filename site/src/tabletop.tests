@@ -1,0 +1,139 @@
+import random
+import ./body { Body }
+import ./glyph { symbols_of, thickness }
+import ./row { Letter, max_letters }
+import ./samples { every_shape }
+
+const special_words: List<Text> = [
+  " ice ", " air ", " dry ", " melt ", "(cold)", "1light2", "-sand,", "/honey!",
+]
+
+// Any of the typeface's symbols can be next to any other, and so can two materials.
+fn drawn_text(seed: u64, size: Int) -> List<Text> {
+  choices = symbols_of(every_shape + "    字ễŠŽ")
+  var dice = random.new(seed), symbols = List<Text>()
+  while symbols.size < size {
+    pool = if dice.below(12) == 0 { special_words } else { choices }
+    symbols.append(symbols_of(pool[dice.below(pool.size)]))
+  }
+
+  symbols[..size]
+}
+
+type Place = Int where 0 <= it < max_letters
+data Aim { letter: Place, bead: u8 }
+
+type Move =
+  | poke(Aim)
+  | stretch(Aim, x: i8, y: i8)
+  | throw_away(Aim)
+  | set_down(Aim, before: Place)
+  | type_over(Place, seed: u64)
+  | jiggle
+
+// Returns false if there's no letter there to hold.
+fn Tabletop.take_hold(edit self, aim: Aim, pull: Vector) -> Bool {
+  beads = @plate.row.letters.get(aim.letter)?.body.positions() else []
+  if beads.is_empty() { return false }
+  point = beads[Int(aim.bead) % beads.size]
+  @apply(:grab(point, 50.0))
+  @apply(:drag(point + pull))
+  @apply(:frame(40))
+  true
+}
+
+// Makes the move on the plate, and does what it should do to `model`, which is just the text.
+fn Tabletop.play(edit self, move: Move, edit model: List<Text>) {
+  out = Vector { y: -600.0 }
+  match move {
+    :poke(aim) => _ = @take_hold(aim, Vector {})
+    :stretch(aim, x, y) => _ = @take_hold(aim, Vector { x: F64(x), y: F64(y) }.limited_to(109.0))
+    :throw_away(aim) => if @take_hold(aim, out) { _ = model.remove(aim.letter) }
+    :set_down(aim, before) => if @take_hold(aim, out) {
+      next = @plate.row.letters.get(before)
+      x = next.map(letter => @plate.seating.seat_of(letter).x - 1.0)
+        else (@plate.seating.right + 1.0)
+      @apply(:drag(Vector { x, y: -60.0 }))
+      @apply(:frame(40))
+      symbol = model.remove(aim.letter)
+      model.insert(min(before, model.size), symbol)
+    }
+    :type_over(place, seed) => {
+      (from, to) = (min(place, model.size), min(place + 6, model.size))
+      model = model[..from] + drawn_text(seed, max_letters - model.size + to - from) + model[to..]
+      @apply(:typing(model.join(""), 0))
+    }
+    :jiggle => @apply(:jiggle)
+  }
+
+  @apply(:let_go)
+}
+
+fn Tabletop.settle(edit self) {
+  for _ in 0..15 * 20 {
+    if not @plate.is_still() { @apply(:frame(steps_per_second / 20)) }
+  }
+
+  expect @plate.is_still()
+}
+
+// The same letters, stood in their seats fresh from the mold.
+fn Tabletop.untouched(self) -> Tabletop {
+  var scene = copy self
+  for at in 0..@plate.row.letters.size {
+    var letter = scene.plate.pluck(at)
+    seat = Vector { x: @plate.seating.seat_of(letter).x }
+    letter.move_body((edit old_body) => { old_body = Body(old_body.glyph, seat) })
+    scene.plate.insert(at, letter)
+  }
+
+  scene.settle()
+  scene
+}
+
+fn Tabletop.beads_from_seat(self, letter: Letter) -> List<Vector> {
+  letter.body.positions().map(bead => bead - Vector { x: @plate.seating.seat_of(letter).x })
+}
+
+test "a full row of any text follows its gestures, and comes to rest in order and in shape" (
+  seed: u64,
+  moves: [Move; 6],
+) {
+  set_time_limit(5m)
+  var model = drawn_text(seed, max_letters), scene = Tabletop(model.join(""))
+  scene.apply(:frame(steps_per_second))
+  for move in moves {
+    scene.play(move, edit model)
+    expect scene.plate.row.symbols() == model
+  }
+
+  scene.settle()
+  bodies =
+    scene.plate.row.letters.map(letter => letter.body).filter(body => not body.beads.is_empty())
+  for at in 1..bodies.size { expect bodies[at - 1].origin.x < bodies[at].origin.x }
+  for body in bodies {
+    expect body.beads.all(bead => bead.bend.length() < thickness)
+  }
+
+  fresh = scene.untouched()
+  for at, letter in scene.plate.row.letters {
+    wanted = fresh.beads_from_seat(fresh.plate.row.letters[at])
+    for bead, place in scene.beads_from_seat(letter) {
+      expect (place - wanted[bead]).length() < 2.0
+    }
+  }
+}
+
+test "each letter of a full row can be taken, and set down at either end" {
+  set_time_limit(120s)
+  start = symbols_of("abcdefghijklmnopqrstuvwxyz.'🎂7")
+  var landed = Tabletop(start.join(""))
+  landed.settle()
+  for at in 0..max_letters {
+    for before in [0, max_letters - 1] {
+      var scene = copy landed, model = copy start
+      scene.play(:set_down(Aim { letter: at, bead: 0 }, before), edit model)
+      expect scene.plate.row.symbols() == model and model[before] == start[at]
+    }
+  }
+}
