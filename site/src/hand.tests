@@ -89,6 +89,27 @@ test "the row parts under a carried letter, which goes in where it's let go" {
   expect plate.row.text() == "beard" and plate.leftovers.is_empty()
 }
 
+test "a carried letter follows the hand, and is lost if it's let go clear of the row on any side" {
+  (x, y) = each((0.0, -200.0), (0.0, 120.0), (-400.0, -40.0), (400.0, -40.0))
+  var plate = settled("jam"), hand = holding(plate, 1)
+  hand.move_to(edit plate, Vector { y: -300.0 })
+  hand.move_to(edit plate, Vector { x, y })
+  hand.advance(edit plate, steps_per_second)
+  :carrying(letter, grip) = hand else panic("the letter didn't come out")
+  expect (letter.body.position(grip.bead) - Vector { x, y }).length() < 1.0
+  hand.let_go(edit plate)
+  expect plate.row.text() == "jm"
+}
+
+test "a press that barely moves is a poke, and the end of a stretch isn't" {
+  (distance, is_poke) = each((3.0, true), (30.0, false))
+  var plate = settled("jam"), hand = holding(plate, 1)
+  before = copy plate.row.letters
+  hand.move_to(edit plate, top_of(plate, 1) + Vector { y: -distance })
+  hand.let_go(edit plate)
+  for at, letter in plate.row.letters { expect (letter != before[at]) == (is_poke and at == 1) }
+}
+
 test "a letter can't go back onto a plate that has filled up meanwhile" {
   var plate = settled("jam"), hand = holding(plate, 0)
   hand.move_to(edit plate, Vector { y: -300.0 })
