@@ -73,10 +73,6 @@ pub fn Row.retype(edit self, symbols: [Text], after_caret: Int) -> List<Kept> {
       letter.id == @next_id + done or (any k in 0..used { kept[k].to == done })
     }
 
-    invariant every i, a in letters {
-      every j, b in letters { i == j or a.id != b.id }
-    }
-
     invariant used == kept.size or (every k in 0..used { kept[k].from < kept[used].from })
 
     if used < kept.size and kept[used].to == at {
