@@ -19,6 +19,16 @@ pub type Happening =
 pub fn Tabletop.new(text: Str) -> Tabletop { Tabletop { plate: Plate(text), hand: :empty } }
 
 pub fn Tabletop.apply(edit self, happening: Happening) {
+  // Nothing sets back a letter's recovery, apart from a frame in which it's pulled.
+  spec elapsed = if happening is :frame(count) { count } else { 0 }
+  claim every before in old @plate.row.letters {
+    every after in @plate.row.letters {
+      if after.id == before.id and not @hand.is_pulling(after.id) {
+        after.body.has_rested(before.body, elapsed)
+      }
+    }
+  }
+
   match happening {
     :typing(text, after_caret) => @plate.retype(text, after_caret)
     :jiggle => @plate.jiggle()
