@@ -67,6 +67,12 @@ test "a symbol with more accents than it can carry comes to rest" {
   expect settled(each("7\u{303}", "S\u{303}\u{303}")).is_still()
 }
 
+test "an accented T with nothing to lean on doesn't keel over" {
+  plate = settled(each("T\u{303}", "Ť"))
+  expect plate.is_still()
+  expect plate.row.letters[0].body.beads.all(bead => bead.bend.length() < thickness)
+}
+
 test "a jiggle moves every letter, and dies away" {
   var plate = settled("jam")
   plate.jiggle()
