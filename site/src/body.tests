@@ -1,6 +1,5 @@
 import ./glyph { symbols_of }
-import ./samples { every_shape }
-import ./typeface
+import ./samples { accented, every_shape }
 
 fn molded(symbol: Str, material: Material) -> Body {
   Body { ..Body(Glyph(symbol), Vector {}), material, feel: feel_of(material) }
@@ -64,16 +63,6 @@ test "every letter returns to its own shape after a hard pull in any direction" 
       expect worst_bend(body) < 20.0
     }
   }
-}
-
-// The character with each accent, and each pair of them, that the typeface will put on it.
-fn accented(base: Str) -> List<Text> {
-  marks = List
-    .filled_by(0x70, at => Char(0x300 + at))
-    .filter(mark => typeface.accent_strokes(mark) is not none)
-  once = marks.map(mark => "{base}{mark}")
-  twice = once.flat_map(symbol => marks.map(mark => "{symbol}{mark}"))
-  (once + twice).filter(symbol => not Glyph(symbol).is_dollop)
 }
 
 // Pudding is the only material, since no special word has an accent.

@@ -1,6 +1,6 @@
 import unicode
 import ./glyph { thickness }
-import ./samples { every_symbol, run, settled }
+import ./samples { accented, every_shape, every_symbol, run, settled }
 
 fn origins(plate: Plate) -> List<F64> { plate.row.letters.map(letter => letter.body.origin.x) }
 
@@ -71,6 +71,22 @@ test "an accented T with nothing to lean on doesn't keel over" {
   plate = settled(each("T\u{303}", "Ť"))
   expect plate.is_still()
   expect plate.row.letters[0].body.beads.all(bead => bead.bend.length() < thickness)
+}
+
+test "every shape, with any accents, comes to rest on its own springs whichever way it leans" {
+  set_time_limit(5m)
+  for base in symbols_of(every_shape) {
+    for symbol in accented(base) + [base] {
+      // A row's first letter leans as far right as any, and its fifth about as far left.
+      var plate = Plate("{symbol}   {symbol}")
+      for _ in 0..15 {
+        if not plate.is_still() { run(edit plate, 1.0) }
+      }
+
+      beads = plate.row.letters.flat_map(letter => letter.body.beads)
+      expect plate.is_still() and beads.all(bead => bead.bend.length() < thickness)
+    }
+  }
 }
 
 test "a jiggle moves every letter, and dies away" {

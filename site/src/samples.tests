@@ -1,12 +1,24 @@
 // What several files of tests share.
+import ./glyph { Glyph }
 import ./plate { Plate }
 import ./springs { step_seconds }
+import ./typeface
 
 pub const every_symbol =
   "abcdefghijklmnopqrstuvwxyzABCDEFGHIJKLMNOPQRSTUVWXYZ0123456789.,…:;!?'\"-+=()/<>&♥àéîñÜåčç"
 
 // The cake is printed on a dollop.
 pub const every_shape: Text = every_symbol + "🎂"
+
+// The character with each accent, and each pair of them, that the typeface will put on it.
+pub fn accented(base: Str) -> List<Text> {
+  marks = List
+    .filled_by(0x70, at => Char(0x300 + at))
+    .filter(mark => typeface.accent_strokes(mark) is not none)
+  once = marks.map(mark => "{base}{mark}")
+  twice = once.flat_map(symbol => marks.map(mark => "{symbol}{mark}"))
+  (once + twice).filter(symbol => not Glyph(symbol).is_dollop)
+}
 
 pub fn run(edit plate: Plate, seconds: F64) {
   plate.advance((seconds / step_seconds).to_int_clamped())

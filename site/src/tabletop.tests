@@ -2,7 +2,7 @@ import random
 import ./body { Body }
 import ./glyph { symbols_of, thickness }
 import ./row { Letter, max_letters }
-import ./samples { every_shape }
+import ./samples { accented, every_shape }
 
 const special_words: List<Text> = [
   " ice ", " air ", " dry ", " melt ", "(cold)", "1light2", "-sand,", "/honey!",
@@ -15,6 +15,10 @@ fn drawn_text(seed: u64, size: Int) -> List<Text> {
   while symbols.size < size {
     pool = if dice.below(12) == 0 { special_words } else { choices }
     symbols.append(symbols_of(pool[dice.below(pool.size)]))
+    if dice.below(6) == 0 {
+      variants = accented(choices[dice.below(choices.size)])
+      if not variants.is_empty() { symbols.push(variants[dice.below(variants.size)]) }
+    }
   }
 
   symbols[..size]
