@@ -42,8 +42,12 @@ pub fn Seating.rearrange(edit self, letters: [Letter]) {
   self = Seating { seats, left: shift, right: shift + right }
 }
 
-// Each letter has a lean of its own for life, and neighbors mostly lean opposite ways.
-fn lean_of(letter: Letter) -> F64 { 0.3 * (F64(letter.id) * 2.4).cos() }
+// Each letter has a lean of its own for life, and neighbors mostly lean opposite ways. One that an
+// accent makes taller than a capital leans less, or it could topple.
+fn lean_of(letter: Letter) -> F64 {
+  most = if letter.body.glyph.top() < -150.0 { 0.1 } else { 0.3 }
+  most * (F64(letter.id) * 2.4).cos()
+}
 
 // The distance between two neighbors' origins. They tuck in until their strokes nearly meet, as an
 // o does under the arm of a T.
