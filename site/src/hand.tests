@@ -101,6 +101,18 @@ test "a carried letter follows the hand, and is lost if it's let go clear of the
   expect plate.row.text() == "jm"
 }
 
+test "a tall or floating letter that's held by its top can be put back where it stood" {
+  text = each("light", "Émile")
+  var plate = settled(text), hand = holding(plate, 0)
+  top = top_of(plate, 0)
+  hand.move_to(edit plate, top + Vector { y: -200.0 })
+  expect hand is :carrying(_, _)
+  hand.move_to(edit plate, top)
+  hand.advance(edit plate, steps_per_second)
+  hand.let_go(edit plate)
+  expect plate.row.text() == text
+}
+
 test "a press that barely moves is a poke, and the end of a stretch isn't" {
   (distance, is_poke) = each((3.0, true), (30.0, false))
   var plate = settled("jam"), hand = holding(plate, 1)
