@@ -128,6 +128,29 @@ test "a full row of any text follows its gestures, and comes to rest in order an
   }
 }
 
+test "a letter that's let go where it was taken from is never lost" (
+  seed: u64,
+  size: Place,
+  wait: u8,
+) {
+  set_time_limit(120s)
+
+  // A wide letter that's alone at one end leaves the row furthest behind it.
+  var start = Tabletop("W {drawn_text(seed, size / 2).join("")} W")
+  start.apply(:frame(Int(wait) * 2))
+  for letter in start.plate.row.letters {
+    for point in letter.body.positions() {
+      var scene = copy start
+      scene.apply(:grab(point, 50.0))
+      scene.apply(:drag(point + Vector { y: -600.0 }))
+      expect scene.hand is :carrying(_, _)
+      scene.apply(:drag(point))
+      scene.apply(:let_go)
+      expect scene.plate.row.symbols().sorted() == start.plate.row.symbols().sorted()
+    }
+  }
+}
+
 test "each letter of a full row can be taken, and set down at either end" {
   set_time_limit(120s)
   start = symbols_of("abcdefghijklmnopqrstuvwxyz.'🎂7")
