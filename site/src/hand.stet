@@ -11,7 +11,9 @@ const poke_distance = 8.0
 // The letter is named by its id, since the text may be edited while it's held.
 data Pull { id: Int, grip: Grip, start: Vector, has_moved: Bool = false }
 
-pub type Hand = empty | pulling(Pull) | carrying(letter: Letter, grip: Grip)
+fn Pull.toward(self, target: Vector) -> Pull { Pull { ..self, grip: Grip { ..@grip, target } } }
+
+pub type Hand = empty | pulling(Pull) | carrying(letter: Letter, pull: Pull)
 
 // A carried letter can be set down on this plate without its id clashing.
 pub spec fn Hand.goes_with(self, plate: Plate) -> Bool {
@@ -89,7 +91,7 @@ pub fn Hand.move_to(edit self, edit plate: Plate, point: Vector) {
   self = match replace(edit self, :empty) {
     :empty => :empty
     :pulling(pull) => pull_to(edit plate, pull, point)
-    :carrying(letter, grip) => :carrying(letter, Grip { ..grip, target: point })
+    :carrying(letter, pull) => :carrying(letter, pull.toward(point))
   }
 }
 
@@ -99,9 +101,7 @@ fn pull_to(edit plate: Plate, take pull: Pull, point: Vector) -> Hand {
   seat = plate.seating.seat_of(letter)
   home = Vector { x: seat.x } + letter.body.beads[pull.grip.bead].mold
   distance = (point - pull.start).length()
-  if distance > seat.material.snap {
-    return :carrying(plate.pluck(at), Grip { ..pull.grip, target: point })
-  }
+  if distance > seat.material.snap { return :carrying(plate.pluck(at), pull.toward(point)) }
 
   if distance > poke_distance { pull.has_moved = true }
   pull.grip.target = home + (point - home) * seat.material.stretch
@@ -114,9 +114,9 @@ pub fn Hand.let_go(edit self, edit plate: Plate) {
 
   // A carried letter goes into the opening that it's over, if there's one. Nothing else is added,
   // and the end of a stretch or a poke keeps the spelling.
-  claim if old self is :carrying(letter, grip) {
+  claim if old self is :carrying(letter, pull) {
     before = old plate.row.letters
-    match (old plate).opening_at(grip.target) {
+    match (old plate).opening_at(pull.grip.target, pull.start) {
       some(at) => identical(plate.row.letters, before[..at] + [letter] + before[at..])
       none => identical(plate.row.letters, before)
     }
@@ -126,7 +126,7 @@ pub fn Hand.let_go(edit self, edit plate: Plate) {
 
   match replace(edit self, :empty) {
     :empty => {}
-    :carrying(letter, grip) => match plate.opening_at(grip.target) {
+    :carrying(letter, pull) => match plate.opening_at(pull.grip.target, pull.start) {
       some(at) => plate.insert(at, letter)
       none => plate.discard(letter)
     }
@@ -151,8 +151,8 @@ pub fn Hand.advance(edit self, edit plate: Plate, steps: Size) {
   }
 
   plate.advance(steps, handling: @handling(plate))
-  if edit self is :carrying(letter, grip) {
-    for _ in 0..steps { letter.move_body((edit body) => body.step(none, grip)) }
+  if edit self is :carrying(letter, pull) {
+    for _ in 0..steps { letter.move_body((edit body) => body.step(none, pull.grip)) }
   }
 }
 
@@ -160,8 +160,8 @@ fn Hand.handling(self, plate: Plate) -> Handling {
   match self {
     :empty => :untouched
     :pulling(pull) => :pulled(pull.id, pull.grip)
-    :carrying(letter, grip) => {
-      at = plate.opening_at(grip.target) else return :untouched
+    :carrying(letter, pull) => {
+      at = plate.opening_at(pull.grip.target, pull.start) else return :untouched
       :parted(at, 2.0 * letter.body.glyph.half_width() + thickness)
     }
   }

@@ -95,8 +95,8 @@ test "a carried letter follows the hand, and is lost if it's let go clear of the
   hand.move_to(edit plate, Vector { y: -300.0 })
   hand.move_to(edit plate, Vector { x, y })
   hand.advance(edit plate, steps_per_second)
-  :carrying(letter, grip) = hand else panic("the letter didn't come out")
-  expect (letter.body.position(grip.bead) - Vector { x, y }).length() < 1.0
+  :carrying(letter, pull) = hand else panic("the letter didn't come out")
+  expect (letter.body.position(pull.grip.bead) - Vector { x, y }).length() < 1.0
   hand.let_go(edit plate)
   expect plate.row.text() == "jm"
 }

@@ -130,12 +130,19 @@ pub fn Plate.pluck(edit self, at: Int) -> Letter {
 }
 
 // Where in the row a letter would go if it were let go here, or none if it would miss or not fit.
-pub fn Plate.opening_at(self, point: Vector) -> Int? {
+// The row reaches as far as the letter was taken from, so that it can always be put back.
+pub fn Plate.opening_at(self, point: Vector, taken_from: Vector) -> Int? {
   claim if result is some(at) { 0 <= at <= @row.letters.size < max_letters }
 
-  is_over_row = @seating.left - 150.0 < point.x < @seating.right + 150.0 and -140.0 < point.y < 70.0
+  is_over_row = is_in_span(point.x, @seating.left - 150.0, @seating.right + 150.0, taken_from.x)
+    and is_in_span(point.y, -140.0, 70.0, taken_from.y)
   if not is_over_row or @row.letters.size == max_letters { return none }
   @row.letters.count(letter => @seating.seat_of(letter).x < point.x)
+}
+
+// The span from `low` to `high` is widened to take in `also`, with a stroke's thickness to spare.
+fn is_in_span(value: F64, low: F64, high: F64, also: F64) -> Bool {
+  min(low, also - thickness) < value < max(high, also + thickness)
 }
 
 pub fn Plate.insert(edit self, at: Int, take letter: Letter) {
