@@ -100,6 +100,13 @@ test "a jiggle moves every letter, and dies away" {
 
 expect Plate("é".repeat(31)).row.text() == "é".repeat(30)
 
+// An input method can leave the caret before or inside what it's composing.
+test "a full row keeps its own text when the caret is inside the new text" {
+  var plate = Plate("Happy birthday, dear Grandma!!")
+  plate.retype("Happy birthday, dear Grandma!!漢字", after_caret: 1)
+  expect plate.row.text() == "Happy birthday, dear Grandma!!"
+}
+
 test "the row spells whatever is typed, up to the limit" (texts: List<Text>) {
   var plate = Plate("")
   for text in texts {
