@@ -41,6 +41,13 @@ pub fn Plate.retype(edit self, text: Str, after_caret: Int = 0) -> ignorable Lis
     is_cut_to_fit(@row.symbols(), symbols_of(text), after_caret)
   }
 
+  // Adding text at one place costs none that was there, wherever in the new text the caret is.
+  claim every tail in 0..=after_caret {
+    if only_adds(old @row.symbols(), symbols_of(text), tail) {
+      any rest in 0..=max_letters { only_adds(old @row.symbols(), @row.symbols(), rest) }
+    }
+  }
+
   // Dropping the new letters and flicking away the old ones leaves the row's promises standing.
   claim is_matching(result, old @row.symbols(), @row.symbols())
   claim every pair in result {
@@ -62,6 +69,14 @@ pub fn Plate.retype(edit self, text: Str, after_caret: Int = 0) -> ignorable Lis
 
   @lift_new_letters(kept)
   kept
+}
+
+// `after` is all of `before`, with anything or nothing put in ahead of its last `tail` symbols.
+spec fn only_adds(before: [Text], after: [Text], tail: Int) -> Bool {
+  0 <= tail <= before.size <= after.size
+    and (every at, symbol in before {
+      symbol == after[if at < before.size - tail { at } else { at + after.size - before.size }]
+    })
 }
 
 // Each new letter starts higher than the last, so that a phrase lands in reading order.
