@@ -38,7 +38,8 @@ pub fn Plate.new(text: Str) -> Plate {
 pub fn Plate.retype(edit self, text: Str, after_caret: Int = 0) -> ignorable List<Kept> {
   claim if symbols_of(text).size <= max_letters { @row.symbols() == symbols_of(text) }
   claim if symbols_of(text).size > max_letters {
-    is_cut_to_fit(@row.symbols(), symbols_of(text), after_caret)
+    tail = unchanged_tail(old @row.symbols(), symbols_of(text), after_caret)
+    is_cut_to_fit(@row.symbols(), symbols_of(text), tail)
   }
 
   // Adding text at one place costs none that was there, wherever in the new text the caret is.
@@ -58,7 +59,7 @@ pub fn Plate.retype(edit self, text: Str, after_caret: Int = 0) -> ignorable Lis
     if is_matching(other, old @row.symbols(), @row.symbols()) { other.size <= result.size }
   }
 
-  symbols = fitted(symbols_of(text), after_caret)
+  symbols = fitted(@row.symbols(), symbols_of(text), after_caret)
   before = copy @row.letters
   kept = @row.retype(symbols, after_caret)
   @seating.rearrange(@row.letters)
@@ -90,38 +91,70 @@ fn Plate.lift_new_letters(edit self, kept: [Kept]) {
   }
 }
 
-// What doesn't fit is cut from before the caret, so that it's the new text that gives way.
-fn fitted(symbols: [Text], after_caret: Int) -> List<Text> {
-  claim result.size <= max_letters
-  claim if symbols.size <= max_letters { result == symbols }
-  claim if symbols.size > max_letters { is_cut_to_fit(result, symbols, after_caret) }
+// How many of the symbols after the caret were there before. That's usually all of them, but an
+// input method may leave the caret inside what it's composing.
+fn unchanged_tail(before: [Text], typed: [Text], after_caret: Int) -> Int {
+  spec most = max(min(after_caret, min(before.size, typed.size)), 0)
+  claim 0 <= result <= most
+  claim every at in before.size - result..before.size {
+    before[at] == typed[at + typed.size - before.size]
+  }
 
-  if symbols.size <= max_letters { return symbols }
-  tail = after_caret.clamp(0, max_letters)
-  symbols[..max_letters - tail] + symbols[symbols.size - tail..]
+  claim result == most or before[before.size - 1 - result] != typed[typed.size - 1 - result]
+
+  var tail = 0
+  while tail < min(after_caret, min(before.size, typed.size)) {
+    if before[before.size - 1 - tail] != typed[typed.size - 1 - tail] { break }
+    tail += 1
+  }
+
+  tail
 }
 
-// The row is full. It ends with all that fits of what follows the caret, and begins as the text
-// does.
-pub spec fn is_cut_to_fit(shown: [Text], typed: [Text], after_caret: Int) -> Bool {
+// What doesn't fit is cut from the end of the new text.
+fn fitted(before: [Text], typed: [Text], after_caret: Int) -> List<Text> {
+  proved require before.size <= max_letters
+  claim result.size <= max_letters
+  claim if typed.size <= max_letters { result == typed }
+  claim if typed.size > max_letters {
+    is_cut_to_fit(result, typed, unchanged_tail(before, typed, after_caret))
+  }
+
+  claim every rest in 0..=after_caret {
+    if only_adds(before, typed, rest) {
+      only_adds(before, result, unchanged_tail(before, typed, after_caret))
+    }
+  }
+
+  if typed.size <= max_letters { return typed }
+  tail = unchanged_tail(before, typed, after_caret)
+  typed[..max_letters - tail] + typed[typed.size - tail..]
+}
+
+// The row is full. It ends with the text's last `tail` symbols, and begins as the text does.
+pub spec fn is_cut_to_fit(shown: [Text], typed: [Text], tail: Int) -> Bool {
   require typed.size > max_letters
 
   shown.size == max_letters
     and (every at, symbol in shown {
       from_end = max_letters - at
-      symbol == typed[if from_end <= after_caret { typed.size - from_end } else { at }]
+      symbol == typed[if from_end <= tail { typed.size - from_end } else { at }]
     })
 }
 
-// However much is typed or pasted at the caret, it pushes out none of the text that was there.
+// However much is typed or pasted at the caret, even over a selection, it pushes out none of the
+// text on either side.
 pub proof fn overflow_costs_only_new_text(
+  before: [Text],
+  typed: [Text],
   shown: [Text],
   head: [Text],
   added: [Text],
   tail: [Text],
 ) {
-  require head.size + tail.size <= max_letters < head.size + added.size + tail.size
-  require is_cut_to_fit(shown, head + added + tail, tail.size)
+  require head.size + tail.size <= before.size <= max_letters < typed.size
+  require before[before.size - tail.size..] == tail and typed == head + added + tail
+  require is_cut_to_fit(shown, typed, unchanged_tail(before, typed, tail.size))
   claim shown == head + added[..max_letters - head.size - tail.size] + tail
 }
 
