@@ -145,3 +145,17 @@ test "Undo while a letter is carried takes back that pluck, and nothing earlier"
   tab.pointer_up()
   expect_words(tab, "nice")
 }
+
+test "Undo goes back in order after typing while a letter is carried" {
+  set_time_limit(120s)
+  tab = open_settled("/#caramel/bread")
+  pull_up(tab, 1, 200.0)
+  tab.press_in("Your words", "end")
+  tab.press("s")
+  tab.pointer_up()
+  expect_words(tab, "beads")
+  tab.click("Undo")
+  expect_words(tab, "bead")
+  tab.click("Undo")
+  expect_words(tab, "bread")
+}
