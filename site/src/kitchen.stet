@@ -6,7 +6,7 @@ import ./glyph { symbols_of }
 import ./greeting { Flavor, Greeting }
 import ./material { Material, special_words }
 import ./springs { step_seconds, steps_per_second }
-import ./tabletop { Tabletop }
+import ./tabletop { Happening, Tabletop }
 import ./vector { Vector }
 
 pub var flavor = Greeting.from_fragment(router.fragment()).flavor
@@ -15,16 +15,19 @@ pub var lens = Camera.framing(@serving.plate)
 
 // The pointer that the hand follows. Any other is ignored until it lets go.
 var pointer_id = 0
-var text_when_grabbed = ""
 
-// A step to undo is one gesture, one dish from the menu or one run of typing.
+type Cause = typing | gesture | order
+
+// A step to undo is one gesture, one dish from the menu or one run of typing. The latest stays out
+// of the history until it ends, or something else changes the text.
 var history = History<Text>.new()
-var is_typing = false
+var step_start = @serving.plate.row.text()
+var step_cause: Cause? = none
 
 // Someone who prefers less motion only sees the wobbles that they start by hand or by Jiggle.
 var is_playing = false
 
-pub live can_undo = @history.can_undo()
+pub live can_undo = @history.can_undo() or @text != @step_start
 pub live text = @serving.plate.row.text()
 pub live current = Greeting { flavor: @flavor, text: @text }
 pub live weather = special_words(symbols_of(@text)).last()?.material else Material.pudding
@@ -36,36 +39,40 @@ live is_moving = @serving.hand is not :empty
 
 // `caret` is a byte offset into `typed`.
 pub fn retype(typed: Str, caret: Int) {
-  before = copy @text
-  spell(typed, symbols_of(typed).size - symbols_of(typed.first_bytes(caret)).size)
-  if @is_typing or @text == before { return }
-  remember(before)
-  @is_typing = true
+  after_caret = symbols_of(typed).size - symbols_of(typed.first_bytes(caret)).size
+  change(:typing(typed, after_caret), :typing)
 }
 
 pub fn serve(order: Greeting) {
   @flavor = order.flavor
-  before = copy @text
-  spell(order.text)
-  remember(before)
-}
-
-fn spell(words: Str, after_caret: Int = 0) {
-  @serving.apply(:typing(words, after_caret))
-  @is_playing = @serving.hand is not :empty
-}
-
-fn remember(before: Str) {
-  if @text != before { @history.record(before) }
-  @is_typing = false
+  end_step(@text)
+  change(:typing(order.text, 0), :order)
 }
 
 pub fn take_back() {
   let_go()
+  end_step(@text)
   var earlier = copy @text
   @history.undo(edit earlier)
-  spell(earlier)
-  @is_typing = false
+  @serving.apply(:typing(earlier, 0))
+  @step_start = @text
+  @is_playing = false
+}
+
+// Whatever can be undone goes through here, so the steps are recorded in the order they happened.
+fn change(happening: Happening, cause: Cause) {
+  before = copy @text
+  @serving.apply(happening)
+  @is_playing = cause == :gesture or @serving.hand is not :empty
+  if @text == before or @step_cause == cause { return }
+  end_step(before)
+  @step_cause = cause
+}
+
+fn end_step(take end: Text) {
+  if end != @step_start { @history.record(@step_start) }
+  @step_start = end
+  @step_cause = none
 }
 
 pub fn set_flavor(choice: Flavor) { @flavor = choice }
@@ -84,7 +91,6 @@ fn point_of(event: PointerEvent) -> Vector {
 pub fn press(event: PointerEvent) {
   if event.button != 0 or @serving.hand is not :empty { return }
   @pointer_id = event.id
-  @text_when_grabbed = @text
   @is_playing = true
 
   // The reach takes in the hole of an O, or a fingertip's width when the letters are small.
@@ -93,7 +99,7 @@ pub fn press(event: PointerEvent) {
 }
 
 pub fn drag(event: PointerEvent) {
-  if is_holding(event) { @serving.apply(:drag(point_of(event))) }
+  if is_holding(event) { change(:drag(point_of(event)), :gesture) }
 }
 
 pub fn release(event: PointerEvent) {
@@ -102,8 +108,8 @@ pub fn release(event: PointerEvent) {
 
 fn let_go() {
   if @serving.hand is :empty { return }
-  @serving.apply(:let_go)
-  remember(@text_when_grabbed)
+  change(:let_go, :gesture)
+  end_step(@text)
 }
 
 fn is_holding(event: PointerEvent) -> Bool {

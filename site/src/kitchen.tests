@@ -5,12 +5,12 @@ import ./page_steps { expect_words, open_settled, pull_up, stage }
 
 with test_tabs
 
-type Cause = keys | menu | hand
+type Control = keys | menu | hand
 
 // The texts that Undo should go back through. A step lasts for as long as it has the same cause.
-type Trail { texts: List<Text>, cause: Cause? = none }
+type Trail { texts: List<Text>, cause: Control? = none }
 
-fn Trail.note(edit self, cause: Cause, tab: BrowserTab) {
+fn Trail.note(edit self, cause: Control, tab: BrowserTab) {
   now = tab.value("Your words")
   if @texts.last() == now { return }
   if @cause == cause and cause != :menu { _ = @texts.pop() }
@@ -23,7 +23,7 @@ test "however keys, dishes and gestures overlap, Undo retraces them to the first
   var dice = random.new(u64(each(0..2))), trail = Trail { texts: ["hello"] }
   tab = open_settled("/#caramel/hello")
   for _ in 0..20 {
-    cause = [Cause.keys, :keys, :menu, :hand, :hand][dice.below(5)]
+    cause = [Control.keys, :keys, :menu, :hand, :hand][dice.below(5)]
     is_letting_go = cause == :hand and tab.count(css(".carried")) == 1
     match cause {
       :keys => tab.press_in("Your words", "x")
