@@ -129,6 +129,17 @@ test "Undo takes back a dish, and then a whole run of typing" {
   expect tab.is_disabled("Undo")
 }
 
+test "Undo takes away the letters that were added, and not their twins" {
+  tab = open_tab("/")
+  before = List.filled_by(7, at => drawn_points(tab, at))
+  tab.press_in("Your words", "home")
+  tab.paste("Your words", "dear ")
+  expect_words(tab, "dear dessert")
+  tab.click("Undo")
+  expect_words(tab, "dessert")
+  for at, points in before { expect drawn_points(tab, at) == points }
+}
+
 test "the plate spells the box after random use" {
   set_time_limit(120s)
   tab = open_tab("/")
