@@ -1,7 +1,6 @@
-// These need layout, so they run in Chromium.
 import random
-import test_tabs { BrowserTab, css, wait }
-import ./page_steps { expect_words, open_settled, pull_up, stage }
+import test_tabs { BrowserTab, css, open_tab, wait }
+import ./page_steps { drawn_points, expect_words, open_settled, pull_up, stage }
 
 with test_tabs
 
@@ -50,4 +49,30 @@ test "however keys, dishes and gestures overlap, Undo retraces them to the first
   }
 
   expect tab.is_disabled("Undo")
+}
+
+type Key = a | b
+
+// No time passes in this test, so a letter can be known by where it's drawn. A run only adds or
+// only deletes, since one that does both may retype a letter, which Undo would rightly keep.
+test "Undo leaves alone every letter that a run of typing did, wherever that was" (
+  is_deleting: Bool,
+  strokes: [(u8, Key); 3],
+) {
+  set_time_limit(120s)
+  tab = open_tab("/#caramel/abbaab")
+  first = List.filled_by(6, at => drawn_points(tab, at))
+  var untouched: List<Int?> = [0, 1, 2, 3, 4, 5]
+  for (place, key) in strokes {
+    caret = Int(place) % (untouched.size + 1)
+    tab.press_in("Your words", "home")
+    for _ in 0..caret { tab.press("right") }
+    tab.press(if is_deleting { "backspace" } else { key.name })
+    if not is_deleting { untouched.insert(caret, none) }
+    if is_deleting and caret > 0 { _ = untouched.remove(caret - 1) }
+  }
+
+  if untouched.size != 6 { tab.click("Undo") }
+  expect_words(tab, "abbaab")
+  for at in untouched.filter_map(it => it) { expect drawn_points(tab, at) == first[at] }
 }
