@@ -5,6 +5,7 @@ import ./camera { Camera }
 import ./glyph { symbols_of }
 import ./greeting { Flavor, Greeting }
 import ./material { Material, special_words }
+import ./row { Row }
 import ./springs { step_seconds, steps_per_second }
 import ./tabletop { Happening, Tabletop }
 import ./vector { Vector }
@@ -19,15 +20,16 @@ var pointer_id = 0
 type Cause = typing | gesture | order
 
 // A step to undo is one gesture, one dish from the menu or one run of typing. The latest stays out
-// of the history until it ends, or something else changes the text.
-var history = History<Text>.new()
-var step_start = @serving.plate.row.text()
+// of the history until it ends, or something else changes the text. Each is kept as the happening
+// that takes it back.
+var history = History<Happening>.new()
+var step_start = @serving.plate.row
 var step_cause: Cause? = none
 
 // Someone who prefers less motion only sees the wobbles that they start by hand or by Jiggle.
 var is_playing = false
 
-pub live can_undo = @history.can_undo() or @text != @step_start
+pub live can_undo = @history.can_undo() or @text != @step_start.text()
 pub live text = @serving.plate.row.text()
 pub live current = Greeting { flavor: @flavor, text: @text }
 pub live weather = special_words(symbols_of(@text)).last()?.material else Material.pudding
@@ -45,32 +47,35 @@ pub fn retype(typed: Str, caret: Int) {
 
 pub fn serve(order: Greeting) {
   @flavor = order.flavor
-  end_step(@text)
+  end_step(@serving.plate.row)
   change(:typing(order.text, 0), :order)
 }
 
 pub fn take_back() {
   let_go()
-  end_step(@text)
-  var earlier = copy @text
-  @history.undo(edit earlier)
-  @serving.apply(:typing(earlier, 0))
-  @step_start = @text
+  end_step(@serving.plate.row)
+  var way_back = Happening.undoing(@text, [])
+  @history.undo(edit way_back)
+  @serving.apply(way_back)
+  @step_start = @serving.plate.row
   @is_playing = false
 }
 
 // Whatever can be undone goes through here, so the steps are recorded in the order they happened.
 fn change(happening: Happening, cause: Cause) {
-  before = copy @text
+  before = copy @serving.plate.row
   @serving.apply(happening)
   @is_playing = cause == :gesture or @serving.hand is not :empty
-  if @text == before or @step_cause == cause { return }
+  if @text == before.text() or @step_cause == cause { return }
   end_step(before)
   @step_cause = cause
 }
 
-fn end_step(take end: Text) {
-  if end != @step_start { @history.record(@step_start) }
+fn end_step(take end: Row) {
+  if end.text() != @step_start.text() {
+    @history.record(:undoing(@step_start.text(), end.shared_with(@step_start)))
+  }
+
   @step_start = end
   @step_cause = none
 }
@@ -109,7 +114,7 @@ pub fn release(event: PointerEvent) {
 fn let_go() {
   if @serving.hand is :empty { return }
   change(:let_go, :gesture)
-  end_step(@text)
+  end_step(@serving.plate.row)
 }
 
 fn is_holding(event: PointerEvent) -> Bool {

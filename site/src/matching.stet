@@ -16,8 +16,14 @@ pub spec fn is_matching(pairs: [Kept], before: [Text], after: [Text]) -> Bool {
 }
 
 // Several matchings may be equally long, as when either s goes from "dessert". The caret settles
-// it: `tail` is how many symbols follow the caret, and those are the ones that weren't touched.
-pub fn longest_matching(before: [Text], after: [Text], tail: Int) -> List<Kept> {
+// it: `tail` is how many symbols follow the caret, and those are the ones that weren't touched. An
+// edit that has no caret can list its `untouched` letters instead.
+pub fn longest_matching(
+  before: [Text],
+  after: [Text],
+  tail: Int,
+  untouched: [Kept] = [],
+) -> List<Kept> {
   claim is_matching(result, before, after)
   claim every other: List<Kept> {
     if is_matching(other, before, after) { other.size <= result.size }
@@ -34,9 +40,11 @@ pub fn longest_matching(before: [Text], after: [Text], tail: Int) -> List<Kept> 
     (old_left, new_left) = (before.size - from, after.size - to)
     can_drop = lengths[from + 1][to] == lengths[from][to]
     can_add = lengths[from][to + 1] == lengths[from][to]
-    if can_drop and new_left <= tail < old_left {
+    was_deleted = new_left <= tail < old_left or untouched.any(it => it.to == to and it.from > from)
+    was_added = old_left <= tail < new_left or untouched.any(it => it.from == from and it.to > to)
+    if can_drop and was_deleted {
       from += 1
-    } else if can_add and old_left <= tail < new_left {
+    } else if can_add and was_added {
       to += 1
     } else if before[from] == after[to] {
       pairs.push(Kept { from, to })

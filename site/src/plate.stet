@@ -34,8 +34,13 @@ pub fn Plate.new(text: Str) -> Plate {
 }
 
 // `after_caret` is how many symbols follow the caret, which says which of two equal letters
-// changed.
-pub fn Plate.retype(edit self, text: Str, after_caret: Int = 0) -> ignorable List<Kept> {
+// changed. So does `untouched`, for an edit that has no caret.
+pub fn Plate.retype(
+  edit self,
+  text: Str,
+  after_caret: Int = 0,
+  untouched: [Kept] = [],
+) -> ignorable List<Kept> {
   claim if symbols_of(text).size <= max_letters { @row.symbols() == symbols_of(text) }
   claim if symbols_of(text).size > max_letters {
     tail = unchanged_tail(old @row.symbols(), symbols_of(text), after_caret)
@@ -61,7 +66,7 @@ pub fn Plate.retype(edit self, text: Str, after_caret: Int = 0) -> ignorable Lis
 
   symbols = fitted(@row.symbols(), symbols_of(text), after_caret)
   before = copy @row.letters
-  kept = @row.retype(symbols, after_caret)
+  kept = @row.retype(symbols, after_caret, untouched)
   @seating.rearrange(@row.letters)
   @quiet_steps = 0
   for at, letter in before {

@@ -28,6 +28,16 @@ pub fn Row.symbols(self) -> List<Text> { @letters.map(letter => letter.symbol) }
 pub fn Row.text(self) -> Text { @symbols().join("") }
 pub fn Row.index_of(self, id: Int) -> Int? { @letters.find_where(letter => letter.id == id) }
 
+// Where each letter that was in the earlier row too is now, and where it was then.
+pub fn Row.shared_with(self, earlier: Row) -> List<Kept> {
+  var pairs = List<Kept>()
+  for from, letter in @letters {
+    if earlier.index_of(letter.id) is some(to) { pairs.push(Kept { from, to }) }
+  }
+
+  pairs
+}
+
 // No letter in the row has this id, and no new one will be given it.
 pub spec fn Row.is_spare(self, id: Int) -> Bool {
   id < @next_id and (every letter in @letters { letter.id != id })
@@ -43,7 +53,12 @@ pub spec fn Row.has_same_letters(self, before: Row) -> Bool {
 }
 
 // Makes the row spell `symbols`, and returns which letters it kept.
-pub fn Row.retype(edit self, symbols: [Text], after_caret: Int) -> List<Kept> {
+pub fn Row.retype(
+  edit self,
+  symbols: [Text],
+  after_caret: Int,
+  untouched: [Kept] = [],
+) -> List<Kept> {
   require symbols.size <= max_letters
   claim @symbols() == symbols
 
@@ -60,7 +75,7 @@ pub fn Row.retype(edit self, symbols: [Text], after_caret: Int) -> List<Kept> {
     letter.id >= old @next_id or (any pair in result { pair.to == at })
   }
 
-  kept = longest_matching(@symbols(), symbols, after_caret)
+  kept = longest_matching(@symbols(), symbols, after_caret, untouched)
   var letters = List<Letter>(), used = 0
   for at, symbol in symbols {
     invariant letters.size == at and (every done in 0..at { letters[done].symbol == symbols[done] })

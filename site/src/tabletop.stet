@@ -1,6 +1,7 @@
 // The plate and the hand that's over it. The page changes them only through this type, so a rule
 // that ties the two together holds in whatever order its events come.
 import ./hand { Hand }
+import ./matching { Kept }
 import ./plate { Plate }
 import ./springs { steps_per_second }
 import ./vector { Vector }
@@ -10,6 +11,7 @@ pub type Tabletop { pub readonly plate: Plate, pub readonly hand: Hand }
 
 pub type Happening =
   | typing(text: Text, after_caret: Int)
+  | undoing(text: Text, untouched: List<Kept>)
   | jiggle
   | grab(point: Vector, reach: F64)
   | drag(point: Vector)
@@ -31,6 +33,7 @@ pub fn Tabletop.apply(edit self, happening: Happening) {
 
   match happening {
     :typing(text, after_caret) => @plate.retype(text, after_caret)
+    :undoing(text, untouched) => @plate.retype(text, untouched: untouched)
     :jiggle => @plate.jiggle()
     :grab(point, reach) => @hand.grab(@plate, point, reach)
     :drag(point) => @hand.move_to(edit @plate, point)
