@@ -27,6 +27,13 @@ test "the plate spells what's typed, and the count follows" {
   expect tab.texts(css(".dollop text")) == ["🎂"]
 }
 
+test "an invisible mark that's pasted with a name doesn't show on the plate" {
+  tab = open_tab("/")
+  replace_words(tab, "\u{200e}Ann")
+  expect_words(tab, "\u{200e}Ann")
+  expect tab.count(css(".dollop")) == 0
+}
+
 test "deleted letters fly off, and leave an empty plate" {
   tab = open_tab("/")
   tab.type("Your words", "")
