@@ -116,6 +116,25 @@ test "the row spells whatever is typed, up to the limit" (texts: List<Text>) {
   }
 }
 
+// Where the beads of the row's molds are, once each is in its seat.
+fn seated_beads(plate: Plate) -> List<Vector> {
+  plate.row.letters.flat_map(letter => {
+    letter.body.glyph.beads.map(bead => bead + Vector { x: plate.seating.seat_of(letter).x })
+  })
+}
+
+test "no invisible character changes what's served, wherever it's put" (choice: u16, place: u8) {
+  unseen = List
+    .filled_by(0x10000, code => code)
+    .filter_map(code => Char.of(code))
+    .filter(char => { unicode.is_default_ignorable(char) })
+
+  var symbols = symbols_of("To A♥.")
+  plain = Plate(symbols.join(""))
+  symbols.insert(Int(place) % (symbols.size + 1), "{unseen[Int(choice) % unseen.size]}")
+  expect seated_beads(Plate(symbols.join(""))) == seated_beads(plain)
+}
+
 fn bend_of_s(plate: Plate) -> F64 {
   plate.row.letters[2].body.beads.map(bead => bead.bend.length()).max() else 0.0
 }
