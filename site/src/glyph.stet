@@ -8,9 +8,6 @@ pub const thickness = 27.0
 
 const bead_spacing = 25.0
 
-// This follows a heart to make it an emoji.
-const emoji_selector = '\u{fe0f}'
-
 // A spring between two beads.
 pub data Link { from: Int, to: Int }
 
@@ -29,9 +26,21 @@ pub fn symbols_of(text: Str) -> List<Text> {
   symbols
 }
 
+// Leaves out what the box doesn't show, such as a soft hyphen or the mark that makes a heart an
+// emoji.
+pub fn visible_part(symbol: Str) -> Text {
+  var shown = ""
+  for char in symbol.chars {
+    if not unicode.is_default_ignorable(char) { shown.push_char(char) }
+  }
+
+  shown
+}
+
 pub fn Glyph.new(symbol: Str) -> Glyph {
-  if unicode.trim(symbol).is_empty() { return Glyph {} }
-  var glyph = from_typeface(symbol) else dollop()
+  shown = visible_part(symbol)
+  if unicode.trim(shown).is_empty() { return Glyph {} }
+  var glyph = from_typeface(shown) else dollop()
   middle = glyph.middle()
   for edit bead in glyph.beads { bead.x -= middle }
   glyph
@@ -54,10 +63,7 @@ fn dollop() -> Glyph {
 
 fn from_typeface(symbol: Str) -> Glyph? {
   var chars = List<Char>(), glyph = Glyph {}
-  for char in unicode.nfd(symbol).chars {
-    if char != emoji_selector { chars.push(char) }
-  }
-
+  for char in unicode.nfd(symbol).chars { chars.push(char) }
   base = try chars.first()
   strokes = try typeface.strokes(base)
 

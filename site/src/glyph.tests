@@ -44,9 +44,12 @@ expect Glyph(" ").beads.is_empty() and Glyph("\u{a0}").beads.is_empty()
 expect Glyph("❤\u{fe0f}") == Glyph("♥")
 expect symbols_of("e\u{301}👍🏽!") == ["e\u{301}", "👍🏽", "!"]
 
-test "any text is split without loss, and all but its spaces can be seen" (text: Text) {
+test "any text is split without loss, and all that the box shows can be seen" (text: Text) {
   expect symbols_of(text).join("") == text
   for symbol in symbols_of(text) {
-    expect Glyph(symbol).beads.is_empty() == unicode.trim(symbol).is_empty()
+    is_blank = symbol.chars.all(
+      char => unicode.is_default_ignorable(char) or unicode.trim("{char}").is_empty()
+    )
+    expect Glyph(symbol).beads.is_empty() == is_blank
   }
 }

@@ -1,6 +1,6 @@
 // Works out where each letter of a row belongs on the plate.
 import ./body { Seat }
-import ./glyph { Glyph, thickness }
+import ./glyph { Glyph, thickness, visible_part }
 import ./material { materials_of }
 import ./row { Letter }
 
@@ -29,10 +29,16 @@ pub fn Seating.rearrange(edit self, letters: [Letter]) {
 
   materials = materials_of(letters.map(letter => letter.symbol))
   var seats = Map<Int, Seat>(), shifts = List<F64>(), x = 0.0, right = 0.0
+  var previous: Int? = none
   for at, letter in letters {
-    mold = letter.body.glyph
-    x += if at == 0 { mold.half_width() } else { advance(letters[at - 1].body.glyph, mold) }
-    right = x + mold.half_width()
+    // An invisible character takes no room, and shares the seat before it.
+    if not visible_part(letter.symbol).is_empty() {
+      mold = letter.body.glyph
+      x += previous.map(it => advance(letters[it].body.glyph, mold)) else mold.half_width()
+      right = x + mold.half_width()
+      previous = at
+    }
+
     seats[letter.id] = Seat { x, lean: lean_of(letter), material: materials[at] }
     if @seats.get(letter.id) is some(before) { shifts.push(before.x - x) }
   }
