@@ -164,3 +164,13 @@ test "each letter of a full row can be taken, and set down at either end" {
     }
   }
 }
+
+test "letters that a gesture brings together aren't disturbed by typing elsewhere" {
+  // With the म at the end, the box joins it to the त् as one character.
+  var model = symbols_of("मजगत्"), scene = Tabletop("मजगत्")
+  scene.settle()
+  scene.play(:set_down(Aim { letter: 0, bead: 0 }, before: 3), edit model)
+  before = copy scene.plate.row.letters
+  scene.apply(:typing("जगत्म!", 0))
+  expect scene.plate.row.letters[..before.size].map(it => it.id) == before.map(it => it.id)
+}
