@@ -174,3 +174,47 @@ test "letters that a gesture brings together aren't disturbed by typing elsewher
   scene.apply(:typing("जगत्म!", 0))
   expect scene.plate.row.letters[..before.size].map(it => it.id) == before.map(it => it.id)
 }
+
+// Each of these joins up with some of the others.
+const joiners: List<Text> = [
+  "e",
+  "\u{301}",
+  "👍",
+  "🏽",
+  "👩\u{200d}",
+  "🇺",
+  "🇸",
+  "त्",
+  "म",
+  "\u{1100}",
+  "\u{1161}",
+]
+
+test "the row's letters are the box's characters, even those that join when they meet" (
+  seed: u64,
+  rounds: [(Aim, Place, Bool); 3],
+) {
+  set_time_limit(120s)
+  var dice = random.new(seed), scene = Tabletop("")
+  for (aim, place, is_kept) in rounds {
+    var symbols = scene.plate.row.symbols()
+    caret = min(place, symbols.size)
+    symbols.insert(caret, List.filled_by(30, _ => joiners[dice.below(joiners.size)]).join(""))
+    scene.apply(:typing(symbols.join(""), symbols.size - caret - 1))
+    expect scene.plate.row.symbols() == symbols_of(scene.plate.row.text())
+
+    var model = scene.plate.row.symbols()
+    scene.apply(:frame(10))
+    held = Aim { ..aim, letter: aim.letter % model.size }
+    _ = scene.take_hold(held, Vector { y: -6000.0 })
+    _ = model.remove(held.letter)
+    expect scene.plate.row.symbols() == symbols_of(model.join(""))
+
+    if is_kept {
+      scene.apply(:drag(Vector { x: scene.plate.seating.left + F64(place) * 100.0 }))
+    }
+
+    scene.apply(:let_go)
+    expect scene.plate.row.symbols() == symbols_of(scene.plate.row.text())
+  }
+}
