@@ -77,6 +77,18 @@ pub fn Plate.retype(
   kept
 }
 
+// Taking out, putting in or cutting off letters can bring two together that the box shows as one
+// character, such as the halves of a flag.
+pub fn Plate.join_characters(edit self) {
+  claim if symbols_of(old @row.text()) == old @row.symbols() { identical(self, old self) }
+  claim if symbols_of(old @row.text()).size <= max_letters {
+    @row.symbols() == symbols_of(old @row.text())
+  }
+
+  text = @row.text()
+  if symbols_of(text) != @row.symbols() { @retype(text) }
+}
+
 // `after` is all of `before`, with anything or nothing put in ahead of its last `tail` symbols.
 spec fn only_adds(before: [Text], after: [Text], tail: Int) -> Bool {
   0 <= tail <= before.size <= after.size

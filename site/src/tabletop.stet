@@ -40,6 +40,8 @@ pub fn Tabletop.apply(edit self, happening: Happening) {
     :let_go => @hand.let_go(edit @plate)
     :frame(steps) => @hand.advance(edit @plate, steps)
   }
+
+  if happening is not :frame(_) { @plate.join_characters() }
 }
 
 // The letter is in the row, and isn't being pulled.
