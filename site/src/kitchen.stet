@@ -5,6 +5,7 @@ import ./camera { Camera }
 import ./glyph { symbols_of }
 import ./greeting { Flavor, Greeting }
 import ./material { Material, special_words }
+import ./pace { Pace }
 import ./row { Row }
 import ./springs { step_seconds, steps_per_second }
 import ./tabletop { Happening, Tabletop }
@@ -132,15 +133,10 @@ task let_go_on_leaving {
 task animate {
   run while @is_moving
 
-  var last_frame = await Window.next_frame(), owed = 0.0
+  var pace = Pace(await Window.next_frame())
   loop {
     now = await Window.next_frame()
-
-    // A hidden tab gets no frames, so a long gap counts as a short one.
-    owed += min(now - last_frame, 50.0) / 1000.0
-    last_frame = now
-    steps = (owed / step_seconds).floor().to_int_clamped()
-    owed -= F64(steps) * step_seconds
+    steps = pace.steps_until(now)
     is_hurried = not @is_playing and Window.matches_media("(prefers-reduced-motion: reduce)")
     advance(if is_hurried { 2 * steps_per_second } else { steps })
   }

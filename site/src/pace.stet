@@ -1,0 +1,16 @@
+// Turns the times of the browser's frames into steps of the simulation.
+import ./springs { step_seconds }
+
+// `last_frame` is in milliseconds, and `owed` is the seconds left over that didn't make up a step.
+pub type Pace { last_frame: F64, owed: F64 = 0.0 }
+
+pub fn Pace.new(now: F64) -> Pace { Pace { last_frame: now } }
+
+pub fn Pace.steps_until(edit self, now: F64) -> Int {
+  // A hidden tab gets no frames, so a long gap counts as a short one.
+  @owed += min(now - @last_frame, 50.0) / 1000.0
+  @last_frame = now
+  steps = (@owed / step_seconds).floor().to_int_clamped()
+  @owed -= F64(steps) * step_seconds
+  steps
+}
