@@ -11,9 +11,11 @@ pub fn Pace.steps_until(edit self, now: F64) -> Int {
   claim 0 <= result <= steps_per_second / 20
 
   // A hidden tab gets no frames, so a long gap counts as a short one.
-  @owed += min(now - @last_frame, 50.0) / 1000.0
+  @owed += (now - @last_frame).clamp(0.0, 50.0) / 1000.0
   @last_frame = now
-  steps = (@owed / step_seconds).floor().to_int_clamped()
+
+  // Rounding can leave a hair less than nothing owed.
+  steps = (@owed / step_seconds).floor().to_int_clamped(0, steps_per_second / 20)
   @owed -= F64(steps) * step_seconds
   steps
 }
