@@ -39,3 +39,8 @@ test "a link with too much in it still leaves the box and the plate agreeing" {
   tab = open_tab("/#plum/a%0Ab{"c".repeat(500)}")
   expect_words(tab, "a b{"c".repeat(27)}")
 }
+
+test "a link can't pile thousands of accents on one letter" {
+  tab = open_tab("/#plum/a{"%CC%81".repeat(5000)}")
+  expect tab.value("Your words").size <= 4000
+}
