@@ -8,12 +8,18 @@ pub table Flavor | label: Str {
   matcha         | "Matcha"
 }
 
+// One character can have any number of accents, and thousands of them hang a browser. A full row of
+// the longest emoji is 1,050 bytes.
+const max_link_bytes = 4000
+
 pub data Greeting { flavor: Flavor = :caramel, text: Text = "dessert" }
 
 pub fn Greeting.link(self) -> Href { "#{@flavor.name}/{@text}" }
 
 // A link may have been cut short or written by hand, so anything odd gets the usual greeting.
 pub fn Greeting.from_fragment(fragment: Str) -> Greeting {
+  claim result.text.size <= max_link_bytes
+
   (name, some(text)) = fragment.cut('/') else return Greeting {}
   Greeting { flavor: Flavor.from_name(name) else :caramel, text: on_one_line(text) }
 }
@@ -32,3 +38,8 @@ expect Greeting.from_fragment("") == Greeting { flavor: :caramel, text: "dessert
 expect Greeting.from_fragment("berry/1/2") == Greeting { flavor: :berry, text: "1/2" }
 expect Greeting.from_fragment("plum/") == Greeting { flavor: :plum, text: "" }
 expect Greeting.from_fragment("tuna/a\nb") == Greeting { flavor: :caramel, text: "a b" }
+
+test "a link has room for a full row of the longest emoji" {
+  text = "👩🏽\u{200d}❤\u{fe0f}\u{200d}💋\u{200d}👨🏿".repeat(30)
+  expect text.size == 1050 and Greeting.from_fragment("plum/{text}").text == text
+}
