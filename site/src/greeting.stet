@@ -16,12 +16,15 @@ pub data Greeting { flavor: Flavor = :caramel, text: Text = "dessert" }
 
 pub fn Greeting.link(self) -> Href { "#{@flavor.name}/{@text}" }
 
-// A link may have been cut short or written by hand, so anything odd gets the usual greeting.
+// A link may have been cut short or written by hand, so this serves what it can make out.
 pub fn Greeting.from_fragment(fragment: Str) -> Greeting {
   claim result.text.size <= max_link_bytes
 
   (name, some(text)) = fragment.cut('/') else return Greeting {}
-  Greeting { flavor: Flavor.from_name(name) else :caramel, text: on_one_line(text) }
+  Greeting {
+    flavor: Flavor.from_name(name) else :caramel,
+    text: on_one_line(text).first_bytes(max_link_bytes),
+  }
 }
 
 // The box can't show a line break, so the plate mustn't have one.

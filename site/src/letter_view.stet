@@ -26,7 +26,8 @@ pub view Pudding(letter: Letter) {
       <Cherry at={letter.body.position(letter.body.beads.size - 1)}/>
     }
     if letter.body.glyph.is_dollop {
-      <text transform={label_placement(letter.body)}>{letter.symbol}</text>
+      // This is laid out for each frame, so it leaves off the top of a huge pile of accents.
+      <text transform={label_placement(letter.body)}>{letter.symbol.first_bytes(100)}</text>
     }
   </g>
 }
