@@ -26,6 +26,17 @@ test "a reload serves the same greeting" {
   expect_words(tab, "hi")
 }
 
+test "a reload straight after steady typing doesn't lose the whole greeting" {
+  tab = open_tab("/#caramel/")
+  for key in "happybirthday".chars {
+    tab.press_in("Your words", "{key}")
+    wait(200ms)
+  }
+
+  tab.reload()
+  expect tab.value("Your words").starts_with("happybirthd")
+}
+
 test "another link in the same tab replaces the greeting, and Back restores it" {
   tab = open_tab("/#berry/one")
   tab.visit("/#matcha/two")
