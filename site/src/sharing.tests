@@ -37,6 +37,20 @@ test "a reload straight after steady typing doesn't lose the whole greeting" {
   expect tab.value("Your words").starts_with("happybirthd")
 }
 
+test "at any pace, the address is never more than half a second behind" (pauses: [u8; 12]) {
+  set_time_limit(120s)
+  tab = open_tab("/#caramel/")
+  tab.set_frame_rate(2)
+  var now = 0, pressed = List<Int>()
+  for pause in pauses.map(it => Int(it) * 2) + [500] {
+    tab.press_in("Your words", "i")
+    pressed.push(now)
+    wait(Duration.from_ms(pause))
+    now += pause
+    expect tab.address().starts_with("/#caramel/{"i".repeat(pressed.count(at => now - at >= 500))}")
+  }
+}
+
 test "another link in the same tab replaces the greeting, and Back restores it" {
   tab = open_tab("/#berry/one")
   tab.visit("/#matcha/two")
