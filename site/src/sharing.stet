@@ -9,7 +9,14 @@ import ./kitchen
 task write_address {
   restart on kitchen.current
 
-  // Browsers limit how often a page may change its address, so this waits for a pause.
+  update_address_soon()
+}
+
+// Browsers limit how often a page may change its address, so changes that come close together share
+// one write. A later change doesn't put that off.
+action update_address_soon() {
+  skip if running
+
   await sleep(400ms)
   if Greeting.from_fragment(router.fragment()) != kitchen.current { update_address() }
 }
