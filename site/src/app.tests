@@ -168,3 +168,14 @@ test "with reduced motion, new letters skip their fall, but Jiggle still shows" 
   wait(150ms)
   expect drawn_extent(tab, 1).bottom < -5.0
 }
+
+test "a flavor's name shows when the keyboard reaches it" {
+  set_time_limit(120s)
+  tab = open_tab("/#caramel/")
+  tab.press_in("Copy link", "tab")
+  for name in ["Caramel", "Strawberry", "Plum", "Matcha"] {
+    wait(1s)
+    expect tab.texts(role(:tooltip)) == [name]
+    tab.press("right")
+  }
+}
