@@ -2,6 +2,7 @@
 import icons { Icon }
 import site
 import widgets/toasts
+import widgets/tooltips
 import ./greeting { Flavor, Greeting }
 import ./kitchen
 import ./menu { Dish, caption_for }
@@ -33,6 +34,7 @@ view Page() {
       <Menu/>
     </div>
     <toasts.ToastList/>
+    <tooltips.Tooltips/>
   </main>
 }
 
@@ -84,7 +86,7 @@ view Flavors() {
         name="flavor"
         data-flavor={flavor.name}
         aria-label={flavor.label}
-        title={flavor.label}
+        data-tip={flavor.label}
         checked={kitchen.flavor == flavor}
         on.change={kitchen.set_flavor(flavor)}
       />
