@@ -1,8 +1,10 @@
 // The plate and the hand that's over it. The page changes them only through this type, so a rule
 // that ties the two together holds in whatever order its events come.
+import ./glyph { symbols_of }
 import ./hand { Hand }
 import ./matching { Kept }
 import ./plate { Plate }
+import ./row { max_letters }
 import ./springs { steps_per_second }
 import ./vector { Vector }
 
@@ -21,6 +23,18 @@ pub type Happening =
 pub fn Tabletop.new(text: Str) -> Tabletop { Tabletop { plate: Plate(text), hand: :empty } }
 
 pub fn Tabletop.apply(edit self, happening: Happening) {
+  // The box gets back the very text that was typed or undone, if it fits. Splitting a text into
+  // characters is only tested to lose nothing.
+  claim if happening is :typing(text, _) | :undoing(text, _) {
+    symbols = symbols_of(text)
+    if symbols.size <= max_letters and symbols.join("") == text { @plate.row.text() == text }
+  }
+
+  claim if happening is :jiggle | :grab(_, _) | :frame(_)
+      and symbols_of(old @plate.row.text()) == old @plate.row.symbols() {
+    @plate.row.symbols() == old @plate.row.symbols()
+  }
+
   // Nothing sets back a letter's recovery, apart from a frame in which it's pulled.
   spec elapsed = if happening is :frame(count) { count } else { 0 }
   claim every before in old @plate.row.letters {
