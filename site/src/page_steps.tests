@@ -22,12 +22,12 @@ pub fn drawn_extent(tab: BrowserTab, at: Int) -> Extent {
   Extent { left: xs[0], right: xs[xs.size - 1], top: ys[0], bottom: ys[ys.size - 1] }
 }
 
+pub fn symbol_at(tab: BrowserTab, at: Int) -> Text {
+  tab.attribute(css(letter_at(at)), "data-symbol") else panic("the letter has no symbol")
+}
+
 pub fn spelled(tab: BrowserTab) -> Text {
-  List
-    .filled_by(tab.count(css(".served > .letter")), at => {
-      tab.attribute(css(letter_at(at)), "data-symbol") else panic("the letter has no symbol")
-    })
-    .join("")
+  List.filled_by(tab.count(css(".served > .letter")), at => symbol_at(tab, at)).join("")
 }
 
 // Both the box and the plate have this text.

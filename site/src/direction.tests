@@ -1,0 +1,68 @@
+import test_tabs { BrowserTab, css, open_tab, wait }
+import ./page_steps {
+  drawn_extent, drawn_points, expect_words, open_settled, pull_up, replace_words, stage, symbol_at,
+}
+
+const warning = "Part of this may read backward on the plate."
+
+// The symbols that can be seen on the plate, from its left end to its right.
+fn from_left(tab: BrowserTab) -> List<Text> {
+  var seen = List<(F64, Text)>()
+  for at in 0..tab.count(css(".served > .letter")) {
+    if drawn_points(tab, at).is_empty() { continue }
+    seen.push((drawn_extent(tab, at).left, symbol_at(tab, at)))
+  }
+
+  seen.sorted_by(it => it.0).map(it => it.1)
+}
+
+test "Hebrew runs from the right, and a letter that's set down at the left is its last"
+    with test_tabs {
+  set_time_limit(120s)
+  tab = open_settled("/#caramel/")
+  tab.type("Your words", "שלום")
+  wait(3s)
+  expect from_left(tab).reversed().join("") == "שלום"
+  expect tab.attribute("Your words", "dir") == "rtl"
+  pull_up(tab, 1, 200.0)
+  tab.point_at(stage(), drawn_extent(tab, 2).left - 20.0, -60.0)
+  tab.pointer_up()
+  expect_words(tab, "שוםל")
+  wait(3s)
+  expect from_left(tab).reversed().join("") == "שוםל"
+  tab.click("Undo")
+  expect_words(tab, "שלום")
+}
+
+test "Arabic runs from the right after an emoji, and grows at its left end" with test_tabs {
+  set_time_limit(120s)
+  tab = open_settled("/#caramel/")
+  tab.type("Your words", "🎂 مرحبا")
+  wait(6s)
+  expect from_left(tab).reversed().join("") == "🎂مرحبا" and not tab.is_visible(warning)
+  before = [0, 2, 3, 4, 5, 6].map(at => (at, drawn_extent(tab, at).left))
+  tab.press("!")
+  wait(4s)
+  expect from_left(tab).reversed().join("") == "🎂مرحبا!"
+  for (at, left) in before { expect drawn_extent(tab, at).left.is_near(left, 2.0) }
+  replace_words(tab, "40!")
+  wait(4s)
+  expect from_left(tab) == ["4", "0", "!"] and not tab.is_visible(warning)
+}
+
+test "mixed text gets a warning, and an edit that turns the row round keeps its letters"
+    with test_tabs {
+  set_time_limit(120s)
+  tab = open_settled("/#caramel/")
+  tab.type("Your words", "Hi שלום")
+  wait(3s)
+  expect from_left(tab).join("") == "Hiשלום" and tab.texts(css("header p")) == [warning]
+  before = List.filled_by(4, at => drawn_points(tab, 3 + at))
+  replace_words(tab, "שלום")
+  expect List.filled_by(4, at => drawn_points(tab, at)) == before
+  wait(4s)
+  expect from_left(tab).reversed().join("") == "שלום" and not tab.is_visible(warning)
+  tab.paste("Your words", " 40")
+  expect_words(tab, "שלום 40")
+  expect tab.texts(css("header p")) == [warning]
+}
