@@ -66,3 +66,37 @@ test "mixed text gets a warning, and an edit that turns the row round keeps its 
   expect_words(tab, "שלום 40")
   expect tab.texts(css("header p")) == [warning]
 }
+
+// Each kind has some characters that could be taken for another kind.
+table Kind         | samples: Str {
+  hebrew_or_arabic | "ש|ם|שָׁ|\u{fb2a}|م|بَ|پ|\u{fefb}|\u{640}"
+  other_letter     | "H|i|é|ж|字|ℵ"
+  digit            | "4|٤|۴|४"
+  neither          | " |!|؟|׳|🎂|ℹ\u{fe0f}|🇸🇪|\u{200e}|\u{200f}|\u{3164}"
+}
+
+test "the first letter sets the direction of the row and the box, and a mixture gets the warning" (
+  picks: [(Kind, u8); 4],
+) with test_tabs {
+  set_time_limit(120s)
+  tab = open_tab("/#caramel/")
+  var kinds = List<Kind>(), symbols = List<Text>()
+  for (kind, choice) in picks {
+    samples = kind.samples.split('|').list()
+    kinds.push(kind)
+    symbols.push(samples[Int(choice) % samples.size])
+
+    // On a clean plate, each letter starts straight above its place.
+    tab.type("Your words", "")
+    tab.paste("Your words", symbols.join(""))
+    seen = symbols.filter(symbol => symbol is not " " | "\u{200e}" | "\u{200f}" | "\u{3164}")
+    is_warned = tab.texts(css("header p")) == [warning]
+    if kinds.first_where(it => it is :hebrew_or_arabic | :other_letter) == :hebrew_or_arabic {
+      expect from_left(tab) == seen.reversed() and tab.attribute("Your words", "dir") == "rtl"
+      expect is_warned == (kinds.has(:other_letter) or kinds.has(:digit))
+    } else {
+      expect from_left(tab) == seen and tab.attribute("Your words", "dir") == "ltr"
+      expect is_warned == kinds.has(:hebrew_or_arabic)
+    }
+  }
+}

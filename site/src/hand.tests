@@ -180,3 +180,21 @@ test "sand hardly stretches, and honey stretches further than pudding can" {
   hand.advance(edit plate, steps_per_second)
   expect plate.row.text() == text and (top.y - top_of(plate, 0).y).is_near(rise, 2.0)
 }
+
+test "in a right-to-left row, a letter shoves its neighbor, and the row parts under a carried one" {
+  var plate = settled("שלום"), hand = holding(plate, 1)
+  before = plate.row.letters[2].body.origin.x
+  hand.move_to(edit plate, top_of(plate, 1) + Vector { x: -120.0 })
+  hand.advance(edit plate, steps_per_second)
+  expect plate.row.letters[2].body.origin.x < before - 5.0
+
+  hand.move_to(edit plate, Vector { y: -300.0 })
+  hand.advance(edit plate, 3 * steps_per_second)
+  (vav, mem) = (plate.row.letters[1].body.origin.x, plate.row.letters[2].body.origin.x)
+  hand.move_to(edit plate, Vector { x: (vav + mem) / 2.0, y: -80.0 })
+  hand.advance(edit plate, 3 * steps_per_second)
+
+  // A dollop is 84 wide, and its stroke adds 27.
+  gap = plate.row.letters[1].body.origin.x - plate.row.letters[2].body.origin.x - (vav - mem)
+  expect gap.is_near(111.0, 5.0)
+}

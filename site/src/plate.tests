@@ -123,13 +123,20 @@ fn seated_beads(plate: Plate) -> List<Vector> {
   })
 }
 
+test "neighbors tuck in alike, whichever way the row runs" (choices: [u8; 8]) {
+  shapes = symbols_of(every_shape + "    ")
+  symbols = ["ж"] + choices.map(choice => shapes[Int(choice) % shapes.size]) + ["ש"]
+  (rightward, leftward) = (Plate(symbols.join("")), Plate(symbols.reversed().join("")))
+  for at, x in origins(leftward).reversed() { expect x.is_near(origins(rightward)[at], 0.001) }
+}
+
 test "no invisible character changes what's served, wherever it's put" (choice: u16, place: u8) {
   unseen = List
     .filled_by(0x10000, code => code)
     .filter_map(code => Char.of(code))
     .filter(char => { unicode.is_default_ignorable(char) })
 
-  var symbols = symbols_of("To A♥.")
+  var symbols = symbols_of(each("To A♥.", "שלום ♥."))
   plain = Plate(symbols.join(""))
   symbols.insert(Int(place) % (symbols.size + 1), "{unseen[Int(choice) % unseen.size]}")
   expect seated_beads(Plate(symbols.join(""))) == seated_beads(plain)

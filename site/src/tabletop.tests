@@ -1,4 +1,5 @@
 import random
+import unicode
 import ./body { Body }
 import ./glyph { symbols_of, thickness }
 import ./row { Letter, max_letters }
@@ -10,7 +11,7 @@ const special_words: List<Text> = [
 
 // Any of the typeface's symbols can be next to any other, and so can two materials.
 fn drawn_text(seed: u64, size: Int) -> List<Text> {
-  choices = symbols_of(every_shape + "    字ễŠŽ")
+  choices = symbols_of(every_shape + "    字ễŠŽשم")
   var dice = random.new(seed), symbols = List<Text>()
   while symbols.size < size {
     pool = if dice.below(12) == 0 { special_words } else { choices }
@@ -24,6 +25,12 @@ fn drawn_text(seed: u64, size: Int) -> List<Text> {
   symbols[..size]
 }
 
+// This is 1 if a text of these tests should run toward the right, and -1 if toward the left.
+fn heading(symbols: [Text]) -> F64 {
+  first = symbols.first_where(symbol => symbol.chars.any(char => unicode.is_letter(char)))
+  if first is some("ש" | "م") { -1.0 } else { 1.0 }
+}
+
 type Place = Int where 0 <= it < max_letters
 data Aim { letter: Place, bead: u8 }
 
@@ -33,6 +40,7 @@ type Move =
   | throw_away(Aim)
   | set_down(Aim, before: Place)
   | type_over(Place, seed: u64)
+  | turn_round
   | jiggle
 
 // Returns false if there's no letter there to hold.
@@ -55,8 +63,9 @@ fn Tabletop.play(edit self, move: Move, edit model: List<Text>) {
     :throw_away(aim) => if @take_hold(aim, out) { _ = model.remove(aim.letter) }
     :set_down(aim, before) => if @take_hold(aim, out) {
       next = @plate.row.letters.get(before)
-      x = next.map(letter => @plate.seating.seat_of(letter).x - 1.0)
-        else (@plate.seating.right + 1.0)
+      onward = heading(@plate.row.symbols())
+      end = if onward > 0.0 { @plate.seating.right } else { @plate.seating.left }
+      x = next.map(letter => @plate.seating.seat_of(letter).x - onward) else (end + onward)
       @apply(:drag(Vector { x, y: -60.0 }))
       @apply(:frame(40))
       symbol = model.remove(aim.letter)
@@ -66,6 +75,10 @@ fn Tabletop.play(edit self, move: Move, edit model: List<Text>) {
       (from, to) = (min(place, model.size), min(place + 6, model.size))
       model = model[..from] + drawn_text(seed, max_letters - model.size + to - from) + model[to..]
       @apply(:typing(model.join(""), 0))
+    }
+    :turn_round => {
+      model[0] = if heading(model) > 0.0 { "ש" } else { "W" }
+      @apply(:typing(model.join(""), model.size - 1))
     }
     :jiggle => @apply(:jiggle)
   }
@@ -114,7 +127,10 @@ test "a full row of any text follows its gestures, and comes to rest in order an
   scene.settle()
   bodies =
     scene.plate.row.letters.map(letter => letter.body).filter(body => not body.beads.is_empty())
-  for at in 1..bodies.size { expect bodies[at - 1].origin.x < bodies[at].origin.x }
+  for at in 1..bodies.size {
+    expect (bodies[at].origin.x - bodies[at - 1].origin.x) * heading(model) > 0.0
+  }
+
   for body in bodies {
     expect body.beads.all(bead => bead.bend.length() < thickness)
   }
@@ -153,7 +169,7 @@ test "a letter that's let go where it was taken from is never lost" (
 
 test "each letter of a full row can be taken, and set down at either end" {
   set_time_limit(120s)
-  start = symbols_of("abcdefghijklmnopqrstuvwxyz.'🎂7")
+  start = symbols_of("{each("a", "ש")}bcdefghijklmnopqrstuvwxyz.'🎂7")
   var landed = Tabletop(start.join(""))
   landed.settle()
   for at in 0..max_letters {
