@@ -71,6 +71,7 @@ view Words() {
       autocomplete="off"
       autocapitalize="off"
       spellcheck="false"
+      dir={kitchen.serving.plate.seating.direction.name}
       value={kitchen.text}
       on.input={edit_words(value, caret: event.selection?.1 else value.size)}
     />

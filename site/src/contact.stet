@@ -1,5 +1,6 @@
 // How neighbors press on each other.
 import ./body { Body }
+import ./direction { Direction }
 import ./glyph { thickness }
 import ./row { Row }
 import ./springs { step_seconds }
@@ -21,7 +22,7 @@ fn Touch.with_friction(self, left: Body, right: Body) -> Vector {
   @push + slip * min(@push.x * stickiness, most_friction)
 }
 
-pub fn press_neighbors(edit served: Row) {
+pub fn press_neighbors(edit served: Row, way: Direction) {
   claim served.symbols() == old served.symbols()
   claim served.has_same_letters(old served)
 
@@ -30,19 +31,20 @@ pub fn press_neighbors(edit served: Row) {
     served.letters[at].body.steps_left_alone == (old served).letters[at].body.steps_left_alone
   }
 
-  var previous: (Int, List<Vector>)? = none
+  beads = served.letters.map(letter => letter.body.positions())
+  var previous: Int? = none
   for at in 0..served.letters.size {
-    beads = served.letters[at].body.positions()
-    if beads.is_empty() { continue }
-    if previous is some((before, beads_before)) {
-      for touch in touches(beads_before, beads) {
-        push = touch.with_friction(served.letters[before].body, served.letters[at].body)
-        served.move_body(before, (edit body) => body.nudge(touch.left, -push))
-        served.move_body(at, (edit body) => body.nudge(touch.right, push))
+    if beads[at].is_empty() { continue }
+    if previous is some(earlier) {
+      (left, right) = way.left_and_right(earlier, at)
+      for touch in touches(beads[left], beads[right]) {
+        push = touch.with_friction(served.letters[left].body, served.letters[right].body)
+        served.move_body(left, (edit body) => body.nudge(touch.left, -push))
+        served.move_body(right, (edit body) => body.nudge(touch.right, push))
       }
     }
 
-    previous = (at, beads)
+    previous = at
   }
 }
 

@@ -1,4 +1,5 @@
 // Phrases that turn into something else when one letter is plucked, and what the page says of them.
+import ./direction { may_read_backward }
 import ./glyph { symbols_of }
 import ./material { special_words }
 
@@ -12,6 +13,7 @@ pub table Dish | phrase: Str   | tip: Str {
 }
 
 pub fn caption_for(text: Str) -> Text {
+  if may_read_backward(text) { return "Part of this may read backward on the plate." }
   if Dish.all.first_where(dish => dish.phrase == text) is some(dish) { return dish.tip }
   if special_words(symbols_of(text)).last() is some(word) {
     return "“{word.text}” {word.material.remark}."

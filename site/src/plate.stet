@@ -2,6 +2,7 @@
 import ./body { Grip, is_within }
 import ./contact
 import ./crumbs { Crumbs }
+import ./direction { direction_of }
 import ./glyph { symbols_of, thickness }
 import ./matching { Kept, is_matching }
 import ./row { Letter, Row, max_letters }
@@ -24,6 +25,8 @@ pub type Plate {
   quiet_steps: Int = 0,
 }
   claim every letter in @row.letters { @seating.has_seat(letter.id) }
+  // Whatever changes the text also turns the row round, if it has to.
+  claim @seating.direction == direction_of(@row.text())
 
 pub fn Plate.new(text: Str) -> Plate {
   claim result.row.symbols() == symbols_of(text)[..min(symbols_of(text).size, max_letters)]
@@ -55,6 +58,7 @@ pub fn Plate.retype(
   }
 
   // Dropping the new letters and flicking away the old ones leaves the row's promises standing.
+  claim @row.is_edit_of(old @row)
   claim is_matching(result, old @row.symbols(), @row.symbols())
   claim every pair in result {
     identical(@row.letters[pair.to], (old @row.letters)[pair.from])
@@ -80,6 +84,7 @@ pub fn Plate.retype(
 // Taking out, putting in or cutting off letters can bring two together that the box shows as one
 // character, such as the halves of a flag.
 pub fn Plate.join_characters(edit self) {
+  claim @row.is_edit_of(old @row)
   claim if symbols_of(old @row.text()) == old @row.symbols() { identical(self, old self) }
   claim if symbols_of(old @row.text()).size <= max_letters {
     @row.symbols() == symbols_of(old @row.text())
@@ -99,6 +104,13 @@ spec fn only_adds(before: [Text], after: [Text], tail: Int) -> Bool {
 
 // Each new letter starts higher than the last, so that a phrase lands in reading order.
 fn Plate.lift_new_letters(edit self, kept: [Kept]) {
+  claim @row.symbols() == old @row.symbols() and @row.has_same_letters(old @row)
+  claim every pair in kept {
+    if 0 <= pair.to < @row.letters.size {
+      identical(@row.letters[pair.to], (old @row.letters)[pair.to])
+    }
+  }
+
   var height = drop_height
   for at in 0..@row.letters.size {
     if kept.any(pair => pair.to == at) { continue }
@@ -199,10 +211,17 @@ pub fn Plate.pluck(edit self, at: Int) -> Letter {
 pub fn Plate.opening_at(self, point: Vector, taken_from: Vector) -> Int? {
   claim if result is some(at) { 0 <= at <= @row.letters.size < max_letters }
 
+  // At the left end, a letter is the first of a left-to-right row and the last of a right-to-left
+  // one.
+  claim if result is some(at)
+      and (every letter in @row.letters { point.x < @seating.seat_of(letter).x }) {
+    at == if @seating.direction == :ltr { 0 } else { @row.letters.size }
+  }
+
   is_over_row = is_in_span(point.x, @seating.left - 150.0, @seating.right + 150.0, taken_from.x)
     and is_in_span(point.y, -140.0, 70.0, taken_from.y)
   if not is_over_row or @row.letters.size == max_letters { return none }
-  @row.letters.count(letter => @seating.seat_of(letter).x < point.x)
+  @row.letters.count(letter => @seating.direction.is_before(@seating.seat_of(letter).x, point.x))
 }
 
 // The span from `low` to `high` is widened to take in `also`, with a stroke's thickness to spare.
@@ -275,7 +294,7 @@ fn Plate.step(edit self, handling: Handling) {
   claim @row.has_same_letters(old @row)
   claim have_rested(old @row, @row, handling, 1)
 
-  contact.press_neighbors(edit @row)
+  contact.press_neighbors(edit @row, @seating.direction)
   step_letters(edit @row, @seating, handling)
   for edit letter in @leftovers { letter.move_body((edit body) => body.step(none, none)) }
   @leftovers.retain(letter => letter.body.origin.y < out_of_sight)
@@ -291,7 +310,7 @@ fn step_letters(edit served: Row, seats: Seating, handling: Handling) {
   for at in 0..served.letters.size {
     var seat = seats.seat_of(served.letters[at])
     if handling is :parted(gap, width) {
-      seat.x += if at < gap { -width / 2.0 } else { width / 2.0 }
+      seat.x += seats.direction.sign * if at < gap { -width / 2.0 } else { width / 2.0 }
     }
 
     grip = handling.grip_on(served.letters[at])

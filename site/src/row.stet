@@ -52,6 +52,14 @@ pub spec fn Row.has_same_letters(self, before: Row) -> Bool {
     })
 }
 
+// Each letter is either new, or just as it was in the earlier row.
+pub spec fn Row.is_edit_of(self, before: Row) -> Bool {
+  @next_id >= before.next_id
+    and (every letter in @letters {
+      letter.id >= before.next_id or (any kept in before.letters { identical(kept, letter) })
+    })
+}
+
 // Makes the row spell `symbols`, and returns which letters it kept.
 pub fn Row.retype(
   edit self,

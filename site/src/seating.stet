@@ -1,5 +1,6 @@
 // Works out where each letter of a row belongs on the plate.
 import ./body { Seat }
+import ./direction { Direction, direction_of }
 import ./glyph { Glyph, thickness, visible_part }
 import ./material { materials_of }
 import ./row { Letter }
@@ -9,9 +10,17 @@ const spacing = thickness + 4.0
 const space_width = 50.0
 
 // The seats are found by a letter's id, and the row reaches from `left` to `right`.
-pub type Seating { seats: Map<Int, Seat>, pub readonly left: F64, pub readonly right: F64 }
+pub type Seating {
+  seats: Map<Int, Seat>,
+  pub readonly direction: Direction,
+  pub readonly left: F64,
+  pub readonly right: F64,
+}
 
-pub fn Seating.new() -> Seating { Seating { seats: Map(), left: 0.0, right: 0.0 } }
+pub fn Seating.new() -> Seating {
+  Seating { seats: Map(), direction: :ltr, left: 0.0, right: 0.0 }
+}
+
 fn Seating.middle(self) -> F64 { (@left + @right) / 2.0 }
 
 pub spec fn Seating.has_seat(self, id: Int) -> Bool { @seats.has(id) }
@@ -26,16 +35,26 @@ pub fn Seating.seat_of(self, letter: Letter) -> Seat {
 // either end moves none of them.
 pub fn Seating.rearrange(edit self, letters: [Letter]) {
   claim every letter in letters { @has_seat(letter.id) }
+  claim @direction == direction_of(letters.map(letter => letter.symbol).join(""))
 
-  materials = materials_of(letters.map(letter => letter.symbol))
-  var seats = Map<Int, Seat>(), shifts = List<F64>(), x = 0.0, right = 0.0
+  symbols = letters.map(letter => letter.symbol)
+  materials = materials_of(symbols)
+  way = direction_of(symbols.join(""))
+  var seats = Map<Int, Seat>(), shifts = List<F64>(), x = 0.0, end = 0.0
   var previous: Int? = none
   for at, letter in letters {
     // An invisible character takes no room, and shares the seat before it.
     if not visible_part(letter.symbol).is_empty() {
       mold = letter.body.glyph
-      x += previous.map(it => advance(letters[it].body.glyph, mold)) else mold.half_width()
-      right = x + mold.half_width()
+      distance = if previous is some(earlier) {
+        (left, right) = way.left_and_right(earlier, at)
+        advance(letters[left].body.glyph, letters[right].body.glyph)
+      } else {
+        mold.half_width()
+      }
+
+      x += way.sign * distance
+      end = x + way.sign * mold.half_width()
       previous = at
     }
 
@@ -43,9 +62,14 @@ pub fn Seating.rearrange(edit self, letters: [Letter]) {
     if @seats.get(letter.id) is some(before) { shifts.push(before.x - x) }
   }
 
-  shift = if shifts.is_empty() { @middle() - right / 2.0 } else { shifts.sum() / F64(shifts.size) }
+  shift = if shifts.is_empty() { @middle() - end / 2.0 } else { shifts.sum() / F64(shifts.size) }
   for _, edit seat in seats { seat.x += shift }
-  self = Seating { seats, left: shift, right: shift + right }
+  self = Seating {
+    seats,
+    direction: way,
+    left: shift + min(end, 0.0),
+    right: shift + max(end, 0.0),
+  }
 }
 
 // Each letter has a lean of its own for life, and neighbors mostly lean opposite ways. One that an

@@ -55,6 +55,14 @@ pub fn Tabletop.apply(edit self, happening: Happening) {
     :frame(steps) => @hand.advance(edit @plate, steps)
   }
 
+  prove every before in old @plate.row.letters {
+    every after in @plate.row.letters {
+      if after.id == before.id and not @hand.is_pulling(after.id) {
+        after.body.has_rested(before.body, elapsed)
+      }
+    }
+  }
+
   if happening is not :frame(_) { @plate.join_characters() }
 }
 

@@ -144,6 +144,23 @@ test "a full row of any text follows its gestures, and comes to rest in order an
   }
 }
 
+test "a full row of any one material turns round, with every letter kept" {
+  set_time_limit(120s)
+  word = each("م", "W", " ice", " air", " dry", " melt")
+  rest = unicode.first_graphemes(word.repeat(max_letters), max_letters - 1)
+  var scene = Tabletop("H{rest}")
+  scene.settle()
+  for first in ["ש", "H"] {
+    before = copy scene.plate.row.letters
+    scene.apply(:typing("{first}{rest}", max_letters - 1))
+    expect scene.plate.row.letters[1..] == before[1..]
+    scene.settle()
+    seen = scene.plate.row.letters.filter(letter => letter.symbol != " ")
+    places = seen.map(letter => letter.body.origin.x * heading([first]))
+    expect places == places.sorted()
+  }
+}
+
 test "a letter that's let go where it was taken from is never lost" (
   seed: u64,
   size: Place,
