@@ -1,5 +1,6 @@
 // These need layout, so they run in Chromium, which can be slow to start.
 import test_tabs { BrowserTab, becomes_true, css, open_tab, wait }
+import ./glyph { thickness }
 import ./page_steps { drawn_extent, drawn_top, expect_words, open_settled, pull_up, stage }
 
 with test_tabs
@@ -91,6 +92,29 @@ test "a plucked letter can be set down at the other end, and one Undo takes that
   expect drawn_extent(tab, 6).bottom.is_near(0.0, 3.0)
   tab.click("Undo")
   expect_words(tab, "dessert")
+}
+
+test "a letter that's let go over the empty right end of the dish is set down there" {
+  set_time_limit(120s)
+  tab = open_settled("/#caramel/Happy birthday, Mum")
+  end = drawn_extent(tab, 18).right
+  pull_up(tab, 17, 200.0)
+
+  // The m's end can be taken as the middle of its stroke, or the edge.
+  tab.point_at(stage(), end + 100.0 + each(0.0, thickness / 2.0), -40.0)
+  tab.pointer_up()
+  expect_words(tab, "Happy birthday, Mmu")
+}
+
+test "a wide letter is set down just before the row, unless it's too high" {
+  set_time_limit(120s)
+  (height, text) = each((60.0, "WWWhello"), (300.0, "WWhello"))
+  tab = open_settled("/#caramel/WWWhello")
+  start = drawn_extent(tab, 0).left
+  pull_up(tab, 1, 200.0)
+  tab.point_at(stage(), start - 30.0, -height)
+  tab.pointer_up()
+  expect_words(tab, text)
 }
 
 test "the page fits a phone, and a longer caption doesn't move the picture" {
