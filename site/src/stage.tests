@@ -2,6 +2,7 @@
 import test_tabs { BrowserTab, becomes_true, css, open_tab, wait }
 import ./glyph { thickness }
 import ./page_steps { drawn_extent, drawn_top, expect_words, open_settled, pull_up, stage }
+import ./vector { Vector }
 
 with test_tabs
 
@@ -115,6 +116,53 @@ test "a wide letter is set down just before the row, unless it's too high" {
   tab.point_at(stage(), start - 30.0, -height)
   tab.pointer_up()
   expect_words(tab, text)
+}
+
+// The point at this angle on one of the dish's ovals as the browser draws it, moved out by
+// `beyond`.
+fn on_rim(tab: BrowserTab, oval: Str, degrees: F64, beyond: F64) -> Vector {
+  view_box = tab.attribute(stage(), "viewBox") else panic("the picture has no view box")
+  [left, top, width, height] = view_box.words().list().filter_map(word => word.to_float())
+    else panic("the view box isn't four numbers")
+  (picture, box) = (tab.bounding_box(stage()), tab.bounding_box(css(oval)))
+  scale = max(width / picture.width, height / picture.height)
+  (across, down) = (degrees.to_radians().cos(), degrees.to_radians().sin())
+  x = box.x + box.width * (1.0 + across) / 2.0 - picture.x - picture.width / 2.0
+  y = box.y + box.height * (1.0 + down) / 2.0 - picture.y - picture.height / 2.0
+  Vector {
+    x: left + width / 2.0 + x * scale + across * beyond,
+    y: top + height / 2.0 + y * scale + down * beyond,
+  }
+}
+
+test "a letter is set down all round the rim of the dish that's drawn, and above it" {
+  set_time_limit(5m)
+  size = each(1, 8, 30)
+  tab = open_settled("/#caramel/{"W".repeat(size)}")
+  for degrees in 0..360 by 30 {
+    for (oval, is_above) in [(".dish", false), (".dish-edge", false), (".dish", true)] {
+      pull_up(tab, size / 2, 200.0)
+      expect tab.count(css(".carried")) == 1
+      point = on_rim(tab, oval, F64(degrees), -3.0)
+      tab.point_at(stage(), point.x, if is_above { -135.0 } else { point.y })
+      tab.pointer_up()
+      expect tab.value("Your words") == "W".repeat(size)
+
+      // The dish is still gliding after this letter when the next is taken.
+      wait(200ms)
+    }
+  }
+}
+
+test "a letter is lost just in front of the dish" {
+  set_time_limit(120s)
+  size = each(1, 30)
+  tab = open_settled("/#caramel/{"W".repeat(size)}")
+  pull_up(tab, 0, 200.0)
+  point = on_rim(tab, ".dish-edge", 70.0, 5.0)
+  tab.point_at(stage(), point.x, point.y)
+  tab.pointer_up()
+  expect_words(tab, "W".repeat(size - 1))
 }
 
 test "the page fits a phone, and a longer caption doesn't move the picture" {
