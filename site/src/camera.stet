@@ -1,4 +1,5 @@
 // Keeps the row in the middle of the picture. The camera moves so that the letters needn't.
+import ./dish_shape { DishShape }
 import ./plate { Plate }
 import ./vector { Vector }
 
@@ -29,6 +30,10 @@ pub fn Camera.glide_toward(edit self, goal: Camera, seconds: F64) {
   @middle += (goal.middle - @middle) * share
   @reach += (goal.reach - @reach) * share
   if @middle.is_near(goal.middle, 0.05) and @reach.is_near(goal.reach, 0.05) { self = goal }
+}
+
+pub fn Camera.dish(self) -> DishShape {
+  DishShape { middle: @middle, reach: @reach, depth: 56.0 + @reach * 0.035 }
 }
 
 fn Camera.width(self) -> F64 { 2.0 * (@reach + margin) }

@@ -1,6 +1,7 @@
 // What a pointer does to the plate: it pokes a letter, stretches it, plucks it out and puts it
 // back.
 import ./body { Grip }
+import ./dish_shape { DishShape }
 import ./glyph { thickness }
 import ./plate { Handling, Plate }
 import ./row { Letter }
@@ -8,8 +9,9 @@ import ./vector { Vector }
 
 const poke_distance = 8.0
 
-// The letter is named by its id, since the text may be edited while it's held.
-data Pull { id: Int, grip: Grip, start: Vector, has_moved: Bool = false }
+// The letter is named by its id, since the text may be edited while it's held. The dish stays
+// where it was at the press, since the camera waits for the hand.
+data Pull { id: Int, grip: Grip, start: Vector, dish: DishShape, has_moved: Bool = false }
 
 fn Pull.toward(self, target: Vector) -> Pull { Pull { ..self, grip: Grip { ..@grip, target } } }
 
@@ -21,7 +23,7 @@ pub spec fn Hand.goes_with(self, plate: Plate) -> Bool {
 }
 
 // Takes hold of the nearest bead, if there's one within reach.
-pub fn Hand.grab(edit self, plate: Plate, point: Vector, reach: F64) {
+pub fn Hand.grab(edit self, plate: Plate, point: Vector, reach: F64, dish: DishShape) {
   claim if old self is not :empty {
     identical(self, old self)
   } else {
@@ -41,7 +43,8 @@ pub fn Hand.grab(edit self, plate: Plate, point: Vector, reach: F64) {
       distance = (position - point).length()
       if distance >= nearest { continue }
       nearest = distance
-      self = :pulling(Pull { id: letter.id, grip: Grip { bead, target: position }, start: point })
+      grip = Grip { bead, target: position }
+      self = :pulling(Pull { id: letter.id, grip, start: point, dish })
     }
   }
 }
@@ -116,7 +119,7 @@ pub fn Hand.let_go(edit self, edit plate: Plate) {
   // and the end of a stretch or a poke keeps the spelling.
   claim if old self is :carrying(letter, pull) {
     before = old plate.row.letters
-    match (old plate).opening_at(pull.grip.target, pull.start) {
+    match (old plate).opening_at(pull.grip.target, pull.start, pull.dish) {
       some(at) => identical(plate.row.letters, before[..at] + [letter] + before[at..])
       none => identical(plate.row.letters, before)
     }
@@ -126,7 +129,7 @@ pub fn Hand.let_go(edit self, edit plate: Plate) {
 
   match replace(edit self, :empty) {
     :empty => {}
-    :carrying(letter, pull) => match plate.opening_at(pull.grip.target, pull.start) {
+    :carrying(letter, pull) => match plate.opening_at(pull.grip.target, pull.start, pull.dish) {
       some(at) => plate.insert(at, letter)
       none => plate.discard(letter)
     }
@@ -161,7 +164,7 @@ fn Hand.handling(self, plate: Plate) -> Handling {
     :empty => :untouched
     :pulling(pull) => :pulled(pull.id, pull.grip)
     :carrying(letter, pull) => {
-      at = plate.opening_at(pull.grip.target, pull.start) else return :untouched
+      at = plate.opening_at(pull.grip.target, pull.start, pull.dish) else return :untouched
       :parted(at, 2.0 * letter.body.glyph.half_width() + thickness)
     }
   }

@@ -1,4 +1,4 @@
-import ./samples { settled }
+import ./samples { dish_under, settled }
 import ./springs { steps_per_second }
 
 fn top_of(plate: Plate, at: Int) -> Vector {
@@ -7,7 +7,7 @@ fn top_of(plate: Plate, at: Int) -> Vector {
 
 fn holding(plate: Plate, at: Int) -> Hand {
   var hand = Hand.empty
-  hand.grab(plate, top_of(plate, at), reach: 40.0)
+  hand.grab(plate, top_of(plate, at), reach: 40.0, dish: dish_under(plate))
   hand
 }
 
@@ -60,7 +60,8 @@ test "pulling a letter sideways shoves its neighbor" {
 
 test "a grab at thin air holds nothing" {
   var hand = Hand.empty
-  hand.grab(settled("jam"), Vector { y: -250.0 }, reach: 40.0)
+  plate = settled("jam")
+  hand.grab(plate, Vector { y: -250.0 }, reach: 40.0, dish: dish_under(plate))
   expect hand is :empty
 }
 
@@ -99,6 +100,34 @@ test "a carried letter follows the hand, and is lost if it's let go clear of the
   expect (letter.body.position(pull.grip.bead) - Vector { x, y }).length() < 1.0
   hand.let_go(edit plate)
   expect plate.row.text() == "jm"
+}
+
+test "a letter goes to the nearest opening from the dish, above it or near the row, and nowhere else" {
+  set_time_limit(120s)
+  (text, at) = each(("i", 0), ("Émile", 0), ("WWWhello", 1), ("Happy birthday, dear Grandma!!", 29))
+  var plate = settled(text), hand = holding(plate, at)
+  (dish, start) = (dish_under(plate), top_of(plate, at))
+  id = plate.row.letters[at].id
+  hand.move_to(edit plate, start + Vector { y: -200.0 })
+  ceiling = min(-140.0, start.y - 27.0)
+  left = min(plate.seating.left - 150.0, start.x - 27.0)
+  right = max(plate.seating.right + 150.0, start.x + 27.0)
+  for column in -40..=40 {
+    across = F64(column) / 32.5
+    x = dish.middle + across * dish.reach
+    for y in List.filled_by(80, step => F64(step) * 6.0 - 260.5) {
+      var dropped = copy plate, holder = copy hand
+      holder.move_to(edit dropped, Vector { x, y })
+      holder.let_go(edit dropped)
+      is_by_dish = across.abs() < 1.0 and y < 27.0 + dish.depth * (1.0 - across * across).sqrt()
+      is_by_row = left < x < right and y < 70.0
+      place = dropped.row.index_of(id)
+      expect (place is not none) == (y > ceiling and (is_by_dish or is_by_row))
+      for other, letter in plate.row.letters {
+        if place is some(to) { expect (other < to) == (plate.seating.seat_of(letter).x < x) }
+      }
+    }
+  }
 }
 
 test "a tall or floating letter that's held by its top can be put back where it stood" {
@@ -150,7 +179,8 @@ test "whatever is done to them, the letters come to rest in order and in shape" 
     match move {
       :typing(phrase) => plate.retype(phrase.text)
       :grab(choice) => if plate.row.letters.get(Int(choice) % 7) is some(letter) {
-        hand.grab(plate, letter.body.origin + Vector { y: -F64(choice) / 2.0 }, reach: 200.0)
+        point = letter.body.origin + Vector { y: -F64(choice) / 2.0 }
+        hand.grab(plate, point, reach: 200.0, dish: dish_under(plate))
       }
       :drag(x, y) => hand.move_to(edit plate, Vector { x: F64(x), y: F64(y) } * 4.0)
       :let_go => hand.let_go(edit plate)

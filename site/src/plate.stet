@@ -3,6 +3,7 @@ import ./body { Grip, is_within }
 import ./contact
 import ./crumbs { Crumbs }
 import ./direction { direction_of }
+import ./dish_shape { DishShape }
 import ./glyph { symbols_of, thickness }
 import ./matching { Kept, is_matching }
 import ./row { Letter, Row, max_letters }
@@ -208,8 +209,13 @@ pub fn Plate.pluck(edit self, at: Int) -> Letter {
 
 // Where in the row a letter would go if it were let go here, or none if it would miss or not fit.
 // The row reaches as far as the letter was taken from, so that it can always be put back.
-pub fn Plate.opening_at(self, point: Vector, taken_from: Vector) -> Int? {
+pub fn Plate.opening_at(self, point: Vector, taken_from: Vector, dish: DishShape) -> Int? {
   claim if result is some(at) { 0 <= at <= @row.letters.size < max_letters }
+
+  // However the row lies, only a full one turns away a letter that's on the dish or low over it.
+  claim if dish.has(point) or (dish.is_under(point) and point.y > -140.0) {
+    result is not none or @row.letters.size == max_letters
+  }
 
   // At the left end, a letter is the first of a left-to-right row and the last of a right-to-left
   // one.
@@ -218,15 +224,16 @@ pub fn Plate.opening_at(self, point: Vector, taken_from: Vector) -> Int? {
     at == if @seating.direction == :ltr { 0 } else { @row.letters.size }
   }
 
+  is_low = is_in_span(point.y, -140.0, 70.0, taken_from.y)
   is_over_row = is_in_span(point.x, @seating.left - 150.0, @seating.right + 150.0, taken_from.x)
-    and is_in_span(point.y, -140.0, 70.0, taken_from.y)
-  if not is_over_row or @row.letters.size == max_letters { return none }
+  is_in_reach = dish.has(point) or (is_low and (is_over_row or dish.is_under(point)))
+  if not is_in_reach or @row.letters.size == max_letters { return none }
   @row.letters.count(letter => @seating.direction.is_before(@seating.seat_of(letter).x, point.x))
 }
 
 // The span from `low` to `high` is widened to take in `also`, with a stroke's thickness to spare.
 fn is_in_span(value: F64, low: F64, high: F64, also: F64) -> Bool {
-  min(low, also - thickness) < value < max(high, also + thickness)
+  (value > low or value > also - thickness) and (value < high or value < also + thickness)
 }
 
 pub fn Plate.insert(edit self, at: Int, take letter: Letter) {

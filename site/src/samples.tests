@@ -1,4 +1,6 @@
 // What several files of tests share.
+import ./camera { Camera }
+import ./dish_shape { DishShape }
 import ./glyph { Glyph }
 import ./plate { Plate }
 import ./springs { step_seconds }
@@ -29,3 +31,5 @@ pub fn settled(text: Str) -> Plate {
   run(edit plate, 8.0)
   plate
 }
+
+pub fn dish_under(plate: Plate) -> DishShape { Camera.framing(plate).dish() }

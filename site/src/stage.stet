@@ -1,5 +1,5 @@
 // The picture: a table, a dish and the letters on it. Its colors are in style.css.
-import ./camera { Camera }
+import ./dish_shape { DishShape, center_y, edge_height }
 import ./kitchen
 import ./letter_view { Pudding, Shadow }
 import ./plate { out_of_sight }
@@ -24,7 +24,7 @@ pub view Stage() {
     on.pointerup={kitchen.release(event)}
     on.pointercancel={kitchen.release(event)}
   >
-    <Table lens={kitchen.lens}/>
+    <Table dish={kitchen.lens.dish()}/>
     <g class="shadows">
       for letter in @letters { <Shadow body={letter.body}/> }
     </g>
@@ -49,19 +49,17 @@ pub view Stage() {
   </svg>
 }
 
-view Table(lens: Camera) {
-  live depth = 56.0 + lens.reach * 0.035
-
-  <g transform="translate({lens.middle} 18)">
-    <g transform="translate(0 {-@depth - 14.0})">
-      <g transform="scale({(lens.reach / 400.0).sqrt()})"><Scenery showing={kitchen.weather}/></g>
+view Table(dish: DishShape) {
+  <g transform="translate({dish.middle} {center_y})">
+    <g transform="translate(0 {-dish.depth - 14.0})">
+      <g transform="scale({(dish.reach / 400.0).sqrt()})"><Scenery showing={kitchen.weather}/></g>
       <rect class="tablecloth" x="-20000" width="40000" height="20000"/>
     </g>
-    <ellipse class="dish-shadow" cy="26" rx={lens.reach * 0.99} ry={@depth}/>
-    <ellipse class="dish-edge" cy="9" rx={lens.reach} ry={@depth}/>
-    <ellipse class="dish" rx={lens.reach} ry={@depth}/>
-    <ellipse class="dish-trim" rx={lens.reach - 15.0} ry={@depth - 7.0}/>
-    <ellipse class="dish-slope" rx={lens.reach - 42.0} ry={@depth - 19.0}/>
-    <ellipse class="dish-well" cy="3" rx={lens.reach - 46.0} ry={@depth - 22.0}/>
+    <ellipse class="dish-shadow" cy="26" rx={dish.reach * 0.99} ry={dish.depth}/>
+    <ellipse class="dish-edge" cy={edge_height} rx={dish.reach} ry={dish.depth}/>
+    <ellipse class="dish" rx={dish.reach} ry={dish.depth}/>
+    <ellipse class="dish-trim" rx={dish.reach - 15.0} ry={dish.depth - 7.0}/>
+    <ellipse class="dish-slope" rx={dish.reach - 42.0} ry={dish.depth - 19.0}/>
+    <ellipse class="dish-well" cy="3" rx={dish.reach - 46.0} ry={dish.depth - 22.0}/>
   </g>
 }

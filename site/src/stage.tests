@@ -139,18 +139,18 @@ test "a letter is set down all round the rim of the dish that's drawn, and above
   set_time_limit(5m)
   size = each(1, 8, 30)
   tab = open_settled("/#caramel/{"W".repeat(size)}")
-  for degrees in 0..360 by 30 {
-    for (oval, is_above) in [(".dish", false), (".dish-edge", false), (".dish", true)] {
-      pull_up(tab, size / 2, 200.0)
-      expect tab.count(css(".carried")) == 1
-      point = on_rim(tab, oval, F64(degrees), -3.0)
-      tab.point_at(stage(), point.x, if is_above { -135.0 } else { point.y })
-      tab.pointer_up()
-      expect tab.value("Your words") == "W".repeat(size)
+  round = List.filled_by(8, eighth => (F64(eighth) * 45.0, false))
+  for (degrees, is_above) in round + [(0.0, true), (180.0, true)] {
+    pull_up(tab, size / 2, 200.0)
+    expect tab.count(css(".carried")) == 1
+    point = on_rim(tab, if degrees < 180.0 { ".dish-edge" } else { ".dish" }, degrees, -3.0)
+    tab.point_at(stage(), point.x, if is_above { -135.0 } else { point.y })
+    wait(100ms)
+    tab.pointer_up()
+    expect tab.value("Your words") == "W".repeat(size)
 
-      // The dish is still gliding after this letter when the next is taken.
-      wait(200ms)
-    }
+    // The dish is still gliding after this letter when the next is taken.
+    wait(100ms)
   }
 }
 

@@ -1,5 +1,6 @@
 // The plate and the hand that's over it. The page changes them only through this type, so a rule
 // that ties the two together holds in whatever order its events come.
+import ./dish_shape { DishShape }
 import ./glyph { symbols_of }
 import ./hand { Hand }
 import ./matching { Kept }
@@ -15,7 +16,7 @@ pub type Happening =
   | typing(text: Text, after_caret: Int)
   | undoing(text: Text, untouched: List<Kept>)
   | jiggle
-  | grab(point: Vector, reach: F64)
+  | grab(point: Vector, reach: F64, dish: DishShape)
   | drag(point: Vector)
   | let_go
   | frame(steps: Size)
@@ -30,7 +31,7 @@ pub fn Tabletop.apply(edit self, happening: Happening) {
     if symbols.size <= max_letters and symbols.join("") == text { @plate.row.text() == text }
   }
 
-  claim if happening is :jiggle | :grab(_, _) | :frame(_)
+  claim if happening is :jiggle | :grab(_, _, _) | :frame(_)
       and symbols_of(old @plate.row.text()) == old @plate.row.symbols() {
     @plate.row.symbols() == old @plate.row.symbols()
   }
@@ -49,7 +50,7 @@ pub fn Tabletop.apply(edit self, happening: Happening) {
     :typing(text, after_caret) => @plate.retype(text, after_caret)
     :undoing(text, untouched) => @plate.retype(text, untouched: untouched)
     :jiggle => @plate.jiggle()
-    :grab(point, reach) => @hand.grab(@plate, point, reach)
+    :grab(point, reach, dish) => @hand.grab(@plate, point, reach, dish)
     :drag(point) => @hand.move_to(edit @plate, point)
     :let_go => @hand.let_go(edit @plate)
     :frame(steps) => @hand.advance(edit @plate, steps)

@@ -3,7 +3,7 @@ import unicode
 import ./body { Body }
 import ./glyph { symbols_of, thickness }
 import ./row { Letter, max_letters }
-import ./samples { accented, every_shape }
+import ./samples { accented, dish_under, every_shape }
 
 const special_words: List<Text> = [
   " ice ", " air ", " dry ", " melt ", "(cold)", "1light2", "-sand,", "/honey!",
@@ -48,7 +48,7 @@ fn Tabletop.take_hold(edit self, aim: Aim, pull: Vector) -> Bool {
   beads = @plate.row.letters.get(aim.letter)?.body.positions() else []
   if beads.is_empty() { return false }
   point = beads[Int(aim.bead) % beads.size]
-  @apply(:grab(point, 50.0))
+  @apply(:grab(point, 50.0, dish_under(@plate)))
   @apply(:drag(point + pull))
   @apply(:frame(40))
   true
@@ -174,7 +174,7 @@ test "a letter that's let go where it was taken from is never lost" (
   for letter in start.plate.row.letters {
     for point in letter.body.positions() {
       var scene = copy start
-      scene.apply(:grab(point, 50.0))
+      scene.apply(:grab(point, 50.0, dish_under(start.plate)))
       scene.apply(:drag(point + Vector { y: -600.0 }))
       expect scene.hand is :carrying(_, _)
       scene.apply(:drag(point))
