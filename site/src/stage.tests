@@ -56,6 +56,33 @@ test "an interrupted touch lets go" {
   expect (drawn_top(tab, 0) - top).length() < 3.0
 }
 
+test "a canceled touch puts its letter back, even from over another opening" {
+  set_time_limit(120s)
+  tab = open_settled("/")
+  (d, t) = (drawn_top(tab, 0), drawn_extent(tab, 6))
+  tab.finger_down(stage(), d.x, d.y)
+  tab.finger_move(stage(), t.right, -60.0)
+  wait(300ms)
+  expect_words(tab, "essert")
+  tab.cancel_touch()
+  expect_words(tab, "dessert")
+  expect tab.is_disabled("Undo")
+}
+
+test "leaving the window puts back a letter that's held high" {
+  set_time_limit(120s)
+  tab = open_settled("/")
+  pull_up(tab, 2, 200.0)
+  wait(500ms)
+  expect_words(tab, "desert")
+  tab.hide()
+  tab.show()
+  tab.pointer_up()
+  wait(500ms)
+  expect_words(tab, "dessert")
+  expect tab.is_disabled("Undo") and tab.address() == "/#caramel/dessert"
+}
+
 test "a second finger can't move or drop what the first is holding" {
   set_time_limit(120s)
   tab = open_settled("/")
