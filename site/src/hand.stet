@@ -2,9 +2,9 @@
 // back.
 import ./body { Grip }
 import ./dish_shape { DishShape }
-import ./glyph { thickness }
+import ./glyph { symbols_of, thickness }
 import ./plate { Handling, Plate }
-import ./row { Letter }
+import ./row { Letter, max_letters }
 import ./vector { Vector }
 
 const poke_distance = 8.0
@@ -15,11 +15,14 @@ data Pull { id: Int, grip: Grip, start: Vector, dish: DishShape, has_moved: Bool
 
 fn Pull.toward(self, target: Vector) -> Pull { Pull { ..self, grip: Grip { ..@grip, target } } }
 
-pub type Hand = empty | pulling(Pull) | carrying(letter: Letter, pull: Pull)
+// Where a carried letter was, and in what text. It has no old place once the text has been edited.
+pub data OldPlace { at: Int, text: Text }
+
+pub type Hand = empty | pulling(Pull) | carrying(letter: Letter, pull: Pull, old_place: OldPlace?)
 
 // A carried letter can be set down on this plate without its id clashing.
 pub spec fn Hand.goes_with(self, plate: Plate) -> Bool {
-  if self is :carrying(letter, _) { plate.row.is_spare(letter.id) } else { true }
+  if self is :carrying(letter, _, _) { plate.row.is_spare(letter.id) } else { true }
 }
 
 // Takes hold of the nearest bead, if there's one within reach.
@@ -32,7 +35,7 @@ pub fn Hand.grab(edit self, plate: Plate, point: Vector, reach: F64, dish: DishS
       :pulling(pull) => any letter in plate.row.letters {
         letter.id == pull.id and 0 <= pull.grip.bead < letter.body.beads.size
       }
-      :carrying(_, _) => false
+      :carrying(_, _, _) => false
     }
   }
 
@@ -52,7 +55,7 @@ pub fn Hand.grab(edit self, plate: Plate, point: Vector, reach: F64, dish: DishS
 pub fn Hand.is_pulling(self, id: Int) -> Bool { self is :pulling(pull) and pull.id == id }
 
 pub spec fn Hand.is_carrying(self, letter: Letter) -> Bool {
-  self is :carrying(held, _) and identical(held, letter)
+  self is :carrying(held, _, _) and identical(held, letter)
 }
 
 // A move to this point would pull the letter further than its material can stand.
@@ -82,11 +85,20 @@ pub fn Hand.move_to(edit self, edit plate: Plate, point: Vector) {
     (old self).would_pop(old plate, at, point)
   }) {
     identical(plate, old plate)
-      and if old self is :carrying(letter, _) {
+      and if old self is :carrying(letter, _, _) {
         @is_carrying(letter)
       } else {
-        self is not :carrying(_, _)
+        self is not :carrying(_, _, _)
       }
+  }
+
+  // A letter that comes out remembers the text that it was in, wherever it's then carried.
+  claim if self is :carrying(_, _, old_place) {
+    if old self is :carrying(_, _, before) {
+      old_place == before
+    } else {
+      old_place is some(place) and place.text == old plate.row.text()
+    }
   }
 
   claim if self is :pulling(pull) { (old self).is_pulling(pull.id) }
@@ -94,7 +106,7 @@ pub fn Hand.move_to(edit self, edit plate: Plate, point: Vector) {
   self = match replace(edit self, :empty) {
     :empty => :empty
     :pulling(pull) => pull_to(edit plate, pull, point)
-    :carrying(letter, pull) => :carrying(letter, pull.toward(point))
+    :carrying(letter, pull, old_place) => :carrying(letter, pull.toward(point), old_place)
   }
 }
 
@@ -104,7 +116,10 @@ fn pull_to(edit plate: Plate, take pull: Pull, point: Vector) -> Hand {
   seat = plate.seating.seat_of(letter)
   home = Vector { x: seat.x } + letter.body.beads[pull.grip.bead].mold
   distance = (point - pull.start).length()
-  if distance > seat.material.snap { return :carrying(plate.pluck(at), pull.toward(point)) }
+  if distance > seat.material.snap {
+    old_place = OldPlace { at, text: plate.row.text() }
+    return :carrying(plate.pluck(at), pull.toward(point), old_place)
+  }
 
   if distance > poke_distance { pull.has_moved = true }
   pull.grip.target = home + (point - home) * seat.material.stretch
@@ -117,7 +132,7 @@ pub fn Hand.let_go(edit self, edit plate: Plate) {
 
   // A carried letter goes into the opening that it's over, if there's one. Nothing else is added,
   // and the end of a stretch or a poke keeps the spelling.
-  claim if old self is :carrying(letter, pull) {
+  claim if old self is :carrying(letter, pull, _) {
     before = old plate.row.letters
     match (old plate).opening_at(pull.grip.target, pull.start, pull.dish) {
       some(at) => identical(plate.row.letters, before[..at] + [letter] + before[at..])
@@ -129,7 +144,7 @@ pub fn Hand.let_go(edit self, edit plate: Plate) {
 
   match replace(edit self, :empty) {
     :empty => {}
-    :carrying(letter, pull) => match plate.opening_at(pull.grip.target, pull.start, pull.dish) {
+    :carrying(letter, pull, _) => match plate.opening_at(pull.grip.target, pull.start, pull.dish) {
       some(at) => plate.insert(at, letter)
       none => plate.discard(letter)
     }
@@ -139,11 +154,34 @@ pub fn Hand.let_go(edit self, edit plate: Plate) {
   }
 }
 
+pub fn Hand.forget_old_place(edit self) {
+  if edit self is :carrying(_, _, old_place) { old_place = none }
+}
+
+// A letter that has an old place goes back to it, and anything else is let go where it is.
+pub fn Hand.interrupt(edit self, edit plate: Plate) {
+  proved require @goes_with(plate)
+  claim self is :empty
+  claim if old self is :carrying(_, _, some(place)) and symbols_of(place.text).size <= max_letters {
+    plate.row.symbols() == symbols_of(place.text)
+  }
+
+  :carrying(letter, _, some(place)) = self else return @let_go(edit plate)
+  plate.insert(place.at, letter)
+
+  // Its neighbors may have joined into one character while it was out, and this parts them again.
+  plate.retype(place.text)
+  self = :empty
+}
+
 // Moves time on, for the plate and for whatever's in the hand.
 pub fn Hand.advance(edit self, edit plate: Plate, steps: Size) {
   claim plate.row.has_same_letters(old plate.row)
-  claim if old self is :carrying(before, _) {
-    self is :carrying(after, _) and after.id == before.id and after.symbol == before.symbol
+  claim if old self is :carrying(before, _, old_place) {
+    self is :carrying(after, _, place)
+      and after.id == before.id
+      and after.symbol == before.symbol
+      and place == old_place
   } else {
     identical(self, old self)
   }
@@ -154,7 +192,7 @@ pub fn Hand.advance(edit self, edit plate: Plate, steps: Size) {
   }
 
   plate.advance(steps, handling: @handling(plate))
-  if edit self is :carrying(letter, pull) {
+  if edit self is :carrying(letter, pull, _) {
     for _ in 0..steps { letter.move_body((edit body) => body.step(none, pull.grip)) }
   }
 }
@@ -163,7 +201,7 @@ fn Hand.handling(self, plate: Plate) -> Handling {
   match self {
     :empty => :untouched
     :pulling(pull) => :pulled(pull.id, pull.grip)
-    :carrying(letter, pull) => {
+    :carrying(letter, pull, _) => {
       at = plate.opening_at(pull.grip.target, pull.start, pull.dish) else return :untouched
       :parted(at, 2.0 * letter.body.glyph.half_width() + thickness)
     }

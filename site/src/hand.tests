@@ -96,7 +96,7 @@ test "a carried letter follows the hand, and is lost if it's let go clear of the
   hand.move_to(edit plate, Vector { y: -300.0 })
   hand.move_to(edit plate, Vector { x, y })
   hand.advance(edit plate, steps_per_second)
-  :carrying(letter, pull) = hand else panic("the letter didn't come out")
+  :carrying(letter, pull, _) = hand else panic("the letter didn't come out")
   expect (letter.body.position(pull.grip.bead) - Vector { x, y }).length() < 1.0
   hand.let_go(edit plate)
   expect plate.row.text() == "jm"
@@ -135,7 +135,7 @@ test "a tall or floating letter that's held by its top can be put back where it 
   var plate = settled(text), hand = holding(plate, 0)
   top = top_of(plate, 0)
   hand.move_to(edit plate, top + Vector { y: -200.0 })
-  expect hand is :carrying(_, _)
+  expect hand is :carrying(_, _, _)
   hand.move_to(edit plate, top)
   hand.advance(edit plate, steps_per_second)
   hand.let_go(edit plate)

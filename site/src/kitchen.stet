@@ -27,6 +27,9 @@ var history = History<Happening>.new()
 var step_start = @serving.plate.row
 var step_cause: Cause? = none
 
+// Those three as they were before the latest pluck, in case it's interrupted.
+var before_pluck = (@history, @step_start, @step_cause)
+
 // Someone who prefers less motion only sees the wobbles that they start by hand or by Jiggle.
 var is_playing = false
 
@@ -68,6 +71,7 @@ fn change(happening: Happening, cause: Cause) {
   @serving.apply(happening)
   @is_playing = cause == :gesture or @serving.hand is not :empty
   if @text == before.text() or @step_cause == cause { return }
+  if cause == :gesture { @before_pluck = (@history, @step_start, @step_cause) }
   end_step(before)
   @step_cause = cause
 }
@@ -112,10 +116,24 @@ pub fn release(event: PointerEvent) {
   if is_holding(event) { let_go() }
 }
 
+pub fn cancel(event: PointerEvent) {
+  if is_holding(event) { interrupt() }
+}
+
 fn let_go() {
   if @serving.hand is :empty { return }
   change(:let_go, :gesture)
   end_step(@serving.plate.row)
+}
+
+// Unless the text was edited under a carried letter, this neither makes a step nor ends one.
+fn interrupt() {
+  if @serving.hand is :carrying(_, _, old_place) {
+    if old_place is none { return let_go() }
+    (@history, @step_start, @step_cause) = @before_pluck
+  }
+
+  @serving.apply(:interruption)
 }
 
 fn is_holding(event: PointerEvent) -> Bool {
@@ -123,10 +141,10 @@ fn is_holding(event: PointerEvent) -> Bool {
 }
 
 // A button that's let go in another window may never be reported.
-task let_go_on_leaving {
+task interrupt_on_leaving {
   loop {
     await Window.wait_for(["blur"])
-    let_go()
+    interrupt()
   }
 }
 

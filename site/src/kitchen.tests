@@ -81,7 +81,8 @@ test "an interrupted gesture leaves no trace in the text or in Undo, even in a r
   for cause in [Control.keys, :keys, :menu, :hand, :keys] {
     for distance in [0.0, 60.0, 200.0] {
       wait(500ms)
-      end = Vector { x: dice.float() * 600.0 - 300.0, y: dice.float() * -260.0 }
+      x = drawn_top(tab, 1).x + dice.float() * 300.0 - 150.0
+      end = Vector { x, y: dice.float() * -260.0 }
       interrupt_gesture(tab, 1, distance, end, is_touch)
       expect_words(tab, trail.texts.last() else panic("the trail is empty"))
     }

@@ -22,7 +22,7 @@ pub view Stage() {
     on.pointerdown={kitchen.press(event)}
     on.pointermove={kitchen.drag(event)}
     on.pointerup={kitchen.release(event)}
-    on.pointercancel={kitchen.release(event)}
+    on.pointercancel={kitchen.cancel(event)}
   >
     <Table dish={kitchen.lens.dish()}/>
     <g class="shadows">
@@ -43,7 +43,7 @@ pub view Stage() {
         </g>
       }
     </g>
-    if kitchen.serving.hand is :carrying(letter, _) {
+    if kitchen.serving.hand is :carrying(letter, _, _) {
       <g class="carried"><Pudding letter={letter}/></g>
     }
   </svg>

@@ -19,6 +19,7 @@ pub type Happening =
   | grab(point: Vector, reach: F64, dish: DishShape)
   | drag(point: Vector)
   | let_go
+  | interruption
   | frame(steps: Size)
 
 pub fn Tabletop.new(text: Str) -> Tabletop { Tabletop { plate: Plate(text), hand: :empty } }
@@ -47,12 +48,13 @@ pub fn Tabletop.apply(edit self, happening: Happening) {
   }
 
   match happening {
-    :typing(text, after_caret) => @plate.retype(text, after_caret)
-    :undoing(text, untouched) => @plate.retype(text, untouched: untouched)
+    :typing(text, after_caret) => @retype(text, after_caret, [])
+    :undoing(text, untouched) => @retype(text, 0, untouched)
     :jiggle => @plate.jiggle()
     :grab(point, reach, dish) => @hand.grab(@plate, point, reach, dish)
     :drag(point) => @hand.move_to(edit @plate, point)
     :let_go => @hand.let_go(edit @plate)
+    :interruption => @hand.interrupt(edit @plate)
     :frame(steps) => @hand.advance(edit @plate, steps)
   }
 
@@ -65,6 +67,12 @@ pub fn Tabletop.apply(edit self, happening: Happening) {
   }
 
   if happening is not :frame(_) { @plate.join_characters() }
+}
+
+fn Tabletop.retype(edit self, text: Str, after_caret: Int, untouched: [Kept]) {
+  before = @plate.row.text()
+  @plate.retype(text, after_caret, untouched)
+  if @plate.row.text() != before { @hand.forget_old_place() }
 }
 
 // The letter is in the row, and isn't being pulled.
@@ -100,4 +108,26 @@ pub fn released_letter_recovers(
       if letter.id == id and steps_alone >= 2 * steps_per_second { letter.body.is_in_shape() }
     }
   )
+}
+
+// A gesture that's interrupted, with no edit during it, leaves the text as it was before the press,
+// wherever the pointer went. This too is only here to be proved.
+pub fn interruption_keeps_text(take scene: Tabletop, happenings: [Happening]) -> ProofOnly<Bool> {
+  proved require scene.hand is :empty
+  proved require symbols_of(scene.plate.row.text()) == scene.plate.row.symbols()
+  claim result
+
+  before = scene.plate.row.symbols()
+  for happening in happenings {
+    invariant if scene.hand is :carrying(_, _, old_place) {
+      old_place is some(place) and place.text == before.join("")
+    } else {
+      scene.plate.row.symbols() == before
+    }
+
+    if happening is not :typing(_, _) | :undoing(_, _) | :let_go { scene.apply(happening) }
+  }
+
+  scene.apply(:interruption)
+  proof_only(scene.hand is :empty and scene.plate.row.symbols() == before)
 }

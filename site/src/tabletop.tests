@@ -39,6 +39,7 @@ type Move =
   | stretch(Aim, x: i8, y: i8)
   | throw_away(Aim)
   | set_down(Aim, before: Place)
+  | interrupted(Aim, x: i8, y: i8)
   | type_over(Place, seed: u64)
   | turn_round
   | jiggle
@@ -70,6 +71,10 @@ fn Tabletop.play(edit self, move: Move, edit model: List<Text>) {
       @apply(:frame(40))
       symbol = model.remove(aim.letter)
       model.insert(min(before, model.size), symbol)
+    }
+    :interrupted(aim, x, y) => {
+      _ = @take_hold(aim, Vector { x: F64(x) * 8.0, y: F64(y) * 4.0 })
+      @apply(:interruption)
     }
     :type_over(place, seed) => {
       (from, to) = (min(place, model.size), min(place + 6, model.size))
@@ -176,7 +181,7 @@ test "a letter that's let go where it was taken from is never lost" (
       var scene = copy start
       scene.apply(:grab(point, 50.0, dish_under(start.plate)))
       scene.apply(:drag(point + Vector { y: -600.0 }))
-      expect scene.hand is :carrying(_, _)
+      expect scene.hand is :carrying(_, _, _)
       scene.apply(:drag(point))
       scene.apply(:let_go)
       expect scene.plate.row.symbols().sorted() == start.plate.row.symbols().sorted()
@@ -249,5 +254,39 @@ test "the row's letters are the box's characters, even those that join when they
 
     scene.apply(:let_go)
     expect scene.plate.row.symbols() == symbols_of(scene.plate.row.text())
+  }
+}
+
+test "an interrupted letter goes back to its old place, and every letter keeps its motion" (
+  seed: u64,
+  aim: Aim,
+  x: i8,
+  y: i8,
+) {
+  set_time_limit(120s)
+  var scene = Tabletop(drawn_text(seed, max_letters).join(""))
+  scene.apply(:frame(10))
+  ids = scene.plate.row.letters.map(letter => letter.id)
+  if not scene.take_hold(aim, Vector { y: -600.0 }) { return }
+  scene.apply(:drag(Vector { x: F64(x) * 16.0, y: F64(y) * 4.0 }))
+  scene.apply(:frame(40))
+  :carrying(letter, _, _) = copy scene.hand else panic("the letter didn't come out")
+  rest = copy scene.plate.row.letters
+  scene.apply(:interruption)
+  expect scene.plate.row.letters == rest[..aim.letter] + [letter] + rest[aim.letter..]
+  expect scene.plate.row.letters.map(it => it.id) == ids and scene.plate.leftovers.is_empty()
+}
+
+test "an interruption parts any characters that the pluck joined" (seed: u64) {
+  set_time_limit(120s)
+  var dice = random.new(seed)
+  start = Tabletop(List.filled_by(60, _ => joiners[dice.below(joiners.size)]).join(""))
+  for letter in start.plate.row.letters {
+    var scene = copy start
+    scene.apply(:grab(letter.body.position(0), 50.0, dish_under(start.plate)))
+    scene.apply(:drag(Vector { y: -6000.0 }))
+    expect scene.plate.row.index_of(letter.id) is none
+    scene.apply(:interruption)
+    expect scene.plate.row.symbols() == start.plate.row.symbols()
   }
 }
