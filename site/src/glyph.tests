@@ -53,3 +53,12 @@ test "any text is split without loss, and all that the box shows can be seen" (t
     expect Glyph(symbol).beads.is_empty() == is_blank
   }
 }
+
+test "ĵ has a circumflex in place of its dot" {
+  expect Glyph("ĵ").strokes.size == 3 and Glyph("ĵ").top() == Glyph("î").top()
+}
+
+test "ģ has its mark above, and nothing more in its tail" {
+  expect Glyph("ģ").top() < -110.0
+  expect Glyph("ģ").beads.count(bead => bead.y >= -76.0) == Glyph("g").beads.size
+}
