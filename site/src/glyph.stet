@@ -66,18 +66,20 @@ fn from_typeface(symbol: Str) -> Glyph? {
   for char in unicode.nfd(symbol).chars { chars.push(char) }
   base = try chars.first()
   strokes = try typeface.strokes(base)
-
-  // An accent takes the place of an i's dot.
-  glyph.add_strokes(
-    if base == 'i' and chars.size > 1 { strokes.cut('|').0 } else { strokes },
-    Vector {},
-  )
-
   if chars.size - 1 > typeface.most_accents(base) { return none }
-  for mark in chars[1..] {
-    accent = try typeface.accent_strokes(mark)
-    y = if accent.starts_with("0,0 ") { 0.0 } else { glyph.top() }
-    glyph.add_strokes(accent, Vector { x: glyph.middle(), y })
+  var accents = List<Text>()
+  for mark in chars[1..] { accents.push(try typeface.accent_strokes(mark, base)) }
+
+  // An accent above an i or a j takes the place of its dot, over the stem.
+  loses_dot = base is 'i' | 'j' and not accents.all(accent => typeface.hangs_below(accent))
+  glyph.add_strokes(if loses_dot { strokes.cut('|').0 } else { strokes }, Vector {})
+  for accent in accents {
+    is_below = typeface.hangs_below(accent)
+
+    // It would be lost in a tail, or in another cedilla.
+    if is_below and glyph.bottom() > thickness { return none }
+    x = if loses_dot { glyph.beads[0].x } else { glyph.middle() }
+    glyph.add_strokes(accent, Vector { x, y: if is_below { 0.0 } else { glyph.top() } })
   }
 
   glyph

@@ -62,3 +62,11 @@ test "ģ has its mark above, and nothing more in its tail" {
   expect Glyph("ģ").top() < -110.0
   expect Glyph("ģ").beads.count(bead => bead.y >= -76.0) == Glyph("g").beads.size
 }
+
+test "the letters that are written with a ring are made of strokes" {
+  expect not Glyph(each("Å", "å", "Ů", "ů", "ẘ", "ẙ", "Ǻ", "ǻ", "\u{212b}")).is_dollop
+}
+
+test "a ring that would topple its letter, or a cedilla that would be lost, makes a dollop" {
+  expect Glyph(each("P\u{30a}", "y\u{327}", "e\u{327}\u{327}")).is_dollop
+}

@@ -7,7 +7,7 @@ import ./springs { step_seconds }
 import ./typeface
 
 pub const every_symbol =
-  "abcdefghijklmnopqrstuvwxyzABCDEFGHIJKLMNOPQRSTUVWXYZ0123456789.,…:;!?'\"-+=()/<>&♥àéîñÜåčç"
+  "abcdefghijklmnopqrstuvwxyzABCDEFGHIJKLMNOPQRSTUVWXYZ0123456789.,…:;!?'\"-+=()/<>&♥àéîñÜåčçÅůĵģ"
 
 // The cake is printed on a dollop.
 pub const every_shape: Text = every_symbol + "🎂"
@@ -16,7 +16,7 @@ pub const every_shape: Text = every_symbol + "🎂"
 pub fn accented(base: Str) -> List<Text> {
   marks = List
     .filled_by(0x70, at => Char(0x300 + at))
-    .filter(mark => typeface.accent_strokes(mark) is not none)
+    .filter(mark => typeface.accent_strokes(mark, 'a') is not none)
   once = marks.map(mark => "{base}{mark}")
   twice = once.flat_map(symbol => marks.map(mark => "{symbol}{mark}"))
   (once + twice).filter(symbol => not Glyph(symbol).is_dollop)

@@ -89,18 +89,25 @@ pub table strokes(char: Char) -> Str? {
 }
 
 // An accent's points are measured from the middle of its letter's top, or of its foot if the accent
-// starts at 0,0.
-pub table accent_strokes(mark: Char) -> Str? {
-  '\u{300}'              => "8,34 -10,48"                // à
-  '\u{301}'              => "-8,34 10,48"                // á
-  '\u{302}'              => "-18,34 0,50|0,50 18,34"     // â
-  '\u{303}'              => "-26,35 -11,44 11,35 26,44"  // ã
-  '\u{308}'              => "-17,36|17,36"               // ä
-  '\u{30a}' or '\u{307}' => "0,36"                       // å and ż
-  '\u{30c}'              => "-18,50 0,34|0,34 18,50"     // č
-  '\u{327}'              => "0,0 10,-22 -6,-36"          // ç
-  else                   => none
+// starts at 0,0. A ring would topple many letters, so it only goes on those that are written with
+// one.
+pub table accent_strokes(mark: Char, base: Char) -> Str? {
+  '\u{300}' | _                                      => "8,34 -10,48"                // à
+  '\u{301}' | _                                      => "-8,34 10,48"                // á
+  '\u{302}' | _                                      => "-18,34 0,50|0,50 18,34"     // â
+  '\u{303}' | _                                      => "-26,35 -11,44 11,35 26,44"  // ã
+  '\u{307}' | _                                      => "0,36"                       // ż
+  '\u{308}' | _                                      => "-17,36|17,36"               // ä
+  '\u{30a}' | 'a' or 'u' or 'w' or 'y' or 'A' or 'U' => ring_stroke                  // å
+  '\u{30c}' | _                                      => "-18,50 0,34|0,34 18,50"     // č
+  '\u{327}' | 'g'                                    => "-3,36 -3,51 6,65"           // ģ
+  '\u{327}' | _                                      => "0,0 10,-22 -6,-36"          // ç
+  _         | _                                      => none
 }
+
+const ring_stroke = "0,30 21,42 21,66 0,78 -21,66 -21,42 0,30"
+
+pub fn hangs_below(accent: Str) -> Bool { accent.starts_with("0,0 ") }
 
 // With more than this, some characters are too top-heavy to stand up again.
 pub table most_accents(char: Char) -> Int {
