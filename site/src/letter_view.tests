@@ -1,5 +1,9 @@
-import test_tabs { BrowserTab, css, wait }
-import ./page_steps { drawn_points, drawn_top, expect_words, open_settled, pull_up }
+import test_tabs { BrowserTab, css, open_tab, wait }
+import ./glyph { Glyph, symbols_of }
+import ./page_steps {
+  drawn_extent, drawn_points, drawn_top, expect_words, open_settled, pull_up, replace_words,
+}
+import ./samples { every_shape }
 
 with test_tabs
 
@@ -29,4 +33,46 @@ test "Å and å have rings with holes, ȧ has a dot, and Å recovers from a pull
   wait(4s)
   expect_words(tab, "Åsa på ȧ")
   for at, now in drawn_points(tab, 0) { expect (now - before[at]).length() < 2.0 }
+}
+
+test "each p of Happy 60th hangs from its left, and the 6 has its loop at the bottom" {
+  set_time_limit(120s)
+  tab = open_settled("/#caramel/Happy 60th")
+  for at in [2, 3] {
+    tail = drawn_points(tab, at).filter(it => it.y > 20.0)
+    expect not tail.is_empty() and tail.all(it => it.x < drawn_extent(tab, at).left + 15.0)
+  }
+
+  // A loop has two sides, and the stroke above it has only a left one.
+  six = drawn_extent(tab, 6)
+  (left, right) = (
+    drawn_points(tab, 6).filter(it => it.x < six.left + 15.0),
+    drawn_points(tab, 6).filter(it => it.x > six.right - 15.0),
+  )
+  expect left.any(it => -45.0 < it.y < -25.0) and right.any(it => -45.0 < it.y < -25.0)
+  expect left.any(it => -95.0 < it.y < -70.0) and not right.any(it => -95.0 < it.y < -70.0)
+}
+
+// The specimen says what each glyph looks like. No time passes here, so nothing has sagged.
+test "every character is drawn through the beads of its own glyph" {
+  set_time_limit(120s)
+  tab = open_tab("/#caramel/")
+  for symbols in symbols_of(every_shape).chunks(30) {
+    replace_words(tab, symbols.join(""))
+    for at, symbol in symbols {
+      (mold, drawn) = (Glyph(symbol), drawn_points(tab, at))
+      var next = 0
+      for stroke in mold.strokes {
+        // A stroke is its start, and then two handles and an end for each curve.
+        for step, bead in stroke {
+          wanted = drawn[0] + mold.beads[bead] - mold.beads[0]
+          expect (drawn[next + 3 * step] - wanted).length() < 0.2
+        }
+
+        next += 1 + 3 * max(stroke.size - 1, 1)
+      }
+
+      expect next == drawn.size
+    }
+  }
 }

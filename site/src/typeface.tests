@@ -46,6 +46,19 @@ test "an accent isn't lost in its letter's strokes" {
   }
 }
 
+test "an accented letter keeps its own strokes, apart from a dot" {
+  for base in symbols_of(alphabet) {
+    plain = Glyph(base).beads
+    body = if base is "i" | "j" { plain[..plain.size - 1] } else { plain[..] }
+    for symbol in accented(base) {
+      beads = Glyph(symbol).beads
+      for at, bead in body {
+        expect (beads[at] - beads[0] - bead + body[0]).length() < 0.001
+      }
+    }
+  }
+}
+
 table strokes_above(mark: Char, base: Str) -> Int {
   '\u{302}' or '\u{308}' or '\u{30c}' | _   => 2
   '\u{327}'                           | "g" => 1
