@@ -76,3 +76,41 @@ test "every character is drawn through the beads of its own glyph" {
     }
   }
 }
+
+test "a flag and a thumb with a skin tone are printed whole" {
+  tab = open_tab("/#caramel/")
+  tab.type("Your words", "🇸🇪👍🏽")
+  expect tab.texts(css(".count")) == ["2/30"]
+  expect tab.texts(css(".served .dollop text")) == ["🇸🇪", "👍🏽"]
+}
+
+test "a dollop prints the joiners, selectors, tags and marks of its character" {
+  symbols: List<Text> = [
+    "👩🏽\u{200d}❤\u{fe0f}\u{200d}💋\u{200d}👨🏿",
+    "🏴\u{e0067}\u{e0062}\u{e0077}\u{e006c}\u{e0073}\u{e007f}",
+    "4\u{fe0f}\u{20e3}",
+    "ש\u{5c1}\u{5b8}",
+    "त्म",
+    "\u{1100}\u{1161}",
+    "й",
+  ]
+  tab = open_tab("/#caramel/")
+  replace_words(tab, symbols.join(""))
+  expect tab.texts(css(".served .dollop text")) == symbols
+}
+
+// The base is two or three bytes, and each accent is two.
+fn character_of_size(bytes: Int) -> Text {
+  base = if bytes % 2 == 0 { "ж" } else { "字" }
+  base + "\u{301}".repeat(bytes / 2 - 1)
+}
+
+test "a dollop prints a character of any size up to 100 bytes, and as much of a longer one as fits" {
+  set_time_limit(120s)
+  tab = open_tab("/#caramel/")
+  for sizes in List.filled_by(120, at => at + 2).chunks(30) {
+    replace_words(tab, sizes.map(size => character_of_size(size)).join(""))
+    printed = sizes.map(size => character_of_size(min(size, 100 - size % 2)))
+    expect tab.texts(css(".served .dollop text")) == printed
+  }
+}
