@@ -166,6 +166,13 @@ pub fn Hand.interrupt(edit self, edit plate: Plate) {
     plate.row.symbols() == symbols_of(place.text)
   }
 
+  // It sets back the recovery of no letter that stayed in the row.
+  claim every before in old plate.row.letters {
+    every after in plate.row.letters {
+      if after.id == before.id { after.body.has_rested(before.body, 0) }
+    }
+  }
+
   :carrying(letter, _, some(place)) = self else return @let_go(edit plate)
   plate.insert(place.at, letter)
 

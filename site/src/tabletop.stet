@@ -58,6 +58,7 @@ pub fn Tabletop.apply(edit self, happening: Happening) {
     :frame(steps) => @hand.advance(edit @plate, steps)
   }
 
+  // Recovery is shown for the happening first, since joining only keeps letters or makes new ones.
   prove every before in old @plate.row.letters {
     every after in @plate.row.letters {
       if after.id == before.id and not @hand.is_pulling(after.id) {
@@ -70,6 +71,8 @@ pub fn Tabletop.apply(edit self, happening: Happening) {
 }
 
 fn Tabletop.retype(edit self, text: Str, after_caret: Int, untouched: [Kept]) {
+  claim @plate.row.is_edit_of(old @plate.row)
+
   before = @plate.row.text()
   @plate.retype(text, after_caret, untouched)
   if @plate.row.text() != before { @hand.forget_old_place() }
