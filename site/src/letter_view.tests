@@ -114,3 +114,11 @@ test "a dollop prints a character of any size up to 100 bytes, and as much of a 
     expect tab.texts(css(".served .dollop text")) == printed
   }
 }
+
+test "Søren, Grüße and #1 Dad have no dollop among their letters" {
+  tab = open_tab("/#caramel/")
+  text = each("Søren Grüße #1 Dad", "Łukasz Æ æ Ø ł @ 9%")
+  replace_words(tab, text)
+  expect_words(tab, text)
+  expect tab.count(css(".dollop")) == 0
+}

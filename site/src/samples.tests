@@ -6,8 +6,9 @@ import ./plate { Plate }
 import ./springs { step_seconds }
 import ./typeface
 
-pub const every_symbol =
+pub const every_symbol: Text =
   "abcdefghijklmnopqrstuvwxyzABCDEFGHIJKLMNOPQRSTUVWXYZ0123456789.,…:;!?'\"-+=()/<>&♥àéîñÜåčçÅůĵģ"
+    + "øØæÆßłŁ#%@"
 
 // The cake is printed on a dollop.
 pub const every_shape: Text = every_symbol + "🎂"

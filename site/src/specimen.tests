@@ -193,6 +193,33 @@ const specimen: List<(Text, Text)> = [
       """,
   ),
   (
+    "øØæÆß",
+    """
+                         ▄█
+                   ▄██▀█▄█                       █▀█▀▀▀▀▀▀  ▄██▀██
+             ▄█  ▄█▀   ▄█▀█     ▄▄▄   ▄▄        ██ █        █▀   ██
+       ▄██▀███   █▀   ▄█  █▄  ▀▀▀▀▀██▀▀▀▀█     ██  █        █   ██
+      ██  ▄█▀█▄  █   ██   ██    ▄▄▄██▄▄▄▄█▄   ▄█   █▀▀▀▀▀   █    ▀█▄
+      █▄ █▀  ██  ██ ██    █▀  ▄█▀▀▀██▀▀▀▀▀   ▄██████        █      █▄
+       ███ ▄▄█    ▀██▄ ▄▄█▀   █▄  ▄██▄▄     ▄█     █        █    ▄▄█
+      ██▀▀▀▀      █▀▀▀▀▀▀      ▀▀▀▀   ▀▀▀▀  ▀      ▀▀▀▀▀▀▀  ▀   ▀▀▀
+                  ▀
+      """,
+  ),
+  (
+    "łŁ#%@",
+    """
+                                                          ▄▄▄▄▄▄▄
+        ██      █           █▀   █    ▄█▀█▄     █▀     ▄█▀▀▀   ▀▀█▄
+        ██      █  ▄     ▄▄▄█▄▄▄▄█▄▄  █   █   ▄█▀     ██   ▄▄▄▄▄  █▄
+        ███▀    █▄█▀     ▀▀██▀▀▀██▀▀  ▀▀█▀▀  █▀       █▀  ██ ▀██  ██
+      ▄███    ▄██          ██   █▀         ▄█▀   ▄    █▄  ██ ▄██▄ █▀
+        ██      █        ███████████      ▄█   █▀▀▀█  ▀█   ▀▀▀▀▀▀▀▀
+        ▀█      █          █   ▄█        █▀    █▄ ▄█   ▀█▄▄    ▄
+         ▀▀▀    ▀▀▀▀▀▀▀   ▀▀   ▀▀       ▀▀      ▀▀▀      ▀▀▀▀▀▀▀
+      """,
+  ),
+  (
     "àáâãȧäåǎç",
     """
                                                              ▄▄█▄▄

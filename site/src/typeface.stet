@@ -1,7 +1,8 @@
 // The pudding's own typeface. A character is the center lines of its strokes, with "|" between
 // strokes and a space between points. Here y points up: the baseline is 0, a small letter is 76
 // high and a capital is 120. Strokes are joined wherever they name the same point, and a stroke of
-// one point is a dot.
+// one point is a dot. One that touches no earlier stroke is tied on by an unseen spring, which is
+// why the bowl of an @ comes before the hook that joins it to the rest.
 
 pub table strokes(char: Char) -> Str? {
   'a'                => "60,76 60,56 60,20 62,0|60,56 46,72 26,76 7,63 0,38 7,13 26,0 46,4 60,20"
@@ -56,6 +57,13 @@ pub table strokes(char: Char) -> Str? {
   'X'                => "0,120 37,60 74,0|74,120 37,60 0,0"
   'Y'                => "0,120 38,54|76,120 38,54|38,54 38,0"
   'Z'                => "2,120 70,120|70,120 0,0|0,0 72,0"
+  'ø'                => "38,80 62,71 76,42 68,13 38,0 14,9 0,38 8,67 38,80|80,94 62,71 38,40 14,9 0,-12"
+  'Ø'                => "48,120 74,110 91,88 96,60 91,30 74,8 48,0 22,10 5,32 0,60 5,90 22,112 48,120|88,134 74,110 48,60 22,10 8,-14"
+  'æ'                => "6,80 29,88 50,76 56,45 51,14 29,0 7,5 0,23 10,41 33,45 56,45|56,45 85,45 114,47|114,47 107,77 85,89 63,77 56,45 63,13 85,0 107,3"
+  'Æ'                => "0,0 16,34 56,120|56,120 72,120 128,120|72,120 72,62 72,34 72,0|16,34 72,34|72,62 118,62|72,0 128,0"
+  'ß'                => "0,0 0,90 9,113 31,121 52,112 56,91 38,70|38,70 63,55 73,31 63,8 38,0"
+  'ł'                => "24,120 24,64 24,26 29,6 44,0|0,48 24,64 48,80"
+  'Ł'                => "20,120 20,62 20,0|20,0 78,0|0,48 20,62 52,84"
   '0'                => "34,120 56,111 66,88 68,60 66,32 56,9 34,0 12,9 2,32 0,60 2,88 12,111 34,120"
   '1'                => "0,96 30,120|30,120 30,0"
   '2'                => "2,101 16,117 39,119 58,104 58,78 40,51 0,0|0,0 66,0"
@@ -84,6 +92,9 @@ pub table strokes(char: Char) -> Str? {
   '<'                => "56,92 0,56|0,56 56,20"
   '>'                => "0,92 56,56|56,56 0,20"
   '&'                => "82,0 60,26 28,68 15,94 22,116 42,120 56,104 49,83 28,68 6,51 0,26 13,5 38,3 60,26 76,54"
+  '#'                => "34,120 29,84 22,36 17,0|82,120 77,84 70,36 65,0|4,84 29,84 77,84 100,84|0,36 22,36 70,36 96,36"
+  '%'                => "22,122 42,111 42,87 22,76 2,87 2,111 22,122|108,120 66,60 24,0|110,46 130,35 130,11 110,0 90,11 90,35 110,46"
+  '@'                => "66,132 30,122 6,96 0,62 9,28 33,6 62,0 92,3|86,66 76,87 53,88 40,66 50,43 62,39 77,45 86,66|89,90 86,66 95,43 115,42 128,64 122,98 99,123 66,132"
   '♥' or '❤'         => "50,0 26,24 6,52 0,79 12,100 33,100 50,78|50,78 67,100 88,100 100,79 94,52 74,24 50,0"
   else               => none
 }
