@@ -41,6 +41,14 @@ h1 { margin: 0; color: inherit; font-size: clamp(1.6rem, 4vw, 2.5rem); font-styl
 /* A second line hangs over the picture, or the plate would jump whenever the caption changed. */
 header p { height: 1.5em; margin: 0.4rem 0 0; font-size: 1.05rem; text-wrap: balance }
 
+/* In a short window, the picture leaves just enough of the first screen for the box. */
+@media (max-height: 26rem) {
+  main { grid-template-rows: auto minmax(max(100dvh - 8.5rem, 6rem), 1fr) auto }
+  main > header { padding-top: 0.5rem }
+  h1 { font-size: 1.5rem }
+  header p { margin-top: 0 }
+}
+
 .counter {
   display: grid;
   grid-template-columns: minmax(0, 50rem);

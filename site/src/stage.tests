@@ -258,3 +258,17 @@ test "Undo goes back in order after typing while a letter is carried" {
   tab.click("Undo")
   expect_words(tab, "bread")
 }
+
+test "in a short window, the letters, the box and Copy link are whole on the first screen" {
+  set_time_limit(120s)
+  tab = open_settled("/#caramel/Happy birthday, Josephine!")
+  for (width, height) in [(800, 360), (600, 320), (900, 416), (1280, 417)] {
+    tab.resize(width, height)
+    caption = tab.bounding_box(css("header p"))
+    for target in [css(".served"), "Your words", "Copy link"] {
+      box = tab.bounding_box(target)
+      expect box.y >= caption.y + caption.height and box.y + box.height <= F64(height)
+      expect box.x >= 0.0 and box.x + box.width <= F64(width)
+    }
+  }
+}
