@@ -4,8 +4,16 @@ import ./material { Material, feel_of }
 import ./springs { Bead, Feel, have_same_molds, step_seconds, steps_per_second }
 import ./vector { Vector, no_turn }
 
-// Where a letter belongs on the plate, how much it leans to the right, and what its word makes it.
-pub data Seat { x: F64, lean: F64 = 0.0, material: Material = :pudding }
+// Where a letter belongs on the stand, how much it leans to the right, and what its word makes it.
+pub data Seat {
+  x: F64,
+  tier: Int = 0,
+  floor: F64 = 0.0,
+  lean: F64 = 0.0,
+  material: Material = :pudding,
+}
+
+pub fn Seat.point(self) -> Vector { Vector { x: @x, y: @floor } }
 
 // A hand has this bead, and is pulling it to `target`.
 pub data Grip { bead: Int, target: Vector }
@@ -82,9 +90,16 @@ pub fn Body.step(edit self, seat: Seat?, grip: Grip?) {
   @feel = changing(@feel, feel_of(@material))
   stance = if seat is none { springs.overall_turn(@beads) } else { no_turn }
   springs.pull_into_shape(edit @beads, @glyph.links, @feel, stance)
-  springs.damp(edit @beads, @feel, is_flying: seat is none or @origin.y < -60.0)
+  springs.damp(
+    edit @beads,
+    @feel,
+    is_flying: seat is not some(home) or @origin.y < home.floor - 60.0,
+  )
   for edit bead in @beads { bead.velocity.y += @feel.gravity * step_seconds }
-  if seat is some(place) { stand(edit @beads, @origin, place, @feel, grip) }
+  if seat is some(place) {
+    stand(edit @beads, @origin - place.point(), place, @feel, grip)
+  }
+
   if grip is some(hand) { follow(edit @beads, @origin, hand) }
 
   // The origin follows the beads, so that their bends measure shape and not travel.
@@ -116,8 +131,9 @@ fn limited(value: F64, limit: F64) -> F64 {
 }
 
 // The plate holds the letter up, and slides its feet to their seat. The rest of it lags behind
-// them, which is what makes a word shudder as it closes.
-fn stand(edit beads: [Bead], origin: Vector, seat: Seat, feel: Feel, grip: Grip?) {
+// them, which is what makes a word shudder as it closes. `offset` is from the seat to the letter,
+// and one that's below its floor is carried up to it.
+fn stand(edit beads: [Bead], offset: Vector, seat: Seat, feel: Feel, grip: Grip?) {
   claim have_same_molds(beads, old beads)
 
   // An apostrophe stands above the baseline, and a g's tail lies on the plate in front of it.
@@ -127,11 +143,11 @@ fn stand(edit beads: [Bead], origin: Vector, seat: Seat, feel: Feel, grip: Grip?
   feet = beads.count(bead => is_foot(bead, sole))
   traction = min(feel.traction * F64(beads.size) / F64(max(feet, 1)), 1.0)
   pinch = grip.map(hand => beads[hand.bead].mold)
-  push = Vector { x: seat.lean * feel.gravity, y: -feel.lift * max(origin.y + air_cushion, 0.0) }
+  push = Vector { x: seat.lean * feel.gravity, y: -feel.lift * max(offset.y + air_cushion, 0.0) }
   for edit bead in beads {
     bead.velocity += push * step_seconds
     if is_foot(bead, sole) {
-      to_seat = Vector { x: seat.x } - origin - bead.bend
+      to_seat = -offset - bead.bend
       slide = limited(to_seat.x * 14.0, top_sliding_speed)
       bead.velocity.x += (slide - bead.velocity.x) * traction
 
@@ -142,7 +158,7 @@ fn stand(edit beads: [Bead], origin: Vector, seat: Seat, feel: Feel, grip: Grip?
       }
     }
 
-    clearance = max(bead.mold.y, sole) - origin.y - bead.place().y
+    clearance = max(bead.mold.y, sole) - offset.y - bead.place().y
     bead.velocity.y = min(bead.velocity.y, max(clearance / step_seconds, -top_sliding_speed))
 
     // Without this, a letter that's squashed and let go would fire itself out of sight.

@@ -15,7 +15,7 @@ pub data Camera { middle: F64, reach: F64 }
 
 // The dish also has to hold any letter that's still sliding in from far away.
 pub fn Camera.framing(plate: Plate) -> Camera {
-  var left = plate.seating.left, right = plate.seating.right
+  var left = plate.seating.lines[0].left, right = plate.seating.lines[0].right
   for letter in plate.row.letters {
     if letter.body.beads.is_empty() { continue }
     left = min(left, letter.body.origin.x + wobble_room)

@@ -1,9 +1,10 @@
-// How neighbors press on each other.
+// How neighbors on a tier press on each other.
 import ./body { Body }
 import ./direction { Direction }
 import ./glyph { thickness }
 import ./row { Row }
 import ./springs { step_seconds }
+import ./tiers { Place }
 import ./vector { Vector }
 
 const firmness = 2200.0
@@ -22,7 +23,7 @@ fn Touch.with_friction(self, left: Body, right: Body) -> Vector {
   @push + slip * min(@push.x * stickiness, most_friction)
 }
 
-pub fn press_neighbors(edit served: Row, way: Direction) {
+pub fn press_neighbors(edit served: Row, places: [Place], way: Direction) {
   claim served.symbols() == old served.symbols()
   claim served.has_same_letters(old served)
 
@@ -35,7 +36,7 @@ pub fn press_neighbors(edit served: Row, way: Direction) {
   var previous: Int? = none
   for at in 0..served.letters.size {
     if beads[at].is_empty() { continue }
-    if previous is some(earlier) {
+    if previous is some(earlier) and places[earlier].tier == places[at].tier {
       (left, right) = way.left_and_right(earlier, at)
       for touch in touches(beads[left], beads[right]) {
         push = touch.with_friction(served.letters[left].body, served.letters[right].body)

@@ -110,8 +110,8 @@ test "a letter goes to the nearest opening from the dish, above it or near the r
   id = plate.row.letters[at].id
   hand.move_to(edit plate, start + Vector { y: -200.0 })
   ceiling = min(-140.0, start.y - 27.0)
-  left = min(plate.seating.left - 150.0, start.x - 27.0)
-  right = max(plate.seating.right + 150.0, start.x + 27.0)
+  left = min(plate.seating.lines[0].left - 150.0, start.x - 27.0)
+  right = max(plate.seating.lines[0].right + 150.0, start.x + 27.0)
   for column in -40..=40 {
     across = F64(column) / 32.5
     x = dish.middle + across * dish.reach

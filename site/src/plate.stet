@@ -1,5 +1,6 @@
-// Everything that's on the plate or falling off it.
+// Everything that's on the stand or falling off it.
 import ./body { Grip, is_within }
+import ./breaks { Width }
 import ./contact
 import ./crumbs { Crumbs }
 import ./direction { direction_of }
@@ -9,6 +10,7 @@ import ./matching { Kept, is_matching }
 import ./row { Letter, Row, max_letters }
 import ./seating { Seating }
 import ./springs { steps_per_second }
+import ./tiers { Tiers }
 import ./vector { Vector }
 
 const drop_height = 240.0
@@ -19,6 +21,8 @@ pub type Handling = untouched | pulled(id: Int, grip: Grip) | parted(at: Int, wi
 
 pub type Plate {
   pub readonly row: Row,
+  pub readonly width: Width,
+  pub readonly tiers: Tiers,
   pub readonly seating: Seating,
   // These have left the row, and are on their way out of the picture.
   pub readonly leftovers: List<Letter> = [],
@@ -29,10 +33,10 @@ pub type Plate {
   // Whatever changes the text also turns the row round, if it has to.
   claim @seating.direction == direction_of(@row.text())
 
-pub fn Plate.new(text: Str) -> Plate {
+pub fn Plate.new(text: Str, width: Width = :wide) -> Plate {
   claim result.row.symbols() == symbols_of(text)[..min(symbols_of(text).size, max_letters)]
 
-  var plate = Plate { row: Row(), seating: Seating() }
+  var plate = Plate { row: Row(), width, tiers: Tiers([], width), seating: Seating() }
   plate.retype(text)
   plate
 }
@@ -71,8 +75,10 @@ pub fn Plate.retype(
 
   symbols = fitted(@row.symbols(), symbols_of(text), after_caret)
   before = copy @row.letters
+  is_edit = symbols.join("") != @row.text()
   kept = @row.retype(symbols, after_caret, untouched)
-  @seating.rearrange(@row.letters)
+  if is_edit { @tiers = Tiers(symbols, @width) } else { @tiers.regroup(kept, symbols.size) }
+  @seating.rearrange(@row.letters, @tiers)
   @quiet_steps = 0
   for at, letter in before {
     if not kept.any(pair => pair.from == at) { @flick_away(letter) }
@@ -80,6 +86,20 @@ pub fn Plate.retype(
 
   @lift_new_letters(kept)
   kept
+}
+
+// This takes effect when the breaks are next worked out.
+pub fn Plate.set_width(edit self, width: Width) { @width = width }
+
+// A letter that this moves to another tier only has a new seat, and travels there by itself.
+pub fn Plate.break_again(edit self) {
+  claim identical(@row, old @row)
+
+  wanted = Tiers(@row.symbols(), @width)
+  if wanted == @tiers { return }
+  @tiers = wanted
+  @seating.rearrange(@row.letters, @tiers)
+  @quiet_steps = 0
 }
 
 // Taking out, putting in or cutting off letters can bring two together that the box shows as one
@@ -115,7 +135,7 @@ fn Plate.lift_new_letters(edit self, kept: [Kept]) {
   var height = drop_height
   for at in 0..@row.letters.size {
     if kept.any(pair => pair.to == at) { continue }
-    start = Vector { x: @seating.seat_of(@row.letters[at]).x, y: -height }
+    start = @seating.seat_of(@row.letters[at]).point() - Vector { y: height }
     @row.move_body(at, (edit body) => body.move_to(start))
     height += 60.0
   }
@@ -202,7 +222,8 @@ pub fn Plate.pluck(edit self, at: Int) -> Letter {
   claim identical(@row.letters, old @row.letters[..at] + old @row.letters[at + 1..])
 
   letter = @row.pluck(at)
-  @seating.rearrange(@row.letters)
+  @tiers.remove(at)
+  @seating.rearrange(@row.letters, @tiers)
   @quiet_steps = 0
   letter
 }
@@ -225,7 +246,12 @@ pub fn Plate.opening_at(self, point: Vector, taken_from: Vector, dish: DishShape
   }
 
   is_low = is_in_span(point.y, -140.0, 70.0, taken_from.y)
-  is_over_row = is_in_span(point.x, @seating.left - 150.0, @seating.right + 150.0, taken_from.x)
+  is_over_row = is_in_span(
+    point.x,
+    @seating.lines[0].left - 150.0,
+    @seating.lines[0].right + 150.0,
+    taken_from.x,
+  )
   is_in_reach = dish.has(point) or (is_low and (is_over_row or dish.is_under(point)))
   if not is_in_reach or @row.letters.size == max_letters { return none }
   @row.letters.count(letter => @seating.direction.is_before(@seating.seat_of(letter).x, point.x))
@@ -242,7 +268,8 @@ pub fn Plate.insert(edit self, at: Int, take letter: Letter) {
   claim identical(@row.letters, old @row.letters[..at] + [letter] + old @row.letters[at..])
 
   @row.insert(at, letter)
-  @seating.rearrange(@row.letters)
+  @tiers = Tiers(@row.symbols(), @width)
+  @seating.rearrange(@row.letters, @tiers)
   @quiet_steps = 0
 }
 
@@ -291,6 +318,7 @@ pub fn Plate.advance(edit self, steps: Size, handling: Handling = :untouched) {
     is_quiet = handling is :untouched
       and @leftovers.is_empty()
       and @crumbs.is_still
+      and @seating.is_centered()
       and @row.letters.all(letter => letter.body.is_still())
     @quiet_steps = if is_quiet { @quiet_steps + 1 } else { 0 }
   }
@@ -301,11 +329,23 @@ fn Plate.step(edit self, handling: Handling) {
   claim @row.has_same_letters(old @row)
   claim have_rested(old @row, @row, handling, 1)
 
-  contact.press_neighbors(edit @row, @seating.direction)
+  if handling is :untouched and not @seating.is_centered() { @center_tiers() }
+  contact.press_neighbors(edit @row, @tiers.places, @seating.direction)
   step_letters(edit @row, @seating, handling)
   for edit letter in @leftovers { letter.move_body((edit body) => body.step(none, none)) }
   @leftovers.retain(letter => letter.body.origin.y < out_of_sight)
   @scatter_crumbs()
+}
+
+// A tier's letters glide along with their seats, so that centering it doesn't shake them.
+fn Plate.center_tiers(edit self) {
+  claim @row.has_same_letters(old @row) and have_rested(old @row, @row, :untouched, 0)
+
+  shifts = @seating.center()
+  for at in 0..@row.letters.size {
+    shift = Vector { x: shifts[@tiers.places[at].tier] }
+    @row.move_body(at, (edit body) => body.move_to(body.origin + shift))
+  }
 }
 
 fn step_letters(edit served: Row, seats: Seating, handling: Handling) {

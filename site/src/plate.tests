@@ -55,7 +55,8 @@ test "typing another word at either end doesn't stir the first" {
 test "a letter leans on its neighbor, and leans further without it" {
   (propped, alone) = (settled("7H"), settled("7"))
   expect -3.0 < gap_after(propped, 0) < 0.0
-  expect origins(alone)[0] - alone.seating.left > origins(propped)[0] - propped.seating.left + 3.0
+  expect origins(alone)[0] - alone.seating.lines[0].left
+    > origins(propped)[0] - propped.seating.lines[0].left + 3.0
 }
 
 test "neighbors that graze each other don't flutter for ever" {

@@ -1,4 +1,5 @@
 // What several files of tests share.
+import ./breaks { Width }
 import ./camera { Camera }
 import ./dish_shape { DishShape }
 import ./glyph { Glyph }
@@ -27,10 +28,20 @@ pub fn run(edit plate: Plate, seconds: F64) {
   plate.advance((seconds / step_seconds).to_int_clamped())
 }
 
-pub fn settled(text: Str) -> Plate {
-  var plate = Plate(text)
+pub fn settled(text: Str, width: Width = :wide) -> Plate {
+  var plate = Plate(text, width)
   run(edit plate, 8.0)
   plate
 }
 
 pub fn dish_under(plate: Plate) -> DishShape { Camera.framing(plate).dish() }
+
+// What's on each dish, with a slash at each break.
+pub fn tiers_of(plate: Plate) -> Text {
+  var tiers: List<Text> = List.filled(plate.tiers.floors.size, "")
+  for at, place in plate.tiers.places {
+    if not place.is_in_break { tiers[place.tier].add(plate.row.letters[at].symbol) }
+  }
+
+  tiers.join("/")
+}

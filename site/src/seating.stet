@@ -1,27 +1,34 @@
-// Works out where each letter of a row belongs on the plate.
+// Works out where each letter of a row belongs on the stand.
 import ./body { Seat }
 import ./direction { Direction, direction_of }
 import ./glyph { Glyph, thickness, visible_part }
 import ./material { materials_of }
 import ./row { Letter }
+import ./springs { step_seconds }
+import ./tiers { Place, Tiers }
 
 // Neighbors' center lines are this far apart, so a slight lean brings them into contact.
 const spacing = thickness + 4.0
 const space_width = 50.0
 
-// The seats are found by a letter's id, and the row reaches from `left` to `right`.
+// The share of the way to the stand's middle that a tier glides in each step.
+const centering = 6.0 * step_seconds
+
+// How far a tier's letters reach.
+pub data Line { left: F64, right: F64 }
+
+fn Line.middle(self) -> F64 { (@left + @right) / 2.0 }
+
+// The seats are found by a letter's id, and there's a line for each tier.
 pub type Seating {
   seats: Map<Int, Seat>,
   pub readonly direction: Direction,
-  pub readonly left: F64,
-  pub readonly right: F64,
+  pub readonly lines: List<Line>,
 }
 
 pub fn Seating.new() -> Seating {
-  Seating { seats: Map(), direction: :ltr, left: 0.0, right: 0.0 }
+  Seating { seats: Map(), direction: :ltr, lines: [Line { left: 0.0, right: 0.0 }] }
 }
-
-fn Seating.middle(self) -> F64 { (@left + @right) / 2.0 }
 
 pub spec fn Seating.has_seat(self, id: Int) -> Bool { @seats.has(id) }
 
@@ -31,45 +38,90 @@ pub fn Seating.seat_of(self, letter: Letter) -> Seat {
   @seats.get(letter.id) else panic("a letter in the row has no seat")
 }
 
-// Seats the letters so that those which had seats already move as little as they can. Typing at
-// either end moves none of them.
-pub fn Seating.rearrange(edit self, letters: [Letter]) {
+// Seats the letters so that those which stay on their tiers move as little as they can. Typing at
+// either end of a tier moves none of them.
+pub fn Seating.rearrange(edit self, letters: [Letter], stand: Tiers) {
   claim every letter in letters { @has_seat(letter.id) }
   claim @direction == direction_of(letters.map(letter => letter.symbol).join(""))
 
   symbols = letters.map(letter => letter.symbol)
   materials = materials_of(symbols)
   way = direction_of(symbols.join(""))
-  var seats = Map<Int, Seat>(), shifts = List<F64>(), x = 0.0, end = 0.0
+  var xs = List<F64>(), lines = List<Line>()
+  for tier in 0..stand.floors.size {
+    on_tier = letters[xs.size..xs.size + stand.places.count(place => place.tier == tier)]
+    on_dish = on_tier[..stand.places.count(place => place == Place { tier })]
+    offsets = lined_up(on_tier, way)
+    last = on_dish.find_last_where(takes_room)
+    end = last.map(at => offsets[at] + way.sign * on_dish[at].body.glyph.half_width()) else 0.0
+    middle = (lines.first() else @lines[0]).middle()
+    shift = @least_shift(on_dish, offsets, tier) else (middle - end / 2.0)
+    xs.append(offsets.map(x => x + shift))
+    lines.push(Line { left: shift + min(end, 0.0), right: shift + max(end, 0.0) })
+  }
+
+  var seats = Map<Int, Seat>()
+  for at, letter in letters {
+    tier = stand.places[at].tier
+    floor = stand.floors[tier]
+    seats[letter.id] = Seat { x: xs[at], tier, floor, lean: lean_of(letter), material: materials[at] }
+  }
+
+  self = Seating { seats, direction: way, lines }
+}
+
+// An invisible character takes no room, and shares the seat before it.
+fn takes_room(letter: Letter) -> Bool { not visible_part(letter.symbol).is_empty() }
+
+// How far each letter is from the start of its line.
+fn lined_up(letters: [Letter], way: Direction) -> List<F64> {
+  var offsets = List<F64>(), x = 0.0
   var previous: Int? = none
   for at, letter in letters {
-    // An invisible character takes no room, and shares the seat before it.
-    if not visible_part(letter.symbol).is_empty() {
-      mold = letter.body.glyph
+    if takes_room(letter) {
       distance = if previous is some(earlier) {
         (left, right) = way.left_and_right(earlier, at)
         advance(letters[left].body.glyph, letters[right].body.glyph)
       } else {
-        mold.half_width()
+        letter.body.glyph.half_width()
       }
 
       x += way.sign * distance
-      end = x + way.sign * mold.half_width()
       previous = at
     }
 
-    seats[letter.id] = Seat { x, lean: lean_of(letter), material: materials[at] }
-    if @seats.get(letter.id) is some(before) { shifts.push(before.x - x) }
+    offsets.push(x)
   }
 
-  shift = if shifts.is_empty() { @middle() - end / 2.0 } else { shifts.sum() / F64(shifts.size) }
-  for _, edit seat in seats { seat.x += shift }
-  self = Seating {
-    seats,
-    direction: way,
-    left: shift + min(end, 0.0),
-    right: shift + max(end, 0.0),
+  offsets
+}
+
+// Where a line should start, or none if all of its letters are new to the tier.
+fn Seating.least_shift(self, letters: [Letter], offsets: [F64], tier: Int) -> F64? {
+  var shifts = List<F64>()
+  for at, letter in letters {
+    if @seats.get(letter.id) is some(before) and before.tier == tier {
+      shifts.push(before.x - offsets[at])
+    }
   }
+
+  if shifts.is_empty() { none } else { shifts.sum() / F64(shifts.size) }
+}
+
+// The top tier's middle is the stand's.
+pub fn Seating.is_centered(self) -> Bool {
+  @lines.all(line => line.middle().is_near(@lines[0].middle(), 0.05))
+}
+
+// Moves each tier's seats a step toward the stand's middle, and returns how far each tier went.
+pub fn Seating.center(edit self) -> List<F64> {
+  shifts = @lines.map(line => (@lines[0].middle() - line.middle()) * centering)
+  for _, edit seat in @seats { seat.x += shifts[seat.tier] }
+  for tier, shift in shifts {
+    @lines[tier] = Line { left: @lines[tier].left + shift, right: @lines[tier].right + shift }
+  }
+
+  shifts
 }
 
 // Each letter has a lean of its own for life, and neighbors mostly lean opposite ways. One that an

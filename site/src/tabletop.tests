@@ -65,7 +65,7 @@ fn Tabletop.play(edit self, move: Move, edit model: List<Text>) {
     :set_down(aim, before) => if @take_hold(aim, out) {
       next = @plate.row.letters.get(before)
       onward = heading(@plate.row.symbols())
-      end = if onward > 0.0 { @plate.seating.right } else { @plate.seating.left }
+      end = if onward > 0.0 { @plate.seating.lines[0].right } else { @plate.seating.lines[0].left }
       x = next.map(letter => @plate.seating.seat_of(letter).x - onward) else (end + onward)
       @apply(:drag(Vector { x, y: -60.0 }))
       @apply(:frame(40))
@@ -249,7 +249,7 @@ test "the row's letters are the box's characters, even those that join when they
     expect scene.plate.row.symbols() == symbols_of(model.join(""))
 
     if is_kept {
-      scene.apply(:drag(Vector { x: scene.plate.seating.left + F64(place) * 100.0 }))
+      scene.apply(:drag(Vector { x: scene.plate.seating.lines[0].left + F64(place) * 100.0 }))
     }
 
     scene.apply(:let_go)

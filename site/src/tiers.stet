@@ -1,0 +1,70 @@
+// Which tier of the stand each letter is on. That's kept for each letter, and not worked out from
+// the text each time, since the breaks stay put while a letter is held.
+import ./breaks { Width, max_tiers, spans_of }
+import ./glyph { Glyph }
+import ./matching { Kept, is_matching }
+
+// Every tier has room for an Å or a floating cloud, so only a pile of accents makes one taller.
+const least_headroom = 200.0
+
+// How far a dish hangs below its letters' feet, with room for the strokes of the letters under it.
+const dish_room = 105.0
+
+// The spaces of a break belong to the tier before it, but aren't on its dish.
+pub data Place { tier: Int, is_in_break: Bool = false }
+
+// There's a place for each letter of the row. A floor is the y of a tier's feet, and the top one is
+// at 0, so that the stand grows downward and leaves the upper tiers where they are.
+pub type Tiers { pub readonly places: List<Place>, pub readonly floors: List<F64> }
+  claim 1 <= @floors.size <= max_tiers
+  claim every place in @places { 0 <= place.tier < @floors.size }
+  // Reading from the top tier down meets the letters in the row's order.
+  claim every later in 0..@places.size {
+    every earlier in 0..later { @places[earlier].tier <= @places[later].tier }
+  }
+
+pub fn Tiers.new(symbols: [Text], width: Width) -> Tiers {
+  claim result.places.size == symbols.size
+
+  spans = spans_of(symbols, width)
+  var places = List<Place>(), tier = 0
+  for at in 0..symbols.size {
+    if tier + 1 < spans.size and at == spans[tier + 1].from { tier += 1 }
+    places.push(Place { tier, is_in_break: at >= spans[tier].to })
+  }
+
+  var floors: List<F64> = [0.0]
+  for above, span in spans[1..] {
+    floors.push(floors[above] + dish_room + headroom(symbols[span.from..span.to]))
+  }
+
+  Tiers { places, floors }
+}
+
+fn headroom(symbols: [Text]) -> F64 {
+  max(symbols.map(symbol => -Glyph(symbol).top()).max() else 0.0, least_headroom)
+}
+
+pub fn Tiers.lowest_floor(self) -> F64 { @floors[@floors.size - 1] }
+
+// The letter's tier stays, even if it's now empty.
+pub fn Tiers.remove(edit self, at: Int) {
+  require 0 <= at < @places.size
+  claim @places == old @places[..at] + old @places[at + 1..] and identical(@floors, old @floors)
+
+  _ = @places.remove(at)
+}
+
+// Keeps the breaks where they are when the same text is split into `size` other characters. Each
+// new one takes the place of one that it was made from.
+pub fn Tiers.regroup(edit self, kept: [Kept], size: Int) {
+  var places = List<Place>(), from = 0
+  for at in 0..size {
+    next = kept.first_where(pair => pair.to >= at) else Kept { from: @places.size - 1, to: size }
+    from = if next.to == at { next.from } else { min(from, next.from) }
+    places.push(@places[from])
+    from += 1
+  }
+
+  @places = places
+}

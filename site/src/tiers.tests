@@ -1,0 +1,136 @@
+import ./plate { Plate }
+import ./row { Letter }
+import ./samples { run, settled, tiers_of }
+
+fn seen(plate: Plate) -> List<Letter> { plate.row.letters.filter(letter => letter.symbol != " ") }
+
+// Reads the stand by where its letters are, from the top down and from the left.
+fn as_seen(plate: Plate) -> Text {
+  tiers = plate.tiers.floors.map(floor => {
+    letters = seen(plate).filter(letter => letter.body.origin.y.is_near(floor - 20.0, 45.0))
+    letters.sorted_by(letter => letter.body.origin.x).map(letter => letter.symbol).join("")
+  })
+
+  tiers.join("/")
+}
+
+fn bends(letter: Letter) -> List<F64> {
+  letter.body.beads.flat_map(bead => [bead.bend.x, bead.bend.y])
+}
+
+test "each tier's letters come to rest on it, one tier under another" {
+  plate = settled("Happy birthday, Josephine!", :narrow)
+  expect plate.is_still() and as_seen(plate) == "Happy/birthday,/Josephine!"
+  expect plate.tiers.floors == [0.0, 305.0, 610.0]
+  middles = plate.seating.lines.map(line => (line.left + line.right) / 2.0)
+  expect middles.all(middle => middle.is_near(middles[0], 0.05))
+}
+
+test "kept letters travel up and down in any material, without jumping" {
+  set_time_limit(120s)
+  word = each("word", "sand", "cold", "melt", "air!")
+  var plate = settled("Yummy dessert {word} x", :narrow)
+  for (text, wanted) in [
+    ("Yummy {word} x", "Yummy{word}x"),
+    ("Wonderfully {word}", "Wonderfully/{word}"),
+  ] {
+    before = copy plate.row
+    kept = plate.retype(text)
+    expect kept.all(pair => plate.row.letters[pair.to] == before.letters[pair.from])
+    expect kept.size >= 5
+    for _ in 0..10 * 60 {
+      earlier = seen(plate).map(letter => letter.body.origin)
+      plate.advance(4)
+      for at, letter in seen(plate) { expect (letter.body.origin - earlier[at]).length() < 40.0 }
+    }
+
+    expect plate.is_still() and as_seen(plate) == wanted
+  }
+}
+
+test "a wider window brings the same letters to one dish, and a narrower one parts them again" {
+  var plate = settled("Happy birthday, Josephine!", :narrow)
+  for (width, wanted) in [
+    (Width.wide, "Happybirthday,Josephine!"),
+    (:narrow, "Happy/birthday,/Josephine!"),
+  ] {
+    before = copy plate.row
+    plate.set_width(width)
+    plate.break_again()
+    expect plate.row == before and not plate.is_still()
+    run(edit plate, 10.0)
+    expect plate.is_still() and as_seen(plate) == wanted
+  }
+}
+
+test "an edit doesn't stir the tiers above the first that it changes" {
+  (text, typed, after_caret, above) = each(
+    ("Hello there, ", "Hello there, J", 0, 12),
+    ("Hello there, J", "Hello there, ", 0, 12),
+    ("Hello there J", "Hello there ", 0, 11),
+    ("Happy  birthday, Jo", "Happy birthday, Jo", 13, 5),
+    ("Happy birthday, Josephine!", "Happy birthday, Ǻ Josephine!", 11, 5),
+    ("Happy birthday, Josephine!", "Happy birthday, Josephine! Yo", 0, 15),
+  )
+  var plate = settled(text, :narrow)
+  before = plate.row.letters[..above].flat_map(letter => letter.body.positions())
+  plate.retype(typed, after_caret)
+  for _ in 0..60 {
+    run(edit plate, 0.05)
+    now = plate.row.letters[..above].flat_map(letter => letter.body.positions())
+    for at, bead in now { expect (bead - before[at]).length() < 0.1 }
+  }
+}
+
+test "typing at the end of any tier centers the stand again without bending a letter" {
+  var plate = settled("Happy birthday, Josephine!", :narrow)
+  before = copy plate.row
+  kept = plate.retype(each("Happy W birthday, Josephine!", "Happy birthday, W Josephine!"))
+  expect not plate.seating.is_centered()
+  for _ in 0..60 {
+    run(edit plate, 0.05)
+    for pair in kept {
+      was = bends(before.letters[pair.from])
+      for at, bend in bends(plate.row.letters[pair.to]) { expect bend.is_near(was[at], 0.1) }
+    }
+  }
+
+  expect plate.seating.is_centered()
+}
+
+test "a letter that falls through a tier doesn't touch it" {
+  var plate = settled("Wonderfully", :narrow)
+  before = plate.row.letters.flat_map(letter => letter.body.positions())
+  plate.retype("Wonderfully {each("WWW", "WW")} masterpiece")
+  for _ in 0..100 {
+    run(edit plate, 0.02)
+    now = plate.row.letters[..11].flat_map(letter => letter.body.positions())
+    for at, bead in now { expect (bead - before[at]).length() < 0.1 }
+  }
+}
+
+test "a pluck leaves the breaks and the floors alone, until they're worked out again" {
+  (text, at, held, after) = each(
+    ("Yummy dessert for you", 8, "Yummy/desert for/you", "Yummy desert/for you"),
+    ("Wonderfully a masterpiece", 12, "Wonderfully//masterpiece", "Wonderfully/masterpiece"),
+    ("Wonderfully Ǻ masterpiece", 12, "Wonderfully//masterpiece", "Wonderfully/masterpiece"),
+    ("Wonderfully 🇸x🇪 masterpiece", 13, "Wonderfully/🇸🇪/masterpiece", "Wonderfully/🇸🇪/masterpiece"),
+    ("{"a".repeat(20)}🇸x🇪b", 21, "{"a".repeat(20)}/🇸🇪b", "{"a".repeat(20)}/🇸🇪b"),
+    ("{"a".repeat(19)}🇸x🇪b", 20, "{"a".repeat(19)}🇸🇪/b", "{"a".repeat(19)}🇸🇪/b"),
+  )
+  var plate = Plate(text, :narrow)
+  floors = copy plate.tiers.floors
+  _ = plate.pluck(at)
+  plate.join_characters()
+  expect tiers_of(plate) == held and plate.tiers.floors == floors
+  plate.break_again()
+  expect tiers_of(plate) == after
+}
+
+test "direction and materials go by the whole text" {
+  plate = settled("12345678 123 שלום", :narrow)
+  expect as_seen(plate) == "32187654321/םולש"
+  cut = settled("{"!".repeat(17)}desert", :narrow)
+  expect tiers_of(cut).ends_with("des/ert")
+  expect cut.row.letters[17..].all(letter => letter.body.material == :sand)
+}
