@@ -14,7 +14,7 @@ import ./tiers { Tiers }
 import ./vector { Vector }
 
 const drop_height = 240.0
-pub const out_of_sight = 700.0
+const out_of_sight = 700.0
 
 // What a hand is doing to the row. A row is parted to make room for a letter at that position.
 pub type Handling = untouched | pulled(id: Int, grip: Grip) | parted(at: Int, width: F64)
@@ -26,6 +26,8 @@ pub type Plate {
   pub readonly seating: Seating,
   // These have left the row, and are on their way out of the picture.
   pub readonly leftovers: List<Letter> = [],
+  // The lowest floor that the leftovers have had to pass, even if that tier has since gone.
+  deepest_floor: F64 = 0.0,
   pub readonly crumbs: Crumbs = Crumbs(),
   quiet_steps: Int = 0,
 }
@@ -275,7 +277,16 @@ pub fn Plate.insert(edit self, at: Int, take letter: Letter) {
 
 pub fn Plate.discard(edit self, take letter: Letter) {
   @quiet_steps = 0
-  if letter.body.material == :sand { @crumbs.crumble(letter.body) } else { @leftovers.push(letter) }
+  if letter.body.material == :sand {
+    @crumbs.crumble(letter.body, @tiers.lowest_floor())
+  } else {
+    @leftovers.push(letter)
+  }
+}
+
+// This is 0 as a leftover passes the stand's foot, and 1 when it's out of sight.
+pub fn Plate.share_fallen(self, letter: Letter) -> F64 {
+  (letter.body.origin.y - @deepest_floor) / out_of_sight
 }
 
 pub fn Plate.poke(edit self, at: Int) {
@@ -332,8 +343,7 @@ fn Plate.step(edit self, handling: Handling) {
   if handling is :untouched and not @seating.is_centered() { @center_tiers() }
   contact.press_neighbors(edit @row, @tiers.places, @seating.direction)
   step_letters(edit @row, @seating, handling)
-  for edit letter in @leftovers { letter.move_body((edit body) => body.step(none, none)) }
-  @leftovers.retain(letter => letter.body.origin.y < out_of_sight)
+  @drop_leftovers()
   @scatter_crumbs()
 }
 
@@ -378,16 +388,25 @@ spec fn have_rested(before: Row, after: Row, handling: Handling, steps: Int) -> 
     })
 }
 
+fn Plate.drop_leftovers(edit self) {
+  @deepest_floor =
+    max(@tiers.lowest_floor(), if @leftovers.is_empty() { 0.0 } else { @deepest_floor })
+  for edit letter in @leftovers { letter.move_body((edit body) => body.step(none, none)) }
+  bottom = @deepest_floor + out_of_sight
+  @leftovers.retain(letter => letter.body.origin.y < bottom)
+}
+
 // Crumbs pile up near sand, and the rest of the plate stays clean.
 fn Plate.scatter_crumbs(edit self) {
-  var sandy = List<F64>()
+  var sandy = List<Vector>()
   for letter in @row.letters {
     if letter.body.material != :sand { continue }
-    @crumbs.shed_from(letter.body)
-    sandy.push(letter.body.origin.x)
+    floor = @seating.seat_of(letter).floor
+    @crumbs.shed_from(letter.body, floor)
+    sandy.push(Vector { x: letter.body.origin.x, y: floor })
   }
 
-  @crumbs.step(x => sandy.any(middle => middle.is_near(x, 70.0)))
+  @crumbs.step(place => sandy.any(feet => feet.y == place.y and feet.x.is_near(place.x, 70.0)))
 }
 
 // A wobbling letter stops for a moment at the end of each swing, so one quiet step isn't enough.

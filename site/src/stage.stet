@@ -2,7 +2,6 @@
 import ./dish_shape { DishShape, center_y, edge_height }
 import ./kitchen
 import ./letter_view { Pudding, Shadow }
-import ./plate { out_of_sight }
 import ./scenery { Scenery }
 
 pub view Stage() {
@@ -38,7 +37,7 @@ pub view Stage() {
     </g>
     <g class="leftovers">
       for letter in kitchen.serving.plate.leftovers {
-        <g opacity={(2.0 - 2.0 * letter.body.origin.y / out_of_sight).clamp(0.0, 1.0)}>
+        <g opacity={(2.0 - 2.0 * kitchen.serving.plate.share_fallen(letter)).clamp(0.0, 1.0)}>
           <Pudding letter={letter}/>
         </g>
       }

@@ -134,3 +134,46 @@ test "direction and materials go by the whole text" {
   expect tiers_of(cut).ends_with("des/ert")
   expect cut.row.letters[17..].all(letter => letter.body.material == :sand)
 }
+
+test "a lost letter falls past the tiers below, and leaves them alone" {
+  var plate = settled("W{"ww ".repeat(9)}", :narrow)
+  lowest = seen(plate)[9..].map(letter => letter.body.origin)
+  plate.discard(plate.pluck(4))
+  var depth = 0.0
+  while plate.leftovers.first() is some(lost) {
+    depth = lost.body.origin.y
+    expect plate.share_fallen(lost) <= 0.0 or depth > 610.0
+    plate.advance(1)
+  }
+
+  expect tiers_of(plate).split('/').list().size == 3 and depth > 610.0 + 690.0
+  for at, letter in seen(plate)[8..] { expect letter.body.origin.y.is_near(lowest[at].y, 0.1) }
+}
+
+test "letters that are deleted with their tier fall as far as if it were still there" {
+  var plate = settled("Happy birthday, Josephine!", :narrow)
+  plate.retype("")
+  run(edit plate, 0.1)
+  expect plate.leftovers.size == 24 and plate.leftovers.all(it => plate.share_fallen(it) < 0.0)
+  run(edit plate, 3.0)
+  expect plate.leftovers.is_empty()
+}
+
+test "crumbs lie on the dish of the sand that shed them, and go when it travels on" {
+  var plate = settled("Yummiest desert for you", :narrow)
+  for (text, floor) in [("Yummiest desert for you", 305.0), ("Yummy desert for you", 0.0)] {
+    plate.retype(text)
+    run(edit plate, 8.0)
+    expect plate.is_still() and plate.crumbs.all.size > 10
+
+    // One that's shed on the way up can lie nearer the front than one that falls.
+    expect plate.crumbs.all.all(crumb => 10.0 < crumb.position.y - floor <= 58.0)
+  }
+}
+
+test "a lost sand letter's crumbs fall past the tiers below" {
+  var plate = settled("Yummy desert for you", :narrow)
+  plate.discard(plate.pluck(8))
+  run(edit plate, 0.85)
+  expect plate.crumbs.all.count(crumb => crumb.position.y > 305.0) > 30
+}
