@@ -11,6 +11,7 @@
   --stripe: #fff5;
   --cloth: #a9dcd0;
   --daylight: 90%;
+  --caption-height: 1.575rem;
 }
 
 @media (prefers-color-scheme: dark) {
@@ -38,12 +39,15 @@ main[data-weather="cloud"] { --weather: #a5d4ff }
 main > header { padding: 1.75rem 1rem 0; text-align: center }
 h1 { margin: 0; color: inherit; font-size: clamp(1.6rem, 4vw, 2.5rem); font-style: italic; font-weight: 700 }
 
-/* A second line hangs over the picture, or the plate would jump whenever the caption changed. */
-header p { height: 1.5em; margin: 0.4rem 0 0; font-size: 1.05rem; text-wrap: balance }
+/* The height is fixed, or the plate would jump whenever the caption changed. */
+header p { height: var(--caption-height); margin: 0.4rem 0 0; font-size: 1.05rem; text-wrap: balance }
+@media (width < 37.5rem) {
+  :root { --caption-height: 3.15rem }
+}
 
 /* In a short window, the picture leaves just enough of the first screen for the box. */
 @media (max-height: 26rem) {
-  main { grid-template-rows: auto minmax(max(100dvh - 8.5rem, 6rem), 1fr) auto }
+  main { grid-template-rows: auto minmax(max(100dvh - 7rem - var(--caption-height), 6rem), 1fr) auto }
   main > header { padding-top: 0.5rem }
   h1 { font-size: 1.5rem }
   header p { margin-top: 0 }
@@ -96,10 +100,13 @@ header p { height: 1.5em; margin: 0.4rem 0 0; font-size: 1.05rem; text-wrap: bal
 .tablecloth { fill: var(--cloth) }
 .dish-shadow { fill: #0a3b3a30 }
 .dish-edge { fill: #d5dce6 }
+.stand > :not(:first-child) .dish-edge { fill: #c2cddd }
 .dish { fill: #fff }
 .dish-trim { fill: none; stroke: #6f9fd8; stroke-width: 4; stroke-dasharray: 0 11; stroke-linecap: round }
 .dish-slope { fill: #e3e8f0 }
 .dish-well { fill: #f8f9fc }
+.post { fill: #dbe3ef; stroke: #a9b8cf; stroke-width: 3; stroke-linejoin: round }
+.post .gleam { fill: none; stroke: #fff; stroke-width: 4; stroke-linecap: round }
 .shadows { fill: #dfdce2 }
 
 /* The letters */

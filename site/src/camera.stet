@@ -1,51 +1,103 @@
-// Keeps the row in the middle of the picture. The camera moves so that the letters needn't.
-import ./dish_shape { DishShape }
+// Keeps the stand in the middle of the picture. The camera moves so that the letters needn't.
+import ./breaks { max_tiers }
+import ./dish_shape { DishShape, center_y, shadow_drop }
+import ./glyph { thickness }
 import ./plate { Plate }
+import ./seating { Line }
 import ./vector { Vector }
 
 const shortest_row = 330.0
 const rim_width = 95.0
 const wobble_room = 30.0
 const margin = 18.0
-const top = -265.0
-const height = 400.0
+const room_above = 265.0
+const room_below = 135.0
 
-// The dish is always drawn under the camera, and `reach` is half its width.
-pub data Camera { middle: F64, reach: F64 }
+// Each dish is at least this much wider on either side than the one above it.
+const taper = 14.0
 
-// The dish also has to hold any letter that's still sliding in from far away.
+// A dish on a post is nearer eye level, so it looks flatter than one on the table.
+const raised_depth = 56.0
+
+// The dishes are always drawn under the camera, and there are five. Those that no tier needs are
+// tucked under the lowest, so that they can slide out from it. The picture runs from `top` to
+// `bottom`.
+pub data Camera { dishes: List<DishShape>, top: F64, bottom: F64 }
+
 pub fn Camera.framing(plate: Plate) -> Camera {
-  var left = plate.seating.lines[0].left, right = plate.seating.lines[0].right
-  for letter in plate.row.letters {
-    if letter.body.beads.is_empty() { continue }
-    left = min(left, letter.body.origin.x + wobble_room)
-    right = max(right, letter.body.origin.x - wobble_room)
+  middle = occupied(plate, 0).middle()
+  var dishes = List<DishShape>(), least = 0.0
+  for tier, floor in plate.tiers.floors {
+    line = occupied(plate, tier)
+    width = 2.0 * max(line.right - middle, middle - line.left)
+    reach = max(max(width, shortest_row) * 0.54 + rim_width, least)
+    depth = raised_depth + if tier + 1 == plate.tiers.floors.size { reach * 0.035 } else { 0.0 }
+    dishes.push(DishShape { middle, reach, depth, floor })
+    least = reach + taper
   }
 
-  Camera { middle: (left + right) / 2.0, reach: max(right - left, shortest_row) * 0.54 + rim_width }
+  base = dishes[dishes.size - 1]
+  dishes.grow_by(max_tiers - dishes.size, base)
+  upper = plate.row.letters[..plate.tiers.places.count(place => place.tier == 0)]
+  highest = upper.map(letter => letter.body.glyph.top()).min() else 0.0
+  Camera {
+    dishes,
+    top: min(-room_above, highest - thickness / 2.0),
+    bottom: base.floor + max(room_below, center_y + shadow_drop + base.depth + margin),
+  }
+}
+
+// A dish also has to hold any letter that's still sliding in from far away.
+fn occupied(plate: Plate, tier: Int) -> Line {
+  var line = plate.seating.lines[tier]
+  for at, letter in plate.row.letters {
+    if letter.body.beads.is_empty() or plate.tiers.places[at].tier != tier { continue }
+    line.left = min(line.left, letter.body.origin.x + wobble_room)
+    line.right = max(line.right, letter.body.origin.x - wobble_room)
+  }
+
+  line
 }
 
 pub fn Camera.glide_toward(edit self, goal: Camera, seconds: F64) {
   share = 1.0 - (-6.0 * seconds).exp()
-  @middle += (goal.middle - @middle) * share
-  @reach += (goal.reach - @reach) * share
-  if @middle.is_near(goal.middle, 0.05) and @reach.is_near(goal.reach, 0.05) { self = goal }
+  @top += (goal.top - @top) * share
+  @bottom += (goal.bottom - @bottom) * share
+  var has_arrived = @top.is_near(goal.top, 0.05) and @bottom.is_near(goal.bottom, 0.05)
+  for tier, edit dish in @dishes {
+    dish += (goal.dishes[tier] - dish) * share
+    left = goal.dishes[tier] - dish
+    if [left.middle, left.reach, left.depth, left.floor].any(it => it.abs() > 0.05) {
+      has_arrived = false
+    }
+  }
+
+  if has_arrived { self = goal }
 }
 
-pub fn Camera.dish(self) -> DishShape {
-  DishShape { middle: @middle, reach: @reach, depth: 56.0 + @reach * 0.035 }
+// The goal for a camera that has to keep still: it only raises or lowers each dish to its tier.
+pub fn Camera.waiting_for(self, goal: Camera) -> Camera {
+  var still = copy self
+  for tier, edit dish in still.dishes { dish.floor = goal.dishes[tier].floor }
+  still
 }
 
-fn Camera.width(self) -> F64 { 2.0 * (@reach + margin) }
+// The dish that's on the table, which is the widest.
+pub fn Camera.base(self) -> DishShape { @dishes[max_tiers - 1] }
 
-pub fn Camera.view_box(self) -> Text { "{@middle - @width() / 2.0} {top} {@width()} {height}" }
+fn Camera.width(self) -> F64 { 2.0 * (@base().reach + margin) }
+fn Camera.height(self) -> F64 { @bottom - @top }
+
+pub fn Camera.view_box(self) -> Text {
+  "{@base().middle - @width() / 2.0} {@top} {@width()} {@height()}"
+}
 
 // The browser centers the view box in a picture of this size, as large as it will fit.
 pub fn Camera.units_per_pixel(self, picture: Vector) -> F64 {
-  max(@width() / max(picture.x, 1.0), height / max(picture.y, 1.0))
+  max(@width() / max(picture.x, 1.0), @height() / max(picture.y, 1.0))
 }
 
 pub fn Camera.point_under(self, pixel: Vector, picture: Vector) -> Vector {
-  center = Vector { x: @middle, y: top + height / 2.0 }
+  center = Vector { x: @base().middle, y: @top + @height() / 2.0 }
   center + (pixel - picture / 2.0) * @units_per_pixel(picture)
 }

@@ -7,8 +7,16 @@ const most_crumbs = 220
 const steps_between_crumbs = 14
 const gravity = 1500.0
 
-// It falls toward the dish whose letters stand at `level`. That's seen from a little above, so a crumb that lands nearer has a lower `floor`.
-pub data Crumb { key id: Int, position: Vector, velocity: Vector, level: F64, floor: F64, radius: F64 }
+// It falls toward the dish whose letters stand at `level`. That's seen from a little above, so a
+// crumb that lands nearer has a lower `floor`.
+pub data Crumb {
+  key id: Int,
+  position: Vector,
+  velocity: Vector,
+  level: F64,
+  floor: F64,
+  radius: F64,
+}
 
 pub type Crumbs {
   pub readonly all: List<Crumb> = [],
@@ -62,7 +70,8 @@ pub fn Crumbs.step(edit self, belongs: fn(Vector) -> Bool) {
       crumb.velocity.y += gravity * step_seconds
       crumb.position += crumb.velocity * step_seconds
       @is_still = false
-    } else if crumb.position.y > crumb.floor + 15.0 or not belongs(Vector { x: crumb.position.x, y: crumb.level }) {
+    } else if crumb.position.y > crumb.floor + 15.0
+        or not belongs(Vector { x: crumb.position.x, y: crumb.level }) {
       crumb.radius -= 4.0 * step_seconds
       @is_still = false
     }

@@ -1,6 +1,8 @@
 // The page's state, and the loop that keeps it moving.
 import router
+import viewport
 import extra/undo { History }
+import ./breaks { Width }
 import ./camera { Camera }
 import ./glyph { symbols_of }
 import ./greeting { Flavor, Greeting }
@@ -12,7 +14,8 @@ import ./tabletop { Happening, Tabletop }
 import ./vector { Vector }
 
 pub var flavor = Greeting.from_fragment(router.fragment()).flavor
-pub var serving = Tabletop(Greeting.from_fragment(router.fragment()).text)
+live width = Width.of_window(viewport.width)
+pub var serving = Tabletop(Greeting.from_fragment(router.fragment()).text, @width)
 pub var lens = Camera.framing(@serving.plate)
 
 // The pointer that the hand follows. Any other is ignored until it lets go.
@@ -105,7 +108,7 @@ pub fn press(event: PointerEvent) {
 
   // The reach takes in the hole of an O, or a fingertip's width when the letters are small.
   reach = max(50.0, 24.0 * @lens.units_per_pixel(size_of_picture(event)))
-  @serving.apply(:grab(point_of(event), reach, @lens.dish()))
+  @serving.apply(:grab(point_of(event), reach, @lens.base()))
 }
 
 pub fn drag(event: PointerEvent) {
@@ -148,6 +151,13 @@ task interrupt_on_leaving {
   }
 }
 
+task follow_window {
+  restart on @width
+
+  @serving.apply(:resize(@width))
+  @is_playing = @serving.hand is not :empty
+}
+
 task animate {
   run while @is_moving
 
@@ -164,7 +174,7 @@ fn advance(steps: Int) {
   @serving.apply(:frame(steps))
 
   // The camera waits for the hand, or the plate would slide about under the pointer.
-  if @serving.hand is :empty {
-    @lens.glide_toward(Camera.framing(@serving.plate), F64(steps) * step_seconds)
-  }
+  framed = Camera.framing(@serving.plate)
+  goal = if @serving.hand is :empty { framed } else { @lens.waiting_for(framed) }
+  @lens.glide_toward(goal, F64(steps) * step_seconds)
 }

@@ -6,13 +6,14 @@ import ./row { Letter }
 import ./springs { overall_turn }
 import ./vector { Vector }
 
-pub view Pudding(letter: Letter) {
+pub view Pudding(letter: Letter, tier: Int? = none) {
   live shape = Outline(letter.body)
 
   <g
     class="letter"
     data-material={letter.body.material.name}
     data-symbol={letter.symbol}
+    data-tier={tier}
     class.dollop={letter.body.glyph.is_dollop}
   >
     <path class="rim" d={@shape.whole} stroke-width={@shape.width + 2.0}/>
@@ -53,15 +54,17 @@ fn label_placement(body: Body) -> Text {
   "translate({point(center)}) rotate({turn.y.atan2(turn.x).to_degrees().to_fixed(1)})"
 }
 
-// A shadow shrinks as its letter leaves the plate.
-pub view Shadow(body: Body) {
-  live size = (1.0 + body.origin.y / 300.0).clamp(0.0, 1.0)
+// A shadow shrinks as its letter leaves the dish, and there's none from a letter that's still below
+// it.
+pub view Shadow(body: Body, floor: F64) {
+  live rise = floor - body.origin.y
+  live size = min(1.0 - @rise / 300.0, 2.0 + @rise / 30.0).clamp(0.0, 1.0)
 
   if not body.beads.is_empty() {
     <ellipse
       data-material={body.material.name}
       cx={body.origin.x + 4.0}
-      cy="13"
+      cy={floor + 13.0}
       rx={(body.glyph.half_width() + 22.0) * @size}
       ry={10.0 * @size}
     />

@@ -1,5 +1,5 @@
 // How the page's tests read its picture, and handle its letters.
-import test_tabs { BrowserTab, css, open_tab, wait }
+import test_tabs { BrowserTab, css, open_blank_tab, open_tab, wait }
 import ./vector { Vector }
 
 fn letter_at(at: Int) -> Text { ".served > .letter:nth-child({at + 1})" }
@@ -61,4 +61,42 @@ pub fn pull_up(tab: BrowserTab, at: Int, distance: F64) {
   tab.point_at(stage(), top.x, top.y)
   tab.pointer_down()
   tab.point_at(stage(), top.x, top.y - distance)
+}
+
+// Opens a greeting in a window 390 by 800, and lets it land.
+pub fn open_on_phone(text: Str) -> BrowserTab {
+  tab = open_blank_tab()
+  tab.resize(390, 800)
+  tab.set_frame_rate(20)
+  tab.visit("/#caramel/{text.replace("%", "%25").replace(" ", "%20")}")
+  expect_words(tab, text)
+  wait(5s)
+  tab
+}
+
+// The y of the feet on each dish that's drawn, from the top down.
+pub fn drawn_floors(tab: BrowserTab) -> List<F64> {
+  floors = List.filled_by(tab.count(css(".stand > g")), at => {
+    place = tab.attribute(css(".stand > :nth-child({at + 1})"), "transform") else ""
+    y = (place.cut(' ').1 else "").replace(")", "").to_float() else panic("the dish has no place")
+    y - 18.0
+  })
+
+  floors.sorted()
+}
+
+// Reads the picture by where its letters are drawn: from the top dish down, and each from the left.
+// There's a slash after each dish but the last, and spaces don't show.
+pub fn drawn_tiers(tab: BrowserTab) -> Text {
+  var seen = List<(Extent, Text)>()
+  for at in 0..tab.count(css(".served > .letter")) {
+    if not drawn_points(tab, at).is_empty() { seen.push((drawn_extent(tab, at), symbol_at(tab, at))) }
+  }
+
+  seen.sort_by(it => it.0.left)
+  tiers = drawn_floors(tab).map(floor => {
+    seen.filter(it => it.0.bottom.is_near(floor, 60.0)).map(it => it.1).join("")
+  })
+
+  tiers.join("/")
 }

@@ -17,7 +17,7 @@ const centering = 6.0 * step_seconds
 // How far a tier's letters reach.
 pub data Line { left: F64, right: F64 }
 
-fn Line.middle(self) -> F64 { (@left + @right) / 2.0 }
+pub fn Line.middle(self) -> F64 { (@left + @right) / 2.0 }
 
 // The seats are found by a letter's id, and there's a line for each tier.
 pub type Seating {
@@ -64,7 +64,13 @@ pub fn Seating.rearrange(edit self, letters: [Letter], stand: Tiers) {
   for at, letter in letters {
     tier = stand.places[at].tier
     floor = stand.floors[tier]
-    seats[letter.id] = Seat { x: xs[at], tier, floor, lean: lean_of(letter), material: materials[at] }
+    seats[letter.id] = Seat {
+      x: xs[at],
+      tier,
+      floor,
+      lean: lean_of(letter),
+      material: materials[at],
+    }
   }
 
   self = Seating { seats, direction: way, lines }

@@ -262,7 +262,7 @@ test "Undo goes back in order after typing while a letter is carried" {
 test "in a short window, the letters, the box and Copy link are whole on the first screen" {
   set_time_limit(120s)
   tab = open_settled("/#caramel/Happy birthday, Josephine!")
-  for (width, height) in [(800, 360), (600, 320), (900, 416), (1280, 417)] {
+  for (width, height) in [(800, 360), (600, 320), (568, 320), (900, 416), (1280, 417)] {
     tab.resize(width, height)
     caption = tab.bounding_box(css("header p"))
     for target in [css(".served"), "Your words", "Copy link"] {

@@ -1,5 +1,6 @@
 // The plate and the hand that's over it. The page changes them only through this type, so a rule
 // that ties the two together holds in whatever order its events come.
+import ./breaks { Width }
 import ./dish_shape { DishShape }
 import ./glyph { symbols_of }
 import ./hand { Hand }
@@ -15,6 +16,7 @@ pub type Tabletop { pub readonly plate: Plate, pub readonly hand: Hand }
 pub type Happening =
   | typing(text: Text, after_caret: Int)
   | undoing(text: Text, untouched: List<Kept>)
+  | resize(Width)
   | jiggle
   | grab(point: Vector, reach: F64, dish: DishShape)
   | drag(point: Vector)
@@ -22,7 +24,9 @@ pub type Happening =
   | interruption
   | frame(steps: Size)
 
-pub fn Tabletop.new(text: Str) -> Tabletop { Tabletop { plate: Plate(text), hand: :empty } }
+pub fn Tabletop.new(text: Str, width: Width = :wide) -> Tabletop {
+  Tabletop { plate: Plate(text, width), hand: :empty }
+}
 
 pub fn Tabletop.apply(edit self, happening: Happening) {
   // The box gets back the very text that was typed or undone, if it fits. Splitting a text into
@@ -32,7 +36,7 @@ pub fn Tabletop.apply(edit self, happening: Happening) {
     if symbols.size <= max_letters and symbols.join("") == text { @plate.row.text() == text }
   }
 
-  claim if happening is :jiggle | :grab(_, _, _) | :frame(_)
+  claim if happening is :resize(_) | :jiggle | :grab(_, _, _) | :frame(_)
       and symbols_of(old @plate.row.text()) == old @plate.row.symbols() {
     @plate.row.symbols() == old @plate.row.symbols()
   }
@@ -50,6 +54,7 @@ pub fn Tabletop.apply(edit self, happening: Happening) {
   match happening {
     :typing(text, after_caret) => @retype(text, after_caret, [])
     :undoing(text, untouched) => @retype(text, 0, untouched)
+    :resize(width) => @plate.set_width(width)
     :jiggle => @plate.jiggle()
     :grab(point, reach, dish) => @hand.grab(@plate, point, reach, dish)
     :drag(point) => @hand.move_to(edit @plate, point)
@@ -67,7 +72,9 @@ pub fn Tabletop.apply(edit self, happening: Happening) {
     }
   }
 
-  if happening is not :frame(_) { @plate.join_characters() }
+  if happening is :frame(_) { return }
+  @plate.join_characters()
+  if @hand is :empty { @plate.break_again() }
 }
 
 fn Tabletop.retype(edit self, text: Str, after_caret: Int, untouched: [Kept]) {
