@@ -38,7 +38,7 @@ pub fn Camera.framing(plate: Plate) -> Camera {
 
   base = dishes[dishes.size - 1]
   dishes.grow_by(max_tiers - dishes.size, base)
-  upper = plate.row.letters[..plate.tiers.places.count(place => place.tier == 0)]
+  upper = plate.row.letters[..plate.tiers.on_dish(0).to]
   highest = upper.map(letter => letter.body.glyph.top()).min() else 0.0
   Camera {
     dishes,
@@ -50,8 +50,9 @@ pub fn Camera.framing(plate: Plate) -> Camera {
 // A dish also has to hold any letter that's still sliding in from far away.
 fn occupied(plate: Plate, tier: Int) -> Line {
   var line = plate.seating.lines[tier]
-  for at, letter in plate.row.letters {
-    if letter.body.beads.is_empty() or plate.tiers.places[at].tier != tier { continue }
+  span = plate.tiers.on_dish(tier)
+  for letter in plate.row.letters[span.from..span.to] {
+    if letter.body.beads.is_empty() { continue }
     line.left = min(line.left, letter.body.origin.x + wobble_room)
     line.right = max(line.right, letter.body.origin.x - wobble_room)
   }

@@ -3,15 +3,15 @@
 import ./body { Grip }
 import ./dish_shape { DishShape }
 import ./glyph { symbols_of, thickness }
-import ./plate { Handling, Plate }
+import ./plate { Handling, Opening, Plate, Source }
 import ./row { Letter, max_letters }
 import ./vector { Vector }
 
 const poke_distance = 8.0
 
-// The letter is named by its id, since the text may be edited while it's held. The dish stays
-// where it was at the press, since the camera waits for the hand.
-data Pull { id: Int, grip: Grip, start: Vector, dish: DishShape, has_moved: Bool = false }
+// The letter is named by its id, since the text may be edited while it's held. The dishes stay
+// as they were at the press, since the camera waits for the hand.
+data Pull { id: Int, grip: Grip, start: Source, dishes: List<DishShape>, has_moved: Bool = false }
 
 fn Pull.toward(self, target: Vector) -> Pull { Pull { ..self, grip: Grip { ..@grip, target } } }
 
@@ -26,7 +26,7 @@ pub spec fn Hand.goes_with(self, plate: Plate) -> Bool {
 }
 
 // Takes hold of the nearest bead, if there's one within reach.
-pub fn Hand.grab(edit self, plate: Plate, point: Vector, reach: F64, dish: DishShape) {
+pub fn Hand.grab(edit self, plate: Plate, point: Vector, reach: F64, dishes: [DishShape]) {
   claim if old self is not :empty {
     identical(self, old self)
   } else {
@@ -47,7 +47,8 @@ pub fn Hand.grab(edit self, plate: Plate, point: Vector, reach: F64, dish: DishS
       if distance >= nearest { continue }
       nearest = distance
       grip = Grip { bead, target: position }
-      self = :pulling(Pull { id: letter.id, grip, start: point, dish })
+      start = Source { point, tier: plate.seating.seat_of(letter).tier }
+      self = :pulling(Pull { id: letter.id, grip, start, dishes })
     }
   }
 }
@@ -65,7 +66,7 @@ spec fn Hand.would_pop(self, plate: Plate, at: Int, point: Vector) -> Bool {
   letter = plate.row.letters[at]
   self is :pulling(pull)
     and pull.id == letter.id
-    and (point - pull.start).length() > plate.seating.seat_of(letter).material.snap
+    and (point - pull.start.point).length() > plate.seating.seat_of(letter).material.snap
 }
 
 pub fn Hand.move_to(edit self, edit plate: Plate, point: Vector) {
@@ -114,9 +115,10 @@ fn pull_to(edit plate: Plate, take pull: Pull, point: Vector) -> Hand {
   at = plate.row.index_of(pull.id) else return :empty
   letter = plate.row.letters[at]
   seat = plate.seating.seat_of(letter)
-  home = Vector { x: seat.x } + letter.body.beads[pull.grip.bead].mold
-  distance = (point - pull.start).length()
+  home = seat.point() + letter.body.beads[pull.grip.bead].mold
+  distance = (point - pull.start.point).length()
   if distance > seat.material.snap {
+    pull.start.tier = seat.tier  // An edit may have moved it since the press.
     old_place = OldPlace { at, text: plate.row.text() }
     return :carrying(plate.pluck(at), pull.toward(point), old_place)
   }
@@ -126,26 +128,43 @@ fn pull_to(edit plate: Plate, take pull: Pull, point: Vector) -> Hand {
   :pulling(pull)
 }
 
+// Where a carried letter would go if it were let go now.
+fn Hand.opening(self, plate: Plate) -> Opening? {
+  :carrying(_, pull, old_place) = self else return none
+  gap = try plate.opening_at(pull.grip.target, pull.start, pull.dishes)
+
+  // The rest have slumped together, so the nearest opening may be in another word. On a stand that
+  // could change the breaks, and send a letter that was only put back to another tier.
+  if plate.tiers.floors.size > 1
+      and pull.start.is_at(pull.grip.target)
+      and old_place is some(place) {
+    return Opening { ..gap, at: place.at }
+  }
+
+  gap
+}
+
 pub fn Hand.let_go(edit self, edit plate: Plate) {
   proved require @goes_with(plate)
   claim self is :empty
 
   // A carried letter goes into the opening that it's over, if there's one. Nothing else is added,
   // and the end of a stretch or a poke keeps the spelling.
-  claim if old self is :carrying(letter, pull, _) {
+  claim if old self is :carrying(letter, _, _) {
     before = old plate.row.letters
-    match (old plate).opening_at(pull.grip.target, pull.start, pull.dish) {
-      some(at) => identical(plate.row.letters, before[..at] + [letter] + before[at..])
+    match (old self).opening(old plate) {
+      some(gap) => identical(plate.row.letters, before[..gap.at] + [letter] + before[gap.at..])
       none => identical(plate.row.letters, before)
     }
   } else {
     plate.row.has_same_letters(old plate.row)
   }
 
+  opening = @opening(plate)
   match replace(edit self, :empty) {
     :empty => {}
-    :carrying(letter, pull, _) => match plate.opening_at(pull.grip.target, pull.start, pull.dish) {
-      some(at) => plate.insert(at, letter)
+    :carrying(letter, _, _) => match opening {
+      some(gap) => plate.insert(gap.at, letter)
       none => plate.discard(letter)
     }
     :pulling(pull) => if not pull.has_moved and plate.row.index_of(pull.id) is some(at) {
@@ -208,9 +227,9 @@ fn Hand.handling(self, plate: Plate) -> Handling {
   match self {
     :empty => :untouched
     :pulling(pull) => :pulled(pull.id, pull.grip)
-    :carrying(letter, pull, _) => {
-      at = plate.opening_at(pull.grip.target, pull.start, pull.dish) else return :untouched
-      :parted(at, 2.0 * letter.body.glyph.half_width() + thickness)
+    :carrying(letter, _, _) => {
+      gap = @opening(plate) else return :passed_over
+      :parted(gap, 2.0 * letter.body.glyph.half_width() + thickness)
     }
   }
 }

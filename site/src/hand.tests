@@ -1,4 +1,4 @@
-import ./samples { dish_under, settled }
+import ./samples { dishes_under, settled }
 import ./springs { steps_per_second }
 
 fn top_of(plate: Plate, at: Int) -> Vector {
@@ -7,7 +7,7 @@ fn top_of(plate: Plate, at: Int) -> Vector {
 
 fn holding(plate: Plate, at: Int) -> Hand {
   var hand = Hand.empty
-  hand.grab(plate, top_of(plate, at), reach: 40.0, dish: dish_under(plate))
+  hand.grab(plate, top_of(plate, at), reach: 40.0, dishes: dishes_under(plate))
   hand
 }
 
@@ -61,7 +61,7 @@ test "pulling a letter sideways shoves its neighbor" {
 test "a grab at thin air holds nothing" {
   var hand = Hand.empty
   plate = settled("jam")
-  hand.grab(plate, Vector { y: -250.0 }, reach: 40.0, dish: dish_under(plate))
+  hand.grab(plate, Vector { y: -250.0 }, reach: 40.0, dishes: dishes_under(plate))
   expect hand is :empty
 }
 
@@ -106,7 +106,7 @@ test "a letter goes to the nearest opening from the dish, above it or near the r
   set_time_limit(120s)
   (text, at) = each(("i", 0), ("Émile", 0), ("WWWhello", 1), ("Happy birthday, dear Grandma!!", 29))
   var plate = settled(text), hand = holding(plate, at)
-  (dish, start) = (dish_under(plate), top_of(plate, at))
+  (dish, start) = (dishes_under(plate)[0], top_of(plate, at))
   id = plate.row.letters[at].id
   hand.move_to(edit plate, start + Vector { y: -200.0 })
   ceiling = min(-140.0, start.y - 27.0)
@@ -180,7 +180,7 @@ test "whatever is done to them, the letters come to rest in order and in shape" 
       :typing(phrase) => plate.retype(phrase.text)
       :grab(choice) => if plate.row.letters.get(Int(choice) % 7) is some(letter) {
         point = letter.body.origin + Vector { y: -F64(choice) / 2.0 }
-        hand.grab(plate, point, reach: 200.0, dish: dish_under(plate))
+        hand.grab(plate, point, reach: 200.0, dishes: dishes_under(plate))
       }
       :drag(x, y) => hand.move_to(edit plate, Vector { x: F64(x), y: F64(y) } * 4.0)
       :let_go => hand.let_go(edit plate)

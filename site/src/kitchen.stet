@@ -108,7 +108,7 @@ pub fn press(event: PointerEvent) {
 
   // The reach takes in the hole of an O, or a fingertip's width when the letters are small.
   reach = max(50.0, 24.0 * @lens.units_per_pixel(size_of_picture(event)))
-  @serving.apply(:grab(point_of(event), reach, @lens.base()))
+  @serving.apply(:grab(point_of(event), reach, @lens.dishes))
 }
 
 pub fn drag(event: PointerEvent) {

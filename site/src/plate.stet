@@ -16,8 +16,19 @@ import ./vector { Vector }
 const drop_height = 240.0
 const out_of_sight = 700.0
 
-// What a hand is doing to the row. A row is parted to make room for a letter at that position.
-pub type Handling = untouched | pulled(id: Int, grip: Grip) | parted(at: Int, width: F64)
+// A gap on a tier, for a letter that would go in at this position in the row.
+pub data Opening { tier: Int, at: Int }
+
+// Where a letter was pressed, and the tier that it came out of.
+pub data Source { point: Vector, tier: Int }
+
+pub fn Source.is_at(self, point: Vector) -> Bool {
+  (point.x - @point.x).abs() < thickness and (point.y - @point.y).abs() < thickness
+}
+
+// What a hand is doing to the row. A tier is parted to make room for a carried letter, and the stand
+// is passed over by one that it wouldn't take.
+pub type Handling = untouched | pulled(id: Int, grip: Grip) | parted(gap: Opening, width: F64) | passed_over
 
 pub type Plate {
   pub readonly row: Row,
@@ -230,33 +241,62 @@ pub fn Plate.pluck(edit self, at: Int) -> Letter {
   letter
 }
 
-// Where in the row a letter would go if it were let go here, or none if it would miss or not fit.
-// The row reaches as far as the letter was taken from, so that it can always be put back.
-pub fn Plate.opening_at(self, point: Vector, taken_from: Vector, dish: DishShape) -> Int? {
-  claim if result is some(at) { 0 <= at <= @row.letters.size < max_letters }
+// Where a letter would go if it were let go here, or none if it would miss or not fit.
+pub fn Plate.opening_at(self, point: Vector, taken_from: Source, dishes: [DishShape]) -> Opening? {
+  claim if result is some(gap) { 0 <= gap.at <= @row.letters.size < max_letters }
 
-  // However the row lies, only a full one turns away a letter that's on the dish or low over it.
-  claim if dish.has(point) or (dish.is_under(point) and point.y > -140.0) {
-    result is not none or @row.letters.size == max_letters
+  // However the letters lie, only a full stand turns away one that's on a dish or low over it.
+  claim every tier in 0..@tiers.floors.size {
+    dish = @dish_of(tier, dishes)
+    if dish.has(point) or (dish.is_under(point) and point.y - dish.floor > -140.0) {
+      result is not none or @row.letters.size == max_letters
+    }
   }
 
-  // At the left end, a letter is the first of a left-to-right row and the last of a right-to-left
-  // one.
-  claim if result is some(at)
-      and (every letter in @row.letters { point.x < @seating.seat_of(letter).x }) {
-    at == if @seating.direction == :ltr { 0 } else { @row.letters.size }
+  // A letter that's let go where it was taken from is never handed to another tier.
+  claim if result is some(gap) and taken_from.is_at(point) and 0 <= taken_from.tier < @tiers.floors.size {
+    gap.tier == taken_from.tier
   }
 
-  is_low = is_in_span(point.y, -140.0, 70.0, taken_from.y)
-  is_over_row = is_in_span(
-    point.x,
-    @seating.lines[0].left - 150.0,
-    @seating.lines[0].right + 150.0,
-    taken_from.x,
-  )
-  is_in_reach = dish.has(point) or (is_low and (is_over_row or dish.is_under(point)))
-  if not is_in_reach or @row.letters.size == max_letters { return none }
-  @row.letters.count(letter => @seating.direction.is_before(@seating.seat_of(letter).x, point.x))
+  // It goes in among its tier's letters, and so on that tier's side of the spaces of each break. At
+  // the left end, it's the first of a left-to-right tier and the last of a right-to-left one.
+  claim if result is some(gap) {
+    span = @tiers.on_dish(gap.tier)
+    is_at_left = every letter in @row.letters[span.from..span.to] { point.x < @seating.seat_of(letter).x }
+    span.from <= gap.at <= span.to
+      and if is_at_left { gap.at == if @seating.direction == :ltr { span.from } else { span.to } }
+  }
+
+  if @row.letters.size == max_letters { return none }
+  tier = try @tier_that_takes(point, taken_from, dishes)
+  span = @tiers.on_dish(tier)
+  passed = @row.letters[span.from..span.to].count(letter => @seating.direction.is_before(@seating.seat_of(letter).x, point.x))
+  Opening { tier, at: span.from + passed }
+}
+
+// A letter's own tier reaches as far as it was taken from, so that it can always be put back.
+fn Plate.tier_that_takes(self, point: Vector, taken_from: Source, dishes: [DishShape]) -> Int? {
+  // An edit may have taken its own tier away.
+  own = min(taken_from.tier, @tiers.floors.size - 1)
+  if taken_from.is_at(point) { return own }
+
+  var nearest: Int? = none
+  for tier, floor in @tiers.floors {
+    (dish, line) = (@dish_of(tier, dishes), @seating.lines[tier])
+    also = if tier == own { taken_from.point } else { Vector { x: line.middle(), y: floor } }
+    is_low = is_in_span(point.y - floor, -140.0, 70.0, also.y - floor)
+    is_over_line = is_in_span(point.x, line.left - 150.0, line.right + 150.0, also.x)
+    is_in_reach = dish.has(point) or (is_low and (is_over_line or dish.is_under(point)))
+    is_nearer = nearest is not some(other) or (point.y - floor).abs() < (point.y - @tiers.floors[other]).abs()
+    if is_in_reach and is_nearer { nearest = tier }
+  }
+
+  nearest
+}
+
+// A dish keeps the size that it had at the press, but moves up or down with its tier.
+fn Plate.dish_of(self, tier: Int, dishes: [DishShape]) -> DishShape {
+  DishShape { ..dishes[tier], floor: @tiers.floors[tier] }
 }
 
 // The span from `low` to `high` is widened to take in `also`, with a stroke's thickness to spare.
@@ -366,8 +406,8 @@ fn step_letters(edit served: Row, seats: Seating, handling: Handling) {
 
   for at in 0..served.letters.size {
     var seat = seats.seat_of(served.letters[at])
-    if handling is :parted(gap, width) {
-      seat.x += seats.direction.sign * if at < gap { -width / 2.0 } else { width / 2.0 }
+    if handling is :parted(gap, width) and gap.tier == seat.tier {
+      seat.x += seats.direction.sign * if at < gap.at { -width / 2.0 } else { width / 2.0 }
     }
 
     grip = handling.grip_on(served.letters[at])

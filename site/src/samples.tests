@@ -34,7 +34,7 @@ pub fn settled(text: Str, width: Width = :wide) -> Plate {
   plate
 }
 
-pub fn dish_under(plate: Plate) -> DishShape { Camera.framing(plate).base() }
+pub fn dishes_under(plate: Plate) -> List<DishShape> { Camera.framing(plate).dishes }
 
 // What's on each dish, with a slash at each break.
 pub fn tiers_of(plate: Plate) -> Text {

@@ -5,7 +5,7 @@ import ./glyph { Glyph, thickness, visible_part }
 import ./material { materials_of }
 import ./row { Letter }
 import ./springs { step_seconds }
-import ./tiers { Place, Tiers }
+import ./tiers { Tiers }
 
 // Neighbors' center lines are this far apart, so a slight lean brings them into contact.
 const spacing = thickness + 4.0
@@ -49,9 +49,11 @@ pub fn Seating.rearrange(edit self, letters: [Letter], stand: Tiers) {
   way = direction_of(symbols.join(""))
   var xs = List<F64>(), lines = List<Line>()
   for tier in 0..stand.floors.size {
-    on_tier = letters[xs.size..xs.size + stand.places.count(place => place.tier == tier)]
-    on_dish = on_tier[..stand.places.count(place => place == Place { tier })]
-    offsets = lined_up(on_tier, way)
+    span = stand.on_dish(tier)
+    on_dish = letters[span.from..span.to]
+
+    // The spaces of a break keep their seats past the line's end, in case they come back into it.
+    offsets = lined_up(letters[span.from..stand.on_dish(tier + 1).from], way)
     last = on_dish.find_last_where(takes_room)
     end = last.map(at => offsets[at] + way.sign * on_dish[at].body.glyph.half_width()) else 0.0
     middle = (lines.first() else @lines[0]).middle()

@@ -18,7 +18,7 @@ pub type Happening =
   | undoing(text: Text, untouched: List<Kept>)
   | resize(Width)
   | jiggle
-  | grab(point: Vector, reach: F64, dish: DishShape)
+  | grab(point: Vector, reach: F64, dishes: List<DishShape>)
   | drag(point: Vector)
   | let_go
   | interruption
@@ -56,7 +56,7 @@ pub fn Tabletop.apply(edit self, happening: Happening) {
     :undoing(text, untouched) => @retype(text, 0, untouched)
     :resize(width) => @plate.set_width(width)
     :jiggle => @plate.jiggle()
-    :grab(point, reach, dish) => @hand.grab(@plate, point, reach, dish)
+    :grab(point, reach, dishes) => @hand.grab(@plate, point, reach, dishes)
     :drag(point) => @hand.move_to(edit @plate, point)
     :let_go => @hand.let_go(edit @plate)
     :interruption => @hand.interrupt(edit @plate)

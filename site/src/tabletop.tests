@@ -3,7 +3,7 @@ import unicode
 import ./body { Body }
 import ./glyph { symbols_of, thickness }
 import ./row { Letter, max_letters }
-import ./samples { accented, dish_under, every_shape }
+import ./samples { accented, dishes_under, every_shape }
 
 const special_words: List<Text> = [
   " ice ", " air ", " dry ", " melt ", "(cold)", "1light2", "-sand,", "/honey!",
@@ -49,7 +49,7 @@ fn Tabletop.take_hold(edit self, aim: Aim, pull: Vector) -> Bool {
   beads = @plate.row.letters.get(aim.letter)?.body.positions() else []
   if beads.is_empty() { return false }
   point = beads[Int(aim.bead) % beads.size]
-  @apply(:grab(point, 50.0, dish_under(@plate)))
+  @apply(:grab(point, 50.0, dishes_under(@plate)))
   @apply(:drag(point + pull))
   @apply(:frame(40))
   true
@@ -179,7 +179,7 @@ test "a letter that's let go where it was taken from is never lost" (
   for letter in start.plate.row.letters {
     for point in letter.body.positions() {
       var scene = copy start
-      scene.apply(:grab(point, 50.0, dish_under(start.plate)))
+      scene.apply(:grab(point, 50.0, dishes_under(start.plate)))
       scene.apply(:drag(point + Vector { y: -600.0 }))
       expect scene.hand is :carrying(_, _, _)
       scene.apply(:drag(point))
@@ -283,7 +283,7 @@ test "an interruption parts any characters that the pluck joined" (seed: u64) {
   start = Tabletop(List.filled_by(60, _ => joiners[dice.below(joiners.size)]).join(""))
   for letter in start.plate.row.letters {
     var scene = copy start
-    scene.apply(:grab(letter.body.position(0), 50.0, dish_under(start.plate)))
+    scene.apply(:grab(letter.body.position(0), 50.0, dishes_under(start.plate)))
     scene.apply(:drag(Vector { y: -6000.0 }))
     expect scene.plate.row.index_of(letter.id) is none
     scene.apply(:interruption)

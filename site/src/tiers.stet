@@ -1,6 +1,6 @@
 // Which tier of the stand each letter is on. That's kept for each letter, and not worked out from
 // the text each time, since the breaks stay put while a letter is held.
-import ./breaks { Width, max_tiers, spans_of }
+import ./breaks { Span, Width, max_tiers, spans_of }
 import ./glyph { Glyph }
 import ./matching { Kept, is_matching }
 
@@ -46,6 +46,15 @@ fn headroom(symbols: [Text]) -> F64 {
 }
 
 pub fn Tiers.lowest_floor(self) -> F64 { @floors[@floors.size - 1] }
+
+// Which of the row's letters are on a tier's dish. An empty one lies between the spaces of two
+// breaks.
+pub fn Tiers.on_dish(self, tier: Int) -> Span {
+  claim 0 <= result.from <= result.to <= @places.size
+
+  from = @places.count(place => place.tier < tier)
+  Span { from, to: from + @places[from..].count(place => place == Place { tier }) }
+}
 
 // The letter's tier stays, even if it's now empty.
 pub fn Tiers.remove(edit self, at: Int) {

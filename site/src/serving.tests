@@ -1,0 +1,172 @@
+// Gestures on a stand of several tiers, without a browser.
+import ./glyph { symbols_of }
+import ./samples { dishes_under, tiers_of }
+import ./springs { steps_per_second }
+import ./tabletop { Tabletop }
+import ./vector { Vector }
+
+fn served(text: Str) -> Tabletop {
+  var scene = Tabletop(text, :narrow)
+  scene.apply(:frame(6 * steps_per_second))
+  scene
+}
+
+fn top_of(scene: Tabletop, at: Int) -> Vector {
+  scene.plate.row.letters[at].body.positions().min_by(bead => bead.y) else panic("that's a space")
+}
+
+fn pluck(edit scene: Tabletop, at: Int) {
+  scene.apply(:grab(top_of(scene, at), 50.0, dishes_under(scene.plate)))
+  scene.apply(:drag(Vector { y: -600.0 }))
+  expect scene.hand is :carrying(_, _, _)
+}
+
+fn let_go_at(edit scene: Tabletop, point: Vector) {
+  scene.apply(:drag(point))
+  scene.apply(:let_go)
+}
+
+test "at either end of a tier, a letter stays on that side of the break's spaces" {
+  (text, at, tier, side, wanted) = each(
+    ("Happy   birthday, Jo Ann", 2, 0, 1.0, "Hapyp   birthday, Jo Ann"),
+    ("Happy   birthday, Jo Ann", 2, 1, -1.0, "Hapy   pbirthday, Jo Ann"),
+    ("Happy   birthday, Jo Ann", 2, 2, 1.0, "Hapy   birthday, Jo Annp"),
+    ("Have a wonderful day", 5, 0, 1.0, "Have a wonderful day"),
+    ("Wonderfully a big masterpiece", 12, 1, -1.0, "Wonderfully a big masterpiece"),
+    ("{"a".repeat(20)}bc", 21, 0, 1.0, "{"a".repeat(20)}cb"),
+    ("יום הולדת שמח שרה", 1, 1, 1.0, "ים הולדת ושמח שרה"),
+    ("Hi ", 0, 0, 1.0, "i H"),
+  )
+  var scene = served(text)
+  dish = dishes_under(scene.plate)[tier]
+  pluck(edit scene, at)
+  let_go_at(edit scene, Vector { x: dish.middle + side * (dish.reach - 5.0), y: dish.floor - 40.0 })
+  expect scene.plate.row.text() == wanted
+}
+
+test "each tier takes a letter that's on it or low over it, and anywhere else loses it" {
+  set_time_limit(120s)
+  var held = served("Happy birthday, Josephine!")
+  dishes = dishes_under(held.plate)[..3].map(dish => dish)
+
+  // An a is too short to widen the reach of its own tier.
+  pluck(edit held, 12)
+  for x in List.filled_by(31, step => dishes[0].middle + F64(step - 15) * 41.0) {
+    for y in List.filled_by(100, step => F64(step) * 10.0 - 204.5) {
+      var taker: Int? = none
+      for tier, dish in dishes {
+        (line, across) = (held.plate.seating.lines[tier], (x - dish.middle) / dish.reach)
+        front = dish.floor + 27.0 + dish.depth * (1.0 - across * across).sqrt()
+        is_by_line = line.left - 150.0 < x < line.right + 150.0 and y < dish.floor + 70.0
+        if y > dish.floor - 140.0 and (is_by_line or (across.abs() < 1.0 and y < front)) {
+          taker = tier
+        }
+      }
+
+      var scene = copy held
+      let_go_at(edit scene, Vector { x, y })
+      words = scene.plate.row.text().split(' ').list()
+      expect words.size == 3
+      for tier, size in [5, 8, 10] {
+        expect words[tier].size == size + if taker == tier { 1 } else { 0 }
+      }
+    }
+  }
+}
+
+test "only the tier that would take a letter parts for it" {
+  var scene = served("Happy birthday, Josephine!")
+  middle = dishes_under(scene.plate)[0].middle
+  pluck(edit scene, 0)
+  scene.apply(:frame(4 * steps_per_second))
+  before = scene.plate.row.letters.map(letter => letter.body.origin.x)
+  tier = each(0..3)
+  scene.apply(:drag(Vector { x: middle, y: F64(tier) * 305.0 - 60.0 }))
+  scene.apply(:frame(4 * steps_per_second))
+  for at, letter in scene.plate.row.letters {
+    if letter.symbol == " " { continue }
+
+    // An H is 70 wide, and its stroke adds 27.
+    half = if scene.plate.tiers.places[at].tier == tier { 48.5 } else { 0.0 }
+    expect (letter.body.origin.x - before[at]).abs().is_near(half, 5.0)
+  }
+}
+
+test "where two tiers could take a letter the nearer does, unless it was taken from there" {
+  var scene = served("Wonderfully Åsa")
+  start = top_of(scene, 12) - Vector { y: 45.0 }
+  dishes = dishes_under(scene.plate)
+  expect dishes[0].has(start)
+  scene.apply(:grab(start, 50.0, dishes))
+  scene.apply(:drag(Vector { y: -600.0 }))
+  (offset, upper) = each((Vector {}, 11), (Vector { x: 40.0 }, 12), (Vector { y: 50.0 }, 11))
+  let_go_at(edit scene, start + offset)
+  expect symbols_of(scene.plate.row.text()).find(" ") == upper
+    and scene.plate.row.letters.size == 15
+}
+
+test "on a stand, any letter that's let go where it was taken from changes nothing" {
+  set_time_limit(120s)
+  start = served(each("I Wam a Wonderful Ǻ LIGHT W i", "אב גדהוזחטיכלמנ ס W עפ צקרשת"))
+  for letter in start.plate.row.letters {
+    for point in letter.body.positions() {
+      var scene = copy start
+      scene.apply(:grab(point, 50.0, dishes_under(start.plate)))
+      scene.apply(:drag(Vector { y: -600.0 }))
+      let_go_at(edit scene, point)
+      expect scene.plate.row.letters == start.plate.row.letters
+      expect scene.plate.tiers == start.plate.tiers
+    }
+  }
+}
+
+test "a resize waits until a held letter is let go or interrupted" {
+  var scene = served("Happy birthday, Josephine!")
+  (distance, held) =
+    each((30.0, "Happy/birthday,/Josephine!"), (600.0, "Happy/irthday,/Josephine!"))
+  top = top_of(scene, 6)
+  scene.apply(:grab(top, 50.0, dishes_under(scene.plate)))
+  scene.apply(:resize(:wide))
+  scene.apply(:drag(top - Vector { y: distance }))
+  scene.apply(:frame(100))
+  scene.apply(:typing(scene.plate.row.text(), 0))
+  expect tiers_of(scene.plate) == held
+  scene.apply(:drag(top))
+  scene.apply(if each(true, false) { :let_go } else { :interruption })
+  expect tiers_of(scene.plate) == "Happy birthday, Josephine!"
+}
+
+test "an edit works out the breaks at once, and they then stay until the letter is let go" {
+  var scene = served("Yummy dessert for you")
+  dish = dishes_under(scene.plate)[2]
+  pluck(edit scene, 8)
+  scene.apply(:typing("Yummy desert for you!", 0))
+  expect tiers_of(scene.plate) == "Yummy desert/for you!"
+  scene.apply(:typing("Yummy desert for you, Josie and Sam", 0))
+  scene.apply(:typing("Yummy desert for you, and Sam", 0))
+  scene.apply(:resize(:wide))
+  expect tiers_of(scene.plate) == "Yummy desert/for you, and/Sam"
+  let_go_at(edit scene, Vector { x: dish.middle + dish.reach - 5.0, y: 570.0 })
+  expect tiers_of(scene.plate) == "Yummy desert for you, and Sams"
+}
+
+test "a letter on any tier can be poked, stretched and jiggled, and recovers" {
+  var scene = served("Happy birthday, Josephine!")
+  at = each(0, 6, 16)
+  top = top_of(scene, at)
+  for (pull, steps) in [(0.0, 20), (100.0, 0)] {
+    scene.apply(:grab(top, 50.0, dishes_under(scene.plate)))
+    scene.apply(:drag(top - Vector { y: pull }))
+    scene.apply(:frame(steps_per_second))
+    expect top_of(scene, at).y.is_near(top.y - pull, 2.0)
+    scene.apply(:let_go)
+    scene.apply(:frame(steps))
+    if pull == 0.0 { expect top_of(scene, at).y > top.y + 5.0 }
+    scene.apply(:frame(4 * steps_per_second))
+    expect (top_of(scene, at) - top).length() < 2.0
+  }
+
+  scene.apply(:jiggle)
+  scene.apply(:frame(24))
+  expect top_of(scene, at).y < top.y - 5.0
+}
