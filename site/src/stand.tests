@@ -1,6 +1,9 @@
 // The stand as a phone shows it. Most of these need layout, so they run in Chromium.
 import test_tabs { BrowserTab, css, role, wait }
-import ./page_steps { drawn_points, drawn_tiers, expect_words, open_on_phone }
+import ./page_steps {
+  drawn_floors, drawn_points, drawn_tiers, drawn_top, expect_words, open_on_phone, pull_up, stage,
+}
+import ./vector { Vector }
 
 with test_tabs
 
@@ -73,4 +76,126 @@ test "the tallest letter on the top tier is clear of a caption of two lines" {
   tab = open_on_phone("Å\u{30a}sa's dry wonderful birthday")
   tab.resize(500, 500)
   expect_stand_in_clear(tab, 500)
+}
+
+// Just inside the left (-1) or right (1) end of a tier's dish as the browser draws it.
+fn end_of_dish(tab: BrowserTab, tier: Int, side: F64) -> Vector {
+  floors = drawn_floors(tab)
+  dish = css(".stand > :nth-child({floors.size - tier}) .dish")
+  reach = (tab.attribute(dish, "rx") else "").to_float() else panic("the dish has no width")
+  [left, _, width, _] = (tab.attribute(stage(), "viewBox") else "").words()
+      .list()
+      .filter_map(word => word.to_float())
+    else panic("the view box isn't four numbers")
+  Vector { x: left + width / 2.0 + side * (reach - 10.0), y: floors[tier] + 18.0 }
+}
+
+fn set_down(tab: BrowserTab, point: Vector) {
+  tab.point_at(stage(), point.x, point.y)
+  wait(300ms)
+  tab.pointer_up()
+}
+
+test "a p from Happy goes to either end of the second tier, and one Undo takes it back" {
+  set_time_limit(120s)
+  (side, text, tiers) = each(
+    (1.0, "Hapy birthday,p Josephine!", "Hapy/birthday,p/Josephine!"),
+    (-1.0, "Hapy pbirthday, Josephine!", "Hapy/pbirthday,/Josephine!"),
+  )
+  tab = open_on_phone(greeting)
+  pull_up(tab, 2, 200.0)
+  set_down(tab, end_of_dish(tab, 1, side))
+  expect_words(tab, text)
+  wait(3s)
+  expect drawn_tiers(tab) == tiers
+  tab.click("Undo")
+  expect_words(tab, greeting)
+  expect tab.is_disabled("Undo")
+}
+
+test "a touch that's canceled over the third tier puts its letter back on the first" {
+  set_time_limit(120s)
+  tab = open_on_phone(greeting)
+  p = drawn_top(tab, 2)
+  tab.finger_down(stage(), p.x, p.y)
+  tab.finger_move(stage(), p.x, drawn_floors(tab)[2] - 60.0)
+  wait(500ms)
+  expect_words(tab, "Hapy birthday, Josephine!")
+  tab.cancel_touch()
+  expect_words(tab, greeting)
+  wait(4s)
+  expect drawn_tiers(tab) == "Happy/birthday,/Josephine!" and tab.is_disabled("Undo")
+}
+
+test "desert waits on its tier while an s is carried, and then travels up as sand" {
+  set_time_limit(120s)
+  tab = open_on_phone("Yummy dessert for you")
+  expect drawn_tiers(tab) == "Yummy/dessertfor/you"
+  pull_up(tab, 8, 200.0)
+  wait(2s)
+  expect drawn_tiers(tab) == "Yummy/desertfor/you"
+  expect tab.count(css(".served [data-material=sand]")) == 6
+  tab.point_at(stage(), 0.0, -300.0)
+  before = drawn_points(tab, 6)
+  tab.pointer_up()
+  expect drawn_points(tab, 6) == before
+  wait(5s)
+  expect drawn_tiers(tab) == "Yummydesert/foryou"
+  expect tab.count(css(".served [data-material=sand]")) == 6
+  tab.click("Undo")
+  wait(5s)
+  expect drawn_tiers(tab) == "Yummy/dessertfor/you"
+  expect tab.count(css(".served [data-material=sand]")) == 0
+}
+
+test "a lone a that's set down at the end of its tier keeps the space before it" {
+  set_time_limit(120s)
+  tab = open_on_phone("Have a wonderful day")
+  expect drawn_tiers(tab) == "Havea/wonderful/day"
+  pull_up(tab, 5, 200.0)
+  expect_words(tab, "Have  wonderful day")
+  set_down(tab, end_of_dish(tab, 0, 1.0))
+  expect_words(tab, "Have a wonderful day")
+}
+
+test "an emptied tier stays to take its letter back, and goes if that's lost" {
+  set_time_limit(120s)
+  tab = open_on_phone("Wonderfully a masterpiece")
+  pull_up(tab, 12, 200.0)
+  wait(1s)
+  expect drawn_tiers(tab) == "Wonderfully//masterpiece"
+  set_down(tab, end_of_dish(tab, 1, -1.0))
+  expect_words(tab, "Wonderfully a masterpiece")
+  wait(3s)
+  pull_up(tab, 12, 200.0)
+  set_down(tab, Vector { y: -300.0 })
+  wait(4s)
+  expect drawn_tiers(tab) == "Wonderfully/masterpiece"
+  expect_words(tab, "Wonderfully  masterpiece")
+}
+
+test "each Hebrew tier runs from the right, and its left end is its last place" {
+  set_time_limit(120s)
+  tab = open_on_phone("יום הולדת שמח שרה")
+  expect drawn_tiers(tab) == "תדלוהםוי/הרשחמש"
+  pull_up(tab, 1, 200.0)
+  set_down(tab, end_of_dish(tab, 0, -1.0))
+  expect_words(tab, "ים הולדתו שמח שרה")
+  wait(3s)
+  expect drawn_tiers(tab) == "ותדלוהםי/הרשחמש"
+}
+
+test "a window that's widened under a held letter keeps its tiers until that's let go" {
+  set_time_limit(120s)
+  tab = open_on_phone(greeting)
+  pull_up(tab, 0, 200.0)
+  tab.resize(900, 800)
+  wait(2s)
+  expect drawn_tiers(tab) == "appy/birthday,/Josephine!"
+  set_down(tab, end_of_dish(tab, 2, 1.0))
+  wait(8s)
+  expect drawn_tiers(tab) == "appybirthday,Josephine!H"
+  tab.click("Undo")
+  expect_words(tab, greeting)
+  expect tab.is_disabled("Undo")
 }
