@@ -22,7 +22,7 @@ test "the plate spells what's typed, and the count follows" {
   tab = open_tab("/")
   tab.type("Your words", "Hi, Zoë 🎂")
   expect_words(tab, "Hi, Zoë 🎂")
-  expect tab.texts(css(".count")) == ["9/30"]
+  expect tab.texts(css(".count")) == ["9/60"]
   expect tab.is_visible(role(:img, "“Hi, Zoë 🎂” in pudding, on a plate"))
   expect tab.texts(css(".dollop text")) == ["🎂"]
 }
@@ -61,11 +61,12 @@ test "Jiggle wakes a plate that has come to rest" {
 }
 
 test "the last letter of a full plate lands" {
+  set_time_limit(120s)
   tab = open_tab("/")
-  tab.type("Your words", "Happy birthday, dear Grandma!!")
+  tab.type("Your words", "Happy birthday to the best sister in the whole world, Josie!")
   wait(3s)
-  expect_words(tab, "Happy birthday, dear Grandma!!")
-  expect drawn_extent(tab, 29).bottom.is_near(0.0, 5.0)
+  expect_words(tab, "Happy birthday to the best sister in the whole world, Josie!")
+  expect drawn_extent(tab, 59).bottom.is_near(610.0, 5.0)
 }
 
 test "Backspace takes the s that's before the caret, and not its twin" {
@@ -93,14 +94,15 @@ test "a special word changes its own letters and the caption, until it's spoiled
 }
 
 test "a full box refuses one more letter, and keeps its own and its caret" {
+  rest = "appy birthday to the best sister in the whole world, Josi🎂!"
   tab = open_tab("/")
-  replace_words(tab, "Happy birthday, dear Grandma🎂! and so on")
-  expect_words(tab, "Happy birthday, dear Grandma🎂!")
+  replace_words(tab, "H{rest} and so on")
+  expect_words(tab, "H{rest}")
   tab.press("home")
   tab.press("x")
-  expect_words(tab, "Happy birthday, dear Grandma🎂!")
+  expect_words(tab, "H{rest}")
   tab.press("delete")
-  expect_words(tab, "appy birthday, dear Grandma🎂!")
+  expect_words(tab, rest)
 }
 
 test "a paste that's too long is cut short, and the letters on both sides of it stay put" {
@@ -108,9 +110,9 @@ test "a paste that's too long is cut short, and the letters on both sides of it 
   replace_words(tab, "Zoë: é🎂")
   (first, last) = (drawn_points(tab, 0), drawn_points(tab, 6))
   for _ in 0..2 { tab.press("left") }
-  tab.paste("Your words", "abcdefghijklmnopqrstuvwxyz")
-  expect_words(tab, "Zoë: abcdefghijklmnopqrstuvwé🎂")
-  expect drawn_points(tab, 0) == first and drawn_points(tab, 29) == last
+  tab.paste("Your words", "{"-".repeat(30)}abcdefghijklmnopqrstuvwxyz")
+  expect_words(tab, "Zoë: {"-".repeat(30)}abcdefghijklmnopqrstuvwé🎂")
+  expect drawn_points(tab, 0) == first and drawn_points(tab, 59) == last
 }
 
 test "a dish from the menu comes with its tip, which goes when the words change" {

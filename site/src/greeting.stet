@@ -9,7 +9,7 @@ pub table Flavor | label: Str {
 }
 
 // One character can have any number of accents, and thousands of them hang a browser. A full row of
-// the longest emoji is 1,050 bytes.
+// the longest emoji is 2,100 bytes.
 const max_link_bytes = 4000
 
 pub data Greeting { flavor: Flavor = :caramel, text: Text = "dessert" }
@@ -43,6 +43,6 @@ expect Greeting.from_fragment("plum/") == Greeting { flavor: :plum, text: "" }
 expect Greeting.from_fragment("tuna/a\nb") == Greeting { flavor: :caramel, text: "a b" }
 
 test "a link has room for a full row of the longest emoji" {
-  text = "👩🏽\u{200d}❤\u{fe0f}\u{200d}💋\u{200d}👨🏿".repeat(30)
-  expect text.size == 1050 and Greeting.from_fragment("plum/{text}").text == text
+  text = "👩🏽\u{200d}❤\u{fe0f}\u{200d}💋\u{200d}👨🏿".repeat(60)
+  expect text.size == 2100 and Greeting.from_fragment("plum/{text}").text == text
 }

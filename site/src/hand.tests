@@ -154,10 +154,10 @@ test "a press that barely moves is a poke, and the end of a stretch isn't" {
 test "a letter can't go back onto a plate that has filled up meanwhile" {
   var plate = settled("jam"), hand = holding(plate, 0)
   hand.move_to(edit plate, Vector { y: -300.0 })
-  plate.retype("o".repeat(30))
+  plate.retype("o".repeat(60))
   hand.move_to(edit plate, Vector { y: -40.0 })
   hand.let_go(edit plate)
-  expect plate.row.text() == "o".repeat(30)
+  expect plate.row.text() == "o".repeat(60)
 }
 
 table Phrase | text: Str {

@@ -80,7 +80,7 @@ test "every character is drawn through the beads of its own glyph" {
 test "a flag and a thumb with a skin tone are printed whole" {
   tab = open_tab("/#caramel/")
   tab.type("Your words", "🇸🇪👍🏽")
-  expect tab.texts(css(".count")) == ["2/30"]
+  expect tab.texts(css(".count")) == ["2/60"]
   expect tab.texts(css(".served .dollop text")) == ["🇸🇪", "👍🏽"]
 }
 

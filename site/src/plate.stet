@@ -26,9 +26,13 @@ pub fn Source.is_at(self, point: Vector) -> Bool {
   (point.x - @point.x).abs() < thickness and (point.y - @point.y).abs() < thickness
 }
 
-// What a hand is doing to the row. A tier is parted to make room for a carried letter, and the stand
-// is passed over by one that it wouldn't take.
-pub type Handling = untouched | pulled(id: Int, grip: Grip) | parted(gap: Opening, width: F64) | passed_over
+// What a hand is doing to the row. A tier is parted to make room for a carried letter, and the
+// stand is passed over by one that it wouldn't take.
+pub type Handling =
+  | untouched
+  | pulled(id: Int, grip: Grip)
+  | parted(gap: Opening, width: F64)
+  | passed_over
 
 pub type Plate {
   pub readonly row: Row,
@@ -254,7 +258,9 @@ pub fn Plate.opening_at(self, point: Vector, taken_from: Source, dishes: [DishSh
   }
 
   // A letter that's let go where it was taken from is never handed to another tier.
-  claim if result is some(gap) and taken_from.is_at(point) and 0 <= taken_from.tier < @tiers.floors.size {
+  claim if result is some(gap)
+      and taken_from.is_at(point)
+      and 0 <= taken_from.tier < @tiers.floors.size {
     gap.tier == taken_from.tier
   }
 
@@ -262,15 +268,22 @@ pub fn Plate.opening_at(self, point: Vector, taken_from: Source, dishes: [DishSh
   // the left end, it's the first of a left-to-right tier and the last of a right-to-left one.
   claim if result is some(gap) {
     span = @tiers.on_dish(gap.tier)
-    is_at_left = every letter in @row.letters[span.from..span.to] { point.x < @seating.seat_of(letter).x }
+    is_at_left = every letter in @row.letters[span.from..span.to] {
+      point.x < @seating.seat_of(letter).x
+    }
+
     span.from <= gap.at <= span.to
-      and if is_at_left { gap.at == if @seating.direction == :ltr { span.from } else { span.to } }
+      and if is_at_left {
+        gap.at == if @seating.direction == :ltr { span.from } else { span.to }
+      }
   }
 
   if @row.letters.size == max_letters { return none }
   tier = try @tier_that_takes(point, taken_from, dishes)
   span = @tiers.on_dish(tier)
-  passed = @row.letters[span.from..span.to].count(letter => @seating.direction.is_before(@seating.seat_of(letter).x, point.x))
+  passed = @row.letters[span.from..span.to].count(
+    letter => @seating.direction.is_before(@seating.seat_of(letter).x, point.x)
+  )
   Opening { tier, at: span.from + passed }
 }
 
@@ -287,7 +300,8 @@ fn Plate.tier_that_takes(self, point: Vector, taken_from: Source, dishes: [DishS
     is_low = is_in_span(point.y - floor, -140.0, 70.0, also.y - floor)
     is_over_line = is_in_span(point.x, line.left - 150.0, line.right + 150.0, also.x)
     is_in_reach = dish.has(point) or (is_low and (is_over_line or dish.is_under(point)))
-    is_nearer = nearest is not some(other) or (point.y - floor).abs() < (point.y - @tiers.floors[other]).abs()
+    is_nearer =
+      nearest is not some(other) or (point.y - floor).abs() < (point.y - @tiers.floors[other]).abs()
     if is_in_reach and is_nearer { nearest = tier }
   }
 

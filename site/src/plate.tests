@@ -1,6 +1,6 @@
 import unicode
 import ./glyph { thickness }
-import ./samples { accented, every_shape, every_symbol, run, settled }
+import ./samples { accented, every_shape, every_symbol, expect_in_reading_order, run, settled }
 
 fn origins(plate: Plate) -> List<F64> { plate.row.letters.map(letter => letter.body.origin.x) }
 
@@ -18,9 +18,12 @@ test "new letters start above the plate, and come to rest in reading order" {
   set_time_limit(120s)
   for symbols in symbols_of(every_symbol).chunks(max_letters) {
     var plate = Plate(symbols.join(""))
-    expect plate.row.letters.all(letter => letter.body.origin.y <= -240.0)
+    expect plate.row.letters.all(
+      letter => letter.body.origin.y <= plate.seating.seat_of(letter).floor - 240.0
+    )
     run(edit plate, 10.0)
-    expect plate.is_still() and origins(plate) == origins(plate).sorted()
+    expect plate.is_still()
+    expect_in_reading_order(plate, 1.0)
   }
 }
 
@@ -99,13 +102,14 @@ test "a jiggle moves every letter, and dies away" {
   expect plate.is_still()
 }
 
-expect Plate("é".repeat(31)).row.text() == "é".repeat(30)
+expect Plate("é".repeat(61)).row.text() == "é".repeat(60)
 
 // An input method can leave the caret before or inside what it's composing.
 test "a full row keeps its own text when the caret is inside the new text" {
-  var plate = Plate("Happy birthday, dear Grandma!!")
-  plate.retype("Happy birthday, dear Grandma!!漢字", after_caret: 1)
-  expect plate.row.text() == "Happy birthday, dear Grandma!!"
+  full = "Happy birthday to the best sister in the whole world, Josie!"
+  var plate = Plate(full)
+  plate.retype("{full}漢字", after_caret: 1)
+  expect plate.row.text() == full
 }
 
 test "the row spells whatever is typed, up to the limit" (texts: List<Text>) {
@@ -113,7 +117,7 @@ test "the row spells whatever is typed, up to the limit" (texts: List<Text>) {
   for text in texts {
     plate.retype(text)
     plate.advance(1)
-    expect plate.row.text() == unicode.first_graphemes(text, 30)
+    expect plate.row.text() == unicode.first_graphemes(text, 60)
   }
 }
 

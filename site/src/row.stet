@@ -5,7 +5,7 @@ import ./glyph { Glyph }
 import ./matching { Kept, is_matching, longest_matching }
 import ./vector { Vector }
 
-pub const max_letters = 30
+pub const max_letters = 60
 
 // The body holds all of a letter's motion.
 pub type Letter { pub readonly key id: Int, pub readonly symbol: Text, pub readonly body: Body }

@@ -45,3 +45,18 @@ pub fn tiers_of(plate: Plate) -> Text {
 
   tiers.join("/")
 }
+
+// Each letter stands on its own tier, and they read from the top down. `heading` is 1 if a tier
+// should run toward the right, and -1 if toward the left.
+pub fn expect_in_reading_order(plate: Plate, heading: F64) {
+  var places = List<(F64, F64)>()
+  for at, letter in plate.row.letters {
+    if letter.body.beads.is_empty() { continue }
+    floor = plate.tiers.floors[plate.tiers.places[at].tier]
+    lift = if letter.body.material == :cloud { 45.0 } else { 0.0 }
+    expect letter.body.origin.y.is_near(floor - lift, 20.0)
+    places.push((floor, letter.body.origin.x * heading))
+  }
+
+  for at in 1..places.size { expect places[at - 1] < places[at] }
+}

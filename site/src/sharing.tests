@@ -62,7 +62,7 @@ test "another link in the same tab replaces the greeting, and Back restores it" 
 
 test "a link with too much in it still leaves the box and the plate agreeing" {
   tab = open_tab("/#plum/a%0Ab{"c".repeat(500)}")
-  expect_words(tab, "a b{"c".repeat(27)}")
+  expect_words(tab, "a b{"c".repeat(57)}")
 }
 
 test "a link can't pile thousands of accents on one letter" {

@@ -1,5 +1,5 @@
 // The stand as a phone shows it. Most of these need layout, so they run in Chromium.
-import test_tabs { BrowserTab, css, role, wait }
+import test_tabs { BrowserTab, css, open_tab, role, wait }
 import ./page_steps {
   drawn_floors, drawn_points, drawn_tiers, drawn_top, expect_words, open_on_phone, pull_up, stage,
 }
@@ -198,4 +198,33 @@ test "a window that's widened under a held letter keeps its tiers until that's l
   tab.click("Undo")
   expect_words(tab, greeting)
   expect tab.is_disabled("Undo")
+}
+
+test "sixty characters make five tiers on a phone, and three in a friend's wide window" {
+  set_time_limit(5m)
+  full = "Happy birthday to the best sister in the whole world, Josie!"
+  tab = open_on_phone(full)
+  tab.press_in("Your words", "end")
+  tab.press("x")
+  expect_words(tab, full)
+  expect tab.texts(css(".count")) == ["60/60"] and tab.is_disabled("Undo")
+  expect drawn_tiers(tab) == "Happybirthday/tothebest/sisterinthe/wholeworld,/Josie!"
+  expect height_of_first(tab) >= 28.0
+  expect_stand_in_clear(tab, 390)
+
+  tab.click("Copy link")
+  (_, some(fragment)) = (tab.copied() else "").cut('#') else panic("the link has no #")
+  tab.close()
+  friend = open_tab("/#{fragment}", browser: "friend")
+  friend.set_frame_rate(20)
+  wait(4s)
+  expect_words(friend, full)
+  expect drawn_tiers(friend) == "Happybirthdaytothebest/sisterinthewholeworld,/Josie!"
+  expect_stand_in_clear(friend, 1280)
+}
+
+test "the new shapes stand on three tiers, with no dollop" {
+  set_time_limit(120s)
+  tab = open_on_phone("Søren Łukasz Grüße #1 Æ æ Ø ł @ 9%")
+  expect drawn_tiers(tab) == "SørenŁukasz/Grüße#1Ææ/Øł@9%" and tab.count(css(".dollop")) == 0
 }

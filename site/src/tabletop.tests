@@ -2,8 +2,9 @@ import random
 import unicode
 import ./body { Body }
 import ./glyph { symbols_of, thickness }
+import ./tiers { Tiers }
 import ./row { Letter, max_letters }
-import ./samples { accented, dishes_under, every_shape }
+import ./samples { accented, dishes_under, every_shape, expect_in_reading_order }
 
 const special_words: List<Text> = [
   " ice ", " air ", " dry ", " melt ", "(cold)", "1light2", "-sand,", "/honey!",
@@ -11,8 +12,8 @@ const special_words: List<Text> = [
 
 // Any of the typeface's symbols can be next to any other, and so can two materials.
 fn drawn_text(seed: u64, size: Int) -> List<Text> {
-  choices = symbols_of(every_shape + "    字ễŠŽשم")
   var dice = random.new(seed), symbols = List<Text>()
+  choices = symbols_of(every_shape + " ".repeat(4 + 12 * dice.below(3)) + "字ễŠŽשم")
   while symbols.size < size {
     pool = if dice.below(12) == 0 { special_words } else { choices }
     symbols.append(symbols_of(pool[dice.below(pool.size)]))
@@ -42,35 +43,76 @@ type Move =
   | interrupted(Aim, x: i8, y: i8)
   | type_over(Place, seed: u64)
   | turn_round
+  | resize(Width)
   | jiggle
+
+fn Tabletop.aimed_at(self, aim: Aim) -> Vector? {
+  beads = try @plate.row.letters.get(aim.letter)?.body.positions()
+  if beads.is_empty() { none } else { beads[Int(aim.bead) % beads.size] }
+}
 
 // Returns false if there's no letter there to hold.
 fn Tabletop.take_hold(edit self, aim: Aim, pull: Vector) -> Bool {
-  beads = @plate.row.letters.get(aim.letter)?.body.positions() else []
-  if beads.is_empty() { return false }
-  point = beads[Int(aim.bead) % beads.size]
+  point = @aimed_at(aim) else return false
+  (before, width) = (copy @plate, @plate.width)
   @apply(:grab(point, 50.0, dishes_under(@plate)))
   @apply(:drag(point + pull))
+
+  // Neither that nor a resize moves any other letter to another tier.
+  @apply(:resize(if width == :wide { :narrow } else { :wide }))
   @apply(:frame(40))
+  for letter in @plate.row.letters {
+    if before.row.index_of(letter.id) is none { continue }
+    expect @plate.seating.seat_of(letter).floor == before.seating.seat_of(letter).floor
+  }
+
+  @apply(:resize(width))
   true
+}
+
+// A pull that takes a letter on any tier well above the stand.
+const out = Vector { y: -2400.0 }
+
+// A point just before this letter, and the position that it stands for. There's none inside a break
+// or after the last letter, so there it's the end of the tier.
+fn Tabletop.opening_before(self, at: Int) -> (Vector, Int) {
+  (places, onward) = (@plate.tiers.places, heading(@plate.row.symbols()))
+  if at < places.size and not places[at].is_in_break {
+    return (
+      @plate.seating.seat_of(@plate.row.letters[at]).point() - Vector { x: onward, y: 60.0 },
+      at,
+    )
+  }
+
+  tier = places.get(at)?.tier else (@plate.tiers.floors.size - 1)
+  line = @plate.seating.lines[tier]
+  x = if onward > 0.0 { line.right + 1.0 } else { line.left - 1.0 }
+  var end = min(at, places.size)
+  while end > 0 and places[end - 1].is_in_break and places[end - 1].tier == tier { end -= 1 }
+  (Vector { x, y: @plate.tiers.floors[tier] - 60.0 }, end)
 }
 
 // Makes the move on the plate, and does what it should do to `model`, which is just the text.
 fn Tabletop.play(edit self, move: Move, edit model: List<Text>) {
-  out = Vector { y: -600.0 }
   match move {
     :poke(aim) => _ = @take_hold(aim, Vector {})
     :stretch(aim, x, y) => _ = @take_hold(aim, Vector { x: F64(x), y: F64(y) }.limited_to(109.0))
-    :throw_away(aim) => if @take_hold(aim, out) { _ = model.remove(aim.letter) }
-    :set_down(aim, before) => if @take_hold(aim, out) {
-      next = @plate.row.letters.get(before)
-      onward = heading(@plate.row.symbols())
-      end = if onward > 0.0 { @plate.seating.lines[0].right } else { @plate.seating.lines[0].left }
-      x = next.map(letter => @plate.seating.seat_of(letter).x - onward) else (end + onward)
-      @apply(:drag(Vector { x, y: -60.0 }))
+    :throw_away(aim) => if @take_hold(aim, out) {
+      // The letter catches up with the hand, or a cloud would be hurled too high to fall back in
+      // time.
+      @apply(:frame(120))
+      _ = model.remove(aim.letter)
+    }
+    :set_down(aim, before) => if @aimed_at(aim) is some(taken) and @take_hold(aim, out) {
+      (point, to) = @opening_before(before)
+      @apply(:drag(point))
       @apply(:frame(40))
+      is_put_back = max((taken.x - point.x).abs(), (taken.y - point.y).abs()) < 27.0
       symbol = model.remove(aim.letter)
-      model.insert(min(before, model.size), symbol)
+      model.insert(
+        if is_put_back and @plate.tiers.floors.size > 1 { aim.letter } else { to },
+        symbol,
+      )
     }
     :interrupted(aim, x, y) => {
       _ = @take_hold(aim, Vector { x: F64(x) * 8.0, y: F64(y) * 4.0 })
@@ -85,6 +127,7 @@ fn Tabletop.play(edit self, move: Move, edit model: List<Text>) {
       model[0] = if heading(model) > 0.0 { "ש" } else { "W" }
       @apply(:typing(model.join(""), model.size - 1))
     }
+    :resize(width) => @apply(:resize(width))
     :jiggle => @apply(:jiggle)
   }
 
@@ -104,7 +147,7 @@ fn Tabletop.untouched(self) -> Tabletop {
   var scene = copy self
   for at in 0..@plate.row.letters.size {
     var letter = scene.plate.pluck(at)
-    seat = Vector { x: @plate.seating.seat_of(letter).x }
+    seat = @plate.seating.seat_of(letter).point()
     letter.move_body((edit old_body) => { old_body = Body(old_body.glyph, seat) })
     scene.plate.insert(at, letter)
   }
@@ -114,30 +157,27 @@ fn Tabletop.untouched(self) -> Tabletop {
 }
 
 fn Tabletop.beads_from_seat(self, letter: Letter) -> List<Vector> {
-  letter.body.positions().map(bead => bead - Vector { x: @plate.seating.seat_of(letter).x })
+  letter.body.positions().map(bead => bead - @plate.seating.seat_of(letter).point())
 }
 
 test "a full row of any text follows its gestures, and comes to rest in order and in shape" (
   seed: u64,
+  width: Width,
   moves: [Move; 6],
 ) {
   set_time_limit(5m)
-  var model = drawn_text(seed, max_letters), scene = Tabletop(model.join(""))
+  var model = drawn_text(seed, max_letters), scene = Tabletop(model.join(""), width)
   scene.apply(:frame(steps_per_second))
   for move in moves {
     scene.play(move, edit model)
     expect scene.plate.row.symbols() == model
+    expect scene.plate.tiers == Tiers(model, scene.plate.width)
   }
 
   scene.settle()
-  bodies =
-    scene.plate.row.letters.map(letter => letter.body).filter(body => not body.beads.is_empty())
-  for at in 1..bodies.size {
-    expect (bodies[at].origin.x - bodies[at - 1].origin.x) * heading(model) > 0.0
-  }
-
-  for body in bodies {
-    expect body.beads.all(bead => bead.bend.length() < thickness)
+  expect_in_reading_order(scene.plate, heading(model))
+  for letter in scene.plate.row.letters {
+    expect letter.body.beads.all(bead => bead.bend.length() < thickness)
   }
 
   fresh = scene.untouched()
@@ -160,9 +200,7 @@ test "a full row of any one material turns round, with every letter kept" {
     scene.apply(:typing("{first}{rest}", max_letters - 1))
     expect scene.plate.row.letters[1..] == before[1..]
     scene.settle()
-    seen = scene.plate.row.letters.filter(letter => letter.symbol != " ")
-    places = seen.map(letter => letter.body.origin.x * heading([first]))
-    expect places == places.sorted()
+    expect_in_reading_order(scene.plate, heading([first]))
   }
 }
 
@@ -191,7 +229,7 @@ test "a letter that's let go where it was taken from is never lost" (
 
 test "each letter of a full row can be taken, and set down at either end" {
   set_time_limit(120s)
-  start = symbols_of("{each("a", "ש")}bcdefghijklmnopqrstuvwxyz.'🎂7")
+  start = symbols_of("{each("a", "ש")}bcdefghijklmnopqrstuvwxyz.'🎂7ABCDEFGHIJKLMNOPQRSTUVWXYZ#%@ß")
   var landed = Tabletop(start.join(""))
   landed.settle()
   for at in 0..max_letters {
@@ -237,7 +275,10 @@ test "the row's letters are the box's characters, even those that join when they
   for (aim, place, is_kept) in rounds {
     var symbols = scene.plate.row.symbols()
     caret = min(place, symbols.size)
-    symbols.insert(caret, List.filled_by(30, _ => joiners[dice.below(joiners.size)]).join(""))
+    symbols.insert(
+      caret,
+      List.filled_by(max_letters, _ => joiners[dice.below(joiners.size)]).join(""),
+    )
     scene.apply(:typing(symbols.join(""), symbols.size - caret - 1))
     expect scene.plate.row.symbols() == symbols_of(scene.plate.row.text())
 
@@ -267,7 +308,7 @@ test "an interrupted letter goes back to its old place, and every letter keeps i
   var scene = Tabletop(drawn_text(seed, max_letters).join(""))
   scene.apply(:frame(10))
   ids = scene.plate.row.letters.map(letter => letter.id)
-  if not scene.take_hold(aim, Vector { y: -600.0 }) { return }
+  if not scene.take_hold(aim, out) { return }
   scene.apply(:drag(Vector { x: F64(x) * 16.0, y: F64(y) * 4.0 }))
   scene.apply(:frame(40))
   :carrying(letter, _, _) = copy scene.hand else panic("the letter didn't come out")
@@ -280,7 +321,7 @@ test "an interrupted letter goes back to its old place, and every letter keeps i
 test "an interruption parts any characters that the pluck joined" (seed: u64) {
   set_time_limit(120s)
   var dice = random.new(seed)
-  start = Tabletop(List.filled_by(60, _ => joiners[dice.below(joiners.size)]).join(""))
+  start = Tabletop(List.filled_by(2 * max_letters, _ => joiners[dice.below(joiners.size)]).join(""))
   for letter in start.plate.row.letters {
     var scene = copy start
     scene.apply(:grab(letter.body.position(0), 50.0, dishes_under(start.plate)))
