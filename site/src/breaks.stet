@@ -13,7 +13,7 @@ pub data Span { from: Int, to: Int }
 
 pub fn spans_of(symbols: [Text], width: Width) -> List<Span> {
   claim 1 <= result.size <= max_tiers
-  claim covers(result, symbols)
+  claim covers(result, symbols, symbols.size)
 
   var length = if width == :wide { 30 } else { longest_word(symbols).clamp(12, 20) }
   loop {
@@ -23,12 +23,15 @@ pub fn spans_of(symbols: [Text], width: Width) -> List<Span> {
   }
 }
 
-// The tiers are in order from the text's start, and leave out nothing but spaces.
-spec fn covers(spans: [Span], symbols: [Text]) -> Bool {
+// The tiers are in order, and leave out nothing but spaces from the text's first `size` symbols. No
+// space starts a later one.
+spec fn covers(spans: [Span], symbols: [Text], size: Int) -> Bool {
   every tier, span in spans {
-    end = if tier + 1 < spans.size { spans[tier + 1].from } else { symbols.size }
+    end = if tier + 1 < spans.size { spans[tier + 1].from } else { size }
     (tier > 0 or span.from == 0)
       and 0 <= span.from <= span.to <= end <= symbols.size
+      and (span.from < end or symbols.is_empty())
+      and (tier == 0 or symbols[span.from] != " ")
       and (every at in span.to..end { symbols[at] == " " })
   }
 }
@@ -46,9 +49,20 @@ fn longest_word(symbols: [Text]) -> Int {
 // Spaces at the text's end stay on the last dish for as far as they fit.
 fn broken_at(symbols: [Text], length: Int) -> List<Span> {
   require length > 0
+  claim result.size >= 1 and covers(result, symbols, symbols.size)
+  claim every span in result { is_filled(span, symbols, length) }
 
   var spans = List<Span>(), from = 0
   loop {
+    invariant 0 <= from <= symbols.size and covers(spans, symbols, from)
+    invariant if spans.is_empty() {
+      from == 0
+    } else {
+      from < symbols.size and symbols[from] != " "
+    }
+
+    invariant every span in spans { is_filled(span, symbols, length) }
+
     limit = min(from + length, symbols.size)
     if after_spaces(symbols, limit) == symbols.size { return spans + [Span { from, to: limit }] }
     to = last_word_end(symbols, from, limit) else limit
@@ -57,8 +71,29 @@ fn broken_at(symbols: [Text], length: Int) -> List<Span> {
   }
 }
 
+// The tier fits its length. No further word would have fitted whole, and a word is cut only if none
+// did.
+spec fn is_filled(span: Span, symbols: [Text], length: Int) -> Bool {
+  span.to - span.from <= length
+    and (every end in span.to + 1..=span.from + length { not ends_word(symbols, end) })
+    and (ends_word(symbols, span.to)
+      or (every at in span.to..symbols.size { symbols[at] == " " })
+      or (span.to == span.from + length
+        and (every end in span.from + 1..span.to { not ends_word(symbols, end) })))
+}
+
+spec fn ends_word(symbols: [Text], end: Int) -> Bool {
+  0 < end <= symbols.size
+    and symbols[end - 1] != " "
+    and (end == symbols.size or symbols[end] == " ")
+}
+
 // Where the last word ends that's whole in `symbols[from..limit]`.
 fn last_word_end(symbols: [Text], from: Int, limit: Int) -> Int? {
+  require 0 <= from and limit < symbols.size
+  claim if result is some(end) { from < end <= limit and ends_word(symbols, end) }
+  claim every end in (result else from) + 1..=limit { not ends_word(symbols, end) }
+
   for end in reverse from + 1..=limit {
     if symbols[end - 1] != " " and symbols[end] == " " { return end }
   }
@@ -67,6 +102,10 @@ fn last_word_end(symbols: [Text], from: Int, limit: Int) -> Int? {
 }
 
 fn after_spaces(symbols: [Text], from: Int) -> Int {
+  require 0 <= from <= symbols.size
+  claim from <= result <= symbols.size and (result == symbols.size or symbols[result] != " ")
+  claim every at in from..result { symbols[at] == " " }
+
   var at = from
   while at < symbols.size and symbols[at] == " " { at += 1 }
   at

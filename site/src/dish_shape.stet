@@ -23,5 +23,5 @@ pub fn DishShape.has(self, point: Vector) -> Bool {
 
 // The point is straight above the dish, at any height.
 pub fn DishShape.is_under(self, point: Vector) -> Bool {
-  (point.x - @middle).abs() <= @reach and point.y <= @floor + center_y
+  (point.x - @middle).abs() <= @reach and point.y - @floor <= center_y
 }

@@ -90,7 +90,9 @@ pub fn drawn_floors(tab: BrowserTab) -> List<F64> {
 pub fn drawn_tiers(tab: BrowserTab) -> Text {
   var seen = List<(Extent, Text)>()
   for at in 0..tab.count(css(".served > .letter")) {
-    if not drawn_points(tab, at).is_empty() { seen.push((drawn_extent(tab, at), symbol_at(tab, at))) }
+    if not drawn_points(tab, at).is_empty() {
+      seen.push((drawn_extent(tab, at), symbol_at(tab, at)))
+    }
   }
 
   seen.sort_by(it => it.0.left)

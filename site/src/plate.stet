@@ -47,8 +47,28 @@ pub type Plate {
   quiet_steps: Int = 0,
 }
   claim every letter in @row.letters { @seating.has_seat(letter.id) }
+  // Each letter is on just one tier, and it's that tier's floor that its seat is on.
+  claim @tiers.places.size == @row.letters.size
+  claim every at, letter in @row.letters {
+    @seating.is_on(letter.id, @tiers, @tiers.places[at].tier)
+  }
   // Whatever changes the text also turns the row round, if it has to.
   claim @seating.direction == direction_of(@row.text())
+
+// Every letter that was there before is on the same tier, and no tier has come, gone or moved.
+pub spec fn Plate.keeps_tiers_of(self, before: Plate) -> Bool {
+  identical(@tiers.floors, before.tiers.floors)
+    and (every was, earlier in before.row.letters {
+      every at, letter in @row.letters {
+        if letter.id == earlier.id { @tiers.places[at] == before.tiers.places[was] }
+      }
+    })
+}
+
+// The breaks are those that the text and the window call for.
+pub spec fn Plate.is_broken_afresh(self) -> Bool {
+  @tiers.places == Tiers(@row.symbols(), @width).places
+}
 
 pub fn Plate.new(text: Str, width: Width = :wide) -> Plate {
   claim result.row.symbols() == symbols_of(text)[..min(symbols_of(text).size, max_letters)]
@@ -90,12 +110,19 @@ pub fn Plate.retype(
     if is_matching(other, old @row.symbols(), @row.symbols()) { other.size <= result.size }
   }
 
+  // Only a change to the text moves the breaks.
+  claim if text == old @row.text() or @row.symbols() == old @row.symbols() {
+    @keeps_tiers_of(old self)
+  } else {
+    @is_broken_afresh()
+  }
+
   symbols = fitted(@row.symbols(), symbols_of(text), after_caret)
   before = copy @row.letters
-  is_edit = symbols.join("") != @row.text()
+  is_edit = text != @row.text() and symbols != @row.symbols()
   kept = @row.retype(symbols, after_caret, untouched)
   if is_edit { @tiers = Tiers(symbols, @width) } else { @tiers.regroup(kept, symbols.size) }
-  @seating.rearrange(@row.letters, @tiers)
+  @seating.rearrange(@row, @tiers)
   @quiet_steps = 0
   for at, letter in before {
     if not kept.any(pair => pair.from == at) { @flick_away(letter) }
@@ -110,12 +137,12 @@ pub fn Plate.set_width(edit self, width: Width) { @width = width }
 
 // A letter that this moves to another tier only has a new seat, and travels there by itself.
 pub fn Plate.break_again(edit self) {
-  claim identical(@row, old @row)
+  claim identical(@row, old @row) and @is_broken_afresh()
 
   wanted = Tiers(@row.symbols(), @width)
   if wanted == @tiers { return }
   @tiers = wanted
-  @seating.rearrange(@row.letters, @tiers)
+  @seating.rearrange(@row, @tiers)
   @quiet_steps = 0
 }
 
@@ -127,6 +154,8 @@ pub fn Plate.join_characters(edit self) {
   claim if symbols_of(old @row.text()).size <= max_letters {
     @row.symbols() == symbols_of(old @row.text())
   }
+
+  claim @keeps_tiers_of(old self)
 
   text = @row.text()
   if symbols_of(text) != @row.symbols() { @retype(text) }
@@ -237,10 +266,11 @@ pub fn Plate.pluck(edit self, at: Int) -> Letter {
   require 0 <= at < @row.letters.size
   claim identical(result, old @row.letters[at])
   claim identical(@row.letters, old @row.letters[..at] + old @row.letters[at + 1..])
+  claim @keeps_tiers_of(old self)
 
   letter = @row.pluck(at)
   @tiers.remove(at)
-  @seating.rearrange(@row.letters, @tiers)
+  @seating.rearrange(@row, @tiers)
   @quiet_steps = 0
   letter
 }
@@ -250,11 +280,10 @@ pub fn Plate.opening_at(self, point: Vector, taken_from: Source, dishes: [DishSh
   claim if result is some(gap) { 0 <= gap.at <= @row.letters.size < max_letters }
 
   // However the letters lie, only a full stand turns away one that's on a dish or low over it.
-  claim every tier in 0..@tiers.floors.size {
-    dish = @dish_of(tier, dishes)
-    if dish.has(point) or (dish.is_under(point) and point.y - dish.floor > -140.0) {
-      result is not none or @row.letters.size == max_letters
-    }
+  claim if (any tier in 0..@tiers.floors.size {
+    is_on_or_low_over(point, @dish_of(tier, dishes))
+  }) {
+    result is not none or @row.letters.size == max_letters
   }
 
   // A letter that's let go where it was taken from is never handed to another tier.
@@ -281,31 +310,52 @@ pub fn Plate.opening_at(self, point: Vector, taken_from: Source, dishes: [DishSh
   if @row.letters.size == max_letters { return none }
   tier = try @tier_that_takes(point, taken_from, dishes)
   span = @tiers.on_dish(tier)
-  passed = @row.letters[span.from..span.to].count(
-    letter => @seating.direction.is_before(@seating.seat_of(letter).x, point.x)
-  )
+  passed = @seating.count_before(@row.letters[span.from..span.to], point.x)
   Opening { tier, at: span.from + passed }
 }
 
-// A letter's own tier reaches as far as it was taken from, so that it can always be put back.
-fn Plate.tier_that_takes(self, point: Vector, taken_from: Source, dishes: [DishShape]) -> Int? {
-  // An edit may have taken its own tier away.
-  own = min(taken_from.tier, @tiers.floors.size - 1)
-  if taken_from.is_at(point) { return own }
+spec fn is_on_or_low_over(point: Vector, dish: DishShape) -> Bool {
+  dish.has(point) or (dish.is_under(point) and point.y - dish.floor > -140.0)
+}
 
+fn Plate.tier_that_takes(self, point: Vector, taken_from: Source, dishes: [DishShape]) -> Int? {
+  claim if taken_from.is_at(point) { result == @own_tier(taken_from) }
+  claim result is not none
+    or (every tier in 0..@tiers.floors.size {
+      not is_on_or_low_over(point, @dish_of(tier, dishes))
+    })
+
+  if taken_from.is_at(point) { return @own_tier(taken_from) }
   var nearest: Int? = none
   for tier, floor in @tiers.floors {
-    (dish, line) = (@dish_of(tier, dishes), @seating.lines[tier])
-    also = if tier == own { taken_from.point } else { Vector { x: line.middle(), y: floor } }
-    is_low = is_in_span(point.y - floor, -140.0, 70.0, also.y - floor)
-    is_over_line = is_in_span(point.x, line.left - 150.0, line.right + 150.0, also.x)
-    is_in_reach = dish.has(point) or (is_low and (is_over_line or dish.is_under(point)))
+    invariant nearest is not none
+      or (every above in 0..tier { not is_on_or_low_over(point, @dish_of(above, dishes)) })
+
     is_nearer =
       nearest is not some(other) or (point.y - floor).abs() < (point.y - @tiers.floors[other]).abs()
-    if is_in_reach and is_nearer { nearest = tier }
+    if is_nearer and @reaches(tier, point, taken_from, dishes) { nearest = tier }
   }
 
   nearest
+}
+
+// An edit may have taken away the tier that a letter came from.
+fn Plate.own_tier(self, taken_from: Source) -> Int { min(taken_from.tier, @tiers.floors.size - 1) }
+
+// A letter's own tier reaches as far as it was taken from, so that it can always be put back.
+fn Plate.reaches(self, tier: Int, point: Vector, taken_from: Source, dishes: [DishShape]) -> Bool {
+  claim if is_on_or_low_over(point, @dish_of(tier, dishes)) { result }
+
+  (dish, line) = (@dish_of(tier, dishes), @seating.lines[tier])
+  also = if tier == @own_tier(taken_from) {
+    taken_from.point
+  } else {
+    Vector { x: line.middle(), y: dish.floor }
+  }
+
+  is_low = is_in_span(point.y - dish.floor, -140.0, 70.0, also.y - dish.floor)
+  is_over_line = is_in_span(point.x, line.left - 150.0, line.right + 150.0, also.x)
+  dish.has(point) or (is_low and (is_over_line or dish.is_under(point)))
 }
 
 // A dish keeps the size that it had at the press, but moves up or down with its tier.
@@ -325,7 +375,7 @@ pub fn Plate.insert(edit self, at: Int, take letter: Letter) {
 
   @row.insert(at, letter)
   @tiers = Tiers(@row.symbols(), @width)
-  @seating.rearrange(@row.letters, @tiers)
+  @seating.rearrange(@row, @tiers)
   @quiet_steps = 0
 }
 

@@ -3,7 +3,7 @@ import ./body { Seat }
 import ./direction { Direction, direction_of }
 import ./glyph { Glyph, thickness, visible_part }
 import ./material { materials_of }
-import ./row { Letter }
+import ./row { Letter, Row }
 import ./springs { step_seconds }
 import ./tiers { Tiers }
 
@@ -32,19 +32,39 @@ pub fn Seating.new() -> Seating {
 
 pub spec fn Seating.has_seat(self, id: Int) -> Bool { @seats.has(id) }
 
+pub spec fn Seating.is_on(self, id: Int, stand: Tiers, tier: Int) -> Bool {
+  @seats.get(id) is some(seat)
+    and seat.tier == tier
+    and 0 <= tier < stand.floors.size
+    and identical(seat.floor, stand.floors[tier])
+}
+
 pub fn Seating.seat_of(self, letter: Letter) -> Seat {
   proved require @has_seat(letter.id)
 
   @seats.get(letter.id) else panic("a letter in the row has no seat")
 }
 
+// How many of these letters a reader comes to before `x`.
+pub fn Seating.count_before(self, letters: [Letter], x: F64) -> Int {
+  proved require every letter in letters { @has_seat(letter.id) }
+  claim 0 <= result <= letters.size
+  claim if (every letter in letters { x < @seat_of(letter).x }) {
+    result == if @direction == :ltr { 0 } else { letters.size }
+  }
+
+  letters.count(letter => @direction.is_before(@seat_of(letter).x, x))
+}
+
 // Seats the letters so that those which stay on their tiers move as little as they can. Typing at
 // either end of a tier moves none of them.
-pub fn Seating.rearrange(edit self, letters: [Letter], stand: Tiers) {
-  claim every letter in letters { @has_seat(letter.id) }
-  claim @direction == direction_of(letters.map(letter => letter.symbol).join(""))
+pub fn Seating.rearrange(edit self, served: Row, stand: Tiers) {
+  proved require stand.places.size == served.letters.size
+  claim every letter in served.letters { @has_seat(letter.id) }
+  claim every at, letter in served.letters { @is_on(letter.id, stand, stand.places[at].tier) }
+  claim @direction == direction_of(served.text())
 
-  symbols = letters.map(letter => letter.symbol)
+  (letters, symbols) = (served.letters[..], served.symbols())
   materials = materials_of(symbols)
   way = direction_of(symbols.join(""))
   var xs = List<F64>(), lines = List<Line>()

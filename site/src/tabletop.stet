@@ -12,6 +12,8 @@ import ./vector { Vector }
 
 pub type Tabletop { pub readonly plate: Plate, pub readonly hand: Hand }
   claim @hand.goes_with(@plate)
+  // The breaks can be out of date only while a letter is held.
+  claim if @hand is :empty { @plate.is_broken_afresh() }
 
 pub type Happening =
   | typing(text: Text, after_caret: Int)
@@ -41,6 +43,11 @@ pub fn Tabletop.apply(edit self, happening: Happening) {
     @plate.row.symbols() == old @plate.row.symbols()
   }
 
+  // While a letter is held and the text isn't edited, no other letter changes tier.
+  claim if @hand is not :empty and happening is not :typing(_, _) | :undoing(_, _) {
+    @plate.keeps_tiers_of(old @plate)
+  }
+
   // Nothing sets back a letter's recovery, apart from a frame in which it's pulled.
   spec elapsed = if happening is :frame(count) { count } else { 0 }
   claim every before in old @plate.row.letters {
@@ -52,8 +59,8 @@ pub fn Tabletop.apply(edit self, happening: Happening) {
   }
 
   match happening {
-    :typing(text, after_caret) => @retype(text, after_caret, [])
-    :undoing(text, untouched) => @retype(text, 0, untouched)
+    :typing(text, after_caret) => retype(edit @plate, edit @hand, text, after_caret, [])
+    :undoing(text, untouched) => retype(edit @plate, edit @hand, text, 0, untouched)
     :resize(width) => @plate.set_width(width)
     :jiggle => @plate.jiggle()
     :grab(point, reach, dishes) => @hand.grab(@plate, point, reach, dishes)
@@ -77,12 +84,12 @@ pub fn Tabletop.apply(edit self, happening: Happening) {
   if @hand is :empty { @plate.break_again() }
 }
 
-fn Tabletop.retype(edit self, text: Str, after_caret: Int, untouched: [Kept]) {
-  claim @plate.row.is_edit_of(old @plate.row)
+fn retype(edit served: Plate, edit holder: Hand, text: Str, after_caret: Int, untouched: [Kept]) {
+  claim served.row.is_edit_of(old served.row)
 
-  before = @plate.row.text()
-  @plate.retype(text, after_caret, untouched)
-  if @plate.row.text() != before { @hand.forget_old_place() }
+  before = served.row.text()
+  served.retype(text, after_caret, untouched)
+  if served.row.text() != before { holder.forget_old_place() }
 }
 
 // The letter is in the row, and isn't being pulled.
