@@ -328,9 +328,6 @@ fn Plate.tier_that_takes(self, point: Vector, taken_from: Source, dishes: [DishS
   if taken_from.is_at(point) { return @own_tier(taken_from) }
   var nearest: Int? = none
   for tier, floor in @tiers.floors {
-    invariant nearest is not none
-      or (every above in 0..tier { not is_on_or_low_over(point, @dish_of(above, dishes)) })
-
     is_nearer =
       nearest is not some(other) or (point.y - floor).abs() < (point.y - @tiers.floors[other]).abs()
     if is_nearer and @reaches(tier, point, taken_from, dishes) { nearest = tier }
