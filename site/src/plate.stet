@@ -14,6 +14,10 @@ import ./tiers { Tiers }
 import ./vector { Vector }
 
 const drop_height = 240.0
+
+// On a lower tier, a letter that's typed starts just under the dish above.
+const low_drop_height = 100.0
+
 const out_of_sight = 700.0
 
 // A gap on a tier, for a letter that would go in at this position in the row.
@@ -178,12 +182,13 @@ fn Plate.lift_new_letters(edit self, kept: [Kept]) {
     }
   }
 
-  var height = drop_height
+  var height: F64? = none
   for at in 0..@row.letters.size {
     if kept.any(pair => pair.to == at) { continue }
-    start = @seating.seat_of(@row.letters[at]).point() - Vector { y: height }
-    @row.move_body(at, (edit body) => body.move_to(start))
-    height += 60.0
+    seat = @seating.seat_of(@row.letters[at])
+    drop = height else if seat.tier == 0 { drop_height } else { low_drop_height }
+    @row.move_body(at, (edit body) => body.move_to(seat.point() - Vector { y: drop }))
+    height = drop + 60.0
   }
 }
 

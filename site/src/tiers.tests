@@ -177,3 +177,9 @@ test "a lost sand letter's crumbs fall past the tiers below" {
   run(edit plate, 0.85)
   expect plate.crumbs.all.count(crumb => crumb.position.y > 305.0) > 30
 }
+
+test "a letter that's typed on a lower tier starts above it, and clear of the letters over it" {
+  var plate = settled("Hello there, ", :narrow)
+  plate.retype("Hello there, J")
+  expect plate.row.letters[13].body.positions().all(bead => 80.0 < bead.y < 305.0 - 80.0)
+}
