@@ -53,8 +53,9 @@ pub fn expect_in_reading_order(plate: Plate, heading: F64) {
   for at, letter in plate.row.letters {
     if letter.body.beads.is_empty() { continue }
     floor = plate.tiers.floors[plate.tiers.places[at].tier]
-    lift = if letter.body.material == :cloud { 45.0 } else { 0.0 }
-    expect letter.body.origin.y.is_near(floor - lift, 20.0)
+    sole = min(letter.body.glyph.bottom(), 0.0)
+    height = letter.body.beads.map(bead => floor + max(bead.mold.y, sole) - letter.body.origin.y - bead.place().y).min() else 0.0
+    expect if letter.body.material == :cloud { 20.0 < height < 60.0 } else { height.abs() < 1.0 }
     places.push((floor, letter.body.origin.x * heading))
   }
 

@@ -1,6 +1,7 @@
+import random
 import ./plate { Plate }
 import ./row { Letter }
-import ./samples { run, settled, tiers_of }
+import ./samples { expect_in_reading_order, run, settled, tiers_of }
 
 fn seen(plate: Plate) -> List<Letter> { plate.row.letters.filter(letter => letter.symbol != " ") }
 
@@ -182,4 +183,41 @@ test "a letter that's typed on a lower tier starts above it, and clear of the le
   var plate = settled("Hello there, ", :narrow)
   plate.retype("Hello there, J")
   expect plate.row.letters[13].body.positions().all(bead => 80.0 < bead.y < 305.0 - 80.0)
+}
+
+test "wherever an edit is, the tiers above the first that it changes keep their letters and seats" (
+  seed: u64,
+  width: Width,
+) {
+  var dice = random.new(seed), symbols = List<Text>(), plate = Plate("", width)
+  for _ in 0..12 {
+    from = dice.below(symbols.size + 1)
+    to = min(from + dice.below(4), symbols.size)
+    size = min(dice.below(if dice.below(3) == 0 { 40 } else { 3 }), 60 - symbols.size)
+    added: List<Text> = List.filled_by(size, _ => ["a", "b", "W", "Ǻ", " "][dice.below(5)])
+    after_caret = symbols.size - to
+    symbols = symbols[..from] + added + symbols[to..]
+    before = copy plate
+    plate.retype(symbols.join(""), after_caret)
+    (was, now) = (
+      tiers_of(before).split('/').list().map(it => "{it}"),
+      tiers_of(plate).split('/').list().map(it => "{it}"),
+    )
+    for tier in 0..min(was.size, now.size) {
+      span = before.tiers.on_dish(tier)
+      if span.to > from or was[tier].trim_end() != now[tier].trim_end() { break }
+      for at in span.from..span.to {
+        letter = plate.row.letters[at]
+        if letter.symbol == " " { continue }
+        expect letter == before.row.letters[at]
+        expect (
+          plate.seating.seat_of(letter).point() - before.seating.seat_of(letter).point()
+        ).length() < 0.001
+      }
+    }
+  }
+}
+
+test "a letter that sags a long way still stands on its own tier" {
+  expect_in_reading_order(settled("Wonderfully PS\u{303}# gS\u{303}ł", :narrow), 1.0)
 }
