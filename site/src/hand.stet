@@ -130,6 +130,13 @@ fn pull_to(edit plate: Plate, take pull: Pull, point: Vector) -> Hand {
 
 // Where a carried letter would go if it were let go now.
 fn Hand.opening(self, plate: Plate) -> Opening? {
+  // It's the opening that the letter is over, unless that's being put back on a stand.
+  claim if self is :carrying(_, pull, _) {
+    offered = plate.opening_at(pull.grip.target, pull.start, pull.dishes)
+    is_put_back = plate.tiers.floors.size > 1 and pull.start.is_at(pull.grip.target)
+    result?.tier == offered?.tier and (is_put_back or result == offered)
+  }
+
   :carrying(_, pull, old_place) = self else return none
   gap = try plate.opening_at(pull.grip.target, pull.start, pull.dishes)
 
