@@ -153,6 +153,12 @@ header p { height: var(--caption-height); margin: 0.4rem 0 0; font-size: 1.05rem
 [data-material="cloud"] .glow { stroke-width: 21; stroke-opacity: 1 }
 [data-material="cloud"] .shine { opacity: 0 }
 
+[data-material="dough"] { --rim: #bfa071; --flesh: #ecd9b4; --glow: #f0e0c0; --sauce: transparent }
+[data-material="dough"] .shine { opacity: 0 }
+.letter .flour { stroke: #fff; stroke-opacity: 0.22; stroke-width: 16; stroke-dasharray: 9 21 2 12 15 26; translate: -1px -3px }
+.letter .flour.specks { stroke-opacity: 0.95; stroke-width: 2.8; stroke-dasharray: 0 9 0 17 0 6 0 21; translate: -4px -6px }
+.letter .flour.fine { stroke-width: 2; stroke-dasharray: 0 14 0 5 0 11; stroke-dashoffset: 4; translate: 3px 1px }
+
 /* The scenery, which waits out of sight behind the tablecloth */
 
 .scenery { translate: 0 220px; transition: translate 1.2s cubic-bezier(0.2, 0.8, 0.3, 1); stroke-linecap: round; stroke-linejoin: round }

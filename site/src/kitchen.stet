@@ -39,7 +39,10 @@ var is_playing = false
 pub live can_undo = @history.can_undo() or @text != @step_start.text()
 pub live text = @serving.plate.row.text()
 pub live current = Greeting { flavor: @flavor, text: @text }
-pub live weather = special_words(symbols_of(@text)).last()?.material else Material.pudding
+
+// Dough has no scenery, and leaves another word's standing.
+live scenic_word = special_words(symbols_of(@text)).last_where(word => word.material != :dough)
+pub live weather = @scenic_word?.material else Material.pudding
 
 // The loop stops once nothing moves, so that a page that's left open costs nothing.
 live is_moving = @serving.hand is not :empty

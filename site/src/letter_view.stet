@@ -20,6 +20,7 @@ pub view Pudding(letter: Letter, tier: Int? = none) {
     <path class="flesh" d={@shape.whole} stroke-width={@shape.width - 3.5}/>
     <path class="glow" d={@shape.whole} stroke-width={@shape.width * 0.5}/>
     if letter.body.material == :sand { <Grit path={@shape.whole}/> }
+    if letter.body.material == :dough { <Flour path={@shape.whole}/> }
     <path class="sauce" d={@shape.sauce} stroke-width={@shape.width * 0.58}/>
     <path class="drips" d={@shape.drips} stroke-width={@shape.width * 0.3}/>
     <path class="shine" d={@shape.shine} stroke-width={@shape.width * 0.15}/>
@@ -38,6 +39,12 @@ view Grit(path: Str) {
   <path class="cracks" d={path}/>
   <path class="grains" d={path}/>
   <path class="grains pale" d={path}/>
+}
+
+view Flour(path: Str) {
+  <path class="flour" d={path}/>
+  <path class="flour specks" d={path}/>
+  <path class="flour specks fine" d={path}/>
 }
 
 view Cherry(at: Vector) {

@@ -9,14 +9,16 @@ pub table Material | stretch: F64 | snap: F64 | remark: Str {
   ice              | 0.06         | 110.0     | "has frozen hard and slippery"
   honey            | 1.0          | 220.0     | "has turned slow and stretchy"
   cloud            | 1.0          | 120.0     | "has puffed up and floated off the plate"
+  dough            | 1.0          | 150.0     | "is soft enough to knead"
 }
 
 table material_of(word: Str) -> Material {
-  "desert" or "sand" or "dry"  => :sand
-  "ice" or "cold" or "frozen"  => :ice
-  "honey" or "syrup" or "melt" => :honey
-  "light" or "air" or "cloud"  => :cloud
-  else                         => :pudding
+  "desert" or "sand" or "dry"    => :sand
+  "ice" or "cold" or "frozen"    => :ice
+  "honey" or "syrup" or "melt"   => :honey
+  "light" or "air" or "cloud"    => :cloud
+  "dough" or "knead" or "cookie" => :dough
+  else                           => :pudding
 }
 
 pub table feel_of(material: Material) -> Feel {
@@ -25,6 +27,7 @@ pub table feel_of(material: Material) -> Feel {
   :ice     => Feel { stiffness: 14000.0, memory: 9000.0, give: 0.0, damping: 1.0, traction: 0.03 }
   :honey   => Feel { stiffness: 2600.0, memory: 110.0, damping: 11.0, gravity: 1200.0 }
   :cloud   => Feel { stiffness: 2500.0, memory: 60.0, gravity: 600.0, traction: 0.08, lift: 22.0 }
+  :dough   => Feel { memory: 400.0, give: 0.6, damping: 9.0 }
 }
 
 // A run of letters, which is `symbols[from..to]`.

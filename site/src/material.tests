@@ -11,6 +11,11 @@ test "each word has its own material, whatever its case or the punctuation round
   expect initials("dry-air") == "ssspccc"
 }
 
+test "dough, knead and cookie are dough" {
+  expect initials("Smart cookie!") == "ppppppddddddp" and initials("KNEAD dough") == "dddddpddddd"
+  expect special_words(symbols_of("cookies doughy kneads")).is_empty()
+}
+
 test "a word inside a longer one doesn't count" {
   expect special_words(symbols_of("nice deserted éice")).is_empty()
 }

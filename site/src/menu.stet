@@ -10,6 +10,7 @@ pub table Dish | phrase: Str   | tip: Str {
   flight       | "flight"      | "That f is weighing it down."
   friend       | "best friend" | "What would they be without the r?"
   bread        | "bread"       | "Pluck the r, and set it down before the d."
+  doughy       | "doughy"      | "Pluck the y, and then give the d a tug."
 }
 
 pub fn caption_for(text: Str) -> Text {
@@ -24,7 +25,8 @@ pub fn caption_for(text: Str) -> Text {
 }
 
 test "each tip that promises a new material leads to one" {
-  (dish, plucked) = each((Dish.dessert, 2), (Dish.nice, 0), (Dish.phoney, 0), (Dish.flight, 0))
+  (dish, plucked) =
+    each((Dish.dessert, 2), (Dish.nice, 0), (Dish.phoney, 0), (Dish.flight, 0), (Dish.doughy, 5))
   var symbols = symbols_of(dish.phrase)
   expect special_words(symbols).is_empty()
   _ = symbols.remove(plucked)
