@@ -1,16 +1,19 @@
 // One soft letter: where it is, how it's bent and how it's moving.
 import ./glyph { Glyph, thickness }
+import ./kneading { Kneading }
 import ./material { Material, feel_of }
 import ./springs { Bead, Feel, have_same_molds, step_seconds, steps_per_second }
 import ./vector { Vector, no_turn }
 
-// Where a letter belongs on the stand, how much it leans to the right, and what its word makes it.
+// Where a letter belongs on the stand, how much it leans to the right, what its word makes it, and
+// the shape that it has been kneaded into there.
 pub data Seat {
   x: F64,
   tier: Int = 0,
   floor: F64 = 0.0,
   lean: F64 = 0.0,
   material: Material = :pudding,
+  kneading: Kneading = Kneading(),
 }
 
 pub fn Seat.point(self) -> Vector { Vector { x: @x, y: @floor } }
@@ -88,6 +91,10 @@ pub fn Body.step(edit self, seat: Seat?, grip: Grip?) {
 
   if seat is some(place) { @material = place.material }
   @feel = changing(@feel, feel_of(@material))
+
+  // The springs and the plate work on the letter with its marks taken off. So however it's kneaded,
+  // it's as steady as a plain one, and comes to rest just that far from where one would.
+  if seat is some(place) { shift(edit @beads, edit @origin, place.kneading.marks, -1.0) }
   stance = if seat is none { springs.overall_turn(@beads) } else { no_turn }
   springs.pull_into_shape(edit @beads, @glyph.links, @feel, stance)
   springs.damp(
@@ -98,6 +105,7 @@ pub fn Body.step(edit self, seat: Seat?, grip: Grip?) {
   for edit bead in @beads { bead.velocity.y += @feel.gravity * step_seconds }
   if seat is some(place) {
     stand(edit @beads, @origin - place.point(), place, @feel, grip)
+    shift(edit @beads, edit @origin, place.kneading.marks, 1.0)
   }
 
   if grip is some(hand) { follow(edit @beads, @origin, hand) }
@@ -113,13 +121,24 @@ pub fn Body.step(edit self, seat: Seat?, grip: Grip?) {
   for edit bead in @beads { bead.bend = leashed(bead.bend - travel, leash) }
 }
 
+// Moves each bead by this share of its mark, and keeps the origin in their midst.
+fn shift(edit beads: [Bead], edit origin: Vector, marks: [Vector], share: F64) {
+  claim have_same_molds(beads, old beads)
+
+  if marks.is_empty() { return }
+  var middle = Vector {}
+  for mark in marks { middle += mark / F64(marks.size) }
+  origin += middle * share
+  for at, edit bead in beads { bead.bend += (marks[at] - middle) * share }
+}
+
 // A material sets over a second or two, so that desert can still shudder as it dries. Stiffness
 // shows early, so it grows by a share of what it is, and not of what it will be.
 fn changing(feel: Feel, goal: Feel) -> Feel {
   feel + (goal - feel) * (3.5 * step_seconds * min(feel.memory / goal.memory, 1.0))
 }
 
-fn leashed(bend: Vector, leash: F64) -> Vector {
+pub fn leashed(bend: Vector, leash: F64) -> Vector {
   claim if leash >= 0.0 { is_within(result, leash) }
 
   Vector { x: limited(bend.x, leash), y: limited(bend.y, leash) }

@@ -1,5 +1,5 @@
 import ./glyph { symbols_of }
-import ./samples { accented, every_shape }
+import ./samples { accented, dough_letters, every_shape }
 
 fn molded(symbol: Str, material: Material) -> Body {
   Body { ..Body(Glyph(symbol), Vector {}), material, feel: feel_of(material) }
@@ -120,4 +120,27 @@ test "an ice letter that's flung aside slides home, even on one foot" {
   run(edit body, 0.2, grip: Grip { bead: 5, target: Vector { x: 600.0 } })
   run(edit body, 4.0)
   expect distance_from_settled(body, "0") < 2.0
+}
+
+test "dough that's kneaded to its limit comes to rest on its marks, without needing its leash" {
+  set_time_limit(120s)
+  plain = settled(each(symbols_of(dough_letters)), :dough)
+  for held in 0..plain.beads.size {
+    for (x, y) in [(1.0, 1.0), (1.0, -1.0), (-1.0, 1.0), (-1.0, -1.0)] {
+      // Every other bead is first kneaded the opposite way.
+      pull = Vector { x, y } * 600.0
+      var seat = Seat { x: 0.0, material: :dough }, body = copy plain
+      for bead in 0..plain.beads.size {
+        seat.kneading = seat.kneading.after_pull(plain.glyph, bead, -pull)
+      }
+
+      seat.kneading = seat.kneading.after_pull(plain.glyph, held, pull)
+      for _ in 0..3 * steps_per_second { body.step(seat, none) }
+      expect body.is_still()
+        and body.beads.all(bead => max(bead.bend.x.abs(), bead.bend.y.abs()) < 25.0)
+      for bead, mark in seat.kneading.marks {
+        expect (body.position(bead) - plain.position(bead) - mark).length() < 0.1
+      }
+    }
+  }
 }

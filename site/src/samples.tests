@@ -14,6 +14,9 @@ pub const every_symbol: Text =
 // The cake is printed on a dollop.
 pub const every_shape: Text = every_symbol + "🎂"
 
+// All that can be dough.
+pub const dough_letters = "acdeghiknouACDEGHIKNOU"
+
 // The character with each accent, and each pair of them, that the typeface will put on it.
 pub fn accented(base: Str) -> List<Text> {
   marks = List

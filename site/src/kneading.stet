@@ -1,0 +1,48 @@
+// The shape that pulls have left in a letter of dough.
+import ./body { is_within, leashed }
+import ./glyph { Glyph, thickness }
+import ./vector { Vector }
+
+const lasting_share = 0.1
+
+// Two beads' marks differ by at most this share of the distance between them, across and down. So
+// no amount of kneading folds a stroke over, closes a hole or sinks a dot into its stem.
+const slack = 0.25
+
+// A mark is how far a bead stands from where it would in the plain letter, which has none.
+pub type Kneading { pub readonly marks: List<Vector> }
+  claim every mark in @marks { is_within(mark, thickness) }
+
+pub fn Kneading.new() -> Kneading { Kneading { marks: [] } }
+
+pub fn Kneading.is_plain(self) -> Bool { @marks.is_empty() }
+
+// The held bead keeps its share of the pull, and drags along any that it would leave too far
+// behind.
+pub fn Kneading.after_pull(self, mold: Glyph, held: Int, pull: Vector) -> Kneading {
+  claim result.marks.size == mold.beads.size
+
+  before = if @is_plain() { List.filled(mold.beads.size, Vector {}) } else { @marks }
+  lead = leashed(before[held] + pull * lasting_share, thickness)
+  marks = List.filled_by(mold.beads.size, at => {
+    lead + leashed(before[at] - lead, slack * (mold.beads[at] - mold.beads[held]).length())
+  })
+
+  travel = travel_of(marks, mold)
+  Kneading { marks: marks.map(mark => leashed(mark - travel, thickness)) }
+}
+
+// How far these marks would carry the whole letter from its seat, or all of its feet off the plate.
+fn travel_of(marks: [Vector], mold: Glyph) -> Vector {
+  var lifts = List<F64>()
+  for at, bead in mold.beads {
+    if bead.y >= 0.0 { lifts.push(marks[at].y) }
+  }
+
+  Vector { x: shared_part(marks.map(mark => mark.x)), y: shared_part(lifts) }
+}
+
+// The smallest of these, if they all go the same way.
+fn shared_part(values: [F64]) -> F64 {
+  max(values.min() else 0.0, 0.0) + min(values.max() else 0.0, 0.0)
+}
