@@ -1,5 +1,5 @@
-// What a pointer does to the plate: it pokes a letter, stretches it, plucks it out and puts it
-// back.
+// What a pointer does to the plate: it pokes a letter, stretches or kneads it, plucks it out and
+// puts it back.
 import ./body { Grip }
 import ./dish_shape { DishShape }
 import ./glyph { symbols_of, thickness }
@@ -14,6 +14,7 @@ const poke_distance = 8.0
 data Pull { id: Int, grip: Grip, start: Source, dishes: List<DishShape>, has_moved: Bool = false }
 
 fn Pull.toward(self, target: Vector) -> Pull { Pull { ..self, grip: Grip { ..@grip, target } } }
+fn Pull.span(self) -> Vector { @grip.target - @start.point }
 
 // Where a carried letter was, and in what text. It has no old place once the text has been edited.
 pub data OldPlace { at: Int, text: Text }
@@ -174,8 +175,8 @@ pub fn Hand.let_go(edit self, edit plate: Plate) {
       some(gap) => plate.insert(gap.at, letter)
       none => plate.discard(letter)
     }
-    :pulling(pull) => if not pull.has_moved and plate.row.index_of(pull.id) is some(at) {
-      plate.poke(at)
+    :pulling(pull) => if plate.row.index_of(pull.id) is some(at) {
+      if pull.has_moved { plate.knead(at, pull.grip.bead, pull.span()) } else { plate.poke(at) }
     }
   }
 }

@@ -402,11 +402,17 @@ pub fn Plate.poke(edit self, at: Int) {
   @row.move_body(at, (edit body) => body.toss(Vector { y: 700.0 }, spin: 5.0))
 }
 
-// Gives the plate a sharp knock from below.
+pub fn Plate.knead(edit self, at: Int, held: Int, pull: Vector) {
+  @quiet_steps = 0
+  @seating.knead(@row.letters[at], held, pull)
+}
+
+// Gives the plate a sharp knock from below, which smooths all the dough.
 pub fn Plate.jiggle(edit self) {
   claim @row.has_same_letters(old @row)
 
   @quiet_steps = 0
+  @seating.smooth()
   for at in 0..@row.letters.size {
     wave = (F64(at) * 0.9).cos()
     @row.move_body(

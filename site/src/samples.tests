@@ -57,10 +57,16 @@ pub fn expect_in_reading_order(plate: Plate, heading: F64) {
     if letter.body.beads.is_empty() { continue }
     floor = plate.tiers.floors[plate.tiers.places[at].tier]
     sole = min(letter.body.glyph.bottom(), 0.0)
-    height = letter.body.beads
-        .map(bead => floor + max(bead.mold.y, sole) - letter.body.origin.y - bead.place().y)
-        .min()
-      else 0.0
+    var heights = letter.body.beads.map(bead => {
+      floor + max(bead.mold.y, sole) - letter.body.origin.y - bead.place().y
+    })
+
+    // A foot that's kneaded downward lies in front of the rest, as a g's tail does.
+    for bead, mark in plate.seating.kneading_of(letter.id).marks {
+      heights[bead] += max(mark.y, 0.0)
+    }
+
+    height = heights.min() else 0.0
     expect if letter.body.material == :cloud { 20.0 < height < 60.0 } else { height.abs() < 1.0 }
     places.push((floor, letter.body.origin.x * heading))
   }

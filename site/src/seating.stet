@@ -2,10 +2,12 @@
 import ./body { Seat }
 import ./direction { Direction, direction_of }
 import ./glyph { Glyph, thickness, visible_part }
+import ./kneading { Kneading }
 import ./material { materials_of }
 import ./row { Letter, Row }
 import ./springs { step_seconds }
 import ./tiers { Tiers }
+import ./vector { Vector }
 
 // Neighbors' center lines are this far apart, so a slight lean brings them into contact.
 const spacing = thickness + 4.0
@@ -43,6 +45,20 @@ pub fn Seating.seat_of(self, letter: Letter) -> Seat {
   proved require @has_seat(letter.id)
 
   @seats.get(letter.id) else panic("a letter in the row has no seat")
+}
+
+// A kneaded shape is kept with the seat, so a letter that leaves the row loses it.
+pub fn Seating.kneading_of(self, id: Int) -> Kneading { @seats.get(id)?.kneading else Kneading() }
+
+// Only dough keeps anything of a pull.
+pub fn Seating.knead(edit self, letter: Letter, held: Int, pull: Vector) {
+  if edit @seats.get(letter.id) is some(seat) and seat.material == :dough {
+    seat.kneading = seat.kneading.after_pull(letter.body.glyph, held, pull)
+  }
+}
+
+pub fn Seating.smooth(edit self) {
+  for _, edit seat in @seats { seat.kneading = Kneading() }
 }
 
 // How many of these letters a reader comes to before `x`.
@@ -92,6 +108,7 @@ pub fn Seating.rearrange(edit self, served: Row, stand: Tiers) {
       floor,
       lean: lean_of(letter),
       material: materials[at],
+      kneading: if materials[at] == :dough { @kneading_of(letter.id) } else { Kneading() },
     }
   }
 

@@ -1,0 +1,194 @@
+// Gestures and edits on dough, without a browser.
+import random
+import ./glyph { symbols_of, thickness }
+import ./samples { dishes_under, expect_in_reading_order }
+import ./springs { steps_per_second }
+import ./tabletop { Tabletop }
+import ./vector { Vector }
+
+fn settle(edit scene: Tabletop) {
+  for _ in 0..15 * 4 {
+    if not scene.plate.is_still() { scene.apply(:frame(steps_per_second / 4)) }
+  }
+
+  expect scene.plate.is_still()
+}
+
+fn served(text: Str) -> Tabletop {
+  var scene = Tabletop(text)
+  settle(edit scene)
+  scene
+}
+
+// A bead's place from its letter's seat. The first is at the top of d, h, k, o and u.
+fn place_of(scene: Tabletop, at: Int, bead: Int = 0) -> Vector {
+  letter = scene.plate.row.letters[at]
+  letter.body.position(bead) - scene.plate.seating.seat_of(letter).point()
+}
+
+fn hold(edit scene: Tabletop, at: Int, pull: Vector, bead: Int = 0) -> ignorable Vector {
+  point = scene.plate.row.letters[at].body.position(bead)
+  scene.apply(:grab(point, 50.0, dishes_under(scene.plate)))
+  scene.apply(:drag(point + pull))
+  scene.apply(:frame(steps_per_second / 2))
+  point
+}
+
+fn knead(edit scene: Tabletop, at: Int, pull: Vector, bead: Int = 0) {
+  hold(edit scene, at, pull, bead)
+  scene.apply(:let_go)
+  settle(edit scene)
+}
+
+fn is_all_plain(scene: Tabletop) -> Bool {
+  scene.plate.row.letters.all(letter => scene.plate.seating.kneading_of(letter.id).is_plain())
+}
+
+const up = Vector { y: -100.0 }
+
+test "dough follows the hand as far as pudding does, and then pops out" {
+  var scene = served(each("dough", "doughy"))
+  point = hold(edit scene, 0, Vector { y: -149.0 })
+  expect scene.plate.row.letters[0].body.position(0).y.is_near(point.y - 149.0, 1.0)
+  scene.apply(:drag(point - Vector { y: 151.0 }))
+  expect scene.hand is :carrying(_, _, _)
+}
+
+test "the part that was held stays a tenth of the way toward a pull in any direction" {
+  set_time_limit(120s)
+  start = served("a cookie")
+  (at, bead) = each((5, 0), (5, 4), (6, 4), (2, 0))
+  for (x, y) in [(0.0, -140.0), (0.0, 60.0), (-40.0, 0.0), (30.0, -80.0)] {
+    var scene = copy start
+    knead(edit scene, at, Vector { x, y }, bead)
+    moved = place_of(scene, at, bead) - place_of(start, at, bead)
+    expect (moved - Vector { x, y } / 10.0).length() < 2.0
+  }
+}
+
+test "the pull is measured from the press to where it ends, even if it's interrupted" {
+  var scene = served("dough")
+  before = place_of(scene, 0)
+  point = scene.plate.row.letters[0].body.position(0) + Vector { x: 20.0, y: -30.0 }
+  scene.apply(:grab(point, 50.0, dishes_under(scene.plate)))
+  for distance in [140.0, 50.0] { scene.apply(:drag(point - Vector { y: distance })) }
+  scene.apply(if each(true, false) { :let_go } else { :interruption })
+  settle(edit scene)
+  expect (place_of(scene, 0) - before - Vector { y: -5.0 }).length() < 0.5
+}
+
+test "a poke leaves no mark, and takes none away, even if the finger slips a little" {
+  var scene = served("dough")
+  knead(edit scene, 0, Vector { y: -8.0 })
+  expect is_all_plain(scene)
+  knead(edit scene, 0, up)
+  before = copy scene.plate.seating
+  knead(edit scene, 0, Vector { x: 7.0 })
+  expect scene.plate.seating == before
+}
+
+test "no other material keeps a mark" {
+  var scene = served(each("doughy", "dry", "honey", "cold", "cloud"))
+  before = place_of(scene, 0)
+  knead(edit scene, 0, up)
+  expect is_all_plain(scene) and (place_of(scene, 0) - before).length() < 0.5
+}
+
+test "a kneaded letter keeps its shape through edits that leave it dough" {
+  var scene = served("dough")
+  plain = place_of(scene, 0)
+  knead(edit scene, 0, up)
+  for (text, at) in [
+    ("my dough!", 3),
+    ("knead", 4),
+    ("ש knead", 6),
+    ("{"x".repeat(30)} dough", 31),
+  ] {
+    scene.apply(:typing(text, 0))
+    settle(edit scene)
+    expect place_of(scene, at).y.is_near(plain.y - 10.0, 1.0)
+  }
+}
+
+test "plucking and moving other words' letters leaves a kneaded shape alone" {
+  var scene = served("dough is fun")
+  plain = place_of(scene, 0)
+  knead(edit scene, 0, up)
+  hold(edit scene, 9, up * 4.0)
+  scene.apply(if each(true, false) { :let_go } else { :interruption })
+  settle(edit scene)
+  expect place_of(scene, 0).y.is_near(plain.y - 10.0, 0.5)
+}
+
+test "a letter is plain once it has popped out or stopped being dough, even with no frame between" {
+  var scene = served("dough")
+  plain = place_of(scene, 0)
+  knead(edit scene, 0, up)
+  match each(0..3) {
+    0 => for text in ["doughy", "dough"] { scene.apply(:typing(text, 0)) }
+    case => {
+      // Either the d itself comes out and goes back, or the h does.
+      hold(edit scene, if case == 1 { 0 } else { 4 }, up * 2.0)
+      scene.apply(:interruption)
+    }
+  }
+
+  settle(edit scene)
+  expect scene.plate.row.text() == "dough" and is_all_plain(scene)
+  expect (place_of(scene, 0) - plain).length() < 0.5
+}
+
+test "a letter that's stretched as pudding and let go as dough is kneaded, but not the reverse" {
+  (from, to, rise) = each(("doughy", "dough", 10.0), ("dough", "doughy", 0.0))
+  var scene = served(from)
+  hold(edit scene, 0, up)
+  scene.apply(:typing(to, 0))
+  scene.apply(:let_go)
+  settle(edit scene)
+  expect place_of(scene, 0).y.is_near(place_of(served(to), 0).y - rise, 1.0)
+}
+
+test "after any amount of kneading the row comes to rest in order, and Jiggle smooths it all" (
+  seed: u64,
+) {
+  set_time_limit(5m)
+  var dice = random.new(seed), text = ""
+  for _ in 0..2 {
+    for letter in symbols_of(["dough", "knead", "cookie"][dice.below(3)]) {
+      text.add(if dice.below(2) == 0 { letter.upper_ascii() } else { letter })
+    }
+
+    text.add(["!", "1", "/", ",", "🎂", "7", " "][dice.below(7)])
+  }
+
+  start = served(text)
+  var scene = copy start
+  for _ in 0..30 {
+    letter = copy scene.plate.row.letters[dice.below(scene.plate.row.letters.size)]
+    if letter.body.beads.is_empty() { continue }
+    point = letter.body.position(dice.below(letter.body.beads.size))
+    pull = Vector { x: dice.float() - 0.5, y: dice.float() - 0.5 }.as_turn() * 149.0
+    for _ in 0..=dice.below(4) {
+      scene.apply(:grab(point, 50.0, dishes_under(scene.plate)))
+      scene.apply(:drag(point + pull))
+      scene.apply(:let_go)
+    }
+
+    scene.apply(:frame(12))
+  }
+
+  settle(edit scene)
+  expect scene.plate.row.text() == text and not is_all_plain(scene)
+  expect_in_reading_order(scene.plate, 1.0)
+  for letter in scene.plate.row.letters {
+    expect letter.body.beads.all(bead => max(bead.bend.x.abs(), bead.bend.y.abs()) < thickness)
+  }
+
+  scene.apply(:jiggle)
+  settle(edit scene)
+  for at, letter in scene.plate.row.letters {
+    for bead in 0..letter.body.beads.size {
+      expect (place_of(scene, at, bead) - place_of(start, at, bead)).length() < 2.0
+    }
+  }
+}
