@@ -56,6 +56,11 @@ pub fn Hand.grab(edit self, plate: Plate, point: Vector, reach: F64, dishes: [Di
 
 pub fn Hand.is_pulling(self, id: Int) -> Bool { self is :pulling(pull) and pull.id == id }
 
+// It has stretched a letter of dough, and would leave a mark if it let go now.
+pub fn Hand.is_kneading(self, plate: Plate) -> Bool {
+  self is :pulling(pull) and pull.has_moved and plate.seating.is_dough(pull.id)
+}
+
 pub spec fn Hand.is_carrying(self, letter: Letter) -> Bool {
   self is :carrying(held, _, _) and identical(held, letter)
 }

@@ -126,10 +126,12 @@ pub fn cancel(event: PointerEvent) {
   if is_holding(event) { interrupt() }
 }
 
+// Kneading leaves Undo alone, so it's the one gesture that doesn't end a run of typing.
 fn let_go() {
   if @serving.hand is :empty { return }
+  is_kneading = @serving.hand.is_kneading(@serving.plate)
   change(:let_go, :gesture)
-  end_step(@serving.plate.row)
+  if not is_kneading { end_step(@serving.plate.row) }
 }
 
 // Unless the text was edited under a carried letter, this neither makes a step nor ends one.

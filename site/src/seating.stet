@@ -47,6 +47,8 @@ pub fn Seating.seat_of(self, letter: Letter) -> Seat {
   @seats.get(letter.id) else panic("a letter in the row has no seat")
 }
 
+pub fn Seating.is_dough(self, id: Int) -> Bool { @seats.get(id)?.material == :dough }
+
 // A kneaded shape is kept with the seat, so a letter that leaves the row loses it.
 pub fn Seating.kneading_of(self, id: Int) -> Kneading { @seats.get(id)?.kneading else Kneading() }
 
