@@ -148,38 +148,70 @@ test "a letter that's stretched as pudding and let go as dough is kneaded, but n
   expect place_of(scene, 0).y.is_near(place_of(served(to), 0).y - rise, 1.0)
 }
 
-test "after any amount of kneading the row comes to rest in order, and Jiggle smooths it all" (
-  seed: u64,
-) {
-  set_time_limit(5m)
-  var dice = random.new(seed), text = ""
-  for _ in 0..2 {
+test "dough that's kneaded into a neighbor makes room for itself, until Jiggle" {
+  start = served("KNEAD!")
+  var scene = copy start
+
+  // The K's right foot goes right, and the N's left foot goes left.
+  for (at, bead, x) in [(0, 12, 140.0), (1, 0, -140.0)] {
+    for _ in 0..3 { knead(edit scene, at, Vector { x }, bead) }
+  }
+
+  beads = scene.plate.row.letters.map(letter => letter.body.positions())
+  for at in 1..beads.size {
+    expect beads[at - 1].all(left => beads[at].all(right => (left - right).length() > 20.0))
+  }
+
+  scene.apply(:jiggle)
+  settle(edit scene)
+  for at, letter in scene.plate.row.letters {
+    expect (letter.body.origin - start.plate.row.letters[at].body.origin).length() < 0.5
+  }
+}
+
+test "a pull straight up moves no other letter" {
+  start = served("Smart cookie!")
+  var scene = copy start
+  held = each(6..12)
+  knead(edit scene, held, up)
+  for at, letter in scene.plate.row.letters {
+    if at == held or letter.symbol == " " { continue }
+    expect (letter.body.origin - start.plate.row.letters[at].body.origin).length() < 2.0
+  }
+}
+
+// Serves `size` characters of dough in mixed case, with pudding between the words, and kneads each
+// about a dozen times as hard as it can. The seed also picks the direction and the window.
+fn expect_rest_after_kneading(seed: u64, size: Int) {
+  is_rtl = seed % 5 == 0
+  var dice = random.new(seed), text = if is_rtl { "ש " } else { "" }
+  between = symbols_of("0123456789.,…:;!?'\"-+=()/<>&♥#%@🎂    ")
+  while text.size < size {
     for letter in symbols_of(["dough", "knead", "cookie"][dice.below(3)]) {
       text.add(if dice.below(2) == 0 { letter.upper_ascii() } else { letter })
     }
 
-    text.add(["!", "1", "/", ",", "🎂", "7", " "][dice.below(7)])
+    text.add(between[dice.below(between.size)])
   }
 
-  start = served(text)
+  var start = Tabletop(text, if seed % 2 == 0 { :wide } else { :narrow })
+  settle(edit start)
   var scene = copy start
-  for _ in 0..30 {
+  for _ in 0..5 * size {
     letter = copy scene.plate.row.letters[dice.below(scene.plate.row.letters.size)]
     if letter.body.beads.is_empty() { continue }
     point = letter.body.position(dice.below(letter.body.beads.size))
-    pull = Vector { x: dice.float() - 0.5, y: dice.float() - 0.5 }.as_turn() * 149.0
+    way = Vector { x: dice.float() - 0.5, y: (dice.float() - 0.5) * F64(seed % 3) }.as_turn()
     for _ in 0..=dice.below(4) {
       scene.apply(:grab(point, 50.0, dishes_under(scene.plate)))
-      scene.apply(:drag(point + pull))
+      scene.apply(:drag(point + way * 149.0))
       scene.apply(:let_go)
     }
-
-    scene.apply(:frame(12))
   }
 
   settle(edit scene)
-  expect scene.plate.row.text() == text and not is_all_plain(scene)
-  expect_in_reading_order(scene.plate, 1.0)
+  expect scene.plate.row.text() == start.plate.row.text() and not is_all_plain(scene)
+  expect_in_reading_order(scene.plate, if is_rtl { -1.0 } else { 1.0 })
   for letter in scene.plate.row.letters {
     expect letter.body.beads.all(bead => max(bead.bend.x.abs(), bead.bend.y.abs()) < thickness)
   }
@@ -191,4 +223,18 @@ test "after any amount of kneading the row comes to rest in order, and Jiggle sm
       expect (place_of(scene, at, bead) - place_of(start, at, bead)).length() < 2.0
     }
   }
+}
+
+test "after any amount of kneading the row comes to rest in order, and Jiggle smooths it all" (
+  seed: u64,
+) {
+  set_time_limit(5m)
+  expect_rest_after_kneading(seed, 12)
+}
+
+// Before dough made room for itself, an i of the first chattered for ever, and an H of the second
+// was held at the end of its leash.
+test "so does a full stand of dough" {
+  set_time_limit(120s)
+  expect_rest_after_kneading(each(88, 30018, 100, 101), 60)
 }

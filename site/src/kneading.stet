@@ -6,7 +6,7 @@ import ./vector { Vector }
 const lasting_share = 0.1
 
 // Two beads' marks differ by at most this share of the distance between them, across and down. So
-// no amount of kneading folds a stroke over, closes a hole or sinks a dot into its stem.
+// no amount of kneading folds a stroke over, or pushes one through another.
 const slack = 0.25
 
 // A mark is how far a bead stands from where it would in the plain letter, which has none.
@@ -17,15 +17,23 @@ pub fn Kneading.new() -> Kneading { Kneading { marks: [] } }
 
 pub fn Kneading.is_plain(self) -> Bool { @marks.is_empty() }
 
+fn Kneading.mark(self, bead: Int) -> Vector {
+  if @is_plain() { Vector {} } else { @marks[bead] }
+}
+
+// Where a letter's beads are in this shape.
+pub fn Kneading.beads(self, mold: Glyph) -> List<Vector> {
+  List.filled_by(mold.beads.size, at => mold.beads[at] + @mark(at))
+}
+
 // The held bead keeps its share of the pull, and drags along any that it would leave too far
 // behind.
 pub fn Kneading.after_pull(self, mold: Glyph, held: Int, pull: Vector) -> Kneading {
   claim result.marks.size == mold.beads.size
 
-  before = if @is_plain() { List.filled(mold.beads.size, Vector {}) } else { @marks }
-  lead = leashed(before[held] + pull * lasting_share, thickness)
+  lead = leashed(@mark(held) + pull * lasting_share, thickness)
   marks = List.filled_by(mold.beads.size, at => {
-    lead + leashed(before[at] - lead, slack * (mold.beads[at] - mold.beads[held]).length())
+    lead + leashed(@mark(at) - lead, slack * (mold.beads[at] - mold.beads[held]).length())
   })
 
   travel = travel_of(marks, mold)

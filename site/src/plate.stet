@@ -405,6 +405,7 @@ pub fn Plate.poke(edit self, at: Int) {
 pub fn Plate.knead(edit self, at: Int, held: Int, pull: Vector) {
   @quiet_steps = 0
   @seating.knead(@row.letters[at], held, pull)
+  @seating.rearrange(@row, @tiers)
 }
 
 // Gives the plate a sharp knock from below, which smooths all the dough.
@@ -413,6 +414,7 @@ pub fn Plate.jiggle(edit self) {
 
   @quiet_steps = 0
   @seating.smooth()
+  @seating.rearrange(@row, @tiers)
   for at in 0..@row.letters.size {
     wave = (F64(at) * 0.9).cos()
     @row.move_body(

@@ -11,6 +11,10 @@ import ./vector { Vector }
 
 // Neighbors' center lines are this far apart, so a slight lean brings them into contact.
 const spacing = thickness + 4.0
+
+// Kneaded dough may dent a neighbor this little, and any more pushes their seats apart. Letters
+// that are jammed together hide each other, and may never come to rest.
+const kneaded_spacing = thickness - 4.0
 const space_width = 50.0
 
 // The share of the way to the stand's middle that a tier glides in each step.
@@ -84,6 +88,10 @@ pub fn Seating.rearrange(edit self, served: Row, stand: Tiers) {
 
   (letters, symbols) = (served.letters[..], served.symbols())
   materials = materials_of(symbols)
+  shapes = List.filled_by(letters.size, at => {
+    if materials[at] == :dough { @kneading_of(letters[at].id) } else { Kneading() }
+  })
+
   way = direction_of(symbols.join(""))
   var xs = List<F64>(), lines = List<Line>()
   for tier in 0..stand.floors.size {
@@ -91,7 +99,8 @@ pub fn Seating.rearrange(edit self, served: Row, stand: Tiers) {
     on_dish = letters[span.from..span.to]
 
     // The spaces of a break keep their seats past the line's end, in case they come back into it.
-    offsets = lined_up(letters[span.from..stand.on_dish(tier + 1).from], way)
+    next = stand.on_dish(tier + 1).from
+    offsets = lined_up(letters[span.from..next], shapes[span.from..next], way)
     last = on_dish.find_last_where(takes_room)
     end = last.map(at => offsets[at] + way.sign * on_dish[at].body.glyph.half_width()) else 0.0
     middle = (lines.first() else @lines[0]).middle()
@@ -110,7 +119,7 @@ pub fn Seating.rearrange(edit self, served: Row, stand: Tiers) {
       floor,
       lean: lean_of(letter),
       material: materials[at],
-      kneading: if materials[at] == :dough { @kneading_of(letter.id) } else { Kneading() },
+      kneading: shapes[at],
     }
   }
 
@@ -121,14 +130,14 @@ pub fn Seating.rearrange(edit self, served: Row, stand: Tiers) {
 fn takes_room(letter: Letter) -> Bool { not visible_part(letter.symbol).is_empty() }
 
 // How far each letter is from the start of its line.
-fn lined_up(letters: [Letter], way: Direction) -> List<F64> {
+fn lined_up(letters: [Letter], shapes: [Kneading], way: Direction) -> List<F64> {
   var offsets = List<F64>(), x = 0.0
   var previous: Int? = none
   for at, letter in letters {
     if takes_room(letter) {
       distance = if previous is some(earlier) {
         (left, right) = way.left_and_right(earlier, at)
-        advance(letters[left].body.glyph, letters[right].body.glyph)
+        advance(letters[left].body.glyph, shapes[left], letters[right].body.glyph, shapes[right])
       } else {
         letter.body.glyph.half_width()
       }
@@ -180,17 +189,24 @@ fn lean_of(letter: Letter) -> F64 {
 
 // The distance between two neighbors' origins. They tuck in until their strokes nearly meet, as an
 // o does under the arm of a T.
-fn advance(left: Glyph, right: Glyph) -> F64 {
+fn advance(left: Glyph, left_shape: Kneading, right: Glyph, right_shape: Kneading) -> F64 {
   side_by_side = left.half_width() + right.half_width()
   if left.beads.is_empty() { return side_by_side + space_width }
   if right.beads.is_empty() { return side_by_side + spacing }
 
-  var distance = side_by_side + spacing / 2.0
-  for a in left.beads {
-    for b in right.beads {
+  plain = max(side_by_side + spacing / 2.0, distance_for(spacing, left.beads, right.beads))
+  if left_shape.is_plain() and right_shape.is_plain() { return plain }
+  max(plain, distance_for(kneaded_spacing, left_shape.beads(left), right_shape.beads(right)))
+}
+
+// How far apart two letters have to be to leave this gap between their beads.
+fn distance_for(gap: F64, left: [Vector], right: [Vector]) -> F64 {
+  var distance = 0.0
+  for a in left {
+    for b in right {
       rise = a.y - b.y
-      if rise.abs() >= spacing { continue }
-      distance = max(distance, a.x - b.x + (spacing * spacing - rise * rise).sqrt())
+      if rise.abs() >= gap { continue }
+      distance = max(distance, a.x - b.x + (gap * gap - rise * rise).sqrt())
     }
   }
 
