@@ -173,6 +173,11 @@ pub fn Hand.let_go(edit self, edit plate: Plate) {
     plate.row.has_same_letters(old plate.row)
   }
 
+  // A poke leaves no mark.
+  claim if old self is :pulling(pull) and not pull.has_moved {
+    plate.seating.has_same_shapes(old plate.seating)
+  }
+
   opening = @opening(plate)
   match replace(edit self, :empty) {
     :empty => {}

@@ -121,6 +121,8 @@ pub fn Plate.retype(
     @is_broken_afresh()
   }
 
+  claim @seating.keeps_shapes_of(old @seating)
+
   symbols = fitted(@row.symbols(), symbols_of(text), after_caret)
   before = copy @row.letters
   is_edit = text != @row.text() and symbols != @row.symbols()
@@ -142,6 +144,7 @@ pub fn Plate.set_width(edit self, width: Width) { @width = width }
 // A letter that this moves to another tier only has a new seat, and travels there by itself.
 pub fn Plate.break_again(edit self) {
   claim identical(@row, old @row) and @is_broken_afresh()
+  claim @seating.keeps_shapes_of(old @seating)
 
   wanted = Tiers(@row.symbols(), @width)
   if wanted == @tiers { return }
@@ -272,6 +275,7 @@ pub fn Plate.pluck(edit self, at: Int) -> Letter {
   claim identical(result, old @row.letters[at])
   claim identical(@row.letters, old @row.letters[..at] + old @row.letters[at + 1..])
   claim @keeps_tiers_of(old self)
+  claim @seating.keeps_shapes_of(old @seating) and @seating.kneading_of(result.id).is_plain()
 
   letter = @row.pluck(at)
   @tiers.remove(at)
@@ -374,6 +378,7 @@ pub fn Plate.insert(edit self, at: Int, take letter: Letter) {
   require 0 <= at <= @row.letters.size < max_letters
   proved require @row.is_spare(letter.id)
   claim identical(@row.letters, old @row.letters[..at] + [letter] + old @row.letters[at..])
+  claim @seating.keeps_shapes_of(old @seating)
 
   @row.insert(at, letter)
   @tiers = Tiers(@row.symbols(), @width)
@@ -403,14 +408,19 @@ pub fn Plate.poke(edit self, at: Int) {
 }
 
 pub fn Plate.knead(edit self, at: Int, held: Int, pull: Vector) {
-  @quiet_steps = 0
+  require 0 <= at < @row.letters.size
+  claim identical(@row, old @row) and identical(@tiers, old @tiers)
+
   @seating.knead(@row.letters[at], held, pull)
   @seating.rearrange(@row, @tiers)
+  @quiet_steps = 0
+  prove @seating.direction == old @seating.direction
 }
 
 // Gives the plate a sharp knock from below, which smooths all the dough.
 pub fn Plate.jiggle(edit self) {
   claim @row.has_same_letters(old @row)
+  claim @seating.is_all_plain()
 
   @quiet_steps = 0
   @seating.smooth()
@@ -428,6 +438,7 @@ pub fn Plate.advance(edit self, steps: Size, handling: Handling = :untouched) {
   claim @row.symbols() == old @row.symbols()
   claim @row.has_same_letters(old @row)
   claim have_rested(old @row, @row, handling, steps)
+  claim @seating.has_same_shapes(old @seating)
 
   // Two seconds after it's let go, every letter is within a stroke's thickness of its shape.
   claim if handling is not :pulled(_, _) and steps >= 2 * steps_per_second {
@@ -438,6 +449,7 @@ pub fn Plate.advance(edit self, steps: Size, handling: Handling = :untouched) {
 
   for done in 0..steps {
     invariant @row.has_same_letters(old @row) and have_rested(old @row, @row, handling, done)
+    invariant @seating.has_same_shapes(old @seating)
 
     @step(handling)
     is_quiet = handling is :untouched
@@ -453,6 +465,7 @@ fn Plate.step(edit self, handling: Handling) {
   claim @row.symbols() == old @row.symbols()
   claim @row.has_same_letters(old @row)
   claim have_rested(old @row, @row, handling, 1)
+  claim @seating.has_same_shapes(old @seating)
 
   if handling is :untouched and not @seating.is_centered() { @center_tiers() }
   contact.press_neighbors(edit @row, @tiers.places, @seating.direction)

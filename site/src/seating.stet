@@ -31,6 +31,8 @@ pub type Seating {
   pub readonly direction: Direction,
   pub readonly lines: List<Line>,
 }
+  // Nothing but dough has a mark.
+  claim every _, seat in @seats { seat.material == :dough or seat.kneading.is_plain() }
 
 pub fn Seating.new() -> Seating {
   Seating { seats: Map(), direction: :ltr, lines: [Line { left: 0.0, right: 0.0 }] }
@@ -56,6 +58,25 @@ pub fn Seating.is_dough(self, id: Int) -> Bool { @seats.get(id)?.material == :do
 // A kneaded shape is kept with the seat, so a letter that leaves the row loses it.
 pub fn Seating.kneading_of(self, id: Int) -> Kneading { @seats.get(id)?.kneading else Kneading() }
 
+// Each letter that's dough has the shape that it had, and any other is plain.
+pub spec fn Seating.keeps_shapes_of(self, before: Seating) -> Bool {
+  every id: Int {
+    if @is_dough(id) {
+      identical(@kneading_of(id), before.kneading_of(id))
+    } else {
+      @kneading_of(id).is_plain()
+    }
+  }
+}
+
+pub spec fn Seating.has_same_shapes(self, before: Seating) -> Bool {
+  every id: Int { identical(@kneading_of(id), before.kneading_of(id)) }
+}
+
+pub spec fn Seating.is_all_plain(self) -> Bool {
+  every id: Int { @kneading_of(id).is_plain() }
+}
+
 // Only dough keeps anything of a pull.
 pub fn Seating.knead(edit self, letter: Letter, held: Int, pull: Vector) {
   if edit @seats.get(letter.id) is some(seat) and seat.material == :dough {
@@ -64,6 +85,8 @@ pub fn Seating.knead(edit self, letter: Letter, held: Int, pull: Vector) {
 }
 
 pub fn Seating.smooth(edit self) {
+  claim @is_all_plain()
+
   for _, edit seat in @seats { seat.kneading = Kneading() }
 }
 
@@ -85,6 +108,12 @@ pub fn Seating.rearrange(edit self, served: Row, stand: Tiers) {
   claim every letter in served.letters { @has_seat(letter.id) }
   claim every at, letter in served.letters { @is_on(letter.id, stand, stand.places[at].tier) }
   claim @direction == direction_of(served.text())
+  claim @keeps_shapes_of(old self)
+  claim every id: Int {
+    if @has_seat(id) {
+      any letter in served.letters { letter.id == id }
+    }
+  }
 
   (letters, symbols) = (served.letters[..], served.symbols())
   materials = materials_of(symbols)
@@ -171,6 +200,8 @@ pub fn Seating.is_centered(self) -> Bool {
 
 // Moves each tier's seats a step toward the stand's middle, and returns how far each tier went.
 pub fn Seating.center(edit self) -> List<F64> {
+  claim @has_same_shapes(old self)
+
   shifts = @lines.map(line => (@lines[0].middle() - line.middle()) * centering)
   for _, edit seat in @seats { seat.x += shifts[seat.tier] }
   for tier, shift in shifts {

@@ -58,6 +58,10 @@ pub fn Tabletop.apply(edit self, happening: Happening) {
     }
   }
 
+  // No kneaded shape fades with time, and Jiggle smooths them all.
+  claim if happening is :frame(_) { @plate.seating.has_same_shapes(old @plate.seating) }
+  claim if happening is :jiggle { @plate.seating.is_all_plain() }
+
   match happening {
     :typing(text, after_caret) => retype(edit @plate, edit @hand, text, after_caret, [])
     :undoing(text, untouched) => retype(edit @plate, edit @hand, text, 0, untouched)
