@@ -43,6 +43,14 @@ pub fn Tabletop.apply(edit self, happening: Happening) {
     @plate.row.symbols() == old @plate.row.symbols()
   }
 
+  // Short of a pluck, no stretch or kneading changes the spelling, however it ends.
+  claim if happening is :drag(_) | :let_go | :interruption
+      and old @hand is not :carrying(_, _, _)
+      and @hand is not :carrying(_, _, _)
+      and symbols_of(old @plate.row.text()) == old @plate.row.symbols() {
+    @plate.row.symbols() == old @plate.row.symbols()
+  }
+
   // While a letter is held and the text isn't edited, no other letter changes tier.
   claim if @hand is not :empty and happening is not :typing(_, _) | :undoing(_, _) {
     @plate.keeps_tiers_of(old @plate)
