@@ -87,6 +87,14 @@ test "a poke leaves no mark, and takes none away, even if the finger slips a lit
   expect scene.plate.seating == before
 }
 
+test "kneading one letter leaves another's shape alone" {
+  var scene = served("dough")
+  before = (place_of(scene, 0), place_of(scene, 4))
+  for at in [0, 4] { knead(edit scene, at, up) }
+  expect place_of(scene, 0).y.is_near(before.0.y - 10.0, 0.5)
+  expect place_of(scene, 4).y.is_near(before.1.y - 10.0, 0.5)
+}
+
 test "no other material keeps a mark" {
   var scene = served(each("doughy", "dry", "honey", "cold", "cloud"))
   before = place_of(scene, 0)

@@ -191,7 +191,7 @@ test "a full row of any text follows its gestures, and comes to rest in order an
 
 test "a full row of any one material turns round, with every letter kept" {
   set_time_limit(120s)
-  word = each("م", "W", " ice", " air", " dry", " melt")
+  word = each("م", "W", " ice", " air", " dry", " melt", " dough")
   rest = unicode.first_graphemes(word.repeat(max_letters), max_letters - 1)
   var scene = Tabletop("H{rest}")
   scene.settle()
