@@ -145,6 +145,7 @@ pub fn Plate.set_width(edit self, width: Width) { @width = width }
 pub fn Plate.break_again(edit self) {
   claim identical(@row, old @row) and @is_broken_afresh()
   claim @seating.keeps_shapes_of(old @seating)
+  claim if (old @seating).is_all_plain() { @seating.is_all_plain() }
 
   wanted = Tiers(@row.symbols(), @width)
   if wanted == @tiers { return }
@@ -163,6 +164,7 @@ pub fn Plate.join_characters(edit self) {
   }
 
   claim @keeps_tiers_of(old self)
+  claim if (old @seating).is_all_plain() { @seating.is_all_plain() }
 
   text = @row.text()
   if symbols_of(text) != @row.symbols() { @retype(text) }
