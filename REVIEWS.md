@@ -53,3 +53,60 @@ README.md allows each of these, but a user could mind. The likeliest come first.
   grandma" with tabs is "Happy birthday deare" / "st grandma". Its link has spaces, and serves four tiers.
 - **Other right-to-left scripts read backward, with no warning,** such as the Dhivehi ހެލޯ.
 - **A link silently drops what's past 4,000 bytes.** Of 60 letters with 40 accents each, a reload serves 50.
+
+## 2027-01-08, of 15edec3
+
+I looked where the review above didn't. In Chromium I tried copying and reopening 22 odd greetings,
+links that are cut short or served from a subfolder, leaving and coming back, 260 Undos, Undo after a
+move, dropping text into a full box, clicking or plucking in mid-composition, and 1,200 random keys and
+insertions with the box's own undo. I also tried a resize under a held letter, taps and swipes on small
+screens, high contrast and a slowed processor. Touch and those settings were emulated.
+
+Without a browser, I pulled every bead of 11 words in 8 directions, to just short of popping out. After
+all 4,488 pulls, the whole word came back to within 2 units. Sixty of any one shape came to rest, and so
+did each material word, in either case, between each digit or mark. Nothing panicked, and I saw no proved
+rule fail.
+
+### Bugs
+
+All three are small. The two above are still open, since the code hasn't changed.
+
+1. **A resize under a held letter plucks it, though the pointer has hardly moved.**
+   - Input: at 390 by 844, open "dessert" and rest a finger on the top of the d. Make the window 500
+     high, move the finger 1 pixel, and lift it.
+   - Right answer: still "dessert". Nobody pulled the d, and README.md says that the picture keeps still
+     under the hand, in the rule that covers a resize.
+   - Seen: the d pops out and is lost, leaving "essert". With a mouse, narrowing the window from 1280 to
+     800 in the same way gives "esdsert".
+
+2. **Undoing a move of one place to the right throws away the wrong letter.**
+   - Input: open "form", pluck the o, and set it down after the r to make "from". Press Undo.
+   - Right answer: the r stays on the plate. SPEC.md says that an edit disturbs only the letters that
+     changed, and README.md that Undo prefers those that its step left alone. Keeping the r keeps as many
+     letters as keeping the o.
+   - Seen: the text is right, but the r, which was never touched, is flung off, and a new r drops in.
+     Undoing "berad" flings the e of "bread", and "best firend" the i. After a move of one place to the
+     left, or of two to the right, it's rightly the moved letter that goes.
+
+3. **In high contrast, nothing shows which flavor is which, or which is chosen.**
+   - Input: open `#plum/hi` with `forced-colors: active`, as Windows' contrast themes set it.
+   - Right answer: the chosen radio button looks different from the other three.
+   - Seen: four identical empty rings, in both the light theme and the dark.
+
+### For the owner to decide
+
+The likeliest come first.
+
+- **On a phone, a tap that slips 2 pixels isn't a poke.** At 390 by 664, open "Happy birthday dearest
+  grandma, have a big cookie today!" A still tap squashes the H by 27 units, and one that slips 2 pixels
+  by under 2, so it seems to do nothing. A slip of 3 pixels kneads the k by 2 units, though a poke should
+  leave no mark. A pull of 24 pixels is already a pluck there.
+- **In a short window, a swipe to scroll can lose a letter.** At 800 by 360, the picture fills most of the
+  screen, and a swipe on it never scrolls, even where it's empty. One that starts on the first a of "Happy
+  birthday Sam" leaves "Hppy birthday Sam", with Undo all but off the screen.
+- **With reduced motion, typing a long greeting stalls the page.** At 50 characters, each key brings two or
+  three stalls of about 170 ms, or of about 800 ms with the processor slowed four times. Without
+  reduced motion, no stall after a key reached 100 ms, even when slowed.
+- **Undo after a second link gives back the words, but not their flavor.** With a greeting in plum, open
+  `#matcha/friend` in the same tab and press Undo. The greeting is back in matcha, and "friend" is gone
+  from Back and Forward too.
