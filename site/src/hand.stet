@@ -65,6 +65,11 @@ pub spec fn Hand.is_carrying(self, letter: Letter) -> Bool {
   self is :carrying(held, _, _) and identical(held, letter)
 }
 
+// Whatever it holds was taken by a press at this point.
+pub spec fn Hand.came_from(self, point: Vector) -> Bool {
+  self is not :pulling(pull) | :carrying(_, pull, _) or identical(pull.start.point, point)
+}
+
 // A move to this point would pull the letter further than its material can stand.
 spec fn Hand.would_pop(self, plate: Plate, at: Int, point: Vector) -> Bool {
   require 0 <= at < plate.row.letters.size

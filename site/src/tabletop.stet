@@ -5,7 +5,7 @@ import ./dish_shape { DishShape }
 import ./glyph { symbols_of }
 import ./hand { Hand }
 import ./matching { Kept }
-import ./plate { Plate }
+import ./plate { Plate, Source }
 import ./row { max_letters }
 import ./springs { steps_per_second }
 import ./vector { Vector }
@@ -158,5 +158,37 @@ pub fn interruption_keeps_text(take scene: Tabletop, happenings: [Happening]) ->
   }
 
   scene.apply(:interruption)
+  proof_only(scene.hand is :empty and scene.plate.row.symbols() == before)
+}
+
+// So does one that ends where it was pressed, on one dish or a stand. This is only here to be
+// proved.
+pub fn putting_back_keeps_text(
+  take scene: Tabletop,
+  press: Source,
+  reach: F64,
+  dishes: [DishShape],
+  happenings: [Happening],
+  end: Vector,
+) -> ProofOnly<Bool> {
+  proved require scene.hand is :empty and press.is_at(end)
+  proved require symbols_of(scene.plate.row.text()) == scene.plate.row.symbols()
+  claim result
+
+  before = scene.plate.row.symbols()
+  scene.apply(:grab(press.point, reach, dishes))
+  for happening in happenings {
+    invariant scene.hand.came_from(press.point)
+    invariant if scene.hand is :carrying(_, _, old_place) {
+      old_place is some(place) and place.text == before.join("")
+    } else {
+      scene.plate.row.symbols() == before
+    }
+
+    if happening is :drag(_) | :resize(_) | :jiggle | :frame(_) { scene.apply(happening) }
+  }
+
+  scene.apply(:drag(end))
+  scene.apply(:let_go)
   proof_only(scene.hand is :empty and scene.plate.row.symbols() == before)
 }

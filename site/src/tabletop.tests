@@ -204,7 +204,7 @@ test "a full row of any one material turns round, with every letter kept" {
   }
 }
 
-test "a letter that's let go where it was taken from is never lost" (
+test "a letter that's let go where it was taken from goes back to its old place" (
   seed: u64,
   size: Place,
   wait: u8,
@@ -222,7 +222,7 @@ test "a letter that's let go where it was taken from is never lost" (
       expect scene.hand is :carrying(_, _, _)
       scene.apply(:drag(point))
       scene.apply(:let_go)
-      expect scene.plate.row.symbols().sorted() == start.plate.row.symbols().sorted()
+      expect scene.plate.row.letters == start.plate.row.letters
     }
   }
 }
@@ -318,16 +318,21 @@ test "an interrupted letter goes back to its old place, and every letter keeps i
   expect scene.plate.row.letters.map(it => it.id) == ids and scene.plate.leftovers.is_empty()
 }
 
-test "an interruption parts any characters that the pluck joined" (seed: u64) {
+test "an interruption or a putting back parts any characters that the pluck joined" (
+  seed: u64,
+  is_interrupted: Bool,
+) {
   set_time_limit(120s)
   var dice = random.new(seed)
   start = Tabletop(List.filled_by(2 * max_letters, _ => joiners[dice.below(joiners.size)]).join(""))
-  for letter in start.plate.row.letters {
+  for at, letter in start.plate.row.letters {
     var scene = copy start
     scene.apply(:grab(letter.body.position(0), 50.0, dishes_under(start.plate)))
     scene.apply(:drag(Vector { y: -6000.0 }))
     expect scene.plate.row.index_of(letter.id) is none
-    scene.apply(:interruption)
+    if not is_interrupted { scene.apply(:drag(letter.body.position(0))) }
+    scene.apply(if is_interrupted { :interruption } else { :let_go })
     expect scene.plate.row.symbols() == start.plate.row.symbols()
+    expect scene.plate.row.letters[at] == letter
   }
 }
