@@ -3,8 +3,9 @@
 import ./body { Grip }
 import ./dish_shape { DishShape }
 import ./glyph { symbols_of, thickness }
+import ./matching { Kept }
 import ./plate { Handling, Opening, Plate, Source }
-import ./row { Letter, max_letters }
+import ./row { Letter, Row, max_letters }
 import ./vector { Vector }
 
 const poke_distance = 8.0
@@ -39,6 +40,8 @@ pub fn Hand.grab(edit self, plate: Plate, point: Vector, reach: F64, dishes: [Di
       :carrying(_, _, _) => false
     }
   }
+
+  claim if old self is :empty { @came_from(point) }
 
   if self is not :empty { return }
   var nearest = reach
@@ -114,6 +117,10 @@ pub fn Hand.move_to(edit self, edit plate: Plate, point: Vector) {
   }
 
   claim if self is :pulling(pull) { (old self).is_pulling(pull.id) }
+  claim if self is :carrying(_, pull, _) { identical(pull.grip.target, point) }
+  claim every press: Vector {
+    if (old self).came_from(press) { @came_from(press) }
+  }
 
   self = match replace(edit self, :empty) {
     :empty => :empty
@@ -139,40 +146,41 @@ fn pull_to(edit plate: Plate, take pull: Pull, point: Vector) -> Hand {
   :pulling(pull)
 }
 
+// The old place of a carried letter that's back where it was taken from.
+pub fn Hand.place_to_put_back(self) -> OldPlace? {
+  :carrying(_, pull, old_place) = self else return none
+  if pull.start.is_at(pull.grip.target) { old_place } else { none }
+}
+
 // Where a carried letter would go if it were let go now.
 fn Hand.opening(self, plate: Plate) -> Opening? {
-  // It's the opening that the letter is over, unless that's being put back on a stand.
+  // It's the opening that the letter is over, unless that's being put back.
   claim if self is :carrying(_, pull, _) {
     offered = plate.opening_at(pull.grip.target, pull.start, pull.dishes)
-    is_put_back = plate.tiers.floors.size > 1 and pull.start.is_at(pull.grip.target)
-    result?.tier == offered?.tier and (is_put_back or result == offered)
+    result?.tier == offered?.tier and (@place_to_put_back() is not none or result == offered)
   }
 
-  :carrying(_, pull, old_place) = self else return none
+  :carrying(_, pull, _) = self else return none
   gap = try plate.opening_at(pull.grip.target, pull.start, pull.dishes)
 
-  // The rest have slumped together, so the nearest opening may be in another word. On a stand that
-  // could change the breaks, and send a letter that was only put back to another tier.
-  if plate.tiers.floors.size > 1
-      and pull.start.is_at(pull.grip.target)
-      and old_place is some(place) {
-    return Opening { ..gap, at: place.at }
-  }
-
-  gap
+  // The rest have slumped together, so the nearest opening may not be the one that the letter left.
+  Opening { ..gap, at: @place_to_put_back()?.at else gap.at }
 }
 
 pub fn Hand.let_go(edit self, edit plate: Plate) {
   proved require @goes_with(plate)
   claim self is :empty
 
-  // A carried letter goes into the opening that it's over, if there's one. Nothing else is added,
-  // and the end of a stretch or a poke keeps the spelling.
+  // A carried letter is put back, or goes into the opening that it's over, if there's one. Nothing
+  // else is added, and the end of a stretch or a poke keeps the spelling.
   claim if old self is :carrying(letter, _, _) {
     before = old plate.row.letters
-    match (old self).opening(old plate) {
-      some(gap) => identical(plate.row.letters, before[..gap.at] + [letter] + before[gap.at..])
-      none => identical(plate.row.letters, before)
+    if (old self).place_to_put_back() is some(place) {
+      is_put_back(plate.row, old plate.row, letter, place)
+    } else if (old self).opening(old plate) is some(gap) {
+      identical(plate.row.letters, before[..gap.at] + [letter] + before[gap.at..])
+    } else {
+      identical(plate.row.letters, before)
     }
   } else {
     plate.row.has_same_letters(old plate.row)
@@ -183,16 +191,40 @@ pub fn Hand.let_go(edit self, edit plate: Plate) {
     plate.seating.has_same_shapes(old plate.seating)
   }
 
-  opening = @opening(plate)
+  (old_place, opening) = (@place_to_put_back(), @opening(plate))
   match replace(edit self, :empty) {
     :empty => {}
-    :carrying(letter, _, _) => match opening {
-      some(gap) => plate.insert(gap.at, letter)
-      none => plate.discard(letter)
+    :carrying(letter, _, _) => if old_place is some(place) {
+      put_back(edit plate, letter, place)
+    } else if opening is some(gap) {
+      plate.insert(gap.at, letter)
+    } else {
+      plate.discard(letter)
     }
     :pulling(pull) => if plate.row.index_of(pull.id) is some(at) {
       if pull.has_moved { plate.knead(at, pull.grip.bead, pull.span()) } else { plate.poke(at) }
     }
+  }
+}
+
+// The row spells the old text. If that needs no characters parted, it's this very letter that went
+// back, and the rest are just as they were.
+spec fn is_put_back(after: Row, before: Row, letter: Letter, place: OldPlace) -> Bool {
+  letters = before.letters[..place.at] + [letter] + before.letters[place.at..]
+  symbols = symbols_of(place.text)
+  (symbols.size > max_letters or after.symbols() == symbols)
+    and (letters.map(it => it.symbol) != symbols or identical(after.letters, letters))
+}
+
+fn put_back(edit plate: Plate, take letter: Letter, place: OldPlace) {
+  proved require plate.row.is_spare(letter.id)
+  claim is_put_back(plate.row, old plate.row, letter, place)
+
+  plate.insert(place.at, letter)
+
+  // Its neighbors may have joined into one character while it was out, and this parts them again.
+  if plate.row.symbols() != symbols_of(place.text) {
+    plate.retype(place.text, untouched: [Kept { from: place.at, to: place.at }])
   }
 }
 
@@ -216,18 +248,16 @@ pub fn Hand.interrupt(edit self, edit plate: Plate) {
   }
 
   :carrying(letter, _, some(place)) = self else return @let_go(edit plate)
-  plate.insert(place.at, letter)
-
-  // Its neighbors may have joined into one character while it was out, and this parts them again.
-  plate.retype(place.text)
+  put_back(edit plate, letter, place)
   self = :empty
 }
 
 // Moves time on, for the plate and for whatever's in the hand.
 pub fn Hand.advance(edit self, edit plate: Plate, steps: Size) {
   claim plate.row.has_same_letters(old plate.row)
-  claim if old self is :carrying(before, _, old_place) {
-    self is :carrying(after, _, place)
+  claim if old self is :carrying(before, old_pull, old_place) {
+    self is :carrying(after, pull, place)
+      and identical(pull, old_pull)
       and after.id == before.id
       and after.symbol == before.symbol
       and place == old_place

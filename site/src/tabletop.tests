@@ -109,10 +109,7 @@ fn Tabletop.play(edit self, move: Move, edit model: List<Text>) {
       @apply(:frame(40))
       is_put_back = max((taken.x - point.x).abs(), (taken.y - point.y).abs()) < 27.0
       symbol = model.remove(aim.letter)
-      model.insert(
-        if is_put_back and @plate.tiers.floors.size > 1 { aim.letter } else { to },
-        symbol,
-      )
+      model.insert(if is_put_back { aim.letter } else { to }, symbol)
     }
     :interrupted(aim, x, y) => {
       _ = @take_hold(aim, Vector { x: F64(x) * 8.0, y: F64(y) * 4.0 })
@@ -335,4 +332,15 @@ test "an interruption or a putting back parts any characters that the pluck join
     expect scene.plate.row.symbols() == start.plate.row.symbols()
     expect scene.plate.row.letters[at] == letter
   }
+}
+
+// Once the x is out, the last half of a flag stands alone, and could be kept as the first in its
+// stead.
+test "parting the halves of a flag keeps the letter that went back between them" {
+  var scene = Tabletop("🇺x🇸🇺")
+  x = copy scene.plate.row.letters[1]
+  scene.apply(:grab(x.body.position(0), 50.0, dishes_under(scene.plate)))
+  for pull in [out, Vector {}] { scene.apply(:drag(x.body.position(0) + pull)) }
+  scene.apply(if each(true, false) { :let_go } else { :interruption })
+  expect scene.plate.row.symbols() == ["🇺", "x", "🇸🇺"] and scene.plate.row.letters[1] == x
 }
