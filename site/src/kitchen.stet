@@ -30,7 +30,7 @@ var history = History<Happening>.new()
 var step_start = @serving.plate.row
 var step_cause: Cause? = none
 
-// Those three as they were before the latest pluck, in case it's interrupted.
+// Those three as they were before the latest pluck, in case its letter goes back.
 var before_pluck = (@history, @step_start, @step_cause)
 
 // Someone who prefers less motion only sees the wobbles that they start by hand or by Jiggle.
@@ -62,7 +62,11 @@ pub fn serve(order: Greeting) {
 }
 
 pub fn take_back() {
+  old_place = if @serving.hand is :carrying(_, _, place) { place } else { none }
   let_go()
+
+  // A letter that lands in its old place has taken back its own pluck.
+  if old_place?.text == @text { return }
   end_step(@serving.plate.row)
   var way_back = Happening.undoing(@text, [])
   @history.undo(edit way_back)
@@ -130,7 +134,13 @@ pub fn cancel(event: PointerEvent) {
 fn let_go() {
   if @serving.hand is :empty { return }
   is_kneading = @serving.hand.is_kneading(@serving.plate)
-  change(:let_go, :gesture)
+  if @serving.hand.place_to_put_back() is none {
+    change(:let_go, :gesture)
+  } else {
+    forget_pluck()
+    @serving.apply(:let_go)
+  }
+
   if not is_kneading { end_step(@serving.plate.row) }
 }
 
@@ -138,11 +148,13 @@ fn let_go() {
 fn interrupt() {
   if @serving.hand is :carrying(_, _, old_place) {
     if old_place is none { return let_go() }
-    (@history, @step_start, @step_cause) = @before_pluck
+    forget_pluck()
   }
 
   @serving.apply(:interruption)
 }
+
+fn forget_pluck() { (@history, @step_start, @step_cause) = @before_pluck }
 
 fn is_holding(event: PointerEvent) -> Bool {
   @serving.hand is not :empty and event.id == @pointer_id
