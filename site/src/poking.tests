@@ -1,0 +1,116 @@
+// A press that hardly moves. Its travel is in the window's pixels, so these run in Chromium.
+import test_tabs { BrowserTab, css, open_blank_tab, wait }
+import ./page_steps { drawn_top, expect_words, stage }
+import ./vector { Vector }
+
+with test_tabs
+
+const long_greeting = "Happy birthday dearest grandma, have a big cookie today!"
+
+fn open_in(width: Int, height: Int, text: Str) -> BrowserTab {
+  tab = open_blank_tab()
+  tab.resize(width, height)
+  tab.set_frame_rate(20)
+  tab.visit("/#caramel/{text.replace(" ", "%20")}")
+  wait(6s)
+  tab
+}
+
+// It starts at the window's top left corner, and a point of it is in pixels.
+fn window() -> Text { css("main") }
+
+fn pixel_of(tab: BrowserTab, point: Vector) -> Vector {
+  view_box = tab.attribute(stage(), "viewBox") else panic("the picture has no view box")
+  [left, top, width, height] = view_box.words().list().filter_map(word => word.to_float())
+    else panic("the view box isn't four numbers")
+  picture = tab.bounding_box(stage())
+  middle = Vector { x: picture.x + picture.width / 2.0, y: picture.y + picture.height / 2.0 }
+  scale = min(picture.width / width, picture.height / height)
+  middle + (point - Vector { x: left + width / 2.0, y: top + height / 2.0 }) * scale
+}
+
+// A finger or the mouse, and the pixel where it went down.
+type Pointer { tab: BrowserTab, is_finger: Bool, start: Vector }
+
+fn press_top(tab: BrowserTab, at: Int, is_finger: Bool = true) -> Pointer {
+  top = pixel_of(tab, drawn_top(tab, at))
+  start = Vector { x: top.x.round(), y: top.y.round() }
+  if is_finger {
+    tab.finger_down(window(), start.x, start.y)
+  } else {
+    tab.point_at(window(), start.x, start.y)
+    tab.pointer_down()
+  }
+
+  Pointer { tab, is_finger, start }
+}
+
+// Goes to this many pixels from the press.
+fn Pointer.slide(self, x: F64, y: F64) {
+  if @is_finger {
+    @tab.finger_move(window(), @start.x + x, @start.y + y)
+  } else {
+    @tab.point_at(window(), @start.x + x, @start.y + y)
+  }
+}
+
+fn Pointer.lift(self) {
+  if @is_finger { @tab.finger_up() } else { @tab.pointer_up() }
+}
+
+// How far a letter's top sinks below where it was, in the next 200 ms.
+fn squash(tab: BrowserTab, at: Int, top: Vector) -> F64 {
+  var deepest = 0.0
+  for _ in 0..4 {
+    wait(50ms)
+    deepest = max(deepest, drawn_top(tab, at).y - top.y)
+  }
+
+  deepest
+}
+
+test "on a phone, a tap that slips 6 pixels squashes a small letter" {
+  set_time_limit(120s)
+  tab = open_in(390, 664, long_greeting)
+  top = drawn_top(tab, 0)
+  finger = press_top(tab, 0)
+  finger.slide(6.0, 0.0)
+  finger.lift()
+  expect squash(tab, 0, top) > 15.0
+}
+
+test "on a phone, a slip of 6 pixels leaves no mark in dough, but a pull of 15 does" {
+  set_time_limit(120s)
+  tab = open_in(390, 664, long_greeting)
+  top = drawn_top(tab, 46)
+  for (pixels, least, most) in [(6.0, -1.0, 1.0), (15.0, 5.0, 12.0)] {
+    finger = press_top(tab, 46)
+    finger.slide(0.0, -pixels)
+    finger.lift()
+    wait(5s)
+    expect least <= top.y - drawn_top(tab, 46).y <= most
+  }
+}
+
+test "a finger that rests on a letter while the window gets shorter doesn't pluck it" {
+  set_time_limit(120s)
+  tab = open_in(390, 844, "dessert")
+  finger = press_top(tab, 0)
+  tab.resize(390, 500)
+  finger.slide(1.0, 0.0)
+  finger.lift()
+  expect_words(tab, "dessert")
+  expect tab.is_disabled("Undo")
+}
+
+test "after the window is narrowed, a short pull leaves a letter in, and a long one pops it out" {
+  set_time_limit(120s)
+  (x, y, text) = each((20.0, 0.0, "dessert"), (0.0, -250.0, "essert"))
+  tab = open_in(1280, 800, "dessert")
+  mouse = press_top(tab, 0, is_finger: false)
+  tab.resize(800, 800)
+  mouse.slide(x, y)
+  expect_words(tab, text)
+  mouse.lift()
+  expect_words(tab, text)
+}
