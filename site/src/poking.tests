@@ -1,4 +1,5 @@
 // A press that hardly moves. Its travel is in the window's pixels, so these run in Chromium.
+import random
 import test_tabs { BrowserTab, css, open_blank_tab, wait }
 import ./page_steps { drawn_top, expect_words, stage }
 import ./vector { Vector }
@@ -113,4 +114,66 @@ test "after the window is narrowed, a short pull leaves a letter in, and a long 
   expect_words(tab, text)
   mouse.lift()
   expect_words(tab, text)
+}
+
+// In the smallest of these, 8 pixels are further than sand can be pulled.
+const windows: List<(Int, Int)> = [(390, 664), (1280, 800), (320, 200), (800, 360), (500, 900)]
+
+test "a press that stays within 8 pixels is a poke, in any window and through any resize" {
+  set_time_limit(5m)
+  first = each(0..windows.size)
+  text = "dry dough {"and then some ".repeat(3)}"
+  var dice = random.new(u64(first))
+  tab = open_in(windows[first].0, windows[first].1, text)
+  for at in [0, 4] {
+    top = drawn_top(tab, at)
+    pointer = press_top(tab, at, is_finger: dice.below(2) == 0)
+    for _ in 0..3 {
+      (x, y) = [(8.0, 0.0), (0.0, -8.0), (-5.0, 6.0), (1.0, 0.0), (-8.0, 0.0)][dice.below(5)]
+      pointer.slide(x, y)
+      wait(100ms)
+      expect_words(tab, text)
+      expect (drawn_top(tab, at) - top).length() < 1.0
+      (width, height) = windows[dice.below(windows.size)]
+      tab.resize(width, height)
+    }
+
+    tab.resize(windows[first].0, windows[first].1)
+    pointer.lift()
+    if at == 4 { expect squash(tab, at, top) > 2.0 }
+    wait(2s)
+    expect (drawn_top(tab, at) - top).length() < 1.0
+  }
+
+  expect_words(tab, text)
+  expect tab.is_disabled("Undo")
+}
+
+test "a resize leaves a stretch as it is, and any further pull is at the picture's new size" {
+  set_time_limit(120s)
+  (width, height) = each((500, 800), (1280, 500), (1900, 1200))
+  tab = open_in(1280, 800, "dessert")
+  mouse = press_top(tab, 0, is_finger: false)
+  mouse.slide(0.0, -100.0)
+  wait(500ms)
+  stretched = drawn_top(tab, 0)
+  tab.resize(width, height)
+  for further in [1.0, 20.0] {
+    mouse.slide(0.0, -100.0 - further)
+    wait(500ms)
+    moved = pixel_of(tab, drawn_top(tab, 0)) - pixel_of(tab, stretched)
+    expect (moved - Vector { y: -further }).length() < 1.0
+  }
+}
+
+test "on big letters a slip of 8 units is still a poke, and a pointer that has strayed doesn't poke" {
+  set_time_limit(120s)
+  (pixels, is_poke) = each((14.0, true), (30.0, false))
+  tab = open_in(1900, 1200, "d")
+  top = drawn_top(tab, 0)
+  expect (pixel_of(tab, Vector { x: 8.0 }) - pixel_of(tab, Vector {})).x > 14.0
+  mouse = press_top(tab, 0, is_finger: false)
+  for x in [pixels, 0.0] { mouse.slide(x, 0.0) }
+  mouse.lift()
+  expect (squash(tab, 0, top) > 15.0) == is_poke
 }
