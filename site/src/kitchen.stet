@@ -8,6 +8,7 @@ import ./glyph { symbols_of }
 import ./greeting { Flavor, Greeting }
 import ./material { Material, special_words }
 import ./pace { Pace }
+import ./press { Press }
 import ./row { Row }
 import ./springs { step_seconds, steps_per_second }
 import ./tabletop { Happening, Tabletop }
@@ -19,7 +20,7 @@ pub var serving = Tabletop(Greeting.from_fragment(router.fragment()).text, @widt
 pub var lens = Camera.framing(@serving.plate)
 
 // The pointer that the hand follows. Any other is ignored until it lets go.
-var pointer_id = 0
+var pointer = Press(0, Vector {}, Vector {})
 
 type Cause = typing | gesture | order
 
@@ -104,13 +105,15 @@ pub fn jiggle() {
 
 fn size_of_picture(event: PointerEvent) -> Vector { Vector { x: event.width, y: event.height } }
 
+fn pixel_of(event: PointerEvent) -> Vector { Vector { x: event.client_x, y: event.client_y } }
+
 fn point_of(event: PointerEvent) -> Vector {
   @lens.point_under(Vector { x: event.x, y: event.y }, size_of_picture(event))
 }
 
 pub fn press(event: PointerEvent) {
   if event.button != 0 or @serving.hand is not :empty { return }
-  @pointer_id = event.id
+  @pointer = Press(event.id, pixel_of(event), point_of(event))
   @is_playing = true
 
   // The reach takes in the hole of an O, or a fingertip's width when the letters are small.
@@ -119,7 +122,14 @@ pub fn press(event: PointerEvent) {
 }
 
 pub fn drag(event: PointerEvent) {
-  if is_holding(event) { change(:drag(point_of(event)), :gesture) }
+  if not is_holding(event) { return }
+  if @serving.hand is :pulling(_) {
+    pull = @pointer.move_to(pixel_of(event), @lens.units_per_pixel(size_of_picture(event)))
+    if pull is some(point) { change(:drag(point), :gesture) }
+  }
+
+  // Once it has popped out, a letter is under the pointer, wherever the picture has gone.
+  if @serving.hand is :carrying(_, _, _) { change(:drag(point_of(event)), :gesture) }
 }
 
 pub fn release(event: PointerEvent) {
@@ -157,7 +167,7 @@ fn interrupt() {
 fn forget_pluck() { (@history, @step_start, @step_cause) = @before_pluck }
 
 fn is_holding(event: PointerEvent) -> Bool {
-  @serving.hand is not :empty and event.id == @pointer_id
+  @serving.hand is not :empty and event.id == @pointer.id
 }
 
 // A button that's let go in another window may never be reported.

@@ -8,12 +8,15 @@ with test_tabs
 
 const long_greeting = "Happy birthday dearest grandma, have a big cookie today!"
 
+// The letters skip their fall, which would be most of a test's time.
 fn open_in(width: Int, height: Int, text: Str) -> BrowserTab {
   tab = open_blank_tab()
   tab.resize(width, height)
   tab.set_frame_rate(20)
+  tab.set_reduced_motion(true)
   tab.visit("/#caramel/{text.replace(" ", "%20")}")
-  wait(6s)
+  wait(1s)
+  tab.set_reduced_motion(false)
   tab
 }
 
@@ -134,8 +137,11 @@ test "a press that stays within 8 pixels is a poke, in any window and through an
       wait(100ms)
       expect_words(tab, text)
       expect (drawn_top(tab, at) - top).length() < 1.0
+
+      // A test's pointer can't leave the window.
       (width, height) = windows[dice.below(windows.size)]
-      tab.resize(width, height)
+      least = pointer.start + Vector { x: 10.0, y: 10.0 }
+      tab.resize(max(width, least.x.to_int_clamped()), max(height, least.y.to_int_clamped()))
     }
 
     tab.resize(windows[first].0, windows[first].1)
