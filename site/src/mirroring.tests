@@ -1,0 +1,68 @@
+// Which way a bracket faces on the plate.
+import test_tabs { BrowserTab, css, open_tab, wait }
+import ./page_steps { drawn_extent, drawn_points, drawn_top, expect_words }
+
+with test_tabs
+
+fn open_at_rest(text: Str) -> BrowserTab {
+  tab = open_tab("/#caramel/{text}")
+  wait(5s)
+  expect_words(tab, text)
+  tab
+}
+
+fn middle_of(tab: BrowserTab, at: Int) -> F64 {
+  extent = drawn_extent(tab, at)
+  (extent.left + extent.right) / 2.0
+}
+
+// A bracket in strokes has both its tips on its hollow side. A dollop's print is laid out from left
+// to right.
+fn is_hollow_on_right(tab: BrowserTab, at: Int) -> Bool {
+  if tab.texts(css(".served > :nth-child({at + 1}) text")) is [print] {
+    return print is "[" | "\{" | "«"
+  }
+
+  points = drawn_points(tab, at)
+  tips = (points[0] + points[points.size - 1]) / 2.0
+  bulge = points[points.size / 2].x - tips.x
+  expect bulge.abs() > 15.0
+  bulge < 0.0
+}
+
+fn is_hollow_toward(tab: BrowserTab, at: Int, other: Int) -> Bool {
+  is_hollow_on_right(tab, at) == (middle_of(tab, at) < middle_of(tab, other))
+}
+
+test "brackets enclose a name in either direction, with no warning" {
+  (text, first, last) = each(("מזל טוב (שרה)!", 8, 12), ("Hi (Sam)!", 3, 7))
+  tab = open_at_rest(text)
+  expect is_hollow_toward(tab, first, first + 1) and is_hollow_toward(tab, last, last - 1)
+  expect tab.texts(css("header p")) == ["Poke a letter, stretch it, or pull until it pops out."]
+}
+
+test "each kind of bracket opens toward the Hebrew letter between the pair" {
+  tab = open_at_rest("שלום [א] \{ב} <ג> «ד»")
+  for letter in [6, 10, 14, 18] {
+    expect is_hollow_toward(tab, letter - 1, letter) and is_hollow_toward(tab, letter + 1, letter)
+  }
+}
+
+test "a smile is still a smile when its row turns round, and back" {
+  set_time_limit(120s)
+  tab = open_at_rest("ש :)")
+  expect middle_of(tab, 3) < middle_of(tab, 2) and is_hollow_toward(tab, 3, 2)
+  tab.press_in("Your words", "home")
+  tab.press("delete")
+  expect_words(tab, " :)")
+  expect tab.count(css(".leftovers .letter")) == 1
+  expect tab.attribute(css(".leftovers .letter"), "data-symbol") == "ש"
+  wait(5s)
+  expect middle_of(tab, 2) > middle_of(tab, 1) and is_hollow_toward(tab, 2, 1)
+
+  tab.click("Undo")
+  expect_words(tab, "ש :)")
+  expect tab.count(css(".leftovers .letter")) == 0
+  wait(5s)
+  expect middle_of(tab, 3) < middle_of(tab, 2) and is_hollow_toward(tab, 3, 2)
+}
