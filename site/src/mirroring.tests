@@ -1,6 +1,9 @@
 // Which way a bracket faces on the plate.
 import test_tabs { BrowserTab, css, open_tab, wait }
-import ./page_steps { drawn_extent, drawn_points, drawn_top, expect_words }
+import ./glyph { symbols_of }
+import ./page_steps { drawn_extent, drawn_points, expect_words, replace_words }
+import ./samples { every_shape, seen_from_right }
+import ./vector { Vector }
 
 with test_tabs
 
@@ -65,4 +68,27 @@ test "a smile is still a smile when its row turns round, and back" {
   expect tab.count(css(".leftovers .letter")) == 0
   wait(5s)
   expect middle_of(tab, 3) < middle_of(tab, 2) and is_hollow_toward(tab, 3, 2)
+}
+
+// The strokes and the print of each letter but the first, on a clean plate before anything sags.
+fn looks(tab: BrowserTab, first: Str, symbols: [Text]) -> List<(List<Vector>, List<Text>)> {
+  replace_words(tab, "")
+  replace_words(tab, "{first}{symbols.join("")}")
+  List.filled_by(symbols.size, at => {
+    points = drawn_points(tab, at + 1)
+    (points.map(it => it - points[0]), tab.texts(css(".served > :nth-child({at + 2}) text")))
+  })
+}
+
+test "in a right-to-left row each bracket looks like its partner, and anything else like itself" {
+  set_time_limit(120s)
+  (tab, first) = (open_tab("/#caramel/"), each("ש", "م"))
+  others = "[]\{}«»‹›≤≥⊂「」（）⟨⟩\\¿(\u{301}]\u{301}<\u{338})\u{fe0f}[\u{200d}"
+  for symbols in symbols_of(every_shape + others).chunks(50) {
+    wanted = looks(tab, "H", symbols.map(symbol => seen_from_right(symbol)))
+    for at, (strokes, print) in looks(tab, first, symbols) {
+      expect print == wanted[at].1 and strokes.size == wanted[at].0.size
+      for step, point in strokes { expect (point - wanted[at].0[step]).length() < 0.3 }
+    }
+  }
 }

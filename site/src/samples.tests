@@ -27,6 +27,16 @@ pub fn accented(base: Str) -> List<Text> {
   (once + twice).filter(symbol => not Glyph(symbol).is_dollop)
 }
 
+// What a symbol should look like in a right-to-left row.
+pub fn seen_from_right(symbol: Str) -> Text {
+  for (opening, closing) in [("(", ")"), ("[", "]"), ("\{", "}"), ("<", ">"), ("«", "»")] {
+    if symbol.starts_with(opening) { return symbol.replace(opening, closing) }
+    if symbol.starts_with(closing) { return symbol.replace(closing, opening) }
+  }
+
+  symbol
+}
+
 pub fn run(edit plate: Plate, seconds: F64) {
   plate.advance((seconds / step_seconds).to_int_clamped())
 }

@@ -1,10 +1,10 @@
 import random
 import unicode
 import ./body { Body }
-import ./glyph { symbols_of, thickness }
+import ./glyph { Glyph, symbols_of, thickness }
 import ./tiers { Tiers }
 import ./row { Letter, max_letters }
-import ./samples { accented, dishes_under, every_shape, expect_in_reading_order }
+import ./samples { accented, dishes_under, every_shape, expect_in_reading_order, seen_from_right }
 
 const special_words: List<Text> = [
   " ice ", " air ", " dry ", " melt ", "(cold)", "1light2", "-sand,", "/honey!",
@@ -174,6 +174,8 @@ test "a full row of any text follows its gestures, and comes to rest in order an
   scene.settle()
   expect_in_reading_order(scene.plate, heading(model))
   for letter in scene.plate.row.letters {
+    seen = if heading(model) > 0.0 { letter.symbol } else { seen_from_right(letter.symbol) }
+    expect letter.body.beads.map(bead => bead.mold) == Glyph(seen).beads
     expect letter.body.beads.all(bead => bead.bend.length() < thickness)
   }
 
