@@ -70,6 +70,20 @@ pub fn Body.has_recovered(self) -> Bool { @steps_left_alone == recovery_steps }
 
 pub fn Body.move_to(edit self, origin: Vector) { @origin = origin }
 
+// The beads stay where they are, as far as their leash allows, and spring from there to the new
+// shape.
+pub fn Body.remold(edit self, take mold: Frozen<Glyph>) {
+  require mold.beads.size == @beads.size
+
+  leash = leash_after(@steps_left_alone)
+  for at, edit bead in @beads {
+    bead.bend = leashed(bead.bend + (bead.mold - mold.beads[at]), leash)
+    bead.mold = mold.beads[at]
+  }
+
+  @glyph = mold
+}
+
 // Changes one bead's velocity.
 pub fn Body.nudge(edit self, bead: Int, impulse: Vector) { @beads[bead].velocity += impulse }
 
@@ -117,9 +131,11 @@ pub fn Body.step(edit self, seat: Seat?, grip: Grip?) {
 
   is_left_alone = seat is not none and grip is none
   @steps_left_alone = if is_left_alone { min(@steps_left_alone + 1, recovery_steps) } else { 0 }
-  leash = thickness + F64(recovery_steps - @steps_left_alone)
+  leash = leash_after(@steps_left_alone)
   for edit bead in @beads { bead.bend = leashed(bead.bend - travel, leash) }
 }
+
+fn leash_after(steps_left_alone: Int) -> F64 { thickness + F64(recovery_steps - steps_left_alone) }
 
 // Moves each bead by this share of its mark, and keeps the origin in their midst.
 fn shift(edit beads: [Bead], edit origin: Vector, marks: [Vector], share: F64) {

@@ -17,6 +17,29 @@ pub fn Direction.is_before(self, x: F64, other: F64) -> Bool {
   if self == :ltr { x < other } else { x > other }
 }
 
+// What a symbol looks like in a row that runs this way. A ( opens a phrase in either, so it's drawn
+// as a ) in one.
+pub fn Direction.face_of(self, symbol: Str) -> Text {
+  if self == :ltr { return symbol }
+  var face = ""
+  for char in symbol.chars { face.push_char(mirrored(char)) }
+  face
+}
+
+table mirrored(char: Char) -> Char {
+  '('  => ')'
+  ')'  => '('
+  '['  => ']'
+  ']'  => '['
+  '{'  => '}'
+  '}'  => '{'
+  '<'  => '>'
+  '>'  => '<'
+  '«'  => '»'
+  '»'  => '«'
+  else => char
+}
+
 pub fn direction_of(text: Str) -> Direction {
   for char in text.chars {
     if letter_direction(char) is some(first) { return first }

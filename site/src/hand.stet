@@ -41,7 +41,9 @@ pub fn Hand.grab(edit self, plate: Plate, point: Vector, reach: F64, dishes: [Di
     }
   }
 
-  claim if old self is :empty and self is :pulling(pull) { @came_from(point) and not pull.has_moved }
+  claim if old self is :empty and self is :pulling(pull) {
+    @came_from(point) and not pull.has_moved
+  }
 
   if self is not :empty { return }
   var nearest = reach

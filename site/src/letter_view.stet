@@ -29,7 +29,8 @@ pub view Pudding(letter: Letter, tier: Int? = none) {
     }
     if letter.body.glyph.is_dollop {
       // This is laid out for each frame, so it leaves off the top of a huge pile of accents.
-      <text transform={label_placement(letter.body)}>{letter.symbol.first_bytes(100)}</text>
+      print = letter.facing.face_of(letter.symbol.first_bytes(100))
+      <text transform={label_placement(letter.body)}>{print}</text>
     }
   </g>
 }

@@ -72,7 +72,8 @@ test "a smile is still a smile when its row turns round, and back" {
 
 // The strokes and the print of each letter but the first, on a clean plate before anything sags.
 fn looks(tab: BrowserTab, first: Str, symbols: [Text]) -> List<(List<Vector>, List<Text>)> {
-  replace_words(tab, "")
+  tab.type("Your words", "")
+  expect_words(tab, "")
   replace_words(tab, "{first}{symbols.join("")}")
   List.filled_by(symbols.size, at => {
     points = drawn_points(tab, at + 1)

@@ -58,6 +58,8 @@ pub type Plate {
   }
   // Whatever changes the text also turns the row round, if it has to.
   claim @seating.direction == direction_of(@row.text())
+  // Its letters have followed by the time that it goes quiet.
+  claim @quiet_steps == 0 or @row.all_face(@seating.direction)
 
 // Every letter that was there before is on the same tier, and no tier has come, gone or moved.
 pub spec fn Plate.keeps_tiers_of(self, before: Plate) -> Bool {
@@ -468,6 +470,7 @@ fn Plate.step(edit self, handling: Handling) {
   claim @row.has_same_letters(old @row)
   claim have_rested(old @row, @row, handling, 1)
   claim @seating.has_same_shapes(old @seating)
+  claim @row.all_face(@seating.direction)
 
   if handling is :untouched and not @seating.is_centered() { @center_tiers() }
   contact.press_neighbors(edit @row, @tiers.places, @seating.direction)
@@ -492,6 +495,7 @@ fn step_letters(edit served: Row, seats: Seating, handling: Handling) {
   claim served.symbols() == old served.symbols()
   claim served.has_same_letters(old served)
   claim have_rested(old served, served, handling, 1)
+  claim served.all_face(seats.direction)
 
   for at in 0..served.letters.size {
     var seat = seats.seat_of(served.letters[at])
@@ -500,6 +504,7 @@ fn step_letters(edit served: Row, seats: Seating, handling: Handling) {
     }
 
     grip = handling.grip_on(served.letters[at])
+    served.turn_letter(at, seats.direction)
     served.move_body(at, (edit body) => body.step(seat, grip))
   }
 }
@@ -544,6 +549,9 @@ pub fn Plate.is_still(self) -> Bool {
   claim if result {
     every letter in @row.letters { letter.body.is_in_shape() }
   }
+
+  // Nor may it leave a bracket facing the wrong way.
+  claim if result { @row.all_face(direction_of(@row.text())) }
 
   @quiet_steps >= steps_per_second / 4 and @row.letters.all(letter => letter.body.has_recovered())
 }

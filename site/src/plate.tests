@@ -1,6 +1,8 @@
 import unicode
 import ./glyph { thickness }
-import ./samples { accented, every_shape, every_symbol, expect_in_reading_order, run, settled }
+import ./samples {
+  accented, every_shape, every_symbol, expect_in_reading_order, run, seen_from_right, settled,
+}
 
 fn origins(plate: Plate) -> List<F64> { plate.row.letters.map(letter => letter.body.origin.x) }
 
@@ -131,7 +133,8 @@ fn seated_beads(plate: Plate) -> List<Vector> {
 test "neighbors tuck in alike, whichever way the row runs" (choices: [u8; 8]) {
   shapes = symbols_of(every_shape + "    ")
   symbols = ["ж"] + choices.map(choice => shapes[Int(choice) % shapes.size]) + ["ש"]
-  (rightward, leftward) = (Plate(symbols.join("")), Plate(symbols.reversed().join("")))
+  rightward = Plate(symbols.join(""))
+  leftward = Plate(symbols.reversed().map(symbol => seen_from_right(symbol)).join(""))
   for at, x in origins(leftward).reversed() { expect x.is_near(origins(rightward)[at], 0.001) }
 }
 
@@ -194,5 +197,27 @@ test "crumbs don't pile up without limit" {
     plate.jiggle()
     run(edit plate, 0.5)
     expect plate.crumbs.all.size <= 220
+  }
+}
+
+test "a kept bracket turns with its row, and comes to rest just as one that was typed there" {
+  set_time_limit(120s)
+  (from, to) = each(("H", "ש"), ("ש", "H"))
+  rest = " (o) <T> )( >< T) (T [«"
+  var plate = Plate("{from}{rest}")
+  run(edit plate, each(0.1, 8.0))
+  before = copy plate.row.letters
+  plate.retype("{to}{rest}")
+  expect plate.row.letters[1..] == before[1..]
+  run(edit plate, 15.0)
+  expect plate.is_still()
+
+  fresh = settled("{to}{rest}")
+  shift = plate.seating.lines[0].left - fresh.seating.lines[0].left
+  for at in 2..before.size {
+    wanted = fresh.row.letters[at].body.positions()
+    for bead, place in plate.row.letters[at].body.positions() {
+      expect (place - Vector { x: shift } - wanted[bead]).length() < 2.0
+    }
   }
 }

@@ -1,16 +1,27 @@
 // The letters on the plate, in reading order. The page keeps no other copy of its text: the box
 // shows `Row.text`, so the two can't disagree.
 import ./body { Body }
+import ./direction { Direction, direction_of }
 import ./glyph { Glyph }
 import ./matching { Kept, is_matching, longest_matching }
 import ./vector { Vector }
 
 pub const max_letters = 60
 
-// The body holds all of a letter's motion.
-pub type Letter { pub readonly key id: Int, pub readonly symbol: Text, pub readonly body: Body }
+// The body holds all of a letter's motion. An edit that turns the row round leaves a kept letter as
+// it was, so it's still `facing` the old way until the next step.
+pub type Letter {
+  pub readonly key id: Int,
+  pub readonly symbol: Text,
+  pub readonly facing: Direction,
+  pub readonly body: Body,
+}
   // The box shows the symbol and the plate shows the body, so they have to be the same character.
-  claim identical(@body.glyph, Frozen.of(Glyph(@symbol)))
+  claim identical(@body.glyph, Frozen.of(Glyph(@facing.face_of(@symbol))))
+
+pub fn Letter.glyph_for(self, way: Direction) -> Frozen<Glyph> {
+  if way == @facing { @body.glyph } else { Frozen.of(Glyph(way.face_of(@symbol))) }
+}
 
 pub fn Letter.move_body(edit self, move: fn(edit Body)) { move(edit @body) }
 
@@ -52,6 +63,10 @@ pub spec fn Row.has_same_letters(self, before: Row) -> Bool {
     })
 }
 
+pub spec fn Row.all_face(self, way: Direction) -> Bool {
+  every letter in @letters { letter.facing == way }
+}
+
 // Each letter is either new, or just as it was in the earlier row.
 pub spec fn Row.is_edit_of(self, before: Row) -> Bool {
   @next_id >= before.next_id
@@ -84,6 +99,7 @@ pub fn Row.retype(
   }
 
   kept = longest_matching(@symbols(), symbols, after_caret, untouched)
+  facing = direction_of(symbols.join(""))
   var letters = List<Letter>(), used = 0
   for at, symbol in symbols {
     invariant letters.size == at and (every done in 0..at { letters[done].symbol == symbols[done] })
@@ -102,7 +118,8 @@ pub fn Row.retype(
       letters.push(@letters[kept[used].from])
       used += 1
     } else {
-      letters.push(Letter { id: @next_id + at, symbol, body: Body(Glyph(symbol), Vector {}) })
+      body = Body(Glyph(facing.face_of(symbol)), Vector {})
+      letters.push(Letter { id: @next_id + at, symbol, facing, body })
     }
   }
 
@@ -127,7 +144,18 @@ pub fn Row.insert(edit self, at: Int, take letter: Letter) {
   @letters.insert(at, letter)
 }
 
-// The simulation reaches a letter only through this, so it can't change the spelling.
+// The simulation reaches a letter only through these two, so it can't change the spelling.
+pub fn Row.turn_letter(edit self, at: Int, way: Direction) {
+  claim @symbols() == old @symbols()
+  claim @has_same_letters(old self)
+  claim @letters[at].facing == way
+
+  edit letter = @letters[at]
+  if letter.facing == way { return }
+  letter.body.remold(letter.glyph_for(way))
+  letter.facing = way
+}
+
 pub fn Row.move_body(edit self, at: Int, move: fn(edit Body)) {
   claim @symbols() == old @symbols()
   claim @has_same_letters(old self)

@@ -160,15 +160,16 @@ fn takes_room(letter: Letter) -> Bool { not visible_part(letter.symbol).is_empty
 
 // How far each letter is from the start of its line.
 fn lined_up(letters: [Letter], shapes: [Kneading], way: Direction) -> List<F64> {
+  glyphs = letters.map(letter => letter.glyph_for(way))
   var offsets = List<F64>(), x = 0.0
   var previous: Int? = none
   for at, letter in letters {
     if takes_room(letter) {
       distance = if previous is some(earlier) {
         (left, right) = way.left_and_right(earlier, at)
-        advance(letters[left].body.glyph, shapes[left], letters[right].body.glyph, shapes[right])
+        advance(glyphs[left], shapes[left], glyphs[right], shapes[right])
       } else {
-        letter.body.glyph.half_width()
+        glyphs[at].half_width()
       }
 
       x += way.sign * distance
