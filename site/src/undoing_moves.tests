@@ -38,3 +38,29 @@ test "undoing a move of one place flings off the moved letter, and not the one t
   wait(3s)
   expect_undo_to_spare_the_rest(tab, text, from, to)
 }
+
+test "undoing any move spares every other letter, even among twins and while they're moving" {
+  set_time_limit(5m)
+  (text, from) = ("abaac", each(0..5))
+  tab = open_settled("/#caramel/{text}")
+  for to in 0..5 {
+    move(tab, from, to)
+    wait(100ms)
+    var symbols = symbols_of(text)
+    symbols.insert(to, symbols.remove(from))
+    expect_words(tab, symbols.join(""))
+    if symbols.join("") != text { expect_undo_to_spare_the_rest(tab, text, from, to) }
+    expect tab.is_disabled("Undo")
+    wait(1.5s)
+  }
+}
+
+test "so does undoing one that has since been typed over, and brought back by Undo" {
+  set_time_limit(120s)
+  tab = open_settled("/#caramel/form")
+  move(tab, 1, 2)
+  tab.type("Your words", "hi")
+  tab.click("Undo")
+  wait(3s)
+  expect_undo_to_spare_the_rest(tab, "form", 1, 2)
+}
