@@ -87,9 +87,9 @@ fn change(happening: Happening, cause: Cause) {
   @step_cause = cause
 }
 
-fn end_step(take end: Row) {
+fn end_step(take end: Row, moved_id: Int? = none) {
   if end.text() != @step_start.text() {
-    @history.record(:undoing(@step_start.text(), end.shared_with(@step_start)))
+    @history.record(:undoing(@step_start.text(), end.shared_with(@step_start, moved_id)))
   }
 
   @step_start = end
@@ -144,6 +144,7 @@ pub fn cancel(event: PointerEvent) {
 fn let_go() {
   if @serving.hand is :empty { return }
   is_kneading = @serving.hand.is_kneading(@serving.plate)
+  moved_id = if @serving.hand is :carrying(letter, _, _) { letter.id } else { none }
   if @serving.hand.place_to_put_back() is none {
     change(:let_go, :gesture)
   } else {
@@ -151,7 +152,7 @@ fn let_go() {
     @serving.apply(:let_go)
   }
 
-  if not is_kneading { end_step(@serving.plate.row) }
+  if not is_kneading { end_step(@serving.plate.row, moved_id) }
 }
 
 // Unless the text was edited under a carried letter, this neither makes a step nor ends one.

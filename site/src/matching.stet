@@ -29,6 +29,14 @@ pub fn longest_matching(
     if is_matching(other, before, after) { other.size <= result.size }
   }
 
+  // The untouched letters are the very ones that are kept, unless more can be.
+  claim if tail == 0 and is_matching(untouched, before, after) and untouched.size == result.size {
+    result == untouched
+  }
+
+  spec is_best = tail == 0
+    and is_matching(untouched, before, after)
+    and untouched.size == longest(before, after, 0, 0)
   lengths = common_lengths(before, after)
   var pairs = List<Kept>(), from = 0, to = 0
   while from < before.size and to < after.size {
@@ -36,6 +44,16 @@ pub fn longest_matching(
 
     // No choice so far has cost a letter.
     invariant pairs.size + longest(before, after, from, to) == longest(before, after, 0, 0)
+
+    // Nor has one passed over an untouched letter.
+    invariant if is_best {
+      pairs == untouched[..pairs.size]
+        and (every pair in untouched[pairs.size..] { from <= pair.from and to <= pair.to })
+    }
+
+    proof if is_best {
+      way_to_next_is_free(untouched, before, after, pairs.size, from, to)
+    }
 
     (old_left, new_left) = (before.size - from, after.size - to)
     can_drop = lengths[from + 1][to] == lengths[from][to]
@@ -136,4 +154,42 @@ proof fn none_is_longer(
   } else {
     none_is_longer(pairs, before, after, first, from, to + 1)
   }
+}
+
+// If the pairs from the `first` on are as many as can be, it costs nothing to skip to them, and
+// there's no other pair on the way.
+proof fn way_to_next_is_free(
+  pairs: [Kept],
+  before: [Text],
+  after: [Text],
+  first: Int,
+  from: Int,
+  to: Int,
+) {
+  require is_matching(pairs, before, after)
+  require 0 <= first <= pairs.size, 0 <= from < before.size, 0 <= to < after.size
+  require first == pairs.size or (from <= pairs[first].from and to <= pairs[first].to)
+  require pairs.size - first == longest(before, after, from, to)
+
+  spec next = pairs.get(first) else Kept { from: before.size, to: after.size }
+  claim next.from == from or longest(before, after, from + 1, to) == pairs.size - first
+  claim next.to == to or longest(before, after, from, to + 1) == pairs.size - first
+  claim next.from == from or next.to == to or before[from] != after[to]
+
+  skipping_loses_one_at_most(before, after, from, to)
+  if next.from > from { none_is_longer(pairs, before, after, first, from + 1, to) }
+  if next.to > to { none_is_longer(pairs, before, after, first, from, to + 1) }
+  if next.from > from and next.to > to {
+    none_is_longer(pairs, before, after, first, from + 1, to + 1)
+  }
+}
+
+proof fn skipping_loses_one_at_most(before: [Text], after: [Text], from: Int, to: Int) {
+  require 0 <= from < before.size, 0 <= to < after.size
+  claim 0 <= longest(before, after, from, to) - longest(before, after, from + 1, to) <= 1
+  claim 0 <= longest(before, after, from, to) - longest(before, after, from, to + 1) <= 1
+  decreases before.size - from + after.size - to
+
+  if from + 1 < before.size { skipping_loses_one_at_most(before, after, from + 1, to) }
+  if to + 1 < after.size { skipping_loses_one_at_most(before, after, from, to + 1) }
 }

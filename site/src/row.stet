@@ -39,10 +39,12 @@ pub fn Row.symbols(self) -> List<Text> { @letters.map(letter => letter.symbol) }
 pub fn Row.text(self) -> Text { @symbols().join("") }
 pub fn Row.index_of(self, id: Int) -> Int? { @letters.find_where(letter => letter.id == id) }
 
-// Where each letter that was in the earlier row too is now, and where it was then.
-pub fn Row.shared_with(self, earlier: Row) -> List<Kept> {
+// Where each letter that was in the earlier row too is now, and where it was then. That leaves out
+// one that a hand has moved, which is out of order with those that it passed.
+pub fn Row.shared_with(self, earlier: Row, moved_id: Int?) -> List<Kept> {
   var pairs = List<Kept>()
   for from, letter in @letters {
+    if moved_id == letter.id { continue }
     if earlier.index_of(letter.id) is some(to) { pairs.push(Kept { from, to }) }
   }
 
