@@ -89,7 +89,7 @@ async function look(name) {
     return [...document.querySelectorAll(".flavors input")].map((input) => {
       const { x, y, width, height } = input.getBoundingClientRect();
       const color = (down) => [...canvas.getImageData(x + width / 2, y + down, 1, 1).data].slice(0, 3);
-      const below = Array.from({ length: 12 }, (_, step) => color(Math.ceil(height) + 1 + step));
+      const below = Array.from({ length: 12 }, (_, step) => color(height + 1 + step));
       return { sauce: color(6), middle: color(height / 2), below };
     });
   }, data);
@@ -104,22 +104,39 @@ function contrast(...colors) {
   return light / dark;
 }
 
-// The flavors that have a ring round them, which stands out from the page.
-function marked(swatches) {
-  const has_ring = ({ below }) => below.slice(0, 4).some((it) => contrast(it, below.at(-1)) >= 4.5);
-  return flavors.filter((_, at) => has_ring(swatches[at]));
+// The flavors that have a ring which stands out from the page, between these distances from them.
+function ringed(swatches, near, far) {
+  return flavors.filter((_, at) => {
+    const { below } = swatches[at];
+    return below.slice(near, far).some((it) => contrast(it, below.at(-1)) >= 4.5);
+  });
 }
 
 try {
   const { targetId } = await send("Target.createTarget", { url: "about:blank" });
   ({ sessionId } = await send("Target.attachToTarget", { targetId, flatten: true }));
   for (const theme of ["light", "dark"]) {
-    await open("#plum/hi", theme, true);
-    const swatches = await look(`forced-${theme}`);
-    assert.equal(new Set(swatches.map((it) => `${it.middle}`)).size, 4, `alike in ${theme}`);
-    assert.deepEqual(marked(swatches), ["plum"]);
-    await choose("matcha");
-    assert.deepEqual(marked(await look(`forced-${theme}-matcha`)), ["matcha"]);
+    let ordinary;
+    for (const mode of ["ordinary", "forced"]) {
+      await open("#plum/hi", theme, mode === "forced");
+
+      // Whichever is chosen, each has colors of its own, which are the same in either mode.
+      for (const flavor of ["plum", "matcha", "caramel", "berry"]) {
+        await choose(flavor);
+        const name = `${mode}-${theme}-${flavor}`, swatches = await look(name);
+        const colors = swatches.map((it) => `${it.sauce} on ${it.middle}`);
+        ordinary ??= colors;
+        assert.equal(new Set(colors).size, flavors.length, `two look alike in ${name}`);
+        assert.deepEqual(colors, ordinary, `they have other colors in ${name}`);
+        assert.deepEqual(ringed(swatches, 0, 4), [flavor], `the mark is wrong in ${name}`);
+        assert.deepEqual(ringed(swatches, 4, 8), [], `one has the focus in ${name}`);
+      }
+    }
+
+    // The keyboard's ring goes round the mark.
+    await in_page(() => document.querySelector("input:checked").focus({ focusVisible: true }));
+    const focused = await look(`forced-${theme}-focus`);
+    assert.deepEqual([ringed(focused, 0, 4), ringed(focused, 4, 8)], [["berry"], ["berry"]]);
   }
 } finally {
   sessionId = undefined;
