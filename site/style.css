@@ -90,6 +90,13 @@ header p { height: var(--caption-height); margin: 0.4rem 0 0; font-size: 1.05rem
 .flavors input:checked { box-shadow: 0 0 0 2px var(--cloth), 0 0 0 4px var(--ink) }
 .flavors input:focus-visible { outline-offset: 5px }
 
+/* A flavor is known by its colors, so it keeps them in high contrast. Its rings take the system's. */
+@media (forced-colors: active) {
+  .flavors input { forced-color-adjust: none; border-color: CanvasText }
+  .flavors input:checked { box-shadow: 0 0 0 2px Canvas, 0 0 0 5px CanvasText }
+  .flavors input:focus-visible { outline-color: CanvasText; outline-offset: 7px }
+}
+
 /* The table */
 
 /* With no height of its own, the picture takes whatever room the rest of the page leaves. It

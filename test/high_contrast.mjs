@@ -55,7 +55,11 @@ async function in_page(code, ...args) {
   return (await send("Runtime.evaluate", options)).result.value;
 }
 
+// Later messages go to the new tab.
 async function open(address, theme, is_forced) {
+  sessionId = undefined;
+  const { targetId } = await send("Target.createTarget", { url: "about:blank" });
+  ({ sessionId } = await send("Target.attachToTarget", { targetId, flatten: true }));
   await send("Emulation.setEmulatedMedia", {
     features: [
       { name: "forced-colors", value: is_forced ? "active" : "none" },
@@ -63,7 +67,6 @@ async function open(address, theme, is_forced) {
       { name: "prefers-reduced-motion", value: "reduce" },
     ],
   });
-  await send("Page.navigate", { url: "about:blank" });
   await send("Page.navigate", { url: `http://127.0.0.1:${server.address().port}/${address}` });
   while (!(await in_page(() => document.querySelector(".flavors input") !== null))) await sleep(50);
 }
@@ -72,7 +75,7 @@ async function choose(flavor) {
   await in_page((name) => document.querySelector(`input[data-flavor=${name}]`).click(), flavor);
 }
 
-// For each flavor, the colors of its sauce and its middle, and of the 12 pixels just below it.
+// For each flavor, the colors of its sauce and its middle, and of the 12 pixels just above it.
 async function look(name) {
   await in_page(async () => {
     await new Promise(requestAnimationFrame);
@@ -89,8 +92,8 @@ async function look(name) {
     return [...document.querySelectorAll(".flavors input")].map((input) => {
       const { x, y, width, height } = input.getBoundingClientRect();
       const color = (down) => [...canvas.getImageData(x + width / 2, y + down, 1, 1).data].slice(0, 3);
-      const below = Array.from({ length: 12 }, (_, step) => color(height + 1 + step));
-      return { sauce: color(6), middle: color(height / 2), below };
+      const above = Array.from({ length: 12 }, (_, step) => color(-1 - step));
+      return { sauce: color(6), middle: color(height / 2), above };
     });
   }, data);
 }
@@ -107,14 +110,12 @@ function contrast(...colors) {
 // The flavors that have a ring which stands out from the page, between these distances from them.
 function ringed(swatches, near, far) {
   return flavors.filter((_, at) => {
-    const { below } = swatches[at];
-    return below.slice(near, far).some((it) => contrast(it, below.at(-1)) >= 4.5);
+    const { above } = swatches[at];
+    return above.slice(near, far).some((it) => contrast(it, above.at(-1)) >= 4.5);
   });
 }
 
 try {
-  const { targetId } = await send("Target.createTarget", { url: "about:blank" });
-  ({ sessionId } = await send("Target.attachToTarget", { targetId, flatten: true }));
   for (const theme of ["light", "dark"]) {
     let ordinary;
     for (const mode of ["ordinary", "forced"]) {
@@ -129,14 +130,14 @@ try {
         assert.equal(new Set(colors).size, flavors.length, `two look alike in ${name}`);
         assert.deepEqual(colors, ordinary, `they have other colors in ${name}`);
         assert.deepEqual(ringed(swatches, 0, 4), [flavor], `the mark is wrong in ${name}`);
-        assert.deepEqual(ringed(swatches, 4, 8), [], `one has the focus in ${name}`);
+        assert.deepEqual(ringed(swatches, 5, 9), [], `one has the focus in ${name}`);
       }
     }
 
     // The keyboard's ring goes round the mark.
     await in_page(() => document.querySelector("input:checked").focus({ focusVisible: true }));
     const focused = await look(`forced-${theme}-focus`);
-    assert.deepEqual([ringed(focused, 0, 4), ringed(focused, 4, 8)], [["berry"], ["berry"]]);
+    assert.deepEqual([ringed(focused, 0, 4), ringed(focused, 5, 9)], [["berry"], ["berry"]]);
   }
 } finally {
   sessionId = undefined;
