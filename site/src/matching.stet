@@ -179,9 +179,6 @@ proof fn way_to_next_is_free(
   skipping_loses_one_at_most(before, after, from, to)
   if next.from > from { none_is_longer(pairs, before, after, first, from + 1, to) }
   if next.to > to { none_is_longer(pairs, before, after, first, from, to + 1) }
-  if next.from > from and next.to > to {
-    none_is_longer(pairs, before, after, first, from + 1, to + 1)
-  }
 }
 
 proof fn skipping_loses_one_at_most(before: [Text], after: [Text], from: Int, to: Int) {

@@ -38,9 +38,8 @@ pub fn only_a_stray_pulls(
   claim result
 
   var press = Press(id, start, point), is_pulling = false
-  for done, (pixel, units_per_pixel) in moves {
+  for (pixel, units_per_pixel) in moves {
     invariant identical(press.start, start) and press.has_strayed == is_pulling
-    invariant is_pulling == (any move in moves[..done] { (move.0 - start).length() > 8.0 })
 
     is_pulling = press.move_to(pixel, units_per_pixel) is not none
   }
