@@ -90,6 +90,8 @@ pub fn Hand.move_to(edit self, edit plate: Plate, point: Vector) {
   claim every at, letter in old plate.row.letters {
     if (old self).would_pop(old plate, at, point) {
       @is_carrying(letter)
+        and self is :carrying(_, _, some(place))
+        and place.at == at
         and identical(
           plate.row.letters,
           (old plate).row.letters[..at] + (old plate).row.letters[at + 1..],
