@@ -91,6 +91,9 @@ pub fn Tabletop.apply(edit self, happening: Happening) {
     }
   }
 
+  // Without this step, the proof needs a much longer search.
+  prove @hand.goes_with(@plate)
+
   if happening is :frame(_) { return }
   @plate.join_characters()
   if @hand is :empty { @plate.break_again() }
