@@ -19,7 +19,7 @@ fn from_left(tab: BrowserTab) -> List<Text> {
 test "Hebrew runs from the right, and a letter that's set down at the left is its last"
     with test_tabs {
   set_time_limit(120s)
-  tab = open_settled("/#caramel/")
+  tab = open_settled("")
   tab.type("Your words", "שלום")
   wait(3s)
   expect from_left(tab).reversed().join("") == "שלום"
@@ -36,7 +36,7 @@ test "Hebrew runs from the right, and a letter that's set down at the left is it
 
 test "Arabic runs from the right after an emoji, and grows at its left end" with test_tabs {
   set_time_limit(120s)
-  tab = open_settled("/#caramel/")
+  tab = open_settled("")
   tab.type("Your words", "🎂 مرحبا")
   wait(6s)
   expect from_left(tab).reversed().join("") == "🎂مرحبا" and not tab.is_visible(warning)
@@ -53,7 +53,7 @@ test "Arabic runs from the right after an emoji, and grows at its left end" with
 test "mixed text gets a warning, and an edit that turns the row round keeps its letters"
     with test_tabs {
   set_time_limit(120s)
-  tab = open_settled("/#caramel/")
+  tab = open_settled("")
   tab.type("Your words", "Hi שלום")
   wait(3s)
   expect from_left(tab).join("") == "Hiשלום" and tab.texts(css("header p")) == [warning]

@@ -40,7 +40,7 @@ test "dough leaves another word's scenery standing" {
 
 test "doughy ends the menu, and is dough once its y is lost, until Undo" {
   set_time_limit(120s)
-  tab = open_settled("/#caramel/")
+  tab = open_settled("")
   expect tab.texts(css(".menu button")).last() == "doughy"
   tab.click("doughy")
   wait(5s)
@@ -75,7 +75,7 @@ fn expect_drawn_at(tab: BrowserTab, at: Int, points: [Vector]) {
 
 test "a d that's pulled stays taller, which neither Undo nor a friend's link knows" {
   set_time_limit(120s)
-  tab = open_settled("/#caramel/dough")
+  tab = open_settled("dough")
   (before, plain) = (height(tab, 0), drawn_points(tab, 0))
   pull_and_let_go(tab, 0, 100.0)
   after = height(tab, 0)
@@ -94,7 +94,7 @@ test "a d that's pulled stays taller, which neither Undo nor a friend's link kno
 
 test "a poke leaves no mark, a second pull adds to the first, and Jiggle smooths both" {
   set_time_limit(120s)
-  tab = open_settled("/#caramel/dough")
+  tab = open_settled("dough")
   (o, h, before) = (drawn_points(tab, 1), drawn_points(tab, 4), height(tab, 4))
   pull_and_let_go(tab, 1, 0.0)
   expect_drawn_at(tab, 1, o)
@@ -110,7 +110,7 @@ test "a poke leaves no mark, a second pull adds to the first, and Jiggle smooths
 
 test "a kneaded d keeps its height on its way to the third tier, and after more is typed" {
   set_time_limit(120s)
-  tab = open_settled("/#caramel/Sweet dreams, dough")
+  tab = open_settled("Sweet dreams, dough")
   before = height(tab, 14)
   pull_and_let_go(tab, 14, 100.0)
   after = height(tab, 14)
@@ -126,10 +126,10 @@ test "a kneaded d keeps its height on its way to the third tier, and after more 
 
 test "a y turns a kneaded d into plain pudding, and without the y it's plain dough" {
   set_time_limit(120s)
-  untouched = open_settled("/#caramel/doughy")
+  untouched = open_settled("doughy")
   pudding = drawn_points(untouched, 0)
   untouched.close()
-  tab = open_settled("/#caramel/dough")
+  tab = open_settled("dough")
   dough = drawn_points(tab, 0)
   pull_and_let_go(tab, 0, 100.0)
   tab.press_in("Your words", "end")
@@ -146,7 +146,7 @@ test "a y turns a kneaded d into plain pudding, and without the y it's plain dou
 
 test "kneading doesn't split a run of typing into two steps to undo" {
   set_time_limit(120s)
-  tab = open_settled("/#caramel/dough")
+  tab = open_settled("dough")
   tab.press_in("Your words", "end")
   tab.press("!")
   pull_and_let_go(tab, 0, 100.0)

@@ -30,7 +30,7 @@ fn Trail.retrace(self, tab: BrowserTab) {
 test "however keys, dishes and gestures overlap, Undo retraces them to the first greeting" {
   set_time_limit(5m)
   var dice = random.new(u64(each(0..2))), trail = Trail { texts: ["hello"] }
-  tab = open_settled("/#caramel/hello")
+  tab = open_settled("hello")
   for _ in 0..20 {
     cause = [Control.keys, :keys, :menu, :hand, :hand][dice.below(5)]
     is_letting_go = cause == :hand and tab.count(css(".carried")) == 1
@@ -77,7 +77,7 @@ test "an interrupted gesture leaves no trace in the text or in Undo, even in a r
   set_time_limit(5m)
   is_touch = each(true, false)
   var dice = random.new(if is_touch { 1 } else { 2 }), trail = Trail { texts: ["🇸x🇪"] }
-  tab = open_settled("/#caramel/🇸x🇪")
+  tab = open_settled("🇸x🇪")
   for cause in [Control.keys, :keys, :menu, :hand, :keys] {
     for distance in [0.0, 60.0, 200.0] {
       wait(500ms)
@@ -106,7 +106,7 @@ test "after an edit, even one that's taken back, an interruption lets a letter g
   set_time_limit(120s)
   (key, y, left) =
     each(("s", -50.0, "rbeadss"), ("s", -260.0, "beadss"), ("backspace", -260.0, "bead"))
-  tab = open_settled("/#caramel/bread")
+  tab = open_settled("bread")
   start = drawn_top(tab, 0).x
   pull_up(tab, 1, 200.0)
   tab.point_at(stage(), start - 30.0, y)
@@ -121,7 +121,7 @@ test "after an edit, even one that's taken back, an interruption lets a letter g
 
 test "serving the words that are already there isn't an edit, so an interruption still puts back" {
   set_time_limit(120s)
-  tab = open_settled("/#caramel/nicer")
+  tab = open_settled("nicer")
   pull_up(tab, 4, 200.0)
   tab.press_in("nice", "enter")
   tab.hide()

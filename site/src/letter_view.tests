@@ -19,7 +19,7 @@ fn hole_in_mark(tab: BrowserTab, at: Int, height: F64) -> F64 {
 
 test "Å and å have rings with holes, ȧ has a dot, and Å recovers from a pull on its ring" {
   set_time_limit(120s)
-  tab = open_settled("/#caramel/Åsa på ȧ")
+  tab = open_settled("Åsa på ȧ")
   expect tab.count(css(".dollop")) == 0
   expect hole_in_mark(tab, 0, 125.0) > 5.0 and hole_in_mark(tab, 5, 82.0) > 5.0
   expect hole_in_mark(tab, 7, 82.0) < -10.0
@@ -37,7 +37,7 @@ test "Å and å have rings with holes, ȧ has a dot, and Å recovers from a pull
 
 test "each p of Happy 60th hangs from its left, and the 6 has its loop at the bottom" {
   set_time_limit(120s)
-  tab = open_settled("/#caramel/Happy 60th")
+  tab = open_settled("Happy 60th")
   for at in [2, 3] {
     tail = drawn_points(tab, at).filter(it => it.y > 20.0)
     expect not tail.is_empty() and tail.all(it => it.x < drawn_extent(tab, at).left + 15.0)

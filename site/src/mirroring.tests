@@ -1,18 +1,11 @@
 // Which way a bracket faces on the plate.
 import test_tabs { BrowserTab, css, open_tab, wait }
 import ./glyph { symbols_of }
-import ./page_steps { drawn_extent, drawn_points, expect_words, replace_words }
+import ./page_steps { drawn_extent, drawn_points, expect_words, open_settled, replace_words }
 import ./samples { every_shape, seen_from_right }
 import ./vector { Vector }
 
 with test_tabs
-
-fn open_at_rest(text: Str) -> BrowserTab {
-  tab = open_tab("/#caramel/{text}")
-  wait(5s)
-  expect_words(tab, text)
-  tab
-}
 
 fn middle_of(tab: BrowserTab, at: Int) -> F64 {
   extent = drawn_extent(tab, at)
@@ -39,13 +32,13 @@ fn is_hollow_toward(tab: BrowserTab, at: Int, other: Int) -> Bool {
 
 test "brackets enclose a name in either direction, with no warning" {
   (text, first, last) = each(("מזל טוב (שרה)!", 8, 12), ("Hi (Sam)!", 3, 7))
-  tab = open_at_rest(text)
+  tab = open_settled(text)
   expect is_hollow_toward(tab, first, first + 1) and is_hollow_toward(tab, last, last - 1)
   expect tab.texts(css("header p")) == ["Poke a letter, stretch it, or pull until it pops out."]
 }
 
 test "each kind of bracket opens toward the Hebrew letter between the pair" {
-  tab = open_at_rest("שלום [א] \{ב} <ג> «ד»")
+  tab = open_settled("שלום [א] \{ב} <ג> «ד»")
   for letter in [6, 10, 14, 18] {
     expect is_hollow_toward(tab, letter - 1, letter) and is_hollow_toward(tab, letter + 1, letter)
   }
@@ -53,7 +46,7 @@ test "each kind of bracket opens toward the Hebrew letter between the pair" {
 
 test "a smile is still a smile when its row turns round, and back" {
   set_time_limit(120s)
-  tab = open_at_rest("ש :)")
+  tab = open_settled("ש :)")
   expect middle_of(tab, 3) < middle_of(tab, 2) and is_hollow_toward(tab, 3, 2)
   tab.press_in("Your words", "home")
   tab.press("delete")

@@ -48,11 +48,46 @@ pub fn drawn_top(tab: BrowserTab, at: Int) -> Vector {
   drawn_points(tab, at).min_by(point => point.y) else panic("that's a space")
 }
 
-pub fn open_settled(address: Str) -> BrowserTab {
-  tab = open_tab(address)
+pub const phone = (390, 800)
+
+// Opens a greeting in a window of this width and height, and lets it land. A long one can skip its
+// fall, which would be most of a test's time.
+pub fn open_settled(
+  text: Str,
+  window: (Int, Int) = (1280, 800),
+  skips_fall: Bool = false,
+) -> BrowserTab {
+  tab = open_blank_tab()
+  tab.resize(window.0, window.1)
   tab.set_frame_rate(20)
-  wait(4s)
+  if skips_fall { tab.set_reduced_motion(true) }
+  tab.visit("/#caramel/{text.replace("%", "%25").replace(" ", "%20")}")
+  expect_words(tab, text)
+  wait(if skips_fall { 1s } else { 4s })
+  if skips_fall { tab.set_reduced_motion(false) }
   tab
+}
+
+// The part of the scene that's shown, in the picture's units.
+pub data ViewBox { middle: Vector, width: F64, height: F64 }
+
+pub fn view_box(tab: BrowserTab) -> ViewBox {
+  numbers = tab.attribute(stage(), "viewBox") else panic("the picture has no view box")
+  [left, top, width, height] = numbers.words().list().filter_map(word => word.to_float())
+    else panic("the view box isn't four numbers")
+  ViewBox { middle: Vector { x: left + width / 2.0, y: top + height / 2.0 }, width, height }
+}
+
+// Where a point of the picture is in the window.
+pub fn pixel_of(tab: BrowserTab, point: Vector) -> Vector {
+  (shown, picture) = (view_box(tab), tab.bounding_box(stage()))
+  middle = Vector { x: picture.x + picture.width / 2.0, y: picture.y + picture.height / 2.0 }
+  middle + (point - shown.middle) * min(picture.width / shown.width, picture.height / shown.height)
+}
+
+pub fn point_under(tab: BrowserTab, pixel: Vector) -> Vector {
+  origin = pixel_of(tab, Vector {})
+  (pixel - origin) / (pixel_of(tab, Vector { x: 1.0 }) - origin).x
 }
 
 // Takes a letter by its top and lifts that, without letting go.
@@ -61,17 +96,6 @@ pub fn pull_up(tab: BrowserTab, at: Int, distance: F64) {
   tab.point_at(stage(), top.x, top.y)
   tab.pointer_down()
   tab.point_at(stage(), top.x, top.y - distance)
-}
-
-// Opens a greeting in a window 390 by 800, and lets it land.
-pub fn open_on_phone(text: Str) -> BrowserTab {
-  tab = open_blank_tab()
-  tab.resize(390, 800)
-  tab.set_frame_rate(20)
-  tab.visit("/#caramel/{text.replace("%", "%25").replace(" ", "%20")}")
-  expect_words(tab, text)
-  wait(5s)
-  tab
 }
 
 // The y of the feet on each dish that's drawn, from the top down.

@@ -1,37 +1,15 @@
 // A press that hardly moves. Its travel is in the window's pixels, so these run in Chromium.
 import random
-import test_tabs { BrowserTab, css, open_blank_tab, wait }
-import ./page_steps { drawn_top, expect_words, stage }
+import test_tabs { BrowserTab, css, wait }
+import ./page_steps { drawn_top, expect_words, open_settled, pixel_of }
 import ./vector { Vector }
 
 with test_tabs
 
 const long_greeting = "Happy birthday dearest grandma, have a big cookie today!"
 
-// The letters skip their fall, which would be most of a test's time.
-fn open_in(width: Int, height: Int, text: Str) -> BrowserTab {
-  tab = open_blank_tab()
-  tab.resize(width, height)
-  tab.set_frame_rate(20)
-  tab.set_reduced_motion(true)
-  tab.visit("/#caramel/{text.replace(" ", "%20")}")
-  wait(1s)
-  tab.set_reduced_motion(false)
-  tab
-}
-
 // It starts at the window's top left corner, and a point of it is in pixels.
 fn window() -> Text { css("main") }
-
-fn pixel_of(tab: BrowserTab, point: Vector) -> Vector {
-  view_box = tab.attribute(stage(), "viewBox") else panic("the picture has no view box")
-  [left, top, width, height] = view_box.words().list().filter_map(word => word.to_float())
-    else panic("the view box isn't four numbers")
-  picture = tab.bounding_box(stage())
-  middle = Vector { x: picture.x + picture.width / 2.0, y: picture.y + picture.height / 2.0 }
-  scale = min(picture.width / width, picture.height / height)
-  middle + (point - Vector { x: left + width / 2.0, y: top + height / 2.0 }) * scale
-}
 
 // A finger or the mouse, and the pixel where it went down.
 type Pointer { tab: BrowserTab, is_finger: Bool, start: Vector }
@@ -75,7 +53,7 @@ fn squash(tab: BrowserTab, at: Int, top: Vector) -> F64 {
 
 test "on a phone, a tap that slips 6 pixels squashes a small letter" {
   set_time_limit(120s)
-  tab = open_in(390, 664, long_greeting)
+  tab = open_settled(long_greeting, (390, 664), skips_fall: true)
   top = drawn_top(tab, 0)
   finger = press_top(tab, 0)
   finger.slide(6.0, 0.0)
@@ -85,7 +63,7 @@ test "on a phone, a tap that slips 6 pixels squashes a small letter" {
 
 test "on a phone, a slip of 6 pixels leaves no mark in dough, but a pull of 15 does" {
   set_time_limit(120s)
-  tab = open_in(390, 664, long_greeting)
+  tab = open_settled(long_greeting, (390, 664), skips_fall: true)
   top = drawn_top(tab, 46)
   for (pixels, least, most) in [(6.0, -1.0, 1.0), (15.0, 5.0, 12.0)] {
     finger = press_top(tab, 46)
@@ -98,7 +76,7 @@ test "on a phone, a slip of 6 pixels leaves no mark in dough, but a pull of 15 d
 
 test "a finger that rests on a letter while the window gets shorter doesn't pluck it" {
   set_time_limit(120s)
-  tab = open_in(390, 844, "dessert")
+  tab = open_settled("dessert", (390, 844), skips_fall: true)
   finger = press_top(tab, 0)
   tab.resize(390, 500)
   finger.slide(1.0, 0.0)
@@ -110,7 +88,7 @@ test "a finger that rests on a letter while the window gets shorter doesn't pluc
 test "after the window is narrowed, a short pull leaves a letter in, and a long one pops it out" {
   set_time_limit(120s)
   (x, y, text) = each((20.0, 0.0, "dessert"), (0.0, -250.0, "essert"))
-  tab = open_in(1280, 800, "dessert")
+  tab = open_settled("dessert", (1280, 800), skips_fall: true)
   mouse = press_top(tab, 0, is_finger: false)
   tab.resize(800, 800)
   mouse.slide(x, y)
@@ -127,7 +105,7 @@ test "a press that stays within 8 pixels is a poke, in any window and through an
   first = each(0..windows.size)
   text = "dry dough {"and then some ".repeat(3)}"
   var dice = random.new(u64(first))
-  tab = open_in(windows[first].0, windows[first].1, text)
+  tab = open_settled(text, windows[first], skips_fall: true)
   for at in [0, 4] {
     top = drawn_top(tab, at)
     pointer = press_top(tab, at, is_finger: dice.below(2) == 0)
@@ -158,7 +136,7 @@ test "a press that stays within 8 pixels is a poke, in any window and through an
 test "a resize leaves a stretch as it is, and any further pull is at the picture's new size" {
   set_time_limit(120s)
   (width, height) = each((500, 800), (1280, 500), (1900, 1200))
-  tab = open_in(1280, 800, "dessert")
+  tab = open_settled("dessert", (1280, 800), skips_fall: true)
   mouse = press_top(tab, 0, is_finger: false)
   mouse.slide(0.0, -100.0)
   wait(500ms)
@@ -175,7 +153,7 @@ test "a resize leaves a stretch as it is, and any further pull is at the picture
 test "on big letters a slip of 8 units is still a poke, and a pointer that has strayed doesn't poke" {
   set_time_limit(120s)
   (pixels, is_poke) = each((14.0, true), (30.0, false))
-  tab = open_in(1900, 1200, "d")
+  tab = open_settled("d", (1900, 1200), skips_fall: true)
   top = drawn_top(tab, 0)
   expect (pixel_of(tab, Vector { x: 8.0 }) - pixel_of(tab, Vector {})).x > 14.0
   mouse = press_top(tab, 0, is_finger: false)

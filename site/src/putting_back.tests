@@ -21,7 +21,7 @@ fn put_back(tab: BrowserTab, at: Int) {
 test "a letter that's put back on one dish leaves the text as it was, with nothing to undo" {
   set_time_limit(120s)
   (text, places) = each(("Happy birthday, Jo", [16, 6]), ("I love you", [8, 3]))
-  tab = open_settled("/#caramel/{text}")
+  tab = open_settled(text)
   for at in places {
     put_back(tab, at)
     expect_words(tab, text)
@@ -31,7 +31,7 @@ test "a letter that's put back on one dish leaves the text as it was, with nothi
 
 test "a row that was turned round by a pluck turns back when the letter is put back" {
   set_time_limit(120s)
-  tab = open_settled("/#caramel/ש!")
+  tab = open_settled("ש!")
   put_back(tab, 0)
   expect_words(tab, "ש!")
   expect tab.is_disabled("Undo") and tab.attribute("Your words", "dir") == "rtl"
@@ -41,7 +41,7 @@ test "a row that was turned round by a pluck turns back when the letter is put b
 test "the halves of a flag are two letters again once the x between them is put back" {
   set_time_limit(120s)
   (text, at) = each(("🇫x🇷", 1), ("one two three 🇫x🇷 four five six seven", 15))
-  tab = open_settled("/#caramel/{text}")
+  tab = open_settled(text)
   put_back(tab, at)
   expect_words(tab, text)
   expect tab.texts(css(".served .dollop text")) == ["🇫", "🇷"] and tab.is_disabled("Undo")
@@ -49,7 +49,7 @@ test "the halves of a flag are two letters again once the x between them is put 
 
 test "a letter that's let go anywhere else still takes the nearest opening" {
   set_time_limit(120s)
-  tab = open_settled("/#caramel/bread")
+  tab = open_settled("bread")
   pull_up(tab, 1, 200.0)
   wait(1s)
   tab.point_at(stage(), drawn_extent(tab, 3).left - 15.0, -60.0)
@@ -59,7 +59,7 @@ test "a letter that's let go anywhere else still takes the nearest opening" {
 
 test "serving the words that are already there doesn't make a putting back a step to undo" {
   set_time_limit(120s)
-  tab = open_settled("/#caramel/nicer")
+  tab = open_settled("nicer")
   lift_and_bring_back(tab, 4)
   tab.press_in("nice", "enter")
   tab.pointer_up()
@@ -69,7 +69,7 @@ test "serving the words that are already there doesn't make a putting back a ste
 
 test "Undo with a letter over its old place takes back that pluck, and nothing earlier" {
   set_time_limit(120s)
-  tab = open_settled("/#caramel/")
+  tab = open_settled("")
   tab.click("bread")
   wait(3s)
   (b, is_at_press) = (drawn_extent(tab, 0), each(true, false))
@@ -84,7 +84,7 @@ test "Undo with a letter over its old place takes back that pluck, and nothing e
 
 test "putting a letter back ends a run of typing, as any other pluck does" {
   set_time_limit(120s)
-  tab = open_settled("/#caramel/jam")
+  tab = open_settled("jam")
   tab.press_in("Your words", "end")
   tab.press("!")
   wait(3s)
@@ -99,7 +99,7 @@ test "putting a letter back ends a run of typing, as any other pluck does" {
 
 test "after an edit, even one that's taken back, the press's point takes the nearest opening" {
   set_time_limit(120s)
-  tab = open_settled("/#caramel/Happy birthday, Jo")
+  tab = open_settled("Happy birthday, Jo")
   lift_and_bring_back(tab, 16)
   tab.press_in("Your words", "end")
   tab.press("s")

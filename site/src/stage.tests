@@ -1,14 +1,16 @@
 // These need layout, so they run in Chromium, which can be slow to start.
 import test_tabs { BrowserTab, becomes_true, css, open_tab, wait }
 import ./glyph { thickness }
-import ./page_steps { drawn_extent, drawn_top, expect_words, open_settled, pull_up, stage }
+import ./page_steps {
+  drawn_extent, drawn_top, expect_words, open_settled, point_under, pull_up, stage,
+}
 import ./vector { Vector }
 
 with test_tabs
 
 test "pulling an s out of dessert leaves desert, which closes up" {
   set_time_limit(120s)
-  tab = open_settled("/")
+  tab = open_settled("dessert")
   pull_up(tab, 2, 200.0)
   expect_words(tab, "desert")
   expect tab.attribute(css(".carried .letter"), "data-symbol") == "s"
@@ -21,7 +23,7 @@ test "pulling an s out of dessert leaves desert, which closes up" {
 
 test "a letter that's stretched and let go stays in the word, and recovers" {
   set_time_limit(120s)
-  tab = open_settled("/")
+  tab = open_settled("dessert")
   before = drawn_top(tab, 0)
   pull_up(tab, 0, 100.0)
   wait(500ms)
@@ -35,7 +37,7 @@ test "a letter that's stretched and let go stays in the word, and recovers" {
 
 test "a tap squashes a letter" {
   set_time_limit(120s)
-  tab = open_settled("/")
+  tab = open_settled("dessert")
   top = drawn_top(tab, 1)
   tab.point_at(stage(), top.x, top.y)
   tab.pointer_down()
@@ -45,7 +47,7 @@ test "a tap squashes a letter" {
 
 test "an interrupted touch lets go" {
   set_time_limit(120s)
-  tab = open_settled("/")
+  tab = open_settled("dessert")
   top = drawn_top(tab, 0)
   tab.finger_down(stage(), top.x, top.y)
   tab.finger_move(stage(), top.x, top.y - 100.0)
@@ -58,7 +60,7 @@ test "an interrupted touch lets go" {
 
 test "a canceled touch puts its letter back, even from over another opening" {
   set_time_limit(120s)
-  tab = open_settled("/")
+  tab = open_settled("dessert")
   (d, t) = (drawn_top(tab, 0), drawn_extent(tab, 6))
   tab.finger_down(stage(), d.x, d.y)
   tab.finger_move(stage(), t.right, -60.0)
@@ -71,7 +73,7 @@ test "a canceled touch puts its letter back, even from over another opening" {
 
 test "leaving the window puts back a letter that's held high" {
   set_time_limit(120s)
-  tab = open_settled("/")
+  tab = open_settled("dessert")
   pull_up(tab, 2, 200.0)
   wait(500ms)
   expect_words(tab, "desert")
@@ -85,7 +87,7 @@ test "leaving the window puts back a letter that's held high" {
 
 test "a second finger can't move or drop what the first is holding" {
   set_time_limit(120s)
-  tab = open_settled("/")
+  tab = open_settled("dessert")
   (d, t) = (drawn_top(tab, 0), drawn_top(tab, 6))
   tab.finger_down(stage(), d.x, d.y)
   tab.finger_down(stage(), t.x, t.y, finger: 2)
@@ -108,7 +110,7 @@ test "a letter can be plucked in a tall window or a wide one" {
 
 test "a plucked letter can be set down at the other end, and one Undo takes that back" {
   set_time_limit(120s)
-  tab = open_settled("/")
+  tab = open_settled("dessert")
   pull_up(tab, 2, 200.0)
   wait(500ms)
   tab.point_at(stage(), drawn_extent(tab, 5).right + 40.0, -70.0)
@@ -124,7 +126,7 @@ test "a plucked letter can be set down at the other end, and one Undo takes that
 
 test "a letter that's let go over the empty right end of the dish is set down there" {
   set_time_limit(120s)
-  tab = open_settled("/#caramel/Happy birthday, Mum")
+  tab = open_settled("Happy birthday, Mum")
   end = drawn_extent(tab, 18).right
   pull_up(tab, 17, 200.0)
 
@@ -137,7 +139,7 @@ test "a letter that's let go over the empty right end of the dish is set down th
 test "a wide letter is set down just before the row, unless it's too high" {
   set_time_limit(120s)
   (height, text) = each((60.0, "WWWhello"), (300.0, "WWhello"))
-  tab = open_settled("/#caramel/WWWhello")
+  tab = open_settled("WWWhello")
   start = drawn_extent(tab, 0).left
   pull_up(tab, 1, 200.0)
   tab.point_at(stage(), start - 30.0, -height)
@@ -148,24 +150,17 @@ test "a wide letter is set down just before the row, unless it's too high" {
 // The point at this angle on one of the dish's ovals as the browser draws it, moved out by
 // `beyond`.
 fn on_rim(tab: BrowserTab, oval: Str, degrees: F64, beyond: F64) -> Vector {
-  view_box = tab.attribute(stage(), "viewBox") else panic("the picture has no view box")
-  [left, top, width, height] = view_box.words().list().filter_map(word => word.to_float())
-    else panic("the view box isn't four numbers")
-  (picture, box) = (tab.bounding_box(stage()), tab.bounding_box(css(oval)))
-  scale = max(width / picture.width, height / picture.height)
-  (across, down) = (degrees.to_radians().cos(), degrees.to_radians().sin())
-  x = box.x + box.width * (1.0 + across) / 2.0 - picture.x - picture.width / 2.0
-  y = box.y + box.height * (1.0 + down) / 2.0 - picture.y - picture.height / 2.0
-  Vector {
-    x: left + width / 2.0 + x * scale + across * beyond,
-    y: top + height / 2.0 + y * scale + down * beyond,
-  }
+  box = tab.bounding_box(css(oval))
+  way = Vector { x: degrees.to_radians().cos(), y: degrees.to_radians().sin() }
+  x = box.x + box.width * (1.0 + way.x) / 2.0
+  y = box.y + box.height * (1.0 + way.y) / 2.0
+  point_under(tab, Vector { x, y }) + way * beyond
 }
 
 test "a letter is set down all round the rim of the dish that's drawn, and above it" {
   set_time_limit(5m)
   size = each(1, 8, 30)
-  tab = open_settled("/#caramel/{"W".repeat(size)}")
+  tab = open_settled("W".repeat(size))
   round = List.filled_by(8, eighth => (F64(eighth) * 45.0, false))
   for (degrees, is_above) in round + [(0.0, true), (180.0, true)] {
     pull_up(tab, size / 2, 200.0)
@@ -184,7 +179,7 @@ test "a letter is set down all round the rim of the dish that's drawn, and above
 test "a letter is lost just in front of the dish" {
   set_time_limit(120s)
   size = each(1, 30)
-  tab = open_settled("/#caramel/{"W".repeat(size)}")
+  tab = open_settled("W".repeat(size))
   pull_up(tab, 0, 200.0)
   point = on_rim(tab, ".dish-edge", 70.0, 5.0)
   tab.point_at(stage(), point.x, point.y)
@@ -211,7 +206,7 @@ fn stroke_width(tab: BrowserTab) -> F64 {
 
 test "a stretched letter gets thinner, and leaving the window lets go of it" {
   set_time_limit(120s)
-  tab = open_settled("/#caramel/d")
+  tab = open_settled("d")
   plump = stroke_width(tab)
   pull_up(tab, 0, 140.0)
   wait(500ms)
@@ -224,7 +219,7 @@ test "a stretched letter gets thinner, and leaving the window lets go of it" {
 
 test "a right click leaves a letter alone" {
   set_time_limit(120s)
-  tab = open_settled("/#caramel/x")
+  tab = open_settled("x")
   top = drawn_top(tab, 0)
   tab.right_click(css(".served .letter"))
   expect not becomes_true(300ms, () => (drawn_top(tab, 0).y - top.y).abs() > 1.0)
@@ -234,7 +229,7 @@ test "a right click leaves a letter alone" {
 
 test "Undo while a letter is carried takes back that pluck, and nothing earlier" {
   set_time_limit(120s)
-  tab = open_settled("/#caramel/")
+  tab = open_settled("")
   tab.click("nice")
   wait(2s)
   pull_up(tab, 0, 160.0)
@@ -247,7 +242,7 @@ test "Undo while a letter is carried takes back that pluck, and nothing earlier"
 
 test "Undo goes back in order after typing while a letter is carried" {
   set_time_limit(120s)
-  tab = open_settled("/#caramel/bread")
+  tab = open_settled("bread")
   pull_up(tab, 1, 200.0)
   tab.press_in("Your words", "end")
   tab.press("s")
@@ -261,7 +256,7 @@ test "Undo goes back in order after typing while a letter is carried" {
 
 test "in a short window, the letters, the box and Copy link are whole on the first screen" {
   set_time_limit(120s)
-  tab = open_settled("/#caramel/Happy birthday, Josephine!")
+  tab = open_settled("Happy birthday, Josephine!")
   for (width, height) in [(800, 360), (600, 320), (568, 320), (900, 416), (1280, 417)] {
     tab.resize(width, height)
     caption = tab.bounding_box(css("header p"))

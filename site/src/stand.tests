@@ -1,7 +1,8 @@
 // The stand as a phone shows it. Most of these need layout, so they run in Chromium.
 import test_tabs { BrowserTab, css, open_tab, role, wait }
 import ./page_steps {
-  drawn_floors, drawn_points, drawn_tiers, drawn_top, expect_words, open_on_phone, pull_up, stage,
+  drawn_floors, drawn_points, drawn_tiers, drawn_top, expect_words, open_settled, phone, pull_up,
+  stage, view_box,
 }
 import ./vector { Vector }
 
@@ -25,7 +26,7 @@ fn expect_stand_in_clear(tab: BrowserTab, width: Int) {
 
 test "a phone serves three tiers of big letters, which come to one dish at 600 pixels" {
   set_time_limit(120s)
-  tab = open_on_phone(greeting)
+  tab = open_settled(greeting, phone)
   expect drawn_tiers(tab) == "Happy/birthday,/Josephine!" and height_of_first(tab) >= 40.0
   expect tab.is_visible(role(:img, "“{greeting}” in pudding, on a cake stand"))
   expect_stand_in_clear(tab, 390)
@@ -46,7 +47,7 @@ test "a phone serves three tiers of big letters, which come to one dish at 600 p
 
 test "a last space starts no tier, and a J after it lands on one without stirring the first" {
   set_time_limit(120s)
-  tab = open_on_phone("Hello there, ")
+  tab = open_settled("Hello there, ", phone)
   wait(3s)
   expect drawn_tiers(tab) == "Hellothere,"
   before = List.filled_by(12, at => drawn_points(tab, at))
@@ -68,12 +69,12 @@ test "a long word sets the tier's length, up to 20" {
     ("Congratulations, Sam and Jo!", "Congratulations,/SamandJo!"),
     ("{"a".repeat(25)} ok", "{"a".repeat(20)}/aaaaaok"),
   )
-  expect drawn_tiers(open_on_phone(text)) == tiers
+  expect drawn_tiers(open_settled(text, phone)) == tiers
 }
 
 test "the tallest letter on the top tier is clear of a caption of two lines" {
   set_time_limit(120s)
-  tab = open_on_phone("Å\u{30a}sa's dry wonderful birthday")
+  tab = open_settled("Å\u{30a}sa's dry wonderful birthday", phone)
   tab.resize(500, 500)
   expect_stand_in_clear(tab, 500)
 }
@@ -83,11 +84,7 @@ fn end_of_dish(tab: BrowserTab, tier: Int, side: F64) -> Vector {
   floors = drawn_floors(tab)
   dish = css(".stand > :nth-child({floors.size - tier}) .dish")
   reach = (tab.attribute(dish, "rx") else "").to_float() else panic("the dish has no width")
-  [left, _, width, _] = (tab.attribute(stage(), "viewBox") else "").words()
-      .list()
-      .filter_map(word => word.to_float())
-    else panic("the view box isn't four numbers")
-  Vector { x: left + width / 2.0 + side * (reach - 10.0), y: floors[tier] + 18.0 }
+  Vector { x: view_box(tab).middle.x + side * (reach - 10.0), y: floors[tier] + 18.0 }
 }
 
 fn set_down(tab: BrowserTab, point: Vector) {
@@ -102,7 +99,7 @@ test "a p from Happy goes to either end of the second tier, and one Undo takes i
     (1.0, "Hapy birthday,p Josephine!", "Hapy/birthday,p/Josephine!"),
     (-1.0, "Hapy pbirthday, Josephine!", "Hapy/pbirthday,/Josephine!"),
   )
-  tab = open_on_phone(greeting)
+  tab = open_settled(greeting, phone)
   pull_up(tab, 2, 200.0)
   set_down(tab, end_of_dish(tab, 1, side))
   expect_words(tab, text)
@@ -115,7 +112,7 @@ test "a p from Happy goes to either end of the second tier, and one Undo takes i
 
 test "a touch that's canceled over the third tier puts its letter back on the first" {
   set_time_limit(120s)
-  tab = open_on_phone(greeting)
+  tab = open_settled(greeting, phone)
   p = drawn_top(tab, 2)
   tab.finger_down(stage(), p.x, p.y)
   tab.finger_move(stage(), p.x, drawn_floors(tab)[2] - 60.0)
@@ -129,7 +126,7 @@ test "a touch that's canceled over the third tier puts its letter back on the fi
 
 test "desert waits on its tier while an s is carried, and then travels up as sand" {
   set_time_limit(120s)
-  tab = open_on_phone("Yummy dessert for you")
+  tab = open_settled("Yummy dessert for you", phone)
   expect drawn_tiers(tab) == "Yummy/dessertfor/you"
   pull_up(tab, 8, 200.0)
   wait(2s)
@@ -150,7 +147,7 @@ test "desert waits on its tier while an s is carried, and then travels up as san
 
 test "a lone a that's set down at the end of its tier keeps the space before it" {
   set_time_limit(120s)
-  tab = open_on_phone("Have a wonderful day")
+  tab = open_settled("Have a wonderful day", phone)
   expect drawn_tiers(tab) == "Havea/wonderful/day"
   pull_up(tab, 5, 200.0)
   expect_words(tab, "Have  wonderful day")
@@ -160,7 +157,7 @@ test "a lone a that's set down at the end of its tier keeps the space before it"
 
 test "an emptied tier stays to take its letter back, and goes if that's lost" {
   set_time_limit(120s)
-  tab = open_on_phone("Wonderfully a masterpiece")
+  tab = open_settled("Wonderfully a masterpiece", phone)
   pull_up(tab, 12, 200.0)
   wait(1s)
   expect drawn_tiers(tab) == "Wonderfully//masterpiece"
@@ -176,7 +173,7 @@ test "an emptied tier stays to take its letter back, and goes if that's lost" {
 
 test "each Hebrew tier runs from the right, and its left end is its last place" {
   set_time_limit(120s)
-  tab = open_on_phone("יום הולדת שמח שרה")
+  tab = open_settled("יום הולדת שמח שרה", phone)
   expect drawn_tiers(tab) == "תדלוהםוי/הרשחמש"
   pull_up(tab, 1, 200.0)
   set_down(tab, end_of_dish(tab, 0, -1.0))
@@ -187,7 +184,7 @@ test "each Hebrew tier runs from the right, and its left end is its last place" 
 
 test "a window that's widened under a held letter keeps its tiers until that's let go" {
   set_time_limit(120s)
-  tab = open_on_phone(greeting)
+  tab = open_settled(greeting, phone)
   pull_up(tab, 0, 200.0)
   tab.resize(900, 800)
   wait(2s)
@@ -203,7 +200,7 @@ test "a window that's widened under a held letter keeps its tiers until that's l
 test "sixty characters make five tiers on a phone, and three in a friend's wide window" {
   set_time_limit(5m)
   full = "Happy birthday to the best sister in the whole world, Josie!"
-  tab = open_on_phone(full)
+  tab = open_settled(full, phone)
   tab.press_in("Your words", "end")
   tab.press("x")
   expect_words(tab, full)
@@ -225,6 +222,6 @@ test "sixty characters make five tiers on a phone, and three in a friend's wide 
 
 test "the new shapes stand on three tiers, with no dollop" {
   set_time_limit(120s)
-  tab = open_on_phone("Søren Łukasz Grüße #1 Æ æ Ø ł @ 9%")
+  tab = open_settled("Søren Łukasz Grüße #1 Æ æ Ø ł @ 9%", phone)
   expect drawn_tiers(tab) == "SørenŁukasz/Grüße#1Ææ/Øł@9%" and tab.count(css(".dollop")) == 0
 }

@@ -32,7 +32,7 @@ test "undoing a move of one place flings off the moved letter, and not the one t
   set_time_limit(120s)
   (text, from, to, moved) =
     each(("form", 1, 2, "from"), ("bread", 1, 2, "berad"), ("form", 2, 1, "from"))
-  tab = open_settled("/#caramel/{text}")
+  tab = open_settled(text)
   move(tab, from, to)
   expect_words(tab, moved)
   wait(3s)
@@ -42,7 +42,7 @@ test "undoing a move of one place flings off the moved letter, and not the one t
 test "undoing any move spares every other letter, even among twins and while they're moving" {
   set_time_limit(5m)
   (text, from) = ("abaac", each(0..5))
-  tab = open_settled("/#caramel/{text}")
+  tab = open_settled(text)
   for to in 0..5 {
     move(tab, from, to)
     wait(100ms)
@@ -57,7 +57,7 @@ test "undoing any move spares every other letter, even among twins and while the
 
 test "so does undoing one that has since been typed over, and brought back by Undo" {
   set_time_limit(120s)
-  tab = open_settled("/#caramel/form")
+  tab = open_settled("form")
   move(tab, 1, 2)
   tab.type("Your words", "hi")
   tab.click("Undo")
