@@ -1,41 +1,18 @@
 // Gestures and edits on dough, without a browser.
 import random
 import ./glyph { symbols_of, thickness }
-import ./samples { dishes_under, expect_in_reading_order }
+import ./samples { expect_in_reading_order }
 import ./springs { steps_per_second }
 import ./tabletop { Tabletop }
+import ./tabletop_steps {
+  bead_of, drag_to, is_carrying, place_of, served, settle, take_hold, type_text,
+}
 import ./vector { Vector }
 
-fn settle(edit scene: Tabletop) {
-  for _ in 0..15 * 4 {
-    if not scene.plate.is_still() { scene.apply(:frame(steps_per_second / 4)) }
-  }
-
-  expect scene.plate.is_still()
-}
-
-fn served(text: Str) -> Tabletop {
-  var scene = Tabletop(text)
-  settle(edit scene)
-  scene
-}
-
-// A bead's place from its letter's seat. The first is at the top of d, h, k, o and u.
-fn place_of(scene: Tabletop, at: Int, bead: Int = 0) -> Vector {
-  letter = scene.plate.row.letters[at]
-  letter.body.position(bead) - scene.plate.seating.seat_of(letter).point()
-}
-
-fn hold(edit scene: Tabletop, at: Int, pull: Vector, bead: Int = 0) -> ignorable Vector {
-  point = scene.plate.row.letters[at].body.position(bead)
-  scene.apply(:grab(point, 50.0, dishes_under(scene.plate)))
-  scene.apply(:drag(point + pull))
-  scene.apply(:frame(steps_per_second / 2))
-  point
-}
-
+// Pulls a bead for half a second, and then waits for the letters to rest.
 fn knead(edit scene: Tabletop, at: Int, pull: Vector, bead: Int = 0) {
-  hold(edit scene, at, pull, bead)
+  take_hold(edit scene, bead_of(scene, at, bead), pull)
+  scene.apply(:frame(steps_per_second / 2))
   scene.apply(:let_go)
   settle(edit scene)
 }
@@ -48,10 +25,12 @@ const up = Vector { y: -100.0 }
 
 test "dough follows the hand as far as pudding does, and then pops out" {
   var scene = served(each("dough", "doughy"))
-  point = hold(edit scene, 0, Vector { y: -149.0 })
-  expect scene.plate.row.letters[0].body.position(0).y.is_near(point.y - 149.0, 1.0)
-  scene.apply(:drag(point - Vector { y: 151.0 }))
-  expect scene.hand is :carrying(_, _, _)
+  point = bead_of(scene, 0)
+  take_hold(edit scene, point, Vector { y: -149.0 })
+  scene.apply(:frame(steps_per_second / 2))
+  expect bead_of(scene, 0).y.is_near(point.y - 149.0, 1.0)
+  drag_to(edit scene, point - Vector { y: 151.0 })
+  expect is_carrying(scene)
 }
 
 test "the part that was held stays a tenth of the way toward a pull in any direction" {
@@ -69,9 +48,9 @@ test "the part that was held stays a tenth of the way toward a pull in any direc
 test "the pull is measured from the press to where it ends, even if it's interrupted" {
   var scene = served("dough")
   before = place_of(scene, 0)
-  point = scene.plate.row.letters[0].body.position(0) + Vector { x: 20.0, y: -30.0 }
-  scene.apply(:grab(point, 50.0, dishes_under(scene.plate)))
-  for distance in [140.0, 50.0] { scene.apply(:drag(point - Vector { y: distance })) }
+  point = bead_of(scene, 0) + Vector { x: 20.0, y: -30.0 }
+  take_hold(edit scene, point, Vector { y: -140.0 })
+  drag_to(edit scene, point - Vector { y: 50.0 })
   scene.apply(if each(true, false) { :let_go } else { :interruption })
   settle(edit scene)
   expect (place_of(scene, 0) - before - Vector { y: -5.0 }).length() < 0.5
@@ -112,7 +91,7 @@ test "a kneaded letter keeps its shape through edits that leave it dough" {
     ("ש knead", 6),
     ("{"x".repeat(30)} dough", 31),
   ] {
-    scene.apply(:typing(text, 0))
+    type_text(edit scene, text)
     settle(edit scene)
     expect place_of(scene, at).y.is_near(plain.y - 10.0, 1.0)
   }
@@ -122,7 +101,8 @@ test "plucking and moving other words' letters leaves a kneaded shape alone" {
   var scene = served("dough is fun")
   plain = place_of(scene, 0)
   knead(edit scene, 0, up)
-  hold(edit scene, 9, up * 4.0)
+  take_hold(edit scene, bead_of(scene, 9), up * 4.0)
+  scene.apply(:frame(steps_per_second / 2))
   scene.apply(if each(true, false) { :let_go } else { :interruption })
   settle(edit scene)
   expect place_of(scene, 0).y.is_near(plain.y - 10.0, 0.5)
@@ -133,10 +113,11 @@ test "a letter is plain once it has popped out or stopped being dough, even with
   plain = place_of(scene, 0)
   knead(edit scene, 0, up)
   match each(0..3) {
-    0 => for text in ["doughy", "dough"] { scene.apply(:typing(text, 0)) }
+    0 => for text in ["doughy", "dough"] { type_text(edit scene, text) }
     case => {
       // Either the d itself comes out and goes back, or the h does.
-      hold(edit scene, if case == 1 { 0 } else { 4 }, up * 2.0)
+      take_hold(edit scene, bead_of(scene, if case == 1 { 0 } else { 4 }), up * 2.0)
+      scene.apply(:frame(steps_per_second / 2))
       scene.apply(:interruption)
     }
   }
@@ -149,8 +130,9 @@ test "a letter is plain once it has popped out or stopped being dough, even with
 test "a letter that's stretched as pudding and let go as dough is kneaded, but not the reverse" {
   (from, to, rise) = each(("doughy", "dough", 10.0), ("dough", "doughy", 0.0))
   var scene = served(from)
-  hold(edit scene, 0, up)
-  scene.apply(:typing(to, 0))
+  take_hold(edit scene, bead_of(scene, 0), up)
+  scene.apply(:frame(steps_per_second / 2))
+  type_text(edit scene, to)
   scene.apply(:let_go)
   settle(edit scene)
   expect place_of(scene, 0).y.is_near(place_of(served(to), 0).y - rise, 1.0)
@@ -202,8 +184,7 @@ fn expect_rest_after_kneading(seed: u64, size: Int) {
     text.add(between[dice.below(between.size)])
   }
 
-  var start = Tabletop(text, if seed % 2 == 0 { :wide } else { :narrow })
-  settle(edit start)
+  start = served(text, if seed % 2 == 0 { :wide } else { :narrow })
   var scene = copy start
   for _ in 0..5 * size {
     letter = copy scene.plate.row.letters[dice.below(scene.plate.row.letters.size)]
@@ -211,8 +192,7 @@ fn expect_rest_after_kneading(seed: u64, size: Int) {
     point = letter.body.position(dice.below(letter.body.beads.size))
     way = Vector { x: dice.float() - 0.5, y: (dice.float() - 0.5) * F64(seed % 3) }.as_turn()
     for _ in 0..=dice.below(4) {
-      scene.apply(:grab(point, 50.0, dishes_under(scene.plate)))
-      scene.apply(:drag(point + way * 149.0))
+      take_hold(edit scene, point, way * 149.0)
       scene.apply(:let_go)
     }
   }

@@ -2,29 +2,10 @@
 import ./glyph { symbols_of }
 import ./samples { dishes_under, tiers_of }
 import ./springs { steps_per_second }
-import ./tabletop { Tabletop }
+import ./tabletop_steps {
+  drag_to, is_carrying, let_go_at, out, served, take_hold, top_of, type_text,
+}
 import ./vector { Vector }
-
-fn served(text: Str) -> Tabletop {
-  var scene = Tabletop(text, :narrow)
-  scene.apply(:frame(6 * steps_per_second))
-  scene
-}
-
-fn top_of(scene: Tabletop, at: Int) -> Vector {
-  scene.plate.row.letters[at].body.positions().min_by(bead => bead.y) else panic("that's a space")
-}
-
-fn pluck(edit scene: Tabletop, at: Int) {
-  scene.apply(:grab(top_of(scene, at), 50.0, dishes_under(scene.plate)))
-  scene.apply(:drag(Vector { y: -600.0 }))
-  expect scene.hand is :carrying(_, _, _)
-}
-
-fn let_go_at(edit scene: Tabletop, point: Vector) {
-  scene.apply(:drag(point))
-  scene.apply(:let_go)
-}
 
 test "at either end of a tier, a letter stays on that side of the break's spaces" {
   (text, at, tier, side, wanted) = each(
@@ -37,20 +18,22 @@ test "at either end of a tier, a letter stays on that side of the break's spaces
     ("יום הולדת שמח שרה", 1, 1, 1.0, "ים הולדת ושמח שרה"),
     ("Hi ", 0, 0, 1.0, "i H"),
   )
-  var scene = served(text)
+  var scene = served(text, :narrow)
   dish = dishes_under(scene.plate)[tier]
-  pluck(edit scene, at)
+  take_hold(edit scene, top_of(scene, at), out)
+  expect is_carrying(scene)
   let_go_at(edit scene, Vector { x: dish.middle + side * (dish.reach - 5.0), y: dish.floor - 40.0 })
   expect scene.plate.row.text() == wanted
 }
 
 test "each tier takes a letter that's on it or low over it, and anywhere else loses it" {
   set_time_limit(120s)
-  var held = served("Happy birthday, Josephine!")
+  var held = served("Happy birthday, Josephine!", :narrow)
   dishes = dishes_under(held.plate)[..3].map(dish => dish)
 
   // An a is too short to widen the reach of its own tier.
-  pluck(edit held, 12)
+  take_hold(edit held, top_of(held, 12), out)
+  expect is_carrying(held)
   for x in List.filled_by(31, step => dishes[0].middle + F64(step - 15) * 41.0) {
     for y in List.filled_by(100, step => F64(step) * 10.0 - 204.5) {
       var taker: Int? = none
@@ -75,13 +58,14 @@ test "each tier takes a letter that's on it or low over it, and anywhere else lo
 }
 
 test "only the tier that would take a letter parts for it" {
-  var scene = served("Happy birthday, Josephine!")
+  var scene = served("Happy birthday, Josephine!", :narrow)
   middle = dishes_under(scene.plate)[0].middle
-  pluck(edit scene, 0)
+  take_hold(edit scene, top_of(scene, 0), out)
+  expect is_carrying(scene)
   scene.apply(:frame(4 * steps_per_second))
   before = scene.plate.row.letters.map(letter => letter.body.origin.x)
   tier = each(0..3)
-  scene.apply(:drag(Vector { x: middle, y: F64(tier) * 305.0 - 60.0 }))
+  drag_to(edit scene, Vector { x: middle, y: F64(tier) * 305.0 - 60.0 })
   scene.apply(:frame(4 * steps_per_second))
   for at, letter in scene.plate.row.letters {
     if letter.symbol == " " { continue }
@@ -93,12 +77,10 @@ test "only the tier that would take a letter parts for it" {
 }
 
 test "where two tiers could take a letter the nearer does, unless it was taken from there" {
-  var scene = served("Wonderfully Åsa")
+  var scene = served("Wonderfully Åsa", :narrow)
   start = top_of(scene, 12) - Vector { y: 45.0 }
-  dishes = dishes_under(scene.plate)
-  expect dishes[0].has(start)
-  scene.apply(:grab(start, 50.0, dishes))
-  scene.apply(:drag(Vector { y: -600.0 }))
+  expect dishes_under(scene.plate)[0].has(start)
+  take_hold(edit scene, start, out)
   (offset, upper) = each((Vector {}, 11), (Vector { x: 40.0 }, 12), (Vector { y: 50.0 }, 11))
   let_go_at(edit scene, start + offset)
   expect symbols_of(scene.plate.row.text()).find(" ") == upper
@@ -107,12 +89,11 @@ test "where two tiers could take a letter the nearer does, unless it was taken f
 
 test "on a stand, any letter that's let go where it was taken from changes nothing" {
   set_time_limit(120s)
-  start = served(each("I Wam a Wonderful Ǻ LIGHT W i", "אב גדהוזחטיכלמנ ס W עפ צקרשת"))
+  start = served(each("I Wam a Wonderful Ǻ LIGHT W i", "אב גדהוזחטיכלמנ ס W עפ צקרשת"), :narrow)
   for letter in start.plate.row.letters {
     for point in letter.body.positions() {
       var scene = copy start
-      scene.apply(:grab(point, 50.0, dishes_under(start.plate)))
-      scene.apply(:drag(Vector { y: -600.0 }))
+      take_hold(edit scene, point, out)
       let_go_at(edit scene, point)
       expect scene.plate.row.letters == start.plate.row.letters
       expect scene.plate.tiers == start.plate.tiers
@@ -121,29 +102,30 @@ test "on a stand, any letter that's let go where it was taken from changes nothi
 }
 
 test "a resize waits until a held letter is let go or interrupted" {
-  var scene = served("Happy birthday, Josephine!")
+  var scene = served("Happy birthday, Josephine!", :narrow)
   (distance, held) =
     each((30.0, "Happy/birthday,/Josephine!"), (600.0, "Happy/irthday,/Josephine!"))
   top = top_of(scene, 6)
-  scene.apply(:grab(top, 50.0, dishes_under(scene.plate)))
+  take_hold(edit scene, top)
   scene.apply(:resize(:wide))
-  scene.apply(:drag(top - Vector { y: distance }))
+  drag_to(edit scene, top - Vector { y: distance })
   scene.apply(:frame(100))
-  scene.apply(:typing(scene.plate.row.text(), 0))
+  type_text(edit scene, scene.plate.row.text())
   expect tiers_of(scene.plate) == held
-  scene.apply(:drag(top))
+  drag_to(edit scene, top)
   scene.apply(if each(true, false) { :let_go } else { :interruption })
   expect tiers_of(scene.plate) == "Happy birthday, Josephine!"
 }
 
 test "an edit works out the breaks at once, and they then stay until the letter is let go" {
-  var scene = served("Yummy dessert for you")
+  var scene = served("Yummy dessert for you", :narrow)
   dish = dishes_under(scene.plate)[2]
-  pluck(edit scene, 8)
-  scene.apply(:typing("Yummy desert for you!", 0))
+  take_hold(edit scene, top_of(scene, 8), out)
+  expect is_carrying(scene)
+  type_text(edit scene, "Yummy desert for you!")
   expect tiers_of(scene.plate) == "Yummy desert/for you!"
-  scene.apply(:typing("Yummy desert for you, Josie and Sam", 0))
-  scene.apply(:typing("Yummy desert for you, and Sam", 0))
+  type_text(edit scene, "Yummy desert for you, Josie and Sam")
+  type_text(edit scene, "Yummy desert for you, and Sam")
   scene.apply(:resize(:wide))
   expect tiers_of(scene.plate) == "Yummy desert/for you, and/Sam"
   let_go_at(edit scene, Vector { x: dish.middle + dish.reach - 5.0, y: 570.0 })
@@ -151,12 +133,11 @@ test "an edit works out the breaks at once, and they then stay until the letter 
 }
 
 test "a letter on any tier can be poked, stretched and jiggled, and recovers" {
-  var scene = served("Happy birthday, Josephine!")
+  var scene = served("Happy birthday, Josephine!", :narrow)
   at = each(0, 6, 16)
   top = top_of(scene, at)
   for (pull, steps) in [(0.0, 20), (100.0, 0)] {
-    scene.apply(:grab(top, 50.0, dishes_under(scene.plate)))
-    scene.apply(:drag(top - Vector { y: pull }))
+    take_hold(edit scene, top, Vector { y: -pull })
     scene.apply(:frame(steps_per_second))
     expect top_of(scene, at).y.is_near(top.y - pull, 2.0)
     scene.apply(:let_go)

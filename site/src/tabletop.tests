@@ -1,10 +1,12 @@
 import random
 import unicode
 import ./body { Body }
-import ./glyph { Glyph, symbols_of, thickness }
+import ./glyph { Glyph, thickness }
+import ./samples { accented, every_shape, expect_in_reading_order, seen_from_right }
+import ./tabletop_steps {
+  drag_to, is_carrying, let_go_at, out, place_of, served, settle, take_hold, type_text,
+}
 import ./tiers { Tiers }
-import ./row { Letter, max_letters }
-import ./samples { accented, dishes_under, every_shape, expect_in_reading_order, seen_from_right }
 
 const special_words: List<Text> = [
   " ice ", " air ", " dry ", " melt ", "(cold)", "1light2", "-sand,", "/honey!",
@@ -51,12 +53,11 @@ fn Tabletop.aimed_at(self, aim: Aim) -> Vector? {
   if beads.is_empty() { none } else { beads[Int(aim.bead) % beads.size] }
 }
 
-// Returns false if there's no letter there to hold.
-fn Tabletop.take_hold(edit self, aim: Aim, pull: Vector) -> Bool {
+// Pulls a letter, and resizes the window under it. Returns false if there's no letter there.
+fn Tabletop.pull_through_resize(edit self, aim: Aim, pull: Vector) -> Bool {
   point = @aimed_at(aim) else return false
   (before, width) = (copy @plate, @plate.width)
-  @apply(:grab(point, 50.0, dishes_under(@plate)))
-  @apply(:drag(point + pull))
+  take_hold(edit self, point, pull)
 
   // Neither that nor a resize moves any other letter to another tier.
   @apply(:resize(if width == :wide { :narrow } else { :wide }))
@@ -69,9 +70,6 @@ fn Tabletop.take_hold(edit self, aim: Aim, pull: Vector) -> Bool {
   @apply(:resize(width))
   true
 }
-
-// A pull that takes a letter on any tier well above the stand.
-const out = Vector { y: -2400.0 }
 
 // A point just before this letter, and the position that it stands for. There's none inside a break
 // or after the last letter, so there it's the end of the tier.
@@ -95,48 +93,41 @@ fn Tabletop.opening_before(self, at: Int) -> (Vector, Int) {
 // Makes the move on the plate, and does what it should do to `model`, which is just the text.
 fn Tabletop.play(edit self, move: Move, edit model: List<Text>) {
   match move {
-    :poke(aim) => _ = @take_hold(aim, Vector {})
-    :stretch(aim, x, y) => _ = @take_hold(aim, Vector { x: F64(x), y: F64(y) }.limited_to(109.0))
-    :throw_away(aim) => if @take_hold(aim, out) {
+    :poke(aim) => _ = @pull_through_resize(aim, Vector {})
+    :stretch(aim, x, y) =>
+      _ = @pull_through_resize(aim, Vector { x: F64(x), y: F64(y) }.limited_to(109.0))
+    :throw_away(aim) => if @pull_through_resize(aim, out) {
       // The letter catches up with the hand, or a cloud would be hurled too high to fall back in
       // time.
       @apply(:frame(120))
       _ = model.remove(aim.letter)
     }
-    :set_down(aim, before) => if @aimed_at(aim) is some(taken) and @take_hold(aim, out) {
+    :set_down(aim, before) => if @aimed_at(aim) is some(taken) and @pull_through_resize(aim, out) {
       (point, to) = @opening_before(before)
-      @apply(:drag(point))
+      drag_to(edit self, point)
       @apply(:frame(40))
       is_put_back = max((taken.x - point.x).abs(), (taken.y - point.y).abs()) < 27.0
       symbol = model.remove(aim.letter)
       model.insert(if is_put_back { aim.letter } else { to }, symbol)
     }
     :interrupted(aim, x, y) => {
-      _ = @take_hold(aim, Vector { x: F64(x) * 8.0, y: F64(y) * 4.0 })
+      _ = @pull_through_resize(aim, Vector { x: F64(x) * 8.0, y: F64(y) * 4.0 })
       @apply(:interruption)
     }
     :type_over(place, seed) => {
       (from, to) = (min(place, model.size), min(place + 6, model.size))
       model = model[..from] + drawn_text(seed, max_letters - model.size + to - from) + model[to..]
-      @apply(:typing(model.join(""), 0))
+      type_text(edit self, model.join(""))
     }
     :turn_round => {
       model[0] = if heading(model) > 0.0 { "ש" } else { "W" }
-      @apply(:typing(model.join(""), model.size - 1))
+      type_text(edit self, model.join(""), model.size - 1)
     }
     :resize(width) => @apply(:resize(width))
     :jiggle => @apply(:jiggle)
   }
 
   @apply(:let_go)
-}
-
-fn Tabletop.settle(edit self) {
-  for _ in 0..15 * 20 {
-    if not @plate.is_still() { @apply(:frame(steps_per_second / 20)) }
-  }
-
-  expect @plate.is_still()
 }
 
 // The same letters, stood in their seats fresh from the mold.
@@ -149,12 +140,8 @@ fn Tabletop.untouched(self) -> Tabletop {
     scene.plate.insert(at, letter)
   }
 
-  scene.settle()
+  settle(edit scene)
   scene
-}
-
-fn Tabletop.beads_from_seat(self, letter: Letter) -> List<Vector> {
-  letter.body.positions().map(bead => bead - @plate.seating.seat_of(letter).point())
 }
 
 test "a full row of any text follows its gestures, and comes to rest in order and in shape" (
@@ -171,7 +158,7 @@ test "a full row of any text follows its gestures, and comes to rest in order an
     expect scene.plate.tiers == Tiers(model, scene.plate.width)
   }
 
-  scene.settle()
+  settle(edit scene)
   expect_in_reading_order(scene.plate, heading(model))
   for letter in scene.plate.row.letters {
     seen = if heading(model) > 0.0 { letter.symbol } else { seen_from_right(letter.symbol) }
@@ -181,9 +168,8 @@ test "a full row of any text follows its gestures, and comes to rest in order an
 
   fresh = scene.untouched()
   for at, letter in scene.plate.row.letters {
-    wanted = fresh.beads_from_seat(fresh.plate.row.letters[at])
-    for bead, place in scene.beads_from_seat(letter) {
-      expect (place - wanted[bead]).length() < 2.0
+    for bead in 0..letter.body.beads.size {
+      expect (place_of(scene, at, bead) - place_of(fresh, at, bead)).length() < 2.0
     }
   }
 }
@@ -192,13 +178,12 @@ test "a full row of any one material turns round, with every letter kept" {
   set_time_limit(120s)
   word = each("م", "W", " ice", " air", " dry", " melt", " dough")
   rest = unicode.first_graphemes(word.repeat(max_letters), max_letters - 1)
-  var scene = Tabletop("H{rest}")
-  scene.settle()
+  var scene = served("H{rest}")
   for first in ["ש", "H"] {
     before = copy scene.plate.row.letters
-    scene.apply(:typing("{first}{rest}", max_letters - 1))
+    type_text(edit scene, "{first}{rest}", max_letters - 1)
     expect scene.plate.row.letters[1..] == before[1..]
-    scene.settle()
+    settle(edit scene)
     expect_in_reading_order(scene.plate, heading([first]))
   }
 }
@@ -216,11 +201,9 @@ test "a letter that's let go where it was taken from goes back to its old place"
   for letter in start.plate.row.letters {
     for point in letter.body.positions() {
       var scene = copy start
-      scene.apply(:grab(point, 50.0, dishes_under(start.plate)))
-      scene.apply(:drag(point + Vector { y: -600.0 }))
-      expect scene.hand is :carrying(_, _, _)
-      scene.apply(:drag(point))
-      scene.apply(:let_go)
+      take_hold(edit scene, point, Vector { y: -600.0 })
+      expect is_carrying(scene)
+      let_go_at(edit scene, point)
       expect scene.plate.row.letters == start.plate.row.letters
     }
   }
@@ -229,8 +212,7 @@ test "a letter that's let go where it was taken from goes back to its old place"
 test "each letter of a full row can be taken, and set down at either end" {
   set_time_limit(120s)
   start = symbols_of("{each("a", "ש")}bcdefghijklmnopqrstuvwxyz.'🎂7ABCDEFGHIJKLMNOPQRSTUVWXYZ#%@ß")
-  var landed = Tabletop(start.join(""))
-  landed.settle()
+  landed = served(start.join(""))
   for at in 0..max_letters {
     for before in [0, max_letters - 1] {
       var scene = copy landed, model = copy start
@@ -242,11 +224,10 @@ test "each letter of a full row can be taken, and set down at either end" {
 
 test "letters that a gesture brings together aren't disturbed by typing elsewhere" {
   // With the म at the end, the box joins it to the त् as one character.
-  var model = symbols_of("मजगत्"), scene = Tabletop("मजगत्")
-  scene.settle()
+  var model = symbols_of("मजगत्"), scene = served("मजगत्")
   scene.play(:set_down(Aim { letter: 0, bead: 0 }, before: 3), edit model)
   before = copy scene.plate.row.letters
-  scene.apply(:typing("जगत्म!", 0))
+  type_text(edit scene, "जगत्म!")
   expect scene.plate.row.letters[..before.size].map(it => it.id) == before.map(it => it.id)
 }
 
@@ -278,18 +259,18 @@ test "the row's letters are the box's characters, even those that join when they
       caret,
       List.filled_by(max_letters, _ => joiners[dice.below(joiners.size)]).join(""),
     )
-    scene.apply(:typing(symbols.join(""), symbols.size - caret - 1))
+    type_text(edit scene, symbols.join(""), symbols.size - caret - 1)
     expect scene.plate.row.symbols() == symbols_of(scene.plate.row.text())
 
     var model = scene.plate.row.symbols()
     scene.apply(:frame(10))
     held = Aim { ..aim, letter: aim.letter % model.size }
-    _ = scene.take_hold(held, Vector { y: -6000.0 })
+    _ = scene.pull_through_resize(held, Vector { y: -6000.0 })
     _ = model.remove(held.letter)
     expect scene.plate.row.symbols() == symbols_of(model.join(""))
 
     if is_kept {
-      scene.apply(:drag(Vector { x: scene.plate.seating.lines[0].left + F64(place) * 100.0 }))
+      drag_to(edit scene, Vector { x: scene.plate.seating.lines[0].left + F64(place) * 100.0 })
     }
 
     scene.apply(:let_go)
@@ -307,8 +288,8 @@ test "an interrupted letter goes back to its old place, and every letter keeps i
   var scene = Tabletop(drawn_text(seed, max_letters).join(""))
   scene.apply(:frame(10))
   ids = scene.plate.row.letters.map(letter => letter.id)
-  if not scene.take_hold(aim, out) { return }
-  scene.apply(:drag(Vector { x: F64(x) * 16.0, y: F64(y) * 4.0 }))
+  if not scene.pull_through_resize(aim, out) { return }
+  drag_to(edit scene, Vector { x: F64(x) * 16.0, y: F64(y) * 4.0 })
   scene.apply(:frame(40))
   :carrying(letter, _, _) = copy scene.hand else panic("the letter didn't come out")
   rest = copy scene.plate.row.letters
@@ -326,10 +307,9 @@ test "an interruption or a putting back parts any characters that the pluck join
   start = Tabletop(List.filled_by(2 * max_letters, _ => joiners[dice.below(joiners.size)]).join(""))
   for at, letter in start.plate.row.letters {
     var scene = copy start
-    scene.apply(:grab(letter.body.position(0), 50.0, dishes_under(start.plate)))
-    scene.apply(:drag(Vector { y: -6000.0 }))
+    take_hold(edit scene, letter.body.position(0), Vector { y: -6000.0 })
     expect scene.plate.row.index_of(letter.id) is none
-    if not is_interrupted { scene.apply(:drag(letter.body.position(0))) }
+    if not is_interrupted { drag_to(edit scene, letter.body.position(0)) }
     scene.apply(if is_interrupted { :interruption } else { :let_go })
     expect scene.plate.row.symbols() == start.plate.row.symbols()
     expect scene.plate.row.letters[at] == letter
@@ -341,8 +321,8 @@ test "an interruption or a putting back parts any characters that the pluck join
 test "parting the halves of a flag keeps the letter that went back between them" {
   var scene = Tabletop("🇺x🇸🇺")
   x = copy scene.plate.row.letters[1]
-  scene.apply(:grab(x.body.position(0), 50.0, dishes_under(scene.plate)))
-  for pull in [out, Vector {}] { scene.apply(:drag(x.body.position(0) + pull)) }
+  take_hold(edit scene, x.body.position(0), out)
+  drag_to(edit scene, x.body.position(0))
   scene.apply(if each(true, false) { :let_go } else { :interruption })
   expect scene.plate.row.symbols() == ["🇺", "x", "🇸🇺"] and scene.plate.row.letters[1] == x
 }
