@@ -1,5 +1,5 @@
 import test_tabs { css, open_tab, role, wait }
-import ./page_steps { drawn_extent, drawn_points, expect_words, replace_words }
+import ./helpers/page_steps { drawn_extent, drawn_points, expect_words, replace_words }
 
 with test_tabs
 

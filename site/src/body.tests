@@ -1,5 +1,5 @@
 import ./glyph { symbols_of }
-import ./samples { accented, dough_letters, every_shape }
+import ./helpers/samples { accented, dough_letters, every_shape }
 
 fn molded(symbol: Str, material: Material) -> Body {
   Body { ..Body(Glyph(symbol), Vector {}), material, feel: feel_of(material) }

@@ -1,5 +1,5 @@
 import ./glyph { Glyph, symbols_of }
-import ./samples { accented, every_shape, run, settled }
+import ./helpers/samples { accented, every_shape, run, settled }
 
 test "the dish stays under two letters that are left far apart" {
   var plate = settled("Happy birthday, dear Grandma!"), camera = Camera.framing(plate)

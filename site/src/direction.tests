@@ -1,5 +1,5 @@
 import test_tabs { BrowserTab, css, open_tab, wait }
-import ./page_steps {
+import ./helpers/page_steps {
   drawn_extent, drawn_points, expect_words, open_settled, pull_up, replace_words, stage, symbol_at,
 }
 

@@ -1,21 +1,12 @@
 // Dough as the page shows it, in a window 1280 by 800.
 import test_tabs { BrowserTab, css, open_tab, wait }
-import ./page_steps {
-  drawn_floors, drawn_points, drawn_tiers, drawn_top, expect_words, open_settled, pull_up,
-  replace_words,
+import ./helpers/page_steps {
+  drawn_floors, drawn_points, drawn_tiers, drawn_top, expect_words, initials_of_materials,
+  open_settled, pull_up, replace_words,
 }
 import ./vector { Vector }
 
 with test_tabs
-
-fn initials_of_materials(tab: BrowserTab) -> Text {
-  List
-    .filled_by(tab.count(css(".served > .letter")), at => {
-      material = tab.attribute(css(".served > :nth-child({at + 1})"), "data-material") else ""
-      Text(material.first_bytes(1))
-    })
-    .join("")
-}
 
 test "the cookie of Smart cookie! is floury dough, and so is KNEAD, but not cookies" {
   tab = open_tab("/")

@@ -1,4 +1,4 @@
-import ./samples { every_symbol }
+import ./helpers/samples { every_symbol }
 
 fn is_in_one_piece(glyph: Glyph) -> Bool {
   var reached = Set.of([0])

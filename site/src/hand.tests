@@ -1,9 +1,9 @@
-import ./samples { dishes_under }
-import ./springs { steps_per_second }
-import ./tabletop { Tabletop }
-import ./tabletop_steps {
+import ./helpers/samples { dishes_under }
+import ./helpers/tabletop_steps {
   drag_to, is_carrying, let_go_at, served, settle, take_hold, top_of, type_text,
 }
+import ./springs { steps_per_second }
+import ./tabletop { Tabletop }
 
 test "a gentle pull stretches a letter while its feet stick, and it springs back" {
   var scene = served("jam")

@@ -1,31 +1,9 @@
 import random
 import test_tabs { BrowserTab, css, open_tab, wait }
-import ./page_steps { drawn_points, drawn_top, expect_words, open_settled, pull_up, stage }
-import ./vector { Vector }
+import ./helpers/page_steps { drawn_points, drawn_top, expect_words, open_settled, pull_up, stage }
+import ./helpers/undo_trail { Control, Trail }
 
 with test_tabs
-
-type Control = keys | menu | hand
-
-// The texts that Undo should go back through. A step lasts for as long as it has the same cause.
-type Trail { texts: List<Text>, cause: Control? = none }
-
-fn Trail.note(edit self, cause: Control, tab: BrowserTab) {
-  now = tab.value("Your words")
-  if @texts.last() == now { return }
-  if @cause == cause and cause != :menu { _ = @texts.pop() }
-  if @texts.last() != now { @texts.push(now) }
-  @cause = cause
-}
-
-fn Trail.retrace(self, tab: BrowserTab) {
-  for earlier in reverse @texts[..@texts.size - 1] {
-    tab.click("Undo")
-    expect_words(tab, earlier)
-  }
-
-  expect tab.is_disabled("Undo")
-}
 
 test "however keys, dishes and gestures overlap, Undo retraces them to the first greeting" {
   set_time_limit(5m)

@@ -1,12 +1,12 @@
 // Gestures and edits on dough, without a browser.
 import random
 import ./glyph { symbols_of, thickness }
-import ./samples { expect_in_reading_order }
-import ./springs { steps_per_second }
-import ./tabletop { Tabletop }
-import ./tabletop_steps {
+import ./helpers/samples { expect_in_reading_order }
+import ./helpers/tabletop_steps {
   bead_of, drag_to, is_carrying, place_of, served, settle, take_hold, type_text,
 }
+import ./springs { steps_per_second }
+import ./tabletop { Tabletop }
 import ./vector { Vector }
 
 // Pulls a bead for half a second, and then waits for the letters to rest.

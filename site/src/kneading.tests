@@ -1,5 +1,5 @@
 import ./glyph { symbols_of }
-import ./samples { dough_letters }
+import ./helpers/samples { dough_letters }
 
 fn marks_after(symbol: Str, place: Vector, pulls: [Vector]) -> List<Vector> {
   mold = Glyph(symbol)

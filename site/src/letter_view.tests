@@ -1,9 +1,9 @@
 import test_tabs { BrowserTab, css, open_tab, wait }
 import ./glyph { Glyph, symbols_of }
-import ./page_steps {
+import ./helpers/page_steps {
   drawn_extent, drawn_points, drawn_top, expect_words, open_settled, pull_up, replace_words,
 }
-import ./samples { every_shape }
+import ./helpers/samples { every_shape }
 
 with test_tabs
 

@@ -1,8 +1,10 @@
 // Which way a bracket faces on the plate.
 import test_tabs { BrowserTab, css, open_tab, wait }
 import ./glyph { symbols_of }
-import ./page_steps { drawn_extent, drawn_points, expect_words, open_settled, replace_words }
-import ./samples { every_shape, seen_from_right }
+import ./helpers/page_steps {
+  drawn_extent, drawn_points, expect_words, open_settled, replace_words,
+}
+import ./helpers/samples { every_shape, seen_from_right }
 import ./vector { Vector }
 
 with test_tabs

@@ -1,19 +1,7 @@
 import unicode
-import ./glyph { thickness }
-import ./samples {
-  accented, every_shape, every_symbol, expect_in_reading_order, run, seen_from_right, settled,
-}
-
-fn origins(plate: Plate) -> List<F64> { plate.row.letters.map(letter => letter.body.origin.x) }
-
-// The narrowest gap between a letter and the next, which is negative if they press on each other.
-fn gap_after(plate: Plate, at: Int) -> F64 {
-  var nearest = F64.infinity()
-  for a in plate.row.letters[at].body.positions() {
-    for b in plate.row.letters[at + 1].body.positions() { nearest = min(nearest, (a - b).length()) }
-  }
-
-  nearest - thickness
+import ./helpers/samples {
+  accented, every_shape, every_symbol, expect_in_reading_order, gap_after, origins, run,
+  seen_from_right, settled,
 }
 
 test "new letters start above the plate, and come to rest in reading order" {

@@ -1,7 +1,7 @@
 // A press that hardly moves. Its travel is in the window's pixels, so these run in Chromium.
 import random
 import test_tabs { BrowserTab, css, wait }
-import ./page_steps { drawn_top, expect_words, open_settled, pixel_of }
+import ./helpers/page_steps { drawn_top, expect_words, open_settled, pixel_of }
 import ./vector { Vector }
 
 with test_tabs

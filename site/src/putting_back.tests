@@ -1,6 +1,6 @@
 // A letter that's lifted out and let go where it was taken from, in a window 1280 by 800.
 import test_tabs { BrowserTab, css, wait }
-import ./page_steps { drawn_extent, drawn_top, expect_words, open_settled, pull_up, stage }
+import ./helpers/page_steps { drawn_extent, drawn_top, expect_words, open_settled, pull_up, stage }
 
 with test_tabs
 

@@ -1,10 +1,10 @@
 // Gestures on a stand of several tiers, without a browser.
 import ./glyph { symbols_of }
-import ./samples { dishes_under, tiers_of }
-import ./springs { steps_per_second }
-import ./tabletop_steps {
+import ./helpers/samples { dishes_under, tiers_of }
+import ./helpers/tabletop_steps {
   drag_to, is_carrying, let_go_at, out, served, take_hold, top_of, type_text,
 }
+import ./springs { steps_per_second }
 import ./vector { Vector }
 
 test "at either end of a tier, a letter stays on that side of the break's spaces" {

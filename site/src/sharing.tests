@@ -1,5 +1,5 @@
 import test_tabs { css, open_tab, wait }
-import ./page_steps { expect_words, replace_words }
+import ./helpers/page_steps { expect_words, replace_words }
 
 with test_tabs
 

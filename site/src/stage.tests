@@ -1,7 +1,7 @@
 // These need layout, so they run in Chromium, which can be slow to start.
 import test_tabs { BrowserTab, becomes_true, css, open_tab, wait }
 import ./glyph { thickness }
-import ./page_steps {
+import ./helpers/page_steps {
   drawn_extent, drawn_top, expect_words, open_settled, point_under, pull_up, stage,
 }
 import ./vector { Vector }

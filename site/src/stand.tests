@@ -1,34 +1,24 @@
 // The stand as a phone shows it. Most of these need layout, so they run in Chromium.
 import test_tabs { BrowserTab, css, open_tab, role, wait }
-import ./page_steps {
-  drawn_floors, drawn_points, drawn_tiers, drawn_top, expect_words, open_settled, phone, pull_up,
-  stage, view_box,
+import ./helpers/page_steps {
+  drawn_floors, drawn_points, drawn_tiers, drawn_top, end_of_dish, expect_stand_in_clear,
+  expect_words, open_settled, phone, pull_up, set_down, stage,
 }
+import ./helpers/samples { birthday }
 import ./vector { Vector }
 
 with test_tabs
-
-const greeting = "Happy birthday, Josephine!"
 
 // This is between the middles of its strokes, so it looks taller still.
 fn height_of_first(tab: BrowserTab) -> F64 {
   tab.bounding_box(css(".served > :first-child .rim")).height
 }
 
-fn expect_stand_in_clear(tab: BrowserTab, width: Int) {
-  (caption, words) = (tab.bounding_box(css("header p")), tab.bounding_box("Your words"))
-  for part in [".stand", ".served", ".dish-shadow"] {
-    box = tab.bounding_box(css(part))
-    expect box.y > caption.y + caption.height and box.y + box.height < words.y
-    expect box.x > 0.0 and box.x + box.width < F64(width)
-  }
-}
-
 test "a phone serves three tiers of big letters, which come to one dish at 600 pixels" {
   set_time_limit(120s)
-  tab = open_settled(greeting, phone)
+  tab = open_settled(birthday, phone)
   expect drawn_tiers(tab) == "Happy/birthday,/Josephine!" and height_of_first(tab) >= 40.0
-  expect tab.is_visible(role(:img, "“{greeting}” in pudding, on a cake stand"))
+  expect tab.is_visible(role(:img, "“{birthday}” in pudding, on a cake stand"))
   expect_stand_in_clear(tab, 390)
   tab.resize(599, 800)
   wait(2s)
@@ -41,7 +31,7 @@ test "a phone serves three tiers of big letters, which come to one dish at 600 p
   expect (drawn_points(tab, 25)[0] - before[0]).length() < 60.0
   wait(8s)
   expect drawn_tiers(tab) == "Happybirthday,Josephine!" and tab.count(css(".post")) == 0
-  expect_words(tab, greeting)
+  expect_words(tab, birthday)
   expect tab.is_disabled("Undo") and tab.count(css(".leftovers .letter")) == 0
 }
 
@@ -79,47 +69,33 @@ test "the tallest letter on the top tier is clear of a caption of two lines" {
   expect_stand_in_clear(tab, 500)
 }
 
-// Just inside the left (-1) or right (1) end of a tier's dish as the browser draws it.
-fn end_of_dish(tab: BrowserTab, tier: Int, side: F64) -> Vector {
-  floors = drawn_floors(tab)
-  dish = css(".stand > :nth-child({floors.size - tier}) .dish")
-  reach = (tab.attribute(dish, "rx") else "").to_float() else panic("the dish has no width")
-  Vector { x: view_box(tab).middle.x + side * (reach - 10.0), y: floors[tier] + 18.0 }
-}
-
-fn set_down(tab: BrowserTab, point: Vector) {
-  tab.point_at(stage(), point.x, point.y)
-  wait(300ms)
-  tab.pointer_up()
-}
-
 test "a p from Happy goes to either end of the second tier, and one Undo takes it back" {
   set_time_limit(120s)
   (side, text, tiers) = each(
     (1.0, "Hapy birthday,p Josephine!", "Hapy/birthday,p/Josephine!"),
     (-1.0, "Hapy pbirthday, Josephine!", "Hapy/pbirthday,/Josephine!"),
   )
-  tab = open_settled(greeting, phone)
+  tab = open_settled(birthday, phone)
   pull_up(tab, 2, 200.0)
   set_down(tab, end_of_dish(tab, 1, side))
   expect_words(tab, text)
   wait(3s)
   expect drawn_tiers(tab) == tiers
   tab.click("Undo")
-  expect_words(tab, greeting)
+  expect_words(tab, birthday)
   expect tab.is_disabled("Undo")
 }
 
 test "a touch that's canceled over the third tier puts its letter back on the first" {
   set_time_limit(120s)
-  tab = open_settled(greeting, phone)
+  tab = open_settled(birthday, phone)
   p = drawn_top(tab, 2)
   tab.finger_down(stage(), p.x, p.y)
   tab.finger_move(stage(), p.x, drawn_floors(tab)[2] - 60.0)
   wait(500ms)
   expect_words(tab, "Hapy birthday, Josephine!")
   tab.cancel_touch()
-  expect_words(tab, greeting)
+  expect_words(tab, birthday)
   wait(4s)
   expect drawn_tiers(tab) == "Happy/birthday,/Josephine!" and tab.is_disabled("Undo")
 }
@@ -184,7 +160,7 @@ test "each Hebrew tier runs from the right, and its left end is its last place" 
 
 test "a window that's widened under a held letter keeps its tiers until that's let go" {
   set_time_limit(120s)
-  tab = open_settled(greeting, phone)
+  tab = open_settled(birthday, phone)
   pull_up(tab, 0, 200.0)
   tab.resize(900, 800)
   wait(2s)
@@ -193,7 +169,7 @@ test "a window that's widened under a held letter keeps its tiers until that's l
   wait(8s)
   expect drawn_tiers(tab) == "appybirthday,Josephine!H"
   tab.click("Undo")
-  expect_words(tab, greeting)
+  expect_words(tab, birthday)
   expect tab.is_disabled("Undo")
 }
 

@@ -1,19 +1,9 @@
 import random
+import ./helpers/samples {
+  as_seen, expect_in_reading_order, run, settled, tiers_of, visible_letters,
+}
 import ./plate { Plate }
 import ./row { Letter }
-import ./samples { expect_in_reading_order, run, settled, tiers_of }
-
-fn seen(plate: Plate) -> List<Letter> { plate.row.letters.filter(letter => letter.symbol != " ") }
-
-// Reads the stand by where its letters are, from the top down and from the left.
-fn as_seen(plate: Plate) -> Text {
-  tiers = plate.tiers.floors.map(floor => {
-    letters = seen(plate).filter(letter => letter.body.origin.y.is_near(floor - 20.0, 45.0))
-    letters.sorted_by(letter => letter.body.origin.x).map(letter => letter.symbol).join("")
-  })
-
-  tiers.join("/")
-}
 
 fn bends(letter: Letter) -> List<F64> {
   letter.body.beads.flat_map(bead => [bead.bend.x, bead.bend.y])
@@ -40,9 +30,11 @@ test "kept letters travel up and down in any material, without jumping" {
     expect kept.all(pair => plate.row.letters[pair.to] == before.letters[pair.from])
     expect kept.size >= 5
     for _ in 0..10 * 60 {
-      earlier = seen(plate).map(letter => letter.body.origin)
+      earlier = visible_letters(plate).map(letter => letter.body.origin)
       plate.advance(4)
-      for at, letter in seen(plate) { expect (letter.body.origin - earlier[at]).length() < 40.0 }
+      for at, letter in visible_letters(plate) {
+        expect (letter.body.origin - earlier[at]).length() < 40.0
+      }
     }
 
     expect plate.is_still() and as_seen(plate) == wanted
@@ -138,7 +130,7 @@ test "direction and materials go by the whole text" {
 
 test "a lost letter falls past the tiers below, and leaves them alone" {
   var plate = settled("W{"ww ".repeat(9)}", :narrow)
-  lowest = seen(plate)[9..].map(letter => letter.body.origin)
+  lowest = visible_letters(plate)[9..].map(letter => letter.body.origin)
   plate.discard(plate.pluck(4))
   var depth = 0.0
   while plate.leftovers.first() is some(lost) {
@@ -148,7 +140,9 @@ test "a lost letter falls past the tiers below, and leaves them alone" {
   }
 
   expect tiers_of(plate).split('/').list().size == 3 and depth > 610.0 + 690.0
-  for at, letter in seen(plate)[8..] { expect letter.body.origin.y.is_near(lowest[at].y, 0.1) }
+  for at, letter in visible_letters(plate)[8..] {
+    expect letter.body.origin.y.is_near(lowest[at].y, 0.1)
+  }
 }
 
 test "letters that are deleted with their tier fall as far as if it were still there" {

@@ -1,6 +1,6 @@
 import unicode
 import ./glyph { Glyph, symbols_of }
-import ./samples { accented, settled }
+import ./helpers/samples { accented, settled }
 import ./vector { Vector }
 
 const alphabet = "abcdefghijklmnopqrstuvwxyzABCDEFGHIJKLMNOPQRSTUVWXYZ"

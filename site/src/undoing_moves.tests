@@ -1,7 +1,9 @@
 // Undo, after a letter has been plucked and set down somewhere else.
 import test_tabs { BrowserTab, css, wait }
 import ./glyph { symbols_of }
-import ./page_steps { drawn_extent, drawn_points, expect_words, open_settled, pull_up, stage }
+import ./helpers/page_steps {
+  drawn_extent, drawn_points, expect_words, open_settled, pull_up, stage,
+}
 
 with test_tabs
 

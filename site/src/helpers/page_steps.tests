@@ -1,6 +1,6 @@
 // How the page's tests read its picture, and handle its letters.
-import test_tabs { BrowserTab, css, open_blank_tab, open_tab, wait }
-import ./vector { Vector }
+import test_tabs { BrowserTab, css, open_blank_tab, wait }
+import ../vector { Vector }
 
 fn letter_at(at: Int) -> Text { ".served > .letter:nth-child({at + 1})" }
 
@@ -125,4 +125,36 @@ pub fn drawn_tiers(tab: BrowserTab) -> Text {
   })
 
   tiers.join("/")
+}
+
+pub fn expect_stand_in_clear(tab: BrowserTab, width: Int) {
+  (caption, words) = (tab.bounding_box(css("header p")), tab.bounding_box("Your words"))
+  for part in [".stand", ".served", ".dish-shadow"] {
+    box = tab.bounding_box(css(part))
+    expect box.y > caption.y + caption.height and box.y + box.height < words.y
+    expect box.x > 0.0 and box.x + box.width < F64(width)
+  }
+}
+
+// Just inside the left (-1) or right (1) end of a tier's dish as the browser draws it.
+pub fn end_of_dish(tab: BrowserTab, tier: Int, side: F64) -> Vector {
+  floors = drawn_floors(tab)
+  dish = css(".stand > :nth-child({floors.size - tier}) .dish")
+  reach = (tab.attribute(dish, "rx") else "").to_float() else panic("the dish has no width")
+  Vector { x: view_box(tab).middle.x + side * (reach - 10.0), y: floors[tier] + 18.0 }
+}
+
+pub fn set_down(tab: BrowserTab, point: Vector) {
+  tab.point_at(stage(), point.x, point.y)
+  wait(300ms)
+  tab.pointer_up()
+}
+
+pub fn initials_of_materials(tab: BrowserTab) -> Text {
+  List
+    .filled_by(tab.count(css(".served > .letter")), at => {
+      material = tab.attribute(css(".served > :nth-child({at + 1})"), "data-material") else ""
+      Text(material.first_bytes(1))
+    })
+    .join("")
 }

@@ -1,11 +1,12 @@
 // What several files of tests share.
-import ./breaks { Width }
-import ./camera { Camera }
-import ./dish_shape { DishShape }
-import ./glyph { Glyph }
-import ./plate { Plate }
-import ./springs { step_seconds }
-import ./typeface
+import ../breaks { Width }
+import ../camera { Camera }
+import ../dish_shape { DishShape }
+import ../glyph { Glyph, thickness }
+import ../plate { Plate }
+import ../row { Letter }
+import ../springs { step_seconds }
+import ../typeface
 
 pub const every_symbol: Text =
   "abcdefghijklmnopqrstuvwxyzABCDEFGHIJKLMNOPQRSTUVWXYZ0123456789.,…:;!?'\"-+=()/<>&♥àéîñÜåčçÅůĵģ"
@@ -82,4 +83,33 @@ pub fn expect_in_reading_order(plate: Plate, heading: F64) {
   }
 
   for at in 1..places.size { expect places[at - 1] < places[at] }
+}
+
+pub const birthday = "Happy birthday, Josephine!"
+
+pub fn origins(plate: Plate) -> List<F64> { plate.row.letters.map(letter => letter.body.origin.x) }
+
+// The narrowest gap between a letter and the next, which is negative if they press on each other.
+pub fn gap_after(plate: Plate, at: Int) -> F64 {
+  var nearest = F64.infinity()
+  for a in plate.row.letters[at].body.positions() {
+    for b in plate.row.letters[at + 1].body.positions() { nearest = min(nearest, (a - b).length()) }
+  }
+
+  nearest - thickness
+}
+
+pub fn visible_letters(plate: Plate) -> List<Letter> {
+  plate.row.letters.filter(letter => letter.symbol != " ")
+}
+
+// Reads the stand by where its letters are, from the top down and from the left.
+pub fn as_seen(plate: Plate) -> Text {
+  tiers = plate.tiers.floors.map(floor => {
+    letters =
+      visible_letters(plate).filter(letter => letter.body.origin.y.is_near(floor - 20.0, 45.0))
+    letters.sorted_by(letter => letter.body.origin.x).map(letter => letter.symbol).join("")
+  })
+
+  tiers.join("/")
 }
