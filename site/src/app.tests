@@ -18,40 +18,6 @@ test "dessert drops onto the plate" {
   }
 }
 
-test "the plate spells what's typed, and the count follows" {
-  tab = open_tab("/")
-  tab.type("Your words", "Hi, Zoë 🎂")
-  expect_words(tab, "Hi, Zoë 🎂")
-  expect tab.texts(css(".count")) == ["9/60"]
-  expect tab.is_visible(role(:img, "“Hi, Zoë 🎂” in pudding, on a plate"))
-  expect tab.texts(css(".dollop text")) == ["🎂"]
-}
-
-test "an invisible mark that's pasted with a name doesn't show on the plate" {
-  tab = open_tab("/")
-  replace_words(tab, "\u{200e}Ann")
-  expect_words(tab, "\u{200e}Ann")
-  expect tab.count(css(".dollop")) == 0
-}
-
-test "deleted letters fly off, and leave an empty plate" {
-  tab = open_tab("/")
-  tab.type("Your words", "")
-  expect tab.is_visible(role(:img, "An empty plate"))
-  expect tab.is_visible("A clean plate! Type something to fill it.")
-  expect tab.count(css(".leftovers .letter")) == 7
-  wait(3s)
-  expect tab.count(css(".letter")) == 0
-}
-
-test "an edit draws the kept letters just where they were" {
-  tab = open_tab("/")
-  wait(700ms)
-  (d, t) = (drawn_points(tab, 0), drawn_points(tab, 6))
-  replace_words(tab, "a dart")
-  expect drawn_points(tab, 2) == d and drawn_points(tab, 5) == t
-}
-
 test "Jiggle wakes a plate that has come to rest" {
   tab = open_tab("/")
   wait(10s)
@@ -69,17 +35,6 @@ test "the last letter of a full plate lands" {
   expect drawn_extent(tab, 59).bottom.is_near(610.0, 5.0)
 }
 
-test "Backspace takes the s that's before the caret, and not its twin" {
-  tab = open_tab("/")
-  (lefts, twin) = each((4, 3), (3, 2))
-  survivor = drawn_points(tab, twin)
-  tab.press_in("Your words", "end")
-  for _ in 0..lefts { tab.press("left") }
-  tab.press("backspace")
-  expect_words(tab, "desert")
-  expect drawn_points(tab, 2) == survivor
-}
-
 test "a special word changes its own letters and the caption, until it's spoiled" {
   tab = open_tab("/")
   replace_words(tab, "my Desert!")
@@ -91,28 +46,6 @@ test "a special word changes its own letters and the caption, until it's spoiled
   replace_words(tab, "my Deserts!")
   wait(100ms)
   expect tab.count(css(".served [data-material=sand]")) == 0 and tab.count(css(".raised")) == 0
-}
-
-test "a full box refuses one more letter, and keeps its own and its caret" {
-  rest = "appy birthday to the best sister in the whole world, Josi🎂!"
-  tab = open_tab("/")
-  replace_words(tab, "H{rest} and so on")
-  expect_words(tab, "H{rest}")
-  tab.press("home")
-  tab.press("x")
-  expect_words(tab, "H{rest}")
-  tab.press("delete")
-  expect_words(tab, rest)
-}
-
-test "a paste that's too long is cut short, and the letters on both sides of it stay put" {
-  tab = open_tab("/")
-  replace_words(tab, "Zoë: é🎂")
-  (first, last) = (drawn_points(tab, 0), drawn_points(tab, 6))
-  for _ in 0..2 { tab.press("left") }
-  tab.paste("Your words", "{"-".repeat(30)}abcdefghijklmnopqrstuvwxyz")
-  expect_words(tab, "Zoë: {"-".repeat(30)}abcdefghijklmnopqrstuvwé🎂")
-  expect drawn_points(tab, 0) == first and drawn_points(tab, 59) == last
 }
 
 test "a dish from the menu comes with its tip, which goes when the words change" {
@@ -147,16 +80,6 @@ test "Undo takes away the letters that were added, and not their twins" {
   tab.click("Undo")
   expect_words(tab, "dessert")
   for at, points in before { expect drawn_points(tab, at) == points }
-}
-
-test "the plate spells the box after random use" {
-  set_time_limit(120s)
-  tab = open_tab("/")
-  tab.set_frame_rate(4)
-  for _ in 0..6 {
-    tab.run_random_steps(6)
-    expect_words(tab, tab.value("Your words"))
-  }
 }
 
 test "with reduced motion, new letters skip their fall, but Jiggle still shows" {

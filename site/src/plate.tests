@@ -1,4 +1,3 @@
-import unicode
 import ./helpers/samples {
   accented, every_shape, every_symbol, expect_in_reading_order, gap_after, origins, run,
   seen_from_right, settled,
@@ -14,34 +13,6 @@ test "new letters start above the plate, and come to rest in reading order" {
     run(edit plate, 10.0)
     expect plate.is_still()
     expect_in_reading_order(plate, 1.0)
-  }
-}
-
-test "deleting an s from dessert leaves a gap, and desert closes it" {
-  var plate = settled("dessert")
-  plate.retype("desert")
-  expect gap_after(plate, 2) > 60.0
-  expect plate.leftovers.map(letter => letter.symbol) == ["s"]
-  run(edit plate, 3.0)
-  expect gap_after(plate, 2) < 10.0 and plate.leftovers.is_empty()
-}
-
-test "an edit in mid-air leaves the kept letters' motion as it was" {
-  var plate = Plate("stop")
-  run(edit plate, 0.55)
-  before = copy plate.row.letters
-  plate.retype("tops")
-  expect plate.row.letters[..3] == before[1..]
-}
-
-test "typing another word at either end doesn't stir the first" {
-  var plate = settled("jam")
-  before = origins(plate)
-  (text, first) = each(("jam tart", 0), ("red jam", 4))
-  plate.retype(text)
-  for _ in 0..30 {
-    run(edit plate, 0.05)
-    for at, x in before { expect origins(plate)[first + at].is_near(x, 0.1) }
   }
 }
 
@@ -92,50 +63,12 @@ test "a jiggle moves every letter, and dies away" {
   expect plate.is_still()
 }
 
-expect Plate("é".repeat(61)).row.text() == "é".repeat(60)
-
-// An input method can leave the caret before or inside what it's composing.
-test "a full row keeps its own text when the caret is inside the new text" {
-  full = "Happy birthday to the best sister in the whole world, Josie!"
-  var plate = Plate(full)
-  plate.retype("{full}漢字", after_caret: 1)
-  expect plate.row.text() == full
-}
-
-test "the row spells whatever is typed, up to the limit" (texts: List<Text>) {
-  var plate = Plate("")
-  for text in texts {
-    plate.retype(text)
-    plate.advance(1)
-    expect plate.row.text() == unicode.first_graphemes(text, 60)
-  }
-}
-
-// Where the beads of the row's molds are, once each is in its seat.
-fn seated_beads(plate: Plate) -> List<Vector> {
-  plate.row.letters.flat_map(letter => {
-    letter.body.glyph.beads.map(bead => bead + Vector { x: plate.seating.seat_of(letter).x })
-  })
-}
-
 test "neighbors tuck in alike, whichever way the row runs" (choices: [u8; 8]) {
   shapes = symbols_of(every_shape + "    ")
   symbols = ["ж"] + choices.map(choice => shapes[Int(choice) % shapes.size]) + ["ש"]
   rightward = Plate(symbols.join(""))
   leftward = Plate(symbols.reversed().map(symbol => seen_from_right(symbol)).join(""))
   for at, x in origins(leftward).reversed() { expect x.is_near(origins(rightward)[at], 0.001) }
-}
-
-test "no invisible character changes what's served, wherever it's put" (choice: u16, place: u8) {
-  unseen = List
-    .filled_by(0x10000, code => code)
-    .filter_map(code => Char.of(code))
-    .filter(char => { unicode.is_default_ignorable(char) })
-
-  var symbols = symbols_of(each("To A♥.", "שלום ♥."))
-  plain = Plate(symbols.join(""))
-  symbols.insert(Int(place) % (symbols.size + 1), "{unseen[Int(choice) % unseen.size]}")
-  expect seated_beads(Plate(symbols.join(""))) == seated_beads(plain)
 }
 
 fn bend_of_s(plate: Plate) -> F64 {

@@ -195,9 +195,3 @@ test "sixty characters make five tiers on a phone, and three in a friend's wide 
   expect drawn_tiers(friend) == "Happybirthdaytothebest/sisterinthewholeworld,/Josie!"
   expect_stand_in_clear(friend, 1280)
 }
-
-test "the new shapes stand on three tiers, with no dollop" {
-  set_time_limit(120s)
-  tab = open_settled("Søren Łukasz Grüße #1 Æ æ Ø ł @ 9%", phone)
-  expect drawn_tiers(tab) == "SørenŁukasz/Grüße#1Ææ/Øł@9%" and tab.count(css(".dollop")) == 0
-}

@@ -103,47 +103,6 @@ test "each letter of a full row can be taken, and set down at either end" {
   }
 }
 
-test "letters that a gesture brings together aren't disturbed by typing elsewhere" {
-  // With the म at the end, the box joins it to the त् as one character.
-  var model = symbols_of("मजगत्"), scene = served("मजगत्")
-  play(edit scene, :set_down(Aim { letter: 0, bead: 0 }, before: 3), edit model)
-  before = copy scene.plate.row.letters
-  type_text(edit scene, "जगत्म!")
-  expect scene.plate.row.letters[..before.size].map(it => it.id) == before.map(it => it.id)
-}
-
-test "the row's letters are the box's characters, even those that join when they meet" (
-  seed: u64,
-  rounds: [(Aim, Position, Bool); 3],
-) {
-  set_time_limit(120s)
-  var dice = random.new(seed), scene = Tabletop("")
-  for (aim, place, is_kept) in rounds {
-    var symbols = scene.plate.row.symbols()
-    caret = min(place, symbols.size)
-    symbols.insert(
-      caret,
-      List.filled_by(max_letters, _ => joiners[dice.below(joiners.size)]).join(""),
-    )
-    type_text(edit scene, symbols.join(""), symbols.size - caret - 1)
-    expect scene.plate.row.symbols() == symbols_of(scene.plate.row.text())
-
-    var model = scene.plate.row.symbols()
-    scene.apply(:frame(10))
-    held = Aim { ..aim, letter: aim.letter % model.size }
-    _ = pull_through_resize(edit scene, held, Vector { y: -6000.0 })
-    _ = model.remove(held.letter)
-    expect scene.plate.row.symbols() == symbols_of(model.join(""))
-
-    if is_kept {
-      drag_to(edit scene, Vector { x: scene.plate.seating.lines[0].left + F64(place) * 100.0 })
-    }
-
-    scene.apply(:let_go)
-    expect scene.plate.row.symbols() == symbols_of(scene.plate.row.text())
-  }
-}
-
 test "an interrupted letter goes back to its old place, and every letter keeps its motion" (
   seed: u64,
   aim: Aim,

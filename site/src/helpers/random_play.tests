@@ -3,11 +3,11 @@ import random
 import unicode
 import ../breaks { Width }
 import ../glyph { symbols_of }
-import ./samples { accented, every_shape }
-import ./tabletop_steps { drag_to, out, take_hold, type_text }
 import ../row { max_letters }
 import ../tabletop { Tabletop }
 import ../vector { Vector }
+import ./samples { accented, every_shape }
+import ./tabletop_steps { drag_to, out, take_hold, type_text }
 
 const special_words: List<Text> = [
   " ice ", " air ", " dry ", " melt ", "(cold)", "1light2", "-sand,", "/honey!",

@@ -1,9 +1,9 @@
 // How the tests without a browser serve a greeting, and handle its letters.
 import ../breaks { Width }
-import ./samples { dishes_under }
 import ../springs { steps_per_second }
 import ../tabletop { Tabletop }
 import ../vector { Vector }
+import ./samples { dishes_under }
 
 // A pull that takes a letter on any tier well above the stand.
 pub const out = Vector { y: -2400.0 }

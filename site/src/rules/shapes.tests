@@ -1,11 +1,33 @@
+// Each character has its own shape. specimen.tests has their pictures.
 import test_tabs { BrowserTab, css, open_tab, wait }
-import ./glyph { Glyph, symbols_of }
-import ./helpers/page_steps {
-  drawn_extent, drawn_points, drawn_top, expect_words, open_settled, pull_up, replace_words,
+import unicode
+import ../glyph { Glyph, symbols_of }
+import ../helpers/page_steps {
+  drawn_extent, drawn_points, drawn_tiers, drawn_top, expect_words, open_settled, phone, pull_up,
+  replace_words,
 }
-import ./helpers/samples { every_shape }
+import ../helpers/samples { every_shape }
+import ../plate { Plate }
+import ../vector { Vector }
 
-with test_tabs
+// Where the beads of the row's molds are, once each is in its seat.
+fn seated_beads(plate: Plate) -> List<Vector> {
+  plate.row.letters.flat_map(letter => {
+    letter.body.glyph.beads.map(bead => bead + Vector { x: plate.seating.seat_of(letter).x })
+  })
+}
+
+test "no invisible character changes what's served, wherever it's put" (choice: u16, place: u8) {
+  unseen = List
+    .filled_by(0x10000, code => code)
+    .filter_map(code => Char.of(code))
+    .filter(char => { unicode.is_default_ignorable(char) })
+
+  var symbols = symbols_of(each("To A♥.", "שלום ♥."))
+  plain = Plate(symbols.join(""))
+  symbols.insert(Int(place) % (symbols.size + 1), "{unseen[Int(choice) % unseen.size]}")
+  expect seated_beads(Plate(symbols.join(""))) == seated_beads(plain)
+}
 
 // How far the middle of the mark over this height is from the edge of the letter's strokes. That's
 // negative if it's inside one.
@@ -17,7 +39,8 @@ fn hole_in_mark(tab: BrowserTab, at: Int, height: F64) -> F64 {
   points.map(it => (it - middle).length()).sorted()[0] - 15.0
 }
 
-test "Å and å have rings with holes, ȧ has a dot, and Å recovers from a pull on its ring" {
+test "Å and å have rings with holes, ȧ has a dot, and Å recovers from a pull on its ring"
+    with test_tabs {
   set_time_limit(120s)
   tab = open_settled("Åsa på ȧ")
   expect tab.count(css(".dollop")) == 0
@@ -35,7 +58,8 @@ test "Å and å have rings with holes, ȧ has a dot, and Å recovers from a pull
   for at, now in drawn_points(tab, 0) { expect (now - before[at]).length() < 2.0 }
 }
 
-test "each p of Happy 60th hangs from its left, and the 6 has its loop at the bottom" {
+test "each p of Happy 60th hangs from its left, and the 6 has its loop at the bottom"
+    with test_tabs {
   set_time_limit(120s)
   tab = open_settled("Happy 60th")
   for at in [2, 3] {
@@ -54,7 +78,7 @@ test "each p of Happy 60th hangs from its left, and the 6 has its loop at the bo
 }
 
 // The specimen says what each glyph looks like. No time passes here, so nothing has sagged.
-test "every character is drawn through the beads of its own glyph" {
+test "every character is drawn through the beads of its own glyph" with test_tabs {
   set_time_limit(120s)
   tab = open_tab("/#caramel/")
   for symbols in symbols_of(every_shape).chunks(30) {
@@ -77,14 +101,28 @@ test "every character is drawn through the beads of its own glyph" {
   }
 }
 
-test "a flag and a thumb with a skin tone are printed whole" {
+test "Søren, Grüße and #1 Dad have no dollop among their letters" with test_tabs {
+  tab = open_tab("/#caramel/")
+  text = each("Søren Grüße #1 Dad", "Łukasz Æ æ Ø ł @ 9%")
+  replace_words(tab, text)
+  expect_words(tab, text)
+  expect tab.count(css(".dollop")) == 0
+}
+
+test "the new shapes stand on three tiers, with no dollop" with test_tabs {
+  set_time_limit(120s)
+  tab = open_settled("Søren Łukasz Grüße #1 Æ æ Ø ł @ 9%", phone)
+  expect drawn_tiers(tab) == "SørenŁukasz/Grüße#1Ææ/Øł@9%" and tab.count(css(".dollop")) == 0
+}
+
+test "a flag and a thumb with a skin tone are printed whole" with test_tabs {
   tab = open_tab("/#caramel/")
   tab.type("Your words", "🇸🇪👍🏽")
   expect tab.texts(css(".count")) == ["2/60"]
   expect tab.texts(css(".served .dollop text")) == ["🇸🇪", "👍🏽"]
 }
 
-test "a dollop prints the joiners, selectors, tags and marks of its character" {
+test "a dollop prints the joiners, selectors, tags and marks of its character" with test_tabs {
   symbols: List<Text> = [
     "👩🏽\u{200d}❤\u{fe0f}\u{200d}💋\u{200d}👨🏿",
     "🏴\u{e0067}\u{e0062}\u{e0077}\u{e006c}\u{e0073}\u{e007f}",
@@ -105,7 +143,8 @@ fn character_of_size(bytes: Int) -> Text {
   base + "\u{301}".repeat(bytes / 2 - 1)
 }
 
-test "a dollop prints a character of any size up to 100 bytes, and as much of a longer one as fits" {
+test "a dollop prints a character of any size up to 100 bytes, and as much of a longer one as fits"
+    with test_tabs {
   set_time_limit(120s)
   tab = open_tab("/#caramel/")
   for sizes in List.filled_by(120, at => at + 2).chunks(30) {
@@ -115,10 +154,9 @@ test "a dollop prints a character of any size up to 100 bytes, and as much of a 
   }
 }
 
-test "Søren, Grüße and #1 Dad have no dollop among their letters" {
-  tab = open_tab("/#caramel/")
-  text = each("Søren Grüße #1 Dad", "Łukasz Æ æ Ø ł @ 9%")
-  replace_words(tab, text)
-  expect_words(tab, text)
+test "an invisible mark that's pasted with a name doesn't show on the plate" with test_tabs {
+  tab = open_tab("/")
+  replace_words(tab, "\u{200e}Ann")
+  expect_words(tab, "\u{200e}Ann")
   expect tab.count(css(".dollop")) == 0
 }

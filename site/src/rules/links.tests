@@ -1,5 +1,6 @@
+// A link serves the same words and flavor.
 import test_tabs { css, open_tab, wait }
-import ./helpers/page_steps { expect_words, replace_words }
+import ../helpers/page_steps { expect_words, replace_words }
 
 with test_tabs
 
