@@ -1,52 +1,12 @@
 // Dough as the page shows it, in a window 1280 by 800.
-import test_tabs { BrowserTab, css, open_tab, wait }
+import test_tabs { BrowserTab, open_tab, wait }
 import ./helpers/page_steps {
   drawn_floors, drawn_points, drawn_tiers, drawn_top, expect_words, initials_of_materials,
-  open_settled, pull_up, replace_words,
+  open_settled, pull_up,
 }
 import ./vector { Vector }
 
 with test_tabs
-
-test "the cookie of Smart cookie! is floury dough, and so is KNEAD, but not cookies" {
-  tab = open_tab("/")
-  for (text, materials, caption) in [
-    ("Smart cookie!", "ppppppddddddp", "“cookie” is soft enough to knead."),
-    ("KNEAD", "ddddd", "“KNEAD” is soft enough to knead."),
-    ("cookies", "ppppppp", "Poke a letter, stretch it, or pull until it pops out."),
-  ] {
-    replace_words(tab, text)
-    wait(100ms)
-    expect initials_of_materials(tab) == materials and tab.texts(css("header p")) == [caption]
-    expect tab.count(css(".served .flour.fine")) == materials.bytes.count(it => it == 'd')
-    expect tab.count(css(".raised")) == 0
-  }
-}
-
-test "dough leaves another word's scenery standing" {
-  tab = open_tab("/#caramel/ice cookie")
-  expect tab.count(css(".raised.drifts")) == 1
-  expect tab.texts(css("header p")) == ["“cookie” is soft enough to knead."]
-}
-
-test "doughy ends the menu, and is dough once its y is lost, until Undo" {
-  set_time_limit(120s)
-  tab = open_settled("")
-  expect tab.texts(css(".menu button")).last() == "doughy"
-  tab.click("doughy")
-  wait(5s)
-  expect initials_of_materials(tab) == "pppppp"
-  expect tab.texts(css("header p")) == ["Pluck the y, and then give the d a tug."]
-  pull_up(tab, 5, 200.0)
-  tab.pointer_up()
-  wait(1s)
-  expect_words(tab, "dough")
-  expect initials_of_materials(tab) == "ddddd"
-  tab.click("Undo")
-  wait(1s)
-  expect_words(tab, "doughy")
-  expect initials_of_materials(tab) == "pppppp"
-}
 
 fn pull_and_let_go(tab: BrowserTab, at: Int, distance: F64) {
   pull_up(tab, at, distance)

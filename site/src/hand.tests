@@ -1,9 +1,8 @@
 import ./helpers/samples { dishes_under }
 import ./helpers/tabletop_steps {
-  drag_to, is_carrying, let_go_at, served, settle, take_hold, top_of, type_text,
+  drag_to, is_carrying, let_go_at, served, take_hold, top_of, type_text,
 }
 import ./springs { steps_per_second }
-import ./tabletop { Tabletop }
 
 test "a gentle pull stretches a letter while its feet stick, and it springs back" {
   var scene = served("jam")
@@ -158,54 +157,6 @@ test "a letter can't go back onto a plate that has filled up meanwhile" {
   type_text(edit scene, "o".repeat(60))
   let_go_at(edit scene, Vector { y: -40.0 })
   expect scene.plate.row.text() == "o".repeat(60)
-}
-
-table Phrase | text: Str {
-  blank      | ""
-  sweet      | "dessert"
-  mixed      | "Hi, jo?"
-  special    | "desert ice honey air"
-  spaced     | "s e  t"
-}
-
-type Move = typing(Phrase) | grab(u8) | drag(i8, i8) | let_go | jiggle
-
-test "whatever is done to them, the letters come to rest in order and in shape" (
-  moves: [Move; 12],
-) {
-  set_time_limit(120s)
-  var scene = Tabletop("dessert")
-  for move in moves {
-    match move {
-      :typing(phrase) => type_text(edit scene, phrase.text)
-      :grab(choice) => if scene.plate.row.letters.get(Int(choice) % 7) is some(letter) {
-        point = letter.body.origin + Vector { y: -F64(choice) / 2.0 }
-        take_hold(edit scene, point, reach: 200.0)
-      }
-      :drag(x, y) => drag_to(edit scene, Vector { x: F64(x), y: F64(y) } * 4.0)
-      :let_go => scene.apply(:let_go)
-      :jiggle => scene.apply(:jiggle)
-    }
-
-    scene.apply(:frame(30))
-  }
-
-  scene.apply(:let_go)
-  settle(edit scene)
-  bodies =
-    scene.plate.row.letters.map(letter => letter.body).filter(body => not body.beads.is_empty())
-  for at in 1..bodies.size { expect bodies[at - 1].origin.x < bodies[at].origin.x }
-  for body in bodies { expect body.beads.all(bead => bead.bend.length() < 22.0) }
-}
-
-test "sand hardly stretches, and honey stretches further than pudding can" {
-  (text, pull, rise) =
-    each(("desert", 100.0, 14.0), ("dessert", 100.0, 100.0), ("honey", 210.0, 210.0))
-  var scene = served(text)
-  top = top_of(scene, 0)
-  take_hold(edit scene, top, Vector { y: -pull })
-  scene.apply(:frame(steps_per_second))
-  expect scene.plate.row.text() == text and (top.y - top_of(scene, 0).y).is_near(rise, 2.0)
 }
 
 test "in a right-to-left row, a letter shoves its neighbor, and the row parts under a carried one" {

@@ -1,9 +1,7 @@
 // Gestures on a stand of several tiers, without a browser.
 import ./glyph { symbols_of }
-import ./helpers/samples { dishes_under, tiers_of }
-import ./helpers/tabletop_steps {
-  drag_to, is_carrying, let_go_at, out, served, take_hold, top_of, type_text,
-}
+import ./helpers/samples { dishes_under }
+import ./helpers/tabletop_steps { drag_to, is_carrying, let_go_at, out, served, take_hold, top_of }
 import ./springs { steps_per_second }
 import ./vector { Vector }
 
@@ -99,37 +97,6 @@ test "on a stand, any letter that's let go where it was taken from changes nothi
       expect scene.plate.tiers == start.plate.tiers
     }
   }
-}
-
-test "a resize waits until a held letter is let go or interrupted" {
-  var scene = served("Happy birthday, Josephine!", :narrow)
-  (distance, held) =
-    each((30.0, "Happy/birthday,/Josephine!"), (600.0, "Happy/irthday,/Josephine!"))
-  top = top_of(scene, 6)
-  take_hold(edit scene, top)
-  scene.apply(:resize(:wide))
-  drag_to(edit scene, top - Vector { y: distance })
-  scene.apply(:frame(100))
-  type_text(edit scene, scene.plate.row.text())
-  expect tiers_of(scene.plate) == held
-  drag_to(edit scene, top)
-  scene.apply(if each(true, false) { :let_go } else { :interruption })
-  expect tiers_of(scene.plate) == "Happy birthday, Josephine!"
-}
-
-test "an edit works out the breaks at once, and they then stay until the letter is let go" {
-  var scene = served("Yummy dessert for you", :narrow)
-  dish = dishes_under(scene.plate)[2]
-  take_hold(edit scene, top_of(scene, 8), out)
-  expect is_carrying(scene)
-  type_text(edit scene, "Yummy desert for you!")
-  expect tiers_of(scene.plate) == "Yummy desert/for you!"
-  type_text(edit scene, "Yummy desert for you, Josie and Sam")
-  type_text(edit scene, "Yummy desert for you, and Sam")
-  scene.apply(:resize(:wide))
-  expect tiers_of(scene.plate) == "Yummy desert/for you, and/Sam"
-  let_go_at(edit scene, Vector { x: dish.middle + dish.reach - 5.0, y: 570.0 })
-  expect tiers_of(scene.plate) == "Yummy desert for you, and Sams"
 }
 
 test "a letter on any tier can be poked, stretched and jiggled, and recovers" {

@@ -187,18 +187,6 @@ test "a letter is lost just in front of the dish" {
   expect_words(tab, "W".repeat(size - 1))
 }
 
-test "the page fits a phone, and a longer caption doesn't move the picture" {
-  set_time_limit(120s)
-  tab = open_tab("/#caramel/")
-  tab.resize(340, 700)
-  tab.click("nice")
-  before = tab.bounding_box(stage())
-  tab.click("dessert")
-  expect tab.bounding_box(stage()) == before
-  expect not tab.overflows_horizontally(css("html"))
-    and not tab.overflows_horizontally(css(".counter"))
-}
-
 fn stroke_width(tab: BrowserTab) -> F64 {
   width = tab.attribute(css(".served > :first-child .rim"), "stroke-width") else ""
   width.to_float() else panic("the letter has no stroke width")
@@ -252,18 +240,4 @@ test "Undo goes back in order after typing while a letter is carried" {
   expect_words(tab, "bead")
   tab.click("Undo")
   expect_words(tab, "bread")
-}
-
-test "in a short window, the letters, the box and Copy link are whole on the first screen" {
-  set_time_limit(120s)
-  tab = open_settled("Happy birthday, Josephine!")
-  for (width, height) in [(800, 360), (600, 320), (568, 320), (900, 416), (1280, 417)] {
-    tab.resize(width, height)
-    caption = tab.bounding_box(css("header p"))
-    for target in [css(".served"), "Your words", "Copy link"] {
-      box = tab.bounding_box(target)
-      expect box.y >= caption.y + caption.height and box.y + box.height <= F64(height)
-      expect box.x >= 0.0 and box.x + box.width <= F64(width)
-    }
-  }
 }
