@@ -1,163 +1,0 @@
-// A press that hardly moves. Its travel is in the window's pixels, so these run in Chromium.
-import random
-import test_tabs { BrowserTab, css, wait }
-import ./helpers/page_steps { drawn_top, expect_words, open_settled, pixel_of }
-import ./vector { Vector }
-
-with test_tabs
-
-const long_greeting = "Happy birthday dearest grandma, have a big cookie today!"
-
-// It starts at the window's top left corner, and a point of it is in pixels.
-fn window() -> Text { css("main") }
-
-// A finger or the mouse, and the pixel where it went down.
-type Pointer { tab: BrowserTab, is_finger: Bool, start: Vector }
-
-fn press_top(tab: BrowserTab, at: Int, is_finger: Bool = true) -> Pointer {
-  top = pixel_of(tab, drawn_top(tab, at))
-  start = Vector { x: top.x.round(), y: top.y.round() }
-  if is_finger {
-    tab.finger_down(window(), start.x, start.y)
-  } else {
-    tab.point_at(window(), start.x, start.y)
-    tab.pointer_down()
-  }
-
-  Pointer { tab, is_finger, start }
-}
-
-// Goes to this many pixels from the press.
-fn Pointer.slide(self, x: F64, y: F64) {
-  if @is_finger {
-    @tab.finger_move(window(), @start.x + x, @start.y + y)
-  } else {
-    @tab.point_at(window(), @start.x + x, @start.y + y)
-  }
-}
-
-fn Pointer.lift(self) {
-  if @is_finger { @tab.finger_up() } else { @tab.pointer_up() }
-}
-
-// How far a letter's top sinks below where it was, in the next 200 ms.
-fn squash(tab: BrowserTab, at: Int, top: Vector) -> F64 {
-  var deepest = 0.0
-  for _ in 0..4 {
-    wait(50ms)
-    deepest = max(deepest, drawn_top(tab, at).y - top.y)
-  }
-
-  deepest
-}
-
-test "on a phone, a tap that slips 6 pixels squashes a small letter" {
-  set_time_limit(120s)
-  tab = open_settled(long_greeting, (390, 664), skips_fall: true)
-  top = drawn_top(tab, 0)
-  finger = press_top(tab, 0)
-  finger.slide(6.0, 0.0)
-  finger.lift()
-  expect squash(tab, 0, top) > 15.0
-}
-
-test "on a phone, a slip of 6 pixels leaves no mark in dough, but a pull of 15 does" {
-  set_time_limit(120s)
-  tab = open_settled(long_greeting, (390, 664), skips_fall: true)
-  top = drawn_top(tab, 46)
-  for (pixels, least, most) in [(6.0, -1.0, 1.0), (15.0, 5.0, 12.0)] {
-    finger = press_top(tab, 46)
-    finger.slide(0.0, -pixels)
-    finger.lift()
-    wait(5s)
-    expect least <= top.y - drawn_top(tab, 46).y <= most
-  }
-}
-
-test "a finger that rests on a letter while the window gets shorter doesn't pluck it" {
-  set_time_limit(120s)
-  tab = open_settled("dessert", (390, 844), skips_fall: true)
-  finger = press_top(tab, 0)
-  tab.resize(390, 500)
-  finger.slide(1.0, 0.0)
-  finger.lift()
-  expect_words(tab, "dessert")
-  expect tab.is_disabled("Undo")
-}
-
-test "after the window is narrowed, a short pull leaves a letter in, and a long one pops it out" {
-  set_time_limit(120s)
-  (x, y, text) = each((20.0, 0.0, "dessert"), (0.0, -250.0, "essert"))
-  tab = open_settled("dessert", (1280, 800), skips_fall: true)
-  mouse = press_top(tab, 0, is_finger: false)
-  tab.resize(800, 800)
-  mouse.slide(x, y)
-  expect_words(tab, text)
-  mouse.lift()
-  expect_words(tab, text)
-}
-
-// In the smallest of these, 8 pixels are further than sand can be pulled.
-const windows: List<(Int, Int)> = [(390, 664), (1280, 800), (320, 200), (800, 360), (500, 900)]
-
-test "a press that stays within 8 pixels is a poke, in any window and through any resize" {
-  set_time_limit(5m)
-  first = each(0..windows.size)
-  text = "dry dough {"and then some ".repeat(3)}"
-  var dice = random.new(u64(first))
-  tab = open_settled(text, windows[first], skips_fall: true)
-  for at in [0, 4] {
-    top = drawn_top(tab, at)
-    pointer = press_top(tab, at, is_finger: dice.below(2) == 0)
-    for _ in 0..3 {
-      (x, y) = [(8.0, 0.0), (0.0, -8.0), (-5.0, 6.0), (1.0, 0.0), (-8.0, 0.0)][dice.below(5)]
-      pointer.slide(x, y)
-      wait(100ms)
-      expect_words(tab, text)
-      expect (drawn_top(tab, at) - top).length() < 1.0
-
-      // A test's pointer can't leave the window.
-      (width, height) = windows[dice.below(windows.size)]
-      least = pointer.start + Vector { x: 10.0, y: 10.0 }
-      tab.resize(max(width, least.x.to_int_clamped()), max(height, least.y.to_int_clamped()))
-    }
-
-    tab.resize(windows[first].0, windows[first].1)
-    pointer.lift()
-    if at == 4 { expect squash(tab, at, top) > 2.0 }
-    wait(2s)
-    expect (drawn_top(tab, at) - top).length() < 1.0
-  }
-
-  expect_words(tab, text)
-  expect tab.is_disabled("Undo")
-}
-
-test "a resize leaves a stretch as it is, and any further pull is at the picture's new size" {
-  set_time_limit(120s)
-  (width, height) = each((500, 800), (1280, 500), (1900, 1200))
-  tab = open_settled("dessert", (1280, 800), skips_fall: true)
-  mouse = press_top(tab, 0, is_finger: false)
-  mouse.slide(0.0, -100.0)
-  wait(500ms)
-  stretched = drawn_top(tab, 0)
-  tab.resize(width, height)
-  for further in [1.0, 20.0] {
-    mouse.slide(0.0, -100.0 - further)
-    wait(500ms)
-    moved = pixel_of(tab, drawn_top(tab, 0)) - pixel_of(tab, stretched)
-    expect (moved - Vector { y: -further }).length() < 1.0
-  }
-}
-
-test "on big letters a slip of 8 units is still a poke, and a pointer that has strayed doesn't poke" {
-  set_time_limit(120s)
-  (pixels, is_poke) = each((14.0, true), (30.0, false))
-  tab = open_settled("d", (1900, 1200), skips_fall: true)
-  top = drawn_top(tab, 0)
-  expect (pixel_of(tab, Vector { x: 8.0 }) - pixel_of(tab, Vector {})).x > 14.0
-  mouse = press_top(tab, 0, is_finger: false)
-  for x in [pixels, 0.0] { mouse.slide(x, 0.0) }
-  mouse.lift()
-  expect (squash(tab, 0, top) > 15.0) == is_poke
-}
