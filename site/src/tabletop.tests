@@ -1,9 +1,8 @@
-import unicode
 import ./body { Body }
 import ./glyph { Glyph, thickness }
 import ./helpers/random_play { Move, drawn_text, heading, play }
 import ./helpers/samples { expect_in_reading_order, seen_from_right }
-import ./helpers/tabletop_steps { place_of, served, settle, type_text }
+import ./helpers/tabletop_steps { place_of, settle }
 import ./tiers { Tiers }
 
 // The same letters, stood in their seats fresh from the mold.
@@ -47,19 +46,5 @@ test "a full row of any text follows its gestures, and comes to rest in order an
     for bead in 0..letter.body.beads.size {
       expect (place_of(scene, at, bead) - place_of(fresh, at, bead)).length() < 2.0
     }
-  }
-}
-
-test "a full row of any one material turns round, with every letter kept" {
-  set_time_limit(120s)
-  word = each("م", "W", " ice", " air", " dry", " melt", " dough")
-  rest = unicode.first_graphemes(word.repeat(max_letters), max_letters - 1)
-  var scene = served("H{rest}")
-  for first in ["ש", "H"] {
-    before = copy scene.plate.row.letters
-    type_text(edit scene, "{first}{rest}", max_letters - 1)
-    expect scene.plate.row.letters[1..] == before[1..]
-    settle(edit scene)
-    expect_in_reading_order(scene.plate, heading([first]))
   }
 }

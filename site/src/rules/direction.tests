@@ -1,9 +1,70 @@
+// The whole row has one direction.
 import test_tabs { BrowserTab, css, open_tab, wait }
-import ./helpers/page_steps {
-  drawn_extent, drawn_points, expect_words, open_settled, pull_up, replace_words, stage, symbol_at,
+import unicode
+import ../glyph { symbols_of }
+import ../helpers/page_steps {
+  drawn_extent, drawn_points, drawn_tiers, end_of_dish, expect_words, open_settled, phone, pull_up,
+  replace_words, set_down, stage, symbol_at,
+}
+import ../helpers/random_play { heading }
+import ../helpers/samples {
+  as_seen, every_shape, expect_in_reading_order, origins, seen_from_right, settled, tiers_of,
+}
+import ../helpers/tabletop_steps { drag_to, served, settle, take_hold, top_of, type_text }
+import ../plate { Plate }
+import ../row { max_letters }
+import ../springs { steps_per_second }
+import ../vector { Vector }
+
+test "neighbors tuck in alike, whichever way the row runs" (choices: [u8; 8]) {
+  shapes = symbols_of(every_shape + "    ")
+  symbols = ["ж"] + choices.map(choice => shapes[Int(choice) % shapes.size]) + ["ש"]
+  rightward = Plate(symbols.join(""))
+  leftward = Plate(symbols.reversed().map(symbol => seen_from_right(symbol)).join(""))
+  for at, x in origins(leftward).reversed() { expect x.is_near(origins(rightward)[at], 0.001) }
 }
 
-const warning = "Part of this may read backward on the plate."
+test "a full row of any one material turns round, with every letter kept" {
+  set_time_limit(120s)
+  word = each("م", "W", " ice", " air", " dry", " melt", " dough")
+  rest = unicode.first_graphemes(word.repeat(max_letters), max_letters - 1)
+  var scene = served("H{rest}")
+  for first in ["ש", "H"] {
+    before = copy scene.plate.row.letters
+    type_text(edit scene, "{first}{rest}", max_letters - 1)
+    expect scene.plate.row.letters[1..] == before[1..]
+    settle(edit scene)
+    expect_in_reading_order(scene.plate, heading([first]))
+  }
+}
+
+test "in a right-to-left row, a letter shoves its neighbor, and the row parts under a carried one" {
+  var scene = served("שלום")
+  before = scene.plate.row.letters[2].body.origin.x
+  take_hold(edit scene, top_of(scene, 1), Vector { x: -120.0 })
+  scene.apply(:frame(steps_per_second))
+  expect scene.plate.row.letters[2].body.origin.x < before - 5.0
+
+  drag_to(edit scene, Vector { y: -300.0 })
+  scene.apply(:frame(3 * steps_per_second))
+  (vav, mem) = (scene.plate.row.letters[1].body.origin.x, scene.plate.row.letters[2].body.origin.x)
+  drag_to(edit scene, Vector { x: (vav + mem) / 2.0, y: -80.0 })
+  scene.apply(:frame(3 * steps_per_second))
+
+  // A dollop is 84 wide, and its stroke adds 27.
+  gap = scene.plate.row.letters[1].body.origin.x
+    - scene.plate.row.letters[2].body.origin.x
+    - (vav - mem)
+  expect gap.is_near(111.0, 5.0)
+}
+
+test "direction and materials go by the whole text" {
+  plate = settled("12345678 123 שלום", :narrow)
+  expect as_seen(plate) == "32187654321/םולש"
+  cut = settled("{"!".repeat(17)}desert", :narrow)
+  expect tiers_of(cut).ends_with("des/ert")
+  expect cut.row.letters[17..].all(letter => letter.body.material == :sand)
+}
 
 // The symbols that can be seen on the plate, from its left end to its right.
 fn from_left(tab: BrowserTab) -> List<Text> {
@@ -33,6 +94,8 @@ test "Hebrew runs from the right, and a letter that's set down at the left is it
   tab.click("Undo")
   expect_words(tab, "שלום")
 }
+
+const warning = "Part of this may read backward on the plate."
 
 test "Arabic runs from the right after an emoji, and grows at its left end" with test_tabs {
   set_time_limit(120s)
@@ -99,4 +162,15 @@ test "the first letter sets the direction of the row and the box, and a mixture 
       expect is_warned == kinds.has(:hebrew_or_arabic)
     }
   }
+}
+
+test "each Hebrew tier runs from the right, and its left end is its last place" with test_tabs {
+  set_time_limit(120s)
+  tab = open_settled("יום הולדת שמח שרה", phone)
+  expect drawn_tiers(tab) == "תדלוהםוי/הרשחמש"
+  pull_up(tab, 1, 200.0)
+  set_down(tab, end_of_dish(tab, 0, -1.0))
+  expect_words(tab, "ים הולדתו שמח שרה")
+  wait(3s)
+  expect drawn_tiers(tab) == "ותדלוהםי/הרשחמש"
 }

@@ -1,27 +1,18 @@
-// Gestures and edits on dough, without a browser.
+// Dough keeps the shape that it's kneaded into.
 import random
-import ./glyph { symbols_of, thickness }
-import ./helpers/samples { expect_in_reading_order }
-import ./helpers/tabletop_steps {
+import test_tabs { BrowserTab, open_tab, wait }
+import ../glyph { symbols_of, thickness }
+import ../helpers/page_steps {
+  drawn_floors, drawn_points, drawn_tiers, drawn_top, expect_words, initials_of_materials,
+  open_settled, pull_up,
+}
+import ../helpers/samples { expect_in_reading_order }
+import ../helpers/tabletop_steps {
   bead_of, drag_to, is_carrying, place_of, served, settle, take_hold, type_text,
 }
-import ./springs { steps_per_second }
-import ./tabletop { Tabletop }
-import ./vector { Vector }
-
-// Pulls a bead for half a second, and then waits for the letters to rest.
-fn knead(edit scene: Tabletop, at: Int, pull: Vector, bead: Int = 0) {
-  take_hold(edit scene, bead_of(scene, at, bead), pull)
-  scene.apply(:frame(steps_per_second / 2))
-  scene.apply(:let_go)
-  settle(edit scene)
-}
-
-fn is_all_plain(scene: Tabletop) -> Bool {
-  scene.plate.row.letters.all(letter => scene.plate.seating.kneading_of(letter.id).is_plain())
-}
-
-const up = Vector { y: -100.0 }
+import ../springs { steps_per_second }
+import ../tabletop { Tabletop }
+import ../vector { Vector }
 
 test "dough follows the hand as far as pudding does, and then pops out" {
   var scene = served(each("dough", "doughy"))
@@ -31,6 +22,14 @@ test "dough follows the hand as far as pudding does, and then pops out" {
   expect bead_of(scene, 0).y.is_near(point.y - 149.0, 1.0)
   drag_to(edit scene, point - Vector { y: 151.0 })
   expect is_carrying(scene)
+}
+
+// Pulls a bead for half a second, and then waits for the letters to rest.
+fn knead(edit scene: Tabletop, at: Int, pull: Vector, bead: Int = 0) {
+  take_hold(edit scene, bead_of(scene, at, bead), pull)
+  scene.apply(:frame(steps_per_second / 2))
+  scene.apply(:let_go)
+  settle(edit scene)
 }
 
 test "the part that was held stays a tenth of the way toward a pull in any direction" {
@@ -55,6 +54,12 @@ test "the pull is measured from the press to where it ends, even if it's interru
   settle(edit scene)
   expect (place_of(scene, 0) - before - Vector { y: -5.0 }).length() < 0.5
 }
+
+fn is_all_plain(scene: Tabletop) -> Bool {
+  scene.plate.row.letters.all(letter => scene.plate.seating.kneading_of(letter.id).is_plain())
+}
+
+const up = Vector { y: -100.0 }
 
 test "a poke leaves no mark, and takes none away, even if the finger slips a little" {
   var scene = served("dough")
@@ -225,4 +230,93 @@ test "after any amount of kneading the row comes to rest in order, and Jiggle sm
 test "so does a full stand of dough" {
   set_time_limit(120s)
   expect_rest_after_kneading(each(88, 30018, 100, 101), 60)
+}
+
+fn pull_and_let_go(tab: BrowserTab, at: Int, distance: F64) {
+  pull_up(tab, at, distance)
+  wait(500ms)
+  tab.pointer_up()
+  wait(5s)
+}
+
+// How far a letter on the lowest tier reaches above that.
+fn height(tab: BrowserTab, at: Int) -> F64 {
+  (drawn_floors(tab).last() else panic("there's no dish")) - drawn_top(tab, at).y
+}
+
+fn expect_drawn_at(tab: BrowserTab, at: Int, points: [Vector]) {
+  for step, now in drawn_points(tab, at) { expect (now - points[step]).length() < 2.0 }
+}
+
+test "a d that's pulled stays taller, which neither Undo nor a friend's link knows" with test_tabs {
+  set_time_limit(120s)
+  tab = open_settled("dough")
+  (before, plain) = (height(tab, 0), drawn_points(tab, 0))
+  pull_and_let_go(tab, 0, 100.0)
+  after = height(tab, 0)
+  expect (after - before).is_near(10.0, 1.0)
+  wait(1m)
+  expect height(tab, 0) == after and tab.is_disabled("Undo")
+  expect_words(tab, "dough")
+
+  tab.click("Copy link")
+  expect (tab.copied() else "").ends_with("/#caramel/dough")
+  tab.close()
+  friend = open_tab("/#caramel/dough", browser: "friend")
+  wait(5s)
+  expect_drawn_at(friend, 0, plain)
+}
+
+test "a poke leaves no mark, a second pull adds to the first, and Jiggle smooths both"
+    with test_tabs {
+  set_time_limit(120s)
+  tab = open_settled("dough")
+  (o, h, before) = (drawn_points(tab, 1), drawn_points(tab, 4), height(tab, 4))
+  pull_and_let_go(tab, 1, 0.0)
+  expect_drawn_at(tab, 1, o)
+  for rise in [6.0, 12.0] {
+    pull_and_let_go(tab, 4, 60.0)
+    expect (height(tab, 4) - before).is_near(rise, 1.0)
+  }
+
+  tab.click("Jiggle")
+  wait(5s)
+  expect_drawn_at(tab, 4, h)
+}
+
+test "a kneaded d keeps its height on its way to the third tier, and after more is typed"
+    with test_tabs {
+  set_time_limit(120s)
+  tab = open_settled("Sweet dreams, dough")
+  before = height(tab, 14)
+  pull_and_let_go(tab, 14, 100.0)
+  after = height(tab, 14)
+  expect (after - before).is_near(10.0, 1.0)
+  tab.resize(390, 800)
+  wait(5s)
+  expect drawn_tiers(tab) == "Sweet/dreams,/dough" and height(tab, 14).is_near(after, 2.0)
+  tab.press_in("Your words", "end")
+  tab.press("!")
+  wait(5s)
+  expect drawn_tiers(tab) == "Sweet/dreams,/dough!" and height(tab, 14).is_near(after, 2.0)
+}
+
+test "a y turns a kneaded d into plain pudding, and without the y it's plain dough" with test_tabs {
+  set_time_limit(120s)
+  untouched = open_settled("doughy")
+  pudding = drawn_points(untouched, 0)
+  untouched.close()
+  tab = open_settled("dough")
+  dough = drawn_points(tab, 0)
+  pull_and_let_go(tab, 0, 100.0)
+  tab.press_in("Your words", "end")
+  for (key, materials, points) in [("y", "pppppp", pudding), ("backspace", "ddddd", dough)] {
+    tab.press(key)
+    wait(5s)
+    expect initials_of_materials(tab) == materials
+
+    // A longer word starts further left when it's opened than when it's typed.
+    across = Vector { x: drawn_points(tab, 0)[0].x - points[0].x }
+    expect_drawn_at(tab, 0, points.map(point => point + across))
+  }
 }

@@ -1,13 +1,34 @@
-// Which way a bracket faces on the plate.
+// Brackets are mirrored in a right-to-left row.
 import test_tabs { BrowserTab, css, open_tab, wait }
-import ./glyph { symbols_of }
-import ./helpers/page_steps {
+import ../glyph { symbols_of }
+import ../helpers/page_steps {
   drawn_extent, drawn_points, expect_words, open_settled, replace_words,
 }
-import ./helpers/samples { every_shape, seen_from_right }
-import ./vector { Vector }
+import ../helpers/samples { every_shape, run, seen_from_right, settled }
+import ../plate { Plate }
+import ../vector { Vector }
 
-with test_tabs
+test "a kept bracket turns with its row, and comes to rest just as one that was typed there" {
+  set_time_limit(120s)
+  (from, to) = each(("H", "ש"), ("ש", "H"))
+  rest = " (o) <T> )( >< T) (T [«"
+  var plate = Plate("{from}{rest}")
+  run(edit plate, each(0.1, 8.0))
+  before = copy plate.row.letters
+  plate.retype("{to}{rest}")
+  expect plate.row.letters[1..] == before[1..]
+  run(edit plate, 15.0)
+  expect plate.is_still()
+
+  fresh = settled("{to}{rest}")
+  shift = plate.seating.lines[0].left - fresh.seating.lines[0].left
+  for at in 2..before.size {
+    wanted = fresh.row.letters[at].body.positions()
+    for bead, place in plate.row.letters[at].body.positions() {
+      expect (place - Vector { x: shift } - wanted[bead]).length() < 2.0
+    }
+  }
+}
 
 fn middle_of(tab: BrowserTab, at: Int) -> F64 {
   extent = drawn_extent(tab, at)
@@ -32,21 +53,21 @@ fn is_hollow_toward(tab: BrowserTab, at: Int, other: Int) -> Bool {
   is_hollow_on_right(tab, at) == (middle_of(tab, at) < middle_of(tab, other))
 }
 
-test "brackets enclose a name in either direction, with no warning" {
+test "brackets enclose a name in either direction, with no warning" with test_tabs {
   (text, first, last) = each(("מזל טוב (שרה)!", 8, 12), ("Hi (Sam)!", 3, 7))
   tab = open_settled(text)
   expect is_hollow_toward(tab, first, first + 1) and is_hollow_toward(tab, last, last - 1)
   expect tab.texts(css("header p")) == ["Poke a letter, stretch it, or pull until it pops out."]
 }
 
-test "each kind of bracket opens toward the Hebrew letter between the pair" {
+test "each kind of bracket opens toward the Hebrew letter between the pair" with test_tabs {
   tab = open_settled("שלום [א] \{ב} <ג> «ד»")
   for letter in [6, 10, 14, 18] {
     expect is_hollow_toward(tab, letter - 1, letter) and is_hollow_toward(tab, letter + 1, letter)
   }
 }
 
-test "a smile is still a smile when its row turns round, and back" {
+test "a smile is still a smile when its row turns round, and back" with test_tabs {
   set_time_limit(120s)
   tab = open_settled("ש :)")
   expect middle_of(tab, 3) < middle_of(tab, 2) and is_hollow_toward(tab, 3, 2)
@@ -76,7 +97,8 @@ fn looks(tab: BrowserTab, first: Str, symbols: [Text]) -> List<(List<Vector>, Li
   })
 }
 
-test "in a right-to-left row each bracket looks like its partner, and anything else like itself" {
+test "in a right-to-left row each bracket looks like its partner, and anything else like itself"
+    with test_tabs {
   set_time_limit(120s)
   (tab, first) = (open_tab("/#caramel/"), each("ש", "م"))
   others = "[]\{}«»‹›≤≥⊂「」（）⟨⟩\\¿(\u{301}]\u{301}<\u{338})\u{fe0f}[\u{200d}"
