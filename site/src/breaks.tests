@@ -35,7 +35,7 @@ test "spaces alone make one tier, and those at the text's start count" {
   expect broken("{" ".repeat(15)}hello") == "{" ".repeat(12)}/hello"
 }
 
-// The ticket's rule, a word at a time, for text that has a byte to each character.
+// README.md's rule, a word at a time, for text that has a byte to each character.
 fn model_tiers(text: Str, length: Int) -> List<Text> {
   var tiers = List<Text>(), rest: Text = text.trim_end()
   loop {
@@ -55,7 +55,7 @@ fn model_tiers(text: Str, length: Int) -> List<Text> {
 
 type WordSize = Int where 0 <= it <= 35
 
-test "any words and spaces break as the ticket says" (
+test "any words and spaces break as a plain model breaks them" (
   words: [(WordSize, Bool); 30],
   size: u8,
   width: Width,

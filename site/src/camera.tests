@@ -52,7 +52,7 @@ test "the tallest form of each shape, and a floating cloud, clear the dish above
   }
 }
 
-test "each dish is wider than the one above, and a lone one is as it always was" {
+test "each dish is wider than the one above, and a lone letter gets the smallest dish and frame" {
   dishes = Camera.framing(settled("WWWWWWWWWWWW i Wonderfully", :narrow)).dishes
   expect dishes[0].reach < dishes[1].reach and dishes[1].reach < dishes[2].reach
   expect dishes[3] == dishes[2] and dishes[4] == dishes[2]

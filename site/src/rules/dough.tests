@@ -225,9 +225,9 @@ test "after any amount of kneading the row comes to rest in order, and Jiggle sm
   expect_rest_after_kneading(seed, 12)
 }
 
-// Before dough made room for itself, an i of the first chattered for ever, and an H of the second
-// was held at the end of its leash.
-test "so does a full stand of dough" {
+// Unless dough makes room for itself, an i of the first seed chatters for ever, and an H of the
+// second is held at the end of its leash.
+test "a full stand of kneaded dough comes to rest in order, and Jiggle smooths it all" {
   set_time_limit(120s)
   expect_rest_after_kneading(each(88, 30018, 100, 101), 60)
 }

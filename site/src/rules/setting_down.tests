@@ -219,7 +219,7 @@ test "a plucked letter can be set down at the other end, and one Undo takes that
   expect_words(tab, "dessert")
 }
 
-test "a letter that's let go anywhere else still takes the nearest opening" with test_tabs {
+test "a letter that's let go away from its press takes the nearest opening" with test_tabs {
   set_time_limit(120s)
   tab = open_settled("bread")
   pull_up(tab, 1, 200.0)

@@ -109,7 +109,7 @@ test "Søren, Grüße and #1 Dad have no dollop among their letters" with test_t
   expect tab.count(css(".dollop")) == 0
 }
 
-test "the new shapes stand on three tiers, with no dollop" with test_tabs {
+test "ø, Ł, ß, æ, #, @ and % stand on three tiers, with no dollop" with test_tabs {
   set_time_limit(120s)
   tab = open_settled("Søren Łukasz Grüße #1 Æ æ Ø ł @ 9%", phone)
   expect drawn_tiers(tab) == "SørenŁukasz/Grüße#1Ææ/Øł@9%" and tab.count(css(".dollop")) == 0

@@ -193,7 +193,7 @@ test "undoing any move spares every other letter, even among twins and while the
   }
 }
 
-test "so does undoing one that has since been typed over, and brought back by Undo" {
+test "undoing a move spares the other letters, even once they've been typed over and brought back" {
   set_time_limit(120s)
   tab = open_settled("form")
   move(tab, 1, 2)
