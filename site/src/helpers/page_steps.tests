@@ -4,9 +4,11 @@ import ../vector { Vector }
 
 fn letter_at(at: Int) -> Text { ".served > .letter:nth-child({at + 1})" }
 
-// The points of the path that's drawn for a letter.
-pub fn drawn_points(tab: BrowserTab, at: Int) -> List<Vector> {
-  path = tab.attribute(css("{letter_at(at)} .rim"), "d") else panic("the letter has no path")
+pub fn drawn_points(tab: BrowserTab, at: Int) -> List<Vector> { points_of(tab, letter_at(at)) }
+
+// The points of the path that's drawn for the letter that this selects.
+pub fn points_of(tab: BrowserTab, selector: Str) -> List<Vector> {
+  path = tab.attribute(css("{selector} .rim"), "d") else panic("the letter has no path")
   path.replace("M", " ").replace("C", " ").words().list().map(point => {
     [some(x), some(y)] = point.split(',').list().map(number => number.to_float())
       else panic("the path has something that isn't a point")
@@ -40,6 +42,21 @@ pub fn expect_words(tab: BrowserTab, text: Str) {
 pub fn replace_words(tab: BrowserTab, text: Str) {
   tab.press_in("Your words", "ctrl+a")
   tab.paste("Your words", text)
+}
+
+pub fn press_at_end(tab: BrowserTab, key: Str) {
+  tab.press_in("Your words", "end")
+  tab.press(key)
+}
+
+// Undo goes back through these texts, and then has nothing left.
+pub fn expect_undo_through(tab: BrowserTab, texts: [Str]) {
+  for text in texts {
+    tab.click("Undo")
+    expect_words(tab, text)
+  }
+
+  expect tab.is_disabled("Undo")
 }
 
 pub fn stage() -> Text { css(".stage") }

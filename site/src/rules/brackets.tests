@@ -2,7 +2,8 @@
 import test_tabs { BrowserTab, css, open_tab, wait }
 import ../glyph { symbols_of }
 import ../helpers/page_steps {
-  drawn_extent, drawn_points, expect_words, open_settled, replace_words,
+  drawn_extent, drawn_points, expect_undo_through, expect_words, open_settled, points_of, pull_up,
+  replace_words, set_down,
 }
 import ../helpers/samples { every_shape, run, seen_from_right, settled }
 import ../plate { Plate }
@@ -42,7 +43,10 @@ fn is_hollow_on_right(tab: BrowserTab, at: Int) -> Bool {
     return print is "[" | "\{" | "«"
   }
 
-  points = drawn_points(tab, at)
+  are_tips_on_right(drawn_points(tab, at))
+}
+
+fn are_tips_on_right(points: [Vector]) -> Bool {
   tips = (points[0] + points[points.size - 1]) / 2.0
   bulge = points[points.size / 2].x - tips.x
   expect bulge.abs() > 15.0
@@ -84,6 +88,22 @@ test "a smile is still a smile when its row turns round, and back" with test_tab
   expect tab.count(css(".leftovers .letter")) == 0
   wait(5s)
   expect middle_of(tab, 3) < middle_of(tab, 2) and is_hollow_toward(tab, 3, 2)
+}
+
+test "a carried bracket stays as it was when the row turns round, and turns once it's set down"
+    with test_tabs {
+  set_time_limit(120s)
+  tab = open_settled("ש :)")
+  pull_up(tab, 3, 200.0)
+  tab.press_in("Your words", "home")
+  tab.press("delete")
+  wait(4s)
+  expect are_tips_on_right(points_of(tab, ".carried"))
+  set_down(tab, Vector { x: drawn_extent(tab, 1).right + 60.0, y: -40.0 })
+  expect_words(tab, " :)")
+  wait(4s)
+  expect is_hollow_toward(tab, 2, 1)
+  expect_undo_through(tab, [" :", "ש :", "ש :)"])
 }
 
 // The strokes and the print of each letter but the first, on a clean plate before anything sags.

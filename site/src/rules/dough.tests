@@ -4,7 +4,7 @@ import test_tabs { BrowserTab, open_tab, wait }
 import ../glyph { symbols_of, thickness }
 import ../helpers/page_steps {
   drawn_floors, drawn_points, drawn_tiers, drawn_top, expect_words, initials_of_materials,
-  open_settled, pull_up,
+  open_settled, press_at_end, pull_up,
 }
 import ../helpers/samples { expect_in_reading_order }
 import ../helpers/tabletop_steps {
@@ -295,8 +295,7 @@ test "a kneaded d keeps its height on its way to the third tier, and after more 
   tab.resize(390, 800)
   wait(5s)
   expect drawn_tiers(tab) == "Sweet/dreams,/dough" and height(tab, 14).is_near(after, 2.0)
-  tab.press_in("Your words", "end")
-  tab.press("!")
+  press_at_end(tab, "!")
   wait(5s)
   expect drawn_tiers(tab) == "Sweet/dreams,/dough!" and height(tab, 14).is_near(after, 2.0)
 }

@@ -141,3 +141,31 @@ test "doughy ends the menu, and is dough once its y is lost, until Undo" with te
   expect_words(tab, "doughy")
   expect initials_of_materials(tab) == "pppppp"
 }
+
+test "each material pops out at its own distance" with test_tabs {
+  set_time_limit(120s)
+  (word, snap) =
+    each(("dry", 110.0), ("cold", 110.0), ("light", 120.0), ("jam", 150.0), ("honey", 220.0))
+  for (distance, left) in [(snap - 5.0, word), (snap + 5.0, word[1..])] {
+    tab = open_settled(word)
+    pull_up(tab, 0, distance)
+    expect_words(tab, left)
+    tab.close()
+  }
+}
+
+test "the last special word has the scenery and the caption, until a pluck spoils it"
+    with test_tabs {
+  set_time_limit(120s)
+  tab = open_settled("dry ice")
+  expect initials_of_materials(tab) == "ssspiii"
+  expect tab.count(css(".raised")) == 1 and tab.count(css(".raised.drifts")) == 1
+  expect tab.texts(css("header p")) == ["“ice” has frozen hard and slippery."]
+  pull_up(tab, 4, 200.0)
+  tab.pointer_up()
+  wait(1s)
+  expect_words(tab, "dry ce")
+  expect initials_of_materials(tab) == "sssppp"
+  expect tab.count(css(".raised")) == 1 and tab.count(css(".raised.dunes")) == 1
+  expect tab.texts(css("header p")) == ["“dry” has gone dry, stiff and crumbly."]
+}

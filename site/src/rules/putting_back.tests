@@ -2,8 +2,8 @@
 import random
 import test_tabs { BrowserTab, css, wait }
 import ../helpers/page_steps {
-  drawn_extent, drawn_floors, drawn_tiers, drawn_top, expect_words, open_settled, phone, pull_up,
-  stage,
+  drawn_extent, drawn_floors, drawn_tiers, drawn_top, expect_words, open_settled, phone,
+  press_at_end, pull_up, stage,
 }
 import ../helpers/random_play { Aim, Position, drawn_text, joiners, pull_through_resize }
 import ../helpers/samples { birthday }
@@ -186,12 +186,10 @@ test "Undo with a letter over its old place takes back that pluck, and nothing e
 test "putting a letter back ends a run of typing, as any other pluck does" with test_tabs {
   set_time_limit(120s)
   tab = open_settled("jam")
-  tab.press_in("Your words", "end")
-  tab.press("!")
+  press_at_end(tab, "!")
   wait(3s)
   put_back(tab, 1)
-  tab.press_in("Your words", "end")
-  tab.press("!")
+  press_at_end(tab, "!")
   for text in ["jam!", "jam"] {
     tab.click("Undo")
     expect_words(tab, text)
@@ -203,8 +201,7 @@ test "after an edit, even one that's taken back, the press's point takes the nea
   set_time_limit(120s)
   tab = open_settled("Happy birthday, Jo")
   lift_and_bring_back(tab, 16)
-  tab.press_in("Your words", "end")
-  tab.press("s")
+  press_at_end(tab, "s")
   tab.press("backspace")
   tab.pointer_up()
   expect_words(tab, "Happy birthday, oJ")
@@ -308,8 +305,7 @@ test "after an edit, even one that's taken back, an interruption lets a letter g
   start = drawn_top(tab, 0).x
   pull_up(tab, 1, 200.0)
   tab.point_at(stage(), start - 30.0, y)
-  tab.press_in("Your words", "end")
-  tab.press("s")
+  press_at_end(tab, "s")
   tab.press(key)
   tab.hide()
   tab.show()

@@ -3,7 +3,7 @@ import test_tabs { BrowserTab, css, open_tab, role, wait }
 import ../breaks { Width }
 import ../helpers/page_steps {
   drawn_points, drawn_tiers, end_of_dish, expect_stand_in_clear, expect_words, open_settled, phone,
-  pull_up, set_down, stage,
+  press_at_end, pull_up, set_down, stage,
 }
 import ../helpers/samples { as_seen, birthday, dishes_under, run, settled, tiers_of }
 import ../helpers/tabletop_steps {
@@ -110,8 +110,7 @@ test "a last space starts no tier, and a J after it lands on one without stirrin
   wait(3s)
   expect drawn_tiers(tab) == "Hellothere,"
   before = List.filled_by(12, at => drawn_points(tab, at))
-  tab.press_in("Your words", "end")
-  tab.press("J")
+  press_at_end(tab, "J")
   for _ in 0..8 {
     wait(250ms)
     for at, points in before {
@@ -136,8 +135,7 @@ test "sixty characters make five tiers on a phone, and three in a friend's wide 
   set_time_limit(5m)
   full = "Happy birthday to the best sister in the whole world, Josie!"
   tab = open_settled(full, phone)
-  tab.press_in("Your words", "end")
-  tab.press("x")
+  press_at_end(tab, "x")
   expect_words(tab, full)
   expect tab.texts(css(".count")) == ["60/60"] and tab.is_disabled("Undo")
   expect drawn_tiers(tab) == "Happybirthday/tothebest/sisterinthe/wholeworld,/Josie!"

@@ -3,9 +3,11 @@ import random
 import test_tabs { BrowserTab, css, open_tab, wait }
 import ../glyph { symbols_of }
 import ../helpers/page_steps {
-  drawn_extent, drawn_floors, drawn_points, drawn_top, expect_words, open_settled, pull_up, stage,
+  drawn_extent, drawn_floors, drawn_points, drawn_top, expect_undo_through, expect_words,
+  open_settled, press_at_end, pull_up, set_down, stage,
 }
 import ../helpers/undo_trail { Control, Trail }
+import ../vector { Vector }
 
 with test_tabs
 
@@ -66,11 +68,9 @@ fn height(tab: BrowserTab, at: Int) -> F64 {
 test "kneading doesn't split a run of typing into two steps to undo" {
   set_time_limit(120s)
   tab = open_settled("dough")
-  tab.press_in("Your words", "end")
-  tab.press("!")
+  press_at_end(tab, "!")
   pull_and_let_go(tab, 0, 100.0)
-  tab.press_in("Your words", "end")
-  tab.press("!")
+  press_at_end(tab, "!")
   expect_words(tab, "dough!!")
   kneaded = height(tab, 0)
   tab.click("Undo")
@@ -96,8 +96,7 @@ test "Undo goes back in order after typing while a letter is carried" {
   set_time_limit(120s)
   tab = open_settled("bread")
   pull_up(tab, 1, 200.0)
-  tab.press_in("Your words", "end")
-  tab.press("s")
+  press_at_end(tab, "s")
   tab.pointer_up()
   expect_words(tab, "beads")
   tab.click("Undo")
@@ -141,6 +140,85 @@ test "Undo leaves alone every letter that a run of typing did, wherever that was
   if untouched.size != 6 { tab.click("Undo") }
   expect_words(tab, "abbaab")
   for at in untouched.filter_map(it => it) { expect drawn_points(tab, at) == first[at] }
+}
+
+test "a poke or a stretch ends a run of typing, unless it kneads" {
+  set_time_limit(120s)
+  (word, distance, is_ended) =
+    each(("jam", 0.0, true), ("jam", 60.0, true), ("dough", 0.0, true), ("dough", 60.0, false))
+  tab = open_settled(word)
+  press_at_end(tab, "!")
+  wait(3s)
+  pull_up(tab, 0, distance)
+  tab.pointer_up()
+  wait(3s)
+  press_at_end(tab, "!")
+  if is_ended {
+    expect_undo_through(tab, ["{word}!", word])
+  } else {
+    expect_undo_through(tab, [word])
+  }
+}
+
+test "a flavor, Jiggle and a resize don't end a run of typing, and Undo keeps the flavor" {
+  set_time_limit(120s)
+  tab = open_tab("/#plum/jam")
+  press_at_end(tab, "!")
+  tab.click("Matcha")
+  tab.click("Jiggle")
+  tab.resize(390, 800)
+  wait(3s)
+  press_at_end(tab, "!")
+  expect_undo_through(tab, ["jam"])
+  expect tab.is_checked("Matcha")
+}
+
+test "a press that takes no letter doesn't end a run of typing, even if it's dragged onto one" {
+  set_time_limit(120s)
+  tab = open_settled("jam")
+  press_at_end(tab, "!")
+  wait(3s)
+  top = drawn_top(tab, 1)
+  tab.point_at(stage(), top.x, -240.0)
+  tab.pointer_down()
+  tab.point_at(stage(), top.x, top.y)
+  tab.pointer_up()
+  press_at_end(tab, "!")
+  expect_words(tab, "jam!!")
+  expect_undo_through(tab, ["jam"])
+}
+
+test "of four plucks, Undo skips the one that was put back and the one that was interrupted" {
+  set_time_limit(120s)
+  tab = open_settled("bread")
+  r = drawn_top(tab, 1)
+  pull_up(tab, 1, 200.0)
+  set_down(tab, r)
+  for (at, is_interrupted) in [(0, false), (0, true), (3, false)] {
+    wait(3s)
+    pull_up(tab, at, 200.0)
+    if is_interrupted {
+      tab.hide()
+      tab.show()
+    }
+
+    tab.pointer_up()
+  }
+
+  expect_words(tab, "rea")
+  expect_undo_through(tab, ["read", "bread"])
+}
+
+test "a move that joins the halves of a flag is one step, and Undo parts them again" {
+  set_time_limit(120s)
+  tab = open_settled("🇫x🇷")
+  pull_up(tab, 1, 200.0)
+  wait(3s)
+  set_down(tab, Vector { x: drawn_extent(tab, 0).right + 60.0, y: -40.0 })
+  expect_words(tab, "🇫🇷x")
+  expect tab.texts(css(".count")) == ["2/60"]
+  expect_undo_through(tab, ["🇫x🇷"])
+  expect tab.texts(css(".count")) == ["3/60"]
 }
 
 // Moves a letter of a left-to-right row on one dish, so that it ends up at `to`.
