@@ -5,7 +5,7 @@ import widgets/toasts
 import widgets/tooltips
 import ./greeting { Flavor, Greeting }
 import ./kitchen
-import ./menu { Dish, caption_for }
+import ./menu { MenuItem, caption_for }
 import ./row { max_letters }
 import ./sharing { CopyLink }
 import ./stage { Stage }
@@ -13,7 +13,7 @@ import ./stage { Stage }
 const config = site.Config { base: "./" }
 
 view Page() {
-  <main data-flavor={kitchen.flavor.name} data-weather={kitchen.weather.name}>
+  <main data-flavor={kitchen.flavor.name} data-weather={kitchen.scenic_material.name}>
     <header>
       <h1>"Words made of pudding"</h1>
       <p role="status">{caption_for(kitchen.text)}</p>
@@ -41,12 +41,12 @@ view Page() {
 view Menu() {
   <div class="menu" role="group" aria-label="On the menu">
     <span aria-hidden="true">"On the menu"</span>
-    for dish in Dish.all {
+    for item in MenuItem.all {
       <button
         class="small"
-        on.click={kitchen.serve(Greeting { flavor: kitchen.flavor, text: dish.phrase })}
+        on.click={kitchen.serve(Greeting { flavor: kitchen.flavor, text: item.phrase })}
       >
-        {dish.phrase}
+        {item.phrase}
       </button>
     }
   </div>
@@ -71,11 +71,11 @@ view Words() {
       autocomplete="off"
       autocapitalize="off"
       spellcheck="false"
-      dir={kitchen.serving.plate.seating.direction.name}
+      dir={kitchen.tabletop.plate.seating.direction.name}
       value={kitchen.text}
       on.input={edit_words(value, caret: event.selection?.1 else value.size)}
     />
-    <small class="count">"{kitchen.serving.plate.row.letters.size}/{max_letters}"</small>
+    <small class="count">"{kitchen.tabletop.plate.row.letters.size}/{max_letters}"</small>
   </div>
 }
 

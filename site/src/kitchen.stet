@@ -16,19 +16,19 @@ import ./vector { Vector }
 
 pub var flavor = Greeting.from_fragment(router.fragment()).flavor
 live width = Width.of_window(viewport.width)
-pub var serving = Tabletop(Greeting.from_fragment(router.fragment()).text, @width)
-pub var lens = Camera.framing(@serving.plate)
+pub var tabletop = Tabletop(Greeting.from_fragment(router.fragment()).text, @width)
+pub var camera = Camera.framing(@tabletop.plate)
 
 // The pointer that the hand follows. Any other is ignored until it lets go.
 var pointer = Press(0, Vector {}, Vector {})
 
 type Cause = typing | gesture | order
 
-// A step to undo is one gesture, one dish from the menu or one run of typing. The latest stays out
-// of the history until it ends, or something else changes the text. Each is kept as the happening
-// that takes it back.
+// A step to undo is one gesture, one phrase from the menu or one run of typing. The latest stays
+// out of the history until it ends, or something else changes the text. Each is kept as the
+// happening that takes it back.
 var history = History<Happening>.new()
-var step_start = @serving.plate.row
+var step_start = @tabletop.plate.row
 var step_cause: Cause? = none
 
 // Those three as they were before the latest pluck, in case its letter goes back.
@@ -38,17 +38,17 @@ var before_pluck = (@history, @step_start, @step_cause)
 var is_playing = false
 
 pub live can_undo = @history.can_undo() or @text != @step_start.text()
-pub live text = @serving.plate.row.text()
+pub live text = @tabletop.plate.row.text()
 pub live current = Greeting { flavor: @flavor, text: @text }
 
 // Dough has no scenery, and leaves another word's standing.
 live scenic_word = special_words(symbols_of(@text)).last_where(word => word.material != :dough)
-pub live weather = @scenic_word?.material else Material.pudding
+pub live scenic_material = @scenic_word?.material else Material.pudding
 
 // The loop stops once nothing moves, so that a page that's left open costs nothing.
-live is_moving = @serving.hand is not :empty
-  or not @serving.plate.is_still()
-  or @lens != Camera.framing(@serving.plate)
+live is_moving = @tabletop.hand is not :empty
+  or not @tabletop.plate.is_still()
+  or @camera != Camera.framing(@tabletop.plate)
 
 // `caret` is a byte offset into `typed`.
 pub fn retype(typed: Str, caret: Int) {
@@ -58,29 +58,29 @@ pub fn retype(typed: Str, caret: Int) {
 
 pub fn serve(order: Greeting) {
   @flavor = order.flavor
-  end_step(@serving.plate.row)
+  end_step(@tabletop.plate.row)
   change(:typing(order.text, 0), :order)
 }
 
 pub fn take_back() {
-  old_place = if @serving.hand is :carrying(_, _, place) { place } else { none }
+  old_place = if @tabletop.hand is :carrying(_, _, place) { place } else { none }
   let_go()
 
   // A letter that lands in its old place has taken back its own pluck.
   if old_place?.text == @text { return }
-  end_step(@serving.plate.row)
+  end_step(@tabletop.plate.row)
   var way_back = Happening.undoing(@text, [])
   @history.undo(edit way_back)
-  @serving.apply(way_back)
-  @step_start = @serving.plate.row
+  @tabletop.apply(way_back)
+  @step_start = @tabletop.plate.row
   @is_playing = false
 }
 
 // Whatever can be undone goes through here, so the steps are recorded in the order they happened.
 fn change(happening: Happening, cause: Cause) {
-  before = copy @serving.plate.row
-  @serving.apply(happening)
-  @is_playing = cause == :gesture or @serving.hand is not :empty
+  before = copy @tabletop.plate.row
+  @tabletop.apply(happening)
+  @is_playing = cause == :gesture or @tabletop.hand is not :empty
   if @text == before.text() or @step_cause == cause { return }
   if cause == :gesture { @before_pluck = (@history, @step_start, @step_cause) }
   end_step(before)
@@ -99,7 +99,7 @@ fn end_step(take end: Row, moved_id: Int? = none) {
 pub fn set_flavor(choice: Flavor) { @flavor = choice }
 
 pub fn jiggle() {
-  @serving.apply(:jiggle)
+  @tabletop.apply(:jiggle)
   @is_playing = true
 }
 
@@ -108,28 +108,28 @@ fn size_of_picture(event: PointerEvent) -> Vector { Vector { x: event.width, y: 
 fn pixel_of(event: PointerEvent) -> Vector { Vector { x: event.client_x, y: event.client_y } }
 
 fn point_of(event: PointerEvent) -> Vector {
-  @lens.point_under(Vector { x: event.x, y: event.y }, size_of_picture(event))
+  @camera.point_under(Vector { x: event.x, y: event.y }, size_of_picture(event))
 }
 
 pub fn press(event: PointerEvent) {
-  if event.button != 0 or @serving.hand is not :empty { return }
+  if event.button != 0 or @tabletop.hand is not :empty { return }
   @pointer = Press(event.id, pixel_of(event), point_of(event))
   @is_playing = true
 
   // The reach takes in the hole of an O, or a fingertip's width when the letters are small.
-  reach = max(50.0, 24.0 * @lens.units_per_pixel(size_of_picture(event)))
-  @serving.apply(:grab(point_of(event), reach, @lens.dishes))
+  reach = max(50.0, 24.0 * @camera.units_per_pixel(size_of_picture(event)))
+  @tabletop.apply(:grab(point_of(event), reach, @camera.dishes))
 }
 
 pub fn drag(event: PointerEvent) {
   if not is_holding(event) { return }
-  if @serving.hand is :pulling(_) {
-    pull = @pointer.move_to(pixel_of(event), @lens.units_per_pixel(size_of_picture(event)))
+  if @tabletop.hand is :pulling(_) {
+    pull = @pointer.move_to(pixel_of(event), @camera.units_per_pixel(size_of_picture(event)))
     if pull is some(point) { change(:drag(point), :gesture) }
   }
 
   // Once it has popped out, a letter is under the pointer, wherever the picture has gone.
-  if @serving.hand is :carrying(_, _, _) { change(:drag(point_of(event)), :gesture) }
+  if @tabletop.hand is :carrying(_, _, _) { change(:drag(point_of(event)), :gesture) }
 }
 
 pub fn release(event: PointerEvent) {
@@ -142,33 +142,33 @@ pub fn cancel(event: PointerEvent) {
 
 // Kneading leaves Undo alone, so it's the one gesture that doesn't end a run of typing.
 fn let_go() {
-  if @serving.hand is :empty { return }
-  is_kneading = @serving.hand.is_kneading(@serving.plate)
-  moved_id = if @serving.hand is :carrying(letter, _, _) { letter.id } else { none }
-  if @serving.hand.place_to_put_back() is none {
+  if @tabletop.hand is :empty { return }
+  is_kneading = @tabletop.hand.is_kneading(@tabletop.plate)
+  moved_id = if @tabletop.hand is :carrying(letter, _, _) { letter.id } else { none }
+  if @tabletop.hand.place_to_put_back() is none {
     change(:let_go, :gesture)
   } else {
     forget_pluck()
-    @serving.apply(:let_go)
+    @tabletop.apply(:let_go)
   }
 
-  if not is_kneading { end_step(@serving.plate.row, moved_id) }
+  if not is_kneading { end_step(@tabletop.plate.row, moved_id) }
 }
 
 // Unless the text was edited under a carried letter, this neither makes a step nor ends one.
 fn interrupt() {
-  if @serving.hand is :carrying(_, _, old_place) {
+  if @tabletop.hand is :carrying(_, _, old_place) {
     if old_place is none { return let_go() }
     forget_pluck()
   }
 
-  @serving.apply(:interruption)
+  @tabletop.apply(:interruption)
 }
 
 fn forget_pluck() { (@history, @step_start, @step_cause) = @before_pluck }
 
 fn is_holding(event: PointerEvent) -> Bool {
-  @serving.hand is not :empty and event.id == @pointer.id
+  @tabletop.hand is not :empty and event.id == @pointer.id
 }
 
 // A button that's let go in another window may never be reported.
@@ -182,8 +182,8 @@ task interrupt_on_leaving {
 task follow_window {
   restart on @width
 
-  @serving.apply(:resize(@width))
-  @is_playing = @serving.hand is not :empty
+  @tabletop.apply(:resize(@width))
+  @is_playing = @tabletop.hand is not :empty
 }
 
 task animate {
@@ -199,10 +199,10 @@ task animate {
 }
 
 fn advance(steps: Int) {
-  @serving.apply(:frame(steps))
+  @tabletop.apply(:frame(steps))
 
   // The camera waits for the hand, or the plate would slide about under the pointer.
-  framed = Camera.framing(@serving.plate)
-  goal = if @serving.hand is :empty { framed } else { @lens.waiting_for(framed) }
-  @lens.glide_toward(goal, F64(steps) * step_seconds)
+  framed = Camera.framing(@tabletop.plate)
+  goal = if @tabletop.hand is :empty { framed } else { @camera.waiting_for(framed) }
+  @camera.glide_toward(goal, F64(steps) * step_seconds)
 }

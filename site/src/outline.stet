@@ -84,20 +84,21 @@ fn holds_sauce(mold: Glyph, curve: Curve) -> Bool {
 
 // The tip of a stem gets a dab, since no curve lies along it.
 fn dabs(body: Body) -> Text {
-  marks(body, (position, _) => "M{point(position - Vector { x: 3.0 })}h6")
+  sauce_on_beads(body, (position, _) => "M{point(position - Vector { x: 3.0 })}h6")
 }
 
 fn drips(body: Body) -> Text {
-  marks(
+  sauce_on_beads(
     body,
     (position, bead) => "M{point(position)}m{bead % 3 * 2 - 2},-4v{5 + (bead * 5 + 7) % 9}",
   )
 }
 
-fn marks(body: Body, mark: fn(Vector, Int) -> Text) -> Text {
+// Draws a bit of path at each bead that the sauce lands on.
+fn sauce_on_beads(body: Body, draw: fn(Vector, Int) -> Text) -> Text {
   var path = ""
   for bead, place in body.glyph.beads {
-    if is_under_sauce(body.glyph, place) { path.add(mark(body.position(bead), bead)) }
+    if is_under_sauce(body.glyph, place) { path.add(draw(body.position(bead), bead)) }
   }
 
   path

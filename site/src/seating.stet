@@ -167,7 +167,7 @@ fn lined_up(letters: [Letter], shapes: [Kneading], way: Direction) -> List<F64> 
     if takes_room(letter) {
       distance = if previous is some(earlier) {
         (left, right) = way.left_and_right(earlier, at)
-        advance(glyphs[left], shapes[left], glyphs[right], shapes[right])
+        neighbor_distance(glyphs[left], shapes[left], glyphs[right], shapes[right])
       } else {
         glyphs[at].half_width()
       }
@@ -221,7 +221,12 @@ fn lean_of(letter: Letter) -> F64 {
 
 // The distance between two neighbors' origins. They tuck in until their strokes nearly meet, as an
 // o does under the arm of a T.
-fn advance(left: Glyph, left_shape: Kneading, right: Glyph, right_shape: Kneading) -> F64 {
+fn neighbor_distance(
+  left: Glyph,
+  left_shape: Kneading,
+  right: Glyph,
+  right_shape: Kneading,
+) -> F64 {
   side_by_side = left.half_width() + right.half_width()
   if left.beads.is_empty() { return side_by_side + space_width }
   if right.beads.is_empty() { return side_by_side + spacing }

@@ -5,8 +5,8 @@ import ./letter_view { Pudding, Shadow }
 import ./scenery { Scenery }
 
 pub view Stage() {
-  live letters = kitchen.serving.plate.row.letters
-  live tiers = kitchen.serving.plate.tiers
+  live letters = kitchen.tabletop.plate.row.letters
+  live tiers = kitchen.tabletop.plate.tiers
   live description = if kitchen.text.is_blank() {
     "An empty plate"
   } else {
@@ -15,17 +15,17 @@ pub view Stage() {
 
   <svg
     class="stage"
-    viewBox={kitchen.lens.view_box()}
+    viewBox={kitchen.camera.view_box()}
     role="img"
     aria-label={@description}
-    class.holding={kitchen.serving.hand is not :empty}
+    class.holding={kitchen.tabletop.hand is not :empty}
     on.pointerdown={kitchen.press(event)}
     on.pointermove={kitchen.drag(event)}
     on.pointerup={kitchen.release(event)}
     on.pointercancel={kitchen.cancel(event)}
   >
-    <Table dish={kitchen.lens.base()}/>
-    <Stand dishes={kitchen.lens.dishes}/>
+    <Table dish={kitchen.camera.base()}/>
+    <Stand dishes={kitchen.camera.dishes}/>
     <g class="shadows">
       for at, letter in @letters {
         <Shadow body={letter.body} floor={@tiers.floors[@tiers.places[at].tier]}/>
@@ -35,18 +35,18 @@ pub view Stage() {
       for at, letter in @letters { <Pudding letter={letter} tier={@tiers.places[at].tier}/> }
     </g>
     <g class="crumbs">
-      for crumb in kitchen.serving.plate.crumbs.all {
+      for crumb in kitchen.tabletop.plate.crumbs.all {
         <circle cx={crumb.position.x} cy={crumb.position.y} r={crumb.radius}/>
       }
     </g>
     <g class="leftovers">
-      for letter in kitchen.serving.plate.leftovers {
-        <g opacity={(2.0 - 2.0 * kitchen.serving.plate.share_fallen(letter)).clamp(0.0, 1.0)}>
+      for letter in kitchen.tabletop.plate.leftovers {
+        <g opacity={(2.0 - 2.0 * kitchen.tabletop.plate.share_fallen(letter)).clamp(0.0, 1.0)}>
           <Pudding letter={letter}/>
         </g>
       }
     </g>
-    if kitchen.serving.hand is :carrying(letter, _, _) {
+    if kitchen.tabletop.hand is :carrying(letter, _, _) {
       <g class="carried"><Pudding letter={letter}/></g>
     }
   </svg>
@@ -55,7 +55,9 @@ pub view Stage() {
 view Table(dish: DishShape) {
   <g transform="translate({dish.middle} {dish.floor + center_y})">
     <g transform="translate(0 {-dish.depth - 14.0})">
-      <g transform="scale({(dish.reach / 400.0).sqrt()})"><Scenery showing={kitchen.weather}/></g>
+      <g transform="scale({(dish.reach / 400.0).sqrt()})">
+        <Scenery showing={kitchen.scenic_material}/>
+      </g>
       <rect class="tablecloth" x="-20000" width="40000" height="20000"/>
     </g>
     <ellipse class="dish-shadow" cy={shadow_drop} rx={dish.reach * 0.99} ry={dish.depth}/>

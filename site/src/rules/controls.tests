@@ -32,7 +32,7 @@ test "with reduced motion, new letters skip their fall, but Jiggle still shows" 
   expect drawn_extent(tab, 1).bottom < -5.0
 }
 
-test "a dish from the menu comes with its tip, which goes when the words change" with test_tabs {
+test "a phrase from the menu comes with its tip, which goes when the words change" with test_tabs {
   tab = open_tab("/#berry/hello")
   tab.click("best friend")
   expect_words(tab, "best friend")

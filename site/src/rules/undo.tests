@@ -11,7 +11,7 @@ import ../vector { Vector }
 
 with test_tabs
 
-test "Undo takes back a dish, and then a whole run of typing" {
+test "Undo takes back a phrase from the menu, and then a whole run of typing" {
   tab = open_tab("/")
   expect tab.is_disabled("Undo")
   tab.type("Your words", "hi Mom")
@@ -24,7 +24,7 @@ test "Undo takes back a dish, and then a whole run of typing" {
   expect tab.is_disabled("Undo")
 }
 
-test "however keys, dishes and gestures overlap, Undo retraces them to the first greeting" {
+test "however keys, the menu and gestures overlap, Undo retraces them to the first greeting" {
   set_time_limit(5m)
   var dice = random.new(u64(each(0..2))), trail = Trail { texts: ["hello"] }
   tab = open_settled("hello")
