@@ -3,9 +3,11 @@
 import ./body { Grip }
 import ./dish_shape { DishShape }
 import ./glyph { symbols_of, thickness }
+import ./landing { Source, opening_at }
 import ./matching { Kept }
-import ./plate { Handling, Opening, Plate, Source }
+import ./plate { Handling, Plate }
 import ./row { Letter, Row, max_letters }
+import ./tiers { Opening }
 import ./vector { Vector }
 
 const poke_distance = 8.0
@@ -160,12 +162,12 @@ pub fn Hand.place_to_put_back(self) -> OldPlace? {
 fn Hand.opening(self, plate: Plate) -> Opening? {
   // It's the opening that the letter is over, unless that's being put back.
   claim if self is :carrying(_, pull, _) {
-    offered = plate.opening_at(pull.grip.target, pull.start, pull.dishes)
+    offered = opening_at(plate, pull.grip.target, pull.start, pull.dishes)
     result?.tier == offered?.tier and (@place_to_put_back() is not none or result == offered)
   }
 
   :carrying(_, pull, _) = self else return none
-  gap = try plate.opening_at(pull.grip.target, pull.start, pull.dishes)
+  gap = try opening_at(plate, pull.grip.target, pull.start, pull.dishes)
 
   // The rest have slumped together, so the nearest opening may not be the one that the letter left.
   Opening { ..gap, at: @place_to_put_back()?.at else gap.at }

@@ -4,13 +4,13 @@ import ./breaks { Width }
 import ./contact
 import ./crumbs { Crumbs }
 import ./direction { direction_of }
-import ./dish_shape { DishShape }
+import ./fitting { fitted, is_cut_to_fit, only_adds, unchanged_tail }
 import ./glyph { symbols_of, thickness }
 import ./matching { Kept, is_matching }
 import ./row { Letter, Row, max_letters }
 import ./seating { Seating }
 import ./springs { steps_per_second }
-import ./tiers { Tiers }
+import ./tiers { Opening, Tiers }
 import ./vector { Vector }
 
 const drop_height = 240.0
@@ -19,16 +19,6 @@ const drop_height = 240.0
 const low_drop_height = 100.0
 
 const out_of_sight = 700.0
-
-// A gap on a tier, for a letter that would go in at this position in the row.
-pub data Opening { tier: Int, at: Int }
-
-// Where a letter was pressed, and the tier that it came out of.
-pub data Source { point: Vector, tier: Int }
-
-pub fn Source.is_at(self, point: Vector) -> Bool {
-  (point.x - @point.x).abs() < thickness and (point.y - @point.y).abs() < thickness
-}
 
 // What a hand is doing to the row. A tier is parted to make room for a carried letter, and the
 // stand is passed over by one that it wouldn't take.
@@ -172,14 +162,6 @@ pub fn Plate.join_characters(edit self) {
   if symbols_of(text) != @row.symbols() { @retype(text) }
 }
 
-// `after` is all of `before`, with anything or nothing put in ahead of its last `tail` symbols.
-spec fn only_adds(before: [Text], after: [Text], tail: Int) -> Bool {
-  0 <= tail <= before.size <= after.size
-    and (every at, symbol in before {
-      symbol == after[if at < before.size - tail { at } else { at + after.size - before.size }]
-    })
-}
-
 // Each new letter starts higher than the last, so that a phrase lands in reading order.
 fn Plate.lift_new_letters(edit self, kept: [Kept]) {
   claim @row.symbols() == old @row.symbols() and @row.has_same_letters(old @row)
@@ -197,73 +179,6 @@ fn Plate.lift_new_letters(edit self, kept: [Kept]) {
     @row.move_body(at, (edit body) => body.move_to(seat.point() - Vector { y: drop }))
     height = drop + 60.0
   }
-}
-
-// How many of the symbols after the caret were there before. That's usually all of them, but an
-// input method may leave the caret inside what it's composing.
-fn unchanged_tail(before: [Text], typed: [Text], after_caret: Int) -> Int {
-  spec most = max(min(after_caret, min(before.size, typed.size)), 0)
-  claim 0 <= result <= most
-  claim every at in before.size - result..before.size {
-    before[at] == typed[at + typed.size - before.size]
-  }
-
-  claim result == most or before[before.size - 1 - result] != typed[typed.size - 1 - result]
-
-  var tail = 0
-  while tail < min(after_caret, min(before.size, typed.size)) {
-    if before[before.size - 1 - tail] != typed[typed.size - 1 - tail] { break }
-    tail += 1
-  }
-
-  tail
-}
-
-// What doesn't fit is cut from the end of the new text.
-fn fitted(before: [Text], typed: [Text], after_caret: Int) -> List<Text> {
-  proved require before.size <= max_letters
-  claim result.size <= max_letters
-  claim if typed.size <= max_letters { result == typed }
-  claim if typed.size > max_letters {
-    is_cut_to_fit(result, typed, unchanged_tail(before, typed, after_caret))
-  }
-
-  claim every rest in 0..=after_caret {
-    if only_adds(before, typed, rest) {
-      only_adds(before, result, unchanged_tail(before, typed, after_caret))
-    }
-  }
-
-  if typed.size <= max_letters { return typed }
-  tail = unchanged_tail(before, typed, after_caret)
-  typed[..max_letters - tail] + typed[typed.size - tail..]
-}
-
-// The row is full. It ends with the text's last `tail` symbols, and begins as the text does.
-pub spec fn is_cut_to_fit(shown: [Text], typed: [Text], tail: Int) -> Bool {
-  require typed.size > max_letters
-
-  shown.size == max_letters
-    and (every at, symbol in shown {
-      from_end = max_letters - at
-      symbol == typed[if from_end <= tail { typed.size - from_end } else { at }]
-    })
-}
-
-// However much is typed or pasted at the caret, even over a selection, it pushes out none of the
-// text on either side.
-pub proof fn overflow_costs_only_new_text(
-  before: [Text],
-  typed: [Text],
-  shown: [Text],
-  head: [Text],
-  added: [Text],
-  tail: [Text],
-) {
-  require head.size + tail.size <= before.size <= max_letters < typed.size
-  require before[before.size - tail.size..] == tail and typed == head + added + tail
-  require is_cut_to_fit(shown, typed, unchanged_tail(before, typed, tail.size))
-  claim shown == head + added[..max_letters - head.size - tail.size] + tail
 }
 
 fn Plate.flick_away(edit self, take letter: Letter) {
@@ -286,96 +201,6 @@ pub fn Plate.pluck(edit self, at: Int) -> Letter {
   @seating.rearrange(@row, @tiers)
   @quiet_steps = 0
   letter
-}
-
-// Where a letter would go if it were let go here, or none if it would miss or not fit.
-pub fn Plate.opening_at(self, point: Vector, taken_from: Source, dishes: [DishShape]) -> Opening? {
-  claim if result is some(gap) { 0 <= gap.at <= @row.letters.size < max_letters }
-
-  // However the letters lie, only a full stand turns away one that's on a dish or low over it.
-  claim if (any tier in 0..@tiers.floors.size {
-    is_on_or_low_over(point, @dish_of(tier, dishes))
-  }) {
-    result is not none or @row.letters.size == max_letters
-  }
-
-  // A letter that's let go where it was taken from is never handed to another tier.
-  claim if result is some(gap)
-      and taken_from.is_at(point)
-      and 0 <= taken_from.tier < @tiers.floors.size {
-    gap.tier == taken_from.tier
-  }
-
-  // It goes in among its tier's letters, and so on that tier's side of the spaces of each break. At
-  // the left end, it's the first of a left-to-right tier and the last of a right-to-left one.
-  claim if result is some(gap) {
-    span = @tiers.on_dish(gap.tier)
-    is_at_left = every letter in @row.letters[span.from..span.to] {
-      point.x < @seating.seat_of(letter).x
-    }
-
-    span.from <= gap.at <= span.to
-      and if is_at_left {
-        gap.at == if @seating.direction == :ltr { span.from } else { span.to }
-      }
-  }
-
-  if @row.letters.size == max_letters { return none }
-  tier = try @tier_that_takes(point, taken_from, dishes)
-  span = @tiers.on_dish(tier)
-  passed = @seating.count_before(@row.letters[span.from..span.to], point.x)
-  Opening { tier, at: span.from + passed }
-}
-
-spec fn is_on_or_low_over(point: Vector, dish: DishShape) -> Bool {
-  dish.has(point) or (dish.is_under(point) and point.y - dish.floor > -140.0)
-}
-
-fn Plate.tier_that_takes(self, point: Vector, taken_from: Source, dishes: [DishShape]) -> Int? {
-  claim if taken_from.is_at(point) { result == @own_tier(taken_from) }
-  claim result is not none
-    or (every tier in 0..@tiers.floors.size {
-      not is_on_or_low_over(point, @dish_of(tier, dishes))
-    })
-
-  if taken_from.is_at(point) { return @own_tier(taken_from) }
-  var nearest: Int? = none
-  for tier, floor in @tiers.floors {
-    is_nearer =
-      nearest is not some(other) or (point.y - floor).abs() < (point.y - @tiers.floors[other]).abs()
-    if is_nearer and @reaches(tier, point, taken_from, dishes) { nearest = tier }
-  }
-
-  nearest
-}
-
-// An edit may have taken away the tier that a letter came from.
-fn Plate.own_tier(self, taken_from: Source) -> Int { min(taken_from.tier, @tiers.floors.size - 1) }
-
-// A letter's own tier reaches as far as it was taken from, so that it can always be put back.
-fn Plate.reaches(self, tier: Int, point: Vector, taken_from: Source, dishes: [DishShape]) -> Bool {
-  claim if is_on_or_low_over(point, @dish_of(tier, dishes)) { result }
-
-  (dish, line) = (@dish_of(tier, dishes), @seating.lines[tier])
-  also = if tier == @own_tier(taken_from) {
-    taken_from.point
-  } else {
-    Vector { x: line.middle(), y: dish.floor }
-  }
-
-  is_low = is_in_span(point.y - dish.floor, -140.0, 70.0, also.y - dish.floor)
-  is_over_line = is_in_span(point.x, line.left - 150.0, line.right + 150.0, also.x)
-  dish.has(point) or (is_low and (is_over_line or dish.is_under(point)))
-}
-
-// A dish keeps the size that it had at the press, but moves up or down with its tier.
-fn Plate.dish_of(self, tier: Int, dishes: [DishShape]) -> DishShape {
-  DishShape { ..dishes[tier], floor: @tiers.floors[tier] }
-}
-
-// The span from `low` to `high` is widened to take in `also`, with a stroke's thickness to spare.
-fn is_in_span(value: F64, low: F64, high: F64, also: F64) -> Bool {
-  (value > low or value > also - thickness) and (value < high or value < also + thickness)
 }
 
 pub fn Plate.insert(edit self, at: Int, take letter: Letter) {

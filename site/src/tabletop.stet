@@ -4,8 +4,9 @@ import ./breaks { Width }
 import ./dish_shape { DishShape }
 import ./glyph { symbols_of }
 import ./hand { Hand }
+import ./landing { Source }
 import ./matching { Kept }
-import ./plate { Plate, Source }
+import ./plate { Plate }
 import ./row { max_letters }
 import ./springs { steps_per_second }
 import ./vector { Vector }

@@ -13,6 +13,9 @@ const dish_room = 105.0
 // The spaces of a break belong to the tier before it, but aren't on its dish.
 pub data Place { tier: Int, is_in_break: Bool = false }
 
+// A gap on a tier, for a letter that would go in at this position in the row.
+pub data Opening { tier: Int, at: Int }
+
 // There's a place for each letter of the row. A floor is the y of a tier's feet, and the top one is
 // at 0, so that the stand grows downward and leaves the upper tiers where they are.
 pub type Tiers { pub readonly places: List<Place>, pub readonly floors: List<F64> }
