@@ -5,8 +5,9 @@ import ./dish_shape { DishShape }
 import ./glyph { symbols_of, thickness }
 import ./landing { Source, opening_at }
 import ./matching { Kept }
-import ./plate { Handling, Plate }
+import ./plate { Plate }
 import ./row { Letter, Row, max_letters }
+import ./stepping { Handling }
 import ./tiers { Opening }
 import ./vector { Vector }
 

@@ -1,16 +1,16 @@
-// Everything that's on the stand or falling off it.
-import ./body { Grip, is_within }
+// Everything that's on the stand or falling off it. Its methods keep the letters, their tiers and
+// their seats in agreement.
 import ./breaks { Width }
-import ./contact
-import ./crumbs { Crumbs }
 import ./direction { direction_of }
 import ./fitting { fitted, is_cut_to_fit, only_adds, unchanged_tail }
-import ./glyph { symbols_of, thickness }
+import ./glyph { symbols_of }
+import ./leftovers { Leftovers }
 import ./matching { Kept, is_matching }
 import ./row { Letter, Row, max_letters }
 import ./seating { Seating }
 import ./springs { steps_per_second }
-import ./tiers { Opening, Tiers }
+import ./stepping { Handling, have_rested, step_row }
+import ./tiers { Tiers }
 import ./vector { Vector }
 
 const drop_height = 240.0
@@ -18,26 +18,12 @@ const drop_height = 240.0
 // On a lower tier, a letter that's typed starts just under the dish above.
 const low_drop_height = 100.0
 
-const out_of_sight = 700.0
-
-// What a hand is doing to the row. A tier is parted to make room for a carried letter, and the
-// stand is passed over by one that it wouldn't take.
-pub type Handling =
-  | untouched
-  | pulled(id: Int, grip: Grip)
-  | parted(gap: Opening, width: F64)
-  | passed_over
-
 pub type Plate {
   pub readonly row: Row,
   pub readonly width: Width,
   pub readonly tiers: Tiers,
   pub readonly seating: Seating,
-  // These have left the row, and are on their way out of the picture.
-  pub readonly leftovers: List<Letter> = [],
-  // The lowest floor that the leftovers have had to pass, even if that tier has since gone.
-  deepest_floor: F64 = 0.0,
-  pub readonly crumbs: Crumbs = Crumbs(),
+  pub readonly leftovers: Leftovers = Leftovers(),
   quiet_steps: Int = 0,
 }
   claim every letter in @row.letters { @seating.has_seat(letter.id) }
@@ -123,7 +109,9 @@ pub fn Plate.retype(
   @seating.rearrange(@row, @tiers)
   @quiet_steps = 0
   for at, letter in before {
-    if not kept.any(pair => pair.from == at) { @flick_away(letter) }
+    if not kept.any(pair => pair.from == at) {
+      @leftovers.flick_away(letter, @tiers.lowest_floor())
+    }
   }
 
   @lift_new_letters(kept)
@@ -181,14 +169,6 @@ fn Plate.lift_new_letters(edit self, kept: [Kept]) {
   }
 }
 
-fn Plate.flick_away(edit self, take letter: Letter) {
-  if letter.body.beads.is_empty() { return }
-  side = (F64(letter.id) * 1.7).cos()
-  velocity = Vector { x: 120.0 * side, y: -760.0 }
-  letter.move_body((edit body) => body.toss(velocity, spin: 5.0 * side))
-  @discard(letter)
-}
-
 pub fn Plate.pluck(edit self, at: Int) -> Letter {
   require 0 <= at < @row.letters.size
   claim identical(result, old @row.letters[at])
@@ -216,17 +196,8 @@ pub fn Plate.insert(edit self, at: Int, take letter: Letter) {
 }
 
 pub fn Plate.discard(edit self, take letter: Letter) {
+  @leftovers.add(letter, @tiers.lowest_floor())
   @quiet_steps = 0
-  if letter.body.material == :sand {
-    @crumbs.crumble(letter.body, @tiers.lowest_floor())
-  } else {
-    @leftovers.push(letter)
-  }
-}
-
-// This is 0 as a leftover passes the stand's foot, and 1 when it's out of sight.
-pub fn Plate.share_fallen(self, letter: Letter) -> F64 {
-  (letter.body.origin.y - @deepest_floor) / out_of_sight
 }
 
 pub fn Plate.poke(edit self, at: Int) {
@@ -269,103 +240,18 @@ pub fn Plate.advance(edit self, steps: Size, handling: Handling = :untouched) {
   claim have_rested(old @row, @row, handling, steps)
   claim @seating.has_same_shapes(old @seating)
 
-  // Two seconds after it's let go, every letter is within a stroke's thickness of its shape.
-  claim if handling is not :pulled(_, _) and steps >= 2 * steps_per_second {
-    every letter in @row.letters {
-      every bead in letter.body.beads { is_within(bead.bend, thickness) }
-    }
-  }
-
   for done in 0..steps {
     invariant @row.has_same_letters(old @row) and have_rested(old @row, @row, handling, done)
     invariant @seating.has_same_shapes(old @seating)
 
-    @step(handling)
+    step_row(edit @row, edit @seating, @tiers, handling)
+    @leftovers.step(@row, @seating, @tiers.lowest_floor())
     is_quiet = handling is :untouched
-      and @leftovers.is_empty()
-      and @crumbs.is_still
+      and @leftovers.is_still()
       and @seating.is_centered()
       and @row.letters.all(letter => letter.body.is_still())
     @quiet_steps = if is_quiet { @quiet_steps + 1 } else { 0 }
   }
-}
-
-fn Plate.step(edit self, handling: Handling) {
-  claim @row.symbols() == old @row.symbols()
-  claim @row.has_same_letters(old @row)
-  claim have_rested(old @row, @row, handling, 1)
-  claim @seating.has_same_shapes(old @seating)
-  claim @row.all_face(@seating.direction)
-
-  if handling is :untouched and not @seating.is_centered() { @center_tiers() }
-  contact.press_neighbors(edit @row, @tiers.places, @seating.direction)
-  step_letters(edit @row, @seating, handling)
-  @drop_leftovers()
-  @scatter_crumbs()
-}
-
-// A tier's letters glide along with their seats, so that centering it doesn't shake them.
-fn Plate.center_tiers(edit self) {
-  claim @row.has_same_letters(old @row) and have_rested(old @row, @row, :untouched, 0)
-
-  shifts = @seating.center()
-  for at in 0..@row.letters.size {
-    shift = Vector { x: shifts[@tiers.places[at].tier] }
-    @row.move_body(at, (edit body) => body.move_to(body.origin + shift))
-  }
-}
-
-fn step_letters(edit served: Row, seats: Seating, handling: Handling) {
-  proved require every letter in served.letters { seats.has_seat(letter.id) }
-  claim served.symbols() == old served.symbols()
-  claim served.has_same_letters(old served)
-  claim have_rested(old served, served, handling, 1)
-  claim served.all_face(seats.direction)
-
-  for at in 0..served.letters.size {
-    var seat = seats.seat_of(served.letters[at])
-    if handling is :parted(gap, width) and gap.tier == seat.tier {
-      seat.x += seats.direction.sign * if at < gap.at { -width / 2.0 } else { width / 2.0 }
-    }
-
-    grip = handling.grip_on(served.letters[at])
-    served.turn_letter(at, seats.direction)
-    served.move_body(at, (edit body) => body.step(seat, grip))
-  }
-}
-
-fn Handling.grip_on(self, letter: Letter) -> Grip? {
-  if self is :pulled(id, grip) and id == letter.id { grip } else { none }
-}
-
-// Each letter that isn't pulled is this many steps further on with its recovery.
-spec fn have_rested(before: Row, after: Row, handling: Handling, steps: Int) -> Bool {
-  before.letters.size == after.letters.size
-    and (every at, letter in after.letters {
-      (handling is :pulled(id, _) and id == letter.id)
-        or letter.body.has_rested(before.letters[at].body, steps)
-    })
-}
-
-fn Plate.drop_leftovers(edit self) {
-  @deepest_floor =
-    max(@tiers.lowest_floor(), if @leftovers.is_empty() { 0.0 } else { @deepest_floor })
-  for edit letter in @leftovers { letter.move_body((edit body) => body.step(none, none)) }
-  bottom = @deepest_floor + out_of_sight
-  @leftovers.retain(letter => letter.body.origin.y < bottom)
-}
-
-// Crumbs pile up near sand, and the rest of the plate stays clean.
-fn Plate.scatter_crumbs(edit self) {
-  var sandy = List<Vector>()
-  for letter in @row.letters {
-    if letter.body.material != :sand { continue }
-    floor = @seating.seat_of(letter).floor
-    @crumbs.shed_from(letter.body, floor)
-    sandy.push(Vector { x: letter.body.origin.x, y: floor })
-  }
-
-  @crumbs.step(place => sandy.any(feet => feet.y == place.y and feet.x.is_near(place.x, 70.0)))
 }
 
 // A wobbling letter stops for a moment at the end of each swing, so one quiet step isn't enough.

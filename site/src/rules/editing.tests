@@ -11,9 +11,9 @@ test "deleting an s from dessert leaves a gap, and desert closes it" {
   var plate = settled("dessert")
   plate.retype("desert")
   expect gap_after(plate, 2) > 60.0
-  expect plate.leftovers.map(letter => letter.symbol) == ["s"]
+  expect plate.leftovers.letters.map(letter => letter.symbol) == ["s"]
   run(edit plate, 3.0)
-  expect gap_after(plate, 2) < 10.0 and plate.leftovers.is_empty()
+  expect gap_after(plate, 2) < 10.0 and plate.leftovers.letters.is_empty()
 }
 
 test "an edit in mid-air leaves the kept letters' motion as it was" {

@@ -43,14 +43,14 @@ test "a cloud hovers while the word beside it stays down" {
 
 test "desert sheds crumbs, which lie on the plate until it's pudding again" {
   var plate = settled("dessert")
-  expect plate.crumbs.all.is_empty()
+  expect plate.leftovers.crumbs.all.is_empty()
   plate.retype("desert")
   run(edit plate, 6.0)
-  expect plate.is_still() and plate.crumbs.all.size > 20
-  expect plate.crumbs.all.all(crumb => 10.0 < crumb.position.y < 50.0)
+  expect plate.is_still() and plate.leftovers.crumbs.all.size > 20
+  expect plate.leftovers.crumbs.all.all(crumb => 10.0 < crumb.position.y < 50.0)
   plate.retype("dessert")
   run(edit plate, 2.0)
-  expect plate.crumbs.all.is_empty()
+  expect plate.leftovers.crumbs.all.is_empty()
 }
 
 test "crumbs lie on the dish of the sand that shed them, and go when it travels on" {
@@ -58,25 +58,25 @@ test "crumbs lie on the dish of the sand that shed them, and go when it travels 
   for (text, floor) in [("Yummiest desert for you", 305.0), ("Yummy desert for you", 0.0)] {
     plate.retype(text)
     run(edit plate, 8.0)
-    expect plate.is_still() and plate.crumbs.all.size > 10
+    expect plate.is_still() and plate.leftovers.crumbs.all.size > 10
 
     // One that's shed on the way up can lie nearer the front than one that falls.
-    expect plate.crumbs.all.all(crumb => 10.0 < crumb.position.y - floor <= 58.0)
+    expect plate.leftovers.crumbs.all.all(crumb => 10.0 < crumb.position.y - floor <= 58.0)
   }
 }
 
 test "a sand letter that's deleted falls to pieces" {
   var plate = settled("sand")
-  before = plate.crumbs.all.size
+  before = plate.leftovers.crumbs.all.size
   plate.retype("and")
-  expect plate.leftovers.is_empty() and plate.crumbs.all.size > before + 30
+  expect plate.leftovers.letters.is_empty() and plate.leftovers.crumbs.all.size > before + 30
 }
 
 test "a lost sand letter's crumbs fall past the tiers below" {
   var plate = settled("Yummy desert for you", :narrow)
   plate.discard(plate.pluck(8))
   run(edit plate, 0.85)
-  expect plate.crumbs.all.count(crumb => crumb.position.y > 305.0) > 30
+  expect plate.leftovers.crumbs.all.count(crumb => crumb.position.y > 305.0) > 30
 }
 
 test "crumbs don't pile up without limit" {
@@ -84,7 +84,7 @@ test "crumbs don't pile up without limit" {
   for _ in 0..20 {
     plate.jiggle()
     run(edit plate, 0.5)
-    expect plate.crumbs.all.size <= 220
+    expect plate.leftovers.crumbs.all.size <= 220
   }
 }
 

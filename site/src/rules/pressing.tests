@@ -40,7 +40,7 @@ test "a long pull plucks the very letter that's held, and not its twin" {
   take_hold(edit scene, top_of(scene, at), Vector { y: -160.0 })
   expect scene.plate.row.letters == before[..at] + before[at + 1..]
   scene.apply(:let_go)
-  expect scene.plate.leftovers.map(letter => letter.id) == [before[at].id]
+  expect scene.plate.leftovers.letters.map(letter => letter.id) == [before[at].id]
 }
 
 test "a pull follows its letter through an edit, and takes no other if that's deleted" {

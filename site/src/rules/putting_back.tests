@@ -78,7 +78,8 @@ test "an interrupted letter goes back to its old place, and every letter keeps i
   rest = copy scene.plate.row.letters
   scene.apply(:interruption)
   expect scene.plate.row.letters == rest[..aim.letter] + [letter] + rest[aim.letter..]
-  expect scene.plate.row.letters.map(it => it.id) == ids and scene.plate.leftovers.is_empty()
+  expect scene.plate.row.letters.map(it => it.id) == ids
+    and scene.plate.leftovers.letters.is_empty()
 }
 
 test "an interruption or a putting back parts any characters that the pluck joined" (

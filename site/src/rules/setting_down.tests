@@ -29,7 +29,7 @@ test "the row parts under a carried letter, which goes in where it's let go" {
     - (d - a)
   expect gap.is_near(71.0, 5.0) and scene.plate.row.text() == "bead"
   scene.apply(:let_go)
-  expect scene.plate.row.text() == "beard" and scene.plate.leftovers.is_empty()
+  expect scene.plate.row.text() == "beard" and scene.plate.leftovers.letters.is_empty()
 }
 
 test "a carried letter follows the hand, and is lost if it's let go clear of the row on any side" {
@@ -181,9 +181,9 @@ test "a lost letter falls past the tiers below, and leaves them alone" {
   lowest = visible_letters(plate)[9..].map(letter => letter.body.origin)
   plate.discard(plate.pluck(4))
   var depth = 0.0
-  while plate.leftovers.first() is some(lost) {
+  while plate.leftovers.letters.first() is some(lost) {
     depth = lost.body.origin.y
-    expect plate.share_fallen(lost) <= 0.0 or depth > 610.0
+    expect plate.leftovers.share_fallen(lost) <= 0.0 or depth > 610.0
     plate.advance(1)
   }
 
@@ -197,9 +197,10 @@ test "letters that are deleted with their tier fall as far as if it were still t
   var plate = settled("Happy birthday, Josephine!", :narrow)
   plate.retype("")
   run(edit plate, 0.1)
-  expect plate.leftovers.size == 24 and plate.leftovers.all(it => plate.share_fallen(it) < 0.0)
+  expect plate.leftovers.letters.size == 24
+    and plate.leftovers.letters.all(it => plate.leftovers.share_fallen(it) < 0.0)
   run(edit plate, 3.0)
-  expect plate.leftovers.is_empty()
+  expect plate.leftovers.letters.is_empty()
 }
 
 test "a plucked letter can be set down at the other end, and one Undo takes that back"
