@@ -4,7 +4,7 @@ import ./body { Grip }
 import ./dish_shape { DishShape }
 import ./glyph { symbols_of, thickness }
 import ./landing { Source, opening_at }
-import ./matching { Kept }
+import ./matching { Kept, Untouched }
 import ./plate { Plate }
 import ./row { Letter, Row, max_letters }
 import ./stepping { Handling }
@@ -231,12 +231,17 @@ fn put_back(edit plate: Plate, take letter: Letter, place: OldPlace) {
 
   // Its neighbors may have joined into one character while it was out, and this parts them again.
   if plate.row.symbols() != symbols_of(place.text) {
-    plate.retype(place.text, untouched: [Kept { from: place.at, to: place.at }])
+    plate.retype(place.text, :listed([Kept { from: place.at, to: place.at }]))
   }
 }
 
-pub fn Hand.forget_old_place(edit self) {
-  if edit self is :carrying(_, _, old_place) { old_place = none }
+// Retypes the plate. If that changes its text, a carried letter loses its old place.
+pub fn Hand.hold_through_edit(edit self, edit plate: Plate, text: Str, untouched: Untouched) {
+  claim plate.row.is_edit_of(old plate.row)
+
+  before = plate.row.text()
+  plate.retype(text, untouched)
+  if plate.row.text() != before and edit self is :carrying(_, _, old_place) { old_place = none }
 }
 
 // A letter that has an old place goes back to it, and anything else is let go where it is.

@@ -53,13 +53,13 @@ live is_moving = @tabletop.hand is not :empty
 // `caret` is a byte offset into `typed`.
 pub fn retype(typed: Str, caret: Int) {
   after_caret = symbols_of(typed).size - symbols_of(typed.first_bytes(caret)).size
-  change(:typing(typed, after_caret), :typing)
+  change(:new_text(typed, :after_caret(after_caret)), :typing)
 }
 
 pub fn serve(order: Greeting) {
   @flavor = order.flavor
   end_step(@tabletop.plate.row)
-  change(:typing(order.text, 0), :order)
+  change(:new_text(order.text, :after_caret(0)), :order)
 }
 
 pub fn take_back() {
@@ -69,7 +69,7 @@ pub fn take_back() {
   // A letter that lands in its old place has taken back its own pluck.
   if old_place?.text == @text { return }
   end_step(@tabletop.plate.row)
-  var way_back = Happening.undoing(@text, [])
+  var way_back = Happening.new_text(@text, :listed([]))
   @history.undo(edit way_back)
   @tabletop.apply(way_back)
   @step_start = @tabletop.plate.row
@@ -89,7 +89,7 @@ fn change(happening: Happening, cause: Cause) {
 
 fn end_step(take end: Row, moved_id: Int? = none) {
   if end.text() != @step_start.text() {
-    @history.record(:undoing(@step_start.text(), end.shared_with(@step_start, moved_id)))
+    @history.record(:new_text(@step_start.text(), :listed(end.shared_with(@step_start, moved_id))))
   }
 
   @step_start = end

@@ -15,28 +15,37 @@ pub spec fn is_matching(pairs: [Kept], before: [Text], after: [Text]) -> Bool {
     })
 }
 
-// Several matchings may be equally long, as when either s goes from "dessert". The caret settles
-// it: `tail` is how many symbols follow the caret, and those are the ones that weren't touched. An
-// edit that has no caret can list its `untouched` letters instead.
-pub fn longest_matching(
-  before: [Text],
-  after: [Text],
-  tail: Int,
-  untouched: [Kept] = [],
-) -> List<Kept> {
+// Which letters an edit left alone. Several matchings may be equally long, as when either s goes
+// from "dessert", and this settles which twin is kept.
+pub type Untouched =
+  | after_caret(count: Int)    // These are the last of the text.
+  | listed(pairs: List<Kept>)  // An edit with no caret, such as Undo, says which they are.
+
+pub fn Untouched.count_after_caret(self) -> Int {
+  if self is :after_caret(count) { count } else { 0 }
+}
+
+fn Untouched.pairs(self) -> [Kept] {
+  if self is :listed(pairs) { pairs } else { [] }
+}
+
+pub fn longest_matching(before: [Text], after: [Text], untouched: Untouched) -> List<Kept> {
   claim is_matching(result, before, after)
   claim every other: List<Kept> {
     if is_matching(other, before, after) { other.size <= result.size }
   }
 
-  // The untouched letters are the very ones that are kept, unless more can be.
-  claim if tail == 0 and is_matching(untouched, before, after) and untouched.size == result.size {
-    result == untouched
+  // The listed letters are the very ones that are kept, unless more can be.
+  claim if untouched is :listed(wanted)
+      and is_matching(wanted, before, after)
+      and wanted.size == result.size {
+    result == wanted
   }
 
-  spec is_best = tail == 0
-    and is_matching(untouched, before, after)
-    and untouched.size == longest(before, after, 0, 0)
+  (after_caret, listed) = (untouched.count_after_caret(), untouched.pairs())
+  spec is_best = after_caret == 0
+    and is_matching(listed, before, after)
+    and listed.size == longest(before, after, 0, 0)
   lengths = common_lengths(before, after)
   var pairs = List<Kept>(), from = 0, to = 0
   while from < before.size and to < after.size {
@@ -45,21 +54,23 @@ pub fn longest_matching(
     // No choice so far has cost a letter.
     invariant pairs.size + longest(before, after, from, to) == longest(before, after, 0, 0)
 
-    // Nor has one passed over an untouched letter.
+    // Nor has one passed over a listed letter.
     invariant if is_best {
-      pairs == untouched[..pairs.size]
-        and (every pair in untouched[pairs.size..] { from <= pair.from and to <= pair.to })
+      pairs == listed[..pairs.size]
+        and (every pair in listed[pairs.size..] { from <= pair.from and to <= pair.to })
     }
 
     proof if is_best {
-      way_to_next_is_free(untouched, before, after, pairs.size, from, to)
+      way_to_next_is_free(listed, before, after, pairs.size, from, to)
     }
 
     (old_left, new_left) = (before.size - from, after.size - to)
     can_drop = lengths[from + 1][to] == lengths[from][to]
     can_add = lengths[from][to + 1] == lengths[from][to]
-    was_deleted = new_left <= tail < old_left or untouched.any(it => it.to == to and it.from > from)
-    was_added = old_left <= tail < new_left or untouched.any(it => it.from == from and it.to > to)
+    was_deleted =
+      new_left <= after_caret < old_left or listed.any(it => it.to == to and it.from > from)
+    was_added =
+      old_left <= after_caret < new_left or listed.any(it => it.from == from and it.to > to)
     if can_drop and was_deleted {
       from += 1
     } else if can_add and was_added {

@@ -4,8 +4,9 @@ fn symbols(text: Str) -> List<Text> {
   found
 }
 
-fn kept(before: Str, after: Str, tail: Int = 0) -> List<(Int, Int)> {
-  longest_matching(symbols(before), symbols(after), tail).map(pair => (pair.from, pair.to))
+fn kept(before: Str, after: Str, after_caret: Int = 0) -> List<(Int, Int)> {
+  longest_matching(symbols(before), symbols(after), :after_caret(after_caret))
+    .map(pair => (pair.from, pair.to))
 }
 
 expect kept("", "jam").is_empty() and kept("jam", "").is_empty() and kept("jam", "JAM").is_empty()
@@ -15,11 +16,11 @@ test "an early match is passed over if a longer run follows" {
 }
 
 test "the caret says which of two equal letters was deleted" {
-  expect kept("esse", "ese", tail: 2) == [(0, 0), (2, 1), (3, 2)]
-  expect kept("esse", "ese", tail: 1) == [(0, 0), (1, 1), (3, 2)]
+  expect kept("esse", "ese", after_caret: 2) == [(0, 0), (2, 1), (3, 2)]
+  expect kept("esse", "ese", after_caret: 1) == [(0, 0), (1, 1), (3, 2)]
 }
 
 test "the caret says which of two equal letters was typed" {
-  expect kept("ese", "esse", tail: 2) == [(0, 0), (1, 2), (2, 3)]
-  expect kept("ese", "esse", tail: 1) == [(0, 0), (1, 1), (2, 3)]
+  expect kept("ese", "esse", after_caret: 2) == [(0, 0), (1, 2), (2, 3)]
+  expect kept("ese", "esse", after_caret: 1) == [(0, 0), (1, 1), (2, 3)]
 }

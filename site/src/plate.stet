@@ -5,7 +5,7 @@ import ./direction { direction_of }
 import ./fitting { fitted, is_cut_to_fit, only_adds, unchanged_tail }
 import ./glyph { symbols_of }
 import ./leftovers { Leftovers }
-import ./matching { Kept, is_matching }
+import ./matching { Kept, Untouched, is_matching }
 import ./row { Letter, Row, max_letters }
 import ./seating { Seating }
 import ./springs { steps_per_second }
@@ -60,14 +60,12 @@ pub fn Plate.new(text: Str, width: Width = :wide) -> Plate {
   plate
 }
 
-// `after_caret` is how many symbols follow the caret, which says which of two equal letters
-// changed. So does `untouched`, for an edit that has no caret.
 pub fn Plate.retype(
   edit self,
   text: Str,
-  after_caret: Int = 0,
-  untouched: [Kept] = [],
+  untouched: Untouched = :after_caret(0),
 ) -> ignorable List<Kept> {
+  spec after_caret = if untouched is :after_caret(count) { count } else { 0 }
   claim if symbols_of(text).size <= max_letters { @row.symbols() == symbols_of(text) }
   claim if symbols_of(text).size > max_letters {
     tail = unchanged_tail(old @row.symbols(), symbols_of(text), after_caret)
@@ -101,10 +99,10 @@ pub fn Plate.retype(
 
   claim @seating.keeps_shapes_of(old @seating)
 
-  symbols = fitted(@row.symbols(), symbols_of(text), after_caret)
+  symbols = fitted(@row.symbols(), symbols_of(text), untouched.count_after_caret())
   before = copy @row.letters
   is_edit = text != @row.text() and symbols != @row.symbols()
-  kept = @row.retype(symbols, after_caret, untouched)
+  kept = @row.respell(symbols, untouched)
   if is_edit { @tiers = Tiers(symbols, @width) } else { @tiers.regroup(kept, symbols.size) }
   @seating.rearrange(@row, @tiers)
   @quiet_steps = 0

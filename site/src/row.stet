@@ -3,7 +3,7 @@
 import ./body { Body }
 import ./direction { Direction, direction_of }
 import ./glyph { Glyph }
-import ./matching { Kept, is_matching, longest_matching }
+import ./matching { Kept, Untouched, is_matching, longest_matching }
 import ./vector { Vector }
 
 pub const max_letters = 60
@@ -78,12 +78,7 @@ pub spec fn Row.is_edit_of(self, before: Row) -> Bool {
 }
 
 // Makes the row spell `symbols`, and returns which letters it kept.
-pub fn Row.retype(
-  edit self,
-  symbols: [Text],
-  after_caret: Int,
-  untouched: [Kept] = [],
-) -> List<Kept> {
+pub fn Row.respell(edit self, symbols: [Text], untouched: Untouched) -> List<Kept> {
   require symbols.size <= max_letters
   claim @symbols() == symbols
 
@@ -100,7 +95,7 @@ pub fn Row.retype(
     letter.id >= old @next_id or (any pair in result { pair.to == at })
   }
 
-  kept = longest_matching(@symbols(), symbols, after_caret, untouched)
+  kept = longest_matching(@symbols(), symbols, untouched)
   facing = direction_of(symbols.join(""))
   var letters = List<Letter>(), used = 0
   for at, symbol in symbols {

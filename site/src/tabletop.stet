@@ -5,7 +5,7 @@ import ./dish_shape { DishShape }
 import ./glyph { symbols_of }
 import ./hand { Hand }
 import ./landing { Source }
-import ./matching { Kept }
+import ./matching { Untouched }
 import ./plate { Plate }
 import ./row { max_letters }
 import ./springs { steps_per_second }
@@ -17,8 +17,7 @@ pub type Tabletop { pub readonly plate: Plate, pub readonly hand: Hand }
   claim if @hand is :empty { @plate.is_broken_afresh() }
 
 pub type Happening =
-  | typing(text: Text, after_caret: Int)
-  | undoing(text: Text, untouched: List<Kept>)
+  | new_text(text: Text, untouched: Untouched)
   | resize(Width)
   | jiggle
   | grab(point: Vector, reach: F64, dishes: List<DishShape>)
@@ -34,7 +33,7 @@ pub fn Tabletop.new(text: Str, width: Width = :wide) -> Tabletop {
 pub fn Tabletop.apply(edit self, happening: Happening) {
   // The box gets back the very text that was typed or undone, if it fits. Splitting a text into
   // characters is only tested to lose nothing.
-  claim if happening is :typing(text, _) | :undoing(text, _) {
+  claim if happening is :new_text(text, _) {
     symbols = symbols_of(text)
     if symbols.size <= max_letters and symbols.join("") == text { @plate.row.text() == text }
   }
@@ -53,7 +52,7 @@ pub fn Tabletop.apply(edit self, happening: Happening) {
   }
 
   // While a letter is held and the text isn't edited, no other letter changes tier.
-  claim if @hand is not :empty and happening is not :typing(_, _) | :undoing(_, _) {
+  claim if @hand is not :empty and happening is not :new_text(_, _) {
     @plate.keeps_tiers_of(old @plate)
   }
 
@@ -72,8 +71,7 @@ pub fn Tabletop.apply(edit self, happening: Happening) {
   claim if happening is :jiggle { @plate.seating.is_all_plain() }
 
   match happening {
-    :typing(text, after_caret) => retype(edit @plate, edit @hand, text, after_caret, [])
-    :undoing(text, untouched) => retype(edit @plate, edit @hand, text, 0, untouched)
+    :new_text(text, untouched) => @hand.hold_through_edit(edit @plate, text, untouched)
     :resize(width) => @plate.set_width(width)
     :jiggle => @plate.jiggle()
     :grab(point, reach, dishes) => @hand.grab(@plate, point, reach, dishes)
@@ -98,14 +96,6 @@ pub fn Tabletop.apply(edit self, happening: Happening) {
   if happening is :frame(_) { return }
   @plate.join_characters()
   if @hand is :empty { @plate.break_again() }
-}
-
-fn retype(edit served: Plate, edit holder: Hand, text: Str, after_caret: Int, untouched: [Kept]) {
-  claim served.row.is_edit_of(old served.row)
-
-  before = served.row.text()
-  served.retype(text, after_caret, untouched)
-  if served.row.text() != before { holder.forget_old_place() }
 }
 
 // The letter is in the row, and isn't being pulled.
@@ -158,7 +148,7 @@ pub fn interruption_keeps_text(take scene: Tabletop, happenings: [Happening]) ->
       scene.plate.row.symbols() == before
     }
 
-    if happening is not :typing(_, _) | :undoing(_, _) | :let_go { scene.apply(happening) }
+    if happening is not :new_text(_, _) | :let_go { scene.apply(happening) }
   }
 
   scene.apply(:interruption)

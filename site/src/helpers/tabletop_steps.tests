@@ -54,5 +54,5 @@ pub fn is_carrying(scene: Tabletop) -> Bool { scene.hand is :carrying(_, _, _) }
 
 // `after_caret` is how many characters follow the caret.
 pub fn type_text(edit scene: Tabletop, text: Str, after_caret: Int = 0) {
-  scene.apply(:typing(text, after_caret))
+  scene.apply(:new_text(text, :after_caret(after_caret)))
 }

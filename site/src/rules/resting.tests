@@ -112,7 +112,7 @@ test "an edit doesn't stir the tiers above the first that it changes" {
   )
   var plate = settled(text, :narrow)
   before = plate.row.letters[..above].flat_map(letter => letter.body.positions())
-  plate.retype(typed, after_caret)
+  plate.retype(typed, :after_caret(after_caret))
   for _ in 0..60 {
     run(edit plate, 0.05)
     now = plate.row.letters[..above].flat_map(letter => letter.body.positions())
@@ -133,7 +133,7 @@ test "wherever an edit is, the tiers above the first that it changes keep their 
     after_caret = symbols.size - to
     symbols = symbols[..from] + added + symbols[to..]
     before = copy plate
-    plate.retype(symbols.join(""), after_caret)
+    plate.retype(symbols.join(""), :after_caret(after_caret))
     (was, now) = (
       tiers_of(before).split('/').list().map(it => "{it}"),
       tiers_of(plate).split('/').list().map(it => "{it}"),

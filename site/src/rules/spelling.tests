@@ -17,7 +17,7 @@ expect Plate("é".repeat(61)).row.text() == "é".repeat(60)
 test "a full row keeps its own text when the caret is inside the new text" {
   full = "Happy birthday to the best sister in the whole world, Josie!"
   var plate = Plate(full)
-  plate.retype("{full}漢字", after_caret: 1)
+  plate.retype("{full}漢字", :after_caret(1))
   expect plate.row.text() == full
 }
 
