@@ -3,7 +3,7 @@
 import ./body { Grip }
 import ./dish_shape { DishShape }
 import ./glyph { symbols_of, thickness }
-import ./landing { Source, opening_at }
+import ./landing { Source, is_at_press, opening_at }
 import ./matching { Kept, Untouched }
 import ./plate { Plate }
 import ./row { Letter, Row, max_letters }
@@ -15,15 +15,11 @@ const poke_distance = 8.0
 
 // The letter is named by its id, since the text may be edited while it's held. The dishes stay
 // as they were at the press, since the camera waits for the hand.
-data Pull { id: Int, grip: Grip, start: Source, dishes: List<DishShape>, has_moved: Bool = false }
+data Pull { id: Int, grip: Grip, start: Vector, dishes: List<DishShape>, has_moved: Bool = false }
 
-fn Pull.toward(self, target: Vector) -> Pull { Pull { ..self, grip: Grip { ..@grip, target } } }
-fn Pull.span(self) -> Vector { @grip.target - @start.point }
+fn Pull.span(self) -> Vector { @grip.target - @start }
 
-// Where a carried letter was, and in what text. It has no old place once the text has been edited.
-pub data OldPlace { at: Int, text: Text }
-
-pub type Hand = empty | pulling(Pull) | carrying(letter: Letter, pull: Pull, old_place: OldPlace?)
+pub type Hand = empty | pulling(Pull) | carrying(letter: Letter, grip: Grip, source: Source)
 
 // A carried letter can be set down on this plate without its id clashing.
 pub spec fn Hand.goes_with(self, plate: Plate) -> Bool {
@@ -56,8 +52,7 @@ pub fn Hand.grab(edit self, plate: Plate, point: Vector, reach: F64, dishes: [Di
       if distance >= nearest { continue }
       nearest = distance
       grip = Grip { bead, target: position }
-      start = Source { point, tier: plate.seating.seat_of(letter).tier }
-      self = :pulling(Pull { id: letter.id, grip, start, dishes })
+      self = :pulling(Pull { id: letter.id, grip, start: point, dishes })
     }
   }
 }
@@ -75,7 +70,11 @@ pub spec fn Hand.is_carrying(self, letter: Letter) -> Bool {
 
 // Whatever it holds was taken by a press at this point.
 pub spec fn Hand.came_from(self, point: Vector) -> Bool {
-  self is not :pulling(pull) | :carrying(_, pull, _) or identical(pull.start.point, point)
+  match self {
+    :empty => true
+    :pulling(pull) => identical(pull.start, point)
+    :carrying(_, _, source) => identical(source.point, point)
+  }
 }
 
 // A move to this point would pull the letter further than its material can stand.
@@ -85,7 +84,7 @@ spec fn Hand.would_pop(self, plate: Plate, at: Int, point: Vector) -> Bool {
   letter = plate.row.letters[at]
   self is :pulling(pull)
     and pull.id == letter.id
-    and (point - pull.start.point).length() > plate.seating.seat_of(letter).material.snap
+    and (point - pull.start).length() > plate.seating.seat_of(letter).material.snap
 }
 
 pub fn Hand.move_to(edit self, edit plate: Plate, point: Vector) {
@@ -93,8 +92,8 @@ pub fn Hand.move_to(edit self, edit plate: Plate, point: Vector) {
   claim every at, letter in old plate.row.letters {
     if (old self).would_pop(old plate, at, point) {
       @is_carrying(letter)
-        and self is :carrying(_, _, some(place))
-        and place.at == at
+        and self is :carrying(_, _, source)
+        and source.gap.at == at
         and identical(
           plate.row.letters,
           (old plate).row.letters[..at] + (old plate).row.letters[at + 1..],
@@ -115,16 +114,16 @@ pub fn Hand.move_to(edit self, edit plate: Plate, point: Vector) {
   }
 
   // A letter that comes out remembers the text that it was in, wherever it's then carried.
-  claim if self is :carrying(_, _, old_place) {
+  claim if self is :carrying(_, _, source) {
     if old self is :carrying(_, _, before) {
-      old_place == before
+      identical(source, before)
     } else {
-      old_place is some(place) and place.text == old plate.row.text()
+      source.has_old_place and source.text == old plate.row.text()
     }
   }
 
   claim if self is :pulling(pull) { (old self).is_pulling(pull.id) }
-  claim if self is :carrying(_, pull, _) { identical(pull.grip.target, point) }
+  claim if self is :carrying(_, grip, _) { identical(grip.target, point) }
   claim every press: Vector {
     if (old self).came_from(press) { @came_from(press) }
   }
@@ -132,7 +131,7 @@ pub fn Hand.move_to(edit self, edit plate: Plate, point: Vector) {
   self = match replace(edit self, :empty) {
     :empty => :empty
     :pulling(pull) => pull_to(edit plate, pull, point)
-    :carrying(letter, pull, old_place) => :carrying(letter, pull.toward(point), old_place)
+    :carrying(letter, grip, source) => :carrying(letter, Grip { ..grip, target: point }, source)
   }
 }
 
@@ -141,11 +140,11 @@ fn pull_to(edit plate: Plate, take pull: Pull, point: Vector) -> Hand {
   letter = plate.row.letters[at]
   seat = plate.seating.seat_of(letter)
   home = seat.point() + letter.body.beads[pull.grip.bead].mold
-  distance = (point - pull.start.point).length()
+  distance = (point - pull.start).length()
   if distance > seat.material.snap {
-    pull.start.tier = seat.tier  // An edit may have moved it since the press.
-    old_place = OldPlace { at, text: plate.row.text() }
-    return :carrying(plate.pluck(at), pull.toward(point), old_place)
+    gap = Opening { tier: seat.tier, at }
+    source = Source { point: pull.start, dishes: pull.dishes, gap, text: plate.row.text() }
+    return :carrying(plate.pluck(at), Grip { ..pull.grip, target: point }, source)
   }
 
   if distance > poke_distance { pull.has_moved = true }
@@ -153,38 +152,24 @@ fn pull_to(edit plate: Plate, take pull: Pull, point: Vector) -> Hand {
   :pulling(pull)
 }
 
-// The old place of a carried letter that's back where it was taken from.
-pub fn Hand.place_to_put_back(self) -> OldPlace? {
-  :carrying(_, pull, old_place) = self else return none
-  if pull.start.is_at(pull.grip.target) { old_place } else { none }
+// If the gesture ended now, a carried letter would go back to its old place. After an interruption
+// it does so from anywhere.
+pub fn Hand.would_put_back(self, is_interrupted: Bool) -> Bool {
+  :carrying(_, grip, source) = self else return false
+  if is_interrupted { source.has_old_place } else { source.takes_back(grip.target) }
 }
 
-// Where a carried letter would go if it were let go now.
-fn Hand.opening(self, plate: Plate) -> Opening? {
-  // It's the opening that the letter is over, unless that's being put back.
-  claim if self is :carrying(_, pull, _) {
-    offered = opening_at(plate, pull.grip.target, pull.start, pull.dishes)
-    result?.tier == offered?.tier and (@place_to_put_back() is not none or result == offered)
-  }
-
-  :carrying(_, pull, _) = self else return none
-  gap = try opening_at(plate, pull.grip.target, pull.start, pull.dishes)
-
-  // The rest have slumped together, so the nearest opening may not be the one that the letter left.
-  Opening { ..gap, at: @place_to_put_back()?.at else gap.at }
-}
-
-pub fn Hand.let_go(edit self, edit plate: Plate) {
+pub fn Hand.let_go(edit self, edit plate: Plate, is_interrupted: Bool) {
   proved require @goes_with(plate)
   claim self is :empty
 
   // A carried letter is put back, or goes into the opening that it's over, if there's one. Nothing
   // else is added, and the end of a stretch or a poke keeps the spelling.
-  claim if old self is :carrying(letter, _, _) {
+  claim if old self is :carrying(letter, grip, source) {
     before = old plate.row.letters
-    if (old self).place_to_put_back() is some(place) {
-      is_put_back(plate.row, old plate.row, letter, place)
-    } else if (old self).opening(old plate) is some(gap) {
+    if source.has_old_place and (is_interrupted or is_at_press(grip.target, source.point)) {
+      is_put_back(plate.row, old plate.row, letter, source)
+    } else if opening_at(old plate, grip.target, source) is some(gap) {
       identical(plate.row.letters, before[..gap.at] + [letter] + before[gap.at..])
     } else {
       identical(plate.row.letters, before)
@@ -198,12 +183,19 @@ pub fn Hand.let_go(edit self, edit plate: Plate) {
     plate.seating.has_same_shapes(old plate.seating)
   }
 
-  (old_place, opening) = (@place_to_put_back(), @opening(plate))
+  // It sets back the recovery of no letter that stayed in the row.
+  claim every before in old plate.row.letters {
+    every after in plate.row.letters {
+      if after.id == before.id { after.body.has_rested(before.body, 0) }
+    }
+  }
+
+  goes_back = @would_put_back(is_interrupted)
   match replace(edit self, :empty) {
     :empty => {}
-    :carrying(letter, _, _) => if old_place is some(place) {
-      put_back(edit plate, letter, place)
-    } else if opening is some(gap) {
+    :carrying(letter, grip, source) => if goes_back {
+      put_back(edit plate, letter, source)
+    } else if opening_at(plate, grip.target, source) is some(gap) {
       plate.insert(gap.at, letter)
     } else {
       plate.discard(letter)
@@ -216,22 +208,23 @@ pub fn Hand.let_go(edit self, edit plate: Plate) {
 
 // The row spells the old text. If that needs no characters parted, it's this very letter that went
 // back, and the rest are just as they were.
-spec fn is_put_back(after: Row, before: Row, letter: Letter, place: OldPlace) -> Bool {
-  letters = before.letters[..place.at] + [letter] + before.letters[place.at..]
-  symbols = symbols_of(place.text)
+spec fn is_put_back(after: Row, before: Row, letter: Letter, source: Source) -> Bool {
+  letters = before.letters[..source.gap.at] + [letter] + before.letters[source.gap.at..]
+  symbols = symbols_of(source.text)
   (symbols.size > max_letters or after.symbols() == symbols)
     and (letters.map(it => it.symbol) != symbols or identical(after.letters, letters))
 }
 
-fn put_back(edit plate: Plate, take letter: Letter, place: OldPlace) {
+fn put_back(edit plate: Plate, take letter: Letter, source: Source) {
   proved require plate.row.is_spare(letter.id)
-  claim is_put_back(plate.row, old plate.row, letter, place)
+  claim is_put_back(plate.row, old plate.row, letter, source)
 
-  plate.insert(place.at, letter)
+  at = source.gap.at
+  plate.insert(at, letter)
 
   // Its neighbors may have joined into one character while it was out, and this parts them again.
-  if plate.row.symbols() != symbols_of(place.text) {
-    plate.retype(place.text, :listed([Kept { from: place.at, to: place.at }]))
+  if plate.row.symbols() != symbols_of(source.text) {
+    plate.retype(source.text, :listed([Kept { from: at, to: at }]))
   }
 }
 
@@ -241,38 +234,20 @@ pub fn Hand.hold_through_edit(edit self, edit plate: Plate, text: Str, untouched
 
   before = plate.row.text()
   plate.retype(text, untouched)
-  if plate.row.text() != before and edit self is :carrying(_, _, old_place) { old_place = none }
-}
-
-// A letter that has an old place goes back to it, and anything else is let go where it is.
-pub fn Hand.interrupt(edit self, edit plate: Plate) {
-  proved require @goes_with(plate)
-  claim self is :empty
-  claim if old self is :carrying(_, _, some(place)) and symbols_of(place.text).size <= max_letters {
-    plate.row.symbols() == symbols_of(place.text)
+  if plate.row.text() != before and edit self is :carrying(_, _, source) {
+    source.has_old_place = false
   }
-
-  // It sets back the recovery of no letter that stayed in the row.
-  claim every before in old plate.row.letters {
-    every after in plate.row.letters {
-      if after.id == before.id { after.body.has_rested(before.body, 0) }
-    }
-  }
-
-  :carrying(letter, _, some(place)) = self else return @let_go(edit plate)
-  put_back(edit plate, letter, place)
-  self = :empty
 }
 
 // Moves time on, for the plate and for whatever's in the hand.
 pub fn Hand.advance(edit self, edit plate: Plate, steps: Size) {
   claim plate.row.has_same_letters(old plate.row)
-  claim if old self is :carrying(before, old_pull, old_place) {
-    self is :carrying(after, pull, place)
-      and identical(pull, old_pull)
+  claim if old self is :carrying(before, old_grip, old_source) {
+    self is :carrying(after, grip, source)
+      and identical(grip, old_grip)
       and after.id == before.id
       and after.symbol == before.symbol
-      and place == old_place
+      and identical(source, old_source)
   } else {
     identical(self, old self)
   }
@@ -283,8 +258,8 @@ pub fn Hand.advance(edit self, edit plate: Plate, steps: Size) {
   }
 
   plate.advance(steps, handling: @handling(plate))
-  if edit self is :carrying(letter, pull, _) {
-    for _ in 0..steps { letter.move_body((edit body) => body.step(none, pull.grip)) }
+  if edit self is :carrying(letter, grip, _) {
+    for _ in 0..steps { letter.move_body((edit body) => body.step(none, grip)) }
   }
 }
 
@@ -292,8 +267,8 @@ fn Hand.handling(self, plate: Plate) -> Handling {
   match self {
     :empty => :untouched
     :pulling(pull) => :pulled(pull.id, pull.grip)
-    :carrying(letter, _, _) => {
-      gap = @opening(plate) else return :passed_over
+    :carrying(letter, grip, source) => {
+      gap = opening_at(plate, grip.target, source) else return :passed_over
       :parted(gap, 2.0 * letter.body.glyph.half_width() + thickness)
     }
   }

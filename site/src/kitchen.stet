@@ -63,11 +63,16 @@ pub fn serve(order: Greeting) {
 }
 
 pub fn take_back() {
-  old_place = if @tabletop.hand is :carrying(_, _, place) { place } else { none }
+  old_text = if @tabletop.hand is :carrying(_, _, source) and source.has_old_place {
+    source.text
+  } else {
+    none
+  }
+
   let_go()
 
   // A letter that lands in its old place has taken back its own pluck.
-  if old_place?.text == @text { return }
+  if old_text == @text { return }
   end_step(@tabletop.plate.row)
   var way_back = Happening.new_text(@text, :listed([]))
   @history.undo(edit way_back)
@@ -145,7 +150,7 @@ fn let_go() {
   if @tabletop.hand is :empty { return }
   is_kneading = @tabletop.hand.is_kneading(@tabletop.plate)
   moved_id = if @tabletop.hand is :carrying(letter, _, _) { letter.id } else { none }
-  if @tabletop.hand.place_to_put_back() is none {
+  if not @tabletop.hand.would_put_back(is_interrupted: false) {
     change(:let_go, :gesture)
   } else {
     forget_pluck()
@@ -157,8 +162,8 @@ fn let_go() {
 
 // Unless the text was edited under a carried letter, this neither makes a step nor ends one.
 fn interrupt() {
-  if @tabletop.hand is :carrying(_, _, old_place) {
-    if old_place is none { return let_go() }
+  if @tabletop.hand is :carrying(_, _, source) {
+    if not source.has_old_place { return let_go() }
     forget_pluck()
   }
 

@@ -12,52 +12,65 @@ const reach_above = 140.0
 const reach_below = 70.0
 const reach_beside = 150.0
 
-// Where a letter was pressed, and the tier that it came out of.
-pub data Source { point: Vector, tier: Int }
+// Where a carried letter came from. It was pressed at `point`, when the stand had these dishes, and
+// left this gap in this text. The gap is its old place until the text is edited.
+pub data Source {
+  point: Vector,
+  dishes: List<DishShape>,
+  gap: Opening,
+  text: Text,
+  has_old_place: Bool = true,
+}
 
-pub fn Source.is_at(self, point: Vector) -> Bool {
-  (point.x - @point.x).abs() < thickness and (point.y - @point.y).abs() < thickness
+pub fn is_at_press(point: Vector, press: Vector) -> Bool {
+  (point.x - press.x).abs() < thickness and (point.y - press.y).abs() < thickness
+}
+
+// A letter that's let go at this point goes back to its old place.
+pub fn Source.takes_back(self, point: Vector) -> Bool {
+  @has_old_place and is_at_press(point, @point)
 }
 
 // Where a letter would go if it were let go here, or none if it would miss or not fit.
-pub fn opening_at(
-  plate: Plate,
-  point: Vector,
-  taken_from: Source,
-  dishes: [DishShape],
-) -> Opening? {
-  claim if result is some(gap) { 0 <= gap.at <= plate.row.letters.size < max_letters }
+pub fn opening_at(plate: Plate, point: Vector, source: Source) -> Opening? {
+  claim result is none or plate.row.letters.size < max_letters
 
   // However the letters lie, only a full stand turns away one that's on a dish or low over it.
   claim if (any tier in 0..plate.tiers.floors.size {
-    is_on_or_low_over(point, dish_of(plate, tier, dishes))
+    is_on_or_low_over(point, dish_of(plate, tier, source))
   }) {
     result is not none or plate.row.letters.size == max_letters
   }
 
   // A letter that's let go where it was taken from is never handed to another tier.
   claim if result is some(gap)
-      and taken_from.is_at(point)
-      and 0 <= taken_from.tier < plate.tiers.floors.size {
-    gap.tier == taken_from.tier
+      and is_at_press(point, source.point)
+      and 0 <= source.gap.tier < plate.tiers.floors.size {
+    gap.tier == source.gap.tier
   }
 
-  // It goes in among its tier's letters, and so on that tier's side of the spaces of each break. At
-  // the left end, it's the first of a left-to-right tier and the last of a right-to-left one.
-  claim if result is some(gap) {
+  claim if result is some(gap) and source.takes_back(point) { gap.at == source.gap.at }
+
+  // Any other goes in among its tier's letters, and so on that tier's side of the spaces of each
+  // break. At the left end, it's the first of a left-to-right tier and the last of a right-to-left
+  // one.
+  claim if result is some(gap) and not source.takes_back(point) {
     span = plate.tiers.on_dish(gap.tier)
     is_at_left = every letter in plate.row.letters[span.from..span.to] {
       point.x < plate.seating.seat_of(letter).x
     }
 
-    span.from <= gap.at <= span.to
+    0 <= span.from <= gap.at <= span.to <= plate.row.letters.size
       and if is_at_left {
         gap.at == if plate.seating.direction == :ltr { span.from } else { span.to }
       }
   }
 
   if plate.row.letters.size == max_letters { return none }
-  tier = try tier_that_takes(plate, point, taken_from, dishes)
+  tier = try tier_that_takes(plate, point, source)
+
+  // The rest have slumped together, so the nearest opening may not be the one that the letter left.
+  if source.takes_back(point) { return Opening { tier, at: source.gap.at } }
   span = plate.tiers.on_dish(tier)
   passed = plate.seating.count_before(plate.row.letters[span.from..span.to], point.x)
   Opening { tier, at: span.from + passed }
@@ -68,43 +81,37 @@ spec fn is_on_or_low_over(point: Vector, dish: DishShape) -> Bool {
   dish.has(point) or (dish.is_under(point) and point.y - dish.floor > -140.0)
 }
 
-fn tier_that_takes(plate: Plate, point: Vector, taken_from: Source, dishes: [DishShape]) -> Int? {
-  claim if taken_from.is_at(point) { result == own_tier(plate, taken_from) }
+fn tier_that_takes(plate: Plate, point: Vector, source: Source) -> Int? {
+  claim if is_at_press(point, source.point) { result == own_tier(plate, source) }
   claim result is not none
     or (every tier in 0..plate.tiers.floors.size {
-      not is_on_or_low_over(point, dish_of(plate, tier, dishes))
+      not is_on_or_low_over(point, dish_of(plate, tier, source))
     })
 
-  if taken_from.is_at(point) { return own_tier(plate, taken_from) }
+  if is_at_press(point, source.point) { return own_tier(plate, source) }
   var nearest: Int? = none
   for tier, floor in plate.tiers.floors {
     is_nearer = nearest is not some(other)
       or (point.y - floor).abs() < (point.y - plate.tiers.floors[other]).abs()
-    if is_nearer and reaches(plate, tier, point, taken_from, dishes) { nearest = tier }
+    if is_nearer and reaches(plate, tier, point, source) { nearest = tier }
   }
 
   nearest
 }
 
 // An edit may have taken away the tier that a letter came from.
-fn own_tier(plate: Plate, taken_from: Source) -> Int {
-  min(taken_from.tier, plate.tiers.floors.size - 1)
+fn own_tier(plate: Plate, source: Source) -> Int {
+  min(source.gap.tier, plate.tiers.floors.size - 1)
 }
 
 // A letter's own tier reaches as far as it was taken from. So one that's held by a high accent can
 // slide along at that height, and is still set down.
-fn reaches(
-  plate: Plate,
-  tier: Int,
-  point: Vector,
-  taken_from: Source,
-  dishes: [DishShape],
-) -> Bool {
-  claim if is_on_or_low_over(point, dish_of(plate, tier, dishes)) { result }
+fn reaches(plate: Plate, tier: Int, point: Vector, source: Source) -> Bool {
+  claim if is_on_or_low_over(point, dish_of(plate, tier, source)) { result }
 
-  (dish, line) = (dish_of(plate, tier, dishes), plate.seating.lines[tier])
-  also = if tier == own_tier(plate, taken_from) {
-    taken_from.point
+  (dish, line) = (dish_of(plate, tier, source), plate.seating.lines[tier])
+  also = if tier == own_tier(plate, source) {
+    source.point
   } else {
     Vector { x: line.middle(), y: dish.floor }
   }
@@ -115,8 +122,8 @@ fn reaches(
 }
 
 // A dish keeps the size that it had at the press, but moves up or down with its tier.
-fn dish_of(plate: Plate, tier: Int, dishes: [DishShape]) -> DishShape {
-  DishShape { ..dishes[tier], floor: plate.tiers.floors[tier] }
+fn dish_of(plate: Plate, tier: Int, source: Source) -> DishShape {
+  DishShape { ..source.dishes[tier], floor: plate.tiers.floors[tier] }
 }
 
 // The span from `low` to `high` is widened to take in `also`, with a stroke's thickness to spare.

@@ -4,7 +4,7 @@ import ./breaks { Width }
 import ./dish_shape { DishShape }
 import ./glyph { symbols_of }
 import ./hand { Hand }
-import ./landing { Source }
+import ./landing { is_at_press }
 import ./matching { Untouched }
 import ./plate { Plate }
 import ./row { max_letters }
@@ -76,8 +76,8 @@ pub fn Tabletop.apply(edit self, happening: Happening) {
     :jiggle => @plate.jiggle()
     :grab(point, reach, dishes) => @hand.grab(@plate, point, reach, dishes)
     :drag(point) => @hand.move_to(edit @plate, point)
-    :let_go => @hand.let_go(edit @plate)
-    :interruption => @hand.interrupt(edit @plate)
+    :let_go => @hand.let_go(edit @plate, is_interrupted: false)
+    :interruption => @hand.let_go(edit @plate, is_interrupted: true)
     :frame(steps) => @hand.advance(edit @plate, steps)
   }
 
@@ -142,8 +142,8 @@ pub fn interruption_keeps_text(take scene: Tabletop, happenings: [Happening]) ->
 
   before = scene.plate.row.symbols()
   for happening in happenings {
-    invariant if scene.hand is :carrying(_, _, old_place) {
-      old_place is some(place) and place.text == before.join("")
+    invariant if scene.hand is :carrying(_, _, source) {
+      source.has_old_place and source.text == before.join("")
     } else {
       scene.plate.row.symbols() == before
     }
@@ -159,22 +159,22 @@ pub fn interruption_keeps_text(take scene: Tabletop, happenings: [Happening]) ->
 // proved.
 pub fn putting_back_keeps_text(
   take scene: Tabletop,
-  press: Source,
+  press: Vector,
   reach: F64,
   dishes: [DishShape],
   happenings: [Happening],
   end: Vector,
 ) -> ProofOnly<Bool> {
-  proved require scene.hand is :empty and press.is_at(end)
+  proved require scene.hand is :empty and is_at_press(end, press)
   proved require symbols_of(scene.plate.row.text()) == scene.plate.row.symbols()
   claim result
 
   before = scene.plate.row.symbols()
-  scene.apply(:grab(press.point, reach, dishes))
+  scene.apply(:grab(press, reach, dishes))
   for happening in happenings {
-    invariant scene.hand.came_from(press.point)
-    invariant if scene.hand is :carrying(_, _, old_place) {
-      old_place is some(place) and place.text == before.join("")
+    invariant scene.hand.came_from(press)
+    invariant if scene.hand is :carrying(_, _, source) {
+      source.has_old_place and source.text == before.join("")
     } else {
       scene.plate.row.symbols() == before
     }
