@@ -6,18 +6,17 @@ import ./glyph { symbols_of, thickness }
 import ./landing { Source, is_at_press, opening_at }
 import ./matching { Kept, Untouched }
 import ./plate { Plate }
+import ./press { Pointer, Press }
 import ./row { Letter, Row, max_letters }
 import ./stepping { Handling }
 import ./tiers { Opening }
 import ./vector { Vector }
 
-const poke_distance = 8.0
-
 // The letter is named by its id, since the text may be edited while it's held. The dishes stay
 // as they were at the press, since the camera waits for the hand.
-data Pull { id: Int, grip: Grip, start: Vector, dishes: List<DishShape>, has_moved: Bool = false }
+data Pull { id: Int, grip: Grip, press: Press, dishes: List<DishShape> }
 
-fn Pull.span(self) -> Vector { @grip.target - @start }
+fn Pull.span(self) -> Vector { @grip.target - @press.start.point }
 
 pub type Hand = empty | pulling(Pull) | carrying(letter: Letter, grip: Grip, source: Source)
 
@@ -27,7 +26,7 @@ pub spec fn Hand.goes_with(self, plate: Plate) -> Bool {
 }
 
 // Takes hold of the nearest bead, if there's one within reach.
-pub fn Hand.grab(edit self, plate: Plate, point: Vector, reach: F64, dishes: [DishShape]) {
+pub fn Hand.grab(edit self, plate: Plate, pointer: Pointer, reach: F64, dishes: [DishShape]) {
   claim if old self is not :empty {
     identical(self, old self)
   } else {
@@ -40,19 +39,17 @@ pub fn Hand.grab(edit self, plate: Plate, point: Vector, reach: F64, dishes: [Di
     }
   }
 
-  claim if old self is :empty and self is :pulling(pull) {
-    @came_from(point) and not pull.has_moved
-  }
+  claim if old self is :empty and self is :pulling(pull) { identical(pull.press, Press(pointer)) }
 
   if self is not :empty { return }
   var nearest = reach
   for letter in plate.row.letters {
     for bead, position in letter.body.positions() {
-      distance = (position - point).length()
+      distance = (position - pointer.point).length()
       if distance >= nearest { continue }
       nearest = distance
       grip = Grip { bead, target: position }
-      self = :pulling(Pull { id: letter.id, grip, start: point, dishes })
+      self = :pulling(Pull { id: letter.id, grip, press: Press(pointer), dishes })
     }
   }
 }
@@ -61,7 +58,7 @@ pub fn Hand.is_pulling(self, id: Int) -> Bool { self is :pulling(pull) and pull.
 
 // It has stretched a letter of dough, and would leave a mark if it let go now.
 pub fn Hand.is_kneading(self, plate: Plate) -> Bool {
-  self is :pulling(pull) and pull.has_moved and plate.seating.is_dough(pull.id)
+  self is :pulling(pull) and not pull.press.is_poke() and plate.seating.is_dough(pull.id)
 }
 
 pub spec fn Hand.is_carrying(self, letter: Letter) -> Bool {
@@ -72,25 +69,26 @@ pub spec fn Hand.is_carrying(self, letter: Letter) -> Bool {
 pub spec fn Hand.came_from(self, point: Vector) -> Bool {
   match self {
     :empty => true
-    :pulling(pull) => identical(pull.start, point)
+    :pulling(pull) => identical(pull.press.start.point, point)
     :carrying(_, _, source) => identical(source.point, point)
   }
 }
 
-// A move to this point would pull the letter further than its material can stand.
-spec fn Hand.would_pop(self, plate: Plate, at: Int, point: Vector) -> Bool {
+// This move would pull the letter further than its material can stand.
+spec fn Hand.would_pop(self, plate: Plate, at: Int, pointer: Pointer) -> Bool {
   require 0 <= at < plate.row.letters.size
 
-  letter = plate.row.letters[at]
-  self is :pulling(pull)
-    and pull.id == letter.id
-    and (point - pull.start).length() > plate.seating.seat_of(letter).material.snap
+  :pulling(pull) = self else return false
+  (letter, press) = (plate.row.letters[at], pull.press.after_move(pointer))
+  pull.id == letter.id
+    and press.is_followed()
+    and (press.goal - press.start.point).length() > plate.seating.seat_of(letter).material.snap
 }
 
-pub fn Hand.move_to(edit self, edit plate: Plate, point: Vector) {
+pub fn Hand.move_to(edit self, edit plate: Plate, pointer: Pointer) {
   // A long pull moves the held letter from the row to the hand, and leaves the rest as they were.
   claim every at, letter in old plate.row.letters {
-    if (old self).would_pop(old plate, at, point) {
+    if (old self).would_pop(old plate, at, pointer) {
       @is_carrying(letter)
         and self is :carrying(_, _, source)
         and source.gap.at == at
@@ -103,7 +101,7 @@ pub fn Hand.move_to(edit self, edit plate: Plate, point: Vector) {
 
   // Any other move leaves the plate alone, and neither picks up a letter nor drops one.
   claim if not (any at in 0..old plate.row.letters.size {
-    (old self).would_pop(old plate, at, point)
+    (old self).would_pop(old plate, at, pointer)
   }) {
     identical(plate, old plate)
       and if old self is :carrying(letter, _, _) {
@@ -122,33 +120,41 @@ pub fn Hand.move_to(edit self, edit plate: Plate, point: Vector) {
     }
   }
 
-  claim if self is :pulling(pull) { (old self).is_pulling(pull.id) }
-  claim if self is :carrying(_, grip, _) { identical(grip.target, point) }
+  claim if self is :pulling(pull) {
+    old self is :pulling(before)
+      and pull.id == before.id
+      and identical(pull.press, before.press.after_move(pointer))
+  }
+
+  // Once it has popped out, a letter is under the pointer, wherever the picture has gone.
+  claim if self is :carrying(_, grip, _) { identical(grip.target, pointer.point) }
   claim every press: Vector {
     if (old self).came_from(press) { @came_from(press) }
   }
 
   self = match replace(edit self, :empty) {
     :empty => :empty
-    :pulling(pull) => pull_to(edit plate, pull, point)
-    :carrying(letter, grip, source) => :carrying(letter, Grip { ..grip, target: point }, source)
+    :pulling(pull) => pull_to(edit plate, pull, pointer)
+    :carrying(letter, grip, source) =>
+      :carrying(letter, Grip { ..grip, target: pointer.point }, source)
   }
 }
 
-fn pull_to(edit plate: Plate, take pull: Pull, point: Vector) -> Hand {
+fn pull_to(edit plate: Plate, take pull: Pull, pointer: Pointer) -> Hand {
+  pull.press = pull.press.after_move(pointer)
+  if not pull.press.is_followed() { return :pulling(pull) }
   at = plate.row.index_of(pull.id) else return :empty
   letter = plate.row.letters[at]
   seat = plate.seating.seat_of(letter)
-  home = seat.point() + letter.body.beads[pull.grip.bead].mold
-  distance = (point - pull.start).length()
-  if distance > seat.material.snap {
+  (start, goal) = (pull.press.start.point, pull.press.goal)
+  if (goal - start).length() > seat.material.snap {
     gap = Opening { tier: seat.tier, at }
-    source = Source { point: pull.start, dishes: pull.dishes, gap, text: plate.row.text() }
-    return :carrying(plate.pluck(at), Grip { ..pull.grip, target: point }, source)
+    source = Source { point: start, dishes: pull.dishes, gap, text: plate.row.text() }
+    return :carrying(plate.pluck(at), Grip { ..pull.grip, target: pointer.point }, source)
   }
 
-  if distance > poke_distance { pull.has_moved = true }
-  pull.grip.target = home + (point - home) * seat.material.stretch
+  home = seat.point() + letter.body.beads[pull.grip.bead].mold
+  pull.grip.target = home + (goal - home) * seat.material.stretch
   :pulling(pull)
 }
 
@@ -179,7 +185,7 @@ pub fn Hand.let_go(edit self, edit plate: Plate, is_interrupted: Bool) {
   }
 
   // A poke leaves no mark.
-  claim if old self is :pulling(pull) and not pull.has_moved {
+  claim if old self is :pulling(pull) and pull.press.is_poke() {
     plate.seating.has_same_shapes(old plate.seating)
   }
 
@@ -201,7 +207,11 @@ pub fn Hand.let_go(edit self, edit plate: Plate, is_interrupted: Bool) {
       plate.discard(letter)
     }
     :pulling(pull) => if plate.row.index_of(pull.id) is some(at) {
-      if pull.has_moved { plate.knead(at, pull.grip.bead, pull.span()) } else { plate.poke(at) }
+      if pull.press.is_poke() {
+        plate.poke(at)
+      } else {
+        plate.knead(at, pull.grip.bead, pull.span())
+      }
     }
   }
 }

@@ -8,7 +8,7 @@ import ./glyph { symbols_of }
 import ./greeting { Flavor, Greeting }
 import ./material { Material, special_words }
 import ./pace { Pace }
-import ./press { Press }
+import ./press { Pointer }
 import ./row { Row }
 import ./springs { step_seconds, steps_per_second }
 import ./tabletop { Happening, Tabletop }
@@ -20,7 +20,7 @@ pub var tabletop = Tabletop(Greeting.from_fragment(router.fragment()).text, @wid
 pub var camera = Camera.framing(@tabletop.plate)
 
 // The pointer that the hand follows. Any other is ignored until it lets go.
-var pointer = Press(0, Vector {}, Vector {})
+var pointer_id = 0
 
 type Cause = typing | gesture | order
 
@@ -108,33 +108,28 @@ pub fn jiggle() {
   @is_playing = true
 }
 
-fn size_of_picture(event: PointerEvent) -> Vector { Vector { x: event.width, y: event.height } }
-
-fn pixel_of(event: PointerEvent) -> Vector { Vector { x: event.client_x, y: event.client_y } }
-
-fn point_of(event: PointerEvent) -> Vector {
-  @camera.point_under(Vector { x: event.x, y: event.y }, size_of_picture(event))
+fn pointer_of(event: PointerEvent) -> Pointer {
+  picture = Vector { x: event.width, y: event.height }
+  Pointer {
+    pixel: Vector { x: event.client_x, y: event.client_y },
+    point: @camera.point_under(Vector { x: event.x, y: event.y }, picture),
+    units_per_pixel: @camera.units_per_pixel(picture),
+  }
 }
 
 pub fn press(event: PointerEvent) {
   if event.button != 0 or @tabletop.hand is not :empty { return }
-  @pointer = Press(event.id, pixel_of(event), point_of(event))
+  @pointer_id = event.id
   @is_playing = true
+  pointer = pointer_of(event)
 
   // The reach takes in the hole of an O, or a fingertip's width when the letters are small.
-  reach = max(50.0, 24.0 * @camera.units_per_pixel(size_of_picture(event)))
-  @tabletop.apply(:grab(point_of(event), reach, @camera.dishes))
+  reach = max(50.0, 24.0 * pointer.units_per_pixel)
+  @tabletop.apply(:grab(pointer, reach, @camera.dishes))
 }
 
 pub fn drag(event: PointerEvent) {
-  if not is_holding(event) { return }
-  if @tabletop.hand is :pulling(_) {
-    pull = @pointer.move_to(pixel_of(event), @camera.units_per_pixel(size_of_picture(event)))
-    if pull is some(point) { change(:drag(point), :gesture) }
-  }
-
-  // Once it has popped out, a letter is under the pointer, wherever the picture has gone.
-  if @tabletop.hand is :carrying(_, _, _) { change(:drag(point_of(event)), :gesture) }
+  if is_holding(event) { change(:drag(pointer_of(event)), :gesture) }
 }
 
 pub fn release(event: PointerEvent) {
@@ -173,7 +168,7 @@ fn interrupt() {
 fn forget_pluck() { (@history, @step_start, @step_cause) = @before_pluck }
 
 fn is_holding(event: PointerEvent) -> Bool {
-  @tabletop.hand is not :empty and event.id == @pointer.id
+  @tabletop.hand is not :empty and event.id == @pointer_id
 }
 
 // A button that's let go in another window may never be reported.

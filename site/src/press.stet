@@ -1,56 +1,61 @@
-// A pointer that's down. Its pull is worked out from its own travel in the window, since a resize
-// can move the picture under it.
+// A pointer that's down, and whether that's a poke or a pull. The pull is worked out from the
+// pointer's own travel in the window, since a resize can move the picture under it.
 import ./vector { Vector }
 
-// How many pixels a tap may slip, however small the letters are.
-const longest_slip = 8.0
+// How far a tap may slip. The pixels are further on small letters, and the units on big ones.
+const slip_pixels = 8.0
+const slip_units = 8.0
 
-// `start` and `latest` are in the window's pixels. `point` is in the picture's units: it's where
-// the press was, moved by all the travel since.
+// Where a pointer is, in the window's pixels and in the picture's units.
+pub data Pointer { pixel: Vector, point: Vector, units_per_pixel: F64 }
+
+// A press has to pass both limits to be a pull, and never goes back to an earlier stage.
+type Stage =
+  | resting  // It has stayed within the pixels. It's a poke, and the letter doesn't follow it.
+  | nudging  // It has left those, but not the units. The letter follows, but it's still a poke.
+  | pulling
+
+// `goal` is the point that was pressed, moved by all the travel since.
 pub type Press {
-  pub readonly id: Int,
-  start: Vector,
-  latest: Vector,
-  point: Vector,
-  has_strayed: Bool = false,
+  pub readonly start: Pointer,
+  pub readonly goal: Vector,
+  latest_pixel: Vector,
+  stage: Stage = :resting,
 }
 
-pub fn Press.new(id: Int, pixel: Vector, point: Vector) -> Press {
-  Press { id, start: pixel, latest: pixel, point }
+pub fn Press.new(start: Pointer) -> Press {
+  Press { start, goal: start.point, latest_pixel: start.pixel }
 }
 
-// Returns the point that it's pulling toward, or none if it has only slipped.
-pub fn Press.move_to(edit self, pixel: Vector, units_per_pixel: F64) -> Vector? {
-  @point += (pixel - @latest) * units_per_pixel
-  @latest = pixel
-  if (pixel - @start).length() > longest_slip { @has_strayed = true }
-  if @has_strayed { @point } else { none }
-}
+pub fn Press.is_followed(self) -> Bool { @stage != :resting }
+pub fn Press.is_poke(self) -> Bool { @stage != :pulling }
 
-// A pointer pulls if it has ever been more than 8 pixels from its press, and otherwise it doesn't,
-// whatever sizes the picture has had. This is only here to be proved.
-pub fn only_a_stray_pulls(
-  id: Int,
-  start: Vector,
-  point: Vector,
-  moves: [(Vector, F64)],
-) -> ProofOnly<Bool> {
-  claim result
+pub fn Press.after_move(self, pointer: Pointer) -> Press {
+  claim result.is_poke()
+    == (@is_poke() and not (result.is_followed() and (result.goal - @start.point).length() > 8.0))
 
-  var press = Press(id, start, point), is_pulling = false
-  for (pixel, units_per_pixel) in moves {
-    invariant identical(press.start, start) and press.has_strayed == is_pulling
-
-    is_pulling = press.move_to(pixel, units_per_pixel) is not none
+  goal = @goal + (pointer.pixel - @latest_pixel) * pointer.units_per_pixel
+  var stage = @stage
+  if stage == :resting and (pointer.pixel - @start.pixel).length() > slip_pixels {
+    stage = :nudging
   }
 
-  proof_only(is_pulling == (any move in moves { (move.0 - start).length() > 8.0 }))
+  if stage == :nudging and (goal - @start.point).length() > slip_units { stage = :pulling }
+  Press { start: @start, goal, latest_pixel: pointer.pixel, stage }
 }
 
-test "a pull is the pointer's travel, with each move at the size that the picture then had" {
-  var press = Press(1, Vector { x: 100.0, y: 50.0 }, Vector { x: -7.0 })
-  expect press.move_to(Vector { x: 108.0, y: 50.0 }, 2.0) is none
-  expect press.move_to(Vector { x: 110.0, y: 50.0 }, 2.0) == Vector { x: 13.0 }
-  expect press.move_to(Vector { x: 110.0, y: 50.0 }, 5.0) == Vector { x: 13.0 }
-  expect press.move_to(Vector { x: 104.0, y: 51.0 }, 5.0) == Vector { x: -17.0, y: 5.0 }
+// A letter follows a pointer that has ever been more than 8 pixels from its press. Any other press
+// is a poke, whatever sizes the picture has had. This is only here to be proved.
+pub fn only_a_stray_pulls(start: Pointer, moves: [Pointer]) -> ProofOnly<Bool> {
+  claim result
+
+  var press = Press(start)
+  for pointer in moves {
+    invariant identical(press.start, start)
+
+    press = press.after_move(pointer)
+  }
+
+  spec has_strayed = any pointer in moves { (pointer.pixel - start.pixel).length() > 8.0 }
+  proof_only(press.is_followed() == has_strayed and (has_strayed or press.is_poke()))
 }

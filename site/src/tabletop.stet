@@ -7,9 +7,9 @@ import ./hand { Hand }
 import ./landing { is_at_press }
 import ./matching { Untouched }
 import ./plate { Plate }
+import ./press { Pointer }
 import ./row { max_letters }
 import ./springs { steps_per_second }
-import ./vector { Vector }
 
 pub type Tabletop { pub readonly plate: Plate, pub readonly hand: Hand }
   claim @hand.goes_with(@plate)
@@ -20,8 +20,8 @@ pub type Happening =
   | new_text(text: Text, untouched: Untouched)
   | resize(Width)
   | jiggle
-  | grab(point: Vector, reach: F64, dishes: List<DishShape>)
-  | drag(point: Vector)
+  | grab(pointer: Pointer, reach: F64, dishes: List<DishShape>)
+  | drag(Pointer)
   | let_go
   | interruption
   | frame(steps: Size)
@@ -74,8 +74,8 @@ pub fn Tabletop.apply(edit self, happening: Happening) {
     :new_text(text, untouched) => @hand.hold_through_edit(edit @plate, text, untouched)
     :resize(width) => @plate.set_width(width)
     :jiggle => @plate.jiggle()
-    :grab(point, reach, dishes) => @hand.grab(@plate, point, reach, dishes)
-    :drag(point) => @hand.move_to(edit @plate, point)
+    :grab(pointer, reach, dishes) => @hand.grab(@plate, pointer, reach, dishes)
+    :drag(pointer) => @hand.move_to(edit @plate, pointer)
     :let_go => @hand.let_go(edit @plate, is_interrupted: false)
     :interruption => @hand.let_go(edit @plate, is_interrupted: true)
     :frame(steps) => @hand.advance(edit @plate, steps)
@@ -159,20 +159,20 @@ pub fn interruption_keeps_text(take scene: Tabletop, happenings: [Happening]) ->
 // proved.
 pub fn putting_back_keeps_text(
   take scene: Tabletop,
-  press: Vector,
+  press: Pointer,
   reach: F64,
   dishes: [DishShape],
   happenings: [Happening],
-  end: Vector,
+  end: Pointer,
 ) -> ProofOnly<Bool> {
-  proved require scene.hand is :empty and is_at_press(end, press)
+  proved require scene.hand is :empty and is_at_press(end.point, press.point)
   proved require symbols_of(scene.plate.row.text()) == scene.plate.row.symbols()
   claim result
 
   before = scene.plate.row.symbols()
   scene.apply(:grab(press, reach, dishes))
   for happening in happenings {
-    invariant scene.hand.came_from(press)
+    invariant scene.hand.came_from(press.point)
     invariant if scene.hand is :carrying(_, _, source) {
       source.has_old_place and source.text == before.join("")
     } else {

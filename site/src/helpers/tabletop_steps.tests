@@ -1,5 +1,6 @@
 // How the tests without a browser serve a greeting, and handle its letters.
 import ../breaks { Width }
+import ../press { Pointer }
 import ../springs { steps_per_second }
 import ../tabletop { Tabletop }
 import ../vector { Vector }
@@ -37,13 +38,18 @@ pub fn place_of(scene: Tabletop, at: Int, bead: Int = 0) -> Vector {
   bead_of(scene, at, bead) - scene.plate.seating.seat_of(scene.plate.row.letters[at]).point()
 }
 
+// The letters are drawn so big that it's the limit in units which tells a poke from a pull.
+fn pointer_at(point: Vector) -> Pointer {
+  Pointer { pixel: point * 64.0, point, units_per_pixel: 1.0 / 64.0 }
+}
+
 // Presses at a point and moves on by any `pull`, without letting go.
 pub fn take_hold(edit scene: Tabletop, point: Vector, pull: Vector? = none, reach: F64 = 50.0) {
-  scene.apply(:grab(point, reach, dishes_under(scene.plate)))
+  scene.apply(:grab(pointer_at(point), reach, dishes_under(scene.plate)))
   if pull is some(span) { drag_to(edit scene, point + span) }
 }
 
-pub fn drag_to(edit scene: Tabletop, point: Vector) { scene.apply(:drag(point)) }
+pub fn drag_to(edit scene: Tabletop, point: Vector) { scene.apply(:drag(pointer_at(point))) }
 
 pub fn let_go_at(edit scene: Tabletop, point: Vector) {
   drag_to(edit scene, point)

@@ -115,9 +115,9 @@ const long_greeting = "Happy birthday dearest grandma, have a big cookie today!"
 fn window() -> Text { css("main") }
 
 // A finger or the mouse, and the pixel where it went down.
-type Pointer { tab: BrowserTab, is_finger: Bool, start: Vector }
+type Contact { tab: BrowserTab, is_finger: Bool, start: Vector }
 
-fn press_top(tab: BrowserTab, at: Int, is_finger: Bool = true) -> Pointer {
+fn press_top(tab: BrowserTab, at: Int, is_finger: Bool = true) -> Contact {
   top = pixel_of(tab, drawn_top(tab, at))
   start = Vector { x: top.x.round(), y: top.y.round() }
   if is_finger {
@@ -127,11 +127,11 @@ fn press_top(tab: BrowserTab, at: Int, is_finger: Bool = true) -> Pointer {
     tab.pointer_down()
   }
 
-  Pointer { tab, is_finger, start }
+  Contact { tab, is_finger, start }
 }
 
 // Goes to this many pixels from the press.
-fn Pointer.slide(self, x: F64, y: F64) {
+fn Contact.slide(self, x: F64, y: F64) {
   if @is_finger {
     @tab.finger_move(window(), @start.x + x, @start.y + y)
   } else {
@@ -139,7 +139,7 @@ fn Pointer.slide(self, x: F64, y: F64) {
   }
 }
 
-fn Pointer.lift(self) {
+fn Contact.lift(self) {
   if @is_finger { @tab.finger_up() } else { @tab.pointer_up() }
 }
 
