@@ -34,9 +34,6 @@ var step_cause: Cause? = none
 // Those three as they were before the latest pluck, in case its letter goes back.
 var before_pluck = (@history, @step_start, @step_cause)
 
-// Someone who prefers less motion only sees the wobbles that they start by hand or by Jiggle.
-var is_playing = false
-
 pub live can_undo = @history.can_undo() or @text != @step_start.text()
 pub live text = @tabletop.plate.row.text()
 pub live current = Greeting { flavor: @flavor, text: @text }
@@ -78,14 +75,12 @@ pub fn take_back() {
   @history.undo(edit way_back)
   @tabletop.apply(way_back)
   @step_start = @tabletop.plate.row
-  @is_playing = false
 }
 
 // Whatever can be undone goes through here, so the steps are recorded in the order they happened.
 fn change(happening: Happening, cause: Cause) {
   before = copy @tabletop.plate.row
   @tabletop.apply(happening)
-  @is_playing = cause == :gesture or @tabletop.hand is not :empty
   if @text == before.text() or @step_cause == cause { return }
   if cause == :gesture { @before_pluck = (@history, @step_start, @step_cause) }
   end_step(before)
@@ -103,10 +98,7 @@ fn end_step(take end: Row, moved_id: Int? = none) {
 
 pub fn set_flavor(choice: Flavor) { @flavor = choice }
 
-pub fn jiggle() {
-  @tabletop.apply(:jiggle)
-  @is_playing = true
-}
+pub fn jiggle() { @tabletop.apply(:jiggle) }
 
 fn pointer_of(event: PointerEvent) -> Pointer {
   picture = Vector { x: event.width, y: event.height }
@@ -120,7 +112,6 @@ fn pointer_of(event: PointerEvent) -> Pointer {
 pub fn press(event: PointerEvent) {
   if event.button != 0 or @tabletop.hand is not :empty { return }
   @pointer_id = event.id
-  @is_playing = true
   pointer = pointer_of(event)
 
   // The reach takes in the hole of an O, or a fingertip's width when the letters are small.
@@ -183,7 +174,6 @@ task follow_window {
   restart on @width
 
   @tabletop.apply(:resize(@width))
-  @is_playing = @tabletop.hand is not :empty
 }
 
 task animate {
@@ -193,7 +183,10 @@ task animate {
   loop {
     now = await Window.next_frame()
     steps = pace.steps_until(now)
-    is_hurried = not @is_playing and Window.matches_media("(prefers-reduced-motion: reduce)")
+
+    // Someone who prefers less motion only sees the wobbles that they start by hand or by Jiggle.
+    is_hurried =
+      not @tabletop.is_playing and Window.matches_media("(prefers-reduced-motion: reduce)")
     advance(if is_hurried { 2 * steps_per_second } else { steps })
   }
 }

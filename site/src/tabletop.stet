@@ -11,7 +11,12 @@ import ./press { Pointer }
 import ./row { max_letters }
 import ./springs { steps_per_second }
 
-pub type Tabletop { pub readonly plate: Plate, pub readonly hand: Hand }
+pub type Tabletop {
+  pub readonly plate: Plate,
+  pub readonly hand: Hand,
+  // Whatever's moving was last stirred by a hand or by Jiggle, and not by an edit or a resize.
+  pub readonly is_playing: Bool = false,
+}
   claim @hand.goes_with(@plate)
   // The breaks can be out of date only while a letter is held.
   claim if @hand is :empty { @plate.is_broken_afresh() }
@@ -94,6 +99,12 @@ pub fn Tabletop.apply(edit self, happening: Happening) {
   prove @hand.goes_with(@plate)
 
   if happening is :frame(_) { return }
+  @is_playing = match happening {
+    :grab(_, _, _) | :jiggle => true
+    :new_text(_, _) | :resize(_) => @hand is not :empty
+    else => @is_playing
+  }
+
   @plate.join_characters()
   if @hand is :empty { @plate.break_again() }
 }

@@ -2,6 +2,7 @@
 import test_tabs { css, open_tab, role, wait }
 import ../helpers/page_steps { drawn_extent, expect_words, replace_words }
 import ../helpers/samples { run, settled }
+import ../helpers/tabletop_steps { served, take_hold, top_of, type_text }
 
 test "a jiggle moves every letter, and dies away" {
   var plate = settled("jam")
@@ -18,6 +19,19 @@ test "Jiggle wakes a plate that has come to rest" with test_tabs {
   tab.click("Jiggle")
   wait(150ms)
   expect drawn_extent(tab, 3).bottom < -5.0
+}
+
+test "a hand or Jiggle starts play, and an edit or a resize ends it unless a letter is held" {
+  var scene = served("jam")
+  is_held = each(true, false)
+  expect not scene.is_playing
+  if is_held { take_hold(edit scene, top_of(scene, 0)) } else { scene.apply(:jiggle) }
+  scene.apply(:frame(1))
+  expect scene.is_playing
+  if each(true, false) { type_text(edit scene, "jam!") } else { scene.apply(:resize(:narrow)) }
+  expect scene.is_playing == is_held
+  scene.apply(:interruption)
+  expect scene.is_playing == is_held
 }
 
 test "with reduced motion, new letters skip their fall, but Jiggle still shows" with test_tabs {
