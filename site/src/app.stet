@@ -53,7 +53,7 @@ view Menu() {
 }
 
 fn edit_words(typed: Str, caret: Int) {
-  kitchen.retype(typed, caret)
+  kitchen.type_text(typed, caret)
 
   // If that didn't all fit, the box is rewritten, which would send its caret to the end.
   rest = typed[typed.first_bytes(caret).size..]

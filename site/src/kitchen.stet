@@ -1,7 +1,6 @@
 // The page's state, and the loop that keeps it moving.
 import router
 import viewport
-import extra/undo { History }
 import ./breaks { Width }
 import ./camera { Camera }
 import ./glyph { symbols_of }
@@ -9,9 +8,9 @@ import ./greeting { Flavor, Greeting }
 import ./material { Material, special_words }
 import ./pace { Pace }
 import ./press { Pointer }
-import ./row { Row }
 import ./springs { step_seconds, steps_per_second }
-import ./tabletop { Happening, Tabletop }
+import ./tabletop { Tabletop }
+import ./undo_log { UndoLog }
 import ./vector { Vector }
 
 pub var flavor = Greeting.from_fragment(router.fragment()).flavor
@@ -22,19 +21,9 @@ pub var camera = Camera.framing(@tabletop.plate)
 // The pointer that the hand follows. Any other is ignored until it lets go.
 var pointer_id = 0
 
-type Cause = typing | gesture | order
+var undo_log = UndoLog(@tabletop.plate.row)
 
-// A step to undo is one gesture, one phrase from the menu or one run of typing. The latest stays
-// out of the history until it ends, or something else changes the text. Each is kept as the
-// happening that takes it back.
-var history = History<Happening>.new()
-var step_start = @tabletop.plate.row
-var step_cause: Cause? = none
-
-// Those three as they were before the latest pluck, in case its letter goes back.
-var before_pluck = (@history, @step_start, @step_cause)
-
-pub live can_undo = @history.can_undo() or @text != @step_start.text()
+pub live can_undo = @undo_log.can_undo(@text)
 pub live text = @tabletop.plate.row.text()
 pub live current = Greeting { flavor: @flavor, text: @text }
 
@@ -48,56 +37,18 @@ live is_moving = @tabletop.hand is not :empty
   or @camera != Camera.framing(@tabletop.plate)
 
 // `caret` is a byte offset into `typed`.
-pub fn retype(typed: Str, caret: Int) {
+pub fn type_text(typed: Str, caret: Int) {
   after_caret = symbols_of(typed).size - symbols_of(typed.first_bytes(caret)).size
-  change(:new_text(typed, :after_caret(after_caret)), :typing)
+  @undo_log.type_text(edit @tabletop, typed, after_caret)
 }
 
 pub fn serve(order: Greeting) {
   @flavor = order.flavor
-  end_step(@tabletop.plate.row)
-  change(:new_text(order.text, :after_caret(0)), :order)
+  @undo_log.serve(edit @tabletop, order.text)
 }
 
-pub fn take_back() {
-  old_text = if @tabletop.hand is :carrying(_, _, source) and source.has_old_place {
-    source.text
-  } else {
-    none
-  }
-
-  let_go()
-
-  // A letter that lands in its old place has taken back its own pluck.
-  if old_text == @text { return }
-  end_step(@tabletop.plate.row)
-  var way_back = Happening.new_text(@text, :listed([]))
-  @history.undo(edit way_back)
-  @tabletop.apply(way_back)
-  @step_start = @tabletop.plate.row
-}
-
-// Whatever can be undone goes through here, so the steps are recorded in the order they happened.
-fn change(happening: Happening, cause: Cause) {
-  before = copy @tabletop.plate.row
-  @tabletop.apply(happening)
-  if @text == before.text() or @step_cause == cause { return }
-  if cause == :gesture { @before_pluck = (@history, @step_start, @step_cause) }
-  end_step(before)
-  @step_cause = cause
-}
-
-fn end_step(take end: Row, moved_id: Int? = none) {
-  if end.text() != @step_start.text() {
-    @history.record(:new_text(@step_start.text(), :listed(end.shared_with(@step_start, moved_id))))
-  }
-
-  @step_start = end
-  @step_cause = none
-}
-
+pub fn take_back() { @undo_log.take_back(edit @tabletop) }
 pub fn set_flavor(choice: Flavor) { @flavor = choice }
-
 pub fn jiggle() { @tabletop.apply(:jiggle) }
 
 fn pointer_of(event: PointerEvent) -> Pointer {
@@ -120,43 +71,18 @@ pub fn press(event: PointerEvent) {
 }
 
 pub fn drag(event: PointerEvent) {
-  if is_holding(event) { change(:drag(pointer_of(event)), :gesture) }
+  if is_holding(event) { @undo_log.drag(edit @tabletop, pointer_of(event)) }
 }
 
 pub fn release(event: PointerEvent) {
-  if is_holding(event) { let_go() }
+  if is_holding(event) { @undo_log.let_go(edit @tabletop, is_interrupted: false) }
 }
 
 pub fn cancel(event: PointerEvent) {
   if is_holding(event) { interrupt() }
 }
 
-// Kneading leaves Undo alone, so it's the one gesture that doesn't end a run of typing.
-fn let_go() {
-  if @tabletop.hand is :empty { return }
-  is_kneading = @tabletop.hand.is_kneading(@tabletop.plate)
-  moved_id = if @tabletop.hand is :carrying(letter, _, _) { letter.id } else { none }
-  if not @tabletop.hand.would_put_back(is_interrupted: false) {
-    change(:let_go, :gesture)
-  } else {
-    forget_pluck()
-    @tabletop.apply(:let_go)
-  }
-
-  if not is_kneading { end_step(@tabletop.plate.row, moved_id) }
-}
-
-// Unless the text was edited under a carried letter, this neither makes a step nor ends one.
-fn interrupt() {
-  if @tabletop.hand is :carrying(_, _, source) {
-    if not source.has_old_place { return let_go() }
-    forget_pluck()
-  }
-
-  @tabletop.apply(:interruption)
-}
-
-fn forget_pluck() { (@history, @step_start, @step_cause) = @before_pluck }
+fn interrupt() { @undo_log.let_go(edit @tabletop, is_interrupted: true) }
 
 fn is_holding(event: PointerEvent) -> Bool {
   @tabletop.hand is not :empty and event.id == @pointer_id

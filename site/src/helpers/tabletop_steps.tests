@@ -39,7 +39,7 @@ pub fn place_of(scene: Tabletop, at: Int, bead: Int = 0) -> Vector {
 }
 
 // The letters are drawn so big that it's the limit in units which tells a poke from a pull.
-fn pointer_at(point: Vector) -> Pointer {
+pub fn pointer_at(point: Vector) -> Pointer {
   Pointer { pixel: point * 64.0, point, units_per_pixel: 1.0 / 64.0 }
 }
 
