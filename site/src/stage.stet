@@ -7,7 +7,6 @@ import ./scenery { Scenery }
 pub view Stage() {
   live letters = kitchen.tabletop.plate.row.letters
   live tiers = kitchen.tabletop.plate.tiers
-  live leftovers = kitchen.tabletop.plate.leftovers
   live description = if kitchen.text.is_blank() {
     "An empty plate"
   } else {
@@ -36,13 +35,18 @@ pub view Stage() {
       for at, letter in @letters { <Pudding letter={letter} tier={@tiers.places[at].tier}/> }
     </g>
     <g class="crumbs">
-      for crumb in @leftovers.crumbs.all {
+      for crumb in kitchen.tabletop.plate.leftovers.crumbs.all {
         <circle cx={crumb.position.x} cy={crumb.position.y} r={crumb.radius}/>
       }
     </g>
     <g class="leftovers">
-      for letter in @leftovers.letters {
-        <g opacity={(2.0 - 2.0 * @leftovers.share_fallen(letter)).clamp(0.0, 1.0)}>
+      for letter in kitchen.tabletop.plate.leftovers.letters {
+        <g
+          opacity={(2.0 - 2.0 * kitchen.tabletop.plate.leftovers.share_fallen(letter)).clamp(
+            0.0,
+            1.0,
+          )}
+        >
           <Pudding letter={letter}/>
         </g>
       }
