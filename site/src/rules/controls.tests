@@ -1,4 +1,4 @@
-// The menu, the flavors and Jiggle each do one thing, and reduced motion skips the fall.
+// The page has Jiggle, a menu and four flavors, and follows the device's settings.
 import test_tabs { css, open_tab, role, wait }
 import ../helpers/page_steps { drawn_extent, expect_words, replace_words }
 import ../helpers/samples { run, settled }
